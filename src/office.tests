@@ -1,0 +1,28 @@
+import ./samples { corridor, people_at, plain_desks, visits }
+
+test "the trips between two people add up, whoever reports them" {
+  all_visits = [visits(0, 2, 3), visits(0, 1, 0), visits(2, 0, 4), visits(0, 2, 1)]
+  office = corridor(people_at([0, 1, 2]), plain_desks(3), all_visits)
+  expect office.colleagues
+    == [[Colleague { person: 2, trips: 8 }], [], [Colleague { person: 0, trips: 8 }]]
+}
+
+test "nobody's trips times the longest walk may pass the limit" {
+  people = people_at([0, 1, 2])
+  most = [visits(0, 1, 49_999_999), visits(2, 1, 1)]
+  expect corridor(people, plain_desks(3), most).colleagues[1].size == 2
+  expect corridor(people, plain_desks(3), most[..] + [visits(1, 2, 1)]) fails TooManyTrips {
+    person: 1,
+  }
+}
+
+test "a desk has to meet every need, and a fixed person has only their own" {
+  var people = people_at([0, 1]), desks = plain_desks(3)
+  people[0].needs = ["quiet", "step-free"]
+  people[1].is_fixed = true
+  desks[1].features = ["quiet"]
+  desks[2].features = ["step-free", "standing", "quiet"]
+  office = corridor(people, desks, [])
+  expect [0, 1, 2].map(desk => office.may_sit(0, desk)) == [false, false, true]
+  expect [0, 1, 2].map(desk => office.may_sit(1, desk)) == [false, true, false]
+}

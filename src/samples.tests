@@ -1,0 +1,58 @@
+// Offices for the other tests to use.
+import random
+import ./floor_plan { Length }
+import ./office { Desk, Office, Person, Trips, Visits }
+
+pub fn visits(from: Size, to: Size, trips: Trips) -> Visits { Visits { from, to, trips } }
+
+pub fn plain_desks(count: Size) -> List<Desk> { List.filled_by(count, d => Desk { name: "D{d}" }) }
+
+// Person p sits at `desks[p]`.
+pub fn people_at(desks: [Size]) -> List<Person> {
+  List.filled_by(desks.size, p => Person { name: "P{p}", desk: desks[p] })
+}
+
+// The desks are in a row, `gap` apart.
+pub fn corridor(
+  take people: List<Person>,
+  take desks: List<Desk>,
+  all_visits: [Visits],
+  gap: Int = 10,
+) -> Office {
+  count = desks.size
+  distances = List.filled_by(count, a => List.filled_by(count, b => Length((a - b).abs() * gap)))
+  Office(people, desks, distances, all_visits)
+}
+
+// Returns an office with some empty desks, fixed people and needs. If `is_legal` is false, people
+// may need something that their desks lack. The distances are few, so ties are common.
+pub fn random_office(seed: Int, desk_count: Size, is_legal: Bool = true) -> Office {
+  var rng = random.new(seed)
+  desks = List.filled_by(desk_count, d => Desk {
+    name: "D{d}",
+    features: ["step-free", "standing"].filter_map(f => if rng.chance(0.6) {
+      Text(f)
+    } else {
+      none
+    }),
+  })
+
+  var order = List.filled_by(desk_count, d => Size(d))
+  rng.shuffle(edit order)
+  var people = people_at(order[..desk_count - rng.below(desk_count / 3 + 1)])
+  for edit person in people {
+    person.is_fixed = rng.chance(0.1)
+    like = if is_legal or person.is_fixed { person.desk } else { rng.below(desk_count) }
+    person.needs = desks[like].features.filter(_ => rng.chance(0.3))
+  }
+
+  var all_visits = List<Visits>()
+  for _ in 0..people.size * rng.below(5) {
+    (from, to) = (rng.below(people.size), rng.below(people.size))
+    if from != to { all_visits.push(visits(from, to, Trips(rng.below(10)))) }
+  }
+
+  spots = List.filled_by(desk_count, _ => (rng.below(12), rng.below(12)))
+  distances = spots.map(a => spots.map(b => Length((a.0 - b.0).abs() + (a.1 - b.1).abs())))
+  Office(people, desks, distances, all_visits)
+}
