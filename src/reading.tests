@@ -1,0 +1,85 @@
+import ./office { Colleague }
+
+fn read(
+  desks: Str = "desk,features\nA,\nB,quiet\n",
+  walkways: Str = "from,to,metres\nA,B,1\n",
+  people: Str = "person,desk,needs,fixed\nAnn,A,,\nBo,B,,\n",
+  trips: Str = "person,colleague,trips\n",
+) -> Office {
+  read_office(Files { desks, walkways, people, trips })
+}
+
+fn complaint(attempt: fn() -> Office fails BadInput) -> Text {
+  _ = attempt() catch e { return e.message }
+  "no complaint"
+}
+
+test "reads files as a spreadsheet saves them" {
+  office = read(
+    desks: "\u{feff}Floor,Desk,Features\r\n1,A, Step-free; quiet;\r\n\r\n2,B,\r\n,,\r\n",
+    walkways: "from,to,metres\nA,foot of stairs,2.5\nB,foot of stairs,12.00\n",
+    people: "person, desk, needs, fixed\n\"Lee, Ann\", A, QUIET, no\nBo, B, , Yes\n",
+    trips: "trips,person,colleague\n3,Bo,\"Lee, Ann\"\n",
+  )
+
+  expect office.desks == [Desk { name: "A", features: ["step-free", "quiet"] }, Desk { name: "B" }]
+  expect office.people == [
+    Person { name: "Lee, Ann", desk: 0, needs: ["quiet"] },
+    Person { name: "Bo", desk: 1, is_fixed: true },
+  ]
+  expect office.distances == [[0, 145], [145, 0]]
+  expect office.colleagues[0] == [Colleague { person: 1, trips: 3 }]
+}
+
+test "complains about desks" {
+  expect complaint(() => read(desks: "desk,features\nA,\nA,\n"))
+    == "desks.csv: line 3: A is listed twice"
+  expect complaint(() => read(desks: "desk,features\n ,quiet\n"))
+    == "desks.csv: line 2: the desk has no name"
+  expect complaint(() => read(desks: "desk,features\nA\n"))
+    == "desks.csv: line 2: a row has a different number of cells than the header"
+  expect complaint(() => read(desks: "")) == `desks.csv: there's no column called "desk"`
+}
+
+test "complains about people" {
+  (row, problem) = each(
+    ("Bo,A,,", "Ann already sits at A"),
+    ("Bo,C,,", `there's no desk called "C"`),
+    ("Bo,,,", `there's no desk called ""`),
+    ("Ann,B,,", "Ann is listed twice"),
+    ("Bo,B,,maybe", "fixed must be yes, no or blank"),
+  )
+  expect complaint(() => read(people: "person,desk,needs,fixed\nAnn,A,,\n{row}\n"))
+    == "people.csv: line 3: {problem}"
+}
+
+test "a misspelled column isn't taken for an empty one" {
+  expect complaint(() => read(people: "person,desk,need,fixed\nAnn,A,quiet,\n"))
+    == `people.csv: there's no column called "needs"`
+}
+
+test "complains about trips" {
+  not_a_count = "line 2: trips must be a whole number from 0 to 1,000,000,000"
+  (row, problem) = each(
+    ("Ann,Cy,1", `line 2: there's no person called "Cy"`),
+    ("Ann,Ann,1", "line 2: Ann can't be their own colleague"),
+    ("Ann,Bo,-1", not_a_count),
+    ("Ann,Bo,1.5", not_a_count),
+    ("Ann,Bo,1000000001", not_a_count),
+    ("Ann,Bo,100000001", "Ann's trips times the longest walk come to over 100,000 km"),
+  )
+  expect complaint(() => read(trips: "person,colleague,trips\n{row}\n")) == "trips.csv: {problem}"
+}
+
+test "complains about walkways" {
+  not_a_length = "line 2: metres must be from 0 to 100,000,000, with at most one decimal place"
+  (rows, problem) = each(
+    ("A,hall,1", "there's no way from A to B"),
+    ("A,,1", "line 2: a walkway needs a place at each end"),
+    ("A,B,-1", not_a_length),
+    ("A,B,1.25", not_a_length),
+    ("A,B,100000000.1", not_a_length),
+    ("A,hall,100000000\nhall,B,0.1", "it's over 100,000 km from A to B"),
+  )
+  expect complaint(() => read(walkways: "from,to,metres\n{rows}\n")) == "walkways.csv: {problem}"
+}
