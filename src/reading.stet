@@ -7,7 +7,7 @@ pub data Files { desks: Text, walkways: Text, people: Text, trips: Text }
 
 pub data BadInput { message: Text }
 
-type Metres = Decimal(1)
+pub type Metres = Decimal(1)
 
 pub fn read_office(files: Files) -> Office {
   var desk_names = Names { kind: "desk" }, person_names = Names { kind: "person" }
