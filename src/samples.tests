@@ -24,9 +24,9 @@ pub fn corridor(
   Office(people, desks, distances, all_visits)
 }
 
-// Returns an office with some empty desks, fixed people and needs. If `is_legal` is false, people
-// may need something that their desks lack. The distances are few, so ties are common.
-pub fn random_office(seed: Int, desk_count: Size, is_legal: Bool = true) -> Office {
+// Returns an office with some empty desks, fixed people and needs. If `meets_needs` is false,
+// people may need something that their desks lack. The distances are few, so ties are common.
+pub fn random_office(seed: Int, desk_count: Size, meets_needs: Bool = true) -> Office {
   var rng = random.new(seed)
   desks = List.filled_by(desk_count, d => Desk {
     name: "D{d}",
@@ -42,7 +42,7 @@ pub fn random_office(seed: Int, desk_count: Size, is_legal: Bool = true) -> Offi
   var people = people_at(order[..desk_count - rng.below(desk_count / 3 + 1)])
   for edit person in people {
     person.is_fixed = rng.chance(0.1)
-    like = if is_legal or person.is_fixed { person.desk } else { rng.below(desk_count) }
+    like = if meets_needs or person.is_fixed { person.desk } else { rng.below(desk_count) }
     person.needs = desks[like].features.filter(_ => rng.chance(0.3))
   }
 
@@ -55,4 +55,19 @@ pub fn random_office(seed: Int, desk_count: Size, is_legal: Bool = true) -> Offi
   spots = List.filled_by(desk_count, _ => (rng.below(12), rng.below(12)))
   distances = spots.map(a => spots.map(b => Length((a.0 - b.0).abs() + (a.1 - b.1).abs())))
   Office(people, desks, distances, all_visits)
+}
+
+// The spec's rules again, written without the program's help.
+pub fn is_legal(office: Office, limit: Int, desk_of: [Size]) -> Bool {
+  if desk_of.size != office.people.size or Set.of(desk_of).size != desk_of.size { return false }
+  var moved = 0
+  for p, person in office.people {
+    desk = office.desks.get(desk_of[p]) else return false
+    if not Set.of(desk.features).has_all(Set.of(person.needs)) { return false }
+    if desk_of[p] == person.desk { continue }
+    if person.is_fixed { return false }
+    moved += 1
+  }
+
+  moved <= limit
 }

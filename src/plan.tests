@@ -1,0 +1,37 @@
+import ./samples { corridor, is_legal, people_at, plain_desks, random_office }
+
+test "a plan that breaks any rule is refused" {
+  var people = people_at([0, 1, 2]), desks = plain_desks(5)
+  people[0].is_fixed = true
+  people[1].needs = ["quiet"]
+  desks[1].features = ["quiet"]
+  desks[3].features = ["quiet"]
+  office = corridor(people, desks, [])
+
+  expect Plan.of(office, 2, [0, 3, 1])?.moved == 2
+  expect Plan.of(office, 1, [0, 3, 1]) is none  // Too many move.
+  expect Plan.of(office, 3, [4, 1, 2]) is none  // The fixed person moves.
+  expect Plan.of(office, 3, [0, 4, 2]) is none  // A need isn't met.
+  expect Plan.of(office, 3, [0, 1, 1]) is none  // A desk is shared.
+  expect Plan.of(office, 3, [0, 1, 5]) is none  // There's no such desk.
+  expect Plan.of(office, 3, [0, 1]) is none     // Someone has no desk.
+}
+
+type Spot = Size where it < 7
+
+test "a swap is made exactly when the new plan keeps the rules" (
+  seed: Int,
+  limit: Spot,
+  swaps: List<(Spot, Spot)>,
+) {
+  office = random_office(seed, 7)
+  var plan = try Plan.of(office, limit, office.first_desks())
+  for (a, b) in swaps {
+    if a == b { continue }
+    before = plan.desk_of
+    after = before.map(desk => Size(if desk == a { b } else if desk == b { a } else { desk }))
+    is_allowed = is_legal(office, limit, after)
+    expect plan.swap(a, b) == is_allowed
+    expect plan.desk_of == if is_allowed { after } else { before }
+  }
+}
