@@ -71,3 +71,20 @@ pub fn is_legal(office: Office, limit: Int, desk_of: [Size]) -> Bool {
 
   moved <= limit
 }
+
+// Returns every way to give each person a desk of their own.
+pub fn all_seatings(office: Office) -> List<List<Size>> {
+  var seatings: List<List<Size>> = [[]]
+  for _ in office.people {
+    var longer = List<List<Size>>()
+    for seating in seatings {
+      for desk in 0..office.desks.size {
+        if not seating.has(desk) { longer.push(seating + [Size(desk)]) }
+      }
+    }
+
+    seatings = longer
+  }
+
+  seatings
+}

@@ -1,0 +1,63 @@
+import ./office { Office }
+import ./samples { all_seatings, corridor, is_legal, people_at, plain_desks, random_office, visits }
+
+fn search(
+  office: Office,
+  limit: Size,
+  patience: Patience = default_patience,
+  seed: Int = 1,
+) -> Improvement {
+  start = Plan.of(office, limit, office.first_desks()) else panic("the first plan is legal")
+  improve(start, patience, seed)
+}
+
+test "the plan keeps the rules, saves what was predicted, and no one swap betters it" (
+  seed: Int,
+  size: u8,
+  most_moves: u8,
+) {
+  (count, limit) = (size % 16, most_moves % 16)
+  office = random_office(seed, count)
+  best = search(office, limit, 20, seed)
+  walked = walking.total(office, best.plan.desk_of)
+  expect is_legal(office, limit, best.plan.desk_of)
+  expect best.saving == walking.total(office, office.first_desks()) - walked
+  for a in 0..count {
+    for b in 0..a {
+      var next = copy best.plan
+      if next.swap(a, b) { expect walking.total(office, next.desk_of) >= walked }
+    }
+  }
+}
+
+test "finds the best plan there is, in small offices" {
+  set_time_limit(120s)
+  office = random_office(each(0..40), 6)
+  seatings = all_seatings(office)
+  for limit in [1, 2, 3, 6] {
+    legal = seatings.filter(seating => is_legal(office, limit, seating))
+    least = legal.map(seating => walking.total(office, seating)).min()
+    expect walking.total(office, search(office, limit).plan.desk_of) == least
+  }
+}
+
+test "a pair changes ends of the corridor, though either one alone would walk further" {
+  // People 0 and 1 work mostly with each other, and also with person 2, who's fixed at the far end.
+  var people = people_at([0, 1, 9])
+  people[2].is_fixed = true
+  office = corridor(people, plain_desks(10), [visits(0, 1, 9), visits(0, 2, 1), visits(1, 2, 2)])
+  expect search(office, 2).plan.desk_of == [7, 8, 9]
+}
+
+test "a swap can't be undone until its ban has run out" {
+  office = corridor(people_at([0, 1]), plain_desks(3), [])
+  var plan = try Plan.of(office, 2, [0, 1])
+  var bans = Bans {}
+  swap = Swap { a: 0, b: 2, saving: 0 }
+  bans.add(plan, swap, 5)
+  make(edit plan, swap)
+  bans.step = 5
+  expect bans.forbids(plan, swap) and not bans.forbids(plan, Swap { a: 0, b: 1, saving: 0 })
+  bans.step = 6
+  expect not bans.forbids(plan, swap)
+}
