@@ -1,0 +1,54 @@
+import ./samples { all_seatings, corridor, is_legal, people_at, plain_desks, random_office, visits }
+
+test "a plan is found whenever there's one, with the fewest moves there can be" (
+  seed: Int,
+  most_moves: u8,
+) {
+  office = random_office(seed, 6, meets_needs: false)
+  limit = most_moves % 7
+  seatings = all_seatings(office)
+  fewest = [0, 1, 2, 3, 4, 5, 6].find_where(moves => seatings.any(s => is_legal(office, moves, s)))
+  plan = first_plan(office, limit) catch e {
+    match e {
+      :too_few_moves(needed) => expect needed > limit and fewest == needed
+      :no_desk(_) | :too_few_desks(_) => expect fewest is none
+    }
+
+    return
+  }
+
+  expect is_legal(office, limit, plan.desk_of) and fewest == plan.moved
+}
+
+test "one person's need can set off a chain of moves" {
+  var people = people_at([0, 1, 2]), desks = plain_desks(4)
+  people[0].needs = ["step-free"]
+  people[1].needs = ["quiet"]
+  desks[1].features = ["step-free", "quiet"]
+  desks[2].features = ["quiet"]
+  office = corridor(people, desks, [visits(1, 2, 1)])
+  expect first_plan(office, 3).desk_of == [1, 2, 0]
+  expect first_plan(office, 2) fails :too_few_moves(3)
+}
+
+test "of two desks that would do, the one nearer to colleagues is chosen" {
+  var people = people_at([2, each(0, 4)]), desks = plain_desks(5)
+  people[0].needs = ["quiet"]
+  for desk in [1, 3] { desks[desk].features = ["quiet"] }
+  nearer = if people[1].desk == 0 { 1 } else { 3 }
+  expect first_plan(corridor(people, desks, [visits(0, 1, 1)]), 1).desk_of[0] == nearer
+}
+
+test "needs that can't be met are reported" {
+  var people = people_at([0, 1]), desks = plain_desks(3)
+  people[1].needs = ["quiet"]
+  expect first_plan(corridor(people, desks, []), 2) fails :no_desk(1)
+
+  desks[0].features = ["quiet"]
+  people[0].is_fixed = true
+  expect first_plan(corridor(people, desks, []), 2) fails :too_few_desks(_)
+
+  people[0].is_fixed = false
+  people[1].is_fixed = true
+  expect first_plan(corridor(people, desks, []), 2) fails :no_desk(1)
+}
