@@ -1,0 +1,60 @@
+import random
+import ./samples { corridor, is_legal, people_at, plain_desks, random_office, visits }
+
+// Fails if a group could stay put, or someone could swap back, with no more walking.
+fn expect_no_idle_moves(office: Office, plan: Plan) {
+  first = office.first_desks()
+  var rivals = moves.groups(plan).map(group => {
+    List.filled_by(first.size, p => if group.people.has(p) { first[p] } else { plan.desk_of[p] })
+  })
+
+  for p, now in plan.desk_of {
+    if now == first[p] { continue }
+    rivals.push(plan.desk_of.map(d => if d == now {
+      first[p]
+    } else if d == first[p] {
+      now
+    } else {
+      d
+    }))
+  }
+
+  for rival in rivals.filter(rival => is_legal(office, plan.limit, rival)) {
+    expect walking.total(office, rival) > walking.total(office, plan.desk_of)
+  }
+}
+
+test "a new plan keeps the rules, and nobody moves for nothing" (
+  seed: Int,
+  size: u8,
+  most_moves: u8,
+  meets_needs: Bool,
+) {
+  office = random_office(seed, size % 24, meets_needs)
+  limit = most_moves % 24
+  plan = new_plan(office, limit, 30, seed) catch _ {
+    expect not meets_needs  // access.tests checks when that's right.
+    return
+  }
+
+  expect is_legal(office, limit, plan.desk_of)
+  expect_no_idle_moves(office, plan)
+  if meets_needs {
+    expect walking.total(office, plan.desk_of) <= walking.total(office, office.first_desks())
+  }
+}
+
+test "idle moves are taken back from any plan" (seed: Int) {
+  office = random_office(seed, 10)
+  var plan = try Plan.of(office, 10, office.first_desks()), rng = random.new(seed)
+  for _ in 0..20 { _ = plan.swap(rng.below(5), 5 + rng.below(5)) }
+  trimmed = without_idle_moves(plan)
+  expect_no_idle_moves(office, trimmed)
+  expect walking.total(office, trimmed.desk_of) <= walking.total(office, plan.desk_of)
+}
+
+test "a ring that saves nothing is dropped, though undoing it a swap at a time would cost" {
+  // Two pairs of neighbours trade places, with no change in anyone's walking.
+  office = corridor(people_at([0, 1, 4, 5]), plain_desks(6), [visits(0, 1, 1), visits(2, 3, 1)])
+  expect without_idle_moves(try Plan.of(office, 4, [4, 5, 1, 0])).moved == 0
+}
