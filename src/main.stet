@@ -2,12 +2,18 @@ import cli
 import io
 import system
 import ./office { Office }
+import ./planner
 import ./reading
-import ./walking
+import ./report
+import ./search
 
 // Improves an office's seating plan, so that people walk less to reach their colleagues.
 data Options {
   folder: cli.File,  // holds desks.csv, walkways.csv, people.csv and trips.csv
+  moves: Size,       // move at most N people
+  // stop after N steps that find no better plan
+  patience: search.Patience = search.default_patience,
+  seed: Int = 1,  // start the search's random choices from N
 }
 
 Options is cli.Cli { folder as "FOLDER" }
@@ -35,8 +41,11 @@ fn main() -> u8 {
     }
   }
 
-  walked = reading.Metres.units(walking.total(office, office.first_desks()))
-  io.with_stdout(add => add("Walking now: {walked} m\n")) catch e {
+  plan = planner.new_plan(office, options.moves, options.patience, options.seed) catch e {
+    return complain(1, report.explain(office, e))
+  }
+
+  io.with_stdout(add => add(report.describe(plan))) catch e {
     return complain(3, "the output is incomplete: {e}")
   }
 

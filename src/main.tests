@@ -2,6 +2,7 @@
 import server/scenarios { CommandResult, run_command, start_command, write_file }
 
 const example = embed "../example/"
+const example_output: [u8] = embed "../test/example.out"
 
 // Runs a test's commands on a machine that has the example in the folder `office`.
 fn with_example(scene: fn()) {
@@ -11,21 +12,92 @@ fn with_example(scene: fn()) {
   })
 }
 
-test "prints the example's walking" with scenarios {
+// Replaces the example's people and trips, and leaves its floor plan.
+fn write_staff(people: Str, trips: Str = "") {
+  write_file("office/people.csv", "person,desk,needs,fixed\n{people}")
+  write_file("office/trips.csv", "person,colleague,trips\n{trips}")
+}
+
+test "prints the example's new plan" with scenarios {
   with_example(() => {
-    expect run_command("office") == CommandResult { stdout: "Walking now: 4485.0 m\n" }
+    expect run_command("office --moves 5") == CommandResult { stdout: example_output.utf8_lossy() }
   })
+}
+
+test "with no moves allowed, nothing changes" with scenarios {
+  with_example(() => {
+    expect run_command("office --moves 0").stdout.ends_with("""
+      Order of moves
+      Nobody moves.
+
+      Walking before  4,485.0 m
+      Walking after   4,485.0 m
+      Walking saved       0.0 m
+      People moved            0  of at most 0
+
+      """)
+  })
+}
+
+test "a need is met even if that adds walking" with scenarios {
+  with_example(() => {
+    write_staff("Ada,G1,,yes\nBen,G2,quiet;standing,\n", "Ada,Ben,2\n")
+    expect run_command("office --moves 1").stdout == """
+      New plan
+      Ada  G1  fixed
+      Ben  U6  was G2
+
+      Order of moves
+      1.  Ben  moves from G2 to U6
+
+      Walking before    6.0 m
+      Walking after   107.0 m
+      Walking added   101.0 m  to meet access needs
+      People moved          1  of at most 1
+
+      """
+  })
+}
+
+test "needs that can't be met give exit code 1, and no plan" with scenarios {
+  (people, problem) = each(
+    ("Ada,U1,hoist,", "no desk meets Ada's needs (hoist)"),
+    ("Ada,U1,step-free,yes", "Ada is fixed at U1, which doesn't meet their needs (step-free)"),
+    (
+      "Ada,U1,quiet;standing,\nBen,U6,quiet;standing,",
+      "there are too few suitable desks, and Ada would go without",
+    ),
+    ("Ada,U1,quiet,\nBen,U2,quiet,", "meeting everyone's access needs takes --moves 2 or more"),
+  )
+  with_example(() => {
+    write_staff(people)
+    expect run_command("office --moves 1")
+      == CommandResult { exit_code: 1, stderr: "seating: {problem}\n" }
+  })
+}
+
+test "an office may be empty" with scenarios {
+  with_example(() => {
+    write_staff("")
+    write_file("office/desks.csv", "desk,features\n")
+    expect run_command("office --moves 3").stdout.ends_with("0  of at most 3\n")
+  })
+}
+
+test "a wrong option gives exit code 2" with scenarios {
+  options = each("", "--moves -1", "--moves 2 --patience 0")
+  with_example(() => { expect run_command("office {options}").exit_code == 2 })
 }
 
 test "a file that's missing or wrong gives exit code 2" with scenarios {
   with_example(() => {
-    expect run_command("x") == CommandResult {
+    expect run_command("x --moves 1") == CommandResult {
       exit_code: 2,
       stderr: "seating: \"x/desks.csv\": no such file or folder\n",
     }
 
     write_file("office/trips.csv", "person,colleague,trips\nAda,\u{1b}[2J,1\n")
-    expect run_command("office") == CommandResult {
+    expect run_command("office --moves 1") == CommandResult {
       exit_code: 2,
       stderr: "seating: trips.csv: line 2: there's no person called \"\\x1b[2J\"\n",
     }
@@ -34,7 +106,7 @@ test "a file that's missing or wrong gives exit code 2" with scenarios {
 
 test "a reader that goes away ends the tool with 141" with scenarios {
   with_example(() => {
-    process = start_command("office")
+    process = start_command("office --moves 1")
     process.close_output()
     expect process.wait_for_exit(1m) == 141
   })

@@ -10,6 +10,12 @@ pub type Step =
   | step_aside(person: Size)  // Clears their first desk, and waits for the new one to be free.
   | move_in(person: Size)     // Ends that wait.
 
+pub fn Step.person(self) -> Size {
+  match self {
+    :move(person) | :step_aside(person) | :move_in(person) => person
+  }
+}
+
 // Everyone who moves is in exactly one group, and no two groups share a desk.
 pub fn groups(plan: Plan) -> List<Group> {
   people = plan.office.people[..]

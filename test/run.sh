@@ -2,7 +2,7 @@
 # Tests the output and exit codes of the built program, $PROGRAM. It runs in an empty folder.
 set -eu
 
-example=$(dirname "$0")/../example
+here=$(dirname "$0")
 
 # Runs a command, saves what it prints in the files out and err, and checks its exit code.
 expect_exit() {
@@ -20,10 +20,10 @@ expect_text() {
   grep -qF -- "$2" "$1" || { echo "expected '$2' in $1, but got: $(cat "$1")"; exit 1; }
 }
 
-expect_exit 0 "$PROGRAM" "$example"
-expect_text out 'Walking now'
+expect_exit 0 "$PROGRAM" "$here/../example" --moves 5
+diff "$here/example.out" out
 
-expect_exit 2 "$PROGRAM" missing
+expect_exit 2 "$PROGRAM" missing --moves 5
 expect_text err 'no such file or folder'
 
 expect_exit 0 "$PROGRAM" --help
