@@ -1,0 +1,126 @@
+#!/usr/bin/env python3
+"""Runs the built program, $PROGRAM, on a large office, and checks all that it prints.
+
+Usage: large.py [DESKS [MOVES [COLLEAGUES]]], in an empty folder.
+"""
+import csv
+import os
+import random
+import re
+import subprocess
+import sys
+import time
+
+given = [int(word) for word in sys.argv[1:]]
+desk_count, limit, colleague_count = given + [2000, 200, 16][len(given):]
+rng = random.Random(1)
+
+# A floor is a grid of 10 by 5 pods of four desks, with a staircase at each end of its first row.
+# Lengths are in tenths of a metre.
+TO_POD, AISLE, STAIRS = 15, 50, 200
+
+
+def pod(desk):
+    return desk // 200, desk // 4 % 10, desk // 40 % 5
+
+
+def distance(a, b):
+    (floor_a, x_a, y_a), (floor_b, x_b, y_b) = pod(a), pod(b)
+    if floor_a == floor_b:
+        return 2 * TO_POD + AISLE * (abs(x_a - x_b) + abs(y_a - y_b))
+    aisles = y_a + y_b + min(x_a + x_b, 18 - x_a - x_b)
+    return 2 * TO_POD + AISLE * aisles + STAIRS * abs(floor_a - floor_b)
+
+
+def walkways():
+    for desk in range(desk_count):
+        yield f"D{desk}", pod(desk), TO_POD
+    for floor in range(pod(desk_count - 1)[0] + 1):
+        for x in range(10):
+            for y in range(5):
+                if x > 0:
+                    yield (floor, x - 1, y), (floor, x, y), AISLE
+                if y > 0:
+                    yield (floor, x, y - 1), (floor, x, y), AISLE
+        if floor > 0:
+            for x in (0, 9):
+                yield (floor - 1, x, 0), (floor, x, 0), STAIRS
+
+
+features = [
+    {name for name, has in [("step-free", desk < 400), ("standing", desk % 5 == 0)] if has}
+    for desk in range(desk_count)
+]
+
+# Teams of ten once sat together, but have drifted apart. One desk in twenty is empty.
+desks = list(range(desk_count))
+for a in rng.sample(range(desk_count), desk_count // 5):
+    b = rng.randrange(desk_count)
+    desks[a], desks[b] = desks[b], desks[a]
+first = desks[: desk_count * 19 // 20]
+people = range(len(first))
+fixed = {p for p in people if rng.random() < 0.03}
+needs = [{name for name in sorted(features[first[p]]) if rng.random() < 0.2} for p in people]
+for p in rng.sample(sorted(set(people) - fixed), min(limit, desk_count) // 20):
+    needs[p].add("step-free")
+
+trips = []
+for p in people:
+    for _ in range(colleague_count):
+        in_team = rng.random() < 12 / max(colleague_count, 16)
+        q = p // 10 * 10 + rng.randrange(10) if in_team else rng.choice(people)
+        if q != p and q in people:
+            trips.append((p, q, rng.randint(1, 10 if in_team else 2)))
+
+
+def write(name, header, rows):
+    with open(f"office/{name}.csv", "w", newline="") as file:
+        csv.writer(file).writerows([header.split(), *rows])
+
+
+os.makedirs("office", exist_ok=True)
+write("desks", "desk features", ((f"D{d}", ";".join(features[d])) for d in range(desk_count)))
+write("walkways", "from to metres", ((a, b, length / 10) for a, b, length in walkways()))
+write("trips", "person colleague trips", ((f"P{p}", f"P{q}", count) for p, q, count in trips))
+write(
+    "people",
+    "person desk needs fixed",
+    ((f"P{p}", f"D{first[p]}", ";".join(needs[p]), "yes" if p in fixed else "") for p in people),
+)
+
+started = time.monotonic()
+command = [os.environ["PROGRAM"], "office", "--moves", str(limit)]
+output = subprocess.run(command, check=True, stdout=subprocess.PIPE, text=True).stdout
+seconds = time.monotonic() - started
+seating, order, summary = output.split("\n\n")
+
+rows = re.findall(r"^P(\d+) +D(\d+)", seating, re.MULTILINE)
+assert [int(p) for p, _ in rows] == list(people), "everyone is listed once"
+new = [int(desk) for _, desk in rows]
+moved = sum(new[p] != first[p] for p in people)
+assert len(set(new)) == len(new), "nobody shares a desk"
+assert all(needs[p] <= features[new[p]] for p in people), "every need is met"
+assert all(new[p] == first[p] for p in fixed), "fixed people stay put"
+assert moved <= limit, "the limit is kept"
+
+occupant = {first[p]: p for p in people}
+for line in order.splitlines()[1:]:
+    p = int(re.search(r"P(\d+)", line)[1])
+    if left := re.search(r"(?:from|clears) D(\d+)", line):
+        assert occupant.pop(int(left[1])) == p, line
+    if taken := re.search(r"(?:to|at) D(\d+)", line):
+        assert occupant.setdefault(int(taken[1]), p) == p, line
+assert occupant == {new[p]: p for p in people}, "the moves end in the plan"
+
+
+def walking(desk_of):
+    return sum(count * distance(desk_of[p], desk_of[q]) for p, q, count in trips)
+
+
+before, after = walking(first), walking(new)
+printed = [int(re.sub(r"[,.]", "", line.split()[2])) for line in summary.splitlines()]
+assert printed == [before, after, before - after, moved], summary
+if not given:
+    assert after < 0.8 * before, "the plan is a good deal better"
+
+print(f"{desk_count} desks, {moved} moved, {1 - after / before:.2%} saved, in {seconds:.1f} s")
