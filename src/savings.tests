@@ -1,3 +1,4 @@
+import random
 import ./office { Office }
 import ./samples { corridor, is_legal, people_at, plain_desks, random_office, visits }
 import ./walking
@@ -15,7 +16,8 @@ fn plain_swap(plan: Plan, a: Size, b: Size) -> Swap? {
 
 fn expect_plain_answers(savings: Savings, plan: Plan) {
   var swaps = List<Swap>()
-  for a in 0..plan.occupant.size {
+  for a, row in savings.rows {
+    expect row.peaks == find_peaks(row.cells, savings.settled[..a])
     for b in 0..a {
       plain = plain_swap(plan, a, b)
       expect savings.get(a, b) == plain
@@ -58,4 +60,12 @@ test "savings are exact at the largest numbers that an office allows" {
   all_visits = [visits(0, 3, i32(trips)), visits(1, 2, i32(trips))]
   office = corridor(people_at([0, 5, 1, 4]), plain_desks(6), all_visits, gap)
   expect_plain_answers_through(office, [(0, 5), (1, 0), (4, 5), (0, 5), (2, 0), (1, 4), (3, 5)])
+}
+
+test "savings stay exact in an office so large that a swap shifts few of them" {
+  set_time_limit(120s)
+  seed = each(0..6)
+  var rng = random.new(seed)
+  swaps = List.filled_by(12, _ => (Size(rng.below(80)), Size(rng.below(80))))
+  expect_plain_answers_through(random_office(seed, 80), swaps)
 }
