@@ -17,4 +17,19 @@
 5. Each predicted saving equals a plain recalculation exactly.
 6. The moves can be carried out in the printed order: nobody is sent to a desk that's still taken,
    and they end in the printed plan.
-7. Nobody moves for nothing.
+7. Nobody moves for nothing: leaving out a chain or a ring of moves, or swapping one person back,
+   would add walking or leave a need unmet.
+
+## Other rules
+- Needs come before walking. If meeting them adds walking, the report says "Walking added".
+  Otherwise the new plan never has more walking than the old one.
+- A fixed person whose desk doesn't meet their needs is a contradiction, and no plan is printed.
+- Someone counts as moved once, if they end at another desk, even if they have to wait on the way.
+- In a ring of moves, one person clears their desk and waits, even if a spare desk is free. Only one
+  person waits at a time.
+- The same files, options and seed always give the same plan.
+- Names of people, desks and places match exactly, apart from spaces around them. Headings, features,
+  needs and `yes` or `no` ignore ASCII case. Blank rows are skipped.
+- Every desk has to be reachable from every other. A route may lead past another desk.
+- So that every saving is exact in 32 bits, no walk between desks may be over 100,000 km, and nor may
+  one person's trips, in both directions, times the longest walk. An office beyond that is refused.
