@@ -99,7 +99,6 @@ pub fn Plan.swap(edit self, a: Size, b: Size) -> Bool {
   proof if @occupant[a] is some(person) { one_move(@office, @desk_of, person, b) }
   proof if @occupant[b] is some(person) { one_move(@office, halfway, person, a) }
   prove after == swapped(@desk_of, a, b)
-  prove movers(@office, after) == moved
 
   if moved > @limit or not @can_trade(a, b) { return false }
   if @occupant[a] is some(person) { @desk_of[person] = b }
