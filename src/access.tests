@@ -1,4 +1,7 @@
-import ./samples { all_seatings, corridor, is_legal, people_at, plain_desks, random_office, visits }
+import ./plain
+import ./samples {
+  all_seatings, corridor, is_legal, people_at, plain_desks, random_building, random_office, visits,
+}
 
 test "a plan is found whenever there's one, with the fewest moves there can be" (
   seed: Int,
@@ -18,6 +21,15 @@ test "a plan is found whenever there's one, with the fewest moves there can be" 
   }
 
   expect is_legal(office, limit, plan.desk_of) and fewest == plan.moved
+}
+
+test "the desks are those that the whole table of prices gives, even in a tie" (
+  seed: Int,
+  size: u8,
+) {
+  for office in [random_office(seed, size % 20, false), random_building(seed, size % 50, false)] {
+    expect fewest_moves(office) == plain.fewest_moves(office)
+  }
 }
 
 test "one person's need can set off a chain of moves" {

@@ -1,6 +1,6 @@
 // Offices for the other tests to use.
 import random
-import ./floor_plan { Length }
+import ./floor_plan { Length, Walkway }
 import ./office { Desk, Office, Person, Trips, Visits }
 
 pub fn visits(from: Size, to: Size, trips: Trips) -> Visits { Visits { from, to, trips } }
@@ -28,6 +28,52 @@ pub fn corridor(
 // people may need something that their desks lack. The distances are few, so ties are common.
 pub fn random_office(seed: Int, desk_count: Size, meets_needs: Bool = true) -> Office {
   var rng = random.new(seed)
+  (people, desks, all_visits) = random_staff(edit rng, desk_count, meets_needs)
+  spots = List.filled_by(desk_count, _ => (rng.below(12), rng.below(12)))
+  distances = spots.map(a => spots.map(b => Length((a.0 - b.0).abs() + (a.1 - b.1).abs())))
+  Office(people, desks, distances, all_visits)
+}
+
+// The same, on a floor plan from `random_walkways`. Someone may work with nearly everyone.
+pub fn random_building(seed: Int, desk_count: Size, meets_needs: Bool = true) -> Office {
+  var rng = random.new(seed)
+  (people, desks, some_visits) = random_staff(edit rng, desk_count, meets_needs)
+  var all_visits = some_visits
+  if rng.chance(0.5) {
+    for p in 1..people.size { all_visits.push(visits(p, 0, Trips(rng.below(8)))) }
+  }
+
+  (place_count, walkways) = random_walkways(edit rng, desk_count)
+  Office(people, desks, floor_plan.distances(desk_count, place_count, walkways), all_visits)
+}
+
+// Returns a number of places, and walkways that join them all. Most desks are in pods, but some
+// lead to others. The lengths are either so short that ties are common, or up to 10 km.
+pub fn random_walkways(edit rng: random.Rng, desk_count: Size) -> (Size, List<Walkway>) {
+  pod_count = 1 + rng.below(desk_count + 1)
+  place_count = desk_count + pod_count
+  longest = [3, 50, 100_000][rng.below(3)]
+  var ends = List<(Int, Int)>()
+  for pod in desk_count + 1..place_count {
+    ends.push((pod, max(desk_count, pod - 1 - rng.below(3))))
+  }
+
+  for desk in 0..desk_count {
+    is_behind_desk = desk > 0 and rng.chance(0.1)
+    ends.push(
+      (desk, if is_behind_desk { rng.below(desk) } else { desk_count + rng.below(pod_count) })
+    )
+  }
+
+  for _ in 0..rng.below(pod_count) { ends.push((rng.below(place_count), rng.below(place_count))) }
+  (place_count, ends.map(((from, to)) => Walkway { from, to, length: Length(rng.below(longest)) }))
+}
+
+fn random_staff(
+  edit rng: random.Rng,
+  desk_count: Size,
+  meets_needs: Bool,
+) -> (List<Person>, List<Desk>, List<Visits>) {
   desks = List.filled_by(desk_count, d => Desk {
     name: "D{d}",
     features: ["step-free", "standing"].filter_map(f => if rng.chance(0.6) {
@@ -52,9 +98,7 @@ pub fn random_office(seed: Int, desk_count: Size, meets_needs: Bool = true) -> O
     if from != to { all_visits.push(visits(from, to, Trips(rng.below(10)))) }
   }
 
-  spots = List.filled_by(desk_count, _ => (rng.below(12), rng.below(12)))
-  distances = spots.map(a => spots.map(b => Length((a.0 - b.0).abs() + (a.1 - b.1).abs())))
-  Office(people, desks, distances, all_visits)
+  (people, desks, all_visits)
 }
 
 // The spec's rules again, written without the program's help.

@@ -1,5 +1,8 @@
 import ./office { Office }
-import ./samples { all_seatings, corridor, is_legal, people_at, plain_desks, random_office, visits }
+import ./plain
+import ./samples {
+  all_seatings, corridor, is_legal, people_at, plain_desks, random_building, random_office, visits,
+}
 
 fn search(
   office: Office,
@@ -28,6 +31,26 @@ test "the plan keeps the rules, saves what was predicted, and no one swap better
       if next.swap(a, b) { expect walking.total(office, next.desk_of) >= walked }
     }
   }
+}
+
+fn expect_plain_plan(office: Office, limit: Size, patience: Patience, seed: Int) {
+  expect search(office, limit, patience, seed).plan.desk_of
+    == plain.search(office, limit, office.first_desks(), patience, seed)
+}
+
+test "the plan is the one that scoring every swap at every step gives" (
+  seed: Int,
+  size: u8,
+  most_moves: u8,
+) {
+  expect_plain_plan(random_office(seed, size % 14), most_moves % 14, 40, seed)
+  expect_plain_plan(random_building(seed, size % 14), most_moves % 14, 40, seed)
+}
+
+test "and so it is in larger buildings" {
+  set_time_limit(120s)
+  seed = each(0..8)
+  expect_plain_plan(random_building(seed, 90), 4 + 5 * seed, 40, seed)
 }
 
 test "finds the best plan there is, in small offices" {
