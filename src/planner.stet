@@ -27,25 +27,32 @@ fn without_idle_moves(take plan: Plan) -> Plan {
   office = plan.office
   loop {
     moved = plan.moved
+    var is_in_group = List.filled(plan.desk_of.size, false)
     for group in moves.groups(plan) {
-      var desk_of = copy plan.desk_of
-      for person in group.people { desk_of[person] = office.people[person].desk }
-      adopt_unless_worse(edit plan, desk_of)
+      for person in group.people { is_in_group[person] = true }
+      take_back_unless_worse(edit plan, group.people, is_in_group)
+      for person in group.people { is_in_group[person] = false }
     }
 
     for p, person in office.people {
-      if plan.desk_of[p] == person.desk { continue }
-      var desk_of = copy plan.desk_of
-      if plan.occupant[person.desk] is some(other) { desk_of[other] = desk_of[p] }
-      desk_of[p] = person.desk
-      adopt_unless_worse(edit plan, desk_of)
+      desk = plan.desk_of[p]
+      if desk != person.desk and walking.saved_by_swap(plan, desk, person.desk) >= 0 {
+        _ = plan.swap(desk, person.desk)
+      }
     }
 
     if plan.moved == moved { return plan }
   }
 }
 
-fn adopt_unless_worse(edit plan: Plan, desk_of: [Size]) {
-  if walking.saved(plan.office, plan.desk_of, desk_of) < 0 { return }
+fn take_back_unless_worse(edit plan: Plan, group: [Size], is_in_group: [Bool]) {
+  people = plan.office.people[..]
+  saving = walking.saved(plan.office, plan.desk_of, group, person => {
+    if is_in_group[person] { people[person].desk } else { plan.desk_of[person] }
+  })
+
+  if saving < 0 { return }
+  var desk_of = copy plan.desk_of
+  for person in group { desk_of[person] = people[person].desk }
   if Plan.of(plan.office, plan.limit, desk_of) is some(other) { plan = other }
 }

@@ -20,8 +20,7 @@ pub fn improve(take start: Plan, patience: Patience, seed: Int) -> Improvement {
   claim identical(result.plan.office, old start.office), result.plan.limit == old start.limit
   claim result.saving >= 0
 
-  var plan = copy start, savings = Savings(start), saving = 0
-  var best = Improvement { plan: start, saving }
+  var plan = start, savings = Savings(plan), saving = 0, best = Best(plan)
   var bans = Bans {}, rng = random.new(seed), steps_in_vain = 0
   while steps_in_vain < patience {
     steps_in_vain += 1
@@ -37,14 +36,31 @@ pub fn improve(take start: Plan, patience: Patience, seed: Int) -> Improvement {
     make(edit plan, swap)
     savings.follow_swap(plan, swap.a, swap.b)
     saving += swap.saving
-
-    if saving > best.saving or (saving == best.saving and plan.moved < best.plan.moved) {
-      best = Improvement { plan, saving }
-      steps_in_vain = 0
-    }
+    if best.follow_swap(plan, swap, saving) { steps_in_vain = 0 }
   }
 
-  best
+  found = Plan.of(plan.office, plan.limit, best.desk_of) else panic("it was a plan before")
+  Improvement { plan: found, saving: best.saving }
+}
+
+// The best plan so far. `behind` has the people who have been swapped since, so that catching up
+// with a better plan needn't copy all of it.
+type Best { desk_of: List<Size>, moved: Size, saving: Int = 0, behind: Set<Size> = Set() }
+  claim @saving >= 0
+
+fn Best.new(plan: Plan) -> Best { Best { desk_of: plan.desk_of, moved: plan.moved } }
+
+// Takes note of a swap that `plan` has made. Returns true if that's now the best plan.
+fn Best.follow_swap(edit self, plan: Plan, swap: Swap, saving: Int) -> Bool {
+  for desk in [swap.a, swap.b] {
+    if plan.occupant[desk] is some(person) { @behind.add(person) }
+  }
+
+  if saving < @saving or (saving == @saving and plan.moved >= @moved) { return false }
+  for person in @behind { @desk_of[person] = plan.desk_of[person] }
+  @behind.clear()
+  (@moved, @saving) = (plan.moved, saving)
+  true
 }
 
 // Returns the best swap for each change in the number of people moved that the limit allows.
@@ -85,11 +101,11 @@ fn choose(plan: Plan, swaps: [Swap], edit rng: random.Rng) -> Swap? {
 
 // Makes the swap, and checks its predicted saving against a plain recalculation.
 fn make(edit plan: Plan, swap: Swap) {
-  before = copy plan.desk_of
-  if not plan.swap(swap.a, swap.b) { panic("the search only chooses swaps that keep the rules") }
-  if walking.saved(plan.office, before, plan.desk_of) != swap.saving {
+  if walking.saved_by_swap(plan, swap.a, swap.b) != swap.saving {
     panic("a swap's predicted saving equals a plain recalculation")
   }
+
+  if not plan.swap(swap.a, swap.b) { panic("the search only chooses swaps that keep the rules") }
 }
 
 // For a person and a desk that they left, the last step at which they may not go back.

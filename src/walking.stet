@@ -1,6 +1,7 @@
 // The plain way to add up walking, in tenths of a metre. It shares nothing with the vector code,
 // whose predictions it checks.
 import ./office { Colleague, Office }
+import ./plan { Plan }
 
 // Returns how far everyone walks in all, if person p sits at `desk_of[p]`.
 pub fn total(office: Office, desk_of: [Size]) -> Int {
@@ -15,19 +16,28 @@ pub fn total(office: Office, desk_of: [Size]) -> Int {
   walked
 }
 
-// Returns `total(before) - total(after)`, visiting only the pairs in which someone moved.
-pub fn saved(office: Office, before: [Size], after: [Size]) -> Int {
+// Returns how much less everyone would walk if each person p went from `before[p]` to `after(p)`.
+// `movers` lists, once each, those for whom the two differ.
+pub fn saved(office: Office, before: [Size], movers: [Size], after: fn(Size) -> Size) -> Int {
   var saving = 0
-  for person, colleagues in office.colleagues {
-    if before[person] == after[person] { continue }
-    for Colleague { person: other, trips } in colleagues {
+  for person in movers {
+    for Colleague { person: other, trips } in office.colleagues[person] {
       // The pair has been counted.
-      if other < person and before[other] != after[other] { continue }
+      if other < person and before[other] != after(other) { continue }
       was = office.distances[before[person]][before[other]]
-      now = office.distances[after[person]][after[other]]
+      now = office.distances[after(person)][after(other)]
       saving += Int(trips) * (was - now)
     }
   }
 
   saving
+}
+
+// The same, if the occupants of two desks swapped.
+pub fn saved_by_swap(plan: Plan, a: Size, b: Size) -> Int {
+  movers = [a, b].filter_map(desk => plan.occupant[desk])
+  saved(plan.office, plan.desk_of, movers, person => {
+    desk = plan.desk_of[person]
+    if desk == a { b } else if desk == b { a } else { desk }
+  })
 }
