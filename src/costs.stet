@@ -4,33 +4,36 @@
 // `Office.new` sees to it that every cost fits in an i32, so the loops use wrapping operators,
 // which need no test in each lane.
 import parallel
-import ./floor_plan { Length }
 import ./office { Colleague, Office }
+import ./routes { Tile, lanes }
 
 // Returns a row for each person, with a cost for each desk.
 pub fn product(office: Office, desk_of: [Size]) -> List<List<i32>> {
   parallel.map(office.colleagues, colleagues => product_row(office, desk_of, colleagues))
 }
 
-// Most pairs never work together, so a row only sums over the person's colleagues. It takes four
-// at a time, to load and store the row less often.
-fn product_row(office: Office, desk_of: [Size], colleagues: [Colleague]) -> List<i32> {
-  var row = List.filled(office.desks.size, i32(0))
-  for group in colleagues.chunks(4) {
-    if group is [a, b, c, d] {
-      add_four_multiples(
-        edit row,
-        [a.trips, b.trips, c.trips, d.trips],
-        office.distances[desk_of[a.person]],
-        office.distances[desk_of[b.person]],
-        office.distances[desk_of[c.person]],
-        office.distances[desk_of[d.person]],
-      )
-    } else {
-      for one in group {
-        add_multiple(edit row, one.trips, office.distances[desk_of[one.person]])
-      }
+// Most pairs never work together, so a row only sums over the person's colleagues.
+simd fn product_row(office: Office, desk_of: [Size], colleagues: [Colleague]) -> List<i32> {
+  spurs = office.distances.spurs[..]
+  var by_hub = List<i32>()
+  for block in 0..office.distances.block_count {
+    tiles = office.distances.to_block(block)
+    var sums: Tile = [0; lanes]
+    for Colleague { person, trips } in colleagues {
+      tile = tiles[spurs[desk_of[person]].hub]
+      for k in 0..lanes { sums[k] = sums[k] +% trips *% tile[k] }
     }
+
+    by_hub.extend(sums)
+  }
+
+  all_trips = colleagues.sum(colleague => Int(colleague.trips))
+  far_ends =
+    colleagues.sum(colleague => Int(colleague.trips) * spurs[desk_of[colleague.person]].length)
+  var row = spurs.map(spur => i32.wrap(by_hub[spur.hub] + all_trips * spur.length + far_ends))
+  for Colleague { person, trips } in colleagues {
+    desk = desk_of[person]
+    row[desk] = row[desk] -% 2 *% trips *% spurs[desk].length  // There's no walk to the same desk.
   }
 
   row
@@ -53,8 +56,11 @@ pub fn Change.of_swap(office: Office, a: Size, b: Size, from_a: Size?, from_b: S
     for colleague in office.colleagues[person] { trips[colleague.person] -= colleague.trips }
   }
 
-  (to_a, to_b) = (office.distances[a][..], office.distances[b][..])
-  Change { trips, lengths: List.filled_by(to_a.size, desk => to_b[desk] - to_a[desk]) }
+  lengths = List.filled_by(
+    office.desks.size,
+    desk => i32(office.distances.between(b, desk) - office.distances.between(a, desk)),
+  )
+  Change { trips, lengths }
 }
 
 pub fn update(edit costs: [List<i32>], change: Change) {
@@ -67,20 +73,4 @@ simd fn add_multiple(edit sums: [i32], factor: i32, row: [i32]) {
   require row.size == sums.size
 
   for i in 0..sums.size { sums[i] = sums[i] +% factor *% row[i] }
-}
-
-simd fn add_four_multiples(
-  edit sums: [i32],
-  factors: [i32; 4],
-  a: [Length],
-  b: [Length],
-  c: [Length],
-  d: [Length],
-) {
-  require a.size == sums.size, b.size == sums.size, c.size == sums.size, d.size == sums.size
-
-  for i in 0..sums.size {
-    first_two = factors[0] *% a[i] +% factors[1] *% b[i]
-    sums[i] = sums[i] +% first_two +% factors[2] *% c[i] +% factors[3] *% d[i]
-  }
 }

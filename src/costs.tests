@@ -1,10 +1,12 @@
+import ./plain
 import ./plan { Plan }
-import ./samples { random_office }
+import ./samples { random_building }
 
 fn plain_product(office: Office, desk_of: [Size]) -> List<List<i32>> {
-  office.colleagues.map(colleagues => office.distances.map(from_desk => {
-    i32(colleagues.sum(colleague => Int(colleague.trips) * from_desk[desk_of[colleague.person]]))
-  }))
+  List.filled_by(
+    desk_of.size,
+    p => List.filled_by(office.desks.size, desk => i32(plain.walk_from(office, desk_of, p, desk))),
+  )
 }
 
 test "the product is the plain one, and stays so through swaps" (
@@ -13,7 +15,7 @@ test "the product is the plain one, and stays so through swaps" (
   swaps: List<(u8, u8)>,
 ) {
   count = 2 + size % 40
-  office = random_office(seed, count)
+  office = random_building(seed, count)
   var plan = try Plan.of(office, count, office.first_desks())
   var costs = product(office, plan.desk_of)
   expect costs == plain_product(office, plan.desk_of)

@@ -1,6 +1,7 @@
 // The facts that a seating plan is judged by. People and desks are known by their positions in the
 // office's lists.
-import ./floor_plan { Length, max_length }
+import ./distances { Distances }
+import ./floor_plan { max_length }
 
 pub data Desk { name: Text, features: List<Text> = [] }
 
@@ -18,29 +19,23 @@ pub data Colleague { person: Size, trips: Trips }
 pub type Office {
   pub readonly people: List<Person>,
   pub readonly desks: List<Desk>,
-  pub readonly distances: List<List<Length>>,
+  pub readonly distances: Distances,
   pub readonly colleagues: List<List<Colleague>>,
 }
 
 // Someone's trips, times the longest walk between two desks, come to more than `max_length`.
 pub data TooManyTrips { person: Size }
 
-// `distances` has to be the same in both directions, as a floor plan's are.
 pub fn Office.new(
   take people: List<Person>,
   take desks: List<Desk>,
-  take distances: List<List<Length>>,
+  take distances: Distances,
   visits: [Visits],
 ) -> Office {
   require people.all(person => person.desk < desks.size)
-  require distances.size == desks.size, distances.all(row => row.size == desks.size)
+  require distances.spurs.size == desks.size
 
-  var longest = 1
-  for row in distances {
-    for length in row { longest = max(longest, Int(length)) }
-  }
-
-  colleagues = colleagues_of(people.size, visits, max_length / longest)
+  colleagues = colleagues_of(people.size, visits, max_length / max(distances.longest, 1))
   Office { people, desks, distances, colleagues }
 }
 

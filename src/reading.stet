@@ -1,5 +1,6 @@
 // Reads an office from the text of its four CSV files.
 import csv
+import ./distances { Distances }
 import ./floor_plan { Length, Walkway }
 import ./office { Desk, Office, Person, Trips, Visits }
 
@@ -69,7 +70,7 @@ fn read_visits(text: Str, person_names: Names) -> List<Visits> {
   visits
 }
 
-fn read_distances(text: Str, desks: [Desk], desk_names: Names) -> List<List<Length>> {
+fn read_distances(text: Str, desks: [Desk], desk_names: Names) -> Distances {
   var places = copy desk_names.positions, walkways = List<Walkway>()
   each_row("walkways.csv", text, ["from", "to", "metres"], cells => {
     if cells[0].is_empty() or cells[1].is_empty() {
@@ -85,7 +86,7 @@ fn read_distances(text: Str, desks: [Desk], desk_names: Names) -> List<List<Leng
     walkways.push(Walkway { from, to, length })
   })
 
-  floor_plan.distances(desks.size, places.size, walkways) catch e {
+  Distances(desks.size, places.size, walkways) catch e {
     problem = match e {
       :no_route(from, to) => "there's no way from {desks[from].name} to {desks[to].name}"
       :too_far(from, to) => "it's over 100,000 km from {desks[from].name} to {desks[to].name}"

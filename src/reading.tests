@@ -27,7 +27,7 @@ test "reads files as a spreadsheet saves them" {
     Person { name: "Lee, Ann", desk: 0, needs: ["quiet"] },
     Person { name: "Bo", desk: 1, is_fixed: true },
   ]
-  expect office.distances == [[0, 145], [145, 0]]
+  expect office.distances.between(0, 1) == 145 and office.distances.between(1, 0) == 145
   expect office.colleagues[0] == [Colleague { person: 1, trips: 3 }]
 }
 

@@ -1,5 +1,6 @@
 // Offices for the other tests to use.
 import random
+import ./distances { Distances }
 import ./floor_plan { Length, Walkway }
 import ./office { Desk, Office, Person, Trips, Visits }
 
@@ -20,8 +21,9 @@ pub fn corridor(
   gap: Int = 10,
 ) -> Office {
   count = desks.size
-  distances = List.filled_by(count, a => List.filled_by(count, b => Length((a - b).abs() * gap)))
-  Office(people, desks, distances, all_visits)
+  walkways =
+    List.filled_by(max(count - 1, 0), d => Walkway { from: d, to: d + 1, length: Length(gap) })
+  Office(people, desks, Distances(count, count, walkways), all_visits)
 }
 
 // Returns an office with some empty desks, fixed people and needs. If `meets_needs` is false,
@@ -30,8 +32,14 @@ pub fn random_office(seed: Int, desk_count: Size, meets_needs: Bool = true) -> O
   var rng = random.new(seed)
   (people, desks, all_visits) = random_staff(edit rng, desk_count, meets_needs)
   spots = List.filled_by(desk_count, _ => (rng.below(12), rng.below(12)))
-  distances = spots.map(a => spots.map(b => Length((a.0 - b.0).abs() + (a.1 - b.1).abs())))
-  Office(people, desks, distances, all_visits)
+  var walkways = List<Walkway>()
+  for from, a in spots {
+    for to, b in spots[..from] {
+      walkways.push(Walkway { from, to, length: Length((a.0 - b.0).abs() + (a.1 - b.1).abs()) })
+    }
+  }
+
+  Office(people, desks, Distances(desk_count, desk_count, walkways), all_visits)
 }
 
 // The same, on a floor plan from `random_walkways`. Someone may work with nearly everyone.
@@ -44,7 +52,7 @@ pub fn random_building(seed: Int, desk_count: Size, meets_needs: Bool = true) ->
   }
 
   (place_count, walkways) = random_walkways(edit rng, desk_count)
-  Office(people, desks, floor_plan.distances(desk_count, place_count, walkways), all_visits)
+  Office(people, desks, Distances(desk_count, place_count, walkways), all_visits)
 }
 
 // Returns a number of places, and walkways that join them all. Most desks are in pods, but some

@@ -120,7 +120,7 @@ fn savings_with(plan: Plan, product: [List<i32>], a: Size, count: Size) -> List<
     for colleague in plan.office.colleagues[person] {
       b = plan.desk_of[colleague.person]
       if b < count and savings[b] != barred {
-        savings[b] -= 2 * colleague.trips * plan.office.distances[a][b]
+        savings[b] -= i32(2 * Int(colleague.trips) * plan.office.distances.between(a, b))
       }
     }
   }

@@ -9,7 +9,8 @@ pub fn total(office: Office, desk_of: [Size]) -> Int {
   for person, colleagues in office.colleagues {
     for colleague in colleagues {
       if colleague.person < person { continue }  // The pair has been counted.
-      walked += Int(colleague.trips) * office.distances[desk_of[person]][desk_of[colleague.person]]
+      walked += Int(colleague.trips)
+        * office.distances.between(desk_of[person], desk_of[colleague.person])
     }
   }
 
@@ -24,8 +25,8 @@ pub fn saved(office: Office, before: [Size], movers: [Size], after: fn(Size) -> 
     for Colleague { person: other, trips } in office.colleagues[person] {
       // The pair has been counted.
       if other < person and before[other] != after(other) { continue }
-      was = office.distances[before[person]][before[other]]
-      now = office.distances[after(person)][after(other)]
+      was = office.distances.between(before[person], before[other])
+      now = office.distances.between(after(person), after(other))
       saving += Int(trips) * (was - now)
     }
   }
