@@ -9,7 +9,10 @@ import ./routes { Tile, lanes }
 
 // Returns a row for each person, with a cost for each desk.
 pub fn product(office: Office, desk_of: [Size]) -> List<List<i32>> {
-  parallel.map(office.colleagues, colleagues => product_row(office, desk_of, colleagues))
+  parallel.filled_by(
+    desk_of.size,
+    person => product_row(office, desk_of, office.colleagues(person)),
+  )
 }
 
 // Most pairs never work together, so a row only sums over the person's colleagues.
@@ -49,11 +52,11 @@ pub data Change {
 pub fn Change.of_swap(office: Office, a: Size, b: Size, from_a: Size?, from_b: Size?) -> Change {
   var trips = List.filled(office.people.size, i32(0))
   if from_a is some(person) {
-    for colleague in office.colleagues[person] { trips[colleague.person] += colleague.trips }
+    for colleague in office.colleagues(person) { trips[colleague.person] += colleague.trips }
   }
 
   if from_b is some(person) {
-    for colleague in office.colleagues[person] { trips[colleague.person] -= colleague.trips }
+    for colleague in office.colleagues(person) { trips[colleague.person] -= colleague.trips }
   }
 
   lengths = List.filled_by(

@@ -120,6 +120,7 @@ fn hubs_in_blocks(place_count: Size, walkways: [Walkway], spurs: [Spur]) -> List
   network = graph.Network.undirected(place_count, walkways.map(way => (Int(way.from), Int(way.to))))
     else panic("every walkway joins two of the places")
   lengths = walkways.map(way => u32(way.length))
+  // allow(slow-guard): there's only one start to check.
   from_first = network.shortest_paths([Int(spurs[0].hub)], lengths)
 
   var is_left = List.filled(place_count, false), seeds = List<(Int, Size)>()
@@ -138,7 +139,6 @@ fn hubs_in_blocks(place_count: Size, walkways: [Walkway], spurs: [Spur]) -> List
     if not is_left[seed] { continue }
     end = min(hubs.size + lanes, seeds.size)
 
-    // allow(slow-guard): there's only one start to check.
     search.start([graph.Step { to: seed, cost: 0 }])
     while hubs.size < end and search.next() is some((place, _)) {
       if replace(edit is_left[place], false) { hubs.push(place) }

@@ -11,16 +11,18 @@ pub data Person { name: Text, desk: Size, needs: List<Text> = [], is_fixed: Bool
 pub type Trips = i32 where 0 <= it <= max_length
 
 // How often one person walks to another's desk.
-pub data Visits { from: Size, to: Size, trips: Trips } where from != to
+pub data Visits { from: u32, to: u32, trips: Trips } where from != to
 
 // `trips` counts the walks between the two people in both directions.
-pub data Colleague { person: Size, trips: Trips }
+pub data Colleague { person: u32, trips: Trips }
 
 pub type Office {
   pub readonly people: List<Person>,
   pub readonly desks: List<Desk>,
   pub readonly distances: Distances,
-  pub readonly colleagues: List<List<Colleague>>,
+  pub readonly all_trips: List<Trips>,  // By person: their trips with everyone.
+  all_colleagues: List<Colleague>,      // Person p's run from `starts[p]` to `starts[p + 1]`.
+  starts: List<Size>,
 }
 
 // Someone's trips, times the longest walk between two desks, come to more than `max_length`.
@@ -35,29 +37,62 @@ pub fn Office.new(
   require people.all(person => person.desk < desks.size)
   require distances.spurs.size == desks.size
 
-  colleagues = colleagues_of(people.size, visits, max_length / max(distances.longest, 1))
-  Office { people, desks, distances, colleagues }
+  var sums = List.filled(people.size, 0), starts = List<Size>.filled(people.size + 1, 0)
+  for Visits { from, to, trips } in visits {
+    for person in [from, to] {
+      sums[person] += trips
+      starts[person] += Int(trips != 0)
+    }
+  }
+
+  max_trips = max_length / max(distances.longest, 1)
+  if sums.find_where(sum => sum > max_trips) is some(person) { fail TooManyTrips { person } }
+
+  // Each person's run is filled from its end, which leaves `starts` true to its name.
+  for person in 0..people.size { starts[person + 1] += starts[person] }
+  var all_colleagues = List.filled(starts[people.size], Colleague { person: 0, trips: 0 })
+  for Visits { from, to, trips } in reverse visits {
+    if trips == 0 { continue }
+    for (person, other) in [(from, to), (to, from)] {
+      starts[person] -= 1
+      all_colleagues[starts[person]] = Colleague { person: other, trips }
+    }
+  }
+
+  merge_repeats(edit all_colleagues, edit starts)
+  Office {
+    people,
+    desks,
+    distances,
+    all_trips: sums.map(sum => Trips(sum)),
+    all_colleagues,
+    starts,
+  }
 }
 
-// Lists each person's colleagues once each, in order. A pair with no trips is left out.
-fn colleagues_of(person_count: Size, visits: [Visits], max_trips: Int) -> List<List<Colleague>> {
-  var mentions = List.filled(person_count, List<Colleague>())
-  for Visits { from, to, trips } in visits {
-    if trips == 0 { continue }
-    mentions[from].push(Colleague { person: to, trips })
-    mentions[to].push(Colleague { person: from, trips })
+// Adds up the entries for the same colleague within each run, and closes the gaps.
+fn merge_repeats(edit colleagues: List<Colleague>, edit starts: [Size]) {
+  var latest_entry = List.filled(starts.size - 1, -1), count: Size = 0
+  for person in 0..starts.size - 1 {
+    first = count
+    for at in replace(edit starts[person], first)..starts[person + 1] {
+      colleague = colleagues[at]
+      if latest_entry[colleague.person] >= first {
+        colleagues[latest_entry[colleague.person]].trips += colleague.trips
+      } else {
+        (latest_entry[colleague.person], colleagues[count]) = (count, colleague)
+        count += 1
+      }
+    }
   }
 
-  for person, edit list in mentions {
-    if list.sum(colleague => Int(colleague.trips)) > max_trips { fail TooManyTrips { person } }
-    list.sort_by_int(colleague => colleague.person)
-    list = list.chunks_by(colleague => colleague.person).map(same => Colleague {
-      person: same[0].person,
-      trips: Trips(same.sum(colleague => colleague.trips)),
-    })
-  }
+  starts[starts.size - 1] = count
+  colleagues.truncate(count)
+}
 
-  mentions
+// Lists each of the person's colleagues once. A pair with no trips is left out.
+pub inline fn Office.colleagues(self, person: Size) -> [Colleague] {
+  @all_colleagues[@starts[person]..@starts[person + 1]]
 }
 
 // Returns the desk that each person has before anyone moves.

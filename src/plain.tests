@@ -34,9 +34,8 @@ pub fn fewest_moves(office: Office) -> List<Size> {
 
 // How far a person would walk from a desk, with their colleagues at `desk_of`.
 pub fn walk_from(office: Office, desk_of: [Size], person: Size, desk: Size) -> Int {
-  office.colleagues[person].sum(
-    c => Int(c.trips) * office.distances.between(desk, desk_of[c.person])
-  )
+  office.colleagues(person)
+    .sum(c => Int(c.trips) * office.distances.between(desk, desk_of[c.person]))
 }
 
 data Trade { a: Size, b: Size, saving: Int, extra: Int }
@@ -103,7 +102,7 @@ fn trade(office: Office, desk_of: [Size], occupant: [Int?], a: Size, b: Size) ->
     p = occupant[from] else continue
     if not office.may_sit(p, to) { return none }
     extra += Int(to != office.people[p].desk) - Int(from != office.people[p].desk)
-    for c in office.colleagues[p] {
+    for c in office.colleagues(p) {
       desk = desk_of[c.person]
       if desk == to { continue }  // The two stay as far apart as they were.
       saving += Int(c.trips)

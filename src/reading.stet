@@ -60,8 +60,8 @@ fn read_visits(text: Str, person_names: Names) -> List<Visits> {
     }
 
     visits.push(Visits {
-      from,
-      to,
+      from: u32(from),
+      to: u32(to),
       trips: to_trips(cells[2])
         else fail BadInput { message: "trips must be a whole number from 0 to 1,000,000,000" },
     })

@@ -28,7 +28,7 @@ test "reads files as a spreadsheet saves them" {
     Person { name: "Bo", desk: 1, is_fixed: true },
   ]
   expect office.distances.between(0, 1) == 145 and office.distances.between(1, 0) == 145
-  expect office.colleagues[0] == [Colleague { person: 1, trips: 3 }]
+  expect office.colleagues(0) == [Colleague { person: 1, trips: 3 }]
 }
 
 test "complains about desks" {

@@ -4,7 +4,9 @@ import ./distances { Distances }
 import ./floor_plan { Length, Walkway }
 import ./office { Desk, Office, Person, Trips, Visits }
 
-pub fn visits(from: Size, to: Size, trips: Trips) -> Visits { Visits { from, to, trips } }
+pub fn visits(from: Size, to: Size, trips: Trips) -> Visits {
+  Visits { from: u32(from), to: u32(to), trips }
+}
 
 pub fn plain_desks(count: Size) -> List<Desk> { List.filled_by(count, d => Desk { name: "D{d}" }) }
 

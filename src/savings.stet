@@ -117,7 +117,7 @@ fn savings_with(plan: Plan, product: [List<i32>], a: Size, count: Size) -> List<
   // Each gain supposes that the other person stays, so that the two end up together. In fact they
   // stay as far apart as they were.
   if plan.occupant[a] is some(person) {
-    for colleague in plan.office.colleagues[person] {
+    for colleague in plan.office.colleagues(person) {
       b = plan.desk_of[colleague.person]
       if b < count and savings[b] != barred {
         savings[b] -= i32(2 * Int(colleague.trips) * plan.office.distances.between(a, b))

@@ -6,8 +6,8 @@ import ./plan { Plan }
 // Returns how far everyone walks in all, if person p sits at `desk_of[p]`.
 pub fn total(office: Office, desk_of: [Size]) -> Int {
   var walked = 0
-  for person, colleagues in office.colleagues {
-    for colleague in colleagues {
+  for person in 0..office.people.size {
+    for colleague in office.colleagues(person) {
       if colleague.person < person { continue }  // The pair has been counted.
       walked += Int(colleague.trips)
         * office.distances.between(desk_of[person], desk_of[colleague.person])
@@ -22,7 +22,7 @@ pub fn total(office: Office, desk_of: [Size]) -> Int {
 pub fn saved(office: Office, before: [Size], movers: [Size], after: fn(Size) -> Size) -> Int {
   var saving = 0
   for person in movers {
-    for Colleague { person: other, trips } in office.colleagues[person] {
+    for Colleague { person: other, trips } in office.colleagues(person) {
       // The pair has been counted.
       if other < person and before[other] != after(other) { continue }
       was = office.distances.between(before[person], before[other])
