@@ -1,5 +1,6 @@
 // Finds a first plan that meets everyone's access needs, by moving as few people as possible.
-import graph
+import parallel
+import ./assignment
 import ./costs
 import ./office { Office }
 import ./plan { Plan }
@@ -15,8 +16,10 @@ pub fn first_plan(office: Office, limit: Size) -> Plan {
   first_desks = office.first_desks()
   if Plan.of(office, limit, first_desks) is some(plan) { return plan }
 
-  for person in 0..office.people.size {
-    if not has_any_desk(office, person) { fail Unmet.no_desk(person) }
+  for person, desk in first_desks {
+    if not office.may_sit(person, desk) and not has_any_desk(office, person) {
+      fail Unmet.no_desk(person)
+    }
   }
 
   desk_of = fewest_moves(office)
@@ -42,32 +45,66 @@ fn has_any_desk(office: Office, person: Size) -> Bool {
 // few as possible move. It breaks ties by a rough measure of walking, because if these moves use up
 // the limit, the search has little room to choose others.
 fn fewest_moves(office: Office) -> List<Size> {
-  // Each price outweighs everyone's share of the one below it, and they all fit in a u32.
+  tariff = Tariff(office)
+  homes: List<Size?> = List.filled_by(office.people.size, p => {
+    if office.may_sit(p, office.people[p].desk) { office.people[p].desk } else { none }
+  })
+
+  // Whoever has to move is sure to need their prices.
+  known = parallel.filled_by(homes.size, p => if homes[p] is none {
+    tariff.prices(p)
+  } else {
+    List<u32>()
+  })
+
+  assignment.cheapest(homes, office.desks.size, tariff.move_price, known, p => tariff.prices(p))
+}
+
+// Each price outweighs everyone's share of the one below it, and they all fit in a u32.
+const unmet_price = u32.max_value()
+
+type Tariff {
+  office: read Office,
+  first_desks: List<Size>,
+  move_price: Int,
+  walking_price: Int,
+  most_walking: Int,  // The furthest that anyone would walk in all, from any desk.
+}
+
+fn Tariff.new(office: Office) -> Tariff {
   count = office.people.size + 1
-  unmet_price = Int(u32.max_value())
-  move_price = unmet_price / count
-  walking_price = move_price / count
+  move_price = Int(unmet_price) / count
+  first_desks = office.first_desks()
+  most_walking = max(1, most_walking_from_any_desk(office, first_desks))
+  Tariff { office, first_desks, move_price, walking_price: move_price / count, most_walking }
+}
 
-  product = costs.product(office, office.first_desks())
-  var largest = 1
-  for row in product { largest = max(largest, Int(row.max() else 0)) }
+// Tries people in order of the most that they could walk, until nobody who's left could walk more.
+fn most_walking_from_any_desk(office: Office, desk_of: [Size]) -> Int {
+  furthest = desk_of.map(desk => office.distances.furthest[office.distances.spurs[desk].hub])
+  var bounds = Heap.of(
+    List.filled_by(desk_of.size, person => {
+      (office.colleagues(person).sum(c => Int(c.trips) * furthest[c.person]), Size(person))
+    }),
+    (a, b) => a.0 > b.0,
+  )
 
-  var prices = List<u32>()
-  for p, person in office.people {
-    for desk, cost in product[p] {
-      extra_walking = Int(cost) - product[p][person.desk]
-      price = if not office.may_sit(p, desk) {
-        unmet_price
-      } else if desk == person.desk {
-        0
-      } else {
-        move_price + walking_price * (largest + extra_walking) / (2 * largest)
-      }
-
-      prices.push(u32(price))
-    }
+  var most = 0
+  while bounds.pop((a, b) => a.0 > b.0) is some((bound, person)) and bound > most {
+    most =
+      max(most, Int(costs.product_row(office, desk_of, office.colleagues(person)).max() else 0))
   }
 
-  graph.min_cost_assignment(office.people.size, office.desks.size, prices)
-    .map(desk => Size(desk else panic("there are at least as many desks as people")))
+  most
+}
+
+fn Tariff.prices(self, person: Size) -> List<u32> {
+  walks = costs.product_row(@office, @first_desks, @office.colleagues(person))
+  first_desk = @first_desks[person]
+  List.filled_by(walks.size, desk => {
+    if not @office.may_sit(person, desk) { return unmet_price }
+    if desk == first_desk { return 0 }
+    extra_walking = Int(walks[desk]) - walks[first_desk]
+    u32(@move_price + @walking_price * (@most_walking + extra_walking) / (2 * @most_walking))
+  })
 }

@@ -16,7 +16,7 @@ pub fn product(office: Office, desk_of: [Size]) -> List<List<i32>> {
 }
 
 // Most pairs never work together, so a row only sums over the person's colleagues.
-simd fn product_row(office: Office, desk_of: [Size], colleagues: [Colleague]) -> List<i32> {
+pub simd fn product_row(office: Office, desk_of: [Size], colleagues: [Colleague]) -> List<i32> {
   spurs = office.distances.spurs[..]
   var by_hub = List<i32>()
   for block in 0..office.distances.block_count {

@@ -13,9 +13,13 @@ pub data Spur { hub: u32, length: Length }
 pub type Distances {
   pub readonly spurs: List<Spur>,  // By desk.
   pub readonly block_count: Size,
-  pub readonly longest: Int,  // The longest walk between two desks.
-  tiles: List<Tile>,          // By block, and then by hub.
+  pub readonly longest: Int,         // The longest walk between two desks.
+  pub readonly furthest: List<u32>,  // By hub: the longest walk from any of its desks.
+  tiles: List<Tile>,                 // By block, and then by hub.
 }
+
+// Stands for the length of the longest spur at a hub that only fills up the last block.
+const no_desk: i32 = -1
 
 pub type RouteError = no_route(from: Size, to: Size) | too_far(from: Size, to: Size)
 
@@ -24,7 +28,7 @@ pub fn Distances.new(desk_count: Size, place_count: Size, walkways: [Walkway]) -
   require desk_count <= place_count
 
   if desk_count == 0 {
-    return Distances { spurs: [], block_count: 0, longest: 0, tiles: [] }
+    return Distances { spurs: [], block_count: 0, longest: 0, furthest: [], tiles: [] }
   }
 
   Trunk { place_count: trunk_size, walkways: ways, spurs: spurs_to_places } =
@@ -38,25 +42,26 @@ pub fn Distances.new(desk_count: Size, place_count: Size, walkways: [Walkway]) -
   for hub, place in reverse hubs { hub_at[place] = u32(hub) }
   spurs = spurs_to_places.map(spur => Spur { ..spur, hub: hub_at[spur.hub] })
 
-  var longest_spurs = List.filled(hubs.size, i32(0)), longest = 0
-  var has_desk = List.filled(hubs.size, false)
+  var longest_spurs = List.filled(hubs.size, no_desk), furthest = List.filled(hubs.size, u32(0))
   for Spur { hub, length } in spurs {
-    if has_desk[hub] { longest = max(longest, Int(longest_spurs[hub]) + length) }
-    (longest_spurs[hub], has_desk[hub]) = (max(longest_spurs[hub], length), true)
+    if longest_spurs[hub] != no_desk {
+      furthest[hub] = max(furthest[hub], u32(longest_spurs[hub] + length))
+    }
+
+    longest_spurs[hub] = max(longest_spurs[hub], length)
   }
 
   hub_count = hubs.size
   block_count = hub_count / lanes
   var tiles = List<Tile>.filled(block_count * hub_count, [0; lanes])
-  var longest_by_block = List.filled(block_count, 0)
   parallel.each_index(block_count, block => {
     edit found = tiles.chunk(block, hub_count)
     routes.measure(hubs.chunk(block, lanes), hubs, edit found)
-    longest_by_block[block] = longest_from(block, found, longest_spurs, has_desk)
+    find_furthest(block, found, longest_spurs, edit furthest.chunk(block, lanes))
   })
 
-  longest = max(longest, longest_by_block.max() else 0)
-  distances = Distances { spurs, block_count, longest, tiles }
+  longest = Int(furthest.max() else 0)
+  distances = Distances { spurs, block_count, longest, furthest, tiles }
   if longest > max_length { fail first_too_far(distances) }
   distances
 }
@@ -120,6 +125,7 @@ fn hubs_in_blocks(place_count: Size, walkways: [Walkway], spurs: [Spur]) -> List
   network = graph.Network.undirected(place_count, walkways.map(way => (Int(way.from), Int(way.to))))
     else panic("every walkway joins two of the places")
   lengths = walkways.map(way => u32(way.length))
+
   // allow(slow-guard): there's only one start to check.
   from_first = network.shortest_paths([Int(spurs[0].hub)], lengths)
 
@@ -150,24 +156,22 @@ fn hubs_in_blocks(place_count: Size, walkways: [Walkway], spurs: [Spur]) -> List
   hubs
 }
 
-// Returns the longest walk from a desk in the block to a desk at another hub.
-simd fn longest_from(block: Size, tiles: [Tile], longest_spurs: [i32], has_desk: [Bool]) -> Int {
-  var furthest: Tile = [-1; lanes]
-  for hub, tile in tiles {
-    if not has_desk[hub] { continue }
-    (own_lane, spur) = (i32(hub - block * lanes), longest_spurs[hub])
+// Raises `furthest` to the longest walk from each of the block's hubs to a desk at another.
+simd fn find_furthest(block: Size, tiles: [Tile], longest_spurs: [i32], edit furthest: [u32]) {
+  var walks: Tile = [no_desk; lanes]
+  for hub, spur in longest_spurs {
+    if spur == no_desk { continue }
+    (own_lane, tile) = (i32(hub - block * lanes), copy tiles[hub])
     for k in 0..lanes {
-      furthest[k] = max(furthest[k], if i32(k) == own_lane { -1 } else { tile[k] + spur })
+      walks[k] = max(walks[k], if i32(k) == own_lane { no_desk } else { tile[k] + spur })
     }
   }
 
-  var longest = 0
-  for k, walk in furthest {
-    hub = block * lanes + k
-    if has_desk[hub] and walk >= 0 { longest = max(longest, Int(walk) + longest_spurs[hub]) }
+  for k, spur in longest_spurs.chunk(block, lanes) {
+    if spur != no_desk and walks[k] != no_desk {
+      furthest[k] = max(furthest[k], u32(walks[k]) + u32(spur))
+    }
   }
-
-  longest
 }
 
 fn first_too_far(distances: Distances) -> RouteError {

@@ -5,6 +5,10 @@ fn distances(desk_count: Size, place_count: Size, walkways: [Walkway]) -> List<L
   found = Distances(desk_count, place_count, walkways)
   rows = List.filled_by(desk_count, a => List.filled_by(desk_count, b => found.between(a, b)))
   expect found.longest == (rows.flatten().max() else 0)
+  for a, row in rows {
+    expect row.all(length => length <= found.furthest[found.spurs[a].hub])
+  }
+
   rows
 }
 
