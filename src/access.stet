@@ -66,6 +66,7 @@ const unmet_price = u32.max_value()
 type Tariff {
   office: read Office,
   first_desks: List<Size>,
+  first_hubs: List<u32>,
   move_price: Int,
   walking_price: Int,
   most_walking: Int,  // The furthest that anyone would walk in all, from any desk.
@@ -75,13 +76,21 @@ fn Tariff.new(office: Office) -> Tariff {
   count = office.people.size + 1
   move_price = Int(unmet_price) / count
   first_desks = office.first_desks()
-  most_walking = max(1, most_walking_from_any_desk(office, first_desks))
-  Tariff { office, first_desks, move_price, walking_price: move_price / count, most_walking }
+  first_hubs = costs.hubs(office, first_desks)
+  most_walking = max(1, most_walking_from_any_desk(office, first_desks, first_hubs))
+  Tariff {
+    office,
+    first_desks,
+    first_hubs,
+    move_price,
+    walking_price: move_price / count,
+    most_walking,
+  }
 }
 
 // Tries people in order of the most that they could walk, until nobody who's left could walk more.
-fn most_walking_from_any_desk(office: Office, desk_of: [Size]) -> Int {
-  furthest = desk_of.map(desk => office.distances.furthest[office.distances.spurs[desk].hub])
+fn most_walking_from_any_desk(office: Office, desk_of: [Size], hub_of: [u32]) -> Int {
+  furthest = hub_of.map(hub => office.distances.furthest[hub])
   var bounds = Heap.of(
     List.filled_by(desk_of.size, person => {
       (office.colleagues(person).sum(c => Int(c.trips) * furthest[c.person]), Size(person))
@@ -91,15 +100,14 @@ fn most_walking_from_any_desk(office: Office, desk_of: [Size]) -> Int {
 
   var most = 0
   while bounds.pop((a, b) => a.0 > b.0) is some((bound, person)) and bound > most {
-    most =
-      max(most, Int(costs.product_row(office, desk_of, office.colleagues(person)).max() else 0))
+    most = max(most, Int(costs.walks(office, desk_of, hub_of, person).max() else 0))
   }
 
   most
 }
 
 fn Tariff.prices(self, person: Size) -> List<u32> {
-  walks = costs.product_row(@office, @first_desks, @office.colleagues(person))
+  walks = costs.walks(@office, @first_desks, @first_hubs, person)
   first_desk = @first_desks[person]
   List.filled_by(walks.size, desk => {
     if not @office.may_sit(person, desk) { return unmet_price }

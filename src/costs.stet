@@ -1,79 +1,202 @@
 // How far each person would walk from each desk, if everyone else stayed where they are. That's the
-// product of two matrices: trips (person by person) times distances (person by desk).
+// product of two matrices: trips (person by person) times distances (person by hub). Most people
+// have so few colleagues that it's quicker to work out a tile of their row than to keep it all.
 //
-// `Office.new` sees to it that every cost fits in an i32, so the loops use wrapping operators,
-// which need no test in each lane.
+// A *cost* leaves out the spurs at the colleagues' ends of the walks, which are the same from any
+// desk. `Office.new` sees to it that every cost is at most `max_length`, so the loops use wrapping
+// operators, which need no test in each lane.
 import parallel
+import ./distances { Distances }
 import ./office { Colleague, Office }
+import ./plan { Plan }
 import ./routes { Tile, lanes }
 
-// Returns a row for each person, with a cost for each desk.
-pub fn product(office: Office, desk_of: [Size]) -> List<List<i32>> {
-  parallel.filled_by(
-    desk_of.size,
-    person => product_row(office, desk_of, office.colleagues(person)),
-  )
+// Someone with more colleagues than this has their row kept, and updated as those people move.
+const many_colleagues = 48
+
+// A desk is settled if its occupant is still where they started. An empty one is unsettled.
+pub type Standing = unsettled | settled | fixed
+
+// A desk and its occupant. An empty desk has no trips and no cost.
+pub data Seat { person: u32?, standing: Standing, hub: u32, spur: i32, trips: i32, cost: i32 }
+
+// How much less the occupant would walk at the end of a spur, given their cost at its hub.
+pub inline fn Seat.gain(self, cost_at_hub: i32, spur: i32) -> i32 {
+  @cost -% cost_at_hub -% @trips *% spur
 }
 
-// Most pairs never work together, so a row only sums over the person's colleagues.
-pub simd fn product_row(office: Office, desk_of: [Size], colleagues: [Colleague]) -> List<i32> {
-  spurs = office.distances.spurs[..]
-  var by_hub = List<i32>()
-  for block in 0..office.distances.block_count {
-    tiles = office.distances.to_block(block)
-    var sums: Tile = [0; lanes]
-    for Colleague { person, trips } in colleagues {
-      tile = tiles[spurs[desk_of[person]].hub]
-      for k in 0..lanes { sums[k] = sums[k] +% trips *% tile[k] }
+pub type Costs {
+  pub readonly office: read Office,
+  pub readonly seats: List<Seat>,  // By desk.
+  pub readonly hub_of: List<u32>,  // By person.
+  kept_rows: Map<u32, List<Tile>>,
+}
+
+// `office` is the plan's. It's passed by itself so that the plan can change while the costs live.
+pub fn Costs.new(office: Office, plan: Plan) -> Costs {
+  from office
+
+  hub_of = hubs(office, plan.desk_of)
+  var busy = List<u32>()
+  for person in 0..hub_of.size {
+    if office.colleagues(person).size > many_colleagues { busy.push(u32(person)) }
+  }
+
+  rows = parallel.map(
+    busy,
+    person => (person, product_row(office.distances, hub_of, office.colleagues(person))),
+  )
+  var costs = Costs { office, seats: [], hub_of, kept_rows: Map.of_pairs(rows) }
+  costs.seats = parallel.filled_by(plan.occupant.size, desk => costs.seat(plan, desk))
+  costs
+}
+
+fn Costs.seat(self, plan: Plan, desk: Size) -> Seat {
+  spur = @office.distances.spurs[desk]
+  empty = Seat {
+    person: none,
+    standing: :unsettled,
+    hub: spur.hub,
+    spur: spur.length,
+    trips: 0,
+    cost: 0,
+  }
+
+  person = plan.occupant[desk] else return empty
+  trips = @office.all_trips[person]
+  standing: Standing = if @office.people[person].is_fixed {
+    :fixed
+  } else if plan.is_settled(desk) {
+    :settled
+  } else {
+    :unsettled
+  }
+
+  Seat {
+    ..empty,
+    person: u32(person),
+    standing,
+    trips,
+    cost: @at_hub(u32(person), spur.hub) + trips * spur.length,
+  }
+}
+
+// Returns the person's costs at the hubs of a block.
+pub inline fn Costs.tile(self, sitter: u32?, block: Size) -> Tile {
+  person = sitter else return [0; lanes]
+  colleagues = @office.colleagues(person)
+  if colleagues.size > many_colleagues { return @kept_row(person)[block] }
+  product_tile(@office.distances.to_block(block), @hub_of, colleagues)
+}
+
+pub inline fn Costs.at_hub(self, sitter: u32?, hub: u32) -> i32 {
+  person = sitter else return 0
+  colleagues = @office.colleagues(person)
+  if colleagues.size > many_colleagues { return @kept_row(person)[hub / lanes][hub % lanes] }
+  var cost: i32 = 0
+  for colleague in colleagues {
+    cost = cost +% colleague.trips *% @office.distances.between_hubs(hub, @hub_of[colleague.person])
+  }
+
+  cost
+}
+
+fn Costs.kept_row(self, person: u32) -> [Tile] {
+  @kept_rows.get(person) else panic("everyone with many colleagues has their row kept")
+}
+
+// Each occupant's gain from a swap supposes that the other stays, so that the two end up together.
+// In fact they stay as far apart as they were, and this is what that takes off the saving.
+pub fn Costs.overlap(self, a: Size, b: Size) -> i32 {
+  (some(person), some(other)) = (@seats[a].person, @seats[b].person) else return 0
+  colleague =
+    @office.colleagues(person).first_where(colleague => colleague.person == other) else return 0
+  2 * (colleague.trips * @office.distances.between_hubs(@seats[a].hub, @seats[b].hub))
+}
+
+// Returns the walking that swapping two desks would save, whether or not the rules allow it.
+pub fn Costs.saving(self, a: Size, b: Size) -> i32 {
+  (first, second) = (@seats[a], @seats[b])
+  first.gain(@at_hub(first.person, second.hub), second.spur)
+    + second.gain(@at_hub(second.person, first.hub), first.spur)
+    - @overlap(a, b)
+}
+
+// Brings the costs up to date, once `plan` has swapped desks `a` and `b`.
+pub fn Costs.follow_swap(edit self, plan: Plan, a: Size, b: Size) {
+  for desk in [a, b] {
+    if plan.occupant[desk] is some(person) { @follow_move(plan, person, @seats[desk].hub) }
+  }
+
+  for desk in [a, b] { @seats[desk] = @seat(plan, desk) }
+}
+
+// A move changes the product by the outer product of the person's trips and a row of changes.
+simd fn Costs.follow_move(edit self, plan: Plan, person: Size, to: u32) {
+  from = replace(edit @hub_of[person], to)
+  if from == to { return }
+  distances = @office.distances
+  var changes = List<Tile>()
+  for Colleague { person: other, trips } in @office.colleagues(person) {
+    edit seat = @seats[plan.desk_of[other]]
+    seat.cost = seat.cost +% trips *% distances.change(from, to, seat.hub)
+
+    if @office.colleagues(other).size <= many_colleagues { continue }
+    for block in changes.size..distances.block_count {
+      changes.push(
+        with_multiple(distances.to_block(block)[to], -1, distances.to_block(block)[from])
+      )
     }
 
-    by_hub.extend(sums)
+    edit row = @kept_rows.get(other) else panic("everyone with many colleagues has their row kept")
+    for block, edit sums in row { sums = with_multiple(sums, trips, changes[block]) }
   }
+}
 
-  all_trips = colleagues.sum(colleague => Int(colleague.trips))
+// Returns the whole length of the person's walks from each desk, with the spurs at both ends.
+pub fn walks(office: Office, desk_of: [Size], hub_of: [u32], person: Size) -> List<i32> {
+  (spurs, colleagues) = (office.distances.spurs[..], office.colleagues(person))
+  by_hub = product_row(office.distances, hub_of, colleagues)
+  all_trips = office.all_trips[person]
   far_ends =
-    colleagues.sum(colleague => Int(colleague.trips) * spurs[desk_of[colleague.person]].length)
-  var row = spurs.map(spur => i32.wrap(by_hub[spur.hub] + all_trips * spur.length + far_ends))
-  for Colleague { person, trips } in colleagues {
-    desk = desk_of[person]
-    row[desk] = row[desk] -% 2 *% trips *% spurs[desk].length  // There's no walk to the same desk.
-  }
-
-  row
-}
-
-// A swap changes the product by the outer product of these two vectors.
-pub data Change {
-  trips: List<i32>,    // By person: trips with whoever left desk a, less those with whoever left b.
-  lengths: List<i32>,  // By desk: the distance to desk b, less the distance to a.
-}
-
-// `from_a` and `from_b` are the people who leave desks `a` and `b`.
-pub fn Change.of_swap(office: Office, a: Size, b: Size, from_a: Size?, from_b: Size?) -> Change {
-  var trips = List.filled(office.people.size, i32(0))
-  if from_a is some(person) {
-    for colleague in office.colleagues(person) { trips[colleague.person] += colleague.trips }
-  }
-
-  if from_b is some(person) {
-    for colleague in office.colleagues(person) { trips[colleague.person] -= colleague.trips }
-  }
-
-  lengths = List.filled_by(
-    office.desks.size,
-    desk => i32(office.distances.between(b, desk) - office.distances.between(a, desk)),
-  )
-  Change { trips, lengths }
-}
-
-pub fn update(edit costs: [List<i32>], change: Change) {
-  costs.parallel_each((person, edit row) => {
-    if change.trips[person] != 0 { add_multiple(edit row, change.trips[person], change.lengths) }
+    i32(colleagues.sum(colleague => colleague.trips * spurs[desk_of[colleague.person]].length))
+  var lengths = spurs.map(spur => {
+    by_hub[spur.hub / lanes][spur.hub % lanes] +% all_trips *% spur.length +% far_ends
   })
+
+  // There's no walk to someone at the same desk.
+  for colleague in colleagues {
+    desk = desk_of[colleague.person]
+    lengths[desk] -= 2 * (colleague.trips * spurs[desk].length)
+  }
+
+  lengths
 }
 
-simd fn add_multiple(edit sums: [i32], factor: i32, row: [i32]) {
-  require row.size == sums.size
+// Returns each person's hub.
+pub fn hubs(office: Office, desk_of: [Size]) -> List<u32> {
+  desk_of.map(desk => office.distances.spurs[desk].hub)
+}
 
-  for i in 0..sums.size { sums[i] = sums[i] +% factor *% row[i] }
+simd fn product_row(distances: Distances, hub_of: [u32], colleagues: [Colleague]) -> List<Tile> {
+  List.filled_by(
+    distances.block_count,
+    block => product_tile(distances.to_block(block), hub_of, colleagues),
+  )
+}
+
+// `tiles` has one tile for each hub.
+pub inline fn product_tile(tiles: [Tile], hub_of: [u32], colleagues: [Colleague]) -> Tile {
+  var sums: Tile = [0; lanes]
+  for Colleague { person, trips } in colleagues {
+    sums = with_multiple(sums, trips, tiles[hub_of[person]])
+  }
+
+  sums
+}
+
+pub inline fn with_multiple(sums: Tile, factor: i32, tile: Tile) -> Tile {
+  var total = sums
+  for k in 0..lanes { total[k] = total[k] +% factor *% tile[k] }
+  total
 }

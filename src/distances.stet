@@ -76,6 +76,11 @@ pub inline fn Distances.between_hubs(self, a: u32, b: u32) -> i32 {
   @tiles[b / lanes * @hub_count() + a][b % lanes]
 }
 
+// How much further it is to `hub` from hub `to` than from hub `from`.
+pub inline fn Distances.change(self, from: u32, to: u32, hub: u32) -> i32 {
+  @between_hubs(to, hub) - @between_hubs(from, hub)
+}
+
 pub inline fn Distances.between(self, a: Size, b: Size) -> Int {
   if a == b { return 0 }
   (from, to) = (@spurs[a], @spurs[b])

@@ -4,7 +4,7 @@
 // of the two desks involved are worked out afresh, and every other shifts by one multiplication
 // (Taillard's rule). That shift is zero unless a colleague of the two people is involved.
 import parallel
-import ./costs
+import ./table_costs as costs
 import ./plan { Plan }
 
 pub data Swap { a: Size, b: Size, saving: Int }
