@@ -1,0 +1,47 @@
+import random
+import ./samples { random_building }
+import ./walking
+
+fn expect_bounds_to_hold(hopes: Hopes, plan: Plan, costs: Costs) {
+  afresh = Hopes(costs)
+  for a, seat in costs.seats {
+    if seat.standing is :fixed { continue }
+    expect hopes.by_desk.chunk(a, hopes.width) == afresh.by_desk.chunk(a, hopes.width)
+    for b, other in costs.seats {
+      if a == b or other.standing is :fixed { continue }
+      block = other.hub / lanes
+      both = hopes.get(a, block) + hopes.get(b, seat.hub / lanes)
+      expect walking.saved_by_swap(plan, a, b) <= both
+      expect both <= hopes.bounds(a, seat, other.standing, block / lanes)[block % lanes]
+    }
+  }
+
+  expect hopes.groups.map(group => group.sorted()) == afresh.groups
+}
+
+test "no swap saves more than its bound, and one that changes involves a desk that's noted" (
+  seed: Int,
+  size: u8,
+) {
+  desk_count = 2 + size % 50
+  office = random_building(seed, desk_count)
+  var plan = try Plan.of(office, desk_count, office.first_desks())
+  var costs = Costs(office, plan), hopes = Hopes(costs), rng = random.new(seed)
+  for _ in 0..5 {
+    (a, b) = (Size(rng.below(desk_count)), Size(rng.below(desk_count)))
+    earlier = copy plan
+    if a == b or not plan.swap(a, b) { continue }
+    before = [(a, costs.seats[a]), (b, costs.seats[b])]
+    costs.follow_swap(plan, a, b)
+    var is_quiet = costs.seats.map(seat => seat.standing is not :fixed)
+    hopes.follow_swap(plan, costs, before, desk => { is_quiet[desk] = false })
+    expect_bounds_to_hold(hopes, plan, costs)
+    for c in 0..desk_count {
+      for d in 0..c {
+        if is_quiet[c] and is_quiet[d] {
+          expect walking.saved_by_swap(plan, c, d) == walking.saved_by_swap(earlier, c, d)
+        }
+      }
+    }
+  }
+}
