@@ -1,210 +1,320 @@
-// The walking that each possible swap would save, kept up to date as swaps are made.
+// Finds the swap that saves most, as the plan changes.
 //
-// A swap's saving comes from four entries of the product in costs.stet. After a swap, the savings
-// of the two desks involved are worked out afresh, and every other shifts by one multiplication
-// (Taillard's rule). That shift is zero unless a colleague of the two people is involved.
-import parallel
-import ./table_costs as costs
+// Every swap is scored at the start, and each desk keeps its peak. A swap's saving only changes
+// when one of its two occupants moves, or a colleague of theirs does. That desk's peak is then
+// replaced by a bound from hopes.stet, and its swaps are scored again once that's the highest.
+//
+// So every swap is *covered*: it's held, or it comes no earlier, in the order of `beats`, than the
+// peak of one of its two desks. If the first peak of all is a swap that still saves that much, no
+// other can be better.
+import ./all_swaps { no_saving }
+import ./bans { Bans }
+import ./costs { Costs, Seat, Standing }
+import ./hopes { Hopes, no_hope }
+import ./office { Office }
+import ./peaks { Peaks }
 import ./plan { Plan }
+import ./routes { Tile, lanes }
 
 pub data Swap { a: Size, b: Size, saving: Int }
 
+// How many more people would have moved after a swap. It's negative if someone goes back to their
+// first desk, and otherwise it's the number of the two desks that are settled.
+pub type Extra = Int where -2 <= it <= 2
+
 pub type Savings {
-  costs: List<List<i32>>,
-  rows: List<Row>,
-  settled: List<Mask>,  // By desk: whether its occupant is still where they started.
+  costs: Costs,
+  hopes: Hopes,
+  boards: List<Board>,      // By `Extra`, from -2.
+  first_owner: List<u32?>,  // By desk.
+  bounds: List<Tile>,       // Scratch space for `best_partner`.
 }
 
-// Row a has the saving for swapping desk a with each desk before it.
-type Row { cells: List<i32>, peaks: Peaks }
+// The swaps that have one `Extra`.
+type Board {
+  extra: Extra,
+  peaks: Peaks,
+  partners: List<u32>,      // By desk: the other one in its peak, or itself if that's only a bound.
+  changed: List<u32> = [],  // The desks whose peaks are out of date.
+  is_changed: List<Bool>,
+  held: List<Held> = [],
+}
 
-// A row's largest savings, apart from zeros, with a settled desk and with any other.
-type Peaks { settled: i32 = barred, unsettled: i32 = barred }
+// A banned swap, which is kept apart so that it doesn't hide its desk's next best.
+type Held { swap: Swap, last_step: Int }
 
-// The largest i32 for true and the smallest for false, so that `min` keeps a saving or bars it.
-type Mask = i32
-const is_set = i32.max_value()
+// `office` is the plan's.
+pub fn Savings.new(office: Office, plan: Plan) -> Savings {
+  from office
 
-// Changing one cell costs about as much as a vector pass over the cache line that it's in.
-const cells_per_cache_line = 16
-
-// Stands for a swap that would move a fixed person, or leave a need unmet. No saving is this low,
-// since each of the two people gains or loses at most `max_length`.
-const barred = i32.min_value()
-
-pub fn Savings.new(plan: Plan) -> Savings {
-  product = costs.product(plan.office, plan.desk_of)
-  settled = List.filled_by(plan.occupant.size, desk => settled_mask(plan, desk))
-  rows = parallel.filled_by(settled.size, a => {
-    cells = savings_with(plan, product, a, a)
-    Row { peaks: find_peaks(cells, settled[..a]), cells }
+  costs = Costs(office, plan)
+  desk_count = costs.seats.size
+  var boards = List.filled_by(5, n => Board {
+    extra: n - 2,
+    peaks: Peaks(desk_count),
+    partners: List.filled_by(desk_count, desk => u32(desk)),
+    is_changed: List.filled(desk_count, false),
   })
 
-  Savings { costs: product, rows, settled }
+  for desk, peaks in all_swaps.peaks(plan, costs) {
+    standing = costs.seats[desk].standing
+    if standing is :fixed { continue }
+    for other, peak in peaks { boards[2 + Int(standing) + other].peaks.set(desk, peak) }
+    if standing is :unsettled {
+      for edit board in boards[..2] { board.note_change(desk) }
+    }
+  }
+
+  var first_owner = List<u32?>.filled(desk_count, none)
+  for p, person in office.people { first_owner[person.desk] = u32(p) }
+  hopes = Hopes(costs)
+  bounds = List<Tile>.filled(hopes.width, [0; lanes])
+  Savings { costs, hopes, boards, first_owner, bounds }
 }
 
 // Brings the savings up to date, once `plan` has swapped desks `a` and `b`.
 pub fn Savings.follow_swap(edit self, plan: Plan, a: Size, b: Size) {
-  change = costs.Change.of_swap(plan.office, a, b, plan.occupant[b], plan.occupant[a])
-  costs.update(edit @costs, change)
-  for desk in [a, b] { @settled[desk] = settled_mask(plan, desk) }
-
-  shift = Shift(plan, change)
-  (product, settled) = (@costs[..], @settled[..])
-  (with_a, with_b) = parallel.both_complete(
-    () => savings_with(plan, product, a, settled.size),
-    () => savings_with(plan, product, b, settled.size),
-  )
-
-  @rows.parallel_each((desk, edit row) => {
-    var is_stale = true
-    if desk == a or desk == b {
-      row.cells.copy_from(if desk == a { with_a[..desk] } else { with_b[..desk] })
-    } else {
-      is_stale = row.shift(desk, shift, settled)
+  before = [(a, @costs.seats[a]), (b, @costs.seats[b])]
+  @costs.follow_swap(plan, a, b)
+  edit boards = @boards[..]
+  (seats, first_owner) = (@costs.seats[..], @first_owner[..])
+  @hopes.follow_swap(plan, @costs, before, desk => {
+    if seats[desk].standing is :settled and desk != a and desk != b {
+      for edit board in boards[3..] { board.note_change(desk) }
+      return
     }
 
-    // Taillard's rule doesn't hold for the two desks themselves.
-    if a < desk { is_stale |= row.set(a, with_a[desk], settled[a]) }
-    if b < desk { is_stale |= row.set(b, with_b[desk], settled[b]) }
-    if is_stale { row.peaks = find_peaks(row.cells, settled[..desk]) }
+    for edit board in boards { board.note_change(desk) }
+
+    // Whoever started at this desk would swap with its occupant to go back.
+    if first_owner[desk] is some(person) {
+      for edit board in boards[..2] { board.note_change(plan.desk_of[person]) }
+    }
   })
 }
 
-// Returns none if either occupant may not have the other's desk.
-pub fn Savings.get(self, a: Size, b: Size) -> Swap? {
-  require a != b
-
-  saving = @rows[max(a, b)].cells[min(a, b)]
-  if saving == barred { none } else { Swap { a, b, saving } }
+inline fn Board.note_change(edit self, desk: Size) {
+  if not replace(edit @is_changed[desk], true) { @changed.push(u32(desk)) }
 }
 
-// Returns the swap that saves most, or loses least, among those that involve this many settled
-// people and that `accept` passes. It leaves out swaps that make no difference to the walking.
-pub fn Savings.best(self, settled_count: Int, accept: fn(Swap) -> Bool) -> Swap? {
-  var best: Swap? = none, to_beat = barred
-  for a, row in @rows {
-    wanted = settled_count - Int(@settled[a] == is_set)
-    peak = match wanted {
-      0 => row.peaks.unsettled
-      1 => row.peaks.settled
-      else => barred
+// Returns the swap with this `extra` that saves most, or loses least, if that's at least `least`.
+// It leaves out swaps that the rules don't allow, banned ones unless they save more than `record`,
+// and those that make no difference to the walking unless someone goes back to their first desk.
+pub simd fn Savings.best(
+  edit self,
+  plan: Plan,
+  bans: Bans,
+  extra: Extra,
+  least: Int,
+  record: Int,
+) -> Swap? {
+  edit board = @boards[extra + 2]
+  for desk in board.changed { board.is_changed[desk] = false }
+  while board.changed.pop() is some(desk) {
+    if extra < 0 {
+      board.score_return(plan, bans, @costs, desk)
+    } else {
+      board.set_bound(@costs, @hopes, desk)
     }
+  }
 
-    if peak <= to_beat { continue }
-
-    for b, saving in row.cells {
-      if saving <= to_beat or saving == 0 or Int(@settled[b] == is_set) != wanted { continue }
-      swap = Swap { a, b, saving }
-      if accept(swap) { (best, to_beat) = (swap, saving) }
+  board.release(plan, bans)
+  var best: Swap? = none
+  while best is none and board.first_peak(plan, least) is some(peak) {
+    if board.is_current(plan, @costs, peak) and bans.end(plan, peak.a, peak.b) is none {
+      best = peak
+    } else if extra < 0 {
+      board.score_return(plan, bans, @costs, peak.a)
+    } else {
+      board.score_again(plan, bans, @costs, edit @hopes, edit @bounds, peak.a)
     }
+  }
+
+  // This comes last, since scoring a desk's swaps can hold some.
+  for Held { swap, .. } in board.held {
+    if swap.saving <= record or swap.saving < least { continue }
+    if best is some(other) and not board.beats(plan, swap, other) { continue }
+    if board.is_current(plan, @costs, swap) { best = swap }
   }
 
   best
 }
 
-fn settled_mask(plan: Plan, desk: Size) -> Mask {
-  if plan.is_settled(desk) { is_set } else { ~is_set }
+// A tie goes to the first person who would go back, or else to the first pair of desks. A bound
+// comes before any swap that saves as much.
+inline fn Board.beats(self, plan: Plan, first: Swap, second: Swap) -> Bool {
+  if first.saving != second.saving { return first.saving > second.saving }
+  @tie_break(plan, first) < @tie_break(plan, second)
 }
 
-// Returns the saving for swapping desk `a` with each of the first `count` desks.
-fn savings_with(plan: Plan, product: [List<i32>], a: Size, count: Size) -> List<i32> {
-  var savings = List.filled_by(count, b => {
-    if not plan.can_trade(a, b) { return barred }
-    gain(plan, product, a, b) + gain(plan, product, b, a)
+inline fn Board.tie_break(self, plan: Plan, swap: Swap) -> (Int, Int) {
+  if swap.a == swap.b { return (-1, 0) }
+  if @extra < 0 {
+    (plan.occupant[swap.a] else -1, 0)
+  } else {
+    (max(swap.a, swap.b), min(swap.a, swap.b))
+  }
+}
+
+inline fn Board.peak(self, desk: Size) -> Swap {
+  Swap { a: desk, b: @partners[desk], saving: @peaks.get(desk) }
+}
+
+inline fn Board.set_peak(edit self, swap: Swap) {
+  @peaks.set(swap.a, i32(swap.saving))
+  @partners[swap.a] = u32(swap.b)
+}
+
+inline fn no_swap(desk: Size) -> Swap { Swap { a: desk, b: desk, saving: no_saving } }
+
+inline fn Board.first_peak(self, plan: Plan, least: Int) -> Swap? {
+  highest = @peaks.highest()
+  if highest < least or highest == no_saving { return none }
+  var first = no_swap(0)
+  @peaks.each_with(highest, desk => {
+    if @beats(plan, @peak(desk), first) { first = @peak(desk) }
   })
 
-  // Each gain supposes that the other person stays, so that the two end up together. In fact they
-  // stay as far apart as they were.
-  if plan.occupant[a] is some(person) {
-    for colleague in plan.office.colleagues(person) {
-      b = plan.desk_of[colleague.person]
-      if b < count and savings[b] != barred {
-        savings[b] -= i32(2 * Int(colleague.trips) * plan.office.distances.between(a, b))
-      }
+  first
+}
+
+// Whether a swap that was once on this board still belongs there, with the same saving.
+fn Board.is_current(self, plan: Plan, costs: Costs, swap: Swap) -> Bool {
+  swap.a != swap.b
+    and (@extra >= 0 or first_desk_of_occupant(plan, swap.a) == swap.b)
+    and @admits(plan, swap)
+    and costs.saving(swap.a, swap.b) == swap.saving
+}
+
+inline fn Board.admits(self, plan: Plan, swap: Swap) -> Bool {
+  plan.extra_movers(swap.a, swap.b) == @extra and plan.can_trade(swap.a, swap.b)
+}
+
+fn first_desk_of_occupant(plan: Plan, desk: Size) -> Size? {
+  plan.office.people[try plan.occupant[desk]].desk
+}
+
+// Hands each swap whose ban has run out back to its desk.
+inline fn Board.release(edit self, plan: Plan, bans: Bans) {
+  for at in reverse 0..@held.size {
+    if @held[at].last_step >= bans.step { continue }
+    swap = @held.swap_remove(at).swap
+    if @beats(plan, swap, @peak(swap.a)) { @set_peak(swap) }
+  }
+}
+
+// Returns true if the swap belongs on this board and isn't banned. A banned one is held.
+fn Board.accept(edit self, plan: Plan, bans: Bans, swap: Swap) -> Bool {
+  if not @admits(plan, swap) { return false }
+  last_step = bans.end(plan, swap.a, swap.b) else return true
+  @held.push(Held { swap, last_step })
+  false
+}
+
+// Scores the one swap that takes this desk's occupant back to their first desk.
+inline fn Board.score_return(edit self, plan: Plan, bans: Bans, costs: Costs, desk: Size) {
+  var peak = no_swap(desk)
+  if first_desk_of_occupant(plan, desk) is some(b)
+      and b != desk
+      and plan.extra_movers(desk, b) == @extra {
+    swap = Swap { a: desk, b, saving: costs.saving(desk, b) }
+    if @accept(plan, bans, swap) { peak = swap }
+  }
+
+  @set_peak(peak)
+}
+
+// The standing that a desk's partners have on this board, if it has any.
+inline fn Board.partner_standing(self, seat: Seat) -> Standing? {
+  if seat.standing is :fixed { return none }
+  match @extra - Int(seat.standing) {
+    0 => :unsettled
+    1 => :settled
+    else => none
+  }
+}
+
+inline fn Board.set_bound(edit self, costs: Costs, hopes: Hopes, desk: Size) {
+  seat = costs.seats[desk]
+  var highest: Tile = [no_saving; lanes]
+  if @partner_standing(seat) is some(standing) {
+    for n in 0..hopes.width {
+      bounds = hopes.bounds(desk, seat, standing, n)
+      for k in 0..lanes { highest[k] = max(highest[k], bounds[k]) }
     }
   }
 
-  savings
+  @set_peak(Swap { a: desk, b: desk, saving: highest_in(highest) })
 }
 
-// How much less the occupant of `from` would walk at `to`, if nobody else moved.
-fn gain(plan: Plan, product: [List<i32>], from: Size, to: Size) -> i32 {
-  person = plan.occupant[from] else return 0
-  product[person][from] - product[person][to]
+inline fn highest_in(tile: Tile) -> i32 {
+  var highest = no_saving
+  for k in 0..lanes { highest = max(highest, tile[k]) }
+  highest
 }
 
-// A `costs.Change` with both vectors listed by desk. `affected` is where `trips` isn't zero.
-type Shift { trips: List<i32>, lengths: [i32], affected: List<Size> }
-
-fn Shift.new(plan: Plan, change: costs.Change) -> Shift {
-  from change
-
-  trips = plan.occupant.map(sitter => if sitter is some(p) { change.trips[p] } else { i32(0) })
-  var affected = List<Size>()
-  for desk, count in trips {
-    if count != 0 { affected.push(desk) }
-  }
-
-  Shift { trips, lengths: change.lengths, affected }
-}
-
-// Applies Taillard's rule to this desk's row. Returns true if the peaks have to be found again.
-fn Row.shift(edit self, desk: Size, shift: Shift, settled: [Mask]) -> Bool {
-  Shift { trips, lengths, affected } = shift
-  if trips[desk] != 0 or affected.size * cells_per_cache_line > trips.size {
-    shift_all(edit @cells, trips[desk], lengths[desk], trips[..desk], lengths[..desk])
-    return true
-  }
-
-  others = affected[..affected.partition_point(other => other < desk)]
-  for other in others { @cells.prefetch(other) }
-  var is_stale = false
-  for other in others {
-    saving = shifted(@cells[other], -trips[other], lengths[desk] - lengths[other])
-    is_stale |= @set(other, saving, settled[other])
-  }
-
-  is_stale
-}
-
-// Returns true if the cell may have held a peak, so that the peaks have to be found again.
-fn Row.set(edit self, desk: Size, saving: i32, settled: Mask) -> Bool {
-  had = replace(edit @cells[desk], saving)
-  was_peak = had != barred and (had == @peaks.settled or had == @peaks.unsettled)
-  @peaks.include(saving, settled)
-  was_peak
-}
-
-inline fn Peaks.include(edit self, saving: i32, settled: Mask) {
-  score = if saving == 0 { barred } else { saving }
-  @settled = max(@settled, min(score, settled))
-  @unsettled = max(@unsettled, min(score, ~settled))
-}
-
-simd fn find_peaks(cells: [i32], settled: [Mask]) -> Peaks {
-  require settled.size == cells.size
-
-  var peaks = Peaks {}
-  for b in 0..cells.size { peaks.include(cells[b], settled[b]) }
-  peaks
-}
-
-// Taillard's rule. The product may wrap, but the saving that it leads to fits, and so is exact.
-inline fn shifted(saving: i32, trips: i32, length: i32) -> i32 {
-  if saving == barred { barred } else { saving +% trips *% length }
-}
-
-simd fn shift_all(
-  edit cells: [i32],
-  own_trips: i32,
-  own_length: i32,
-  trips: [i32],
-  lengths: [i32],
+// Sets a desk's peak to its best swap. It tries the blocks in order of their bounds, until none of
+// the rest could match the best so far.
+simd fn Board.score_again(
+  edit self,
+  plan: Plan,
+  bans: Bans,
+  costs: Costs,
+  edit hopes: Hopes,
+  edit bounds: [Tile],
+  a: Size,
 ) {
-  require trips.size == cells.size, lengths.size == cells.size
+  seat = costs.seats[a]
+  var best = no_swap(a)
+  standing = @partner_standing(seat) else return @set_peak(best)
+  for n, edit tile in bounds { tile = hopes.bounds(a, seat, standing, n) }
+  own_block = seat.hub / lanes
+  while take_highest(edit bounds, best.saving) is some(block) {
+    own_hope = hopes.get(a, block)
+    var highest_hope = no_hope, tile: Tile? = none
+    for b in hopes.desks_in(standing, block) {
+      their_hope = hopes.get(b, own_block)
+      highest_hope = max(highest_hope, their_hope)
+      if own_hope + their_hope < best.saving or a == b { continue }
 
-  for b in 0..cells.size {
-    cells[b] = shifted(cells[b], own_trips -% trips[b], own_length -% lengths[b])
+      other = costs.seats[b]
+      own_costs = tile else costs.tile(seat.person, block)
+      tile = own_costs
+      own_gain = seat.gain(own_costs[other.hub % lanes], other.spur)
+      if own_gain + their_hope < best.saving { continue }
+
+      gains = own_gain + other.gain(costs.at_hub(other.person, seat.hub), seat.spur)
+      if gains < best.saving { continue }
+      swap = Swap { a, b, saving: gains - costs.overlap(a, b) }
+      if swap.saving != 0 and @beats(plan, swap, best) and @accept(plan, bans, swap) { best = swap }
+    }
+
+    hopes.set_highest(standing, block, own_block, highest_hope)
   }
+
+  @set_peak(best)
+}
+
+// Returns the block with the highest bound, if that's at least `least`, and strikes it out.
+inline fn take_highest(edit bounds: [Tile], least: Int) -> Size? {
+  var tops: Tile = [no_saving; lanes]
+  for tile in bounds {
+    for k in 0..lanes { tops[k] = max(tops[k], tile[k]) }
+  }
+
+  highest = highest_in(tops)
+  if highest < least or highest == no_saving { return none }
+  for n, edit tile in bounds {
+    var found: u32 = 0
+    for k in 0..lanes {
+      found |= if tile[k] == highest { u32(1) << k } else { 0 }
+    }
+
+    if found != 0 {
+      tile[found.trailing_zeros()] = no_saving
+      return n * lanes + found.trailing_zeros()
+    }
+  }
+
+  panic("one of the bounds is the highest")
 }

@@ -1,11 +1,13 @@
 import random
-import ./office { Office }
-import ./samples { corridor, is_legal, people_at, plain_desks, random_office, visits }
+import ./plain
+import ./samples {
+  corridor, is_legal, people_at, plain_desks, random_building, random_office, visits,
+}
 import ./walking
 
 // Scores a swap by adding up all the walking before and after it.
 fn plain_swap(plan: Plan, a: Size, b: Size) -> Swap? {
-  after = plan.desk_of.map(desk => Size(if desk == a { b } else if desk == b { a } else { desk }))
+  after = plain.swapped(plan.desk_of, a, b)
   if not is_legal(plan.office, after.size, after) { return none }
   Swap {
     a,
@@ -14,33 +16,52 @@ fn plain_swap(plan: Plan, a: Size, b: Size) -> Swap? {
   }
 }
 
-fn expect_plain_answers(savings: Savings, plan: Plan) {
+fn expect_plain_answers(edit savings: Savings, plan: Plan, bans: Bans, record: Int) {
   var swaps = List<Swap>()
-  for a, row in savings.rows {
-    expect row.peaks == find_peaks(row.cells, savings.settled[..a])
+  for p, person in plan.office.people {
+    if plan.desk_of[p] == person.desk { continue }
+    if plain_swap(plan, plan.desk_of[p], person.desk) is some(swap) { swaps.push(swap) }
+  }
+
+  for a in 0..plan.occupant.size {
     for b in 0..a {
-      plain = plain_swap(plan, a, b)
-      expect savings.get(a, b) == plain
-      if plain is some(swap) and swap.saving != 0 { swaps.push(swap) }
+      swap = plain_swap(plan, a, b) else continue
+      expect savings.costs.saving(a, b) == swap.saving
+      if swap.saving != 0 and plan.extra_movers(a, b) >= 0 { swaps.push(swap) }
     }
   }
 
-  for count in 0..=2 {
-    rivals = swaps.filter(s => Int(plan.is_settled(s.a)) + Int(plan.is_settled(s.b)) == count)
-    expect savings.best(count, _ => true) == rivals.min_by(s => -s.saving)
-    expect savings.best(count, s => s.b % 2 == 0)
-      == rivals.filter(s => s.b % 2 == 0).min_by(s => -s.saving)
+  swaps.retain(swap => swap.saving > record or bans.end(plan, swap.a, swap.b) is none)
+  for extra in -2..=2 {
+    expected =
+      swaps.filter(swap => plan.extra_movers(swap.a, swap.b) == extra).min_by(swap => -swap.saving)
+    var untouched = copy savings
+    expect untouched.best(plan, bans, extra, Int.min_value(), record).map(in_order)
+      == expected.map(in_order)
+    if expected is some(swap) {
+      expect savings.best(plan, bans, extra, swap.saving + 1, record) is none
+    }
+
+    expect savings.best(plan, bans, extra, Int.min_value(), record).map(in_order)
+      == expected.map(in_order)
   }
+}
+
+fn in_order(swap: Swap) -> Swap {
+  Swap { ..swap, a: max(swap.a, swap.b), b: min(swap.a, swap.b) }
 }
 
 fn expect_plain_answers_through(office: Office, swaps: [(Size, Size)]) {
   var plan = Plan.of(office, office.people.size, office.first_desks()) else panic("it's legal")
-  var savings = Savings(plan)
-  expect_plain_answers(savings, plan)
+  var savings = Savings(office, plan), bans = Bans()
+  expect_plain_answers(edit savings, plan, bans, 0)
   for (a, b) in swaps {
-    if a == b or not plan.swap(a, b) { continue }
+    if a == b or not plan.can_trade(a, b) { continue }
+    bans.step += 1
+    bans.add(plan, a, b, 1 + a % 3)
+    expect plan.swap(a, b)
     savings.follow_swap(plan, a, b)
-    expect_plain_answers(savings, plan)
+    expect_plain_answers(edit savings, plan, bans, 20 * (b % 3))
   }
 }
 
@@ -52,6 +73,7 @@ test "every saving equals a plain recalculation, through any swaps" (
   count = 1 + size % 20
   desk_pairs = swaps.first_items(8).map(((a, b)) => (Size(a % count), Size(b % count)))
   expect_plain_answers_through(random_office(seed, count), desk_pairs)
+  expect_plain_answers_through(random_building(seed, count), desk_pairs)
 }
 
 test "savings are exact at the largest numbers that an office allows" {
@@ -67,5 +89,5 @@ test "savings stay exact in an office so large that a swap shifts few of them" {
   seed = each(0..6)
   var rng = random.new(seed)
   swaps = List.filled_by(12, _ => (Size(rng.below(80)), Size(rng.below(80))))
-  expect_plain_answers_through(random_office(seed, 80), swaps)
+  expect_plain_answers_through(each(random_office(seed, 80), random_building(seed, 80)), swaps)
 }

@@ -1,8 +1,9 @@
 // A tabu search: it takes good swaps, and gets out of dead ends by taking bad ones, which it then
 // isn't allowed to undo for a while.
 import random
+import ./bans { Bans }
 import ./plan { Plan }
-import ./savings { Savings, Swap }
+import ./savings { Extra, Savings, Swap }
 import ./walking
 
 // Someone who leaves a desk is kept from it for between this many steps and twice as many.
@@ -20,19 +21,20 @@ pub fn improve(take start: Plan, patience: Patience, seed: Int) -> Improvement {
   claim identical(result.plan.office, old start.office), result.plan.limit == old start.limit
   claim result.saving >= 0
 
-  var plan = start, savings = Savings(plan), saving = 0, best = Best(plan)
-  var bans = Bans {}, rng = random.new(seed), steps_in_vain = 0
+  office = start.office
+  var plan = start, savings = Savings(office, plan), saving = 0, best = Best(plan)
+  var bans = Bans(), rng = random.new(seed), steps_in_vain = 0
   while steps_in_vain < patience {
     steps_in_vain += 1
     bans.step += 1
 
     // A ban is lifted for a swap that leads to the best plan yet.
-    swaps = shortlist(plan, savings, swap => {
-      swap.saving > best.saving - saving or not bans.forbids(plan, swap)
-    })
-
-    swap = choose(plan, swaps, edit rng) else continue
-    bans.add(plan, swap, ban_steps + rng.below(ban_steps))
+    swap = choose(
+      plan,
+      edit rng,
+      (extra, least) => savings.best(plan, bans, extra, least, best.saving - saving),
+    ) else continue
+    bans.add(plan, swap.a, swap.b, ban_steps + rng.below(ban_steps))
     make(edit plan, swap)
     savings.follow_swap(plan, swap.a, swap.b)
     saving += swap.saving
@@ -63,40 +65,27 @@ fn Best.follow_swap(edit self, plan: Plan, swap: Swap, saving: Int) -> Bool {
   true
 }
 
-// Returns the best swap for each change in the number of people moved that the limit allows.
-fn shortlist(plan: Plan, savings: Savings, accept: fn(Swap) -> Bool) -> List<Swap> {
-  var swaps = List<Swap>()
-
-  // The number falls only when someone goes back to their first desk.
-  var returns = List<Swap>()
-  for person, desk in plan.desk_of {
-    first_desk = plan.office.people[person].desk
-    if desk == first_desk { continue }
-    if savings.get(desk, first_desk) is some(swap) and accept(swap) { returns.push(swap) }
-  }
-
-  for extra in -2..=min(2, plan.limit - plan.moved) {
-    best = if extra < 0 {
-      returns.filter(swap => plan.extra_movers(swap.a, swap.b) == extra).max_by(swap => swap.saving)
-    } else {
-      savings.best(extra, swap => plan.extra_movers(swap.a, swap.b) == extra and accept(swap))
-    }
-
-    if best is some(swap) { swaps.push(swap) }
-  }
-
-  swaps
-}
-
+// Chooses among the best swaps for each change in the number of people moved that the limit allows.
+// `best_with(extra, least)` finds one of those, if it saves at least `least`.
+//
 // Moves are scarce, so a swap that uproots two more people has to save twice as much. If nothing
 // saves walking, the choice is random. Always taking the smallest loss would only shuffle the
 // people who have already moved, and never send any back to free up the limit for others.
-fn choose(plan: Plan, swaps: [Swap], edit rng: random.Rng) -> Swap? {
-  best = try swaps.max_by(swap => {
-    if plan.extra_movers(swap.a, swap.b) == 2 { swap.saving } else { 2 * swap.saving }
-  })
+fn choose(plan: Plan, edit rng: random.Rng, best_with: fn(Extra, Int) -> Swap?) -> Swap? {
+  most_extra = min(2, plan.limit - plan.moved)
+  var best: Swap? = none, least = 1
+  for extra in reverse -2..=most_extra {
+    swap = best_with(extra, least) else continue
+    (best, least) = (swap, if extra == 2 { swap.saving.ceil_div(2) } else { swap.saving })
+  }
 
-  if best.saving > 0 { best } else { rng.choice(swaps) }
+  if best is not none { return best }
+  var swaps = List<Swap>()
+  for extra in -2..=most_extra {
+    if best_with(extra, Int.min_value()) is some(swap) { swaps.push(swap) }
+  }
+
+  if swaps.is_empty() { none } else { rng.choice(swaps) }
 }
 
 // Makes the swap, and checks its predicted saving against a plain recalculation.
@@ -106,21 +95,4 @@ fn make(edit plan: Plan, swap: Swap) {
   }
 
   if not plan.swap(swap.a, swap.b) { panic("the search only chooses swaps that keep the rules") }
-}
-
-// For a person and a desk that they left, the last step at which they may not go back.
-type Bans { step: Int = 0, until: Map<(Size, Size), Int> = Map() }
-
-fn Bans.add(edit self, plan: Plan, swap: Swap, steps: Int) {
-  for desk in [swap.a, swap.b] {
-    if plan.occupant[desk] is some(person) { @until[(person, desk)] = @step + steps }
-  }
-}
-
-fn Bans.forbids(self, plan: Plan, swap: Swap) -> Bool {
-  @keeps_from(plan.occupant[swap.a], swap.b) or @keeps_from(plan.occupant[swap.b], swap.a)
-}
-
-fn Bans.keeps_from(self, sitter: Size?, desk: Size) -> Bool {
-  sitter is some(person) and @until.get((person, desk)) is some(last) and @step <= last
 }

@@ -47,7 +47,11 @@ test "the plan is the one that scoring every swap at every step gives" (
   expect_plain_plan(random_building(seed, size % 14), most_moves % 14, 40, seed)
 }
 
-test "and so it is in larger buildings" {
+test "a banned swap that makes the best plan yet is taken as soon as it's scored" {
+  expect_plain_plan(random_building(0, 8), 5, 40, 0)
+}
+
+test "the plan is the plain one in larger buildings" {
   set_time_limit(120s)
   seed = each(0..8)
   expect_plain_plan(random_building(seed, 90), 4 + 5 * seed, 40, seed)
@@ -70,17 +74,4 @@ test "a pair changes ends of the corridor, though either one alone would walk fu
   people[2].is_fixed = true
   office = corridor(people, plain_desks(10), [visits(0, 1, 9), visits(0, 2, 1), visits(1, 2, 2)])
   expect search(office, 2).plan.desk_of == [7, 8, 9]
-}
-
-test "a swap can't be undone until its ban has run out" {
-  office = corridor(people_at([0, 1]), plain_desks(3), [])
-  var plan = try Plan.of(office, 2, [0, 1])
-  var bans = Bans {}
-  swap = Swap { a: 0, b: 2, saving: 0 }
-  bans.add(plan, swap, 5)
-  make(edit plan, swap)
-  bans.step = 5
-  expect bans.forbids(plan, swap) and not bans.forbids(plan, Swap { a: 0, b: 1, saving: 0 })
-  bans.step = 6
-  expect not bans.forbids(plan, swap)
 }
