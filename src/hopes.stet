@@ -3,6 +3,7 @@
 // That's a coarse version of the product in costs.stet, which puts every desk of a block as near to
 // each colleague as the nearest one is. A swap can't save more than its two occupants' hopes add up
 // to, so they show which swaps are worth scoring again after people have moved.
+import masks
 import parallel
 import ./costs { Costs, Seat, Standing, with_multiple }
 import ./distances { Distances }
@@ -12,15 +13,28 @@ import ./plan { Plan }
 import ./routes { Tile, lanes }
 
 // No hope is lower than this.
-pub const no_hope: i32 = -max_length
+const no_hope: i32 = -max_length
 
-// Each of the tables has rows of `width` tiles, with a lane for each block.
+// The desks of a block that have one standing make up a *group*. Fixed desks aren't in any. Each of
+// the tables has rows of `width` tiles, with a lane for each block.
 pub type Hopes {
   pub readonly width: Size,
   nearest: List<Tile>,  // By hub: the walk to the block's nearest desk.
   by_desk: List<Tile>,
-  groups: List<List<u32>>,  // By standing and block: the desks. Fixed ones are left out.
-  highest: List<Tile>,  // By standing and block: at least the highest hope there, in each group.
+  best: List<i32>,  // By desk: its highest hope anywhere.
+  groups: List<Group>,
+  highest_from: List<Tile>,  // By group: at least the highest hope of those with trips.
+  highest_to: List<Tile>,    // The same, by standing and the block that's hoped for.
+  found: List<Rival>,        // Scratch space for `rivals`.
+}
+
+pub data Rival { desk: u32, hope: i32 }
+
+// Desks are idle if they're empty, or their occupants make no trips. Their hopes are all zero.
+data Group { busy: List<u32> = [], idle: List<u32> = [] }
+
+inline fn Group.list_for(self, seat: Seat) -> edit List<u32> {
+  if seat.trips == 0 { @idle } else { @busy }
 }
 
 pub fn Hopes.new(costs: Costs) -> Hopes {
@@ -37,14 +51,15 @@ pub fn Hopes.new(costs: Costs) -> Hopes {
     width,
     nearest,
     by_desk,
-    groups: List.filled(group_count, List<u32>()),
-    highest: List<Tile>.filled(group_count * width, [no_hope; lanes]),
+    best: List.filled(costs.seats.size, 0),
+    found: List.filled(costs.seats.size, Rival { desk: 0, hope: 0 }),
+    groups: List.filled(group_count, Group {}),
+    highest_from: List<Tile>.filled(group_count * width, [no_hope; lanes]),
+    highest_to: List<Tile>.filled(group_count * width, [no_hope; lanes]),
   }
 
   for desk, seat in costs.seats {
-    if seat.standing is :fixed { continue }
-    hopes.groups[hopes.group(seat.standing, seat.hub / lanes)].push(u32(desk))
-    hopes.raise_highest(desk, seat)
+    if seat.standing is not :fixed { hopes.add(desk, seat) }
   }
 
   hopes
@@ -92,43 +107,97 @@ simd fn find_hopes(costs: Costs, nearest: [Tile], desk: Size, edit row: [Tile]) 
   }
 }
 
-inline fn Hopes.group(self, standing: Standing, block: Size) -> Size {
+inline fn Hopes.row(self, standing: Standing, block: Size) -> Size {
   Int(standing) * @width * lanes + block
 }
 
-pub inline fn Hopes.desks_in(self, standing: Standing, block: Size) -> [u32] {
-  @groups[@group(standing, block)]
-}
-
-pub inline fn Hopes.get(self, desk: Size, block: Size) -> i32 {
+inline fn Hopes.get(self, desk: Size, block: Size) -> i32 {
   @by_desk[desk * @width + block / lanes][block % lanes]
 }
 
 // Returns, for 16 blocks, a bound on the saving of any swap between this desk and one there that
-// has the given standing.
+// has the given standing. It leaves out swaps of two idle desks, which make no difference.
 pub inline fn Hopes.bounds(self, desk: Size, seat: Seat, standing: Standing, n: Size) -> Tile {
-  with_multiple(
-    @by_desk[desk * @width + n],
-    1,
-    @highest[@group(standing, seat.hub / lanes) * @width + n],
-  )
+  var bounds = @highest_to[@row(standing, seat.hub / lanes) * @width + n]
+  if seat.trips == 0 { return bounds }
+  own = copy @by_desk[desk * @width + n]
+  for k in 0..lanes { bounds[k] = own[k] +% max(bounds[k], 0) }
+  bounds
 }
 
-// Records the highest hope in block `to` among a group's desks. It only rises by itself, so
-// whoever goes through a group can keep the bounds tight by this.
-pub inline fn Hopes.set_highest(edit self, standing: Standing, block: Size, to: Size, hope: i32) {
-  @highest[@group(standing, to) * @width + block / lanes][block % lanes] = hope
+// Returns the desks in a group whose swaps with this one might save `least`, each with its hope in
+// this desk's block.
+pub inline fn Hopes.rivals(
+  edit self,
+  desk: Size,
+  seat: Seat,
+  standing: Standing,
+  block: Size,
+  least: Int,
+) -> edit [Rival] {
+  (own_block, needed) = (seat.hub / lanes, least - @get(desk, block))
+  group = @groups[@row(standing, block)]
+
+  // Most desks are ruled out without a look at their rows. Neither loop has a branch to mispredict.
+  var hopeful: Size = 0, count: Size = 0, highest = no_hope
+  for other in group.busy {
+    @found[hopeful].desk = other
+    hopeful += Int(@best[other] >= needed)
+    highest = max(highest, if @best[other] >= needed { no_hope } else { @best[other] })
+  }
+
+  for at in 0..hopeful {
+    other = @found[at].desk
+    hope = @get(other, own_block)
+    @found[count] = Rival { desk: other, hope }
+    count += Int(hope >= needed)
+    highest = max(highest, hope)
+  }
+
+  if seat.trips != 0 and needed <= 0 {
+    for other in group.idle {
+      @found[count] = Rival { desk: other, hope: 0 }
+      count += 1
+    }
+  }
+
+  // The highest hopes only rise as people move, and this is a chance to bring one down.
+  if highest
+      < @highest_from[@row(standing, block) * @width + own_block / lanes][own_block % lanes] {
+    @set_highest(standing, block, own_block, highest)
+  }
+
+  @found[..count]
+}
+
+inline fn Hopes.set_highest(edit self, standing: Standing, from: Size, to: Size, hope: i32) {
+  @highest_from[@row(standing, from) * @width + to / lanes][to % lanes] = hope
+  @highest_to[@row(standing, to) * @width + from / lanes][from % lanes] = hope
+}
+
+simd fn Hopes.add(edit self, desk: Size, seat: Seat) {
+  @groups[@row(seat.standing, seat.hub / lanes)].list_for(seat).push(u32(desk))
+  if seat.trips != 0 { @raise_highest(desk, seat) }
 }
 
 inline fn Hopes.raise_highest(edit self, desk: Size, seat: Seat) {
-  (block, width) = (seat.hub / lanes, @width)
-  var at = @group(seat.standing, 0) * width + block / lanes
-  for tile in @by_desk.chunk(desk, width) {
-    for hope in tile {
-      @highest[at][block % lanes] = max(@highest[at][block % lanes], hope)
-      at += width
+  block = seat.hub / lanes
+  var tops: Tile = [no_hope; lanes]
+  for n in 0..@width {
+    hopes = copy @by_desk[desk * @width + n]
+    for k in 0..lanes { tops[k] = max(tops[k], hopes[k]) }
+    highest = copy @highest_from[@row(seat.standing, block) * @width + n]
+    var higher = u64(masks.bitmask_x16(k => hopes[k] > highest[k]))
+    while higher != 0 {
+      k = masks.first_set_bit(higher)
+      @set_highest(seat.standing, block, n * lanes + k, hopes[k])
+      higher = masks.clear_first_set_bit(higher)
     }
   }
+
+  var best = no_hope
+  for k in 0..lanes { best = max(best, tops[k]) }
+  @best[desk] = best
 }
 
 // Brings the hopes up to date, once `plan` and `costs` have swapped two desks. `before` has the
@@ -141,17 +210,10 @@ pub simd fn Hopes.follow_swap(
   note_change: fn(Size),
 ) {
   for (desk, old_seat) in before {
-    edit group = @groups[@group(old_seat.standing, old_seat.hub / lanes)]
-    _ = group.swap_remove(
-      group.find(u32(desk)) else panic("a desk that isn't fixed is in its group")
-    )
-  }
-
-  for (desk, _) in before {
-    seat = costs.seats[desk]
-    @groups[@group(seat.standing, seat.hub / lanes)].push(u32(desk))
+    edit list = @groups[@row(old_seat.standing, old_seat.hub / lanes)].list_for(old_seat)
+    _ = list.swap_remove(list.find(u32(desk)) else panic("a desk that can swap is in its group"))
     find_hopes(costs, @nearest, desk, edit @by_desk.chunk(desk, @width))
-    @raise_highest(desk, seat)
+    @add(desk, costs.seats[desk])
     note_change(desk)
   }
 

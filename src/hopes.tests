@@ -2,7 +2,7 @@ import random
 import ./samples { random_building }
 import ./walking
 
-fn expect_bounds_to_hold(hopes: Hopes, plan: Plan, costs: Costs) {
+fn expect_bounds_to_hold(edit hopes: Hopes, plan: Plan, costs: Costs) {
   afresh = Hopes(costs)
   for a, seat in costs.seats {
     if seat.standing is :fixed { continue }
@@ -11,12 +11,16 @@ fn expect_bounds_to_hold(hopes: Hopes, plan: Plan, costs: Costs) {
       if a == b or other.standing is :fixed { continue }
       block = other.hub / lanes
       both = hopes.get(a, block) + hopes.get(b, seat.hub / lanes)
-      expect walking.saved_by_swap(plan, a, b) <= both
+      saving = walking.saved_by_swap(plan, a, b)
+      expect saving <= both
+      if seat.trips == 0 and other.trips == 0 { continue }
       expect both <= hopes.bounds(a, seat, other.standing, block / lanes)[block % lanes]
+      expect hopes.rivals(a, seat, other.standing, block, saving).any(rival => rival.desk == b)
     }
   }
 
-  expect hopes.groups.map(group => group.sorted()) == afresh.groups
+  expect hopes.groups.map(group => Group { busy: group.busy.sorted(), idle: group.idle.sorted() })
+    == afresh.groups
 }
 
 test "no swap saves more than its bound, and one that changes involves a desk that's noted" (
@@ -35,7 +39,7 @@ test "no swap saves more than its bound, and one that changes involves a desk th
     costs.follow_swap(plan, a, b)
     var is_quiet = costs.seats.map(seat => seat.standing is not :fixed)
     hopes.follow_swap(plan, costs, before, desk => { is_quiet[desk] = false })
-    expect_bounds_to_hold(hopes, plan, costs)
+    expect_bounds_to_hold(edit hopes, plan, costs)
     for c in 0..desk_count {
       for d in 0..c {
         if is_quiet[c] and is_quiet[d] {

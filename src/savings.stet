@@ -10,7 +10,7 @@
 import ./all_swaps { no_saving }
 import ./bans { Bans }
 import ./costs { Costs, Seat, Standing }
-import ./hopes { Hopes, no_hope }
+import ./hopes { Hopes, Rival }
 import ./office { Office }
 import ./peaks { Peaks }
 import ./plan { Plan }
@@ -27,7 +27,7 @@ pub type Savings {
   hopes: Hopes,
   boards: List<Board>,      // By `Extra`, from -2.
   first_owner: List<u32?>,  // By desk.
-  bounds: List<Tile>,       // Scratch space for `best_partner`.
+  bounds: List<Tile>,       // Scratch space for `score_again`.
 }
 
 // The swaps that have one `Extra`.
@@ -38,6 +38,7 @@ type Board {
   changed: List<u32> = [],  // The desks whose peaks are out of date.
   is_changed: List<Bool>,
   held: List<Held> = [],
+  lowest_asked: Int = Int.max_value(),  // No search has had to look at peaks below this.
 }
 
 // A banned swap, which is kept apart so that it doesn't hide its desk's next best.
@@ -126,9 +127,11 @@ pub simd fn Savings.best(
     } else if extra < 0 {
       board.score_return(plan, bans, @costs, peak.a)
     } else {
-      board.score_again(plan, bans, @costs, edit @hopes, edit @bounds, peak.a)
+      board.score_again(plan, bans, @costs, edit @hopes, edit @bounds, peak)
     }
   }
+
+  board.lowest_asked = min(board.lowest_asked, best?.saving else max(least, no_saving))
 
   // This comes last, since scoring a desk's swaps can hold some.
   for Held { swap, .. } in board.held {
@@ -253,8 +256,8 @@ inline fn highest_in(tile: Tile) -> i32 {
   highest
 }
 
-// Sets a desk's peak to its best swap. It tries the blocks in order of their bounds, until none of
-// the rest could match the best so far.
+// Replaces a desk's peak by its best swap. It tries the blocks in order of their bounds, until none
+// of the rest could match the best so far.
 simd fn Board.score_again(
   edit self,
   plan: Plan,
@@ -262,34 +265,35 @@ simd fn Board.score_again(
   costs: Costs,
   edit hopes: Hopes,
   edit bounds: [Tile],
-  a: Size,
+  peak: Swap,
 ) {
-  seat = costs.seats[a]
-  var best = no_swap(a)
-  standing = @partner_standing(seat) else return @set_peak(best)
+  (a, seat) = (peak.a, costs.seats[peak.a])
+  standing = @partner_standing(seat) else return @set_peak(no_swap(a))
   for n, edit tile in bounds { tile = hopes.bounds(a, seat, standing, n) }
-  own_block = seat.hub / lanes
-  while take_highest(edit bounds, best.saving) is some(block) {
-    own_hope = hopes.get(a, block)
-    var highest_hope = no_hope, tile: Tile? = none
-    for b in hopes.desks_in(standing, block) {
-      their_hope = hopes.get(b, own_block)
-      highest_hope = max(highest_hope, their_hope)
-      if own_hope + their_hope < best.saving or a == b { continue }
 
+  // Swaps well below any that's been asked for just get a bound, which may never be looked at.
+  lowest = @lowest_asked
+  cutoff = if peak.saving < lowest {
+    no_saving
+  } else {
+    max(lowest - 1 - lowest.abs() / 8, no_saving)
+  }
+
+  var best = Swap { a, b: a, saving: cutoff }
+  while take_highest(edit bounds, best.saving) is some(block) {
+    rivals = hopes.rivals(a, seat, standing, block, best.saving)
+    if rivals.is_empty() { continue }
+    own_costs = costs.tile(seat.person, block)
+    for Rival { desk: b, hope } in rivals {
       other = costs.seats[b]
-      own_costs = tile else costs.tile(seat.person, block)
-      tile = own_costs
       own_gain = seat.gain(own_costs[other.hub % lanes], other.spur)
-      if own_gain + their_hope < best.saving { continue }
+      if own_gain + hope < best.saving or a == b { continue }
 
       gains = own_gain + other.gain(costs.at_hub(other.person, seat.hub), seat.spur)
       if gains < best.saving { continue }
       swap = Swap { a, b, saving: gains - costs.overlap(a, b) }
       if swap.saving != 0 and @beats(plan, swap, best) and @accept(plan, bans, swap) { best = swap }
     }
-
-    hopes.set_highest(standing, block, own_block, highest_hope)
   }
 
   @set_peak(best)
