@@ -86,7 +86,7 @@ pub inline fn Costs.tile(self, sitter: u32?, block: Size) -> Tile {
   person = sitter else return [0; lanes]
   colleagues = @office.colleagues(person)
   if colleagues.size > many_colleagues { return @kept_row(person)[block] }
-  product_tile(@office.distances.to_block(block), @hub_of, colleagues)
+  product_tile(@office.distances, @hub_of, colleagues, block)
 }
 
 pub inline fn Costs.at_hub(self, sitter: u32?, hub: u32) -> i32 {
@@ -143,9 +143,7 @@ simd fn Costs.follow_move(edit self, plan: Plan, person: Size, to: u32) {
 
     if @office.colleagues(other).size <= many_colleagues { continue }
     for block in changes.size..distances.block_count {
-      changes.push(
-        with_multiple(distances.to_block(block)[to], -1, distances.to_block(block)[from])
-      )
+      changes.push(with_multiple(distances.tile(to, block), -1, distances.tile(from, block)))
     }
 
     edit row = @kept_rows.get(other) else panic("everyone with many colleagues has their row kept")
@@ -179,17 +177,18 @@ pub fn hubs(office: Office, desk_of: [Size]) -> List<u32> {
 }
 
 simd fn product_row(distances: Distances, hub_of: [u32], colleagues: [Colleague]) -> List<Tile> {
-  List.filled_by(
-    distances.block_count,
-    block => product_tile(distances.to_block(block), hub_of, colleagues),
-  )
+  List.filled_by(distances.block_count, block => product_tile(distances, hub_of, colleagues, block))
 }
 
-// `tiles` has one tile for each hub.
-pub inline fn product_tile(tiles: [Tile], hub_of: [u32], colleagues: [Colleague]) -> Tile {
+inline fn product_tile(
+  distances: Distances,
+  hub_of: [u32],
+  colleagues: [Colleague],
+  block: Size,
+) -> Tile {
   var sums: Tile = [0; lanes]
   for Colleague { person, trips } in colleagues {
-    sums = with_multiple(sums, trips, tiles[hub_of[person]])
+    sums = with_multiple(sums, trips, distances.tile(hub_of[person], block))
   }
 
   sums

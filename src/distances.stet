@@ -15,7 +15,13 @@ pub type Distances {
   pub readonly block_count: Size,
   pub readonly longest: Int,         // The longest walk between two desks.
   pub readonly furthest: List<u32>,  // By hub: the longest walk from any of its desks.
-  tiles: List<Tile>,                 // By block, and then by hub.
+
+  // Each hub has a row of `stride` lengths. Looking them up is most of the search's work, so
+  // they're split in 16-bit halves to fit in the cache. `high` is empty unless a walk could be over
+  // 6.5 km.
+  stride: u32,
+  low: List<u16>,
+  high: List<u16>,
 }
 
 // Stands for the length of the longest spur at a hub that only fills up the last block.
@@ -28,12 +34,20 @@ pub fn Distances.new(desk_count: Size, place_count: Size, walkways: [Walkway]) -
   require desk_count <= place_count
 
   if desk_count == 0 {
-    return Distances { spurs: [], block_count: 0, longest: 0, furthest: [], tiles: [] }
+    return Distances {
+      spurs: [],
+      block_count: 0,
+      longest: 0,
+      furthest: [],
+      stride: 0,
+      low: [],
+      high: [],
+    }
   }
 
   Trunk { place_count: trunk_size, walkways: ways, spurs: spurs_to_places } =
     trunk_of(desk_count, place_count, walkways)
-  (hubs, routes) = parallel.both_complete(
+  ((hubs, radius), routes) = parallel.both_complete(
     () => hubs_in_blocks(trunk_size, ways, spurs_to_places),
     () => Routes(trunk_size, ways),
   )
@@ -51,29 +65,51 @@ pub fn Distances.new(desk_count: Size, place_count: Size, walkways: [Walkway]) -
     longest_spurs[hub] = max(longest_spurs[hub], length)
   }
 
-  hub_count = hubs.size
-  block_count = hub_count / lanes
-  var tiles = List<Tile>.filled(block_count * hub_count, [0; lanes])
+  // An odd number of tiles keeps the rows from competing for the same sets of the cache.
+  block_count = hubs.size / lanes
+  stride = (block_count | 1) * lanes
+  low_size = lanes * stride
+  high_size = if 2 * radius > u16.max_value() { low_size } else { 0 }
+  var low = List.filled(block_count * low_size, u16(0))
+  var high = List.filled(block_count * high_size, u16(0))
   parallel.each_index(block_count, block => {
-    edit found = tiles.chunk(block, hub_count)
-    routes.measure(hubs.chunk(block, lanes), hubs, edit found)
-    find_furthest(block, found, longest_spurs, edit furthest.chunk(block, lanes))
+    tiles = routes.measure(hubs.chunk(block, lanes), hubs)
+    find_furthest(block, tiles, longest_spurs, edit furthest.chunk(block, lanes))
+    store_halves(tiles, 0, edit low.chunk(block, low_size))
+    if high_size > 0 { store_halves(tiles, 16, edit high.chunk(block, high_size)) }
   })
 
   longest = Int(furthest.max() else 0)
-  distances = Distances { spurs, block_count, longest, furthest, tiles }
+  distances = Distances { spurs, block_count, longest, furthest, stride: u32(stride), low, high }
   if longest > max_length { fail first_too_far(distances) }
   distances
 }
 
 pub inline fn Distances.hub_count(self) -> Size { @block_count * lanes }
 
-// Returns a tile for each hub.
-pub inline fn Distances.to_block(self, block: Size) -> [Tile] { @tiles.chunk(block, @hub_count()) }
+// Puts 16 bits of lane k of each tile in row k.
+inline fn store_halves(tiles: [Tile], shift: Int, edit rows: [u16]) {
+  for k in 0..lanes {
+    edit row = rows.chunk(k, rows.size / lanes)[..tiles.size]
+    for hub, tile in tiles { row[hub] = u16.wrap(tile[k] >> shift) }
+  }
+}
+
+pub inline fn Distances.tile(self, hub: u32, block: Size) -> Tile {
+  at = Int(hub) * @stride + block * lanes
+  var tile: Tile = [0; lanes]
+  low = @low[at..at + lanes]
+  for k in 0..lanes { tile[k] = low[k] }
+  if @high.is_empty() { return tile }
+  high = @high[at..at + lanes]
+  for k in 0..lanes { tile[k] |= i32(high[k]) <<% 16 }
+  tile
+}
 
 // It's quicker to keep `a` the same from one call to the next than `b`.
 pub inline fn Distances.between_hubs(self, a: u32, b: u32) -> i32 {
-  @tiles[b / lanes * @hub_count() + a][b % lanes]
+  at = Int(a) * @stride + b
+  if @high.is_empty() { @low[at] } else { i32(@low[at]) | (i32(@high[at]) <<% 16) }
 }
 
 // How much further it is to `hub` from hub `to` than from hub `from`.
@@ -124,9 +160,9 @@ fn trunk_of(desk_count: Size, place_count: Size, walkways: [Walkway]) -> Trunk {
   Trunk { place_count: count, walkways: ways, spurs }
 }
 
-// Returns each hub's place. A block is the hub that's furthest from the first desk, of those that
-// are left, and the ones nearest to it. The last block is filled up with repeats.
-fn hubs_in_blocks(place_count: Size, walkways: [Walkway], spurs: [Spur]) -> List<Size> {
+// Returns each hub's place, and how far the furthest is from the first desk's. A block is the
+// furthest hub that's left, and the ones nearest to it. The last is filled up with repeats.
+fn hubs_in_blocks(place_count: Size, walkways: [Walkway], spurs: [Spur]) -> (List<Size>, Int) {
   network = graph.Network.undirected(place_count, walkways.map(way => (Int(way.from), Int(way.to))))
     else panic("every walkway joins two of the places")
   lengths = walkways.map(way => u32(way.length))
@@ -158,7 +194,7 @@ fn hubs_in_blocks(place_count: Size, walkways: [Walkway], spurs: [Spur]) -> List
   }
 
   hubs.grow_to(hubs.size.round_up(lanes), hubs[hubs.size - 1])
-  hubs
+  (hubs, seeds[0].0)
 }
 
 // Raises `furthest` to the longest walk from each of the block's hubs to a desk at another.

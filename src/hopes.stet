@@ -6,7 +6,7 @@
 import masks
 import parallel
 import ./costs { Costs, Seat, Standing, with_multiple }
-import ./distances { Distances }
+import ./distances { Distances, Spur }
 import ./floor_plan { max_length }
 import ./office { Colleague }
 import ./plan { Plan }
@@ -66,30 +66,26 @@ pub fn Hopes.new(costs: Costs) -> Hopes {
 }
 
 fn nearest_desks(distances: Distances, width: Size) -> List<Tile> {
-  var shortest_spurs = List<i32>.filled(distances.hub_count(), max_length)
-  for spur in distances.spurs {
-    shortest_spurs[spur.hub] = min(shortest_spurs[spur.hub], spur.length)
+  var shortest_spurs = List<Tile>.filled(distances.block_count, [max_length; lanes])
+  for Spur { hub, length } in distances.spurs {
+    edit shortest = shortest_spurs[hub / lanes][hub % lanes]
+    shortest = min(shortest, length)
   }
 
-  size = lanes * width
-  var nearest = List<Tile>.filled(distances.block_count * size, [0; lanes])
-  parallel.each_index(distances.block_count, block => {
-    find_nearest(distances.to_block(block), shortest_spurs, edit nearest.chunk(block, size), width)
+  var nearest = List<Tile>.filled(distances.hub_count() * width, [0; lanes])
+  parallel.each_index(distances.hub_count(), hub => {
+    find_nearest(distances, u32(hub), shortest_spurs, edit nearest.chunk(hub, width))
   })
 
   nearest
 }
 
-// Fills in the rows for the 16 hubs that these tiles lead to.
-simd fn find_nearest(tiles: [Tile], shortest_spurs: [i32], edit rows: [Tile], width: Size) {
-  for block in 0..tiles.size / lanes {
-    var walks: Tile = [max_length; lanes]
-    for hub in block * lanes..(block + 1) * lanes {
-      (tile, spur) = (copy tiles[hub], shortest_spurs[hub])
-      for k in 0..lanes { walks[k] = min(walks[k], tile[k] + spur) }
-    }
-
-    for k, walk in walks { rows[k * width + block / lanes][block % lanes] = walk }
+simd fn find_nearest(distances: Distances, hub: u32, shortest_spurs: [Tile], edit row: [Tile]) {
+  for block, spurs in shortest_spurs {
+    tile = distances.tile(hub, block)
+    var nearest: i32 = max_length
+    for k in 0..lanes { nearest = min(nearest, tile[k] +% spurs[k]) }
+    row[block / lanes][block % lanes] = nearest
   }
 }
 

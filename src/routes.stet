@@ -75,10 +75,10 @@ fn take_out(edit links: [List<Link>], place: Size) {
   links[place] = own
 }
 
-// Sets lane k of `found[i]` to the length of the shortest walk from `starts[k]` to `ends[i]`, or to
+// Lane k of tile i has the length of the shortest walk from `starts[k]` to `ends[i]`, or
 // `max_length + 1` if it's longer than that. No length passes `out_of_reach`, so no sum wraps.
-pub simd fn Routes.measure(self, starts: [Size], ends: [Size], edit found: [Tile]) {
-  require starts.size == lanes, found.size == ends.size
+pub simd fn Routes.measure(self, starts: [Size], ends: [Size]) -> List<Tile> {
+  require starts.size == lanes
 
   var walks = List<Tile>.filled(@links.size, [out_of_reach; lanes])
   var is_reached = List.filled(@links.size, false)
@@ -104,7 +104,7 @@ pub simd fn Routes.measure(self, starts: [Size], ends: [Size], edit found: [Tile
   }
 
   for rank in reverse 0..@core_start { _ = pull(edit walks, rank, @links[rank]) }
-  for i, end in ends { found[i] = walks[@rank_of[end]] }
+  ends.map(end => walks[@rank_of[end]])
 }
 
 // Shortens the walks to a place by way of its links, and returns true if any got shorter.
