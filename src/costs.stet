@@ -93,12 +93,8 @@ pub inline fn Costs.at_hub(self, sitter: u32?, hub: u32) -> i32 {
   person = sitter else return 0
   colleagues = @office.colleagues(person)
   if colleagues.size > many_colleagues { return @kept_row(person)[hub / lanes][hub % lanes] }
-  var cost: i32 = 0
-  for colleague in colleagues {
-    cost = cost +% colleague.trips *% @office.distances.between_hubs(hub, @hub_of[colleague.person])
-  }
-
-  cost
+  hub_of = @hub_of[..]
+  @office.distances.weighted_sum(hub, colleagues.size, n => (hub_of[colleagues[n].person], colleagues[n].trips))
 }
 
 fn Costs.kept_row(self, person: u32) -> [Tile] {

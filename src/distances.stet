@@ -112,6 +112,23 @@ pub inline fn Distances.between_hubs(self, a: u32, b: u32) -> i32 {
   if @high.is_empty() { @low[at] } else { i32(@low[at]) | (i32(@high[at]) <<% 16) }
 }
 
+// Adds up the distances from `hub` to the `count` hubs that `term` gives, each times its factor.
+// The caller sees to it that the sum fits.
+pub inline fn Distances.weighted_sum(self, hub: u32, count: Size, term: fn(Size) -> (u32, i32)) -> i32 {
+  low = weighted_sum_of(@low.chunk(hub, @stride), count, term)
+  if @high.is_empty() { low } else { low +% (weighted_sum_of(@high.chunk(hub, @stride), count, term) <<% 16) }
+}
+
+inline fn weighted_sum_of(row: [u16], count: Size, term: fn(Size) -> (u32, i32)) -> i32 {
+  var sum: i32 = 0
+  for n in 0..count {
+    (hub, factor) = term(n)
+    sum = sum +% factor *% i32(row[hub])
+  }
+
+  sum
+}
+
 // How much further it is to `hub` from hub `to` than from hub `from`.
 pub inline fn Distances.change(self, from: u32, to: u32, hub: u32) -> i32 {
   @between_hubs(to, hub) - @between_hubs(from, hub)

@@ -73,10 +73,14 @@ fn Best.follow_swap(edit self, plan: Plan, swap: Swap, saving: Int) -> Bool {
 // people who have already moved, and never send any back to free up the limit for others.
 fn choose(plan: Plan, edit rng: random.Rng, best_with: fn(Extra, Int) -> Swap?) -> Swap? {
   most_extra = min(2, plan.limit - plan.moved)
-  var best: Swap? = none, least = 1
-  for extra in reverse -2..=most_extra {
-    swap = best_with(extra, least) else continue
-    (best, least) = (swap, if extra == 2 { swap.saving.ceil_div(2) } else { swap.saving })
+
+  // The likeliest winner goes first, so that the others can stop early. Fewer moves win a tie.
+  var best: Swap? = none, best_score = 0, best_extra = -2
+  for extra in [1, 2, 0, -1, -2] {
+    if extra > most_extra { continue }
+    weight = if extra == 2 { 1 } else { 2 }
+    swap = best_with(extra, (best_score + Int(extra >= best_extra)).ceil_div(weight)) else continue
+    (best, best_score, best_extra) = (swap, weight * swap.saving, extra)
   }
 
   if best is not none { return best }
