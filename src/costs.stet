@@ -9,7 +9,7 @@ import parallel
 import ./distances { Distances }
 import ./office { Colleague, Office }
 import ./plan { Plan }
-import ./routes { Tile, lanes }
+import ./tiles { Tile, lanes, with_multiple }
 
 // Someone with more colleagues than this has their row kept, and updated as those people move.
 const many_colleagues = 48
@@ -94,7 +94,11 @@ pub inline fn Costs.at_hub(self, sitter: u32?, hub: u32) -> i32 {
   colleagues = @office.colleagues(person)
   if colleagues.size > many_colleagues { return @kept_row(person)[hub / lanes][hub % lanes] }
   hub_of = @hub_of[..]
-  @office.distances.weighted_sum(hub, colleagues.size, n => (hub_of[colleagues[n].person], colleagues[n].trips))
+  @office.distances.weighted_sum(
+    hub,
+    colleagues.size,
+    n => (hub_of[colleagues[n].person], colleagues[n].trips),
+  )
 }
 
 fn Costs.kept_row(self, person: u32) -> [Tile] {
@@ -188,10 +192,4 @@ inline fn product_tile(
   }
 
   sums
-}
-
-pub inline fn with_multiple(sums: Tile, factor: i32, tile: Tile) -> Tile {
-  var total = sums
-  for k in 0..lanes { total[k] = total[k] +% factor *% tile[k] }
-  total
 }

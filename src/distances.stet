@@ -6,7 +6,8 @@
 import graph
 import parallel
 import ./floor_plan { Length, Walkway, max_length }
-import ./routes { Routes, Tile, lanes }
+import ./routes { Routes }
+import ./tiles { Tile, lanes }
 
 pub data Spur { hub: u32, length: Length }
 
@@ -73,10 +74,10 @@ pub fn Distances.new(desk_count: Size, place_count: Size, walkways: [Walkway]) -
   var low = List.filled(block_count * low_size, u16(0))
   var high = List.filled(block_count * high_size, u16(0))
   parallel.each_index(block_count, block => {
-    tiles = routes.measure(hubs.chunk(block, lanes), hubs)
-    find_furthest(block, tiles, longest_spurs, edit furthest.chunk(block, lanes))
-    store_halves(tiles, 0, edit low.chunk(block, low_size))
-    if high_size > 0 { store_halves(tiles, 16, edit high.chunk(block, high_size)) }
+    walks = routes.measure(hubs.chunk(block, lanes), hubs)
+    find_furthest(block, walks, longest_spurs, edit furthest.chunk(block, lanes))
+    store_halves(walks, 0, edit low.chunk(block, low_size))
+    if high_size > 0 { store_halves(walks, 16, edit high.chunk(block, high_size)) }
   })
 
   longest = Int(furthest.max() else 0)
@@ -88,10 +89,10 @@ pub fn Distances.new(desk_count: Size, place_count: Size, walkways: [Walkway]) -
 pub inline fn Distances.hub_count(self) -> Size { @block_count * lanes }
 
 // Puts 16 bits of lane k of each tile in row k.
-inline fn store_halves(tiles: [Tile], shift: Int, edit rows: [u16]) {
+inline fn store_halves(walks: [Tile], shift: Int, edit rows: [u16]) {
   for k in 0..lanes {
-    edit row = rows.chunk(k, rows.size / lanes)[..tiles.size]
-    for hub, tile in tiles { row[hub] = u16.wrap(tile[k] >> shift) }
+    edit row = rows.chunk(k, rows.size / lanes)[..walks.size]
+    for hub, tile in walks { row[hub] = u16.wrap(tile[k] >> shift) }
   }
 }
 
@@ -114,9 +115,18 @@ pub inline fn Distances.between_hubs(self, a: u32, b: u32) -> i32 {
 
 // Adds up the distances from `hub` to the `count` hubs that `term` gives, each times its factor.
 // The caller sees to it that the sum fits.
-pub inline fn Distances.weighted_sum(self, hub: u32, count: Size, term: fn(Size) -> (u32, i32)) -> i32 {
+pub inline fn Distances.weighted_sum(
+  self,
+  hub: u32,
+  count: Size,
+  term: fn(Size) -> (u32, i32),
+) -> i32 {
   low = weighted_sum_of(@low.chunk(hub, @stride), count, term)
-  if @high.is_empty() { low } else { low +% (weighted_sum_of(@high.chunk(hub, @stride), count, term) <<% 16) }
+  if @high.is_empty() {
+    low
+  } else {
+    low +% (weighted_sum_of(@high.chunk(hub, @stride), count, term) <<% 16)
+  }
 }
 
 inline fn weighted_sum_of(row: [u16], count: Size, term: fn(Size) -> (u32, i32)) -> i32 {
@@ -215,19 +225,19 @@ fn hubs_in_blocks(place_count: Size, walkways: [Walkway], spurs: [Spur]) -> (Lis
 }
 
 // Raises `furthest` to the longest walk from each of the block's hubs to a desk at another.
-simd fn find_furthest(block: Size, tiles: [Tile], longest_spurs: [i32], edit furthest: [u32]) {
-  var walks: Tile = [no_desk; lanes]
+simd fn find_furthest(block: Size, walks: [Tile], longest_spurs: [i32], edit furthest: [u32]) {
+  var longest: Tile = [no_desk; lanes]
   for hub, spur in longest_spurs {
     if spur == no_desk { continue }
-    (own_lane, tile) = (i32(hub - block * lanes), copy tiles[hub])
+    (own_lane, tile) = (i32(hub - block * lanes), copy walks[hub])
     for k in 0..lanes {
-      walks[k] = max(walks[k], if i32(k) == own_lane { no_desk } else { tile[k] + spur })
+      longest[k] = max(longest[k], if i32(k) == own_lane { no_desk } else { tile[k] + spur })
     }
   }
 
   for k, spur in longest_spurs.chunk(block, lanes) {
-    if spur != no_desk and walks[k] != no_desk {
-      furthest[k] = max(furthest[k], u32(walks[k]) + u32(spur))
+    if spur != no_desk and longest[k] != no_desk {
+      furthest[k] = max(furthest[k], u32(longest[k]) + u32(spur))
     }
   }
 }

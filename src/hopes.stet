@@ -3,41 +3,34 @@
 // That's a coarse version of the product in costs.stet, which puts every desk of a block as near to
 // each colleague as the nearest one is. A swap can't save more than its two occupants' hopes add up
 // to, so they show which swaps are worth scoring again after people have moved.
-import masks
 import parallel
-import ./costs { Costs, Seat, Standing, with_multiple }
+import ./costs { Costs, Seat, Standing }
 import ./distances { Distances, Spur }
 import ./floor_plan { max_length }
 import ./office { Colleague }
+import ./packs { Pack, Packs, group_number }
 import ./plan { Plan }
-import ./routes { Tile, lanes }
+import ./tiles { Tile, each_lane, higher, highest_in, lanes, take_highest, with_multiple }
 
 // No hope is lower than this.
 const no_hope: i32 = -max_length
 
-// The desks of a block that have one standing make up a *group*. Fixed desks aren't in any. Each of
-// the tables has rows of `width` tiles, with a lane for each block.
+// Each of the tables has rows of `width` tiles, with a lane for each block.
+//
+// A desk is *idle* if it's empty, or its occupant makes no trips. Its hopes are all zero, and a
+// swap of two such desks makes no difference, so those are left out of everything here.
 pub type Hopes {
-  pub readonly width: Size,
+  packs: Packs,
+  width: Size,
   nearest: List<Tile>,  // By hub: the walk to the block's nearest desk.
   by_desk: List<Tile>,
-  best: List<i32>,  // By desk: its highest hope anywhere.
-  groups: List<Group>,
-  highest_from: List<Tile>,  // By group: at least the highest hope of those with trips.
-  highest_to: List<Tile>,    // The same, by standing and the block that's hoped for.
-  found: List<Rival>,        // Scratch space for `rivals`.
+  // By group: at least the highest hope among its desks that aren't idle.
+  highest_from: List<Tile>,
+  highest_to: List<Tile>,  // The same, by standing and the block that's hoped for.
+  bounds: List<Tile>,      // Scratch space for `each_rival`.
 }
 
-pub data Rival { desk: u32, hope: i32 }
-
-// Desks are idle if they're empty, or their occupants make no trips. Their hopes are all zero.
-data Group { busy: List<u32> = [], idle: List<u32> = [] }
-
-inline fn Group.list_for(self, seat: Seat) -> edit List<u32> {
-  if seat.trips == 0 { @idle } else { @busy }
-}
-
-pub fn Hopes.new(costs: Costs) -> Hopes {
+pub simd fn Hopes.new(costs: Costs, take packs: Packs) -> Hopes {
   distances = costs.office.distances
   width = distances.block_count.ceil_div(lanes)
   nearest = nearest_desks(distances, width)
@@ -46,20 +39,20 @@ pub fn Hopes.new(costs: Costs) -> Hopes {
     find_hopes(costs, nearest, desk, edit by_desk.chunk(desk, width))
   })
 
-  group_count = 2 * width * lanes
+  highest = List<Tile>.filled(2 * width * lanes * width, [no_hope; lanes])
+  bounds = List<Tile>.filled(width, [0; lanes])
   var hopes = Hopes {
+    packs,
     width,
     nearest,
     by_desk,
-    best: List.filled(costs.seats.size, 0),
-    found: List.filled(costs.seats.size, Rival { desk: 0, hope: 0 }),
-    groups: List.filled(group_count, Group {}),
-    highest_from: List<Tile>.filled(group_count * width, [no_hope; lanes]),
-    highest_to: List<Tile>.filled(group_count * width, [no_hope; lanes]),
+    highest_from: highest,
+    highest_to: highest,
+    bounds,
   }
 
   for desk, seat in costs.seats {
-    if seat.standing is not :fixed { hopes.add(desk, seat) }
+    if seat.standing is not :fixed { hopes.raise_highest(desk, seat) }
   }
 
   hopes
@@ -72,7 +65,8 @@ fn nearest_desks(distances: Distances, width: Size) -> List<Tile> {
     shortest = min(shortest, length)
   }
 
-  var nearest = List<Tile>.filled(distances.hub_count() * width, [0; lanes])
+  // Lanes past the last block are as far as can be, so that nobody has any hope of them.
+  var nearest = List<Tile>.filled(distances.hub_count() * width, [i32(distances.longest); lanes])
   parallel.each_index(distances.hub_count(), hub => {
     find_nearest(distances, u32(hub), shortest_spurs, edit nearest.chunk(hub, width))
   })
@@ -103,97 +97,112 @@ simd fn find_hopes(costs: Costs, nearest: [Tile], desk: Size, edit row: [Tile]) 
   }
 }
 
-inline fn Hopes.row(self, standing: Standing, block: Size) -> Size {
-  Int(standing) * @width * lanes + block
-}
-
 inline fn Hopes.get(self, desk: Size, block: Size) -> i32 {
   @by_desk[desk * @width + block / lanes][block % lanes]
 }
 
-// Returns, for 16 blocks, a bound on the saving of any swap between this desk and one there that
-// has the given standing. It leaves out swaps of two idle desks, which make no difference.
-pub inline fn Hopes.bounds(self, desk: Size, seat: Seat, standing: Standing, n: Size) -> Tile {
-  var bounds = @highest_to[@row(standing, seat.hub / lanes) * @width + n]
-  if seat.trips == 0 { return bounds }
-  own = copy @by_desk[desk * @width + n]
-  for k in 0..lanes { bounds[k] = own[k] +% max(bounds[k], 0) }
-  bounds
+// Returns a bound on the saving of any swap between this desk and one with the given standing.
+pub inline fn Hopes.bound(self, desk: Size, seat: Seat, standing: Standing) -> i32 {
+  var highest: Tile = [i32.min_value(); lanes]
+  for n in 0..@width {
+    highest = higher(highest, @bounds_by_block(desk, seat, standing, n))
+  }
+
+  highest_in(highest)
 }
 
-// Returns the desks in a group whose swaps with this one might save `least`, each with its hope in
-// this desk's block.
-pub inline fn Hopes.rivals(
+inline fn Hopes.bounds_by_block(self, desk: Size, seat: Seat, standing: Standing, n: Size) -> Tile {
+  theirs = copy @highest_to[group_number(standing, seat.hub / lanes) * @width + n]
+  if seat.trips == 0 { return theirs }
+  with_multiple(@by_desk[desk * @width + n], 1, higher(theirs, [0; lanes]))
+}
+
+// Passes `visit` each desk with the given standing whose swap with this one might save `least`,
+// roughly the likeliest first, and what this one's occupant would gain there. `visit` returns the
+// least that's still of interest.
+pub inline fn Hopes.each_rival(
   edit self,
+  costs: Costs,
   desk: Size,
-  seat: Seat,
   standing: Standing,
-  block: Size,
-  least: Int,
-) -> edit [Rival] {
-  (own_block, needed) = (seat.hub / lanes, least - @get(desk, block))
-  group = @groups[@row(standing, block)]
+  take least: Int,
+  visit: fn(Size, i32) -> Int,
+) {
+  seat = costs.seats[desk]
+  own_block = seat.hub / lanes
+  for n in 0..@width { @bounds[n] = @bounds_by_block(desk, seat, standing, n) }
+  while take_highest(edit @bounds, least) is some(block) {
+    if block >= costs.office.distances.block_count { continue }
+    own_hope = @get(desk, block)
+    var own_costs: Tile = [0; lanes], has_costs = false, highest: Tile = [no_hope; lanes]
+    for pack in @packs.group(standing, block) {
+      needed = i32((least - own_hope).clamp(no_hope, max_length + 1))
+      theirs = @hopes_in(pack, own_block, needed)
+      for k in 0..lanes {
+        highest[k] = max(highest[k], if pack.trips[k] == 0 { no_hope } else { theirs[k] })
+      }
 
-  // Most desks are ruled out without a look at their rows. Neither loop has a branch to mispredict.
-  var hopeful: Size = 0, count: Size = 0, highest = no_hope
-  for other in group.busy {
-    @found[hopeful].desk = other
-    hopeful += Int(@best[other] >= needed)
-    highest = max(highest, if @best[other] >= needed { no_hope } else { @best[other] })
-  }
+      if highest_in(theirs) < needed { continue }
 
-  for at in 0..hopeful {
-    other = @found[at].desk
-    hope = @get(other, own_block)
-    @found[count] = Rival { desk: other, hope }
-    count += Int(hope >= needed)
-    highest = max(highest, hope)
-  }
+      if not has_costs {
+        (own_costs, has_costs) = (costs.tile(seat.person, block), true)
+      }
 
-  if seat.trips != 0 and needed <= 0 {
-    for other in group.idle {
-      @found[count] = Rival { desk: other, hope: 0 }
-      count += 1
+      gains = pack.gains(seat, own_costs)
+      var bounds: [Tile; 1] = [gains]
+      for k in 0..lanes {
+        counts = (i32(k) < pack.count) & ((seat.trips | pack.trips[k]) != 0)
+        bounds[0][k] = if counts { gains[k] +% theirs[k] } else { i32.min_value() }
+      }
+
+      while take_highest(edit bounds, least) is some(k) {
+        if pack.desks[k] != desk { least = visit(pack.desks[k], gains[k]) }
+      }
+    }
+
+    // The highest hopes only rise as people move, and this is a chance to bring one down.
+    known = @highest_to[group_number(standing, own_block) * @width + block / lanes][block % lanes]
+    if highest_in(highest) < known {
+      @set_highest(standing, block, own_block, highest_in(highest))
     }
   }
+}
 
-  // The highest hopes only rise as people move, and this is a chance to bring one down.
-  if highest
-      < @highest_from[@row(standing, block) * @width + own_block / lanes][own_block % lanes] {
-    @set_highest(standing, block, own_block, highest)
+// Returns at least each desk's hope in the block. It's only looked up if it could be `needed`.
+inline fn Hopes.hopes_in(self, pack: Pack, block: Size, needed: i32) -> Tile {
+  var hopes = pack.best_hopes
+  for k in 0..lanes {
+    hopes[k] = if i32(k) < pack.count { hopes[k] } else { no_hope }
   }
 
-  @found[..count]
+  each_lane(
+    k => (i32(k) < pack.count) & (pack.trips[k] != 0) & (pack.best_hopes[k] >= needed),
+    k => { hopes[k] = @get(pack.desks[k], block) },
+  )
+
+  hopes
 }
 
 inline fn Hopes.set_highest(edit self, standing: Standing, from: Size, to: Size, hope: i32) {
-  @highest_from[@row(standing, from) * @width + to / lanes][to % lanes] = hope
-  @highest_to[@row(standing, to) * @width + from / lanes][from % lanes] = hope
-}
-
-simd fn Hopes.add(edit self, desk: Size, seat: Seat) {
-  @groups[@row(seat.standing, seat.hub / lanes)].list_for(seat).push(u32(desk))
-  if seat.trips != 0 { @raise_highest(desk, seat) }
+  @highest_from[group_number(standing, from) * @width + to / lanes][to % lanes] = hope
+  @highest_to[group_number(standing, to) * @width + from / lanes][from % lanes] = hope
 }
 
 inline fn Hopes.raise_highest(edit self, desk: Size, seat: Seat) {
+  if seat.trips == 0 { return }
   block = seat.hub / lanes
   var tops: Tile = [no_hope; lanes]
   for n in 0..@width {
     hopes = copy @by_desk[desk * @width + n]
-    for k in 0..lanes { tops[k] = max(tops[k], hopes[k]) }
-    highest = copy @highest_from[@row(seat.standing, block) * @width + n]
-    var higher = u64(masks.bitmask_x16(k => hopes[k] > highest[k]))
-    while higher != 0 {
-      k = masks.first_set_bit(higher)
-      @set_highest(seat.standing, block, n * lanes + k, hopes[k])
-      higher = masks.clear_first_set_bit(higher)
-    }
+    highest = copy @highest_from[group_number(seat.standing, block) * @width + n]
+    tops = higher(tops, hopes)
+    each_lane(
+      k => hopes[k] > highest[k],
+      k => @set_highest(seat.standing, block, n * lanes + k, hopes[k]),
+    )
   }
 
-  var best = no_hope
-  for k in 0..lanes { best = max(best, tops[k]) }
-  @best[desk] = best
+  @packs.set_best_hope(desk, seat, highest_in(tops))
 }
 
 // Brings the hopes up to date, once `plan` and `costs` have swapped two desks. `before` has the
@@ -206,10 +215,10 @@ pub simd fn Hopes.follow_swap(
   note_change: fn(Size),
 ) {
   for (desk, old_seat) in before {
-    edit list = @groups[@row(old_seat.standing, old_seat.hub / lanes)].list_for(old_seat)
-    _ = list.swap_remove(list.find(u32(desk)) else panic("a desk that can swap is in its group"))
+    @packs.remove(desk, old_seat)
+    @packs.add(desk, costs.seats[desk])
     find_hopes(costs, @nearest, desk, edit @by_desk.chunk(desk, @width))
-    @add(desk, costs.seats[desk])
+    @raise_highest(desk, costs.seats[desk])
     note_change(desk)
   }
 

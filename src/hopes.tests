@@ -3,24 +3,27 @@ import ./samples { random_building }
 import ./walking
 
 fn expect_bounds_to_hold(edit hopes: Hopes, plan: Plan, costs: Costs) {
-  afresh = Hopes(costs)
+  afresh = Hopes(costs, Packs(costs))
   for a, seat in costs.seats {
     if seat.standing is :fixed { continue }
     expect hopes.by_desk.chunk(a, hopes.width) == afresh.by_desk.chunk(a, hopes.width)
     for b, other in costs.seats {
       if a == b or other.standing is :fixed { continue }
-      block = other.hub / lanes
-      both = hopes.get(a, block) + hopes.get(b, seat.hub / lanes)
       saving = walking.saved_by_swap(plan, a, b)
-      expect saving <= both
+      expect saving <= hopes.get(a, other.hub / lanes) + hopes.get(b, seat.hub / lanes)
       if seat.trips == 0 and other.trips == 0 { continue }
-      expect both <= hopes.bounds(a, seat, other.standing, block / lanes)[block % lanes]
-      expect hopes.rivals(a, seat, other.standing, block, saving).any(rival => rival.desk == b)
+      expect saving <= hopes.bound(a, seat, other.standing)
+
+      var visits = 0
+      hopes.each_rival(costs, a, other.standing, saving, (rival, _) => {
+        expect costs.seats[rival].standing == other.standing
+        visits += Int(rival == b)
+        saving
+      })
+
+      expect visits == 1
     }
   }
-
-  expect hopes.groups.map(group => Group { busy: group.busy.sorted(), idle: group.idle.sorted() })
-    == afresh.groups
 }
 
 test "no swap saves more than its bound, and one that changes involves a desk that's noted" (
@@ -30,7 +33,7 @@ test "no swap saves more than its bound, and one that changes involves a desk th
   desk_count = 2 + size % 50
   office = random_building(seed, desk_count)
   var plan = try Plan.of(office, desk_count, office.first_desks())
-  var costs = Costs(office, plan), hopes = Hopes(costs), rng = random.new(seed)
+  var costs = Costs(office, plan), hopes = Hopes(costs, Packs(costs)), rng = random.new(seed)
   for _ in 0..5 {
     (a, b) = (Size(rng.below(desk_count)), Size(rng.below(desk_count)))
     earlier = copy plan

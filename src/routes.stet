@@ -5,9 +5,7 @@
 // then climbs to places that were taken out later, and comes down again, so one pass up the list
 // and one down it find them all. Only the core, of places too tangled to take out, needs more.
 import ./floor_plan { Walkway, max_length }
-
-pub const lanes = 16
-pub type Tile = [i32; lanes]
+import ./tiles { Tile, lanes }
 
 // Stands for any walk over `max_length`, or for none. Two of them still add up to an i32.
 const out_of_reach = max_length + 1

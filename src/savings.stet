@@ -10,11 +10,11 @@
 import ./all_swaps { no_saving }
 import ./bans { Bans }
 import ./costs { Costs, Seat, Standing }
-import ./hopes { Hopes, Rival }
+import ./hopes { Hopes }
 import ./office { Office }
+import ./packs { Packs }
 import ./peaks { Peaks }
 import ./plan { Plan }
-import ./routes { Tile, lanes }
 
 pub data Swap { a: Size, b: Size, saving: Int }
 
@@ -27,7 +27,6 @@ pub type Savings {
   hopes: Hopes,
   boards: List<Board>,      // By `Extra`, from -2.
   first_owner: List<u32?>,  // By desk.
-  bounds: List<Tile>,       // Scratch space for `score_again`.
 }
 
 // The swaps that have one `Extra`.
@@ -57,7 +56,8 @@ pub fn Savings.new(office: Office, plan: Plan) -> Savings {
     is_changed: List.filled(desk_count, false),
   })
 
-  for desk, peaks in all_swaps.peaks(plan, costs) {
+  packs = Packs(costs)
+  for desk, peaks in all_swaps.peaks(plan, costs, packs) {
     standing = costs.seats[desk].standing
     if standing is :fixed { continue }
     for other, peak in peaks { boards[2 + Int(standing) + other].peaks.set(desk, peak) }
@@ -68,9 +68,7 @@ pub fn Savings.new(office: Office, plan: Plan) -> Savings {
 
   var first_owner = List<u32?>.filled(desk_count, none)
   for p, person in office.people { first_owner[person.desk] = u32(p) }
-  hopes = Hopes(costs)
-  bounds = List<Tile>.filled(hopes.width, [0; lanes])
-  Savings { costs, hopes, boards, first_owner, bounds }
+  Savings { hopes: Hopes(costs, packs), costs, boards, first_owner }
 }
 
 // Brings the savings up to date, once `plan` has swapped desks `a` and `b`.
@@ -127,7 +125,7 @@ pub simd fn Savings.best(
     } else if extra < 0 {
       board.score_return(plan, bans, @costs, peak.a)
     } else {
-      board.score_again(plan, bans, @costs, edit @hopes, edit @bounds, peak)
+      board.score_again(plan, bans, @costs, edit @hopes, peak)
     }
   }
 
@@ -239,37 +237,21 @@ inline fn Board.partner_standing(self, seat: Seat) -> Standing? {
 
 inline fn Board.set_bound(edit self, costs: Costs, hopes: Hopes, desk: Size) {
   seat = costs.seats[desk]
-  var highest: Tile = [no_saving; lanes]
-  if @partner_standing(seat) is some(standing) {
-    for n in 0..hopes.width {
-      bounds = hopes.bounds(desk, seat, standing, n)
-      for k in 0..lanes { highest[k] = max(highest[k], bounds[k]) }
-    }
-  }
-
-  @set_peak(Swap { a: desk, b: desk, saving: highest_in(highest) })
+  standing = @partner_standing(seat) else return @set_peak(no_swap(desk))
+  @set_peak(Swap { a: desk, b: desk, saving: hopes.bound(desk, seat, standing) })
 }
 
-inline fn highest_in(tile: Tile) -> i32 {
-  var highest = no_saving
-  for k in 0..lanes { highest = max(highest, tile[k]) }
-  highest
-}
-
-// Replaces a desk's peak by its best swap. It tries the blocks in order of their bounds, until none
-// of the rest could match the best so far.
+// Replaces a desk's peak by its best swap.
 simd fn Board.score_again(
   edit self,
   plan: Plan,
   bans: Bans,
   costs: Costs,
   edit hopes: Hopes,
-  edit bounds: [Tile],
   peak: Swap,
 ) {
   (a, seat) = (peak.a, costs.seats[peak.a])
   standing = @partner_standing(seat) else return @set_peak(no_swap(a))
-  for n, edit tile in bounds { tile = hopes.bounds(a, seat, standing, n) }
 
   // Swaps well below any that's been asked for just get a bound, which may never be looked at.
   lowest = @lowest_asked
@@ -280,45 +262,16 @@ simd fn Board.score_again(
   }
 
   var best = Swap { a, b: a, saving: cutoff }
-  while take_highest(edit bounds, best.saving) is some(block) {
-    rivals = hopes.rivals(a, seat, standing, block, best.saving)
-    if rivals.is_empty() { continue }
-    own_costs = costs.tile(seat.person, block)
-    for Rival { desk: b, hope } in rivals {
-      other = costs.seats[b]
-      own_gain = seat.gain(own_costs[other.hub % lanes], other.spur)
-      if own_gain + hope < best.saving or a == b { continue }
-
-      gains = own_gain + other.gain(costs.at_hub(other.person, seat.hub), seat.spur)
-      if gains < best.saving { continue }
+  hopes.each_rival(costs, a, standing, cutoff, (b, own_gain) => {
+    other = costs.seats[b]
+    gains = own_gain + other.gain(costs.at_hub(other.person, seat.hub), seat.spur)
+    if gains >= best.saving {
       swap = Swap { a, b, saving: gains - costs.overlap(a, b) }
       if swap.saving != 0 and @beats(plan, swap, best) and @accept(plan, bans, swap) { best = swap }
     }
-  }
+
+    best.saving
+  })
 
   @set_peak(best)
-}
-
-// Returns the block with the highest bound, if that's at least `least`, and strikes it out.
-inline fn take_highest(edit bounds: [Tile], least: Int) -> Size? {
-  var tops: Tile = [no_saving; lanes]
-  for tile in bounds {
-    for k in 0..lanes { tops[k] = max(tops[k], tile[k]) }
-  }
-
-  highest = highest_in(tops)
-  if highest < least or highest == no_saving { return none }
-  for n, edit tile in bounds {
-    var found: u32 = 0
-    for k in 0..lanes {
-      found |= if tile[k] == highest { u32(1) << k } else { 0 }
-    }
-
-    if found != 0 {
-      tile[found.trailing_zeros()] = no_saving
-      return n * lanes + found.trailing_zeros()
-    }
-  }
-
-  panic("one of the bounds is the highest")
 }

@@ -1,0 +1,54 @@
+// A tile is 16 numbers that vector code works on together.
+import masks
+
+pub const lanes = 16
+pub type Tile = [i32; lanes]
+
+// The sums wrap, so the caller has to see to it that they fit in the end.
+pub inline fn with_multiple(sums: Tile, factor: i32, tile: Tile) -> Tile {
+  var total = sums
+  for k in 0..lanes { total[k] = total[k] +% factor *% tile[k] }
+  total
+}
+
+pub inline fn higher(first: Tile, second: Tile) -> Tile {
+  var both = first
+  for k in 0..lanes { both[k] = max(both[k], second[k]) }
+  both
+}
+
+pub inline fn highest_in(tile: Tile) -> i32 {
+  var highest = i32.min_value()
+  for k in 0..lanes { highest = max(highest, tile[k]) }
+  highest
+}
+
+// Passes on each lane that `is_set` picks, without a branch for each of the others.
+pub inline fn each_lane(is_set: fn(masks.Lane16) -> Bool, visit: fn(masks.Lane16)) {
+  var mask = u64(masks.bitmask_x16(is_set))
+  while mask != 0 {
+    visit(masks.first_set_bit(mask))
+    mask = masks.clear_first_set_bit(mask)
+  }
+}
+
+// Returns the position of the highest number in the tiles, if it's at least `least`, and replaces
+// it by the lowest i32, which is never taken.
+pub inline fn take_highest(edit tiles: [Tile], least: Int) -> Size? {
+  var tops: Tile = [i32.min_value(); lanes]
+  for tile in tiles { tops = higher(tops, tile) }
+  highest = highest_in(tops)
+  if highest < least or highest == i32.min_value() { return none }
+  for n, edit tile in tiles {
+    mask = masks.bitmask_x16(k => tile[k] == highest)
+    if mask == 0 { continue }
+    first = i32(masks.first_set_bit(mask))
+    for k in 0..lanes {
+      tile[k] = if i32(k) == first { i32.min_value() } else { tile[k] }
+    }
+
+    return n * lanes + first
+  }
+
+  panic("one of the numbers is the highest")
+}
