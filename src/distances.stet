@@ -99,6 +99,7 @@ inline fn store_halves(walks: [Tile], shift: Int, edit rows: [u16]) {
 pub inline fn Distances.tile(self, hub: u32, block: Size) -> Tile {
   at = Int(hub) * @stride + block * lanes
   var tile: Tile = [0; lanes]
+  @low.prefetch(at + 4 * lanes)  // Callers often go on along the row.
   low = @low[at..at + lanes]
   for k in 0..lanes { tile[k] = low[k] }
   if @high.is_empty() { return tile }

@@ -233,10 +233,8 @@ pub simd fn Hopes.follow_swap(
       if seat.standing is :fixed or desk == a or desk == b { continue }
       further = costs.office.distances.change(from.hub, to.hub, seat.hub)
       for n, edit hopes in @by_desk.chunk(desk, @width) {
-        (was, now) = (copy @nearest[from.hub * @width + n], copy @nearest[to.hub * @width + n])
-        for k in 0..lanes {
-          hopes[k] = hopes[k] +% trips *% (further -% now[k] +% was[k])
-        }
+        nearer = with_multiple(@nearest[from.hub * @width + n], -1, @nearest[to.hub * @width + n])
+        hopes = with_multiple(hopes, trips, with_multiple(nearer, 1, [further; lanes]))
       }
 
       @raise_highest(desk, seat)

@@ -10,9 +10,8 @@ pub fn new_plan(office: Office, limit: Size, patience: Patience, seed: Int) -> P
   claim if succeeds { keeps_rules(office, limit, result.desk_of) }
 
   start = access.first_plan(office, limit)
-  walked = walking.total(office, start.desk_of)
   search.Improvement { plan, saving } = search.improve(start, patience, seed)
-  if walked - walking.total(office, plan.desk_of) != saving {
+  if walking.saved_between(office, start.desk_of, plan.desk_of) != saving {
     panic("the predicted savings add up to a plain recalculation")
   }
 

@@ -44,8 +44,9 @@ fn order_of_moves(plan: Plan) -> Text {
 }
 
 fn summary(plan: Plan) -> Text {
-  before = walking.total(plan.office, plan.office.first_desks())
-  after = walking.total(plan.office, plan.desk_of)
+  first_desks = plan.office.first_desks()
+  before = walking.total(plan.office, first_desks)
+  after = before - walking.saved_between(plan.office, first_desks, plan.desk_of)
   change: List<Text> = if after > before {
     ["Walking added", metres(after - before), "to meet access needs"]
   } else if after == before {

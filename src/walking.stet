@@ -34,6 +34,16 @@ pub fn saved(office: Office, before: [Size], movers: [Size], after: fn(Size) -> 
   saving
 }
 
+// The same, between two whole plans.
+pub fn saved_between(office: Office, before: [Size], after: [Size]) -> Int {
+  var movers = List<Size>()
+  for person, desk in before {
+    if after[person] != desk { movers.push(person) }
+  }
+
+  saved(office, before, movers, person => after[person])
+}
+
 // The same, if the occupants of two desks swapped.
 pub fn saved_by_swap(plan: Plan, a: Size, b: Size) -> Int {
   movers = [a, b].filter_map(desk => plan.occupant[desk])

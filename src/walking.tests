@@ -14,7 +14,5 @@ test "a saving is the difference between two totals" (seed: Int, size: u8) {
   before = office.first_desks()
   var after = copy before
   rng.shuffle(edit after[..rng.below(before.size + 1)])
-  movers = List.filled_by(before.size, p => Size(p)).filter(p => before[p] != after[p])
-  expect saved(office, before, movers, p => after[p])
-    == total(office, before) - total(office, after)
+  expect saved_between(office, before, after) == total(office, before) - total(office, after)
 }
