@@ -32,18 +32,16 @@ pub fn Office.new(
   take people: List<Person>,
   take desks: List<Desk>,
   take distances: Distances,
-  visits: [Visits],
+  visits: [List<Visits>],  // In any number of batches.
 ) -> Office {
   require people.all(person => person.desk < desks.size)
   require distances.spurs.size == desks.size
 
   var sums = List.filled(people.size, 0), starts = List<Size>.filled(people.size + 1, 0)
-  for Visits { from, to, trips } in visits {
-    for person in [from, to] {
-      sums[person] += trips
-      starts[person] += Int(trips != 0)
-    }
-  }
+  each_direction(visits, (person, colleague) => {
+    sums[person] += colleague.trips
+    starts[person] += 1
+  })
 
   max_trips = max_length / max(distances.longest, 1)
   if sums.find_where(sum => sum > max_trips) is some(person) { fail TooManyTrips { person } }
@@ -51,13 +49,10 @@ pub fn Office.new(
   // Each person's run is filled from its end, which leaves `starts` true to its name.
   for person in 0..people.size { starts[person + 1] += starts[person] }
   var all_colleagues = List.filled(starts[people.size], Colleague { person: 0, trips: 0 })
-  for Visits { from, to, trips } in reverse visits {
-    if trips == 0 { continue }
-    for (person, other) in [(from, to), (to, from)] {
-      starts[person] -= 1
-      all_colleagues[starts[person]] = Colleague { person: other, trips }
-    }
-  }
+  each_direction(visits, (person, colleague) => {
+    starts[person] -= 1
+    all_colleagues[starts[person]] = colleague
+  })
 
   merge_repeats(edit all_colleagues, edit starts)
   Office {
@@ -67,6 +62,17 @@ pub fn Office.new(
     all_trips: sums.map(sum => Trips(sum)),
     all_colleagues,
     starts,
+  }
+}
+
+// Passes on each row that has any trips twice, as each of its two people sees it.
+inline fn each_direction(visits: [List<Visits>], handle: fn(u32, Colleague)) {
+  for batch in visits {
+    for Visits { from, to, trips } in batch {
+      if trips == 0 { continue }
+      handle(from, Colleague { person: to, trips })
+      handle(to, Colleague { person: from, trips })
+    }
   }
 }
 

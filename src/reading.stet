@@ -1,5 +1,8 @@
 // Reads an office from the text of its four CSV files.
+import arrays
 import csv
+import parallel
+import csv/split
 import ./distances { Distances }
 import ./floor_plan { Length, Walkway }
 import ./office { Desk, Office, Person, Trips, Visits }
@@ -10,12 +13,23 @@ pub data BadInput { message: Text }
 
 pub type Metres = Decimal(1)
 
+// trips.csv is much the longest file, so it's read on several cores, about this many bytes at a
+// time.
+const batch_size = 64 * 1024
+
+// If several files are wrong, it complains about desks, people, trips and walkways in that order.
 pub fn read_office(files: Files) -> Office {
-  var desk_names = Names { kind: "desk" }, person_names = Names { kind: "person" }
+  var desk_names = Names { kind: "desk" }
   desks = read_desks(files.desks, edit desk_names)
-  people = read_people(files.people, desk_names, edit person_names)
-  visits = read_visits(files.trips, person_names)
-  distances = read_distances(files.walkways, desks, desk_names)
+  ((people, visits), distances) = parallel.both_complete(
+    () => {
+      var person_names = Names { kind: "person" }
+      people = read_people(files.people, desk_names, edit person_names)
+      (people, read_visits(files.trips, person_names, batch_size))
+    },
+    () => read_distances(files.walkways, desks, desk_names),
+  )
+
   Office(people, desks, distances, visits) catch e {
     name = people[e.person].name
     fail BadInput {
@@ -35,50 +49,85 @@ fn read_desks(text: Str, edit names: Names) -> List<Desk> {
 }
 
 fn read_people(text: Str, desk_names: Names, edit names: Names) -> List<Person> {
-  var people = List<Person>(), owners = Map<Size, Text>()
+  var people = List<Person>(), owners = List<Size?>.filled(desk_names.positions.size, none)
   each_row("people.csv", text, ["person", "desk", "needs", "fixed"], cells => {
     name = cells[0]
     names.add(name)
     desk = desk_names.find(cells[1])
-    if owners.get(desk) is some(owner) {
-      fail BadInput { message: "{owner} already sits at {cells[1]}" }
+    if owners[desk] is some(owner) {
+      fail BadInput { message: "{people[owner].name} already sits at {cells[1]}" }
     }
 
-    owners[desk] = name
+    owners[desk] = people.size
     people.push(Person { name, desk, needs: labels(cells[2]), is_fixed: yes_or_no(cells[3]) })
   })
 
   people
 }
 
-fn read_visits(text: Str, person_names: Names) -> List<Visits> {
-  var visits = List<Visits>()
-  each_row("trips.csv", text, ["person", "colleague", "trips"], cells => {
-    (from, to) = (person_names.find(cells[0]), person_names.find(cells[1]))
-    if from == to {
-      fail BadInput { message: "{cells[0]} can't be their own colleague" }
+const trip_columns: [Str; 3] = ["person", "colleague", "trips"]
+
+fn read_visits(text: Str, person_names: Names, size: Size) -> List<List<Visits>> {
+  require size > 0
+
+  // A batch doesn't know its line numbers, so if one fails, the file is read again as a whole.
+  read_batches(text, person_names, size) catch _ {
+    var visits = List<Visits>()
+    each_row("trips.csv", text, trip_columns, cells => visits.push(to_visits(cells, person_names)))
+    [visits]
+  }
+}
+
+// It also fails if the headings aren't in the first batch, since "trips" isn't a number.
+fn read_batches(text: Str, person_names: Names, size: Size) -> List<List<Visits>> {
+  require size > 0
+
+  headings = csv.named_reader(text, ',').names
+  positions = find_columns("trips.csv", headings, trip_columns)
+
+  // A batch begins with the line break before it, so that a byte-order mark there isn't dropped.
+  starts = [Size(0)][..] + split.split_offsets(text.bytes, size).map(offset => Size(offset - 1))
+  parallel.filled_by(starts.size, n => {
+    end = if n + 1 < starts.size { starts[n + 1] + 1 } else { text.size }
+    var rows = csv.reader(text.slice(starts[n], end) else panic("it's cut at line breaks"), ',')
+    if n == 0 { _ = rows.next() }
+    var visits = List<Visits>()
+    while rows.next() {
+      if rows.row.size != headings.size { fail BadInput { message: "a row has the wrong length" } }
+      if cells_of(rows.row, positions) is some(cells) {
+        visits.push(to_visits(cells, person_names))
+      }
     }
 
-    visits.push(Visits {
-      from: u32(from),
-      to: u32(to),
-      trips: to_trips(cells[2])
-        else fail BadInput { message: "trips must be a whole number from 0 to 1,000,000,000" },
-    })
+    visits
   })
+}
 
-  visits
+fn to_visits(cells: [Str; 3], person_names: Names) -> Visits {
+  (from, to) = (person_names.find(cells[0]), person_names.find(cells[1]))
+  if from == to {
+    fail BadInput { message: "{cells[0]} can't be their own colleague" }
+  }
+
+  Visits {
+    from: u32(from),
+    to: u32(to),
+    trips: to_trips(cells[2])
+      else fail BadInput { message: "trips must be a whole number from 0 to 1,000,000,000" },
+  }
 }
 
 fn read_distances(text: Str, desks: [Desk], desk_names: Names) -> Distances {
-  var places = copy desk_names.positions, walkways = List<Walkway>()
+  var others = Map<Text, Size>(), walkways = List<Walkway>()
   each_row("walkways.csv", text, ["from", "to", "metres"], cells => {
     if cells[0].is_empty() or cells[1].is_empty() {
       fail BadInput { message: "a walkway needs a place at each end" }
     }
 
-    from = copy places.get_or_insert(cells[0], places.size)
-    to = copy places.get_or_insert(cells[1], places.size)
+    [from, to] = arrays.map([cells[0], cells[1]], name => {
+      desk_names.positions.get(name) else copy others.get_or_insert(name, desks.size + others.size)
+    })
+
     length = to_length(cells[2]) else fail BadInput {
       message: "metres must be from 0 to 100,000,000, with at most one decimal place",
     }
@@ -86,7 +135,7 @@ fn read_distances(text: Str, desks: [Desk], desk_names: Names) -> Distances {
     walkways.push(Walkway { from, to, length })
   })
 
-  Distances(desks.size, places.size, walkways) catch e {
+  Distances(desks.size, desks.size + others.size, walkways) catch e {
     problem = match e {
       :no_route(from, to) => "there's no way from {desks[from].name} to {desks[to].name}"
       :too_far(from, to) => "it's over 100,000 km from {desks[from].name} to {desks[to].name}"
@@ -96,26 +145,35 @@ fn read_distances(text: Str, desks: [Desk], desk_names: Names) -> Distances {
   }
 }
 
-// Passes on each row's cells in the order of `columns`, trimmed, and adds the file and the line to
-// any complaint. Every column has to be there, so that a misspelled heading can't hide a need.
-fn each_row(file: Str, text: Str, columns: [Str], handle: fn([Str]) fails BadInput) {
+// Passes on each row's cells in the order of `columns`, and adds the file and the line to any
+// complaint.
+fn each_row<n>(file: Str, text: Str, columns: [Str; n], handle: fn([Str; n]) fails BadInput) {
   var rows = csv.named_reader(text, ',') catch e {
     fail at_line(file, e.line, e.kind.message().text())
   }
 
-  var positions = List<Int>()
-  for column in columns {
-    position = rows.names.find_where(name => name.trim().equals_no_case_ascii(column))
+  positions = find_columns(file, rows.names, columns)
+  while rows.next() catch e { fail at_line(file, e.line, e.kind.message().text()) } {
+    cells = cells_of(rows.row, positions) else continue
+    handle(cells) catch e { fail at_line(file, rows.line, e.message) }
+  }
+}
+
+// Every column has to be there, so that a misspelled heading can't hide a need.
+fn find_columns<n>(file: Str, headings: [Text], columns: [Str; n]) -> [Int; n] {
+  var positions = [0; n]
+  for at, column in columns {
+    positions[at] = headings.find_where(name => name.trim().equals_no_case_ascii(column))
       else fail BadInput { message: "{file}: there's no column called \"{column}\"" }
-    positions.push(position)
   }
 
-  while rows.next() catch e { fail at_line(file, e.line, e.kind.message().text()) } {
-    if rows.row.all(cell => cell.is_blank()) { continue }
-    handle(positions.map(position => rows.row[position].trim())) catch e {
-      fail at_line(file, rows.line, e.message)
-    }
-  }
+  positions
+}
+
+// Returns the cells at these positions, trimmed, or none if the whole row is blank.
+inline fn cells_of<n>(row: [Text], positions: [Int; n]) -> [Str; n]? {
+  if row.all(cell => cell.is_blank()) { return none }
+  arrays.map(positions, position => row[position].trim())
 }
 
 fn at_line(file: Str, line: Int, problem: Str) -> BadInput {
@@ -127,8 +185,10 @@ type Names { kind: Text, positions: Map<Text, Size> = Map() }
 
 fn Names.add(edit self, name: Str) {
   if name.is_empty() { fail BadInput { message: "the {@kind} has no name" } }
-  if @positions.has(name) { fail BadInput { message: "{name} is listed twice" } }
-  @positions[name] = @positions.size
+  count = @positions.size
+  if @positions.get_or_insert(name, count) != count {
+    fail BadInput { message: "{name} is listed twice" }
+  }
 }
 
 fn Names.find(self, name: Str) -> Size {
@@ -137,6 +197,7 @@ fn Names.find(self, name: Str) -> Size {
 
 // Reads a list such as "Step-free; quiet".
 fn labels(cell: Str) -> List<Text> {
+  if cell.is_empty() { return [] }
   cell.split(';').map(label => label.trim().lower_ascii()).filter(label => not label.is_empty())
 }
 

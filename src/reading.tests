@@ -83,3 +83,44 @@ test "complains about walkways" {
   )
   expect complaint(() => read(walkways: "from,to,metres\n{rows}\n")) == "walkways.csv: {problem}"
 }
+
+test "trips are the same however the file is cut in batches" (picks: List<u8>, size: u8) {
+  var names = Names { kind: "person" }
+  for name in ["Ann", "Bo", "\u{feff}Bo", "Lee,\n\"Cy\""] { names.add(name) }
+  good = [
+    "Ann,Bo,1\n",
+    "\u{feff}Bo,Ann,2\r\n",
+    "Bo,\"Lee,\n\"\"Cy\"\"\",3\n",
+    "\n",
+    "\r\n",
+    " , ,\n",
+  ]
+  bad = [
+    "Ann,Bo\n", "Ann,Bo,1,\n", "A\"nn,Bo,1\n", "\"Ann,Bo,1\n", "Ann,Cy,1\n", "Ann,Bo,1\r", " \n",
+    "Ann,Bo,4",
+  ]
+  var text: Text = each("", "\u{feff}", "\n\n\n", "\u{feff}\r\n\r\n") + "person,colleague,trips\n"
+  for pick in picks {
+    text.add(if pick < 240 { good[pick % good.size] } else { bad[pick % bad.size] })
+  }
+
+  var expected = List<Visits>()
+  each_row(
+    "trips.csv",
+    text,
+    trip_columns,
+    cells => expected.push(to_visits(cells, names)),
+  ) catch e {
+    expect read_visits(text, names, 1 + size % 40) fails BadInput { .. }
+    return
+  }
+
+  expect read_visits(text, names, 1 + size % 40).flatten() == expected
+  expect read_batches(text, names, 10 + size % 40).flatten() == expected
+}
+
+test "of several files that are wrong, the first is named" {
+  (people, trips) = ("person,desk,needs,fixed\nAnn,Z,,\n", "person,colleague,trips\nAnn,Cy,1\n")
+  expect complaint(() => read(walkways: "", people: people, trips: trips)).starts_with("people.csv")
+  expect complaint(() => read(walkways: "", trips: trips)).starts_with("trips.csv")
+}

@@ -25,7 +25,7 @@ pub fn corridor(
   count = desks.size
   walkways =
     List.filled_by(max(count - 1, 0), d => Walkway { from: d, to: d + 1, length: Length(gap) })
-  Office(people, desks, Distances(count, count, walkways), all_visits)
+  Office(people, desks, Distances(count, count, walkways), [all_visits.list()])
 }
 
 // Returns an office with some empty desks, fixed people and needs. If `meets_needs` is false,
@@ -41,7 +41,7 @@ pub fn random_office(seed: Int, desk_count: Size, meets_needs: Bool = true) -> O
     }
   }
 
-  Office(people, desks, Distances(desk_count, desk_count, walkways), all_visits)
+  Office(people, desks, Distances(desk_count, desk_count, walkways), [all_visits])
 }
 
 // The same, on a floor plan from `random_walkways`. Someone may work with nearly everyone.
@@ -54,7 +54,7 @@ pub fn random_building(seed: Int, desk_count: Size, meets_needs: Bool = true) ->
   }
 
   (place_count, walkways) = random_walkways(edit rng, desk_count)
-  Office(people, desks, Distances(desk_count, place_count, walkways), all_visits)
+  Office(people, desks, Distances(desk_count, place_count, walkways), [all_visits])
 }
 
 // Returns a number of places, and walkways that join them all. Most desks are in pods, but some
