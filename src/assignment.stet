@@ -3,6 +3,8 @@
 // This is Jonker and Volgenant's method: people are added one at a time, each by the cheapest chain
 // of moves that ends at a free desk. It breaks ties as `graph.min_cost_assignment` does, but looks
 // at few prices, because most people can stay at home for nothing and any move costs a lot.
+import masks
+import ./tiles { each_bit, lanes }
 
 // A person's desk in `homes`, if they have one, costs them nothing. `prices(person)` lists what
 // each desk costs them, and any but their home has to be at least `least_move`.
@@ -17,8 +19,8 @@ pub fn cheapest(
 
   var seating = Seating(homes.size, desk_count)
   for person, home in homes {
-    if home is some(desk) and seating.desks[desk].owner is none {
-      seating.finish_with(desk, 0)
+    if home is some(desk) and seating.owners[desk] is none {
+      seating.put_at(desk, 0)
       seating.give(desk, person)
       continue
     }
@@ -27,25 +29,24 @@ pub fn cheapest(
     seating.visit(edit chains, person, 0, home)
     loop {
       // Someone's other desks only matter once the chains are about as dear as moving them.
-      nearest = seating.nearest(chains)
-      if chains.waiting.peek() is some((base, number))
-          and base + least_move <= seating.total_at(nearest) {
+      nearest = seating.nearest(edit chains)
+      if chains.waiting.peek() is some((base, visit))
+          and base + least_move <= (nearest?.total else unreached) {
         chains.waiting.pop((a, b) => a < b)
-        mover = chains.visits[number]
+        mover = chains.visits[visit]
         if known_prices[mover].is_empty() { known_prices[mover] = prices(mover) }
-        seating.offer_all(edit chains, number, base, known_prices[mover])
+        seating.offer_all(edit chains, visit, base, known_prices[mover])
         continue
       }
 
-      desk = nearest else panic("there are at least as many desks as people")
-      seating.finish_with(desk, chains.finished_count)
-      chains.finished_count += 1
-      owner = seating.desks[desk].owner else {
+      Offer { desk, total, .. } = nearest else panic("there are at least as many desks as people")
+      seating.finish(edit chains, desk)
+      owner = seating.owners[desk] else {
         seating.move_along(chains, desk)
         break
       }
 
-      seating.visit(edit chains, owner, seating.desks[desk].total, homes[owner])
+      seating.visit(edit chains, owner, total, homes[owner])
     }
   }
 
@@ -54,21 +55,19 @@ pub fn cheapest(
 
 const unreached = Int.max_value()
 
-// Chains are priced with each person's `allowance` taken off, and each desk's `surcharge` added.
-// Those are the method's dual values, which keep every step of a chain from being negative.
+// Chains are priced with each person's allowance taken off, and each desk's surcharge added. Those
+// are the method's dual values, which keep every step of a chain from being negative.
 type Seating {
   desk_of: List<Size>,
   allowances: List<Int>,
-  desks: List<Desk>,
   order: List<u32>,  // Of the desks. It settles ties, and a search's finished desks come first.
-}
 
-type Desk {
-  owner: u32? = none,
-  position: u32,  // In `order`.
-  surcharge: Int = 0,
-  total: Int = unreached,  // Of the cheapest chain that this search has found to it.
-  visit: u32 = 0,          // The last step of that chain.
+  // The rest are by desk.
+  owners: List<u32?>,
+  positions: List<u32>,  // In `order`.
+  surcharges: List<Int>,
+  totals: List<Int>,       // Of the cheapest chain that this search has found to it.
+  last_visits: List<u32>,  // Of that chain.
 }
 
 // One search for the cheapest chain. A *visit* is a person whom a chain would put out of their
@@ -76,92 +75,148 @@ type Desk {
 type Chains {
   visits: List<Size> = [],
   // The base and number of visits whose prices aren't used yet.
-  waiting: Heap<(Int, Size)> = Heap(),
+  waiting: Heap<(Int, u32)> = Heap(),
+  offers: Heap<Offer> = Heap(),  // It keeps those that have been replaced, too.
   reached: List<Size> = [],
   finished_count: Size = 0,
   to_beat: Int = unreached,  // The cheapest total at a free desk.
 }
 
+// The cheapest chain to a desk. A tie goes to the last free desk in `order`, or else to the first.
+type Offer { total: Int, tie_break: Int, desk: Size }
+
+fn is_cheaper(a: Offer, b: Offer) -> Bool { (a.total, a.tie_break) < (b.total, b.tie_break) }
+
 fn Seating.new(person_count: Size, desk_count: Size) -> Seating {
+  order = List.filled_by(desk_count, desk => u32(desk))
   Seating {
     desk_of: List.filled(person_count, 0),
     allowances: List.filled(person_count, 0),
-    desks: List.filled_by(desk_count, desk => Desk { position: u32(desk) }),
-    order: List.filled_by(desk_count, desk => u32(desk)),
+    order,
+    owners: List<u32?>.filled(desk_count, none),
+    positions: order,
+    surcharges: List.filled(desk_count, 0),
+    totals: List.filled(desk_count, unreached),
+    last_visits: List.filled(desk_count, 0),
   }
 }
 
 fn Seating.give(edit self, desk: Size, person: Size) {
-  (@desks[desk].owner, @desk_of[person]) = (u32(person), desk)
+  (@owners[desk], @desk_of[person]) = (u32(person), desk)
 }
 
-fn Seating.finish_with(edit self, desk: Size, finished_count: Size) {
-  position = replace(edit @desks[desk].position, u32(finished_count))
-  @desks[@order[finished_count]].position = position
-  @order.swap(position, finished_count)
+fn Seating.put_at(edit self, desk: Size, position: Size) {
+  was_at = replace(edit @positions[desk], u32(position))
+  @positions[@order[position]] = was_at
+  @order.swap(was_at, position)
+}
+
+// Takes a desk's chain to be the cheapest there is to it.
+fn Seating.finish(edit self, edit chains: Chains, desk: Size) {
+  displaced = @order[chains.finished_count]
+  @put_at(desk, chains.finished_count)
+  chains.finished_count += 1
+  if @totals[displaced] != unreached { chains.offers.push(@offer_for(displaced), is_cheaper) }
 }
 
 fn Seating.visit(edit self, edit chains: Chains, person: Size, total: Int, home: Size?) {
-  (base, number) = (total - @allowances[person], chains.visits.size)
+  (base, visit) = (total - @allowances[person], u32(chains.visits.size))
   chains.visits.push(person)
-  chains.waiting.push((base, number), (a, b) => a < b)
-  if home is some(desk) { @offer(edit chains, number, desk, base) }
+  chains.waiting.push((base, visit), (a, b) => a < b)
+  if home is some(desk) and @improve(edit chains, visit, desk, base) {
+    chains.offers.push(@offer_for(desk), is_cheaper)
+  }
 }
 
-fn Seating.offer_all(edit self, edit chains: Chains, visit: Size, base: Int, prices: [u32]) {
-  // Surcharges are never negative, so most desks are ruled out by their price alone.
-  for desk, price in prices {
-    if base + price <= chains.to_beat { @offer(edit chains, visit, desk, base + price) }
+simd fn Seating.offer_all(edit self, edit chains: Chains, visit: u32, base: Int, prices: [u32]) {
+  var improved = List<Size>()
+  whole = prices.size / lanes * lanes
+  for first in 0..whole by lanes {
+    (some_prices, surcharges) = (prices[first..first + lanes], @surcharges[first..first + lanes])
+    (totals, last_visits) = (@totals[first..first + lanes], @last_visits[first..first + lanes])
+    to_beat = chains.to_beat
+    worth_a_look = masks.bitmask_x16(k => {
+      total = base +% Int(some_prices[k]) +% surcharges[k]
+      (total <= to_beat) & is_better(total, visit, totals[k], last_visits[k])
+    })
+
+    each_bit(worth_a_look, k => {
+      if @improve(edit chains, visit, first + k, base + prices[first + k]) {
+        improved.push(first + k)
+      }
+    })
+  }
+
+  for desk in whole..prices.size {
+    if @improve(edit chains, visit, desk, base + prices[desk]) { improved.push(desk) }
+  }
+
+  for desk in improved {
+    if @totals[desk] <= chains.to_beat { chains.offers.push(@offer_for(desk), is_cheaper) }
   }
 }
 
 // Of two chains with the same total, the one through the earlier visit is kept.
-fn Seating.offer(edit self, edit chains: Chains, visit: Size, desk: Size, price: Int) {
-  edit found = @desks[desk]
-  total = price + found.surcharge
-  if total > chains.to_beat or found.position < chains.finished_count { return }
-  if (total, visit) >= (found.total, found.visit) { return }
-  if found.total == unreached { chains.reached.push(desk) }
-  (found.total, found.visit) = (total, u32(visit))
-  if found.owner is none { chains.to_beat = total }
+inline fn is_better(total: Int, visit: u32, known_total: Int, known_visit: u32) -> Bool {
+  (total < known_total) | ((total == known_total) & (visit < known_visit))
 }
 
-// Returns the unfinished desk with the cheapest chain. A tie goes to the last free desk in `order`,
-// or else to the first desk.
-fn Seating.nearest(self, chains: Chains) -> Size? {
-  var best: Size? = none, best_key = (unreached, 0)
-  for desk in chains.reached {
-    Desk { total, position, owner, .. } = @desks[desk]
-    if total > best_key.0 or position < chains.finished_count { continue }
-    key = (total, if owner is none { -1 - Int(position) } else { Int(position) })
-    if key < best_key { (best, best_key) = (desk, key) }
+// Returns true if that's the best chain to the desk so far, and could be part of the cheapest.
+inline fn Seating.improve(
+  edit self,
+  edit chains: Chains,
+  visit: u32,
+  desk: Size,
+  price: Int,
+) -> Bool {
+  total = price + @surcharges[desk]
+  if total > chains.to_beat or @positions[desk] < chains.finished_count { return false }
+  if not is_better(total, visit, @totals[desk], @last_visits[desk]) { return false }
+  if @totals[desk] == unreached { chains.reached.push(desk) }
+  (@totals[desk], @last_visits[desk]) = (total, visit)
+  if @owners[desk] is none { chains.to_beat = total }
+  true
+}
+
+fn Seating.offer_for(self, desk: Size) -> Offer {
+  position = Int(@positions[desk])
+  Offer {
+    total: @totals[desk],
+    tie_break: if @owners[desk] is none { -1 - position } else { position },
+    desk,
   }
-
-  best
 }
 
-fn Seating.total_at(self, desk: Size?) -> Int {
-  if desk is some(reached) { @desks[reached].total } else { unreached }
+// Returns the cheapest offer for a desk that isn't finished.
+fn Seating.nearest(self, edit chains: Chains) -> Offer? {
+  loop {
+    offer = copy try chains.offers.peek()
+    if @positions[offer.desk] >= chains.finished_count and offer == @offer_for(offer.desk) {
+      return offer
+    }
+
+    chains.offers.pop(is_cheaper)
+  }
 }
 
 // Makes the moves in the chain that ends at this free desk, and gets ready for the next search.
 fn Seating.move_along(edit self, chains: Chains, end: Size) {
-  total = @desks[end].total
+  total = @totals[end]
   @allowances[chains.visits[0]] += total
   for desk in @order[..chains.finished_count] {
-    owner = @desks[desk].owner else continue
-    @allowances[owner] += total - @desks[desk].total
-    @desks[desk].surcharge += total - @desks[desk].total
+    owner = @owners[desk] else continue
+    @allowances[owner] += total - @totals[desk]
+    @surcharges[desk] += total - @totals[desk]
   }
 
   var desk = end
   loop {
-    visit = @desks[desk].visit
+    visit = @last_visits[desk]
     left = @desk_of[chains.visits[visit]]
     @give(desk, chains.visits[visit])
     if visit == 0 { break }
     desk = left
   }
 
-  for reached in chains.reached { @desks[reached].total = unreached }
+  for reached in chains.reached { @totals[reached] = unreached }
 }

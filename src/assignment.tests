@@ -7,7 +7,7 @@ test "the desks are those that the library chooses from the whole table" (
   spare: u8,
 ) {
   var rng = random.new(seed)
-  (person_count, least_move, spread) = (size % 24, 1 + rng.below(12), 1 + rng.below(8))
+  (person_count, least_move, spread) = (size % 40, 1 + rng.below(12), 1 + rng.below(8))
   desk_count = person_count + spare % 4
   homes: List<Size?> = List.filled_by(person_count, _ => {
     if rng.chance(0.7) { Size.of(rng.below(desk_count)) } else { none }

@@ -25,7 +25,11 @@ pub inline fn highest_in(tile: Tile) -> i32 {
 
 // Passes on each lane that `is_set` picks, without a branch for each of the others.
 pub inline fn each_lane(is_set: fn(masks.Lane16) -> Bool, visit: fn(masks.Lane16)) {
-  var mask = u64(masks.bitmask_x16(is_set))
+  each_bit(masks.bitmask_x16(is_set), visit)
+}
+
+pub inline fn each_bit(bits: u16, visit: fn(masks.Lane16)) {
+  var mask = u64(bits)
   while mask != 0 {
     visit(masks.first_set_bit(mask))
     mask = masks.clear_first_set_bit(mask)
