@@ -29,7 +29,8 @@ pub type Costs {
   pub readonly office: read Office,
   pub readonly seats: List<Seat>,  // By desk.
   pub readonly hub_of: List<u32>,  // By person.
-  kept_rows: Map<u32, List<Tile>>,
+  kept_at: List<u32?>,             // By person: which of the kept rows is theirs.
+  kept: List<Tile>,
 }
 
 // `office` is the plan's. It's passed by itself so that the plan can change while the costs live.
@@ -37,16 +38,21 @@ pub fn Costs.new(office: Office, plan: Plan) -> Costs {
   from office
 
   hub_of = hubs(office, plan.desk_of)
-  var busy = List<u32>()
+  var busy = List<Size>(), kept_at = List<u32?>.filled(hub_of.size, none)
   for person in 0..hub_of.size {
-    if office.colleagues(person).size > many_colleagues { busy.push(u32(person)) }
+    if office.colleagues(person).size <= many_colleagues { continue }
+    kept_at[person] = u32(busy.size)
+    busy.push(person)
   }
 
-  rows = parallel.map(
-    busy,
-    person => (person, product_row(office.distances, hub_of, office.colleagues(person))),
-  )
-  var costs = Costs { office, seats: [], hub_of, kept_rows: Map.of_pairs(rows) }
+  width = office.distances.block_count
+  var kept = List<Tile>.filled(busy.size * width, [0; lanes])
+  parallel.each_index(busy.size, n => {
+    kept.chunk(n, width)
+      .copy_from(product_row(office.distances, hub_of, office.colleagues(busy[n])))
+  })
+
+  var costs = Costs { office, seats: [], hub_of, kept_at, kept }
   costs.seats = parallel.filled_by(plan.occupant.size, desk => costs.seat(plan, desk))
   costs
 }
@@ -84,15 +90,17 @@ fn Costs.seat(self, plan: Plan, desk: Size) -> Seat {
 // Returns the person's costs at the hubs of a block.
 pub inline fn Costs.tile(self, sitter: u32?, block: Size) -> Tile {
   person = sitter else return [0; lanes]
-  colleagues = @office.colleagues(person)
-  if colleagues.size > many_colleagues { return @kept_row(person)[block] }
-  product_tile(@office.distances, @hub_of, colleagues, block)
+  if @kept_at[person] is some(row) { return @kept[row * @office.distances.block_count + block] }
+  product_tile(@office.distances, @hub_of, @office.colleagues(person), block)
 }
 
 pub inline fn Costs.at_hub(self, sitter: u32?, hub: u32) -> i32 {
   person = sitter else return 0
+  if @kept_at[person] is some(row) {
+    return @kept[row * @office.distances.block_count + hub / lanes][hub % lanes]
+  }
+
   colleagues = @office.colleagues(person)
-  if colleagues.size > many_colleagues { return @kept_row(person)[hub / lanes][hub % lanes] }
   hub_of = @hub_of[..]
   @office.distances.weighted_sum(
     hub,
@@ -101,8 +109,10 @@ pub inline fn Costs.at_hub(self, sitter: u32?, hub: u32) -> i32 {
   )
 }
 
-fn Costs.kept_row(self, person: u32) -> [Tile] {
-  @kept_rows.get(person) else panic("everyone with many colleagues has their row kept")
+// How much less a desk's occupant would walk at another seat, if nobody else moved.
+pub inline fn Costs.gain(self, desk: Size, to: Seat) -> i32 {
+  seat = @seats[desk]
+  seat.gain(@at_hub(seat.person, to.hub), to.spur)
 }
 
 // Each occupant's gain from a swap supposes that the other stays, so that the two end up together.
@@ -116,10 +126,7 @@ pub fn Costs.overlap(self, a: Size, b: Size) -> i32 {
 
 // Returns the walking that swapping two desks would save, whether or not the rules allow it.
 pub fn Costs.saving(self, a: Size, b: Size) -> i32 {
-  (first, second) = (@seats[a], @seats[b])
-  first.gain(@at_hub(first.person, second.hub), second.spur)
-    + second.gain(@at_hub(second.person, first.hub), first.spur)
-    - @overlap(a, b)
+  @gain(a, @seats[b]) + @gain(b, @seats[a]) - @overlap(a, b)
 }
 
 // Brings the costs up to date, once `plan` has swapped desks `a` and `b`.
@@ -141,13 +148,14 @@ simd fn Costs.follow_move(edit self, plan: Plan, person: Size, to: u32) {
     edit seat = @seats[plan.desk_of[other]]
     seat.cost = seat.cost +% trips *% distances.change(from, to, seat.hub)
 
-    if @office.colleagues(other).size <= many_colleagues { continue }
+    row = @kept_at[other] else continue
     for block in changes.size..distances.block_count {
       changes.push(with_multiple(distances.tile(to, block), -1, distances.tile(from, block)))
     }
 
-    edit row = @kept_rows.get(other) else panic("everyone with many colleagues has their row kept")
-    for block, edit sums in row { sums = with_multiple(sums, trips, changes[block]) }
+    for block, edit sums in @kept.chunk(row, changes.size) {
+      sums = with_multiple(sums, trips, changes[block])
+    }
   }
 }
 

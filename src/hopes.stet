@@ -3,6 +3,7 @@
 // That's a coarse version of the product in costs.stet, which puts every desk of a block as near to
 // each colleague as the nearest one is. A swap can't save more than its two occupants' hopes add up
 // to, so they show which swaps are worth scoring again after people have moved.
+import masks
 import parallel
 import ./costs { Costs, Seat, Standing }
 import ./distances { Distances, Spur }
@@ -10,7 +11,7 @@ import ./floor_plan { max_length }
 import ./office { Colleague }
 import ./packs { Pack, Packs, group_number }
 import ./plan { Plan }
-import ./tiles { Tile, each_lane, higher, highest_in, lanes, take_highest, with_multiple }
+import ./tiles { Tile, each_bit, each_lane, higher, highest_in, lanes, take_highest, with_multiple }
 
 // No hope is lower than this.
 const no_hope: i32 = -max_length
@@ -22,33 +23,40 @@ const no_hope: i32 = -max_length
 pub type Hopes {
   packs: Packs,
   width: Size,
-  nearest: List<Tile>,  // By hub: the walk to the block's nearest desk.
+  nearest: List<Tile>,         // By hub: the walk to the block's nearest desk.
+  shortest_spurs: List<Tile>,  // By block.
   by_desk: List<Tile>,
   // By group: at least the highest hope among its desks that aren't idle.
   highest_from: List<Tile>,
   highest_to: List<Tile>,  // The same, by standing and the block that's hoped for.
-  bounds: List<Tile>,      // Scratch space for `each_rival`.
 }
+
+// What one thread needs for `each_rival`. The highest hopes only rise as people move, so it also
+// notes those that it found to be lower, for `tighten`.
+pub type Scan { bounds: List<Tile> = [], lower: List<Highest> = [] }
+type Highest { standing: Standing, from: Size, to: Size, hope: i32 }
+
+pub fn Scan.new() -> Scan { Scan {} }
 
 pub simd fn Hopes.new(costs: Costs, take packs: Packs) -> Hopes {
   distances = costs.office.distances
   width = distances.block_count.ceil_div(lanes)
-  nearest = nearest_desks(distances, width)
+  shortest_spurs = find_shortest_spurs(distances)
+  nearest = nearest_desks(distances, shortest_spurs, width)
   var by_desk = List<Tile>.filled(costs.seats.size * width, [0; lanes])
   parallel.each_index(costs.seats.size, desk => {
     find_hopes(costs, nearest, desk, edit by_desk.chunk(desk, width))
   })
 
   highest = List<Tile>.filled(2 * width * lanes * width, [no_hope; lanes])
-  bounds = List<Tile>.filled(width, [0; lanes])
   var hopes = Hopes {
     packs,
     width,
     nearest,
+    shortest_spurs,
     by_desk,
     highest_from: highest,
     highest_to: highest,
-    bounds,
   }
 
   for desk, seat in costs.seats {
@@ -58,13 +66,17 @@ pub simd fn Hopes.new(costs: Costs, take packs: Packs) -> Hopes {
   hopes
 }
 
-fn nearest_desks(distances: Distances, width: Size) -> List<Tile> {
+fn find_shortest_spurs(distances: Distances) -> List<Tile> {
   var shortest_spurs = List<Tile>.filled(distances.block_count, [max_length; lanes])
   for Spur { hub, length } in distances.spurs {
     edit shortest = shortest_spurs[hub / lanes][hub % lanes]
     shortest = min(shortest, length)
   }
 
+  shortest_spurs
+}
+
+fn nearest_desks(distances: Distances, shortest_spurs: [Tile], width: Size) -> List<Tile> {
   // Lanes past the last block are as far as can be, so that nobody has any hope of them.
   var nearest = List<Tile>.filled(distances.hub_count() * width, [i32(distances.longest); lanes])
   parallel.each_index(distances.hub_count(), hub => {
@@ -118,54 +130,76 @@ inline fn Hopes.bounds_by_block(self, desk: Size, seat: Seat, standing: Standing
 }
 
 // Passes `visit` each desk with the given standing whose swap with this one might save `least`,
-// roughly the likeliest first, and what this one's occupant would gain there. `visit` returns the
-// least that's still of interest.
+// roughly the likeliest first, and the sum of the two occupants' gains. `visit` returns the least
+// that's still of interest.
 pub inline fn Hopes.each_rival(
-  edit self,
+  self,
+  edit scan: Scan,
   costs: Costs,
   desk: Size,
   standing: Standing,
-  take least: Int,
-  visit: fn(Size, i32) -> Int,
+  take least: i32,
+  visit: fn(Size, i32) -> i32,
 ) {
   seat = costs.seats[desk]
   own_block = seat.hub / lanes
-  for n in 0..@width { @bounds[n] = @bounds_by_block(desk, seat, standing, n) }
-  while take_highest(edit @bounds, least) is some(block) {
+  detour = seat.spur - @shortest_spurs[own_block][seat.hub % lanes]  // Hopes leave this out.
+  scan.bounds.clear()
+  for n in 0..@width { scan.bounds.push(@bounds_by_block(desk, seat, standing, n)) }
+  while take_highest(edit scan.bounds, least) is some(block) {
     if block >= costs.office.distances.block_count { continue }
     own_hope = @get(desk, block)
     var own_costs: Tile = [0; lanes], has_costs = false, highest: Tile = [no_hope; lanes]
     for pack in @packs.group(standing, block) {
-      needed = i32((least - own_hope).clamp(no_hope, max_length + 1))
+      needed = i32((Int(least) - own_hope).clamp(no_hope, max_length + 1))
       theirs = @hopes_in(pack, own_block, needed)
       for k in 0..lanes {
         highest[k] = max(highest[k], if pack.trips[k] == 0 { no_hope } else { theirs[k] })
       }
 
       if highest_in(theirs) < needed { continue }
-
       if not has_costs {
         (own_costs, has_costs) = (costs.tile(seat.person, block), true)
       }
 
-      gains = pack.gains(seat, own_costs)
-      var bounds: [Tile; 1] = [gains]
+      own = pack.gains(seat, own_costs)
+      var bounds: Tile = [0; lanes]
       for k in 0..lanes {
-        counts = (i32(k) < pack.count) & ((seat.trips | pack.trips[k]) != 0)
-        bounds[0][k] = if counts { gains[k] +% theirs[k] } else { i32.min_value() }
+        counts =
+          (i32(k) < pack.count) & ((seat.trips | pack.trips[k]) != 0) & (pack.desks[k] != u32(desk))
+        bounds[k] = if counts {
+          own[k] +% theirs[k] -% pack.trips[k] *% detour
+        } else {
+          i32.min_value()
+        }
       }
 
-      while take_highest(edit bounds, least) is some(k) {
-        if pack.desks[k] != desk { least = visit(pack.desks[k], gains[k]) }
-      }
+      // The likeliest often rules out the rest.
+      var left = [bounds]
+      first = take_highest(edit left, least) else continue
+      likeliest = own[first] + costs.gain(pack.desks[first], seat)
+      if likeliest >= least { least = visit(pack.desks[first], likeliest) }
+      each_bit(
+        masks.bitmask_x16(k => (left[0][k] >= least) & (left[0][k] != i32.min_value())),
+        k => {
+          gains = own[k] + costs.gain(pack.desks[k], seat)
+          if gains >= least { least = visit(pack.desks[k], gains) }
+        },
+      )
     }
 
-    // The highest hopes only rise as people move, and this is a chance to bring one down.
     known = @highest_to[group_number(standing, own_block) * @width + block / lanes][block % lanes]
-    if highest_in(highest) < known {
-      @set_highest(standing, block, own_block, highest_in(highest))
+    hope = highest_in(highest)
+    if hope < known {
+      scan.lower.push(Highest { standing, from: block, to: own_block, hope })
     }
   }
+}
+
+// This has to come before the next swap.
+pub inline fn Hopes.tighten(edit self, edit scan: Scan) {
+  for Highest { standing, from, to, hope } in scan.lower { @set_highest(standing, from, to, hope) }
+  scan.lower.clear()
 }
 
 // Returns at least each desk's hope in the block. It's only looked up if it could be `needed`.

@@ -9,18 +9,19 @@ fn expect_bounds_to_hold(edit hopes: Hopes, plan: Plan, costs: Costs) {
     expect hopes.by_desk.chunk(a, hopes.width) == afresh.by_desk.chunk(a, hopes.width)
     for b, other in costs.seats {
       if a == b or other.standing is :fixed { continue }
-      saving = walking.saved_by_swap(plan, a, b)
+      saving = i32(walking.saved_by_swap(plan, a, b))
       expect saving <= hopes.get(a, other.hub / lanes) + hopes.get(b, seat.hub / lanes)
       if seat.trips == 0 and other.trips == 0 { continue }
       expect saving <= hopes.bound(a, seat, other.standing)
 
-      var visits = 0
-      hopes.each_rival(costs, a, other.standing, saving, (rival, _) => {
+      var visits = 0, scan = Scan()
+      hopes.each_rival(edit scan, costs, a, other.standing, saving, (rival, _) => {
         expect costs.seats[rival].standing == other.standing
         visits += Int(rival == b)
         saving
       })
 
+      hopes.tighten(edit scan)
       expect visits == 1
     }
   }

@@ -10,7 +10,7 @@
 import ./all_swaps { no_saving }
 import ./bans { Bans }
 import ./costs { Costs, Seat, Standing }
-import ./hopes { Hopes }
+import ./hopes { Hopes, Scan }
 import ./office { Office }
 import ./packs { Packs }
 import ./peaks { Peaks }
@@ -27,7 +27,16 @@ pub type Savings {
   hopes: Hopes,
   boards: List<Board>,      // By `Extra`, from -2.
   first_owner: List<u32?>,  // By desk.
+  scorers: List<Scorer>,
 }
+
+// What one thread has found by scoring some desks' swaps, until the board takes it in.
+type Scorer { scan: Scan = Scan(), peaks: List<Swap> = [], held: List<Held> = [] }
+
+// If bounds rule out little, as when everyone works with everyone, a swap can leave many desks to
+// score again. This many are worth sharing out among the cores.
+const many_desks = 32
+const scorer_count = 8
 
 // The swaps that have one `Extra`.
 type Board {
@@ -68,7 +77,13 @@ pub fn Savings.new(office: Office, plan: Plan) -> Savings {
 
   var first_owner = List<u32?>.filled(desk_count, none)
   for p, person in office.people { first_owner[person.desk] = u32(p) }
-  Savings { hopes: Hopes(costs, packs), costs, boards, first_owner }
+  Savings {
+    hopes: Hopes(costs, packs),
+    costs,
+    boards,
+    first_owner,
+    scorers: List.filled(scorer_count, Scorer {}),
+  }
 }
 
 // Brings the savings up to date, once `plan` has swapped desks `a` and `b`.
@@ -107,25 +122,16 @@ pub simd fn Savings.best(
   least: Int,
   record: Int,
 ) -> Swap? {
+  @catch_up(plan, bans, extra, least)
   edit board = @boards[extra + 2]
-  for desk in board.changed { board.is_changed[desk] = false }
-  while board.changed.pop() is some(desk) {
-    if extra < 0 {
-      board.score_return(plan, bans, @costs, desk)
-    } else {
-      board.set_bound(@costs, @hopes, desk)
-    }
-  }
-
   board.release(plan, bans)
   var best: Swap? = none
   while best is none and board.first_peak(plan, least) is some(peak) {
     if board.is_current(plan, @costs, peak) and bans.end(plan, peak.a, peak.b) is none {
       best = peak
-    } else if extra < 0 {
-      board.score_return(plan, bans, @costs, peak.a)
     } else {
-      board.score_again(plan, bans, @costs, edit @hopes, peak)
+      board.score(plan, bans, @costs, @hopes, peak.a, edit @scorers[0])
+      board.take_in(edit @scorers[0], edit @hopes)
     }
   }
 
@@ -139,6 +145,41 @@ pub simd fn Savings.best(
   }
 
   best
+}
+
+// Gives each changed desk a new peak. That's only a bound, if it would take more than one swap's
+// score to do better.
+inline fn Savings.catch_up(edit self, plan: Plan, bans: Bans, extra: Extra, least: Int) {
+  edit board = @boards[extra + 2]
+  if board.changed.is_empty() { return }
+  var desks = replace(edit board.changed, [])
+  for desk in desks {
+    board.is_changed[desk] = false
+    if extra < 0 {
+      board.score(plan, bans, @costs, @hopes, desk, edit @scorers[0])
+    } else {
+      board.set_bound(@costs, @hopes, desk)
+    }
+  }
+
+  if extra >= 0 and desks.size >= many_desks {
+    desks.retain(desk => board.peaks.get(desk) >= max(least, board.lowest_asked))
+    if desks.size >= many_desks {
+      costs = @costs
+      hopes = @hopes
+      @scorers.parallel_each((n, edit scorer) => {
+        for desk in desks[n * desks.size / scorer_count..(n + 1) * desks.size / scorer_count] {
+          board.score(plan, bans, costs, hopes, desk, edit scorer)
+        }
+      })
+
+      for edit scorer in @scorers[1..] { board.take_in(edit scorer, edit @hopes) }
+    }
+  }
+
+  board.take_in(edit @scorers[0], edit @hopes)
+  desks.clear()
+  board.changed = desks
 }
 
 // A tie goes to the first person who would go back, or else to the first pair of desks. A bound
@@ -205,24 +246,11 @@ inline fn Board.release(edit self, plan: Plan, bans: Bans) {
 }
 
 // Returns true if the swap belongs on this board and isn't banned. A banned one is held.
-fn Board.accept(edit self, plan: Plan, bans: Bans, swap: Swap) -> Bool {
+fn Board.accept(self, plan: Plan, bans: Bans, swap: Swap, edit held: List<Held>) -> Bool {
   if not @admits(plan, swap) { return false }
   last_step = bans.end(plan, swap.a, swap.b) else return true
-  @held.push(Held { swap, last_step })
+  held.push(Held { swap, last_step })
   false
-}
-
-// Scores the one swap that takes this desk's occupant back to their first desk.
-inline fn Board.score_return(edit self, plan: Plan, bans: Bans, costs: Costs, desk: Size) {
-  var peak = no_swap(desk)
-  if first_desk_of_occupant(plan, desk) is some(b)
-      and b != desk
-      and plan.extra_movers(desk, b) == @extra {
-    swap = Swap { a: desk, b, saving: costs.saving(desk, b) }
-    if @accept(plan, bans, swap) { peak = swap }
-  }
-
-  @set_peak(peak)
 }
 
 // The standing that a desk's partners have on this board, if it has any.
@@ -241,37 +269,76 @@ inline fn Board.set_bound(edit self, costs: Costs, hopes: Hopes, desk: Size) {
   @set_peak(Swap { a: desk, b: desk, saving: hopes.bound(desk, seat, standing) })
 }
 
-// Replaces a desk's peak by its best swap.
-simd fn Board.score_again(
-  edit self,
+// Finds a desk's best swap on this board.
+inline fn Board.score(
+  self,
   plan: Plan,
   bans: Bans,
   costs: Costs,
-  edit hopes: Hopes,
-  peak: Swap,
+  hopes: Hopes,
+  desk: Size,
+  edit scorer: Scorer,
 ) {
-  (a, seat) = (peak.a, costs.seats[peak.a])
-  standing = @partner_standing(seat) else return @set_peak(no_swap(a))
+  peak = if @extra < 0 {
+    @way_back(plan, bans, costs, desk, edit scorer.held)
+  } else {
+    @best_swap(plan, bans, costs, hopes, desk, edit scorer)
+  }
+
+  scorer.peaks.push(peak)
+}
+
+inline fn Board.take_in(edit self, edit scorer: Scorer, edit hopes: Hopes) {
+  while scorer.peaks.pop() is some(peak) { @set_peak(peak) }
+  while scorer.held.pop() is some(held) { @held.push(held) }
+  hopes.tighten(edit scorer.scan)
+}
+
+// Scores the one swap that takes this desk's occupant back to their first desk.
+inline fn Board.way_back(
+  self,
+  plan: Plan,
+  bans: Bans,
+  costs: Costs,
+  a: Size,
+  edit held: List<Held>,
+) -> Swap {
+  b = first_desk_of_occupant(plan, a) else return no_swap(a)
+  if a == b or plan.extra_movers(a, b) != @extra { return no_swap(a) }
+  swap = Swap { a, b, saving: costs.saving(a, b) }
+  if @accept(plan, bans, swap, edit held) { swap } else { no_swap(a) }
+}
+
+simd fn Board.best_swap(
+  self,
+  plan: Plan,
+  bans: Bans,
+  costs: Costs,
+  hopes: Hopes,
+  a: Size,
+  edit scorer: Scorer,
+) -> Swap {
+  standing = @partner_standing(costs.seats[a]) else return no_swap(a)
 
   // Swaps well below any that's been asked for just get a bound, which may never be looked at.
   lowest = @lowest_asked
-  cutoff = if peak.saving < lowest {
+  cutoff = if @peaks.get(a) < lowest {
     no_saving
   } else {
-    max(lowest - 1 - lowest.abs() / 8, no_saving)
+    i32(max(lowest - 1 - lowest.abs() / 8, no_saving))
   }
 
   var best = Swap { a, b: a, saving: cutoff }
-  hopes.each_rival(costs, a, standing, cutoff, (b, own_gain) => {
-    other = costs.seats[b]
-    gains = own_gain + other.gain(costs.at_hub(other.person, seat.hub), seat.spur)
-    if gains >= best.saving {
-      swap = Swap { a, b, saving: gains - costs.overlap(a, b) }
-      if swap.saving != 0 and @beats(plan, swap, best) and @accept(plan, bans, swap) { best = swap }
+  hopes.each_rival(edit scorer.scan, costs, a, standing, cutoff, (b, gains) => {
+    swap = Swap { a, b, saving: gains - costs.overlap(a, b) }
+    if swap.saving != 0
+        and @beats(plan, swap, best)
+        and @accept(plan, bans, swap, edit scorer.held) {
+      best = swap
     }
 
-    best.saving
+    i32(best.saving)
   })
 
-  @set_peak(best)
+  best
 }

@@ -1,4 +1,4 @@
-import ./office { Office }
+import ./office { Office, Visits }
 import ./plain
 import ./samples {
   all_seatings, corridor, is_legal, people_at, plain_desks, random_building, random_office, visits,
@@ -74,4 +74,17 @@ test "a pair changes ends of the corridor, though either one alone would walk fu
   people[2].is_fixed = true
   office = corridor(people, plain_desks(10), [visits(0, 1, 9), visits(0, 2, 1), visits(1, 2, 2)])
   expect search(office, 2).plan.desk_of == [7, 8, 9]
+}
+
+test "the plan is the plain one when everyone works with everyone" {
+  set_time_limit(120s)
+  seed = each(0..2)
+  var rng = random.new(seed), all_visits = List<Visits>()
+  for from in 0..75 {
+    for to in 0..from { all_visits.push(visits(from, to, i32(rng.below(9)))) }
+  }
+
+  var desks = List.filled_by(80, desk => Size(desk))
+  rng.shuffle(edit desks)
+  expect_plain_plan(corridor(people_at(desks[..75]), plain_desks(80), all_visits), 12, 15, seed)
 }
