@@ -26,7 +26,7 @@ pub type Office {
 }
 
 // Someone's trips, times the longest walk between two desks, come to more than `max_length`.
-pub data TooManyTrips { person: Size }
+pub data TooManyTrips { person: Size, name: Text }
 
 pub fn Office.new(
   take people: List<Person>,
@@ -44,7 +44,9 @@ pub fn Office.new(
   })
 
   max_trips = max_length / max(distances.longest, 1)
-  if sums.find_where(sum => sum > max_trips) is some(person) { fail TooManyTrips { person } }
+  if sums.find_where(sum => sum > max_trips) is some(person) {
+    fail TooManyTrips { person, name: people[person].name }
+  }
 
   // Each person's run is filled from its end, which leaves `starts` true to its name.
   for person in 0..people.size { starts[person + 1] += starts[person] }

@@ -32,6 +32,7 @@ test "nobody's trips times the longest walk may pass the limit" {
   expect corridor(people, plain_desks(3), most).colleagues(1).size == 2
   expect corridor(people, plain_desks(3), most[..] + [visits(1, 2, 1)]) fails TooManyTrips {
     person: 1,
+    name: "P1",
   }
 }
 

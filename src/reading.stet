@@ -17,8 +17,18 @@ pub type Metres = Decimal(1)
 // time.
 const batch_size = 64 * 1024
 
+pub fn read_office(take files: Files) -> Office {
+  // The text is dropped before the office is put together, which can then reuse its memory.
+  (people, desks, distances, visits) = read_parts(files)
+  Office(people, desks, distances, visits) catch e {
+    fail BadInput {
+      message: "trips.csv: {e.name}'s trips times the longest walk come to over 100,000 km",
+    }
+  }
+}
+
 // If several files are wrong, it complains about desks, people, trips and walkways in that order.
-pub fn read_office(files: Files) -> Office {
+fn read_parts(take files: Files) -> (List<Person>, List<Desk>, Distances, List<List<Visits>>) {
   var desk_names = Names { kind: "desk" }
   desks = read_desks(files.desks, edit desk_names)
   ((people, visits), distances) = parallel.both_complete(
@@ -30,16 +40,13 @@ pub fn read_office(files: Files) -> Office {
     () => read_distances(files.walkways, desks, desk_names),
   )
 
-  Office(people, desks, distances, visits) catch e {
-    name = people[e.person].name
-    fail BadInput {
-      message: "trips.csv: {name}'s trips times the longest walk come to over 100,000 km",
-    }
-  }
+  (people, desks, distances, visits)
 }
 
 fn read_desks(text: Str, edit names: Names) -> List<Desk> {
   var desks = List<Desk>()
+  desks.reserve(likely_rows(text))
+  names.positions.reserve(likely_rows(text))
   each_row("desks.csv", text, ["desk", "features"], cells => {
     names.add(cells[0])
     desks.push(Desk { name: cells[0], features: labels(cells[1]) })
@@ -50,6 +57,8 @@ fn read_desks(text: Str, edit names: Names) -> List<Desk> {
 
 fn read_people(text: Str, desk_names: Names, edit names: Names) -> List<Person> {
   var people = List<Person>(), owners = List<Size?>.filled(desk_names.positions.size, none)
+  people.reserve(likely_rows(text))
+  names.positions.reserve(likely_rows(text))
   each_row("people.csv", text, ["person", "desk", "needs", "fixed"], cells => {
     name = cells[0]
     names.add(name)
@@ -89,9 +98,10 @@ fn read_batches(text: Str, person_names: Names, size: Size) -> List<List<Visits>
   starts = [Size(0)][..] + split.split_offsets(text.bytes, size).map(offset => Size(offset - 1))
   parallel.filled_by(starts.size, n => {
     end = if n + 1 < starts.size { starts[n + 1] + 1 } else { text.size }
-    var rows = csv.reader(text.slice(starts[n], end) else panic("it's cut at line breaks"), ',')
+    batch = text.slice(starts[n], end) else panic("it's cut at line breaks")
+    var rows = csv.reader(batch, ','), visits = List<Visits>()
     if n == 0 { _ = rows.next() }
-    var visits = List<Visits>()
+    visits.reserve(likely_rows(batch))
     while rows.next() {
       if rows.row.size != headings.size { fail BadInput { message: "a row has the wrong length" } }
       if cells_of(rows.row, positions) is some(cells) {
@@ -119,6 +129,7 @@ fn to_visits(cells: [Str; 3], person_names: Names) -> Visits {
 
 fn read_distances(text: Str, desks: [Desk], desk_names: Names) -> Distances {
   var others = Map<Text, Size>(), walkways = List<Walkway>()
+  walkways.reserve(likely_rows(text))
   each_row("walkways.csv", text, ["from", "to", "metres"], cells => {
     if cells[0].is_empty() or cells[1].is_empty() {
       fail BadInput { message: "a walkway needs a place at each end" }
@@ -144,6 +155,9 @@ fn read_distances(text: Str, desks: [Desk], desk_names: Names) -> Distances {
     fail BadInput { message: "walkways.csv: {problem}" }
   }
 }
+
+// How many rows to make room for. A row takes at least three bytes, so blank lines count for less.
+fn likely_rows(text: Str) -> Size { min(text.bytes.count(byte => byte == '\n'), text.size / 3) }
 
 // Passes on each row's cells in the order of `columns`, and adds the file and the line to any
 // complaint.

@@ -1,4 +1,5 @@
 // Words a plan, or the reason that there's none, for the person who runs the command.
+import parallel
 import unicode
 import ./access { Unmet }
 import ./moves
@@ -8,7 +9,9 @@ import ./reading { Metres }
 import ./walking
 
 pub fn describe(plan: Plan) -> Text {
-  "New plan\n{seating(plan)}\nOrder of moves\n{order_of_moves(plan)}\n{summary(plan)}"
+  (totals, (desks, order)) =
+    parallel.both_complete(() => summary(plan), () => (seating(plan), order_of_moves(plan)))
+  "New plan\n{desks}\nOrder of moves\n{order}\n{totals}"
 }
 
 fn seating(plan: Plan) -> Text {
