@@ -8,6 +8,9 @@
   the limit is never exceeded. If the needs can't be met within it, no plan is printed.
 - **Can someone arrive with no desk?** Not here. The spec speaks of improving a plan, so everyone
   starts with a desk of their own.
+- **Does every swap have to be scored again at every step?** Not here. The SIMD product scores them
+  all at the start. After that a swap is scored again only if its saving may have changed and a bound
+  says that it could be the best, so the search takes the same swaps as if they all were.
 
 ## Rules that must always hold
 1. Everyone gets exactly one desk, and nobody shares one.

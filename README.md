@@ -44,11 +44,23 @@ Walking is the sum of trips times the distance between the two desks, one way.
 ## How it works
 Anyone whose desk doesn't meet their needs is reseated first, with the fewest moves possible. A SIMD
 matrix product of trips and distances then gives the saving for every possible swap, including moves
-to empty desks. A tabu search takes good swaps, avoids undoing recent ones, and updates the savings
-as it goes. Last, it takes back moves that gain nothing.
+to empty desks, and each desk keeps its best. A tabu search takes good swaps and avoids undoing
+recent ones. After each, a coarser product bounds the savings that have changed, and any that could
+now be the best are worked out again. Last, it takes back moves that gain nothing.
 
-On four cores, 2,000 desks and 200 moves take about a second and 60 MB, and 10,000 desks and 1,000
-moves take 15 seconds and 1.3 GB.
+| On four cores | Moves | Time | Memory |
+|-|-|-|-|
+| 5,000 desks in pods on 20 floors, from test/tower.py | 500 | 0.05 s | 11 MB |
+| 2,000 desks, from test/large.py | 200 | 0.07 s | 9 MB |
+| 10,000 desks, from test/large.py | 1,000 | 0.8 s | 42 MB |
+| 5,000 desks, none of them in a pod | 500 | 0.3 s | 74 MB |
+| 1,000 desks, where everyone works with everyone | 100 | 2.5 s | 28 MB |
+
+A desk is in a pod if it has just one walkway. Memory grows with the square of the number of pods,
+counting any other desk as a pod of its own.
+
+src/main.counts guides the optimizer. After changing the search, take it again with
+`stet build --profile`, on a tower and a few other offices.
 
 ## What's sure
 **Proved.** No plan can be made or changed so as to break these rules: everyone has exactly one desk
@@ -59,7 +71,8 @@ isn't proved, so what it proposes goes through those checks on every run.
 **Checked on every run.** The predicted saving of each swap that's taken, and their sum, must equal a
 plain recalculation, or the program stops without printing a plan.
 
-**Only tested.** Reading the files, the shortest routes, the savings of swaps that aren't taken, that
-needs are met whenever they can be and with the fewest moves, how good the plan is, that nobody moves
-for nothing, the order of moves, and the printing. test/large.py checks the whole output for 2,000
-desks against a separate calculation.
+**Only tested.** Reading the files, the shortest routes, the savings and bounds of swaps that aren't
+taken, that needs are met whenever they can be and with the fewest moves, how good the plan is, that
+nobody moves for nothing, the order of moves, and the printing. The tests compare the plans with
+those of a plain search that scores every swap at every step. test/large.py checks the whole output
+for 2,000 desks against a separate calculation.

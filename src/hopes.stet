@@ -151,6 +151,7 @@ pub inline fn Hopes.each_rival(
     own_hope = @get(desk, block)
     var own_costs: Tile = [0; lanes], has_costs = false, highest: Tile = [no_hope; lanes]
     for pack in @packs.group(standing, block) {
+      // Every hope is within this range, so a need beyond it compares the same as one at its edge.
       needed = i32((Int(least) - own_hope).clamp(no_hope, max_length + 1))
       theirs = @hopes_in(pack, own_block, needed)
       for k in 0..lanes {

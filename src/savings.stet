@@ -4,8 +4,8 @@
 // when one of its two occupants moves, or a colleague of theirs does. That desk's peak is then
 // replaced by a bound from hopes.stet, and its swaps are scored again once that's the highest.
 //
-// So every swap is *covered*: it's held, or it comes no earlier, in the order of `beats`, than the
-// peak of one of its two desks. If the first peak of all is a swap that still saves that much, no
+// So every swap is *covered*: it's held, or it doesn't beat the peak of one of its two
+// desks. If the first peak of all is a swap that still saves that much, no
 // other can be better.
 import ./all_swaps { no_saving }
 import ./bans { Bans }
@@ -147,8 +147,8 @@ pub simd fn Savings.best(
   best
 }
 
-// Gives each changed desk a new peak. That's only a bound, if it would take more than one swap's
-// score to do better.
+// Gives each changed desk a new peak. A way back is one swap, so it's scored. Any other peak gets a
+// bound, unless there are enough likely ones to score on several cores.
 inline fn Savings.catch_up(edit self, plan: Plan, bans: Bans, extra: Extra, least: Int) {
   edit board = @boards[extra + 2]
   if board.changed.is_empty() { return }
