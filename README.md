@@ -50,11 +50,11 @@ now be the best are worked out again. Last, it takes back moves that gain nothin
 
 | On four cores | Moves | Time | Memory |
 |-|-|-|-|
-| 5,000 desks in pods on 20 floors, from test/tower.py | 500 | 0.05 s | 11 MB |
+| 5,000 desks in pods on 20 floors, from test/tower.py | 500 | 0.06 s | 11 MB |
 | 2,000 desks, from test/large.py | 200 | 0.07 s | 9 MB |
 | 10,000 desks, from test/large.py | 1,000 | 0.8 s | 42 MB |
 | 5,000 desks, none of them in a pod | 500 | 0.3 s | 74 MB |
-| 1,000 desks, where everyone works with everyone | 100 | 2.5 s | 28 MB |
+| 1,000 desks, where everyone works with everyone | 100 | 2 s | 25 MB |
 
 A desk is in a pod if it has just one walkway. Memory grows with the square of the number of pods,
 counting any other desk as a pod of its own.
