@@ -1,5 +1,4 @@
 // Reads an office from the text of its four CSV files.
-import arrays
 import csv
 import parallel
 import csv/split
@@ -135,10 +134,8 @@ fn read_distances(text: Str, desks: [Desk], desk_names: Names) -> Distances {
       fail BadInput { message: "a walkway needs a place at each end" }
     }
 
-    [from, to] = arrays.map([cells[0], cells[1]], name => {
-      desk_names.positions.get(name) else copy others.get_or_insert(name, desks.size + others.size)
-    })
-
+    from = place_of(cells[0], desk_names, edit others)
+    to = place_of(cells[1], desk_names, edit others)
     length = to_length(cells[2]) else fail BadInput {
       message: "metres must be from 0 to 100,000,000, with at most one decimal place",
     }
@@ -154,6 +151,12 @@ fn read_distances(text: Str, desks: [Desk], desk_names: Names) -> Distances {
 
     fail BadInput { message: "walkways.csv: {problem}" }
   }
+}
+
+// The desks are the first places. Any other is numbered when it's first named.
+fn place_of(name: Str, desk_names: Names, edit others: Map<Text, Size>) -> Size {
+  if desk_names.positions.get(name) is some(desk) { return desk }
+  others.get_or_insert(name, desk_names.positions.size + others.size)
 }
 
 // How many rows to make room for. A row takes at least three bytes, so blank lines count for less.
@@ -187,7 +190,9 @@ fn find_columns<n>(file: Str, headings: [Text], columns: [Str; n]) -> [Int; n] {
 // Returns the cells at these positions, trimmed, or none if the whole row is blank.
 inline fn cells_of<n>(row: [Text], positions: [Int; n]) -> [Str; n]? {
   if row.all(cell => cell.is_blank()) { return none }
-  arrays.map(positions, position => row[position].trim())
+  var cells: [Str; n] = [""; n]
+  for at, position in positions { cells[at] = row[position].trim() }
+  cells
 }
 
 fn at_line(file: Str, line: Int, problem: Str) -> BadInput {
