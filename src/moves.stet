@@ -1,4 +1,6 @@
 // Puts a plan's moves in an order in which they can be carried out, one person at a time.
+part proofs/moves
+
 import ./plan { Plan }
 
 // People whose moves depend on each other. Each takes the desk of the one before. The first takes
@@ -16,34 +18,129 @@ pub fn Step.person(self) -> Size {
   }
 }
 
-// Everyone who moves is in exactly one group, and no two groups share a desk.
+// Whether person q's new desk is the one that p started at.
+pub spec fn follows(plan: Plan, q: Int, p: Int) -> Bool {
+  0 <= q < plan.desk_of.size
+    and 0 <= p < plan.office.people.size
+    and plan.desk_of[q] == plan.office.people[p].desk
+}
+
+pub spec fn is_mover(plan: Plan, p: Int) -> Bool {
+  0 <= p < plan.desk_of.size and not follows(plan, p, p)
+}
+
+// Different people who move, each to the desk of the one before.
+pub spec fn is_line(plan: Plan, people: [Size]) -> Bool {
+  (every p in people { is_mover(plan, p) })
+    and (every i, p in people {
+      every j, q in people { i == j or p != q }
+    })
+    and every i in 1..people.size { follows(plan, people[i], people[i - 1]) }
+}
+
+// A ring, or a whole chain: one that starts at a desk that was empty, and leaves one empty.
+pub spec fn is_group(plan: Plan, people: [Size], is_ring: Bool) -> Bool {
+  people.size > 0
+    and is_line(plan, people)
+    and if is_ring {
+      follows(plan, people[0], people[people.size - 1])
+    } else {
+      every p in 0..plan.desk_of.size {
+        not follows(plan, people[0], p) and not follows(plan, p, people[people.size - 1])
+      }
+    }
+}
+
+pub spec fn are_separate_groups(plan: Plan, found: [Group]) -> Bool {
+  (every group in found { is_group(plan, group.people, group.is_ring) })
+    and every j in 0..found.size {
+      every i in 0..j {
+        every p in found[i].people { not found[j].people.has(p) }
+      }
+    }
+}
+
+pub spec fn is_in_any(found: [Group], p: Int) -> Bool {
+  any group in found { group.people.has(p) }
+}
+
+// Everyone who moves is in exactly one group.
 pub fn groups(plan: Plan) -> List<Group> {
+  claim are_separate_groups(plan, result)
+  claim every p in 0..plan.desk_of.size { is_in_any(result, p) == is_mover(plan, p) }
+
   people = plan.office.people[..]
   var was_taken = List.filled(plan.occupant.size, false)
   for person in people { was_taken[person.desk] = true }
+  prove every desk, is_taken in was_taken {
+    is_taken == any person in people { person.desk == desk }
+  }
 
-  var found = List<Group>()
-  var is_waiting = List.filled_by(people.size, p => plan.desk_of[p] != people[p].desk)
+  var grouping = Grouping {
+    plan,
+    found: [],
+    is_waiting: List.filled_by(people.size, p => plan.desk_of[p] != people[p].desk),
+  }
+
   for first, desk in plan.desk_of {
-    if not was_taken[desk] {
-      found.push(Group { people: line_behind(plan, first, edit is_waiting), is_ring: false })
+    invariant identical(grouping.plan, plan)
+    invariant every p, to in plan.desk_of {
+      was_taken[to] or grouping.is_waiting[p] == (p >= first)
     }
+
+    if not was_taken[desk] { grouping.add(first, is_ring: false) }
   }
 
   // Whoever isn't in line behind an empty desk is in a ring.
   for first in 0..people.size {
-    if is_waiting[first] {
-      found.push(Group { people: line_behind(plan, first, edit is_waiting), is_ring: true })
+    invariant identical(grouping.plan, plan)
+    invariant every p, waits in grouping.is_waiting {
+      if waits { p >= first and was_taken[plan.desk_of[p]] }
     }
+
+    if grouping.is_waiting[first] { grouping.add(first, is_ring: true) }
   }
 
-  found
+  grouping.found
+}
+
+// The groups so far, and the people who are still waiting for one.
+type Grouping { plan: read Plan, found: List<Group>, is_waiting: List<Bool> }
+  claim are_separate_groups(@plan, @found), wait_together(@plan, @is_waiting)
+  claim every p, waits in @is_waiting { waits == (is_mover(@plan, p) and not is_in_any(@found, p)) }
+
+// Adds the group that begins with `first`.
+fn Grouping.add(edit self, first: Size, is_ring: Bool) {
+  proved require first < @is_waiting.size and @is_waiting[first]
+  proved require can_begin(@plan, @is_waiting, first, is_ring)
+  claim identical(@plan, old @plan), not @is_waiting[first]
+  claim every p, waits in @is_waiting {
+    waits == (old @is_waiting)[p] or (not waits and (p == first or follows_someone(@plan, p)))
+  }
+
+  spec waiting = @is_waiting
+  people = line_behind(@plan, first, edit @is_waiting)
+  proof line_is_group(@plan, waiting, people, is_ring)
+  proof group_is_closed(@plan, people, is_ring)
+  @found.push(Group { people, is_ring })
 }
 
 // Returns `first`, whoever takes their desk, whoever takes that person's desk, and so on.
 fn line_behind(plan: Plan, first: Size, edit is_waiting: [Bool]) -> List<Size> {
+  proved require wait_together(plan, is_waiting) and first < is_waiting.size and is_waiting[first]
+  claim is_whole_line(plan, old is_waiting, result) and result[0] == first
+  claim every p, waits in is_waiting { waits == ((old is_waiting)[p] and not result.has(p)) }
+
   var line = List<Size>(), next: Size? = first
   while next is some(person) and is_waiting[person] {
+    invariant is_line(plan, line), every p in line { (old is_waiting)[p] }
+    invariant every p, waits in is_waiting { waits == ((old is_waiting)[p] and not line.has(p)) }
+    invariant if line.size == 0 {
+      next == first
+    } else {
+      line[0] == first and next == plan.occupant[plan.office.people[line[line.size - 1]].desk]
+    }
+
     is_waiting[person] = false
     line.push(person)
     next = plan.occupant[plan.office.people[person].desk]

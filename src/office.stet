@@ -24,6 +24,14 @@ pub type Office {
   all_colleagues: List<Colleague>,      // Person p's run from `starts[p]` to `starts[p + 1]`.
   starts: List<Size>,
 }
+  claim have_own_desks(@people, @desks.size)
+
+pub spec fn have_own_desks(people: [Person], desk_count: Int) -> Bool {
+  (every person in people { person.desk < desk_count })
+    and (every p, a in people {
+      every q, b in people { p == q or a.desk != b.desk }
+    })
+}
 
 // Someone's trips, times the longest walk between two desks, come to more than `max_length`.
 pub data TooManyTrips { person: Size, name: Text }
@@ -36,6 +44,7 @@ pub fn Office.new(
 ) -> Office {
   require people.all(person => person.desk < desks.size)
   require distances.spurs.size == desks.size
+  proved require have_own_desks(people, desks.size)
 
   var sums = List.filled(people.size, 0), starts = List<Size>.filled(people.size + 1, 0)
   each_direction(visits, (person, colleague) => {

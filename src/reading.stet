@@ -4,7 +4,7 @@ import parallel
 import csv/split
 import ./distances { Distances }
 import ./floor_plan { Length, Walkway }
-import ./office { Desk, Office, Person, Trips, Visits }
+import ./office { Desk, Office, Person, Trips, Visits, have_own_desks }
 
 pub data Files { desks: Text, walkways: Text, people: Text, trips: Text }
 
@@ -28,6 +28,8 @@ pub fn read_office(take files: Files) -> Office {
 
 // If several files are wrong, it complains about desks, people, trips and walkways in that order.
 fn read_parts(take files: Files) -> (List<Person>, List<Desk>, Distances, List<List<Visits>>) {
+  claim if succeeds { have_own_desks(result.0, result.1.size) }
+
   var desk_names = Names { kind: "desk" }
   desks = read_desks(files.desks, edit desk_names)
   ((people, visits), distances) = parallel.both_complete(
@@ -43,6 +45,10 @@ fn read_parts(take files: Files) -> (List<Person>, List<Desk>, Distances, List<L
 }
 
 fn read_desks(text: Str, edit names: Names) -> List<Desk> {
+  claim if succeeds {
+    names.positions.size <= old names.positions.size + result.size
+  }
+
   var desks = List<Desk>()
   desks.reserve(likely_rows(text))
   names.positions.reserve(likely_rows(text))
@@ -55,10 +61,15 @@ fn read_desks(text: Str, edit names: Names) -> List<Desk> {
 }
 
 fn read_people(text: Str, desk_names: Names, edit names: Names) -> List<Person> {
+  claim if succeeds { have_own_desks(result, desk_names.positions.size) }
+
   var people = List<Person>(), owners = List<Size?>.filled(desk_names.positions.size, none)
   people.reserve(likely_rows(text))
   names.positions.reserve(likely_rows(text))
   each_row("people.csv", text, ["person", "desk", "needs", "fixed"], cells => {
+    invariant owners.size == desk_names.positions.size
+    invariant every p, person in people { person.desk < owners.size and owners[person.desk] == p }
+
     name = cells[0]
     names.add(name)
     desk = desk_names.find(cells[1])
