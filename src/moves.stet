@@ -149,13 +149,72 @@ fn line_behind(plan: Plan, first: Size, edit is_waiting: [Bool]) -> List<Size> {
   line
 }
 
+// Where a person is once these steps have been carried out. It's none while they wait.
+pub spec fn desk_after(plan: Plan, done: [Step], person: Int) -> Size? {
+  last = done.last() else return plan.office.people.get(person)?.desk
+  if last.person() != person { return desk_after(plan, done[..done.size - 1], person) }
+  if last is :step_aside(_) { none } else { plan.desk_of.get(person) }
+}
+
+// The person is where the step says, and their new desk is free, or else nobody is waiting yet.
+pub spec fn can_come_next(plan: Plan, done: [Step], step: Step) -> Bool {
+  p = step.person()
+  from = if step is :move_in(_) { none } else { plan.office.people.get(p)?.desk }
+  to = if step is :step_aside(_) { none } else { plan.desk_of.get(p) }
+  is_mover(plan, p)
+    and desk_after(plan, done, p) == from
+    and every q in 0..plan.desk_of.size { desk_after(plan, done, q) != to }
+}
+
+pub spec fn can_be_carried_out(plan: Plan, order: [Step]) -> Bool {
+  last = order.last() else return true
+  done = order[..order.size - 1]
+  can_be_carried_out(plan, done) and can_come_next(plan, done, last)
+}
+
 pub fn steps(plan: Plan) -> List<Step> {
+  // Nobody is sent to a desk that's still taken, and everyone ends at their desk in the plan.
+  claim can_be_carried_out(plan, result)
+  claim every p, desk in plan.desk_of { desk_after(plan, result, p) == desk }
+
+  found = groups(plan)
   var order = List<Step>()
-  for Group { people, is_ring } in groups(plan) {
-    order.push(if is_ring { :step_aside(people[0]) } else { :move(people[0]) })
-    for person in people[1..] { order.push(:move(person)) }
-    if is_ring { order.push(:move_in(people[0])) }
+  for n, group in found {
+    invariant can_be_carried_out(plan, order)
+    invariant every p in 0..plan.desk_of.size {
+      desk_after(plan, order, p) == desk_if_moved(plan, p, is_in_any(found[..n], p))
+    }
+
+    prove every p in 0..plan.desk_of.size {
+      is_in_any(found[..n + 1], p) == (is_in_any(found[..n], p) or group.people.has(p))
+    }
+
+    add_steps(plan, group, edit order)
   }
 
   order
+}
+
+fn add_steps(plan: Plan, group: Group, edit order: List<Step>) {
+  proved require is_ready(plan, order, group)
+  claim can_be_carried_out(plan, order)
+  claim every p, desk in plan.desk_of {
+    desk_after(plan, order, p)
+      == if group.people.has(p) { desk } else { desk_after(plan, old order, p) }
+  }
+
+  Group { people, is_ring } = group
+  proof first_step(plan, order, group)
+  order.push(if is_ring { :step_aside(people[0]) } else { :move(people[0]) })
+  for at in 1..people.size {
+    invariant is_under_way(plan, old order, group, at, order)
+
+    proof next_step(plan, old order, group, at, order)
+    order.push(:move(people[at]))
+  }
+
+  if is_ring {
+    proof last_step(plan, old order, group, order)
+    order.push(:move_in(people[0]))
+  }
 }

@@ -84,3 +84,79 @@ proof fn neighbours_share_group(plan: Plan, people: [Size], is_ring: Bool, q: In
     prove p == people[if at > 0 { at - 1 } else { people.size - 1 }]
   }
 }
+
+spec fn desk_if_moved(plan: Plan, p: Int, has_moved: Bool) -> Size? {
+  if has_moved { plan.desk_of.get(p) } else { plan.office.people.get(p)?.desk }
+}
+
+// After the steps so far, nobody is waiting, and none of the group has moved.
+spec fn is_ready(plan: Plan, done: [Step], group: Group) -> Bool {
+  is_group(plan, group.people, group.is_ring)
+    and can_be_carried_out(plan, done)
+    and every p, desk in plan.desk_of {
+      desk_after(plan, done, p) == plan.office.people[p].desk
+        or (desk_after(plan, done, p) == desk and not group.people.has(p))
+    }
+}
+
+// Since the `earlier` steps, the first `count` of the group have each taken one.
+spec fn is_under_way(plan: Plan, earlier: [Step], group: Group, count: Int, done: [Step]) -> Bool {
+  1 <= count <= group.people.size
+    and can_be_carried_out(plan, done)
+    and (every p in 0..plan.desk_of.size {
+      group.people.has(p) or desk_after(plan, done, p) == desk_after(plan, earlier, p)
+    })
+    and every at, p in group.people {
+      desk_after(plan, done, p)
+        == if at == 0 and group.is_ring { none } else { desk_if_moved(plan, p, at < count) }
+    }
+}
+
+proof fn one_more_step(plan: Plan, done: [Step], step: Step) {
+  require can_be_carried_out(plan, done), can_come_next(plan, done, step)
+  claim can_be_carried_out(plan, done + [step])
+  claim every p in 0..plan.desk_of.size {
+    desk_after(plan, done + [step], p)
+      == if p != step.person() {
+        desk_after(plan, done, p)
+      } else if step is :step_aside(_) {
+        none
+      } else {
+        plan.desk_of.get(p)
+      }
+  }
+}
+
+proof fn first_step(plan: Plan, done: [Step], group: Group) {
+  require is_ready(plan, done, group)
+  claim is_under_way(
+    plan,
+    done,
+    group,
+    1,
+    done
+      + [if group.is_ring { Step.step_aside(group.people[0]) } else { Step.move(group.people[0]) }],
+  )
+
+  one_more_step(
+    plan,
+    done,
+    if group.is_ring { :step_aside(group.people[0]) } else { :move(group.people[0]) },
+  )
+}
+
+proof fn next_step(plan: Plan, earlier: [Step], group: Group, count: Int, done: [Step]) {
+  require is_ready(plan, earlier, group), is_under_way(plan, earlier, group, count, done)
+  require count < group.people.size
+  claim is_under_way(plan, earlier, group, count + 1, done + [Step.move(group.people[count])])
+
+  prove follows(plan, group.people[count], group.people[count - 1])
+
+  one_more_step(plan, done, :move(group.people[count]))
+}
+
+proof fn last_step(plan: Plan, earlier: [Step], group: Group, done: [Step]) {
+  require is_ready(plan, earlier, group), group.is_ring
+  require is_under_way(plan, earlier, group, group.people.size, done)
+  claim can_come_next(plan, done, :move_in(group.people[0]))
+}
