@@ -4,11 +4,8 @@
 // fewest neighbours, and shortcuts between the neighbours stand in for each. Every shortest walk
 // then climbs to places that were taken out later, and comes down again, so one pass up the list
 // and one down it find them all. Only the core, of places too tangled to take out, needs more.
-import ./floor_plan { Walkway, max_length }
+import ./floor_plan { Walkway, out_of_reach }
 import ./tiles { Tile, lanes }
-
-// Stands for any walk over `max_length`, or for none. Two of them still add up to an i32.
-const out_of_reach = max_length + 1
 
 // Taking out a place with more neighbours than this would add too many shortcuts.
 const max_neighbours = 16
