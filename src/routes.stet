@@ -4,7 +4,9 @@
 // fewest neighbours, and shortcuts between the neighbours stand in for each. Every shortest walk
 // then climbs to places that were taken out later, and comes down again, so one pass up the list
 // and one down it find them all. Only the core, of places too tangled to take out, needs more.
-import ./floor_plan { Walkway, out_of_reach }
+part proofs/routes
+
+import ./floor_plan { Walkway, out_of_reach, shortest }
 import ./tiles { Tile, lanes }
 
 // Taking out a place with more neighbours than this would add too many shortcuts.
@@ -14,60 +16,165 @@ type Link { to: u32, length: i32 }
 
 // A place's rank is its position in the order of taking out, with the core at the end. Its links
 // lead to the ranks of the neighbours that it had then.
-pub type Routes { rank_of: List<u32>, links: List<List<Link>>, core_start: Size }
+pub type Routes {
+  pub readonly walkways: ProofOnly<List<Walkway>>,
+  order: ProofOnly<List<Size>>,
+  rank_of: List<u32>,
+  links: List<List<Link>>,
+  core_start: Size,
+}
+  claim @order.size == @links.size, @rank_of.size == @links.size
+  claim every place, rank in @rank_of { rank < @order.size and @order[rank] == place }
+  claim is_hierarchy(@links, @core_start)
+  // Each link stands for a real route, and each walkway has a link that's no longer.
+  claim are_real(@walkways, @order, @links)
+  claim every way in @walkways {
+    way.from < @links.size
+      and way.to < @links.size
+      and are_linked(@links, @rank_of[way.from], @rank_of[way.to], way.length)
+  }
 
 pub fn Routes.new(place_count: Size, walkways: [Walkway]) -> Routes {
-  var links = List.filled(place_count, List<Link>())
-  for Walkway { from, to, length } in walkways {
-    if from == to { continue }
-    links[from].push(Link { to: u32(to), length })
-    links[to].push(Link { to: u32(from), length })
-  }
+  claim result.walkways == walkways
 
-  var order = List<Size>(), core = List.filled_by(place_count, place => Size(place))
-  var most = 1
+  var layout = Layout(place_count, walkways), most = 1
   while most <= max_neighbours {
-    count = core.size
-    core.retain(place => {
-      if links[place].size > most { return true }
-      take_out(edit links, place)
-      order.push(place)
-      false
-    })
+    invariant layout.walkways == walkways and layout.links.size == place_count
+
+    count = layout.order.size
+    for place in 0..place_count {
+      invariant layout.walkways == walkways and layout.links.size == place_count
+
+      if layout.ranks[place] is none and layout.links[place].size <= most { layout.take_out(place) }
+    }
 
     // Taking out a place can free up others, so go round again while that's worth it.
-    if 8 * (count - core.size) <= count { most += 1 }
+    if 8 * (layout.order.size - count) <= place_count - count { most += 1 }
   }
 
-  core_start = order.size
-  order.append(core)
-  var rank_of = List.filled(place_count, u32(0))
-  for rank, place in order { rank_of[place] = u32(rank) }
-  for edit list in links {
-    for edit link in list { link.to = rank_of[link.to] }
-  }
-
-  Routes { rank_of, links: order.map(place => replace(edit links[place], [])), core_start }
+  layout.ranked()
 }
 
-// Leaves the place's own links as they are.
-fn take_out(edit links: [List<Link>], place: Size) {
-  own = replace(edit links[place], [])
-  for first in own {
-    edit others = links[first.to]
-    others.retain(link => link.to != place)
-    for second in own {
-      if second.to == first.to { continue }
-      length = min(first.length + second.length, out_of_reach)
-      if others.find_where(link => link.to == second.to) is some(at) {
-        others[at].length = min(others[at].length, length)
-      } else {
-        others.push(Link { to: second.to, length })
-      }
+// The floor plan while places are being taken out. Links lead to places, and only those in `order`
+// have a rank yet.
+type Layout {
+  walkways: ProofOnly<List<Walkway>>,
+  links: List<List<Link>>,
+  ranks: List<Size?>,
+  order: List<Size> = [],
+}
+  claim @ranks.size == @links.size, are_ranks_of(@ranks, @order)
+  claim lead_upward(@links, @ranks), have_shortcuts(@links, @ranks)
+  claim every place, own in @links {
+    every link in own {
+      shortest(@walkways, place, link.to) <= link.length <= out_of_reach
+    }
+  }
+  claim every way in @walkways {
+    way.from < @links.size
+      and way.to < @links.size
+      and are_linked(@links, way.from, way.to, way.length)
+  }
+
+fn Layout.new(place_count: Size, walkways: [Walkway]) -> Layout {
+  require walkways.all(way => way.from < place_count and way.to < place_count)
+  claim result.walkways == walkways, result.links.size == place_count
+
+  var links = List.filled(place_count, List<Link>())
+  for n, way in walkways {
+    invariant links.size == place_count, are_two_way(walkways, links)
+    invariant every done in walkways[..n] { are_linked(links, done.from, done.to, done.length) }
+
+    Walkway { from, to, length } = way
+    if from == to { continue }
+    proof floor_plan.shortest_along(walkways, way)
+    add_link(edit links[from], Link { to: u32(to), length })
+    add_link(edit links[to], Link { to: u32(from), length })
+  }
+
+  Layout { walkways: proof_only(walkways), links, ranks: List<Size?>.filled(place_count, none) }
+}
+
+inline fn add_link(edit links: List<Link>, link: Link) {
+  claim links == old links + [link], has_link(links, link.to, link.length)
+  claim every to: Int {
+    every length: Int {
+      if has_link(old links, to, length) { has_link(links, to, length) }
     }
   }
 
-  links[place] = own
+  links.push(link)
+}
+
+// Leaves the place's own links as they are.
+fn Layout.take_out(edit self, place: Size) {
+  proved require place < @ranks.size and @ranks[place] is none
+  claim @walkways == old @walkways, @links.size == old @links.size
+
+  spec before = self
+  bypass(edit @links, place)
+  proof taking_out_keeps_layout(before, @links, place)
+  @ranks[place] = @order.size
+  @order.push(place)
+}
+
+fn bypass(edit links: [List<Link>], place: Size) {
+  proved require place < links.size and every link in links[place] { link.to != place }
+  claim is_bypassed(old links, links, place, (old links)[place].size)
+
+  own = copy links[place]
+  for n, first in own {
+    invariant is_bypassed(old links, links, place, n)
+
+    spec earlier = links
+    add_shortcuts(edit links[first.to], place, first, own)
+    proof one_more_bypass(old links, earlier, links[first.to], place, n)
+  }
+}
+
+// Replaces a neighbour's links to the place by shortcuts to the place's other neighbours.
+fn add_shortcuts(edit others: List<Link>, place: Size, first: Link, own: [Link]) {
+  claim has_shortcuts(old others, others, place, first, own)
+
+  others.retain(link => link.to != place)
+  for n, second in own {
+    invariant has_shortcuts(old others, others, place, first, own[..n])
+
+    if second.to != first.to { shorten(edit others, shortcut(first, second)) }
+  }
+}
+
+inline fn shortcut(first: Link, second: Link) -> Link {
+  Link { to: second.to, length: min(first.length + second.length, out_of_reach) }
+}
+
+inline fn shorten(edit links: List<Link>, new: Link) {
+  claim has_link(links, new.to, new.length)
+  claim every link in old links { has_link(links, link.to, link.length) }
+  claim every link in links { link == new or (old links).has(link) }
+
+  if links.find_where(link => link.to == new.to) is some(at) {
+    links[at].length = min(links[at].length, new.length)
+  } else {
+    links.push(new)
+  }
+}
+
+// Ranks the core after the rest, and numbers everything by rank.
+fn Layout.ranked(self) -> Routes {
+  claim result.walkways == @walkways
+
+  var order = copy @order, rank_of = List<u32>()
+  for place, rank in @ranks {
+    invariant rank_of.size == place, extends_ranks(self, order, rank_of)
+
+    rank_of.push(u32(rank else order.size))
+    if rank is none { order.push(place) }
+  }
+
+  links = order.map(place => @links[place].map(link => Link { ..link, to: rank_of[link.to] }))
+  proof ranking_keeps_links(self, order, rank_of, links)
+  Routes { walkways: @walkways, order: proof_only(order), rank_of, links, core_start: @order.size }
 }
 
 // Lane k of tile i has the length of the shortest walk from `starts[k]` to `ends[i]`, or
