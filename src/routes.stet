@@ -4,7 +4,7 @@
 // fewest neighbours, and shortcuts between the neighbours stand in for each. Every shortest walk
 // then climbs to places that were taken out later, and comes down again, so one pass up the list
 // and one down it find them all. Only the core, of places too tangled to take out, needs more.
-part proofs/routes
+part proofs/routes, proofs/measuring
 
 import ./floor_plan { Walkway, out_of_reach, shortest }
 import ./tiles { Tile, lanes }
@@ -177,49 +177,140 @@ fn Layout.ranked(self) -> Routes {
   Routes { walkways: @walkways, order: proof_only(order), rank_of, links, core_start: @order.size }
 }
 
-// Lane k of tile i has the length of the shortest walk from `starts[k]` to `ends[i]`, or
-// `max_length + 1` if it's longer than that. No length passes `out_of_reach`, so no sum wraps.
+// Lane k of tile i has the length of the shortest walk from `starts[k]` to `ends[i]`.
 pub simd fn Routes.measure(self, starts: [Size], ends: [Size]) -> List<Tile> {
   require starts.size == lanes
+  claim result.size == ends.size
+  claim every i, tile in result {
+    every k in 0..lanes { tile[k] == shortest(@walkways, starts[k], ends[i]) }
+  }
+
+  var walks = @climb(starts)
+  @cross_core(starts, edit walks)
+  for rank in reverse 0..@core_start {
+    invariant are_walks(self, starts, walks), is_settled_from(self, walks, rank)
+
+    spec before = walks
+    _ = @pull(starts, edit walks, rank)
+    proof pulling_settles(self, before, walks, rank)
+  }
+
+  prove every place in 0..walks.size {
+    every k in 0..lanes {
+      walks[@rank_of[place]][k] == shortest(@walkways, starts[k], place)
+    }
+  } by {
+    settled_walk_is_shortest(self, starts, walks, place, k)
+  }
+
+  ends.map(end => walks[@rank_of[end]])
+}
+
+// Returns the shortest walks to each rank that only go up.
+inline fn Routes.climb(self, starts: [Size]) -> List<Tile> {
+  proved require starts.size == lanes
+  claim are_walks(self, starts, result), have_climbed(self, result, @core_start)
 
   var walks = List<Tile>.filled(@links.size, [out_of_reach; lanes])
   var is_reached = List.filled(@links.size, false)
   for lane, start in starts {
+    invariant none_too_short(self, starts, walks), begin_at(self, starts[..lane], walks)
+    invariant are_marked(walks, is_reached)
+
+    proof floor_plan.shortest_to_itself(@walkways, start)
     walks[@rank_of[start]][lane] = 0
     is_reached[@rank_of[start]] = true
   }
 
   for rank in 0..@core_start {
+    invariant are_walks(self, starts, walks), are_marked(walks, is_reached)
+    invariant have_climbed(self, walks, rank)
+
     if not is_reached[rank] { continue }
     here = copy walks[rank]
-    for link in @links[rank] {
+    for n, link in @links[rank] {
+      invariant are_walks(self, starts, walks), are_marked(walks, is_reached)
+      invariant have_climbed(self, walks, rank), walks[rank] == here
+      invariant every done in @links[rank][..n] {
+        is_no_shortcut(walks, rank, done.to, done.length)
+      }
+
+      proof link_is_real(self, starts, rank, link)
       walks[link.to] = shorter(walks[link.to], here, link.length)
       is_reached[link.to] = true
     }
   }
 
-  loop {
-    var has_changed = false
-    for rank in @core_start..walks.size { has_changed |= pull(edit walks, rank, @links[rank]) }
-    if not has_changed { break }
-    for rank in reverse @core_start..walks.size { _ = pull(edit walks, rank, @links[rank]) }
-  }
+  walks
+}
 
-  for rank in reverse 0..@core_start { _ = pull(edit walks, rank, @links[rank]) }
-  ends.map(end => walks[@rank_of[end]])
+inline fn Routes.cross_core(self, starts: [Size], edit walks: [Tile]) {
+  proved require are_walks(self, starts, walks), have_climbed(self, walks, @core_start)
+  claim are_walks(self, starts, walks), is_settled_from(self, walks, @core_start)
+
+  loop {
+    invariant are_walks(self, starts, walks), have_climbed(self, walks, @core_start)
+
+    var has_changed = false
+    for rank in @core_start..walks.size {
+      invariant are_walks(self, starts, walks), have_climbed(self, walks, @core_start)
+      invariant has_changed or every done in @core_start..rank { has_pulled(self, walks, done) }
+
+      has_changed |= @pull(starts, edit walks, rank)
+    }
+
+    if not has_changed { return }
+    for rank in reverse @core_start..walks.size {
+      invariant are_walks(self, starts, walks), have_climbed(self, walks, @core_start)
+
+      _ = @pull(starts, edit walks, rank)
+    }
+  }
 }
 
 // Shortens the walks to a place by way of its links, and returns true if any got shorter.
-inline fn pull(edit walks: [Tile], rank: Size, links: [Link]) -> Bool {
+inline fn Routes.pull(self, starts: [Size], edit walks: [Tile], rank: Size) -> Bool {
+  proved require are_walks(self, starts, walks), rank < walks.size
+  proved require have_climbed(self, walks, min(rank, @core_start))
+  claim are_walks(self, starts, walks), have_climbed(self, walks, min(rank, @core_start))
+  claim is_pulled(self, old walks, walks, rank)
+  claim result or walks == old walks
+
   var best = walks[rank]
-  for link in links { best = shorter(best, walks[link.to], link.length) }
-  var changes: i32 = 0
-  for k in 0..lanes { changes |= best[k] ^ walks[rank][k] }
+  for n, link in @links[rank] {
+    invariant every k in 0..lanes {
+      shortest(@walkways, starts[k], @order[rank]) <= best[k] <= walks[rank][k]
+        and is_by_a_link(self, walks, rank, k, best[k])
+        and every done in @links[rank][..n] { best[k] <= walks[done.to][k] + done.length }
+    }
+
+    proof link_is_real(self, starts, rank, link)
+    best = shorter(best, walks[link.to], link.length)
+  }
+
+  has_changed = differ(best, walks[rank])
   walks[rank] = best
+  has_changed
+}
+
+inline fn differ(first: Tile, second: Tile) -> Bool {
+  claim result or first == second
+
+  var changes: i32 = 0
+  for k in 0..lanes {
+    invariant changes != 0 or every done in 0..k { first[done] == second[done] }
+
+    changes |= first[k] ^ second[k]
+  }
+
   changes != 0
 }
 
+// No length passes `out_of_reach`, so no sum wraps.
 inline fn shorter(known: Tile, by_way_of: Tile, length: i32) -> Tile {
+  proved require 0 <= length <= out_of_reach, every walk in by_way_of { 0 <= walk <= out_of_reach }
+  claim every k in 0..lanes { result[k] == min(known[k], by_way_of[k] + length) }
+
   var best = known
   for k in 0..lanes { best[k] = min(best[k], by_way_of[k] +% length) }
   best
