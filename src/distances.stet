@@ -3,9 +3,11 @@
 // A desk with just one walkway, as in a pod, is a spur off the hub at its other end, and any other
 // desk is its own hub. So only the distances between hubs are stored. Hubs are numbered in blocks
 // of 16 that are near each other, and a tile has the distances from one hub to a whole block.
+part proofs/spurs
+
 import graph
 import parallel
-import ./floor_plan { Length, Walkway, max_length }
+import ./floor_plan { Length, Walkway, max_length, out_of_reach, shortest }
 import ./routes { Routes }
 import ./tiles { Tile, lanes }
 
@@ -156,19 +158,27 @@ pub inline fn Distances.between(self, a: Size, b: Size) -> Int {
 type Trunk { place_count: Size, walkways: List<Walkway>, spurs: List<Spur> }
 
 fn trunk_of(desk_count: Size, place_count: Size, walkways: [Walkway]) -> Trunk {
-  var way_counts = List.filled(place_count, 0)
-  for way in walkways {
-    way_counts[way.from] += 1
-    way_counts[way.to] += 1
+  claim result.spurs.size == desk_count
+
+  // A walk between two desks goes along one's spur, through the trunk, and along the other's.
+  claim every a, from in result.spurs {
+    every b, to in result.spurs {
+      a == b
+        or shortest(walkways, a, b) == min(
+          from.length + shortest(result.walkways, from.hub, to.hub) + to.length,
+          out_of_reach,
+        )
+    }
   }
 
-  // Of two places that only lead to each other, one has to be the hub.
-  for way in walkways {
-    if way_counts[way.from] == 1 and way_counts[way.to] == 1 { way_counts[way.to] = 0 }
-  }
-
+  way_counts = count_ways(place_count, walkways)
   var numbers = List<u32?>(), count: Size = 0
   for place, way_count in way_counts {
+    invariant numbers.size == place, are_distinct(numbers)
+    invariant every done, number in numbers {
+      if number is some(n) { n < count } else { done < desk_count and way_counts[done] == 1 }
+    }
+
     is_spur = place < desk_count and way_count == 1
     numbers.push(if is_spur { none } else { u32(count) })
     if not is_spur { count += 1 }
@@ -176,7 +186,11 @@ fn trunk_of(desk_count: Size, place_count: Size, walkways: [Walkway]) -> Trunk {
 
   var spurs = List.filled_by(desk_count, desk => Spur { hub: numbers[desk] else 0, length: 0 })
   var ways = List<Walkway>()
-  for Walkway { from, to, length } in walkways {
+  for n, Walkway { from, to, length } in walkways {
+    invariant spurs.size == desk_count, are_own_hubs(numbers, spurs)
+    invariant every done in 0..n { is_kept(walkways[done], numbers, spurs, ways) }
+    invariant every way in ways { comes_from(walkways, numbers, way) }
+
     match (numbers[from], numbers[to]) {
       (some(a), some(b)) => ways.push(Walkway { from: a, to: b, length })
       (some(hub), none) => spurs[to] = Spur { hub, length }
@@ -185,7 +199,48 @@ fn trunk_of(desk_count: Size, place_count: Size, walkways: [Walkway]) -> Trunk {
     }
   }
 
+  prove is_trunk(walkways, numbers, spurs, ways)
+  prove every a, from in spurs {
+    every b, to in spurs {
+      if a != b {
+        shortest(walkways, a, b)
+          == min(from.length + shortest(ways, from.hub, to.hub) + to.length, out_of_reach)
+      }
+    }
+  } by {
+    trunk_is_no_longer(walkways, numbers, spurs, ways, a, b)
+    trunk_is_no_shorter(walkways, numbers, spurs, ways, a, b)
+  }
+
   Trunk { place_count: count, walkways: ways, spurs }
+}
+
+// Counts each place's walkways. Of two places that only lead to each other, one has to be the hub,
+// so its count is 0.
+fn count_ways(place_count: Size, walkways: [Walkway]) -> List<Int> {
+  claim every place, count in result {
+    if count == 1 {
+      has_a_way(walkways, place) and has_no_second_way(walkways, place)
+    }
+  }
+
+  var counts = List.filled(place_count, 0)
+  for n, way in walkways {
+    invariant every place, count in counts {
+      count >= 0
+        and (count > 0) == has_a_way(walkways[..n], place)
+        and (count > 1 or has_no_second_way(walkways[..n], place))
+    }
+
+    counts[way.from] += 1
+    counts[way.to] += 1
+  }
+
+  for way in walkways {
+    if counts[way.from] == 1 and counts[way.to] == 1 { counts[way.to] = 0 }
+  }
+
+  counts
 }
 
 // Returns each hub's place, and how far the furthest is from the first desk's. A block is the
