@@ -3,17 +3,18 @@
 // A desk with just one walkway, as in a pod, is a spur off the hub at its other end, and any other
 // desk is its own hub. So only the distances between hubs are stored. Hubs are numbered in blocks
 // of 16 that are near each other, and a tile has the distances from one hub to a whole block.
-part proofs/spurs
+part proofs/spurs, proofs/distances
 
 import graph
 import parallel
 import ./floor_plan { Length, Walkway, max_length, out_of_reach, shortest }
 import ./routes { Routes }
-import ./tiles { Tile, lanes }
+import ./tiles { Tile, highest_in_all, lanes }
 
 pub data Spur { hub: u32, length: Length }
 
 pub type Distances {
+  pub readonly walkways: ProofOnly<List<Walkway>>,
   pub readonly spurs: List<Spur>,  // By desk.
   pub readonly block_count: Size,
   pub readonly longest: Int,         // The longest walk between two desks.
@@ -25,6 +26,33 @@ pub type Distances {
   stride: u32,
   low: List<u16>,
   high: List<u16>,
+  trunk: ProofOnly<List<Walkway>>,
+  places: ProofOnly<List<Size>>,  // By hub: its place in the trunk.
+}
+  claim @places.size == @block_count * lanes, fill_blocks(@spurs, @block_count)
+  claim are_rows(@trunk, @places, @stride, @low, @high, @places.size)
+  claim every a, from in @spurs {
+    every b, to in @spurs {
+      length = from.length + hub_walk(@trunk, @places, from.hub, to.hub) + to.length
+      a == b or (length <= @longest and shortest(@walkways, a, b) == min(length, out_of_reach))
+    }
+  }
+
+// What the table has for two hubs.
+pub spec fn Distances.apart(self, a: Int, b: Int) -> Int {
+  opaque
+
+  claim 0 <= result <= out_of_reach
+
+  hub_walk(@trunk, @places, a, b)
+}
+
+pub spec fn Distances.hub_at(self, desk: Int) -> Int { @spurs.get(desk)?.hub else 0 }
+pub spec fn Distances.spur_at(self, desk: Int) -> Int { @spurs.get(desk)?.length else 0 }
+
+// What the table gives for two desks.
+pub spec fn Distances.walk(self, a: Int, b: Int) -> Int {
+  if a == b { 0 } else { @spur_at(a) + @apart(@hub_at(a), @hub_at(b)) + @spur_at(b) }
 }
 
 // Stands for the length of the longest spur at a hub that only fills up the last block.
@@ -35,9 +63,13 @@ pub type RouteError = no_route(from: Size, to: Size) | too_far(from: Size, to: S
 // The desks are the first `desk_count` places. If it fails, it names the first such pair.
 pub fn Distances.new(desk_count: Size, place_count: Size, walkways: [Walkway]) -> Distances {
   require desk_count <= place_count
+  claim if succeeds {
+    result.walkways == walkways and result.spurs.size == desk_count and result.longest <= max_length
+  }
 
   if desk_count == 0 {
     return Distances {
+      walkways: proof_only(walkways),
       spurs: [],
       block_count: 0,
       longest: 0,
@@ -45,6 +77,8 @@ pub fn Distances.new(desk_count: Size, place_count: Size, walkways: [Walkway]) -
       stride: 0,
       low: [],
       high: [],
+      trunk: proof_only([]),
+      places: proof_only([]),
     }
   }
 
@@ -55,12 +89,86 @@ pub fn Distances.new(desk_count: Size, place_count: Size, walkways: [Walkway]) -
     () => Routes(trunk_size, ways),
   )
 
-  var hub_at = List.filled(trunk_size, u32(0))
-  for hub, place in reverse hubs { hub_at[place] = u32(hub) }
-  spurs = spurs_to_places.map(spur => Spur { ..spur, hub: hub_at[spur.hub] })
+  spurs = spurs_to_hubs(trunk_size, spurs_to_places, hubs)
+  var furthest = List.filled(hubs.size, u32(0))
+  longest_spurs = find_longest_spurs(spurs, edit furthest)
 
-  var longest_spurs = List.filled(hubs.size, no_desk), furthest = List.filled(hubs.size, u32(0))
-  for Spur { hub, length } in spurs {
+  // An odd number of tiles keeps the rows from competing for the same sets of the cache.
+  block_count = hubs.size / lanes
+  stride = (block_count | 1) * lanes
+  (low, high) =
+    measure_hubs(routes, hubs, stride, 2 * radius > u16.max_value(), longest_spurs, edit furthest)
+
+  longest = Int(furthest.max() else 0)
+  prove every spur in spurs { hub_walk(ways, hubs, spur.hub, spur.hub) == 0 } by {
+    floor_plan.shortest_to_itself(ways, hubs[spur.hub])
+  }
+
+  distances = Distances {
+    walkways: proof_only(walkways),
+    spurs,
+    block_count,
+    longest,
+    furthest,
+    stride: u32(stride),
+    low,
+    high,
+    trunk: proof_only(ways),
+    places: proof_only(hubs),
+  }
+
+  if longest > max_length { fail first_too_far(distances) }
+  distances
+}
+
+pub inline fn Distances.hub_count(self) -> Size { @block_count * lanes }
+
+// Has each spur name its hub's number. `hubs_in_blocks` isn't proved, so this checks its answer.
+fn spurs_to_hubs(place_count: Size, spurs_to_places: [Spur], hubs: [Size]) -> List<Spur> {
+  claim hubs.size % lanes == 0, fill_blocks(result, hubs.size / lanes)
+  claim result.size == spurs_to_places.size
+  claim every desk, spur in result {
+    hubs[spur.hub] == spurs_to_places[desk].hub and spur.length == spurs_to_places[desk].length
+  }
+
+  if hubs.size % lanes != 0 { panic("the last block is filled up") }
+  var hub_at = List<u32?>.filled(place_count, none)
+  for hub, place in reverse hubs {
+    invariant every at, known in hub_at {
+      if known is some(number) { hubs.get(number) == at }
+    }
+
+    hub_at[place] = u32(hub)
+  }
+
+  var spurs = List<Spur>(), has_desk = List.filled(hubs.size / lanes, false)
+  for desk, spur in spurs_to_places {
+    invariant spurs.size == desk
+    invariant every done, known in spurs {
+      known.hub < hubs.size
+        and hubs[known.hub] == spurs_to_places[done].hub
+        and known.length == spurs_to_places[done].length
+    }
+
+    invariant every block, has_one in has_desk { not has_one or is_in_use(spurs, block) }
+
+    hub = hub_at[spur.hub] else panic("every hub is in a block")
+    spurs.push(Spur { ..spur, hub })
+    has_desk[hub / lanes] = true
+  }
+
+  if has_desk.has(false) { panic("every block has a desk") }
+  spurs
+}
+
+// Returns each hub's longest spur, and raises `furthest` to the longest walk between its own desks.
+fn find_longest_spurs(spurs: [Spur], edit furthest: [u32]) -> List<i32> {
+  claim cover_spurs(spurs, result, furthest)
+
+  var longest_spurs = List.filled(furthest.size, no_desk)
+  for desk, Spur { hub, length } in spurs {
+    invariant cover_spurs(spurs[..desk], longest_spurs, furthest)
+
     if longest_spurs[hub] != no_desk {
       furthest[hub] = max(furthest[hub], u32(longest_spurs[hub] + length))
     }
@@ -68,37 +176,92 @@ pub fn Distances.new(desk_count: Size, place_count: Size, walkways: [Walkway]) -
     longest_spurs[hub] = max(longest_spurs[hub], length)
   }
 
-  // An odd number of tiles keeps the rows from competing for the same sets of the cache.
+  longest_spurs
+}
+
+// Returns the low and high halves of the walks between hubs, and raises `furthest` to take them in.
+fn measure_hubs(
+  routes: Routes,
+  hubs: [Size],
+  stride: Size,
+  needs_high: Bool,
+  longest_spurs: [i32],
+  edit furthest: [u32],
+) -> (List<u16>, List<u16>) {
+  proved require hubs.size % lanes == 0, hubs.size <= stride
+  proved require longest_spurs.size == hubs.size, furthest.size == hubs.size
+  claim are_rows(routes.walkways, hubs, stride, result.0, result.1, hubs.size)
+  claim cover_walks(routes.walkways, hubs, longest_spurs, furthest, hubs.size)
+  claim every hub, length in furthest { length >= (old furthest)[hub] }
+
   block_count = hubs.size / lanes
-  stride = (block_count | 1) * lanes
   low_size = lanes * stride
-  high_size = if 2 * radius > u16.max_value() { low_size } else { 0 }
+  high_size = if needs_high { low_size } else { 0 }
   var low = List.filled(block_count * low_size, u16(0))
   var high = List.filled(block_count * high_size, u16(0))
   parallel.each_index(block_count, block => {
+    invariant are_rows(routes.walkways, hubs, stride, low, high, block * lanes)
+    invariant cover_walks(routes.walkways, hubs, longest_spurs, furthest, block * lanes)
+    invariant every hub, length in furthest { length >= (old furthest)[hub] }
+
     walks = routes.measure(hubs.chunk(block, lanes), hubs)
+    prove is_block(routes.walkways, hubs, block, walks)
     find_furthest(block, walks, longest_spurs, edit furthest.chunk(block, lanes))
-    store_halves(walks, 0, edit low.chunk(block, low_size))
-    if high_size > 0 { store_halves(walks, 16, edit high.chunk(block, high_size)) }
+    spec (low_before, high_before) = (low, high)
+    store(walks, stride, edit low.chunk(block, low_size), edit high.chunk(block, high_size))
+    proof one_more_block(
+      routes.walkways, hubs, stride, high_size, block, walks, low_before, high_before, low, high,
+    )
   })
 
-  longest = Int(furthest.max() else 0)
-  distances = Distances { spurs, block_count, longest, furthest, stride: u32(stride), low, high }
-  if longest > max_length { fail first_too_far(distances) }
-  distances
+  (low, high)
 }
 
-pub inline fn Distances.hub_count(self) -> Size { @block_count * lanes }
+// Puts lane k of each tile in row k.
+inline fn store(walks: [Tile], stride: Size, edit low: [u16], edit high: [u16]) {
+  proved require every tile in walks {
+    every k in 0..lanes { tile[k] >= 0 }
+  }
 
-// Puts 16 bits of lane k of each tile in row k.
-inline fn store_halves(walks: [Tile], shift: Int, edit rows: [u16]) {
+  claim hold_lanes(low, high, stride, walks)
+
+  store_halves(walks, stride, 0, edit low)
+  if not high.is_empty() {
+    store_halves(walks, stride, 16, edit high)
+  } else if highest_in_all(walks) > u16.max_value() {
+    panic("no walk is over twice the radius")
+  }
+}
+
+inline fn store_halves(walks: [Tile], stride: Size, shift: Int, edit rows: [u16]) {
+  proved require shift is 0 | 16
+  claim every k in 0..lanes {
+    every hub, tile in walks { cell(rows, stride, k, hub) == u16.wrap(tile[k] >> shift) }
+  }
+
   for k in 0..lanes {
-    edit row = rows.chunk(k, rows.size / lanes)[..walks.size]
+    invariant every done in 0..k {
+      every hub, tile in walks {
+        cell(rows, stride, done, hub) == u16.wrap(tile[done] >> shift)
+      }
+    }
+
+    edit row = rows.chunk(k, stride)[..walks.size]
     for hub, tile in walks { row[hub] = u16.wrap(tile[k] >> shift) }
   }
 }
 
 pub inline fn Distances.tile(self, hub: u32, block: Size) -> Tile {
+  claim if hub < @block_count * lanes and block < @block_count {
+    every k in 0..lanes { result[k] == @apart(hub, block * lanes + k) }
+  }
+
+  prove if hub < @block_count * lanes and block < @block_count {
+    every k in 0..lanes {
+      stored(@low, @high, @stride, hub, block * lanes + k) == @apart(hub, block * lanes + k)
+    }
+  }
+
   at = Int(hub) * @stride + block * lanes
   var tile: Tile = [0; lanes]
   @low.prefetch(at + 4 * lanes)  // Callers often go on along the row.
@@ -112,6 +275,9 @@ pub inline fn Distances.tile(self, hub: u32, block: Size) -> Tile {
 
 // It's quicker to keep `a` the same from one call to the next than `b`.
 pub inline fn Distances.between_hubs(self, a: u32, b: u32) -> i32 {
+  claim if max(a, b) < @block_count * lanes { result == @apart(a, b) }
+
+  prove if max(a, b) < @block_count * lanes { stored(@low, @high, @stride, a, b) == @apart(a, b) }
   at = Int(a) * @stride + b
   if @high.is_empty() { @low[at] } else { i32(@low[at]) | (i32(@high[at]) <<% 16) }
 }
@@ -148,6 +314,10 @@ pub inline fn Distances.change(self, from: u32, to: u32, hub: u32) -> i32 {
 }
 
 pub inline fn Distances.between(self, a: Size, b: Size) -> Int {
+  claim result == @walk(a, b)
+  claim if @longest <= max_length { result == shortest(@walkways, a, b) }
+
+  proof floor_plan.shortest_to_itself(@walkways, a)
   if a == b { return 0 }
   (from, to) = (@spurs[a], @spurs[b])
   Int(from.length) + @between_hubs(from.hub, to.hub) + to.length
@@ -282,8 +452,26 @@ fn hubs_in_blocks(place_count: Size, walkways: [Walkway], spurs: [Spur]) -> (Lis
 
 // Raises `furthest` to the longest walk from each of the block's hubs to a desk at another.
 simd fn find_furthest(block: Size, walks: [Tile], longest_spurs: [i32], edit furthest: [u32]) {
+  proved require walks.size == longest_spurs.size, furthest.size == lanes
+  proved require every tile in walks {
+    every k in 0..lanes { tile[k] >= 0 }
+  }
+
+  claim every k in 0..lanes { furthest[k] >= (old furthest)[k] }
+  claim every k in 0..lanes {
+    covers_lane(walks, longest_spurs, block * lanes + k, k, furthest[k])
+  }
+
   var longest: Tile = [no_desk; lanes]
   for hub, spur in longest_spurs {
+    invariant every k in 0..lanes {
+      every done in 0..hub {
+        done == block * lanes + k
+          or longest_spurs[done] < 0
+          or walks[done][k] + longest_spurs[done] <= longest[k]
+      }
+    }
+
     if spur == no_desk { continue }
     (own_lane, tile) = (i32(hub - block * lanes), copy walks[hub])
     for k in 0..lanes {
@@ -292,6 +480,11 @@ simd fn find_furthest(block: Size, walks: [Tile], longest_spurs: [i32], edit fur
   }
 
   for k, spur in longest_spurs.chunk(block, lanes) {
+    invariant every lane in 0..lanes { furthest[lane] >= (old furthest)[lane] }
+    invariant every done in 0..k {
+      covers_lane(walks, longest_spurs, block * lanes + done, done, furthest[done])
+    }
+
     if spur != no_desk and longest[k] != no_desk {
       furthest[k] = max(furthest[k], u32(longest[k]) + u32(spur))
     }

@@ -12,15 +12,30 @@ pub inline fn with_multiple(sums: Tile, factor: i32, tile: Tile) -> Tile {
 }
 
 pub inline fn higher(first: Tile, second: Tile) -> Tile {
+  claim every k in 0..lanes { result[k] == max(first[k], second[k]) }
+
   var both = first
   for k in 0..lanes { both[k] = max(both[k], second[k]) }
   both
 }
 
 pub inline fn highest_in(tile: Tile) -> i32 {
+  claim every k in 0..lanes { tile[k] <= result }
+  claim any k in 0..lanes { tile[k] == result }
+
   var highest = i32.min_value()
   for k in 0..lanes { highest = max(highest, tile[k]) }
   highest
+}
+
+pub inline fn highest_in_all(tiles: [Tile]) -> i32 {
+  claim every tile in tiles {
+    every k in 0..lanes { tile[k] <= result }
+  }
+
+  var tops: Tile = [i32.min_value(); lanes]
+  for tile in tiles { tops = higher(tops, tile) }
+  highest_in(tops)
 }
 
 // Passes on each lane that `is_set` picks, without a branch for each of the others.
@@ -39,9 +54,7 @@ pub inline fn each_bit(bits: u16, visit: fn(masks.Lane16)) {
 // Returns the position of the highest number in the tiles, if it's at least `least`, and replaces
 // it by the lowest i32, which is never taken.
 pub inline fn take_highest(edit tiles: [Tile], least: Int) -> Size? {
-  var tops: Tile = [i32.min_value(); lanes]
-  for tile in tiles { tops = higher(tops, tile) }
-  highest = highest_in(tops)
+  highest = highest_in_all(tiles)
   if highest < least or highest == i32.min_value() { return none }
   for n, edit tile in tiles {
     mask = masks.bitmask_x16(k => tile[k] == highest)
