@@ -1,5 +1,7 @@
 // The facts that a seating plan is judged by. People and desks are known by their positions in the
 // office's lists.
+part proofs/office
+
 import ./distances { Distances }
 import ./floor_plan { max_length }
 
@@ -20,11 +22,20 @@ pub type Office {
   pub readonly people: List<Person>,
   pub readonly desks: List<Desk>,
   pub readonly distances: Distances,
+  pub readonly visits: ProofOnly<List<Visits>>,
   pub readonly all_trips: List<Trips>,  // By person: their trips with everyone.
   all_colleagues: List<Colleague>,      // Person p's run from `starts[p]` to `starts[p + 1]`.
   starts: List<Size>,
 }
   claim have_own_desks(@people, @desks.size)
+  claim @distances.spurs.size == @desks.size, @distances.longest <= max_length
+  claim are_among(@visits, @people.size), @all_trips.size == @people.size
+  claim every person, trips in @all_trips {
+    colleagues = run_of(@all_colleagues, @starts, person)
+    is_merged(entries(@visits, person), colleagues) and trips == trips_in(colleagues)
+  }
+  // This is the limit that keeps the vector code's sums within 32 bits.
+  claim every trips in @all_trips { trips * @distances.longest <= max_length }
 
 pub spec fn have_own_desks(people: [Person], desk_count: Int) -> Bool {
   (every person in people { person.desk < desk_count })
@@ -43,73 +54,214 @@ pub fn Office.new(
   visits: [List<Visits>],  // In any number of batches.
 ) -> Office {
   require people.all(person => person.desk < desks.size)
-  require distances.spurs.size == desks.size
+  require distances.spurs.size == desks.size, distances.longest <= max_length
   proved require have_own_desks(people, desks.size)
+  claim if succeeds {
+    result.people == old people
+      and result.desks == old desks
+      and identical(result.distances, old distances)
+      and result.visits == rows_of(visits)
+  }
 
-  var sums = List.filled(people.size, 0), starts = List<Size>.filled(people.size + 1, 0)
-  each_direction(visits, (person, colleague) => {
-    sums[person] += colleague.trips
-    starts[person] += 1
-  })
-
+  (sums, counts) = add_up(visits, people.size)
   max_trips = max_length / max(distances.longest, 1)
   if sums.find_where(sum => sum > max_trips) is some(person) {
     fail TooManyTrips { person, name: people[person].name }
   }
 
-  // Each person's run is filled from its end, which leaves `starts` true to its name.
-  for person in 0..people.size { starts[person + 1] += starts[person] }
-  var all_colleagues = List.filled(starts[people.size], Colleague { person: 0, trips: 0 })
-  each_direction(visits, (person, colleague) => {
-    starts[person] -= 1
-    all_colleagues[starts[person]] = colleague
-  })
+  prove every sum in sums { sum < 0 or sum * distances.longest <= max_length } by {
+    mul_monotonic(sum, max_trips, max(distances.longest, 1))
+  }
 
+  var starts = run_ends(counts)
+  var all_colleagues = fill_runs(visits, edit starts)
   merge_repeats(edit all_colleagues, edit starts)
   Office {
     people,
     desks,
     distances,
+    visits: proof_only(rows_of(visits)),
     all_trips: sums.map(sum => Trips(sum)),
     all_colleagues,
     starts,
   }
 }
 
-// Passes on each row that has any trips twice, as each of its two people sees it.
-inline fn each_direction(visits: [List<Visits>], handle: fn(u32, Colleague)) {
-  for batch in visits {
-    for Visits { from, to, trips } in batch {
-      if trips == 0 { continue }
-      handle(from, Colleague { person: to, trips })
-      handle(to, Colleague { person: from, trips })
+// Returns each person's trips with everyone, and the number of rows that those come from.
+fn add_up(visits: [List<Visits>], person_count: Size) -> (List<Int>, List<Size>) {
+  claim result.0.size == person_count, are_totals(rows_of(visits), result.0, result.1)
+
+  var sums = List.filled(person_count, 0), counts = List<Size>.filled(person_count, 0)
+  for n, batch in visits {
+    invariant sums.size == person_count, are_totals(rows_of(visits[..n]), sums, counts)
+
+    for at, row in batch {
+      invariant sums.size == person_count,
+        are_totals(rows_of(visits[..n]) + batch[..at], sums, counts)
+
+      proof one_more_row(visits, n, at)
+      sums[row.from] += row.trips
+      sums[row.to] += row.trips
+      counts[row.from] += Int(row.trips > 0)
+      counts[row.to] += Int(row.trips > 0)
     }
   }
+
+  (sums, counts)
+}
+
+// Returns where each run would end, and then where they all do.
+fn run_ends(counts: [Size]) -> List<Size> {
+  claim result.size == counts.size + 1, never_fall(result)
+  claim every person, end in result {
+    end == end_before(result, person) + (counts.get(person) else 0)
+  }
+
+  var ends = List<Size>(), end: Size = 0
+  for person, count in counts {
+    invariant ends.size == person, never_fall(ends), end == end_before(ends, person)
+    invariant every done, known in ends { known == end_before(ends, done) + counts[done] }
+
+    end += count
+    ends.push(end)
+  }
+
+  ends.push(end)
+  ends
+}
+
+// Lists each row that has any trips twice, as each of its two people sees it. Each person's run is
+// filled from its end, which leaves `starts` true to its name.
+fn fill_runs(visits: [List<Visits>], edit starts: [Size]) -> List<Colleague> {
+  proved require leave_room(rows_of(visits), starts)
+  claim never_fall(starts), starts[starts.size - 1] == result.size
+  claim every person in 0..starts.size - 1 {
+    run_of(result, starts, person) == entries(rows_of(visits), person)
+  }
+
+  var all = List.filled(starts[starts.size - 1], Colleague { person: 0, trips: 0 })
+  for n, batch in visits {
+    invariant are_filled(rows_of(visits[..n]), all, starts, old starts)
+
+    for at, row in batch {
+      invariant are_filled(rows_of(visits[..n]) + batch[..at], all, starts, old starts)
+
+      spec (all_before, starts_before) = (all, starts)
+      Visits { from, to, trips } = row
+      if trips > 0 {
+        starts[from] -= 1
+        starts[to] -= 1
+        all[starts[from]] = Colleague { person: to, trips }
+        all[starts[to]] = Colleague { person: from, trips }
+      }
+
+      proof one_more_filled(visits, n, at, old starts, all_before, starts_before, all, starts)
+    }
+  }
+
+  all
 }
 
 // Adds up the entries for the same colleague within each run, and closes the gaps.
 fn merge_repeats(edit colleagues: List<Colleague>, edit starts: [Size]) {
-  var latest_entry = List.filled(starts.size - 1, -1), count: Size = 0
-  for person in 0..starts.size - 1 {
-    first = count
-    for at in replace(edit starts[person], first)..starts[person + 1] {
-      colleague = colleagues[at]
-      if latest_entry[colleague.person] >= first {
-        colleagues[latest_entry[colleague.person]].trips += colleague.trips
-      } else {
-        (latest_entry[colleague.person], colleagues[count]) = (count, colleague)
-        count += 1
-      }
-    }
+  proved require starts.size > 0
+    and never_fall(starts)
+    and starts[starts.size - 1] == colleagues.size
+  claim every person in 0..starts.size - 1 {
+    is_merged(run_of(old colleagues, old starts, person), run_of(colleagues, starts, person))
   }
 
-  starts[starts.size - 1] = count
-  colleagues.truncate(count)
+  var latest_entry = List.filled(starts.size - 1, -1), from = replace(edit starts[0], 0)
+  for person in 0..starts.size - 1 {
+    invariant colleagues.size == old colleagues.size, from == (old starts)[person]
+    invariant every other, start in starts {
+      if other <= person { start <= starts[person] <= from } else { start == (old starts)[other] }
+    }
+
+    invariant every at in from..colleagues.size { colleagues[at] == (old colleagues)[at] }
+    invariant every at in latest_entry { at < starts[person] }
+    invariant every done in 0..person {
+      is_merged(run_of(old colleagues, old starts, done), run_of(colleagues, starts, done))
+    }
+
+    spec (before, starts_before) = (colleagues, starts)
+    to = starts[person + 1]
+    prove colleagues[from..to] == run_of(old colleagues, old starts, person)
+    starts[person + 1] = merge_run(edit colleagues, from, to, starts[person], edit latest_entry)
+    prove every done in 0..person {
+      run_of(colleagues, starts, done) == run_of(before, starts_before, done)
+    }
+
+    from = to
+  }
+
+  spec whole = colleagues
+  colleagues.truncate(starts[starts.size - 1])
+  prove every person in 0..starts.size - 1 {
+    run_of(colleagues, starts, person) == run_of(whole, starts, person)
+  }
+}
+
+// Moves the run at `from..to` down to `first` as it merges it, and returns its new end.
+inline fn merge_run(
+  edit colleagues: [Colleague],
+  from: Size,
+  to: Size,
+  first: Size,
+  edit latest_entry: [Int],
+) -> Size {
+  proved require first <= from <= to <= colleagues.size, every at in latest_entry { at < first }
+  claim first <= result <= to and is_merged((old colleagues)[from..to], colleagues[first..result])
+  claim every at in latest_entry { at < result }
+  claim every at, colleague in colleagues {
+    first <= at < result or colleague == (old colleagues)[at]
+  }
+
+  var end = first
+  for at in from..to {
+    invariant first <= end <= at and is_merged((old colleagues)[from..at], colleagues[first..end])
+    invariant every other, colleague in colleagues {
+      first <= other < end or colleague == (old colleagues)[other]
+    }
+
+    invariant every person, entry in latest_entry {
+      entry < first or (entry < end and colleagues[entry].person == person)
+    }
+
+    invariant every entry in first..end { latest_entry.get(colleagues[entry].person) == entry }
+
+    colleague = colleagues[at]
+    entry = latest_entry[colleague.person]
+    spec merged = colleagues[first..end]
+    if entry >= first {
+      colleagues[entry].trips += colleague.trips
+    } else {
+      (latest_entry[colleague.person], colleagues[end]) = (end, colleague)
+      end += 1
+    }
+
+    proof one_more_merged(
+      (old colleagues)[from..at + 1],
+      merged,
+      colleagues[first..end],
+      entry - first,
+    )
+  }
+
+  end
 }
 
 // Lists each of the person's colleagues once. A pair with no trips is left out.
 pub inline fn Office.colleagues(self, person: Size) -> [Colleague] {
+  claim result == @colleagues_of(person)
+
   @all_colleagues[@starts[person]..@starts[person + 1]]
+}
+
+pub spec fn Office.colleagues_of(self, person: Int) -> [Colleague] {
+  opaque
+
+  run_of(@all_colleagues, @starts, person)
 }
 
 // Returns the desk that each person has before anyone moves.
