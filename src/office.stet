@@ -1,6 +1,6 @@
 // The facts that a seating plan is judged by. People and desks are known by their positions in the
 // office's lists.
-part proofs/office
+part proofs/office, proofs/colleagues
 
 import ./distances { Distances }
 import ./floor_plan { max_length }

@@ -108,7 +108,7 @@ pub fn Plan.swap(edit self, a: Size, b: Size) -> Bool {
   true
 }
 
-spec fn swapped(desk_of: [Size], a: Size, b: Size) -> [Size] {
+pub spec fn swapped(desk_of: [Size], a: Size, b: Size) -> [Size] {
   desk_of.map(desk => if desk == a { b } else if desk == b { a } else { desk })
 }
 

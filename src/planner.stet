@@ -26,12 +26,8 @@ fn without_idle_moves(take plan: Plan) -> Plan {
   office = plan.office
   loop {
     moved = plan.moved
-    var is_in_group = List.filled(plan.desk_of.size, false)
-    for group in moves.groups(plan) {
-      for person in group.people { is_in_group[person] = true }
-      take_back_unless_worse(edit plan, group.people, is_in_group)
-      for person in group.people { is_in_group[person] = false }
-    }
+    var trial = copy plan.desk_of
+    for group in moves.groups(plan) { take_back_unless_worse(edit plan, group.people, edit trial) }
 
     for p, person in office.people {
       desk = plan.desk_of[p]
@@ -44,14 +40,32 @@ fn without_idle_moves(take plan: Plan) -> Plan {
   }
 }
 
-fn take_back_unless_worse(edit plan: Plan, group: [Size], is_in_group: [Bool]) {
-  people = plan.office.people[..]
-  saving = walking.saved(plan.office, plan.desk_of, group, person => {
-    if is_in_group[person] { people[person].desk } else { plan.desk_of[person] }
-  })
+// `trial` is a copy of the plan's desks to try things on, so that each group needn't make its own.
+fn take_back_unless_worse(edit plan: Plan, group: [Size], edit trial: [Size]) {
+  proved require trial == plan.desk_of
+  claim trial == plan.desk_of, identical(plan.office, old plan.office), plan.limit == old plan.limit
 
-  if saving < 0 { return }
-  var desk_of = copy plan.desk_of
-  for person in group { desk_of[person] = people[person].desk }
-  if Plan.of(plan.office, plan.limit, desk_of) is some(other) { plan = other }
+  people = plan.office.people[..]
+  var movers = List<Size>()
+  for person in group {
+    invariant walking.are_movers(plan.office, plan.desk_of, trial, movers)
+    invariant every p in movers { trial[p] == people[p].desk }
+
+    if replace(edit trial[person], people[person].desk) != people[person].desk {
+      movers.push(person)
+    }
+  }
+
+  saving =
+    walking.saved(plan.office, plan.desk_of, proof_only(trial), movers, person => trial[person])
+  if saving >= 0 and Plan.of(plan.office, plan.limit, trial) is some(other) {
+    plan = other
+    return
+  }
+
+  for n, person in movers {
+    invariant every p, desk in trial { desk == plan.desk_of[p] or movers[n..].has(p) }
+
+    trial[person] = plan.desk_of[person]
+  }
 }

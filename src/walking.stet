@@ -1,34 +1,83 @@
 // The plain way to add up walking, in tenths of a metre. It shares nothing with the vector code,
 // whose predictions it checks.
-import ./office { Colleague, Office }
-import ./plan { Plan }
+part proofs/walking
 
-// Returns how far everyone walks in all, if person p sits at `desk_of[p]`.
+import ./floor_plan { shortest }
+import ./office { Colleague, Office, Visits, share_of, weighted, weighted_by_rows }
+import ./plan { Plan, swapped }
+
+// What walking means, if person p sits at `desk_of[p]`: each row's trips, times the length of the
+// shortest route between its two people's desks.
+pub spec fn all_walking(office: Office, desk_of: [Size]) -> Int {
+  opaque
+
+  office.visits.sum(row => row.trips * gap(office, desk_of, row.from, row.to))
+}
+
+pub spec fn gap(office: Office, desk_of: [Size], p: Int, q: Int) -> Int {
+  shortest(office.distances.walkways, desk_of.get(p) else 0, desk_of.get(q) else 0)
+}
+
+pub spec fn true_saving(office: Office, desk_of: [Size], a: Size, b: Size) -> Int {
+  all_walking(office, desk_of) - all_walking(office, swapped(desk_of, a, b))
+}
+
 pub fn total(office: Office, desk_of: [Size]) -> Int {
+  claim result == all_walking(office, desk_of)
+
   var walked = 0
   for person in 0..office.people.size {
-    for colleague in office.colleagues(person) {
+    invariant walked == walking_of_first(office, desk_of, person)
+
+    colleagues = office.colleagues(person)
+    for n, colleague in colleagues {
+      invariant walked
+        == walking_of_first(office, desk_of, person)
+          + weighted(colleagues[..n], q => later_gap(office, desk_of, person, q))
+
       if colleague.person < person { continue }  // The pair has been counted.
       walked += Int(colleague.trips)
         * office.distances.between(desk_of[person], desk_of[colleague.person])
     }
+
+    proof one_more_walker(office, desk_of, person)
   }
 
   walked
 }
 
-// Returns how much less everyone would walk if each person p went from `before[p]` to `after(p)`.
-// `movers` lists, once each, those for whom the two differ.
-pub fn saved(office: Office, before: [Size], movers: [Size], after: fn(Size) -> Size) -> Int {
+// Returns how much less everyone would walk if each person p went from `before[p]` to `after[p]`,
+// which `new_desk(p)` gives. `movers` lists, once each, those for whom the two differ.
+pub inline fn saved(
+  office: Office,
+  before: [Size],
+  after: ProofOnly<List<Size>>,
+  movers: [Size],
+  new_desk: fn(Size) -> Size,
+) -> Int {
+  proved require are_movers(office, before, after, movers)
+  proved require every p in 0..office.people.size { new_desk(p) == after[p] }
+  claim result == all_walking(office, before) - all_walking(office, after)
+
   var saving = 0
-  for person in movers {
-    for Colleague { person: other, trips } in office.colleagues(person) {
+  proof first_and_last_saving(office, before, after, movers)
+  for done, person in movers {
+    invariant saving == saved_by(office, before, after, movers[..done])
+
+    colleagues = office.colleagues(person)
+    for n, Colleague { person: other, trips } in colleagues {
+      invariant saving
+        == saved_by(office, before, after, movers[..done])
+          + weighted(colleagues[..n], q => gap_closed(office, before, after, person, q))
+
       // The pair has been counted.
-      if other < person and before[other] != after(other) { continue }
+      if other < person and before[other] != new_desk(other) { continue }
       was = office.distances.between(before[person], before[other])
-      now = office.distances.between(after(person), after(other))
+      now = office.distances.between(new_desk(person), new_desk(other))
       saving += Int(trips) * (was - now)
     }
+
+    proof one_more_mover(office, before, after, movers, done, person)
   }
 
   saving
@@ -36,18 +85,31 @@ pub fn saved(office: Office, before: [Size], movers: [Size], after: fn(Size) -> 
 
 // The same, between two whole plans.
 pub fn saved_between(office: Office, before: [Size], after: [Size]) -> Int {
+  require before.size == office.people.size, after.size == office.people.size
+  claim result == all_walking(office, before) - all_walking(office, after)
+
   var movers = List<Size>()
   for person, desk in before {
+    invariant movers.all_distinct(p => p), every p in movers { p < person }
+    invariant every p in 0..person { movers.has(p) == (before[p] != after[p]) }
+
     if after[person] != desk { movers.push(person) }
   }
 
-  saved(office, before, movers, person => after[person])
+  saved(office, before, proof_only(after), movers, person => after[person])
 }
 
 // The same, if the occupants of two desks swapped.
 pub fn saved_by_swap(plan: Plan, a: Size, b: Size) -> Int {
-  movers = [a, b].filter_map(desk => plan.occupant[desk])
-  saved(plan.office, plan.desk_of, movers, person => {
+  require a != b, a < plan.occupant.size, b < plan.occupant.size
+  claim result == true_saving(plan.office, plan.desk_of, a, b)
+
+  var movers = List<Size>()
+  for desk in [a, b] {
+    if plan.occupant[desk] is some(person) { movers.push(person) }
+  }
+
+  saved(plan.office, plan.desk_of, proof_only(swapped(plan.desk_of, a, b)), movers, person => {
     desk = plan.desk_of[person]
     if desk == a { b } else if desk == b { a } else { desk }
   })
