@@ -3,7 +3,7 @@ import parallel
 import ./assignment
 import ./costs
 import ./office { Office }
-import ./plan { Plan }
+import ./plan { Plan, meets_needs }
 
 pub type Unmet =
   | no_desk(person: Size)        // No desk that this person may have meets their needs.
@@ -12,6 +12,9 @@ pub type Unmet =
 
 pub fn first_plan(office: Office, limit: Size) -> Plan {
   claim if succeeds { identical(result.office, office) and result.limit == limit }
+  claim if meets_needs(office, office.first_desks()) {
+    succeeds and result.desk_of == office.first_desks()
+  }
 
   first_desks = office.first_desks()
   if Plan.of(office, limit, first_desks) is some(plan) { return plan }

@@ -26,13 +26,18 @@ pub spec fn keeps_rules(office: Office, limit: Int, desk_of: [Size]) -> Bool {
     and (every p, who in office.people {
       if who.is_fixed { desk_of[p] == who.desk }
     })
-    and (every p, who in office.people {
-      every need in who.needs { office.desks[desk_of[p]].features.has(need) }
-    })
+    and meets_needs(office, desk_of)
     and movers(office, desk_of) <= limit
 }
 
-spec fn movers(office: Office, desk_of: [Size]) -> Int {
+pub spec fn meets_needs(office: Office, desk_of: [Size]) -> Bool {
+  desk_of.size == office.people.size and every p, who in office.people {
+    desk_of[p] < office.desks.size
+      and every need in who.needs { office.desks[desk_of[p]].features.has(need) }
+  }
+}
+
+pub spec fn movers(office: Office, desk_of: [Size]) -> Int {
   range_list(0, office.people.size).count(p => desk_of.get(p) != office.people.get(p)?.desk)
 }
 

@@ -1,13 +1,51 @@
 // Makes a new plan from start to finish.
+part proofs/planner
+
 import ./access
-import ./moves
+import ./moves { Group, follows, is_group }
 import ./office { Office }
-import ./plan { Plan, keeps_rules }
+import ./plan { Plan, keeps_rules, meets_needs, movers, swapped }
 import ./search { Patience }
-import ./walking
+import ./walking { all_walking }
+
+// Nobody moves for nothing: leaving out any chain or ring, or swapping anyone back, would be worse.
+pub spec fn has_no_idle_moves(plan: Plan) -> Bool {
+  (every group: Group {
+    if is_group(plan, group.people, group.is_ring) { is_worse(plan, without(plan, group.people)) }
+  })
+    and every p, person in plan.office.people {
+      plan.desk_of[p] == person.desk
+        or is_worse(plan, swapped(plan.desk_of, plan.desk_of[p], person.desk))
+    }
+}
+
+spec fn is_worse(plan: Plan, other: [Size]) -> Bool {
+  all_walking(plan.office, other) > all_walking(plan.office, plan.desk_of)
+    or not meets_needs(plan.office, other)
+}
+
+// Everyone's desks, if these people stayed where they started.
+spec fn without(plan: Plan, group: [Size]) -> [Size] {
+  opaque
+
+  claim result.size == plan.desk_of.size
+  claim every p, desk in result {
+    desk == if group.has(p) { plan.office.people[p].desk } else { plan.desk_of[p] }
+  }
+
+  range_list(0, plan.desk_of.size)
+    .map(p => if group.has(p) { plan.office.people[p].desk } else { plan.desk_of[p] })
+}
 
 pub fn new_plan(office: Office, limit: Size, patience: Patience, seed: Int) -> Plan {
+  claim if succeeds { identical(result.office, office) and result.limit == limit }
   claim if succeeds { keeps_rules(office, limit, result.desk_of) }
+  claim if succeeds { has_no_idle_moves(result) }
+
+  // Unless someone's needs aren't met now, there's always a plan, and it never adds walking.
+  claim if meets_needs(office, office.first_desks()) {
+    succeeds and all_walking(office, result.desk_of) <= all_walking(office, office.first_desks())
+  }
 
   start = access.first_plan(office, limit)
   search.Improvement { plan, saving } = search.improve(start, patience, seed)
@@ -21,51 +59,101 @@ pub fn new_plan(office: Office, limit: Size, patience: Patience, seed: Int) -> P
 // Takes back moves that neither save walking nor meet a need. The search can leave some behind,
 // since it passes through bad swaps on the way to good ones.
 fn without_idle_moves(take plan: Plan) -> Plan {
-  claim identical(result.office, old plan.office), result.limit == old plan.limit
+  claim is_trimmed(old plan, result), has_no_idle_moves(result)
 
-  office = plan.office
   loop {
-    moved = plan.moved
-    var trial = copy plan.desk_of
-    for group in moves.groups(plan) { take_back_unless_worse(edit plan, group.people, edit trial) }
+    invariant is_trimmed(old plan, plan)
 
-    for p, person in office.people {
-      desk = plan.desk_of[p]
-      if desk != person.desk and walking.saved_by_swap(plan, desk, person.desk) >= 0 {
-        _ = plan.swap(desk, person.desk)
+    moved = plan.moved
+    take_back_groups(edit plan)
+    swap_people_back(edit plan)
+    if plan.moved == moved { return plan }
+  }
+}
+
+fn take_back_groups(edit plan: Plan) {
+  claim is_trimmed(old plan, plan)
+  claim if plan.moved == old plan.moved {
+    every group: Group {
+      if is_group(plan, group.people, group.is_ring) { is_worse(plan, without(plan, group.people)) }
+    }
+  }
+
+  groups = moves.groups(plan)
+  var trial = copy plan.desk_of
+  for n, group in groups {
+    invariant is_trimmed(old plan, plan), trial == plan.desk_of
+    invariant plan.moved < old plan.moved
+      or every done in groups[..n] { is_worse(old plan, without(old plan, done.people)) }
+
+    proof group_can_stay(old plan, group)
+    take_back_unless_worse(edit plan, group.people, edit trial)
+  }
+
+  prove every group: Group {
+    if is_group(old plan, group.people, group.is_ring) {
+      any found in groups {
+        without(old plan, found.people) == without(old plan, group.people)
       }
     }
-
-    if plan.moved == moved { return plan }
+  } by {
+    group_is_found(old plan, groups, group)
   }
 }
 
 // `trial` is a copy of the plan's desks to try things on, so that each group needn't make its own.
 fn take_back_unless_worse(edit plan: Plan, group: [Size], edit trial: [Size]) {
   proved require trial == plan.desk_of
-  claim trial == plan.desk_of, identical(plan.office, old plan.office), plan.limit == old plan.limit
-
-  people = plan.office.people[..]
-  var movers = List<Size>()
-  for person in group {
-    invariant walking.are_movers(plan.office, plan.desk_of, trial, movers)
-    invariant every p in movers { trial[p] == people[p].desk }
-
-    if replace(edit trial[person], people[person].desk) != people[person].desk {
-      movers.push(person)
-    }
+  spec rival = without(old plan, group)
+  claim trial == plan.desk_of, is_trimmed(old plan, plan)
+  claim if keeps_rules(plan.office, plan.limit, rival) and not is_worse(old plan, rival) {
+    plan.desk_of == rival
   }
 
+  people = plan.office.people[..]
+  var going_back = List<Size>()
+  for n, person in group {
+    invariant walking.are_movers(plan.office, plan.desk_of, trial, going_back)
+    invariant every p, desk in trial {
+      desk == if group[..n].has(p) { people[p].desk } else { plan.desk_of[p] }
+    }
+
+    if trial[person] != people[person].desk { going_back.push(person) }
+    trial[person] = people[person].desk
+  }
+
+  prove trial == rival
+  proof fewer_move_without(plan, group)
   saving =
-    walking.saved(plan.office, plan.desk_of, proof_only(trial), movers, person => trial[person])
+    walking.saved(plan.office, plan.desk_of, proof_only(trial), going_back, person => trial[person])
   if saving >= 0 and Plan.of(plan.office, plan.limit, trial) is some(other) {
+    proof if other.desk_of == plan.desk_of { same_desks_same_plan(plan, other) }
     plan = other
     return
   }
 
-  for n, person in movers {
-    invariant every p, desk in trial { desk == plan.desk_of[p] or movers[n..].has(p) }
+  for n, person in going_back {
+    invariant every p, desk in trial { desk == plan.desk_of[p] or going_back[n..].has(p) }
 
     trial[person] = plan.desk_of[person]
+  }
+}
+
+fn swap_people_back(edit plan: Plan) {
+  claim is_trimmed(old plan, plan)
+  claim plan.moved < old plan.moved
+    or every p in 0..plan.desk_of.size { is_no_better_back(plan, p) }
+
+  office = plan.office
+  for p, person in office.people {
+    invariant is_trimmed(old plan, plan)
+    invariant plan.moved < old plan.moved
+      or every done in 0..p { is_no_better_back(old plan, done) }
+
+    desk = plan.desk_of[p]
+    if desk != person.desk and walking.saved_by_swap(plan, desk, person.desk) >= 0 {
+      proof only_needs_bar_way_back(plan, p)
+      _ = plan.swap(desk, person.desk)
+    }
   }
 }
