@@ -5,11 +5,18 @@
 // A *cost* leaves out the spurs at the colleagues' ends of the walks, which are the same from any
 // desk. `Office.new` sees to it that every cost is at most `max_length`, so the loops use wrapping
 // operators, which need no test in each lane.
+part proofs/gains
+
 import parallel
 import ./distances { Distances }
-import ./office { Colleague, Office }
-import ./plan { Plan }
+import ./floor_plan { max_length }
+import ./office {
+  Colleague, Office, Visits, share_of, trips_both_ways, trips_with, weighted, weighted_alone,
+  weighted_by_rows,
+}
+import ./plan { Plan, swapped }
 import ./tiles { Tile, lanes, with_multiple }
+import ./walking { gap, true_saving }
 
 // Someone with more colleagues than this has their row kept, and updated as those people move.
 const many_colleagues = 48

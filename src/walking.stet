@@ -56,7 +56,10 @@ pub inline fn saved(
   new_desk: fn(Size) -> Size,
 ) -> Int {
   proved require are_movers(office, before, after, movers)
-  proved require every p in 0..office.people.size { new_desk(p) == after[p] }
+  proved require every p in 0..office.people.size {
+    if new_desk(p) returns desk { desk == after[p] }
+  }
+
   claim result == all_walking(office, before) - all_walking(office, after)
 
   var saving = 0

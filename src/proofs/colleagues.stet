@@ -45,7 +45,10 @@ pub proof fn weighted_by_rows(office: Office, person: Int, length: fn(Int) -> In
   entries_are_others(office.visits, office.people.size, person)
   weighted_entries(office.visits, person, length)
   prove is_merged(listed, merged)
-  merging_keeps_weight(listed, merged, min(office.people.size, 1 << 32), length)
+  count = min(office.people.size, 1 << 32)
+  merging_keeps_weight(listed, merged, count, length)
+  prove weighted(merged, length) == weighted_below(merged, count, length)
+  prove weighted(listed, length) == weighted_below(listed, count, length)
 }
 
 pub proof fn trips_both_ways(office: Office, p: Int, q: Int) {

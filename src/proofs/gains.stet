@@ -1,0 +1,227 @@
+// What the vector code works with: costs and gains, in exact arithmetic. They fit in 32 bits, and
+// they add up to a swap's true saving.
+part of costs
+
+pub spec fn are_desks(office: Office, desk_of: [Size]) -> Bool {
+  desk_of.size == office.people.size and every desk in desk_of { desk < office.desks.size }
+}
+
+pub spec fn hub_of_person(office: Office, desk_of: [Size], person: Int) -> Int {
+  office.distances.hub_at(desk_of.get(person) else 0)
+}
+
+// -1 stands for nobody, who has no colleagues and no trips.
+pub spec fn sitter_at(plan: Plan, desk: Int) -> Int {
+  if 0 <= desk < plan.occupant.size and plan.occupant[desk] is some(person) { person } else { -1 }
+}
+
+pub spec fn trips_of(office: Office, person: Int) -> Int { office.all_trips.get(person) else 0 }
+
+pub spec fn hub_cost(office: Office, desk_of: [Size], person: Int, hub: Int) -> Int {
+  opaque
+
+  claim if person < 0 { result == 0 }
+
+  weighted(
+    office.colleagues_of(person),
+    q => office.distances.apart(hub_of_person(office, desk_of, q), hub),
+  )
+}
+
+pub spec fn desk_cost(office: Office, desk_of: [Size], person: Int, desk: Int) -> Int {
+  hub_cost(office, desk_of, person, office.distances.hub_at(desk))
+    + trips_of(office, person) * office.distances.spur_at(desk)
+}
+
+// How much less the occupant of one desk would walk at another, if nobody else moved.
+pub spec fn exact_gain(plan: Plan, from: Int, to: Int) -> Int {
+  desk_cost(plan.office, plan.desk_of, sitter_at(plan, from), from)
+    - desk_cost(plan.office, plan.desk_of, sitter_at(plan, from), to)
+}
+
+pub spec fn exact_overlap(plan: Plan, a: Int, b: Int) -> Int {
+  distances = plan.office.distances
+  2 * (
+    trips_with(plan.office.colleagues_of(sitter_at(plan, a)), sitter_at(plan, b))
+      * distances.apart(distances.hub_at(a), distances.hub_at(b))
+  )
+}
+
+// The part of the walk from person q to a desk that a cost takes in.
+pub spec fn reach(office: Office, desk_of: [Size], q: Int, desk: Int) -> Int {
+  office.distances.apart(hub_of_person(office, desk_of, q), office.distances.hub_at(desk))
+    + office.distances.spur_at(desk)
+}
+
+pub proof fn cost_by_colleagues(office: Office, desk_of: [Size], person: Int, desk: Int) {
+  require person < office.people.size
+  claim desk_cost(office, desk_of, person, desk)
+    == weighted(office.colleagues_of(person), q => reach(office, desk_of, q, desk))
+
+  spur = office.distances.spur_at(desk)
+  sum_scaled(office.colleagues_of(person), spur, c => c.trips, c => c.trips * spur)
+}
+
+// Anyone who has a colleague is in an office with at least two desks.
+pub proof fn reaches_are_short(office: Office, desk_of: [Size], person: Int, desk: Int) {
+  require are_desks(office, desk_of), person < office.people.size, 0 <= desk < office.desks.size
+  claim every c in office.colleagues_of(person) {
+    0 <= reach(office, desk_of, c.person, desk) <= office.distances.longest
+  } by {
+    prove office.people[person].desk != office.people[c.person].desk
+    other = if desk_of[c.person] != desk { Int(desk_of[c.person]) } else { Int(desk == 0) }
+    prove office.distances.walk(other, desk) <= office.distances.longest
+  }
+}
+
+pub proof fn weighted_fits(office: Office, person: Int, length: fn(Int) -> Int) {
+  require person < office.people.size
+  require every c in office.colleagues_of(person) {
+    0 <= length(c.person) <= office.distances.longest
+  }
+
+  claim 0 <= weighted(office.colleagues_of(person), length) <= max_length
+
+  (colleagues, longest) = (office.colleagues_of(person), office.distances.longest)
+  sum_le(colleagues, c => c.trips * length(c.person), c => c.trips * longest)
+  sum_scaled(colleagues, longest, c => c.trips, c => c.trips * longest)
+}
+
+// In any office that's accepted, wherever people sit, every cost and each of its parts is in range.
+pub proof fn cost_fits(office: Office, desk_of: [Size], person: Int, desk: Int) {
+  require are_desks(office, desk_of), person < office.people.size, 0 <= desk < office.desks.size
+  claim 0
+    <= hub_cost(office, desk_of, person, office.distances.hub_at(desk))
+    <= desk_cost(office, desk_of, person, desk)
+    <= max_length
+
+  cost_by_colleagues(office, desk_of, person, desk)
+  reaches_are_short(office, desk_of, person, desk)
+  weighted_fits(office, person, q => reach(office, desk_of, q, desk))
+}
+
+pub proof fn saving_from_gains(plan: Plan, a: Size, b: Size) {
+  require a != b, a < plan.occupant.size, b < plan.occupant.size
+  claim true_saving(plan.office, plan.desk_of, a, b)
+    == exact_gain(plan, a, b) + exact_gain(plan, b, a) - exact_overlap(plan, a, b)
+  claim exact_overlap(plan, a, b) >= 0
+
+  (p, q) = (sitter_at(plan, a), sitter_at(plan, b))
+  saving_by_rows(plan, a, b)
+  gain_by_rows(plan, a, b)
+  gain_by_rows(plan, b, a)
+  if p >= 0 and q >= 0 { trips_both_ways(plan.office, p, q) }
+  prove trips_with(plan.office.colleagues_of(p), q)
+    == trips_with(plan.office.colleagues_of(q), p)
+    >= 0
+}
+
+// How much nearer a swap takes the occupant of `from` to person q.
+spec fn nearer(plan: Plan, from: Int, to: Int, q: Int) -> Int {
+  opaque
+
+  if q == sitter_at(plan, to) { return 0 }
+  reach(plan.office, plan.desk_of, q, from) - reach(plan.office, plan.desk_of, q, to)
+}
+
+spec fn row_gain(plan: Plan, from: Int, to: Int, row: Visits) -> Int {
+  share_of(row, sitter_at(plan, from), q => nearer(plan, from, to, q))
+}
+
+proof fn saving_by_rows(plan: Plan, a: Size, b: Size) {
+  require a != b, a < plan.occupant.size, b < plan.occupant.size
+
+  spec rows = plan.office.visits
+  claim true_saving(plan.office, plan.desk_of, a, b)
+    == rows.sum(row => row_gain(plan, a, b, row)) + rows.sum(row => row_gain(plan, b, a, row))
+
+  after = swapped(plan.desk_of, a, b)
+  prove every row in rows {
+    row.trips * gap(plan.office, plan.desk_of, row.from, row.to)
+        - row.trips * gap(plan.office, after, row.from, row.to)
+      == row_gain(plan, a, b, row) + row_gain(plan, b, a, row)
+  } by {
+    saving_in_row(plan, a, b, row)
+  }
+}
+
+proof fn gap_from_table(office: Office, desk_of: [Size], p: Int, q: Int) {
+  require are_desks(office, desk_of),
+    0 <= p < desk_of.size,
+    0 <= q < desk_of.size and desk_of[p] != desk_of[q]
+  claim gap(office, desk_of, p, q) == office.distances.walk(desk_of[p], desk_of[q])
+}
+
+proof fn saving_in_row(plan: Plan, a: Size, b: Size, row: Visits) {
+  require a != b,
+    a < plan.occupant.size,
+    b < plan.occupant.size,
+    max(row.from, row.to) < plan.desk_of.size
+
+  spec after = swapped(plan.desk_of, a, b)
+  claim row.trips * gap(plan.office, plan.desk_of, row.from, row.to)
+      - row.trips * gap(plan.office, after, row.from, row.to)
+    == row_gain(plan, a, b, row) + row_gain(plan, b, a, row)
+
+  gap_from_table(plan.office, plan.desk_of, row.from, row.to)
+  gap_from_table(plan.office, after, row.from, row.to)
+}
+
+proof fn gain_by_rows(plan: Plan, from: Size, to: Size) {
+  require from < plan.occupant.size, to < plan.occupant.size
+
+  spec (office, distances) = (plan.office, plan.office.distances)
+  spec (p, q) = (sitter_at(plan, from), sitter_at(plan, to))
+  spec to_other = distances.apart(distances.hub_at(from), distances.hub_at(to))
+    + distances.spur_at(from)
+    - distances.spur_at(to)
+  claim office.visits.sum(row => row_gain(plan, from, to, row))
+    == exact_gain(plan, from, to) - trips_with(office.colleagues_of(p), q) * to_other
+
+  if p >= 0 {
+    weighted_by_rows(office, p, other => nearer(plan, from, to, other))
+  }
+
+  cost_by_colleagues(office, plan.desk_of, p, from)
+  cost_by_colleagues(office, plan.desk_of, p, to)
+  weighted_alone(office.colleagues_of(p), q, to_other)
+  prove every c in office.colleagues_of(p) {
+    c.trips * nearer(plan, from, to, c.person)
+        + (if c.person == q { c.trips * to_other } else { 0 })
+      == c.trips * reach(office, plan.desk_of, c.person, from)
+        - c.trips * reach(office, plan.desk_of, c.person, to)
+  }
+
+  prove weighted(office.colleagues_of(p), other => nearer(plan, from, to, other))
+      + office.colleagues_of(p).sum(c => if c.person == q { c.trips * to_other } else { 0 })
+    == weighted(office.colleagues_of(p), other => reach(office, plan.desk_of, other, from))
+      - weighted(office.colleagues_of(p), other => reach(office, plan.desk_of, other, to))
+  prove office.visits.sum(row => row_gain(plan, from, to, row))
+    == weighted(office.colleagues_of(p), other => nearer(plan, from, to, other))
+}
+
+// Each of the two people gains or loses at most `max_length`.
+pub proof fn saving_fits(plan: Plan, a: Size, b: Size) {
+  require a != b, a < plan.occupant.size, b < plan.occupant.size
+  claim -2 * max_length <= true_saving(plan.office, plan.desk_of, a, b) <= 2 * max_length
+
+  saving_by_rows(plan, a, b)
+  own_saving_fits(plan, a, b)
+  own_saving_fits(plan, b, a)
+}
+
+proof fn own_saving_fits(plan: Plan, from: Size, to: Size) {
+  require from < plan.occupant.size, to < plan.occupant.size
+  claim -max_length <= plan.office.visits.sum(row => row_gain(plan, from, to, row)) <= max_length
+
+  p = sitter_at(plan, from)
+  if p < 0 { return }
+  weighted_by_rows(plan.office, p, q => nearer(plan, from, to, q))
+  reaches_are_short(plan.office, plan.desk_of, p, from)
+  reaches_are_short(plan.office, plan.desk_of, p, to)
+  weighted_fits(plan.office, p, q => max(nearer(plan, from, to, q), 0))
+  weighted_fits(plan.office, p, q => max(-nearer(plan, from, to, q), 0))
+  prove weighted(plan.office.colleagues_of(p), q => nearer(plan, from, to, q))
+    == weighted(plan.office.colleagues_of(p), q => max(nearer(plan, from, to, q), 0))
+      - weighted(plan.office.colleagues_of(p), q => max(-nearer(plan, from, to, q), 0))
+}
