@@ -131,7 +131,7 @@ fn overlaps_by_block(plan: Plan, costs: Costs, rows: [Row]) -> List<List<Overlap
     seat = costs.seats[row.desk]
     person = seat.person else continue
     for Colleague { person: other, trips } in costs.office.colleagues(person) {
-      hub = costs.hub_of[other]
+      hub = costs.hub_of(other)
       if hub / lanes > seat.hub / lanes { continue }
       amount = 2 * (trips * distances.between_hubs(hub, seat.hub))
       overlaps[hub / lanes].push(Overlap { row: number, desk: u32(plan.desk_of[other]), amount })

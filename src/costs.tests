@@ -13,7 +13,7 @@ fn expect_plain_answers(costs: Costs, plan: Plan) {
   }
 
   for person in 0..plan.desk_of.size {
-    for desk, length in walks(plan.office, plan.desk_of, costs.hub_of, person) {
+    for desk, length in walks(plan.office, plan.desk_of, costs.product.hub_of, person) {
       expect length == plain.walk_from(plan.office, plan.desk_of, person, desk)
     }
   }

@@ -8,8 +8,9 @@ part proofs/spurs, proofs/distances
 import graph
 import parallel
 import ./floor_plan { Length, Walkway, max_length, out_of_reach, shortest }
+import ./office { Colleague, weighted }
 import ./routes { Routes }
-import ./tiles { Tile, highest_in_all, lanes }
+import ./tiles { Tile, fits, highest_in_all, lanes }
 
 pub data Spur { hub: u32, length: Length }
 
@@ -282,27 +283,43 @@ pub inline fn Distances.between_hubs(self, a: u32, b: u32) -> i32 {
   if @high.is_empty() { @low[at] } else { i32(@low[at]) | (i32(@high[at]) <<% 16) }
 }
 
-// Adds up the distances from `hub` to the `count` hubs that `term` gives, each times its factor.
-// The caller sees to it that the sum fits.
+// Adds up the distances from `hub` to each colleague's, times their trips. The sums wrap, so the
+// caller has to see to it that they fit.
 pub inline fn Distances.weighted_sum(
   self,
   hub: u32,
-  count: Size,
-  term: fn(Size) -> (u32, i32),
+  colleagues: [Colleague],
+  hub_of: [u32],
 ) -> i32 {
-  low = weighted_sum_of(@low.chunk(hub, @stride), count, term)
-  if @high.is_empty() {
-    low
-  } else {
-    low +% (weighted_sum_of(@high.chunk(hub, @stride), count, term) <<% 16)
-  }
+  spec are_hubs = hub < @block_count * lanes
+    and every other in hub_of { other < @block_count * lanes }
+  spec exact = weighted(colleagues, q => @apart(hub, hub_of.get(q) else 0))
+  claim if are_hubs and fits(exact) { result == exact }
+
+  proof if are_hubs { weighted_halves(self, hub, colleagues, hub_of) }
+  low = weighted_sum_of(@low, @stride, hub, colleagues, hub_of)
+  if @high.is_empty() { return low }
+  low +% (weighted_sum_of(@high, @stride, hub, colleagues, hub_of) *% 65_536)
 }
 
-inline fn weighted_sum_of(row: [u16], count: Size, term: fn(Size) -> (u32, i32)) -> i32 {
+inline fn weighted_sum_of(
+  halves: [u16],
+  stride: u32,
+  hub: u32,
+  colleagues: [Colleague],
+  hub_of: [u32],
+) -> i32 {
+  spec exact = weighted_cells(halves, stride, hub, colleagues, hub_of)
+  claim if fits(exact) { result == exact }
+
+  row = halves.chunk(hub, stride)
   var sum: i32 = 0
-  for n in 0..count {
-    (hub, factor) = term(n)
-    sum = sum +% factor *% i32(row[hub])
+  for n, Colleague { person, trips } in colleagues {
+    spec so_far = weighted_cells(halves, stride, hub, colleagues[..n], hub_of)
+
+    invariant so_far >= 0, if fits(so_far) { sum == so_far }
+
+    sum = sum +% trips *% i32(row[hub_of[person]])
   }
 
   sum
@@ -310,6 +327,10 @@ inline fn weighted_sum_of(row: [u16], count: Size, term: fn(Size) -> (u32, i32))
 
 // How much further it is to `hub` from hub `to` than from hub `from`.
 pub inline fn Distances.change(self, from: u32, to: u32, hub: u32) -> i32 {
+  claim if max(max(from, to), hub) < @block_count * lanes {
+    result == @apart(to, hub) - @apart(from, hub)
+  }
+
   @between_hubs(to, hub) - @between_hubs(from, hub)
 }
 

@@ -102,7 +102,7 @@ simd fn find_hopes(costs: Costs, nearest: [Tile], desk: Size, edit row: [Tile]) 
   for n in 0..width {
     var sums: Tile = [seat.cost; lanes]
     for Colleague { person, trips } in colleagues {
-      sums = with_multiple(sums, 0 -% trips, nearest[costs.hub_of[person] * width + n])
+      sums = with_multiple(sums, 0 -% trips, nearest[costs.hub_of(person) * width + n])
     }
 
     row[n] = sums
@@ -178,12 +178,12 @@ pub inline fn Hopes.each_rival(
       // The likeliest often rules out the rest.
       var left = [bounds]
       first = take_highest(edit left, least) else continue
-      likeliest = own[first] + costs.gain(pack.desks[first], seat)
+      likeliest = own[first] + costs.gain(pack.desks[first], desk)
       if likeliest >= least { least = visit(pack.desks[first], likeliest) }
       each_bit(
         masks.bitmask_x16(k => (left[0][k] >= least) & (left[0][k] != i32.min_value())),
         k => {
-          gains = own[k] + costs.gain(pack.desks[k], seat)
+          gains = own[k] + costs.gain(pack.desks[k], desk)
           if gains >= least { least = visit(pack.desks[k], gains) }
         },
       )

@@ -117,6 +117,13 @@ pub spec fn swapped(desk_of: [Size], a: Size, b: Size) -> [Size] {
   desk_of.map(desk => if desk == a { b } else if desk == b { a } else { desk })
 }
 
+pub spec fn is_swap(before: Plan, after: Plan, a: Size, b: Size) -> Bool {
+  identical(after.office, before.office)
+    and a != b
+    and max(a, b) < before.occupant.size
+    and after.desk_of == swapped(before.desk_of, a, b)
+}
+
 proof fn one_move(office: Office, desk_of: [Size], person: Size, to: Size) {
   require desk_of.size == office.people.size, person < desk_of.size
   claim movers(office, desk_of.with_item_at(person, to)) - movers(office, desk_of)

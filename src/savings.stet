@@ -14,9 +14,15 @@ import ./hopes { Hopes, Scan }
 import ./office { Office }
 import ./packs { Packs }
 import ./peaks { Peaks }
-import ./plan { Plan }
+import ./plan { Plan, is_swap }
+import ./walking { true_saving }
 
 pub data Swap { a: Size, b: Size, saving: Int }
+
+// Whether the predicted saving is all the walking now, less all the walking after the swap.
+pub spec fn Swap.is_exact(self, plan: Plan) -> Bool {
+  @a != @b and @saving == true_saving(plan.office, plan.desk_of, @a, @b)
+}
 
 // How many more people would have moved after a swap. It's negative if someone goes back to their
 // first desk, and otherwise it's the number of the two desks that are settled.
@@ -29,6 +35,9 @@ pub type Savings {
   first_owner: List<u32?>,  // By desk.
   scorers: List<Scorer>,
 }
+
+// The plan that these are the savings of.
+pub spec fn Savings.plan(self) -> Plan { @costs.plan }
 
 // What one thread has found by scoring some desks' swaps, until the board takes it in.
 type Scorer { scan: Scan = Scan(), peaks: List<Swap> = [], held: List<Held> = [] }
@@ -55,6 +64,8 @@ type Held { swap: Swap, last_step: Int }
 // `office` is the plan's.
 pub fn Savings.new(office: Office, plan: Plan) -> Savings {
   from office
+  proved require identical(office, plan.office)
+  claim identical(result.plan(), plan)
 
   costs = Costs(office, plan)
   desk_count = costs.seats.size
@@ -88,6 +99,9 @@ pub fn Savings.new(office: Office, plan: Plan) -> Savings {
 
 // Brings the savings up to date, once `plan` has swapped desks `a` and `b`.
 pub fn Savings.follow_swap(edit self, plan: Plan, a: Size, b: Size) {
+  proved require is_swap(@plan(), plan, a, b)
+  claim identical(@plan(), plan)
+
   before = [(a, @costs.seats[a]), (b, @costs.seats[b])]
   @costs.follow_swap(plan, a, b)
   edit boards = @boards[..]
@@ -122,6 +136,10 @@ pub simd fn Savings.best(
   least: Int,
   record: Int,
 ) -> Swap? {
+  proved require identical(@plan(), plan)
+  claim identical(@plan(), plan)
+  claim if result is some(swap) { swap.is_exact(plan) }
+
   @catch_up(plan, bans, extra, least)
   edit board = @boards[extra + 2]
   board.release(plan, bans)

@@ -2,9 +2,9 @@
 // isn't allowed to undo for a while.
 import random
 import ./bans { Bans }
-import ./plan { Plan }
-import ./savings { Extra, Savings, Swap }
-import ./walking
+import ./plan { Plan, is_swap }
+import ./savings { Savings, Swap }
+import ./walking { all_walking }
 
 // Someone who leaves a desk is kept from it for between this many steps and twice as many.
 const ban_steps = 10
@@ -20,24 +20,33 @@ pub data Improvement { plan: Plan, saving: Int }
 pub fn improve(take start: Plan, patience: Patience, seed: Int) -> Improvement {
   claim identical(result.plan.office, old start.office), result.plan.limit == old start.limit
   claim result.saving >= 0
+  claim result.saving
+    == all_walking(old start.office, old start.desk_of)
+      - all_walking(old start.office, result.plan.desk_of)
 
   office = start.office
   var plan = start, savings = Savings(office, plan), saving = 0, best = Best(plan)
   var bans = Bans(), rng = random.new(seed), steps_in_vain = 0
   while steps_in_vain < patience {
+    invariant identical(savings.plan(), plan), identical(plan.office, office), best.follows(plan)
+    invariant saving == all_walking(office, old start.desk_of) - all_walking(office, plan.desk_of)
+    invariant best.saving
+      == all_walking(office, old start.desk_of) - all_walking(office, best.desk_of)
+
     steps_in_vain += 1
     bans.step += 1
 
     // A ban is lifted for a swap that leads to the best plan yet.
-    swap = choose(
-      plan,
-      edit rng,
-      (extra, least) => savings.best(plan, bans, extra, least, best.saving - saving),
-    ) else continue
+    swap = choose(plan, bans, best.saving - saving, edit savings, edit rng) else continue
+    spec before = plan
     bans.add(plan, swap.a, swap.b, ban_steps + rng.below(ban_steps))
     make(edit plan, swap)
     savings.follow_swap(plan, swap.a, swap.b)
     saving += swap.saving
+    prove every p, desk in plan.desk_of {
+      desk == swap.a or desk == swap.b or desk == before.desk_of[p]
+    }
+
     if best.follow_swap(plan, swap, saving) { steps_in_vain = 0 }
   }
 
@@ -52,8 +61,24 @@ type Best { desk_of: List<Size>, moved: Size, saving: Int = 0, behind: Set<Size>
 
 fn Best.new(plan: Plan) -> Best { Best { desk_of: plan.desk_of, moved: plan.moved } }
 
+spec fn Best.follows(self, plan: Plan) -> Bool {
+  @desk_of.size == plan.desk_of.size
+    and every p, desk in plan.desk_of { @behind.has(p) or @desk_of[p] == desk }
+}
+
 // Takes note of a swap that `plan` has made. Returns true if that's now the best plan.
 fn Best.follow_swap(edit self, plan: Plan, swap: Swap, saving: Int) -> Bool {
+  proved require @desk_of.size == plan.desk_of.size and every p, desk in plan.desk_of {
+    desk == swap.a or desk == swap.b or @behind.has(p) or @desk_of[p] == desk
+  }
+
+  claim @follows(plan)
+  claim if result {
+    @desk_of == plan.desk_of and @saving == saving
+  } else {
+    @desk_of == old @desk_of and @saving == old @saving
+  }
+
   for desk in [swap.a, swap.b] {
     if plan.occupant[desk] is some(person) { @behind.add(person) }
   }
@@ -66,12 +91,22 @@ fn Best.follow_swap(edit self, plan: Plan, swap: Swap, saving: Int) -> Bool {
 }
 
 // Chooses among the best swaps for each change in the number of people moved that the limit allows.
-// `best_with(extra, least)` finds one of those, if it saves at least `least`.
+// A banned swap only counts if it saves more than `record`.
 //
 // Moves are scarce, so a swap that uproots two more people has to save twice as much. If nothing
 // saves walking, the choice is random. Always taking the smallest loss would only shuffle the
 // people who have already moved, and never send any back to free up the limit for others.
-fn choose(plan: Plan, edit rng: random.Rng, best_with: fn(Extra, Int) -> Swap?) -> Swap? {
+fn choose(
+  plan: Plan,
+  bans: Bans,
+  record: Int,
+  edit savings: Savings,
+  edit rng: random.Rng,
+) -> Swap? {
+  proved require identical(savings.plan(), plan)
+  claim identical(savings.plan(), plan)
+  claim if result is some(swap) { swap.is_exact(plan) }
+
   most_extra = min(2, plan.limit - plan.moved)
 
   // The likeliest winner goes first, so that the others can stop early. Fewer moves win a tie.
@@ -79,14 +114,15 @@ fn choose(plan: Plan, edit rng: random.Rng, best_with: fn(Extra, Int) -> Swap?) 
   for extra in [1, 2, 0, -1, -2] {
     if extra > most_extra { continue }
     weight = if extra == 2 { 1 } else { 2 }
-    swap = best_with(extra, (best_score + Int(extra >= best_extra)).ceil_div(weight)) else continue
+    least = (best_score + Int(extra >= best_extra)).ceil_div(weight)
+    swap = savings.best(plan, bans, extra, least, record) else continue
     (best, best_score, best_extra) = (swap, weight * swap.saving, extra)
   }
 
   if best is not none { return best }
   var swaps = List<Swap>()
   for extra in -2..=most_extra {
-    if best_with(extra, Int.min_value()) is some(swap) { swaps.push(swap) }
+    if savings.best(plan, bans, extra, Int.min_value(), record) is some(swap) { swaps.push(swap) }
   }
 
   if swaps.is_empty() { none } else { rng.choice(swaps) }
@@ -94,6 +130,9 @@ fn choose(plan: Plan, edit rng: random.Rng, best_with: fn(Extra, Int) -> Swap?) 
 
 // Makes the swap, and checks its predicted saving against a plain recalculation.
 fn make(edit plan: Plan, swap: Swap) {
+  proved require swap.is_exact(plan)
+  claim is_swap(old plan, plan, swap.a, swap.b), plan.limit == old plan.limit
+
   if walking.saved_by_swap(plan, swap.a, swap.b) != swap.saving {
     panic("a swap's predicted saving equals a plain recalculation")
   }

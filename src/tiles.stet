@@ -1,4 +1,6 @@
 // A tile is 16 numbers that vector code works on together.
+part proofs/tiles
+
 import masks
 
 pub const lanes = 16
@@ -6,9 +8,52 @@ pub type Tile = [i32; lanes]
 
 // The sums wrap, so the caller has to see to it that they fit in the end.
 pub inline fn with_multiple(sums: Tile, factor: i32, tile: Tile) -> Tile {
+  claim is_with_multiple(result, sums, factor, tile)
+
   var total = sums
   for k in 0..lanes { total[k] = total[k] +% factor *% tile[k] }
   total
+}
+
+// Each lane is exact if its product and its sum fit.
+pub spec fn is_with_multiple(total: Tile, sums: Tile, factor: Int, tile: Tile) -> Bool {
+  every k in 0..lanes {
+    exact = sums[k] + factor * tile[k]
+    if fits(factor * tile[k]) and fits(exact) { total[k] == exact }
+  }
+}
+
+// Adds a multiple of `tiles` to one row of a table, whose rows are each that long.
+pub inline fn add_to_row(edit table: [Tile], row: Size, factor: i32, tiles: [Tile]) {
+  spec was = row_of(old table, tiles.size, row)
+  claim was.size == tiles.size == row_of(table, tiles.size, row).size
+  claim every n, sums in row_of(table, tiles.size, row) {
+    is_with_multiple(sums, was[n], factor, tiles[n])
+  }
+
+  claim every other: Int {
+    other == row or row_of(table, tiles.size, other) == row_of(old table, tiles.size, other)
+  }
+
+  add_multiples(edit table.chunk(row, tiles.size), factor, tiles)
+  proof other_rows_stay(old table, table, tiles.size, row)
+}
+
+inline fn add_multiples(edit row: [Tile], factor: i32, tiles: [Tile]) {
+  proved require row.size == tiles.size
+  claim every n, sums in row { is_with_multiple(sums, (old row)[n], factor, tiles[n]) }
+
+  for n in 0..row.size {
+    invariant every at, sums in row {
+      if at < n {
+        is_with_multiple(sums, (old row)[at], factor, tiles[at])
+      } else {
+        sums == (old row)[at]
+      }
+    }
+
+    row[n] = with_multiple(row[n], factor, tiles[n])
+  }
 }
 
 pub inline fn higher(first: Tile, second: Tile) -> Tile {

@@ -177,3 +177,29 @@ proof fn one_more_block(
     }
   }
 }
+
+spec fn weighted_cells(
+  halves: [u16],
+  stride: Int,
+  hub: Int,
+  colleagues: [Colleague],
+  hub_of: [u32],
+) -> Int {
+  weighted(colleagues, q => cell(halves, stride, hub, hub_of.get(q) else 0))
+}
+
+proof fn weighted_halves(distances: Distances, hub: u32, colleagues: [Colleague], hub_of: [u32]) {
+  require hub < distances.places.size, every other in hub_of { other < distances.places.size }
+
+  spec low = weighted_cells(distances.low, distances.stride, hub, colleagues, hub_of)
+  spec high = weighted_cells(distances.high, distances.stride, hub, colleagues, hub_of)
+  claim weighted(colleagues, q => distances.apart(hub, hub_of.get(q) else 0)) == low + 65_536 * high
+  claim low >= 0, high >= 0, if distances.high.size == 0 { high == 0 }
+
+  if colleagues.last() is some(last) {
+    weighted_halves(distances, hub, colleagues[..colleagues.size - 1], hub_of)
+    other = hub_of.get(last.person) else 0
+    prove distances.apart(hub, other)
+      == stored(distances.low, distances.high, distances.stride, hub, other)
+  }
+}

@@ -22,10 +22,11 @@ pub spec fn hub_cost(office: Office, desk_of: [Size], person: Int, hub: Int) -> 
 
   claim if person < 0 { result == 0 }
 
-  weighted(
-    office.colleagues_of(person),
-    q => office.distances.apart(hub_of_person(office, desk_of, q), hub),
-  )
+  cost_with(office, desk_of, office.colleagues_of(person), hub)
+}
+
+spec fn cost_with(office: Office, desk_of: [Size], colleagues: [Colleague], hub: Int) -> Int {
+  weighted(colleagues, q => office.distances.apart(hub_of_person(office, desk_of, q), hub))
 }
 
 pub spec fn desk_cost(office: Office, desk_of: [Size], person: Int, desk: Int) -> Int {
