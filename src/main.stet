@@ -4,7 +4,7 @@ import system
 import ./office { Office }
 import ./planner
 import ./reading
-import ./report
+import ./report { Report }
 import ./search
 
 // Improves an office's seating plan, so that people walk less to reach their colleagues.
@@ -33,6 +33,25 @@ fn complain(exit_code: u8, message: Str) -> u8 {
 }
 
 fn main() -> u8 {
+  // The plan is for the office and the limit that were asked for, and the report is of that plan.
+  claim before planner.new_plan(office, limit, _, _) {
+    (any load(_) returned loaded { identical(loaded, office) })
+      and any cli.read<Options>(_, _, _, _, _) returned options { options.moves == limit }
+  }
+
+  claim before Report.text(report) {
+    any planner.new_plan(_, _, _, _) returned plan { identical(report.plan, plan) }
+  }
+
+  // Unless it's asked for help, a run that succeeds prints that report, and nothing else.
+  claim if result == 0 and cli.report never called {
+    any Report.text(_) returned text { io.printed() == text.bytes }
+  }
+
+  claim before io.with_stdout(_) { Report.text returned _ }
+  claim never uses files except [files.read]
+  claim never uses programs
+
   options = cli.read<Options>("seating") catch e { return cli.report(e) }
   office = load(options.folder.path()) catch e {
     return match e {
@@ -45,9 +64,8 @@ fn main() -> u8 {
     return complain(1, report.explain(office, e))
   }
 
-  io.with_stdout(add => add(report.describe(plan))) catch e {
-    return complain(3, "the output is incomplete: {e}")
-  }
+  text = Report(plan).text()
+  io.with_stdout(add => add(text)) catch e { return complain(3, "the output is incomplete: {e}") }
 
   0
 }

@@ -10,7 +10,7 @@ pub data Files { desks: Text, walkways: Text, people: Text, trips: Text }
 
 pub data BadInput { message: Text }
 
-pub type Metres = Decimal(1)
+type Metres = Decimal(1)
 
 // trips.csv is much the longest file, so it's read on several cores, about this many bytes at a
 // time.

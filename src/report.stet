@@ -2,35 +2,137 @@
 import parallel
 import unicode
 import ./access { Unmet }
-import ./moves
+import ./moves { Step }
 import ./office { Office }
-import ./plan { Plan }
-import ./reading { Metres }
-import ./walking
+import ./plan { Plan, movers }
+import ./walking { all_walking }
 
-pub fn describe(plan: Plan) -> Text {
-  (totals, (desks, order)) =
-    parallel.both_complete(() => summary(plan), () => (seating(plan), order_of_moves(plan)))
-  "New plan\n{desks}\nOrder of moves\n{order}\n{totals}"
+type Row = List<Text>
+
+// The cells of the three tables that are printed for a plan.
+pub type Report {
+  pub readonly plan: ProofOnly<Plan>,
+  steps: ProofOnly<List<Step>>,
+  seating: List<Row>,
+  order: List<Row>,
+  summary: List<Row>,
+}
+  // Everyone is listed once, at their desk in the plan.
+  claim @seating.size == @plan.desk_of.size, every p, row in @seating { shows_desk(@plan, p, row) }
+  // The moves are worded in an order in which they can be carried out, and they end in the plan.
+  claim @order.size == @steps.size, every n, row in @order { shows_step(@plan, n, @steps[n], row) }
+  claim moves.can_be_carried_out(@plan, @steps)
+  claim every p, desk in @plan.desk_of { moves.desk_after(@plan, @steps, p) == desk }
+  // The totals are those of the old plan and the new one.
+  claim shows_totals(@plan, @summary)
+
+spec fn shows_desk(plan: Plan, p: Int, row: Row) -> Bool {
+  person = plan.office.people.get(p) else return false
+  (from, to) = (plan.office.desks[person.desk].name, plan.office.desks[plan.desk_of[p]].name)
+  row.size >= 2
+    and row[0] == person.name
+    and row[1] == to
+    and if plan.desk_of[p] != person.desk {
+      row.size == 3 and row[2] == "was {from}"
+    } else if person.is_fixed {
+      row.size == 3 and row[2] == "fixed"
+    } else {
+      row.size == 2
+    }
 }
 
-fn seating(plan: Plan) -> Text {
+spec fn shows_step(plan: Plan, index: Int, step: Step, row: Row) -> Bool {
+  person = plan.office.people.get(step.person()) else return false
+  from = plan.office.desks[person.desk].name
+  to = plan.office.desks[plan.desk_of[step.person()]].name
+  row.size == 3 and row[0] == "{index + 1}." and row[1] == person.name and match step {
+    :move(_) => row[2] == "moves from {from} to {to}"
+    :step_aside(_) => row[2] == "clears {from} and waits"
+    :move_in(_) => row[2] == "moves in at {to}"
+  }
+}
+
+spec fn shows_totals(plan: Plan, rows: [Row]) -> Bool {
+  before = all_walking(plan.office, plan.office.people.map(person => person.desk))
+  after = all_walking(plan.office, plan.desk_of)
+  rows.size == 4
+    and shows_length(rows[0], "Walking before", before)
+    and shows_length(rows[1], "Walking after", after)
+    and (if after > before {
+      shows_length(rows[2], "Walking added", after - before)
+    } else {
+      shows_length(rows[2], "Walking saved", before - after)
+    })
+    and rows[3].size == 3
+    and rows[3][0] == "People moved"
+    and rows[3][1] == "{movers(plan.office, plan.desk_of)}"
+    and rows[3][2] == "of at most {plan.limit}"
+}
+
+spec fn shows_length(row: Row, label: Str, tenths: Int) -> Bool {
+  row.size >= 2 and row[0] == label and is_in_metres(row[1], tenths)
+}
+
+spec fn is_in_metres(text: Str, tenths: Int) -> Bool {
+  tenths >= 0 and text.bytes == decimal_with_commas(tenths / 10) + ".{tenths % 10} m".bytes
+}
+
+pub fn Report.new(plan: Plan) -> Report {
+  claim identical(result.plan, plan)
+
+  steps = moves.steps(plan)
+  (summary, (seating, order)) = parallel.both_complete(
+    () => summary_rows(plan),
+    () => (seating_rows(plan), step_rows(plan, steps)),
+  )
+  Report { plan: proof_only(plan), steps: proof_only(steps), seating, order, summary }
+}
+
+pub fn Report.text(self) -> Text {
+  spec moves_text = if @order.size == 0 {
+    "Nobody moves.\n".bytes
+  } else {
+    unicode.format_table(@order, [:right]).bytes
+  }
+
+  claim result.bytes
+    == "New plan\n".bytes
+      + unicode.format_table(@seating, []).bytes
+      + "\nOrder of moves\n".bytes
+      + moves_text
+      + "\n".bytes
+      + unicode.format_table(@summary, [:left, :right]).bytes
+
+  seating = unicode.format_table(@seating, [])
+  order: Text = if @order.is_empty() {
+    "Nobody moves.\n"
+  } else {
+    unicode.format_table(@order, [:right])
+  }
+
+  "New plan\n{seating}\nOrder of moves\n{order}\n{unicode.format_table(@summary, [:left, :right])}"
+}
+
+fn seating_rows(plan: Plan) -> List<Row> {
+  claim result.size == plan.desk_of.size, every p, row in result { shows_desk(plan, p, row) }
+
   desks = plan.office.desks[..]
-  var rows = List<List<Text>>()
+  var rows = List<Row>()
   for p, person in plan.office.people {
-    var row: List<Text> = [person.name, desks[plan.desk_of[p]].name]
+    var row: Row = [person.name, desks[plan.desk_of[p]].name]
     if plan.desk_of[p] != person.desk { row.push("was {desks[person.desk].name}") }
     if person.is_fixed { row.push("fixed") }
     rows.push(row)
   }
 
-  unicode.format_table(rows, [])
+  rows
 }
 
-fn order_of_moves(plan: Plan) -> Text {
-  if plan.moved == 0 { return "Nobody moves.\n" }
-  var rows = List<List<Text>>()
-  for index, step in moves.steps(plan) {
+fn step_rows(plan: Plan, steps: [Step]) -> List<Row> {
+  claim result.size == steps.size, every n, row in result { shows_step(plan, n, steps[n], row) }
+
+  var rows = List<Row>()
+  for index, step in steps {
     person = plan.office.people[step.person()]
     from = plan.office.desks[person.desk].name
     to = plan.office.desks[plan.desk_of[step.person()]].name
@@ -43,14 +145,16 @@ fn order_of_moves(plan: Plan) -> Text {
     rows.push(["{index + 1}.", person.name, action])
   }
 
-  unicode.format_table(rows, [:right])
+  rows
 }
 
-fn summary(plan: Plan) -> Text {
+fn summary_rows(plan: Plan) -> List<Row> {
+  claim shows_totals(plan, result)
+
   first_desks = plan.office.first_desks()
   before = walking.total(plan.office, first_desks)
   after = before - walking.saved_between(plan.office, first_desks, plan.desk_of)
-  change: List<Text> = if after > before {
+  change: Row = if after > before {
     ["Walking added", metres(after - before), "to meet access needs"]
   } else if after == before {
     ["Walking saved", metres(0)]
@@ -62,16 +166,20 @@ fn summary(plan: Plan) -> Text {
     ]
   }
 
-  rows: List<List<Text>> = [
+  [
     ["Walking before", metres(before)],
     ["Walking after", metres(after)],
     change,
     ["People moved", "{plan.moved}", "of at most {plan.limit}"],
   ]
-  unicode.format_table(rows, [:left, :right])
 }
 
-fn metres(tenths: Int) -> Text { "{Metres.units(tenths).text().with_commas()} m" }
+fn metres(tenths: Int) -> Text {
+  proved require tenths >= 0
+  claim is_in_metres(result, tenths)
+
+  "{(tenths / 10).with_commas()}.{tenths % 10} m"
+}
 
 pub fn explain(office: Office, unmet: Unmet) -> Text {
   match unmet {

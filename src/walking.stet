@@ -11,6 +11,8 @@ import ./plan { Plan, swapped }
 pub spec fn all_walking(office: Office, desk_of: [Size]) -> Int {
   opaque
 
+  claim result >= 0
+
   office.visits.sum(row => row.trips * gap(office, desk_of, row.from, row.to))
 }
 
