@@ -5,12 +5,12 @@
 // to, so they show which swaps are worth scoring again after people have moved.
 import masks
 import parallel
-import ./costs { Costs, Seat, Standing }
+import ./costs { Costs, Seat, Standing, is_seat }
 import ./distances { Distances, Spur }
 import ./floor_plan { max_length }
 import ./office { Colleague }
 import ./packs { Pack, Packs, group_number }
-import ./plan { Plan }
+import ./plan { Plan, is_swap }
 import ./tiles { Tile, each_bit, each_lane, higher, highest_in, lanes, take_highest, with_multiple }
 
 // No hope is lower than this.
@@ -21,6 +21,7 @@ const no_hope: i32 = -max_length
 // A desk is *idle* if it's empty, or its occupant makes no trips. Its hopes are all zero, and a
 // swap of two such desks makes no difference, so those are left out of everything here.
 pub type Hopes {
+  pub readonly plan: ProofOnly<Plan>,  // The one that these are the hopes of.
   packs: Packs,
   width: Size,
   nearest: List<Tile>,         // By hub: the walk to the block's nearest desk.
@@ -30,6 +31,7 @@ pub type Hopes {
   highest_from: List<Tile>,
   highest_to: List<Tile>,  // The same, by standing and the block that's hoped for.
 }
+  claim @packs.are_for(@plan)
 
 // What one thread needs for `each_rival`. The highest hopes only rise as people move, so it also
 // notes those that it found to be lower, for `tighten`.
@@ -39,6 +41,9 @@ type Highest { standing: Standing, from: Size, to: Size, hope: i32 }
 pub fn Scan.new() -> Scan { Scan {} }
 
 pub simd fn Hopes.new(costs: Costs, take packs: Packs) -> Hopes {
+  proved require packs.are_for(costs.plan)
+  claim identical(result.plan, costs.plan)
+
   distances = costs.office.distances
   width = distances.block_count.ceil_div(lanes)
   shortest_spurs = find_shortest_spurs(distances)
@@ -50,6 +55,7 @@ pub simd fn Hopes.new(costs: Costs, take packs: Packs) -> Hopes {
 
   highest = List<Tile>.filled(2 * width * lanes * width, [no_hope; lanes])
   var hopes = Hopes {
+    plan: costs.plan,
     packs,
     width,
     nearest,
@@ -224,6 +230,9 @@ inline fn Hopes.set_highest(edit self, standing: Standing, from: Size, to: Size,
 }
 
 inline fn Hopes.raise_highest(edit self, desk: Size, seat: Seat) {
+  proved require @packs.has(desk, seat)
+  claim identical(@plan, old @plan)
+
   if seat.trips == 0 { return }
   block = seat.hub / lanes
   var tops: Tile = [no_hope; lanes]
@@ -249,9 +258,13 @@ pub simd fn Hopes.follow_swap(
   before: [(Size, Seat); 2],
   note_change: fn(Size),
 ) {
-  for (desk, old_seat) in before {
-    @packs.remove(desk, old_seat)
-    @packs.add(desk, costs.seats[desk])
+  proved require is_swap(@plan, plan, before[0].0, before[1].0), identical(costs.plan, plan)
+  proved require is_seat(@plan, before[0].0, before[0].1), is_seat(@plan, before[1].0, before[1].1)
+  claim identical(@plan, plan)
+
+  @packs.follow_swap(@plan, costs, before)
+  @plan = costs.plan
+  for (desk, _) in before {
     find_hopes(costs, @nearest, desk, edit @by_desk.chunk(desk, @width))
     @raise_highest(desk, costs.seats[desk])
     note_change(desk)

@@ -50,6 +50,18 @@ pub spec fn standing_at(plan: Plan, desk: Int) -> Standing {
   if person.is_fixed { :fixed } else if person.desk == desk { :settled } else { :unsettled }
 }
 
+pub proof fn swap_moves_sitters(before: Plan, after: Plan, a: Size, b: Size) {
+  require is_swap(before, after, a, b)
+  claim after.occupant[a] == before.occupant[b], after.occupant[b] == before.occupant[a]
+  claim every desk in 0..after.occupant.size {
+    if desk == a or desk == b {
+      standing_at(before, desk) is not :fixed and standing_at(after, desk) is not :fixed
+    } else {
+      after.occupant[desk] == before.occupant[desk]
+    }
+  }
+}
+
 pub spec fn number_of(sitter: u32?) -> Int {
   if sitter is some(person) { person } else { -1 }
 }
