@@ -21,6 +21,8 @@ pub spec fn gap(office: Office, desk_of: [Size], p: Int, q: Int) -> Int {
 }
 
 pub spec fn true_saving(office: Office, desk_of: [Size], a: Size, b: Size) -> Int {
+  opaque
+
   all_walking(office, desk_of) - all_walking(office, swapped(desk_of, a, b))
 }
 

@@ -233,7 +233,7 @@ proof fn shifted_row_is_right(
   claim is_cost_row(office, move.after, person, now)
 }
 
-proof fn hub_costs_fit(office: Office, desk_of: [Size], person: Int) {
+pub proof fn hub_costs_fit(office: Office, desk_of: [Size], person: Int) {
   require are_desks(office, desk_of), person < office.people.size
   claim every desk in 0..office.desks.size {
     0 <= hub_cost(office, desk_of, person, office.distances.spurs[desk].hub) <= max_length
