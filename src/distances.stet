@@ -18,7 +18,7 @@ pub type Distances {
   pub readonly walkways: ProofOnly<List<Walkway>>,
   pub readonly spurs: List<Spur>,  // By desk.
   pub readonly block_count: Size,
-  pub readonly longest: Int,         // The longest walk between two desks.
+  pub readonly longest: Size,        // The longest walk between two desks.
   pub readonly furthest: List<u32>,  // By hub: the longest walk from any of its desks.
 
   // Each hub has a row of `stride` lengths. Looking them up is most of the search's work, so
@@ -30,7 +30,7 @@ pub type Distances {
   trunk: ProofOnly<List<Walkway>>,
   places: ProofOnly<List<Size>>,  // By hub: its place in the trunk.
 }
-  claim @places.size == @block_count * lanes, fill_blocks(@spurs, @block_count)
+  claim @places.size == @block_count * lanes, every spur in @spurs { spur.hub < @places.size }
   claim are_rows(@trunk, @places, @stride, @low, @high, @places.size)
   claim every a, from in @spurs {
     every b, to in @spurs {
@@ -126,7 +126,7 @@ pub inline fn Distances.hub_count(self) -> Size { @block_count * lanes }
 
 // Has each spur name its hub's number. `hubs_in_blocks` isn't proved, so this checks its answer.
 fn spurs_to_hubs(place_count: Size, spurs_to_places: [Spur], hubs: [Size]) -> List<Spur> {
-  claim hubs.size % lanes == 0, fill_blocks(result, hubs.size / lanes)
+  claim hubs.size % lanes == 0, every spur in result { spur.hub < hubs.size }
   claim result.size == spurs_to_places.size
   claim every desk, spur in result {
     hubs[spur.hub] == spurs_to_places[desk].hub and spur.length == spurs_to_places[desk].length
@@ -142,24 +142,10 @@ fn spurs_to_hubs(place_count: Size, spurs_to_places: [Spur], hubs: [Size]) -> Li
     hub_at[place] = u32(hub)
   }
 
-  var spurs = List<Spur>(), has_desk = List.filled(hubs.size / lanes, false)
-  for desk, spur in spurs_to_places {
-    invariant spurs.size == desk
-    invariant every done, known in spurs {
-      known.hub < hubs.size
-        and hubs[known.hub] == spurs_to_places[done].hub
-        and known.length == spurs_to_places[done].length
-    }
-
-    invariant every block, has_one in has_desk { not has_one or is_in_use(spurs, block) }
-
-    hub = hub_at[spur.hub] else panic("every hub is in a block")
-    spurs.push(Spur { ..spur, hub })
-    has_desk[hub / lanes] = true
-  }
-
-  if has_desk.has(false) { panic("every block has a desk") }
-  spurs
+  spurs_to_places.map(spur => Spur {
+    ..spur,
+    hub: hub_at[spur.hub] else panic("every hub is in a block"),
+  })
 }
 
 // Returns each hub's longest spur, and raises `furthest` to the longest walk between its own desks.

@@ -6,8 +6,8 @@
 import masks
 import parallel
 import ./costs { Costs, Seat, Standing, is_seat }
-import ./distances { Distances, Spur }
 import ./floor_plan { max_length }
+import ./nearest { Nearest }
 import ./office { Colleague }
 import ./packs { Pack, Packs, group_number }
 import ./plan { Plan, is_swap }
@@ -24,8 +24,7 @@ pub type Hopes {
   pub readonly plan: ProofOnly<Plan>,  // The one that these are the hopes of.
   packs: Packs,
   width: Size,
-  nearest: List<Tile>,         // By hub: the walk to the block's nearest desk.
-  shortest_spurs: List<Tile>,  // By block.
+  nearest: Nearest,
   by_desk: List<Tile>,
   // By group: at least the highest hope among its desks that aren't idle.
   highest_from: List<Tile>,
@@ -44,10 +43,8 @@ pub simd fn Hopes.new(costs: Costs, take packs: Packs) -> Hopes {
   proved require packs.are_for(costs.plan)
   claim identical(result.plan, costs.plan)
 
-  distances = costs.office.distances
-  width = distances.block_count.ceil_div(lanes)
-  shortest_spurs = find_shortest_spurs(distances)
-  nearest = nearest_desks(distances, shortest_spurs, width)
+  nearest = Nearest(costs.office.distances)
+  width = nearest.width
   var by_desk = List<Tile>.filled(costs.seats.size * width, [0; lanes])
   parallel.each_index(costs.seats.size, desk => {
     find_hopes(costs, nearest, desk, edit by_desk.chunk(desk, width))
@@ -59,7 +56,6 @@ pub simd fn Hopes.new(costs: Costs, take packs: Packs) -> Hopes {
     packs,
     width,
     nearest,
-    shortest_spurs,
     by_desk,
     highest_from: highest,
     highest_to: highest,
@@ -72,43 +68,14 @@ pub simd fn Hopes.new(costs: Costs, take packs: Packs) -> Hopes {
   hopes
 }
 
-fn find_shortest_spurs(distances: Distances) -> List<Tile> {
-  var shortest_spurs = List<Tile>.filled(distances.block_count, [max_length; lanes])
-  for Spur { hub, length } in distances.spurs {
-    edit shortest = shortest_spurs[hub / lanes][hub % lanes]
-    shortest = min(shortest, length)
-  }
-
-  shortest_spurs
-}
-
-fn nearest_desks(distances: Distances, shortest_spurs: [Tile], width: Size) -> List<Tile> {
-  // Lanes past the last block are as far as can be, so that nobody has any hope of them.
-  var nearest = List<Tile>.filled(distances.hub_count() * width, [i32(distances.longest); lanes])
-  parallel.each_index(distances.hub_count(), hub => {
-    find_nearest(distances, u32(hub), shortest_spurs, edit nearest.chunk(hub, width))
-  })
-
-  nearest
-}
-
-simd fn find_nearest(distances: Distances, hub: u32, shortest_spurs: [Tile], edit row: [Tile]) {
-  for block, spurs in shortest_spurs {
-    tile = distances.tile(hub, block)
-    var nearest: i32 = max_length
-    for k in 0..lanes { nearest = min(nearest, tile[k] +% spurs[k]) }
-    row[block / lanes][block % lanes] = nearest
-  }
-}
-
-simd fn find_hopes(costs: Costs, nearest: [Tile], desk: Size, edit row: [Tile]) {
+simd fn find_hopes(costs: Costs, nearest: Nearest, desk: Size, edit row: [Tile]) {
   seat = costs.seats[desk]
   colleagues = if seat.person is some(person) { costs.office.colleagues(person) } else { [] }
   width = row.size
   for n in 0..width {
     var sums: Tile = [seat.cost; lanes]
     for Colleague { person, trips } in colleagues {
-      sums = with_multiple(sums, 0 -% trips, nearest[costs.hub_of(person) * width + n])
+      sums = with_multiple(sums, 0 -% trips, nearest.tile(costs.hub_of(person), n))
     }
 
     row[n] = sums
@@ -149,7 +116,9 @@ pub inline fn Hopes.each_rival(
 ) {
   seat = costs.seats[desk]
   own_block = seat.hub / lanes
-  detour = seat.spur - @shortest_spurs[own_block][seat.hub % lanes]  // Hopes leave this out.
+
+  // Hopes leave this out.
+  detour = seat.spur - @nearest.shortest_spurs[own_block][seat.hub % lanes]
   scan.bounds.clear()
   for n in 0..@width { scan.bounds.push(@bounds_by_block(desk, seat, standing, n)) }
   while take_highest(edit scan.bounds, least) is some(block) {
@@ -281,7 +250,7 @@ pub simd fn Hopes.follow_swap(
       if seat.standing is :fixed or desk == a or desk == b { continue }
       further = costs.office.distances.change(from.hub, to.hub, seat.hub)
       for n, edit hopes in @by_desk.chunk(desk, @width) {
-        nearer = with_multiple(@nearest[from.hub * @width + n], -1, @nearest[to.hub * @width + n])
+        nearer = with_multiple(@nearest.tile(from.hub, n), -1, @nearest.tile(to.hub, n))
         hopes = with_multiple(hopes, trips, with_multiple(nearer, 1, [further; lanes]))
       }
 

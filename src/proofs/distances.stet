@@ -5,15 +5,6 @@ spec fn hub_walk(trunk: [Walkway], places: [Size], a: Int, b: Int) -> Int {
   shortest(trunk, places.get(a) else 0, places.get(b) else 0)
 }
 
-spec fn is_in_use(spurs: [Spur], block: Int) -> Bool {
-  any spur in spurs { spur.hub / lanes == block }
-}
-
-spec fn fill_blocks(spurs: [Spur], block_count: Int) -> Bool {
-  (every spur in spurs { spur.hub < block_count * lanes })
-    and every block in 0..block_count { is_in_use(spurs, block) }
-}
-
 spec fn cell(rows: [u16], stride: Int, row: Int, column: Int) -> Int {
   rows.get(row * stride + column) else 0
 }
