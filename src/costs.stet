@@ -233,7 +233,7 @@ fn Product.follow_move(edit self, plan: Plan, person: Size, desk: Size, edit sea
 }
 
 // One person's move between two hubs, and everyone's desks before and after it.
-type Move {
+pub data Move {
   person: Size,
   from: u32,
   to: u32,

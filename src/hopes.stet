@@ -1,14 +1,9 @@
-// The most that each desk's occupant could gain by going to each block of hubs: their *hope* there.
-//
-// That's a coarse version of the product in costs.stet, which puts every desk of a block as near to
-// each colleague as the nearest one is. A swap can't save more than its two occupants' hopes add up
-// to, so they show which swaps are worth scoring again after people have moved.
+// Bounds on the savings of swaps. A swap can't save more than its two occupants' hopes add up to
+// (hope_table.stet), so they show which swaps are worth scoring again after people have moved.
 import masks
-import parallel
 import ./costs { Costs, Seat, Standing, is_seat }
 import ./floor_plan { max_length }
-import ./nearest { Nearest }
-import ./office { Colleague }
+import ./hope_table { HopeTable }
 import ./packs { Pack, Packs, group_number }
 import ./plan { Plan, is_swap }
 import ./tiles { Tile, each_bit, each_lane, higher, highest_in, lanes, take_highest, with_multiple }
@@ -21,16 +16,14 @@ const no_hope: i32 = -max_length
 // A desk is *idle* if it's empty, or its occupant makes no trips. Its hopes are all zero, and a
 // swap of two such desks makes no difference, so those are left out of everything here.
 pub type Hopes {
-  pub readonly plan: ProofOnly<Plan>,  // The one that these are the hopes of.
+  pub readonly table: HopeTable,
   packs: Packs,
   width: Size,
-  nearest: Nearest,
-  by_desk: List<Tile>,
   // By group: at least the highest hope among its desks that aren't idle.
   highest_from: List<Tile>,
   highest_to: List<Tile>,  // The same, by standing and the block that's hoped for.
 }
-  claim @packs.are_for(@plan)
+  claim @packs.are_for(@table.plan)
 
 // What one thread needs for `each_rival`. The highest hopes only rise as people move, so it also
 // notes those that it found to be lower, for `tighten`.
@@ -41,49 +34,19 @@ pub fn Scan.new() -> Scan { Scan {} }
 
 pub simd fn Hopes.new(costs: Costs, take packs: Packs) -> Hopes {
   proved require packs.are_for(costs.plan)
-  claim identical(result.plan, costs.plan)
+  claim identical(result.table.plan, costs.plan)
 
-  nearest = Nearest(costs.office.distances)
-  width = nearest.width
-  var by_desk = List<Tile>.filled(costs.seats.size * width, [0; lanes])
-  parallel.each_index(costs.seats.size, desk => {
-    find_hopes(costs, nearest, desk, edit by_desk.chunk(desk, width))
-  })
+  table = HopeTable(costs)
+  width = table.nearest.width
 
   highest = List<Tile>.filled(2 * width * lanes * width, [no_hope; lanes])
-  var hopes = Hopes {
-    plan: costs.plan,
-    packs,
-    width,
-    nearest,
-    by_desk,
-    highest_from: highest,
-    highest_to: highest,
-  }
+  var hopes = Hopes { table, packs, width, highest_from: highest, highest_to: highest }
 
   for desk, seat in costs.seats {
     if seat.standing is not :fixed { hopes.raise_highest(desk, seat) }
   }
 
   hopes
-}
-
-simd fn find_hopes(costs: Costs, nearest: Nearest, desk: Size, edit row: [Tile]) {
-  seat = costs.seats[desk]
-  colleagues = if seat.person is some(person) { costs.office.colleagues(person) } else { [] }
-  width = row.size
-  for n in 0..width {
-    var sums: Tile = [seat.cost; lanes]
-    for Colleague { person, trips } in colleagues {
-      sums = with_multiple(sums, 0 -% trips, nearest.tile(costs.hub_of(person), n))
-    }
-
-    row[n] = sums
-  }
-}
-
-inline fn Hopes.get(self, desk: Size, block: Size) -> i32 {
-  @by_desk[desk * @width + block / lanes][block % lanes]
 }
 
 // Returns a bound on the saving of any swap between this desk and one with the given standing.
@@ -99,7 +62,7 @@ pub inline fn Hopes.bound(self, desk: Size, seat: Seat, standing: Standing) -> i
 inline fn Hopes.bounds_by_block(self, desk: Size, seat: Seat, standing: Standing, n: Size) -> Tile {
   theirs = copy @highest_to[group_number(standing, seat.hub / lanes) * @width + n]
   if seat.trips == 0 { return theirs }
-  with_multiple(@by_desk[desk * @width + n], 1, higher(theirs, [0; lanes]))
+  with_multiple(@table.tile(desk, n), 1, higher(theirs, [0; lanes]))
 }
 
 // Passes `visit` each desk with the given standing whose swap with this one might save `least`,
@@ -118,12 +81,12 @@ pub inline fn Hopes.each_rival(
   own_block = seat.hub / lanes
 
   // Hopes leave this out.
-  detour = seat.spur - @nearest.shortest_spurs[own_block][seat.hub % lanes]
+  detour = seat.spur - @table.nearest.shortest_spurs[own_block][seat.hub % lanes]
   scan.bounds.clear()
   for n in 0..@width { scan.bounds.push(@bounds_by_block(desk, seat, standing, n)) }
   while take_highest(edit scan.bounds, least) is some(block) {
     if block >= costs.office.distances.block_count { continue }
-    own_hope = @get(desk, block)
+    own_hope = @table.get(desk, block)
     var own_costs: Tile = [0; lanes], has_costs = false, highest: Tile = [no_hope; lanes]
     for pack in @packs.group(standing, block) {
       // Every hope is within this range, so a need beyond it compares the same as one at its edge.
@@ -187,7 +150,7 @@ inline fn Hopes.hopes_in(self, pack: Pack, block: Size, needed: i32) -> Tile {
 
   each_lane(
     k => (i32(k) < pack.count) & (pack.trips[k] != 0) & (pack.best_hopes[k] >= needed),
-    k => { hopes[k] = @get(pack.desks[k], block) },
+    k => { hopes[k] = @table.get(pack.desks[k], block) },
   )
 
   hopes
@@ -200,13 +163,13 @@ inline fn Hopes.set_highest(edit self, standing: Standing, from: Size, to: Size,
 
 inline fn Hopes.raise_highest(edit self, desk: Size, seat: Seat) {
   proved require @packs.has(desk, seat)
-  claim identical(@plan, old @plan)
+  claim identical(@table.plan, old @table.plan)
 
   if seat.trips == 0 { return }
   block = seat.hub / lanes
   var tops: Tile = [no_hope; lanes]
   for n in 0..@width {
-    hopes = copy @by_desk[desk * @width + n]
+    hopes = @table.tile(desk, n)
     highest = copy @highest_from[group_number(seat.standing, block) * @width + n]
     tops = higher(tops, hopes)
     each_lane(
@@ -227,35 +190,14 @@ pub simd fn Hopes.follow_swap(
   before: [(Size, Seat); 2],
   note_change: fn(Size),
 ) {
-  proved require is_swap(@plan, plan, before[0].0, before[1].0), identical(costs.plan, plan)
-  proved require is_seat(@plan, before[0].0, before[0].1), is_seat(@plan, before[1].0, before[1].1)
-  claim identical(@plan, plan)
+  proved require is_swap(@table.plan, plan, before[0].0, before[1].0), identical(costs.plan, plan)
+  proved require is_seat(@table.plan, before[0].0, before[0].1),
+    is_seat(@table.plan, before[1].0, before[1].1)
+  claim identical(@table.plan, plan)
 
-  @packs.follow_swap(@plan, costs, before)
-  @plan = costs.plan
-  for (desk, _) in before {
-    find_hopes(costs, @nearest, desk, edit @by_desk.chunk(desk, @width))
+  @packs.follow_swap(@table.plan, costs, before)
+  for desk in @table.follow_swap(plan, costs, before[0].0, before[1].0) {
     @raise_highest(desk, costs.seats[desk])
     note_change(desk)
-  }
-
-  // A swap within a hub makes no difference to anyone else's gains.
-  [(a, at_a), (b, at_b)] = before
-  if at_a.hub == at_b.hub { return }
-  for (from, to) in [(at_a, at_b), (at_b, at_a)] {
-    mover = from.person else continue
-    for Colleague { person, trips } in costs.office.colleagues(mover) {
-      desk = plan.desk_of[person]
-      seat = costs.seats[desk]
-      if seat.standing is :fixed or desk == a or desk == b { continue }
-      further = costs.office.distances.change(from.hub, to.hub, seat.hub)
-      for n, edit hopes in @by_desk.chunk(desk, @width) {
-        nearer = with_multiple(@nearest.tile(from.hub, n), -1, @nearest.tile(to.hub, n))
-        hopes = with_multiple(hopes, trips, with_multiple(nearer, 1, [further; lanes]))
-      }
-
-      @raise_highest(desk, seat)
-      note_change(desk)
-    }
   }
 }

@@ -6,11 +6,11 @@ fn expect_bounds_to_hold(edit hopes: Hopes, plan: Plan, costs: Costs) {
   afresh = Hopes(costs, Packs(costs))
   for a, seat in costs.seats {
     if seat.standing is :fixed { continue }
-    expect hopes.by_desk.chunk(a, hopes.width) == afresh.by_desk.chunk(a, hopes.width)
+    for n in 0..hopes.width { expect hopes.table.tile(a, n) == afresh.table.tile(a, n) }
     for b, other in costs.seats {
       if a == b or other.standing is :fixed { continue }
       saving = i32(walking.saved_by_swap(plan, a, b))
-      expect saving <= hopes.get(a, other.hub / lanes) + hopes.get(b, seat.hub / lanes)
+      expect saving <= hopes.table.get(a, other.hub / lanes) + hopes.table.get(b, seat.hub / lanes)
       if seat.trips == 0 and other.trips == 0 { continue }
       expect saving <= hopes.bound(a, seat, other.standing)
 

@@ -35,7 +35,7 @@ pub type Savings {
   first_owner: List<u32?>,  // By desk.
   scorers: List<Scorer>,
 }
-  claim identical(@hopes.plan, @costs.plan)
+  claim identical(@hopes.table.plan, @costs.plan)
 
 // The plan that these are the savings of.
 pub spec fn Savings.plan(self) -> Plan { @costs.plan }

@@ -147,11 +147,11 @@ spec fn costs_shift(office: Office, move: Move, person: Int, trips: Int) -> Bool
   }
 }
 
-spec fn further(distances: Distances, move: Move, hub: Int) -> Int {
+pub spec fn further(distances: Distances, move: Move, hub: Int) -> Int {
   distances.apart(move.to, hub) - distances.apart(move.from, hub)
 }
 
-spec fn shifts_costs(office: Office, move: Move) -> Bool {
+pub spec fn shifts_costs(office: Office, move: Move) -> Bool {
   colleagues = office.colleagues_of(move.person)
   move.person < office.people.size
     and max(move.from, move.to) < office.distances.block_count * lanes
@@ -165,7 +165,7 @@ spec fn shifts_costs(office: Office, move: Move) -> Bool {
     }
 }
 
-spec fn goes_to(office: Office, move: Move, desk: Size) -> Bool {
+pub spec fn goes_to(office: Office, move: Move, desk: Size) -> Bool {
   are_desks(office, move.before)
     and move.person < move.before.size
     and desk < office.desks.size
@@ -174,7 +174,7 @@ spec fn goes_to(office: Office, move: Move, desk: Size) -> Bool {
     and move.to == office.distances.hub_at(desk)
 }
 
-proof fn move_shifts_costs(office: Office, move: Move, desk: Size) {
+pub proof fn move_shifts_costs(office: Office, move: Move, desk: Size) {
   require goes_to(office, move, desk)
   claim shifts_costs(office, move)
 
@@ -195,7 +195,7 @@ proof fn move_shifts_costs(office: Office, move: Move, desk: Size) {
   }
 }
 
-proof fn move_shifts_one(office: Office, move: Move, desk: Size, other: Int) {
+pub proof fn move_shifts_one(office: Office, move: Move, desk: Size, other: Int) {
   require goes_to(office, move, desk), 0 <= other < office.people.size
 
   spec trips = trips_with(office.colleagues_of(other), move.person)
