@@ -6,6 +6,24 @@ pub type Bans { pub step: Int = 0, until: Map<(Size, Size), Int> = Map() }
 
 pub fn Bans.new() -> Bans { Bans {} }
 
+// The last step at which a swap is banned, or was.
+pub spec fn Bans.last_step(self, plan: Plan, a: Size, b: Size) -> Int {
+  max(last_kept_from(self, plan, a, b), last_kept_from(self, plan, b, a))
+}
+
+spec fn last_kept_from(bans: Bans, plan: Plan, from: Size, to: Size) -> Int {
+  if from < plan.occupant.size and plan.occupant[from] is some(person) {
+    bans.until.get((person, to)) else -1
+  } else {
+    -1
+  }
+}
+
+// Whether the swap is banned at every step from now to `last`.
+pub spec fn Bans.last_until(self, plan: Plan, a: Size, b: Size, last: Int) -> Bool {
+  last < @step or last <= @last_step(plan, a, b)
+}
+
 // Bans the occupants of two desks from them, for this many more steps.
 pub fn Bans.add(edit self, plan: Plan, a: Size, b: Size, steps: Int) {
   // At most two bans begin in a step, so by now at least half of them have run out.
@@ -17,6 +35,9 @@ pub fn Bans.add(edit self, plan: Plan, a: Size, b: Size, steps: Int) {
 
 // Returns the last step at which a swap is banned, if it's banned now.
 pub fn Bans.end(self, plan: Plan, a: Size, b: Size) -> Int? {
+  spec last_step = @last_step(plan, a, b)
+  claim if result is some(end) { @step <= end == last_step } else { last_step < @step }
+
   last = max(@keeps_from(plan.occupant[a], b), @keeps_from(plan.occupant[b], a))
   if @step <= last { last } else { none }
 }

@@ -2,11 +2,29 @@ import random
 import ./samples { random_building }
 import ./walking
 
+// Lists the rivals that it's shown.
+type Witness { wanted: Int, seen: List<Size> = [] }
+
+Witness is Judge {
+  spec fn is_for(self, _plan: Plan, _desk: Size) -> Bool { true }
+  spec fn has_seen(self, rival: Size) -> Bool { @seen.has(rival) }
+
+  spec fn carries_on(self, earlier: Witness) -> Bool {
+    @wanted == earlier.wanted and earlier.seen.is_prefix_of(@seen)
+  }
+
+  fn least(self) -> Int { @wanted }
+  fn see(edit self, _costs: Costs, _desk: Size, rival: Size, _gains: i32) { @seen.push(rival) }
+}
+
 fn expect_bounds_to_hold(edit hopes: Hopes, plan: Plan, costs: Costs) {
   afresh = Hopes(costs, Packs(costs))
   for a, seat in costs.seats {
     if seat.standing is :fixed { continue }
-    for n in 0..hopes.width { expect hopes.table.tile(a, n) == afresh.table.tile(a, n) }
+    for n in 0..hopes.table.nearest.width {
+      expect hopes.table.tile(a, n) == afresh.table.tile(a, n)
+    }
+
     for b, other in costs.seats {
       if a == b or other.standing is :fixed { continue }
       saving = i32(walking.saved_by_swap(plan, a, b))
@@ -14,15 +32,11 @@ fn expect_bounds_to_hold(edit hopes: Hopes, plan: Plan, costs: Costs) {
       if seat.trips == 0 and other.trips == 0 { continue }
       expect saving <= hopes.bound(a, seat, other.standing)
 
-      var visits = 0, scan = Scan()
-      hopes.each_rival(edit scan, costs, a, other.standing, saving, (rival, _) => {
-        expect costs.seats[rival].standing == other.standing
-        visits += Int(rival == b)
-        saving
-      })
-
+      var witness = Witness { wanted: saving }, scan = Scan()
+      hopes.each_rival(edit scan, costs, a, other.standing, edit witness)
       hopes.tighten(edit scan)
-      expect visits == 1
+      expect witness.seen.all(rival => costs.seats[rival].standing == other.standing)
+      expect witness.seen.count(rival => rival == b) == 1
     }
   }
 }
@@ -42,7 +56,7 @@ test "no swap saves more than its bound, and one that changes involves a desk th
     before = [(a, costs.seats[a]), (b, costs.seats[b])]
     costs.follow_swap(plan, a, b)
     var is_quiet = costs.seats.map(seat => seat.standing is not :fixed)
-    hopes.follow_swap(plan, costs, before, desk => { is_quiet[desk] = false })
+    for desk in hopes.follow_swap(plan, costs, before) { is_quiet[desk] = false }
     expect_bounds_to_hold(edit hopes, plan, costs)
     for c in 0..desk_count {
       for d in 0..c {

@@ -7,10 +7,11 @@
 // So every swap is *covered*: it's held, or it doesn't beat the peak of one of its two
 // desks. If the first peak of all is a swap that still saves that much, no
 // other can be better.
+import parallel
 import ./all_swaps { no_saving }
 import ./bans { Bans }
-import ./costs { Costs, Seat, Standing }
-import ./hopes { Hopes, Scan }
+import ./costs { Costs, Seat, Standing, saving_from_gains, sitter_at }
+import ./hopes { Hopes, Judge, Scan, saving_of }
 import ./office { Office }
 import ./packs { Packs }
 import ./peaks { Peaks }
@@ -36,6 +37,7 @@ pub type Savings {
   scorers: List<Scorer>,
 }
   claim identical(@hopes.table.plan, @costs.plan)
+  claim are_clear(@scorers)
 
 // The plan that these are the savings of.
 pub spec fn Savings.plan(self) -> Plan { @costs.plan }
@@ -61,6 +63,43 @@ type Board {
 
 // A banned swap, which is kept apart so that it doesn't hide its desk's next best.
 type Held { swap: Swap, last_step: Int }
+
+// Whether a swap is one that the search would consider for this `extra`. The rules have to allow
+// it, apart from the limit, and it has to take a's occupant back to their first desk or change the
+// walking.
+pub spec fn is_listed(plan: Plan, extra: Int, a: Size, b: Size) -> Bool {
+  opaque
+
+  a != b
+    and max(a, b) < plan.occupant.size
+    and may_go(plan, a, b)
+    and may_go(plan, b, a)
+    and extra == extra_mover(plan, a, b) + extra_mover(plan, b, a)
+    and if extra < 0 { extra_mover(plan, a, b) < 0 } else { saving_of(plan, a, b) != 0 }
+}
+
+spec fn may_go(plan: Plan, from: Int, to: Int) -> Bool {
+  person = plan.office.people.get(sitter_at(plan, from)) else return true
+  desk = plan.office.desks.get(to) else return false
+  not person.is_fixed and every need in person.needs { desk.features.has(need) }
+}
+
+spec fn extra_mover(plan: Plan, from: Int, to: Int) -> Int {
+  person = plan.office.people.get(sitter_at(plan, from)) else return 0
+  Int(to != person.desk) - Int(from != person.desk)
+}
+
+// The swap is held with its saving, and is either still banned or about to be released.
+spec fn is_held(plan: Plan, bans: Bans, held: [Held], a: Size, b: Size) -> Bool {
+  any entry in held { entry.is_for(plan, bans, a, b) }
+}
+
+spec fn Held.is_for(self, plan: Plan, bans: Bans, a: Size, b: Size) -> Bool {
+  @swap.a == a
+    and @swap.b == b
+    and @swap.saving == saving_of(plan, a, b)
+    and bans.last_until(plan, a, b, @last_step)
+}
 
 // `office` is the plan's.
 pub fn Savings.new(office: Office, plan: Plan) -> Savings {
@@ -107,10 +146,10 @@ pub fn Savings.follow_swap(edit self, plan: Plan, a: Size, b: Size) {
   @costs.follow_swap(plan, a, b)
   edit boards = @boards[..]
   (seats, first_owner) = (@costs.seats[..], @first_owner[..])
-  @hopes.follow_swap(plan, @costs, before, desk => {
+  for desk in @hopes.follow_swap(plan, @costs, before) {
     if seats[desk].standing is :settled and desk != a and desk != b {
       for edit board in boards[3..] { board.note_change(desk) }
-      return
+      continue
     }
 
     for edit board in boards { board.note_change(desk) }
@@ -119,7 +158,7 @@ pub fn Savings.follow_swap(edit self, plan: Plan, a: Size, b: Size) {
     if first_owner[desk] is some(person) {
       for edit board in boards[..2] { board.note_change(plan.desk_of[person]) }
     }
-  })
+  }
 }
 
 inline fn Board.note_change(edit self, desk: Size) {
@@ -141,16 +180,15 @@ pub simd fn Savings.best(
   claim identical(@plan(), plan)
   claim if result is some(swap) { swap.is_exact(plan) }
 
-  @catch_up(plan, bans, extra, least)
   edit board = @boards[extra + 2]
+  board.catch_up(plan, bans, @costs, edit @hopes, least, edit @scorers)
   board.release(plan, bans)
   var best: Swap? = none
   while best is none and board.first_peak(plan, least) is some(peak) {
     if board.is_current(plan, @costs, peak) and bans.end(plan, peak.a, peak.b) is none {
       best = peak
     } else {
-      board.score(plan, bans, @costs, @hopes, peak.a, edit @scorers[0])
-      board.take_in(edit @scorers[0], edit @hopes)
+      board.score_again(plan, bans, @costs, edit @hopes, peak.a, edit @scorers[0])
     }
   }
 
@@ -168,37 +206,110 @@ pub simd fn Savings.best(
 
 // Gives each changed desk a new peak. A way back is one swap, so it's scored. Any other peak gets a
 // bound, unless there are enough likely ones to score on several cores.
-inline fn Savings.catch_up(edit self, plan: Plan, bans: Bans, extra: Extra, least: Int) {
-  edit board = @boards[extra + 2]
-  if board.changed.is_empty() { return }
-  var desks = replace(edit board.changed, [])
+inline fn Board.catch_up(
+  edit self,
+  plan: Plan,
+  bans: Bans,
+  costs: Costs,
+  edit hopes: Hopes,
+  least: Int,
+  edit scorers: [Scorer],
+) {
+  proved require are_for(plan, costs, hopes), are_clear(scorers)
+  claim are_for(plan, costs, hopes), are_clear(scorers)
+
+  if @changed.is_empty() { return }
+  var desks = replace(edit @changed, [])
   for desk in desks {
-    board.is_changed[desk] = false
-    if extra < 0 {
-      board.score(plan, bans, @costs, @hopes, desk, edit @scorers[0])
+    invariant are_for(plan, costs, hopes), are_clear(scorers)
+
+    @is_changed[desk] = false
+    if @extra < 0 {
+      @score_again(plan, bans, costs, edit hopes, desk, edit scorers[0])
     } else {
-      board.set_bound(@costs, @hopes, desk)
+      @set_bound(costs, hopes, desk)
     }
   }
 
-  if extra >= 0 and desks.size >= many_desks {
-    desks.retain(desk => board.peaks.get(desk) >= max(least, board.lowest_asked))
+  if @extra >= 0 and desks.size >= many_desks {
+    desks.retain(desk => @peaks.get(desk) >= max(least, @lowest_asked))
     if desks.size >= many_desks {
-      costs = @costs
-      hopes = @hopes
-      @scorers.parallel_each((n, edit scorer) => {
-        for desk in desks[n * desks.size / scorer_count..(n + 1) * desks.size / scorer_count] {
-          board.score(plan, bans, costs, hopes, desk, edit scorer)
-        }
-      })
-
-      for edit scorer in @scorers[1..] { board.take_in(edit scorer, edit @hopes) }
+      @score_on_cores(plan, bans, costs, edit hopes, desks, edit scorers)
     }
   }
 
-  board.take_in(edit @scorers[0], edit @hopes)
   desks.clear()
-  board.changed = desks
+  @changed = desks
+}
+
+spec fn are_for(plan: Plan, costs: Costs, hopes: Hopes) -> Bool {
+  identical(costs.plan, plan) and identical(hopes.table.plan, plan)
+}
+
+spec fn Scorer.is_clear(self) -> Bool { @scan.is_clear() and @peaks.size == 0 }
+
+spec fn are_clear(scorers: [Scorer]) -> Bool {
+  every scorer in scorers { scorer.is_clear() }
+}
+
+inline fn Board.score_again(
+  edit self,
+  plan: Plan,
+  bans: Bans,
+  costs: Costs,
+  edit hopes: Hopes,
+  desk: Size,
+  edit scorer: Scorer,
+) {
+  proved require are_for(plan, costs, hopes), scorer.is_clear()
+  claim are_for(plan, costs, hopes), scorer.is_clear()
+
+  @score(plan, bans, costs, hopes, desk, edit scorer)
+  @take_in(edit scorer, edit hopes)
+}
+
+fn Board.score_on_cores(
+  edit self,
+  plan: Plan,
+  bans: Bans,
+  costs: Costs,
+  edit hopes: Hopes,
+  desks: [u32],
+  edit scorers: [Scorer],
+) {
+  proved require are_for(plan, costs, hopes), are_clear(scorers)
+  claim are_for(plan, costs, hopes), are_clear(scorers)
+
+  parallel.each_index(scorers.size, n => {
+    invariant every scorer in scorers { scorer.scan.is_for(hopes.table) }
+
+    share = desks[n * desks.size / scorer_count..(n + 1) * desks.size / scorer_count]
+    @score_all(plan, bans, costs, hopes, share, edit scorers[n])
+  })
+
+  for n in 0..scorers.size {
+    invariant identical(hopes.table, old hopes.table)
+    invariant every at, scorer in scorers {
+      if at < n { scorer.is_clear() } else { scorer.scan.is_for(hopes.table) }
+    }
+
+    @take_in(edit scorers[n], edit hopes)
+  }
+}
+
+inline fn Board.score_all(
+  self,
+  plan: Plan,
+  bans: Bans,
+  costs: Costs,
+  hopes: Hopes,
+  desks: [u32],
+  edit scorer: Scorer,
+) {
+  proved require are_for(plan, costs, hopes), scorer.scan.is_for(hopes.table)
+  claim scorer.scan.is_for(hopes.table)
+
+  for desk in desks { @score(plan, bans, costs, hopes, desk, edit scorer) }
 }
 
 // A tie goes to the first person who would go back, or else to the first pair of desks. A bound
@@ -248,6 +359,8 @@ fn Board.is_current(self, plan: Plan, costs: Costs, swap: Swap) -> Bool {
 }
 
 inline fn Board.admits(self, plan: Plan, swap: Swap) -> Bool {
+  claim if is_listed(plan, @extra, swap.a, swap.b) { result }
+
   plan.extra_movers(swap.a, swap.b) == @extra and plan.can_trade(swap.a, swap.b)
 }
 
@@ -266,6 +379,11 @@ inline fn Board.release(edit self, plan: Plan, bans: Bans) {
 
 // Returns true if the swap belongs on this board and isn't banned. A banned one is held.
 fn Board.accept(self, plan: Plan, bans: Bans, swap: Swap, edit held: List<Held>) -> Bool {
+  claim (old held).is_prefix_of(held)
+  claim if is_listed(plan, @extra, swap.a, swap.b) and swap.is_exact(plan) {
+    result or is_held(plan, bans, held, swap.a, swap.b)
+  }
+
   if not @admits(plan, swap) { return false }
   last_step = bans.end(plan, swap.a, swap.b) else return true
   held.push(Held { swap, last_step })
@@ -283,6 +401,8 @@ inline fn Board.partner_standing(self, seat: Seat) -> Standing? {
 }
 
 inline fn Board.set_bound(edit self, costs: Costs, hopes: Hopes, desk: Size) {
+  proved require identical(hopes.table.plan, costs.plan)
+
   seat = costs.seats[desk]
   standing = @partner_standing(seat) else return @set_peak(no_swap(desk))
   @set_peak(Swap { a: desk, b: desk, saving: hopes.bound(desk, seat, standing) })
@@ -298,6 +418,11 @@ inline fn Board.score(
   desk: Size,
   edit scorer: Scorer,
 ) {
+  proved require identical(costs.plan, plan),
+    identical(hopes.table.plan, plan),
+    scorer.scan.is_for(hopes.table)
+  claim scorer.scan.is_for(hopes.table)
+
   peak = if @extra < 0 {
     @way_back(plan, bans, costs, desk, edit scorer.held)
   } else {
@@ -308,6 +433,9 @@ inline fn Board.score(
 }
 
 inline fn Board.take_in(edit self, edit scorer: Scorer, edit hopes: Hopes) {
+  proved require scorer.scan.is_for(hopes.table)
+  claim identical(hopes.table, old hopes.table), scorer.is_clear()
+
   while scorer.peaks.pop() is some(peak) { @set_peak(peak) }
   while scorer.held.pop() is some(held) { @held.push(held) }
   hopes.tighten(edit scorer.scan)
@@ -337,6 +465,12 @@ simd fn Board.best_swap(
   a: Size,
   edit scorer: Scorer,
 ) -> Swap {
+  proved require identical(costs.plan, plan),
+    identical(hopes.table.plan, plan),
+    scorer.scan.is_for(hopes.table)
+  proved require @extra >= 0
+  claim scorer.scan.is_for(hopes.table)
+
   standing = @partner_standing(costs.seats[a]) else return no_swap(a)
 
   // Swaps well below any that's been asked for just get a bound, which may never be looked at.
@@ -347,17 +481,51 @@ simd fn Board.best_swap(
     i32(max(lowest - 1 - lowest.abs() / 8, no_saving))
   }
 
-  var best = Swap { a, b: a, saving: cutoff }
-  hopes.each_rival(edit scorer.scan, costs, a, standing, cutoff, (b, gains) => {
+  var contest = Contest {
+    board: self,
+    plan,
+    bans,
+    best: Swap { a, b: a, saving: cutoff },
+    held: [],
+  }
+
+  hopes.each_rival(edit scorer.scan, costs, a, standing, edit contest)
+  scorer.held.extend(contest.held)
+  contest.best
+}
+
+// One desk's best swap so far, and the banned ones that would have beaten it.
+type Contest { board: read Board, plan: read Plan, bans: read Bans, best: Swap, held: List<Held> }
+
+Contest is Judge {
+  spec fn is_for(self, plan: Plan, desk: Size) -> Bool {
+    identical(@plan, plan) and @board.extra >= 0 and @best.a == desk < plan.occupant.size
+  }
+
+  spec fn has_seen(self, rival: Size) -> Bool {
+    not is_listed(@plan, @board.extra, @best.a, rival)
+      or saving_of(@plan, @best.a, rival) <= @best.saving
+      or is_held(@plan, @bans, @held, @best.a, rival)
+  }
+
+  spec fn carries_on(self, earlier: Contest) -> Bool {
+    identical(@plan, earlier.plan)
+      and identical(@bans, earlier.bans)
+      and @board.extra == earlier.board.extra
+      and @best.a == earlier.best.a
+      and @best.saving >= earlier.best.saving
+      and earlier.held.is_prefix_of(@held)
+  }
+
+  inline fn least(self) -> Int { @best.saving }
+
+  inline fn see(edit self, costs: Costs, a: Size, b: Size, gains: i32) {
+    proof saving_from_gains(@plan, a, b)
     swap = Swap { a, b, saving: gains - costs.overlap(a, b) }
     if swap.saving != 0
-        and @beats(plan, swap, best)
-        and @accept(plan, bans, swap, edit scorer.held) {
-      best = swap
+        and @board.beats(@plan, swap, @best)
+        and @board.accept(@plan, @bans, swap, edit @held) {
+      @best = swap
     }
-
-    i32(best.saving)
-  })
-
-  best
+  }
 }

@@ -83,9 +83,35 @@ pub inline fn highest_in_all(tiles: [Tile]) -> i32 {
   highest_in(tops)
 }
 
-// Passes on each lane that `is_set` picks, without a branch for each of the others.
-pub inline fn each_lane(is_set: fn(masks.Lane16) -> Bool, visit: fn(masks.Lane16)) {
-  each_bit(masks.bitmask_x16(is_set), visit)
+// Some of a tile's lanes, to go through without a branch for each of the others.
+pub type Lanes { mask: u64 }
+  claim @mask < 1 << lanes
+
+pub spec fn Lanes.has(self, lane: Int) -> Bool {
+  opaque
+
+  0 <= lane < lanes and has_bit(@mask, lane)
+}
+
+pub inline fn Lanes.of(is_picked: fn(masks.Lane16) -> Bool) -> Lanes {
+  claim every k in 0..lanes { result.has(k) == is_picked(k) }
+
+  Lanes { mask: masks.bitmask_x16(is_picked) }
+}
+
+pub inline fn Lanes.take_first(edit self) -> masks.Lane16? {
+  claim if result is some(lane) {
+    (old self).has(lane)
+  } else {
+    every k in 0..lanes { not (old self).has(k) }
+  }
+
+  claim every k in 0..lanes { @has(k) == ((old self).has(k) and result != k) }
+
+  if @mask == 0 { return none }
+  lane = masks.first_set_bit(@mask)
+  @mask = masks.clear_first_set_bit(@mask)
+  lane
 }
 
 pub inline fn each_bit(bits: u16, visit: fn(masks.Lane16)) {
@@ -99,18 +125,37 @@ pub inline fn each_bit(bits: u16, visit: fn(masks.Lane16)) {
 // Returns the position of the highest number in the tiles, if it's at least `least`, and replaces
 // it by the lowest i32, which is never taken.
 pub inline fn take_highest(edit tiles: [Tile], least: Int) -> Size? {
+  spec floor = max(least, i32.min_value() + 1)
+  claim if result is some(at) { at < tiles.size * lanes and lane_at(old tiles, at) >= floor }
+  claim every at in 0..tiles.size * lanes {
+    lane_at(tiles, at) == (if result == at { i32.min_value() } else { lane_at(old tiles, at) })
+      and (result is not none or lane_at(tiles, at) < floor)
+  }
+
   highest = highest_in_all(tiles)
   if highest < least or highest == i32.min_value() { return none }
-  for n, edit tile in tiles {
-    mask = masks.bitmask_x16(k => tile[k] == highest)
-    if mask == 0 { continue }
-    first = i32(masks.first_set_bit(mask))
-    for k in 0..lanes {
-      tile[k] = if i32(k) == first { i32.min_value() } else { tile[k] }
-    }
+  for n in 0..tiles.size {
+    invariant tiles == old tiles
 
+    var found = Lanes.of(k => tiles[n][k] == highest)
+    first = found.take_first() else continue
+    tiles[n] = without_lane(tiles[n], first)
     return n * lanes + first
   }
 
   panic("one of the numbers is the highest")
+}
+
+// It writes the whole tile, since reading a vector just after a write to one lane is slow.
+inline fn without_lane(tile: Tile, lane: masks.Lane16) -> Tile {
+  claim every k in 0..lanes {
+    result[k] == if k == lane { i32.min_value() } else { tile[k] }
+  }
+
+  var rest = tile
+  for k in 0..lanes {
+    rest[k] = if i32(k) == i32(lane) { i32.min_value() } else { rest[k] }
+  }
+
+  rest
 }

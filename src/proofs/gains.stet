@@ -226,3 +226,12 @@ proof fn own_saving_fits(plan: Plan, from: Size, to: Size) {
     == weighted(plan.office.colleagues_of(p), q => max(nearer(plan, from, to, q), 0))
       - weighted(plan.office.colleagues_of(p), q => max(-nearer(plan, from, to, q), 0))
 }
+
+pub proof fn idle_gains_nothing(plan: Plan, from: Int, to: Int) {
+  spec person = sitter_at(plan, from)
+  claim if trips_of(plan.office, person) == 0 {
+    exact_gain(plan, from, to) == 0 and exact_overlap(plan, from, to) == 0
+  }
+
+  prove every c in plan.office.colleagues_of(person) { c.trips <= trips_of(plan.office, person) }
+}
