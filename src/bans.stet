@@ -24,8 +24,19 @@ pub spec fn Bans.last_until(self, plan: Plan, a: Size, b: Size, last: Int) -> Bo
   last < @step or last <= @last_step(plan, a, b)
 }
 
+// No swap's ban ends sooner than it would have.
+pub spec fn Bans.outlast(self, earlier: Bans, plan: Plan) -> Bool {
+  @step >= earlier.step and every a in 0..plan.occupant.size {
+    every b in 0..plan.occupant.size {
+      a == b or @last_until(plan, a, b, earlier.last_step(plan, a, b))
+    }
+  }
+}
+
 // Bans the occupants of two desks from them, for this many more steps.
 pub fn Bans.add(edit self, plan: Plan, a: Size, b: Size, steps: Int) {
+  claim @outlast(old self, plan)
+
   // At most two bans begin in a step, so by now at least half of them have run out.
   if @until.size > 8 * steps { @until.retain((_, last) => last >= @step) }
   for desk in [a, b] {

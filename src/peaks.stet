@@ -1,9 +1,26 @@
 // A saving for each desk, kept so that the highest is quick to find.
+import masks
 import ./all_swaps { no_saving }
 
 const group_size = 64
 
 pub type Peaks { by_desk: List<[i32; group_size]>, by_group: List<i32> }
+  claim @by_group.size == @by_desk.size
+  claim every group, savings in @by_desk { is_highest(savings, @by_group[group]) }
+
+spec fn is_highest(savings: [i32], highest: i32) -> Bool {
+  (every saving in savings { saving <= highest }) and (highest == no_saving or savings.has(highest))
+}
+
+pub spec fn Peaks.at(self, desk: Size) -> Int {
+  opaque
+
+  if desk / group_size < @by_desk.size {
+    @by_desk[desk / group_size][desk % group_size]
+  } else {
+    no_saving
+  }
+}
 
 pub fn Peaks.new(desk_count: Size) -> Peaks {
   count = desk_count.ceil_div(group_size)
@@ -13,9 +30,17 @@ pub fn Peaks.new(desk_count: Size) -> Peaks {
   }
 }
 
-pub inline fn Peaks.get(self, desk: Size) -> i32 { @by_desk[desk / group_size][desk % group_size] }
+pub inline fn Peaks.get(self, desk: Size) -> i32 {
+  claim result == @at(desk)
+
+  @by_desk[desk / group_size][desk % group_size]
+}
 
 pub inline fn Peaks.set(edit self, desk: Size, saving: i32) {
+  claim every other: Size {
+    @at(other) == if other == desk { saving } else { (old self).at(other) }
+  }
+
   group = desk / group_size
   had = replace(edit @by_desk[group][desk % group_size], saving)
   if saving >= @by_group[group] {
@@ -25,25 +50,42 @@ pub inline fn Peaks.set(edit self, desk: Size, saving: i32) {
   }
 }
 
-pub inline fn Peaks.highest(self) -> i32 { highest_of(@by_group) }
+pub inline fn Peaks.highest(self) -> i32 {
+  claim every desk: Size { @at(desk) <= result }
+  claim result == no_saving or @tops_a_group(result)
 
-// Passes on each desk that has the highest saving, which is given.
-pub inline fn Peaks.each_with(self, highest: i32, visit: fn(Size)) {
-  for group, saving in @by_group {
-    if saving != highest { continue }
-    var found: u64 = 0
-    for k in 0..group_size {
-      found |= if @by_desk[group][k] == highest { u64(1) << k } else { 0 }
-    }
+  highest_of(@by_group)
+}
 
-    while found != 0 {
-      visit(group * group_size + found.trailing_zeros())
-      found &= found - 1
-    }
+pub spec fn Peaks.tops_a_group(self, saving: i32) -> Bool {
+  saving != no_saving and @by_group.has(saving)
+}
+
+// Returns the first desk from `start` on that has the highest saving, which is given.
+pub inline fn Peaks.next_with(self, highest: i32, start: Size) -> Size? {
+  claim if result is some(desk) {
+    @at(desk) == highest
+  } else {
+    start > 0 or not @tops_a_group(highest)
   }
+
+  for group in start / group_size..@by_group.size {
+    invariant start > 0
+      or highest == no_saving
+      or every done in 0..group { @by_group[done] != highest }
+
+    if @by_group[group] != highest { continue }
+    var found = masks.bitmask_x64(k => @by_desk[group][k] == highest)
+    if start > group * group_size { found &= u64.max_value() <<% (start % group_size) }
+    if found != 0 { return group * group_size + masks.first_set_bit(found) }
+  }
+
+  none
 }
 
 inline fn highest_of(savings: [i32]) -> i32 {
+  claim is_highest(savings, result)
+
   var highest = no_saving
   for saving in savings { highest = max(highest, saving) }
   highest

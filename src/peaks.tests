@@ -8,8 +8,12 @@ test "the highest saving, and the desks that have it, are those of a plain list"
     peaks.set(desk, plain[desk])
     expect peaks.highest() == plain.max()
 
-    var found = List<Int>()
-    peaks.each_with(peaks.highest(), other => found.push(other))
+    var found = List<Int>(), start: Size = 0
+    while peaks.next_with(peaks.highest(), start) is some(other) {
+      found.push(other)
+      start = other + 1
+    }
+
     expect found == List.filled_by(200, n => n).filter(n => plain[n] == peaks.highest())
   }
 }

@@ -340,12 +340,21 @@ inline fn Board.set_peak(edit self, swap: Swap) {
 inline fn no_swap(desk: Size) -> Swap { Swap { a: desk, b: desk, saving: no_saving } }
 
 inline fn Board.first_peak(self, plan: Plan, least: Int) -> Swap? {
+  claim every desk: Size {
+    @peaks.at(desk) <= if result is some(first) { first.saving } else { max(least - 1, no_saving) }
+  }
+
+  claim if result is some(first) { first.saving >= least }
+
   highest = @peaks.highest()
   if highest < least or highest == no_saving { return none }
-  var first = no_swap(0)
-  @peaks.each_with(highest, desk => {
+  var first = no_swap(0), start: Size = 0
+  while @peaks.next_with(highest, start) is some(desk) {
+    invariant first.saving == if start == 0 { no_saving } else { highest }
+
     if @beats(plan, @peak(desk), first) { first = @peak(desk) }
-  })
+    start = desk + 1
+  }
 
   first
 }
