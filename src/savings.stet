@@ -7,15 +7,18 @@
 // So every swap is *covered*: it's held, or it doesn't beat the peak of one of its two
 // desks. If the first peak of all is a swap that still saves that much, no
 // other can be better.
+part proofs/boards
+
 import parallel
 import ./all_swaps { no_saving }
 import ./bans { Bans }
-import ./costs { Costs, Seat, Standing, saving_from_gains, sitter_at }
+import ./costs { Costs, Seat, Standing, saving_fits, saving_from_gains, sitter_at, standing_at }
+import ./hope_table { HopeTable }
 import ./hopes { Hopes, Judge, Scan, saving_of }
 import ./office { Office }
 import ./packs { Packs }
 import ./peaks { Peaks }
-import ./plan { Plan, is_swap }
+import ./plan { Plan, is_swap, swapped }
 import ./walking { true_saving }
 
 pub data Swap { a: Size, b: Size, saving: Int }
@@ -87,18 +90,6 @@ spec fn may_go(plan: Plan, from: Int, to: Int) -> Bool {
 spec fn extra_mover(plan: Plan, from: Int, to: Int) -> Int {
   person = plan.office.people.get(sitter_at(plan, from)) else return 0
   Int(to != person.desk) - Int(from != person.desk)
-}
-
-// The swap is held with its saving, and is either still banned or about to be released.
-spec fn is_held(plan: Plan, bans: Bans, held: [Held], a: Size, b: Size) -> Bool {
-  any entry in held { entry.is_for(plan, bans, a, b) }
-}
-
-spec fn Held.is_for(self, plan: Plan, bans: Bans, a: Size, b: Size) -> Bool {
-  @swap.a == a
-    and @swap.b == b
-    and @swap.saving == saving_of(plan, a, b)
-    and bans.last_until(plan, a, b, @last_step)
 }
 
 // `office` is the plan's.
@@ -216,18 +207,22 @@ inline fn Board.catch_up(
   edit scorers: [Scorer],
 ) {
   proved require are_for(plan, costs, hopes), are_clear(scorers)
-  claim are_for(plan, costs, hopes), are_clear(scorers)
+  claim are_for(plan, costs, hopes), are_clear(scorers), @extra == old @extra, @changed.size == 0
+  claim if (old self).is_ready(plan, bans) { @is_ready(plan, bans) }
 
   if @changed.is_empty() { return }
   var desks = replace(edit @changed, [])
-  for desk in desks {
-    invariant are_for(plan, costs, hopes), are_clear(scorers)
+  for n, desk in desks {
+    invariant are_for(plan, costs, hopes), are_clear(scorers), @extra == old @extra
+    invariant if (old self).is_ready(plan, bans) {
+      @covers_all(plan, bans, desks[n..]) and @marks_only(desks[n..])
+    }
 
     @is_changed[desk] = false
     if @extra < 0 {
       @score_again(plan, bans, costs, edit hopes, desk, edit scorers[0])
     } else {
-      @set_bound(costs, hopes, desk)
+      @set_bound(proof_only(bans), costs, hopes, desk)
     }
   }
 
@@ -242,16 +237,6 @@ inline fn Board.catch_up(
   @changed = desks
 }
 
-spec fn are_for(plan: Plan, costs: Costs, hopes: Hopes) -> Bool {
-  identical(costs.plan, plan) and identical(hopes.table.plan, plan)
-}
-
-spec fn Scorer.is_clear(self) -> Bool { @scan.is_clear() and @peaks.size == 0 }
-
-spec fn are_clear(scorers: [Scorer]) -> Bool {
-  every scorer in scorers { scorer.is_clear() }
-}
-
 inline fn Board.score_again(
   edit self,
   plan: Plan,
@@ -263,9 +248,10 @@ inline fn Board.score_again(
 ) {
   proved require are_for(plan, costs, hopes), scorer.is_clear()
   claim are_for(plan, costs, hopes), scorer.is_clear()
+  claim @keeps_cover(old self, plan, bans), @covers_desk(plan, bans, desk)
 
   @score(plan, bans, costs, hopes, desk, edit scorer)
-  @take_in(edit scorer, edit hopes)
+  @take_in(costs.plan, proof_only(bans), edit scorer, edit hopes)
 }
 
 fn Board.score_on_cores(
@@ -278,22 +264,22 @@ fn Board.score_on_cores(
   edit scorers: [Scorer],
 ) {
   proved require are_for(plan, costs, hopes), are_clear(scorers)
-  claim are_for(plan, costs, hopes), are_clear(scorers)
+  claim are_for(plan, costs, hopes), are_clear(scorers), @keeps_cover(old self, plan, bans)
 
   parallel.each_index(scorers.size, n => {
-    invariant every scorer in scorers { scorer.scan.is_for(hopes.table) }
+    invariant every scorer in scorers { scorer.is_sound(plan, bans, @extra, hopes.table) }
 
     share = desks[n * desks.size / scorer_count..(n + 1) * desks.size / scorer_count]
     @score_all(plan, bans, costs, hopes, share, edit scorers[n])
   })
 
   for n in 0..scorers.size {
-    invariant identical(hopes.table, old hopes.table)
+    invariant identical(hopes.table, old hopes.table), @keeps_cover(old self, plan, bans)
     invariant every at, scorer in scorers {
-      if at < n { scorer.is_clear() } else { scorer.scan.is_for(hopes.table) }
+      if at < n { scorer.is_clear() } else { scorer.is_sound(plan, bans, @extra, hopes.table) }
     }
 
-    @take_in(edit scorers[n], edit hopes)
+    @take_in(costs.plan, proof_only(bans), edit scorers[n], edit hopes)
   }
 }
 
@@ -306,8 +292,8 @@ inline fn Board.score_all(
   desks: [u32],
   edit scorer: Scorer,
 ) {
-  proved require are_for(plan, costs, hopes), scorer.scan.is_for(hopes.table)
-  claim scorer.scan.is_for(hopes.table)
+  proved require are_for(plan, costs, hopes), scorer.is_sound(plan, bans, @extra, hopes.table)
+  claim scorer.is_sound(plan, bans, @extra, hopes.table)
 
   for desk in desks { @score(plan, bans, costs, hopes, desk, edit scorer) }
 }
@@ -379,7 +365,12 @@ fn first_desk_of_occupant(plan: Plan, desk: Size) -> Size? {
 
 // Hands each swap whose ban has run out back to its desk.
 inline fn Board.release(edit self, plan: Plan, bans: Bans) {
+  claim @keeps_cover(old self, plan, bans), every entry in @held { entry.last_step >= bans.step }
+
   for at in reverse 0..@held.size {
+    invariant @keeps_cover(old self, plan, bans)
+    invariant every later in at..@held.size { @held[later].last_step >= bans.step }
+
     if @held[at].last_step >= bans.step { continue }
     swap = @held.swap_remove(at).swap
     if @beats(plan, swap, @peak(swap.a)) { @set_peak(swap) }
@@ -409,8 +400,15 @@ inline fn Board.partner_standing(self, seat: Seat) -> Standing? {
   }
 }
 
-inline fn Board.set_bound(edit self, costs: Costs, hopes: Hopes, desk: Size) {
-  proved require identical(hopes.table.plan, costs.plan)
+inline fn Board.set_bound(
+  edit self,
+  bans: ProofOnly<Bans>,
+  costs: Costs,
+  hopes: Hopes,
+  desk: Size,
+) {
+  proved require identical(hopes.table.plan, costs.plan), @extra >= 0
+  claim @keeps_cover(old self, costs.plan, bans), @covers_desk(costs.plan, bans, desk)
 
   seat = costs.seats[desk]
   standing = @partner_standing(seat) else return @set_peak(no_swap(desk))
@@ -427,10 +425,8 @@ inline fn Board.score(
   desk: Size,
   edit scorer: Scorer,
 ) {
-  proved require identical(costs.plan, plan),
-    identical(hopes.table.plan, plan),
-    scorer.scan.is_for(hopes.table)
-  claim scorer.scan.is_for(hopes.table)
+  proved require are_for(plan, costs, hopes), scorer.is_sound(plan, bans, @extra, hopes.table)
+  claim scorer.is_sound(plan, bans, @extra, hopes.table), scorer.peaks.last()?.a == desk
 
   peak = if @extra < 0 {
     @way_back(plan, bans, costs, desk, edit scorer.held)
@@ -441,12 +437,30 @@ inline fn Board.score(
   scorer.peaks.push(peak)
 }
 
-inline fn Board.take_in(edit self, edit scorer: Scorer, edit hopes: Hopes) {
-  proved require scorer.scan.is_for(hopes.table)
-  claim identical(hopes.table, old hopes.table), scorer.is_clear()
+inline fn Board.take_in(
+  edit self,
+  plan: ProofOnly<Plan>,
+  bans: ProofOnly<Bans>,
+  edit scorer: Scorer,
+  edit hopes: Hopes,
+) {
+  proved require scorer.is_sound(plan, bans, @extra, hopes.table)
+  claim identical(hopes.table, old hopes.table),
+    scorer.is_clear(),
+    @keeps_cover(old self, plan, bans)
+  claim every peak in old scorer.peaks { @covers_desk(plan, bans, peak.a) }
 
-  while scorer.peaks.pop() is some(peak) { @set_peak(peak) }
-  while scorer.held.pop() is some(held) { @held.push(held) }
+  @held.extend(scorer.held)
+  prove every peak in scorer.peaks { is_peak(plan, bans, @extra, @held, peak) }
+  for n, peak in scorer.peaks {
+    invariant @keeps_cover(old self, plan, bans),
+      every done in scorer.peaks[..n] { @covers_desk(plan, bans, done.a) }
+
+    @set_peak(peak)
+  }
+
+  scorer.held.clear()
+  scorer.peaks.clear()
   hopes.tighten(edit scorer.scan)
 }
 
@@ -459,6 +473,9 @@ inline fn Board.way_back(
   a: Size,
   edit held: List<Held>,
 ) -> Swap {
+  proved require identical(costs.plan, plan), @extra < 0
+  claim result.a == a, is_peak(plan, bans, @extra, held, result), (old held).is_prefix_of(held)
+
   b = first_desk_of_occupant(plan, a) else return no_swap(a)
   if a == b or plan.extra_movers(a, b) != @extra { return no_swap(a) }
   swap = Swap { a, b, saving: costs.saving(a, b) }
@@ -474,11 +491,12 @@ simd fn Board.best_swap(
   a: Size,
   edit scorer: Scorer,
 ) -> Swap {
-  proved require identical(costs.plan, plan),
-    identical(hopes.table.plan, plan),
-    scorer.scan.is_for(hopes.table)
+  proved require are_for(plan, costs, hopes), scorer.scan.is_for(hopes.table)
   proved require @extra >= 0
-  claim scorer.scan.is_for(hopes.table)
+  claim scorer.scan.is_for(hopes.table),
+    scorer.peaks == old scorer.peaks,
+    (old scorer.held).is_prefix_of(scorer.held)
+  claim result.a == a, is_peak(plan, bans, @extra, scorer.held, result)
 
   standing = @partner_standing(costs.seats[a]) else return no_swap(a)
 
