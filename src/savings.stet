@@ -7,14 +7,16 @@
 // So every swap is *covered*: it's held, or it doesn't beat the peak of one of its two
 // desks. If the first peak of all is a swap that still saves that much, no
 // other can be better.
-part proofs/boards
+part proofs/boards, proofs/savings
 
 import parallel
 import ./all_swaps { no_saving }
 import ./bans { Bans }
-import ./costs { Costs, Seat, Standing, saving_fits, saving_from_gains, sitter_at, standing_at }
+import ./costs {
+  Costs, Seat, Standing, saving_fits, saving_from_gains, sitter_at, standing_at, swap_moves_sitters,
+}
 import ./hope_table { HopeTable }
-import ./hopes { Hopes, Judge, Scan, saving_of }
+import ./hopes { Hopes, Judge, Scan, keeps_other_savings, saving_of }
 import ./office { Office }
 import ./packs { Packs }
 import ./peaks { Peaks }
@@ -41,9 +43,16 @@ pub type Savings {
 }
   claim identical(@hopes.table.plan, @costs.plan)
   claim are_clear(@scorers)
+  claim every n, board in @boards { board.extra == n - 2 }
+  claim are_first_owners(@costs.office, @first_owner)
 
 // The plan that these are the savings of.
 pub spec fn Savings.plan(self) -> Plan { @costs.plan }
+
+// Whether every swap is covered, under these bans.
+pub spec fn Savings.cover_all(self, bans: Bans) -> Bool {
+  every board in @boards { board.is_ready(@costs.plan, bans) }
+}
 
 // What one thread has found by scoring some desks' swaps, until the board takes it in.
 type Scorer { scan: Scan = Scan(), peaks: List<Swap> = [], held: List<Held> = [] }
@@ -96,28 +105,13 @@ spec fn extra_mover(plan: Plan, from: Int, to: Int) -> Int {
 pub fn Savings.new(office: Office, plan: Plan) -> Savings {
   from office
   proved require identical(office, plan.office)
-  claim identical(result.plan(), plan)
+  claim identical(result.plan(), plan), every bans: Bans { result.cover_all(bans) }
 
   costs = Costs(office, plan)
-  desk_count = costs.seats.size
-  var boards = List.filled_by(5, n => Board {
-    extra: n - 2,
-    peaks: Peaks(desk_count),
-    partners: List.filled_by(desk_count, desk => u32(desk)),
-    is_changed: List.filled(desk_count, false),
-  })
-
   packs = Packs(costs)
-  for desk, peaks in all_swaps.peaks(plan, costs, packs) {
-    standing = costs.seats[desk].standing
-    if standing is :fixed { continue }
-    for other, peak in peaks { boards[2 + Int(standing) + other].peaks.set(desk, peak) }
-    if standing is :unsettled {
-      for edit board in boards[..2] { board.note_change(desk) }
-    }
-  }
-
-  var first_owner = List<u32?>.filled(desk_count, none)
+  peaks = all_swaps.peaks(plan, costs, packs)
+  boards = List.filled_by(5, n => Board(n - 2, costs, peaks))
+  var first_owner = List<u32?>.filled(costs.seats.size, none)
   for p, person in office.people { first_owner[person.desk] = u32(p) }
   Savings {
     hopes: Hopes(costs, packs),
@@ -128,31 +122,91 @@ pub fn Savings.new(office: Office, plan: Plan) -> Savings {
   }
 }
 
+fn Board.new(extra: Extra, costs: Costs, found: [all_swaps.Peaks]) -> Board {
+  proved require are_all_peaks(costs.plan, found)
+  claim result.extra == extra, every bans: Bans { result.is_ready(costs.plan, bans) }
+
+  var board = Board {
+    extra,
+    peaks: Peaks(found.size),
+    partners: List.filled_by(found.size, desk => u32(desk)),
+    is_changed: List.filled(found.size, false),
+  }
+
+  for desk, seat in costs.seats {
+    invariant board.marks_only(board.changed),
+      every done in 0..desk { board.has_first_peak(costs.plan, done, found[done]) }
+
+    if board.partner_standing(seat) is some(standing) {
+      board.peaks.set(desk, found[desk][Int(standing)])
+    }
+
+    if extra < 0 and seat.standing is :unsettled { board.note_change(desk) }
+  }
+
+  prove every bans: Bans { board.is_ready(costs.plan, bans) } by {
+    first_peaks_cover_all(board, costs.plan, bans, found)
+  }
+
+  board
+}
+
 // Brings the savings up to date, once `plan` has swapped desks `a` and `b`.
 pub fn Savings.follow_swap(edit self, plan: Plan, a: Size, b: Size) {
   proved require is_swap(@plan(), plan, a, b)
   claim identical(@plan(), plan)
+  claim every bans: Bans {
+    if (old self).cover_all(bans) { @cover_all(bans) }
+  }
 
+  spec earlier = @costs.plan
   before = [(a, @costs.seats[a]), (b, @costs.seats[b])]
   @costs.follow_swap(plan, a, b)
-  edit boards = @boards[..]
-  (seats, first_owner) = (@costs.seats[..], @first_owner[..])
-  for desk in @hopes.follow_swap(plan, @costs, before) {
-    if seats[desk].standing is :settled and desk != a and desk != b {
-      for edit board in boards[3..] { board.note_change(desk) }
+  changed = @hopes.follow_swap(plan, @costs, before)
+  for n in 0..@boards.size {
+    invariant every at, board in @boards {
+      if at < n {
+        board.stays_ready((old @boards)[at], earlier, plan)
+      } else {
+        identical(board, (old @boards)[at])
+      }
+    }
+
+    @boards[n].note_changes(plan, @costs, @first_owner, a, b, changed)
+    proof noting_keeps_cover((old @boards)[n], @boards[n], earlier, plan, a, b, changed)
+  }
+}
+
+// Marks the peaks that the swap of desks `a` and `b` has put out of date.
+inline fn Board.note_changes(
+  edit self,
+  plan: Plan,
+  costs: Costs,
+  first_owner: [u32?],
+  a: Size,
+  b: Size,
+  changed: [Size],
+) {
+  proved require identical(costs.plan, plan), are_first_owners(plan.office, first_owner)
+  claim @marks_more(old self), every desk in changed { @has_noted(plan, a, b, desk) }
+
+  for n, desk in changed {
+    invariant @marks_more(old self), every done in changed[..n] { @has_noted(plan, a, b, done) }
+
+    if @extra < 1 and costs.seats[desk].standing is :settled and desk != a and desk != b {
       continue
     }
 
-    for edit board in boards { board.note_change(desk) }
+    @note_change(desk)
 
     // Whoever started at this desk would swap with its occupant to go back.
-    if first_owner[desk] is some(person) {
-      for edit board in boards[..2] { board.note_change(plan.desk_of[person]) }
-    }
+    if @extra < 0 and first_owner[desk] is some(person) { @note_change(plan.desk_of[person]) }
   }
 }
 
 inline fn Board.note_change(edit self, desk: Size) {
+  claim @marks_more(old self), @is_marked(desk)
+
   if not replace(edit @is_changed[desk], true) { @changed.push(u32(desk)) }
 }
 
@@ -169,13 +223,33 @@ pub simd fn Savings.best(
 ) -> Swap? {
   proved require identical(@plan(), plan)
   claim identical(@plan(), plan)
-  claim if result is some(swap) { swap.is_exact(plan) }
+  claim if result is some(swap) { swap.is_exact(plan) and swap.saving >= least }
+
+  // No bound hides a better swap.
+  proved require @cover_all(bans)
+  claim @cover_all(bans)
+  claim every a: Size {
+    every b: Size {
+      if is_open(plan, bans, extra, least, record, a, b) { is_no_better(plan, a, b, result) }
+    }
+  }
 
   edit board = @boards[extra + 2]
   board.catch_up(plan, bans, @costs, edit @hopes, least, edit @scorers)
+  spec caught_up = board
   board.release(plan, bans)
   var best: Swap? = none
   while best is none and board.first_peak(plan, least) is some(peak) {
+    invariant are_for(plan, @costs, @hopes),
+      are_clear(@scorers),
+      board.keeps_cover(caught_up, plan, bans)
+    invariant every entry in board.held { entry.last_step >= bans.step }
+    invariant if best is some(swap) {
+      swap.is_exact(plan)
+        and swap.saving >= least
+        and every desk: Size { board.peaks.at(desk) <= swap.saving }
+    }
+
     if board.is_current(plan, @costs, peak) and bans.end(plan, peak.a, peak.b) is none {
       best = peak
     } else {
@@ -186,10 +260,50 @@ pub simd fn Savings.best(
   board.lowest_asked = min(board.lowest_asked, best?.saving else max(least, no_saving))
 
   // This comes last, since scoring a desk's swaps can hold some.
-  for Held { swap, .. } in board.held {
+  board.with_held(plan, @costs, least, record, best)
+}
+
+// Whether `Savings.best` has to take a swap into account.
+pub spec fn is_open(
+  plan: Plan,
+  bans: Bans,
+  extra: Int,
+  least: Int,
+  record: Int,
+  a: Size,
+  b: Size,
+) -> Bool {
+  saving = saving_of(plan, a, b)
+  is_listed(plan, extra, a, b)
+    and saving >= least
+    and (saving > record or bans.last_step(plan, a, b) < bans.step)
+}
+
+pub spec fn is_no_better(plan: Plan, a: Size, b: Size, found: Swap?) -> Bool {
+  found is some(swap) and saving_of(plan, a, b) <= swap.saving
+}
+
+// Returns the best of a swap that's been found, and the held ones that save more than `record`.
+inline fn Board.with_held(
+  self,
+  plan: Plan,
+  costs: Costs,
+  least: Int,
+  record: Int,
+  found: Swap?,
+) -> Swap? {
+  proved require identical(costs.plan, plan)
+  claim improves_on(plan, least, found, result)
+  claim every entry in @held { @has_weighed(plan, least, record, entry.swap, result) }
+
+  var best = found
+  for n, Held { swap, .. } in @held {
+    invariant improves_on(plan, least, found, best)
+    invariant every done in @held[..n] { @has_weighed(plan, least, record, done.swap, best) }
+
     if swap.saving <= record or swap.saving < least { continue }
-    if best is some(other) and not board.beats(plan, swap, other) { continue }
-    if board.is_current(plan, @costs, swap) { best = swap }
+    if best is some(other) and not @beats(plan, swap, other) { continue }
+    if @is_current(plan, costs, swap) { best = swap }
   }
 
   best
@@ -249,6 +363,7 @@ inline fn Board.score_again(
   proved require are_for(plan, costs, hopes), scorer.is_clear()
   claim are_for(plan, costs, hopes), scorer.is_clear()
   claim @keeps_cover(old self, plan, bans), @covers_desk(plan, bans, desk)
+  claim holds_more(bans, old @held, @held)
 
   @score(plan, bans, costs, hopes, desk, edit scorer)
   @take_in(costs.plan, proof_only(bans), edit scorer, edit hopes)
@@ -347,6 +462,10 @@ inline fn Board.first_peak(self, plan: Plan, least: Int) -> Swap? {
 
 // Whether a swap that was once on this board still belongs there, with the same saving.
 fn Board.is_current(self, plan: Plan, costs: Costs, swap: Swap) -> Bool {
+  proved require identical(costs.plan, plan)
+  claim if result { swap.is_exact(plan) }
+  claim if is_listed(plan, @extra, swap.a, swap.b) and swap.is_exact(plan) { result }
+
   swap.a != swap.b
     and (@extra >= 0 or first_desk_of_occupant(plan, swap.a) == swap.b)
     and @admits(plan, swap)
@@ -379,7 +498,7 @@ inline fn Board.release(edit self, plan: Plan, bans: Bans) {
 
 // Returns true if the swap belongs on this board and isn't banned. A banned one is held.
 fn Board.accept(self, plan: Plan, bans: Bans, swap: Swap, edit held: List<Held>) -> Bool {
-  claim (old held).is_prefix_of(held)
+  claim holds_more(bans, old held, held)
   claim if is_listed(plan, @extra, swap.a, swap.b) and swap.is_exact(plan) {
     result or is_held(plan, bans, held, swap.a, swap.b)
   }
@@ -449,6 +568,7 @@ inline fn Board.take_in(
     scorer.is_clear(),
     @keeps_cover(old self, plan, bans)
   claim every peak in old scorer.peaks { @covers_desk(plan, bans, peak.a) }
+  claim holds_more(bans, old @held, @held)
 
   @held.extend(scorer.held)
   prove every peak in scorer.peaks { is_peak(plan, bans, @extra, @held, peak) }
@@ -474,7 +594,7 @@ inline fn Board.way_back(
   edit held: List<Held>,
 ) -> Swap {
   proved require identical(costs.plan, plan), @extra < 0
-  claim result.a == a, is_peak(plan, bans, @extra, held, result), (old held).is_prefix_of(held)
+  claim result.a == a, is_peak(plan, bans, @extra, held, result), holds_more(bans, old held, held)
 
   b = first_desk_of_occupant(plan, a) else return no_swap(a)
   if a == b or plan.extra_movers(a, b) != @extra { return no_swap(a) }
@@ -495,7 +615,7 @@ simd fn Board.best_swap(
   proved require @extra >= 0
   claim scorer.scan.is_for(hopes.table),
     scorer.peaks == old scorer.peaks,
-    (old scorer.held).is_prefix_of(scorer.held)
+    holds_more(bans, old scorer.held, scorer.held)
   claim result.a == a, is_peak(plan, bans, @extra, scorer.held, result)
 
   standing = @partner_standing(costs.seats[a]) else return no_swap(a)
@@ -541,7 +661,7 @@ Contest is Judge {
       and @board.extra == earlier.board.extra
       and @best.a == earlier.best.a
       and @best.saving >= earlier.best.saving
-      and earlier.held.is_prefix_of(@held)
+      and holds_more(@bans, earlier.held, @held)
   }
 
   inline fn least(self) -> Int { @best.saving }

@@ -3,7 +3,7 @@
 import random
 import ./bans { Bans }
 import ./plan { Plan, is_swap }
-import ./savings { Savings, Swap }
+import ./savings { Savings, Swap, later_bans_keep_cover }
 import ./walking { all_walking }
 
 // Someone who leaves a desk is kept from it for between this many steps and twice as many.
@@ -29,17 +29,21 @@ pub fn improve(take start: Plan, patience: Patience, seed: Int) -> Improvement {
   var bans = Bans(), rng = random.new(seed), steps_in_vain = 0
   while steps_in_vain < patience {
     invariant identical(savings.plan(), plan), identical(plan.office, office), best.follows(plan)
+    invariant savings.cover_all(bans)
     invariant saving == all_walking(office, old start.desk_of) - all_walking(office, plan.desk_of)
     invariant best.saving
       == all_walking(office, old start.desk_of) - all_walking(office, best.desk_of)
 
     steps_in_vain += 1
+    spec earlier_bans = bans
     bans.step += 1
+    proof later_bans_keep_cover(savings, earlier_bans, bans)
 
     // A ban is lifted for a swap that leads to the best plan yet.
     swap = choose(plan, bans, best.saving - saving, edit savings, edit rng) else continue
-    spec before = plan
+    spec (before, bans_before) = (plan, bans)
     bans.add(plan, swap.a, swap.b, ban_steps + rng.below(ban_steps))
+    proof later_bans_keep_cover(savings, bans_before, bans)
     make(edit plan, swap)
     savings.follow_swap(plan, swap.a, swap.b)
     saving += swap.saving
@@ -103,8 +107,8 @@ fn choose(
   edit savings: Savings,
   edit rng: random.Rng,
 ) -> Swap? {
-  proved require identical(savings.plan(), plan)
-  claim identical(savings.plan(), plan)
+  proved require identical(savings.plan(), plan), savings.cover_all(bans)
+  claim identical(savings.plan(), plan), savings.cover_all(bans)
   claim if result is some(swap) { swap.is_exact(plan) }
 
   most_extra = min(2, plan.limit - plan.moved)

@@ -5,7 +5,7 @@ spec fn are_for(plan: Plan, costs: Costs, hopes: Hopes) -> Bool {
   identical(costs.plan, plan) and identical(hopes.table.plan, plan)
 }
 
-spec fn Scorer.is_clear(self) -> Bool { @scan.is_clear() and @peaks.size == 0 }
+spec fn Scorer.is_clear(self) -> Bool { @scan.is_clear() and @peaks.size == 0 and @held.size == 0 }
 
 spec fn are_clear(scorers: [Scorer]) -> Bool {
   every scorer in scorers { scorer.is_clear() }
@@ -33,16 +33,18 @@ spec fn Board.covers_desk(self, plan: Plan, bans: Bans, a: Size) -> Bool {
   }
 }
 
-// Each swap is covered from one of its two desks, or that desk is one of the `stale` ones. A way
+// The swap is covered from one of its two desks, or that desk is one of the `stale` ones. A way
 // back has to be covered from the desk that's left.
+spec fn Board.covers_swap(self, plan: Plan, bans: Bans, stale: [u32], a: Size, b: Size) -> Bool {
+  is_among(stale, a)
+    or @covers(plan, bans, a, b)
+    or (@extra >= 0 and (is_among(stale, b) or @covers(plan, bans, b, a)))
+}
+
 spec fn Board.covers_all(self, plan: Plan, bans: Bans, stale: [u32]) -> Bool {
   every a: Size {
     every b: Size {
-      if is_listed(plan, @extra, a, b) {
-        is_among(stale, a)
-          or @covers(plan, bans, a, b)
-          or (@extra >= 0 and (is_among(stale, b) or @covers(plan, bans, b, a)))
-      }
+      if is_listed(plan, @extra, a, b) { @covers_swap(plan, bans, stale, a, b) }
     }
   }
 }
@@ -83,7 +85,15 @@ spec fn is_peak(plan: Plan, bans: Bans, extra: Int, held: [Held], peak: Swap) ->
 }
 
 spec fn Scorer.is_sound(self, plan: Plan, bans: Bans, extra: Int, table: HopeTable) -> Bool {
-  @scan.is_for(table) and every peak in @peaks { is_peak(plan, bans, extra, @held, peak) }
+  @scan.is_for(table)
+    and holds_more(bans, [], @held)
+    and every peak in @peaks { is_peak(plan, bans, extra, @held, peak) }
+}
+
+// Nothing has been dropped, and the bans of any swaps that have been added haven't run out.
+spec fn holds_more(bans: Bans, before: [Held], after: [Held]) -> Bool {
+  before.is_prefix_of(after)
+    and every at in before.size..after.size { after[at].last_step >= bans.step }
 }
 
 proof fn listed_swap(plan: Plan, extra: Int, a: Size, b: Size) {
