@@ -124,7 +124,7 @@ pub spec fn is_swap(before: Plan, after: Plan, a: Size, b: Size) -> Bool {
     and after.desk_of == swapped(before.desk_of, a, b)
 }
 
-proof fn one_move(office: Office, desk_of: [Size], person: Size, to: Size) {
+pub proof fn one_move(office: Office, desk_of: [Size], person: Size, to: Size) {
   require desk_of.size == office.people.size, person < desk_of.size
   claim movers(office, desk_of.with_item_at(person, to)) - movers(office, desk_of)
     == Int(to != office.people[person].desk) - Int(desk_of[person] != office.people[person].desk)

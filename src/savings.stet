@@ -20,7 +20,7 @@ import ./hopes { Hopes, Judge, Scan, keeps_other_savings, saving_of }
 import ./office { Office }
 import ./packs { Packs }
 import ./peaks { Peaks }
-import ./plan { Plan, is_swap, swapped }
+import ./plan { Plan, is_swap, keeps_rules, one_move, swapped }
 import ./walking { true_saving }
 
 pub data Swap { a: Size, b: Size, saving: Int }

@@ -185,3 +185,25 @@ spec fn Board.has_weighed(
     is_no_better(plan, swap.a, swap.b, best)
   }
 }
+
+// The boards leave out no swap that keeps the rules and makes a difference.
+pub proof fn allowed_swap_is_listed(plan: Plan, a: Size, b: Size) {
+  require a != b, max(a, b) < plan.occupant.size, saving_of(plan, a, b) != 0
+  require keeps_rules(plan.office, plan.limit, swapped(plan.desk_of, a, b))
+
+  spec extra = extra_mover(plan, a, b) + extra_mover(plan, b, a)
+  claim -2 <= extra <= min(2, plan.limit - plan.moved),
+    saving_of(plan, a, b) == saving_of(plan, b, a)
+  claim is_listed(plan, extra, a, b) or is_listed(plan, extra, b, a)
+
+  halfway = if plan.occupant[a] is some(person) {
+    plan.desk_of.with_item_at(person, b)
+  } else {
+    plan.desk_of[..]
+  }
+
+  after = if plan.occupant[b] is some(person) { halfway.with_item_at(person, a) } else { halfway }
+  if plan.occupant[a] is some(person) { one_move(plan.office, plan.desk_of, person, b) }
+  if plan.occupant[b] is some(person) { one_move(plan.office, halfway, person, a) }
+  prove after == swapped(plan.desk_of, a, b), after == swapped(plan.desk_of, b, a)
+}
