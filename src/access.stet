@@ -74,6 +74,7 @@ type Tariff {
   walking_price: Int,
   most_walking: Int,  // The furthest that anyone would walk in all, from any desk.
 }
+  claim costs.are_hubs(@office, @first_desks, @first_hubs)
 
 fn Tariff.new(office: Office) -> Tariff {
   count = office.people.size + 1
@@ -93,6 +94,8 @@ fn Tariff.new(office: Office) -> Tariff {
 
 // Tries people in order of the most that they could walk, until nobody who's left could walk more.
 fn most_walking_from_any_desk(office: Office, desk_of: [Size], hub_of: [u32]) -> Int {
+  proved require costs.are_hubs(office, desk_of, hub_of)
+
   furthest = hub_of.map(hub => office.distances.furthest[hub])
   var bounds = Heap.of(
     List.filled_by(desk_of.size, person => {

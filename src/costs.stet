@@ -301,19 +301,46 @@ inline fn changes_from(distances: Distances, move: Move) -> List<Tile> {
 
 // Returns the whole length of the person's walks from each desk, with the spurs at both ends.
 pub fn walks(office: Office, desk_of: [Size], hub_of: [u32], person: Size) -> List<i32> {
+  proved require are_hubs(office, desk_of, hub_of)
+  claim result.size == office.desks.size
+  claim every desk, length in result {
+    length == whole_walk(office, desk_of, office.colleagues_of(person), desk)
+  }
+
   (spurs, colleagues) = (office.distances.spurs[..], office.colleagues(person))
-  by_hub = product_row(office, proof_only(desk_of), hub_of, person)
   all_trips = office.all_trips[person]
+  by_hub = product_row(office, proof_only(desk_of), hub_of, person)
   far_ends =
     i32(colleagues.sum(colleague => colleague.trips * spurs[desk_of[colleague.person]].length))
-  var lengths = spurs.map(spur => {
-    by_hub[spur.hub / lanes][spur.hub % lanes] +% all_trips *% spur.length +% far_ends
-  })
+  prove far_ends == far_spurs(office, desk_of, colleagues)
+  var lengths = List.filled(spurs.size, i32(0))
+  for desk, spur in spurs {
+    invariant every done in 0..desk {
+      lengths[done] == desk_cost(office, desk_of, person, done) + far_ends
+    }
+
+    proof cost_fits(office, desk_of, person, desk)
+    lengths[desk] = by_hub[spur.hub / lanes][spur.hub % lanes] + all_trips * spur.length + far_ends
+  }
 
   // There's no walk to someone at the same desk.
-  for colleague in colleagues {
+  for n, colleague in colleagues {
+    invariant every desk, length in lengths {
+      length
+        == desk_cost(office, desk_of, person, desk)
+          + far_ends
+          - own_spurs(office, desk_of, colleagues[..n], desk)
+    }
+
     desk = desk_of[colleague.person]
     lengths[desk] -= 2 * (colleague.trips * spurs[desk].length)
+  }
+
+  prove every desk, length in lengths {
+    length == whole_walk(office, desk_of, colleagues, desk)
+  } by {
+    cost_by_colleagues(office, desk_of, person, desk)
+    walk_in_parts(office, desk_of, colleagues, desk)
   }
 
   lengths

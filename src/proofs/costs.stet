@@ -1,7 +1,7 @@
 // What `Costs` holds, and how a move changes it.
 part of costs
 
-spec fn are_hubs(office: Office, desk_of: [Size], hub_of: [u32]) -> Bool {
+pub spec fn are_hubs(office: Office, desk_of: [Size], hub_of: [u32]) -> Bool {
   are_desks(office, desk_of)
     and hub_of.size == desk_of.size
     and every person, hub in hub_of { hub == hub_of_person(office, desk_of, person) }
@@ -240,4 +240,28 @@ pub proof fn hub_costs_fit(office: Office, desk_of: [Size], person: Int) {
   } by {
     cost_fits(office, desk_of, person, desk)
   }
+}
+
+pub spec fn whole_walk(office: Office, desk_of: [Size], colleagues: [Colleague], desk: Int) -> Int {
+  weighted(colleagues, q => office.distances.walk(desk_of.get(q) else 0, desk))
+}
+
+// The spurs at the colleagues' ends, which a cost leaves out.
+spec fn far_spurs(office: Office, desk_of: [Size], colleagues: [Colleague]) -> Int {
+  weighted(colleagues, q => office.distances.spur_at(desk_of.get(q) else 0))
+}
+
+// The way out along a desk's spur and back, for any colleague who sits there.
+spec fn own_spurs(office: Office, desk_of: [Size], colleagues: [Colleague], desk: Int) -> Int {
+  colleagues.sum(c => if (desk_of.get(c.person) else 0) == desk {
+    2 * (c.trips * office.distances.spur_at(desk))
+  } else {
+    0
+  })
+}
+
+proof fn walk_in_parts(office: Office, desk_of: [Size], colleagues: [Colleague], desk: Int) {
+  claim whole_walk(office, desk_of, colleagues, desk) + own_spurs(office, desk_of, colleagues, desk)
+    == weighted(colleagues, q => reach(office, desk_of, q, desk))
+      + far_spurs(office, desk_of, colleagues)
 }
