@@ -1,0 +1,144 @@
+// These tests go from the text of the files to the printed text, which takes in what the proofs
+// leave out: the reading, the layout, and that a run ends without a panic. What they expect is
+// worked out from the rows alone.
+import random
+import ./floor_plan { Length, Walkway, max_length }
+import ./office { Trips, Visits }
+import ./planner
+import ./reading { Files }
+import ./samples { corridor, is_legal, random_office, random_walkways, visits }
+
+// Floyd and Warshall's algorithm.
+fn all_distances(place_count: Size, walkways: [Walkway]) -> List<List<Int>> {
+  var lengths = List.filled(place_count, List.filled(place_count, 4 * max_length))
+  for place in 0..place_count { lengths[place][place] = 0 }
+  for Walkway { from, to, length } in walkways {
+    lengths[from][to] = min(lengths[from][to], Int(length))
+    lengths[to][from] = lengths[from][to]
+  }
+
+  for via in 0..place_count {
+    for a in 0..place_count {
+      for b in 0..place_count {
+        lengths[a][b] = min(lengths[a][b], lengths[a][via] + lengths[via][b])
+      }
+    }
+  }
+
+  lengths
+}
+
+fn files_for(staff: Office, walkways: [Walkway], rows: [Visits]) -> Files {
+  Files {
+    desks: "desk,features\n"
+      + staff.desks.map(desk => "{desk.name},{desk.features.join(";")}\n").join(""),
+    walkways: "from,to,metres\n"
+      + walkways.map(way => "D{way.from},D{way.to},{way.length / 10}.{way.length % 10}\n").join(""),
+    people: "person,desk,needs,fixed\n"
+      + staff.people
+        .map(who => {
+          "{who.name},D{who.desk},{who.needs.join(";")},{if who.is_fixed { "yes" } else { "no" }}\n"
+        })
+        .join(""),
+    trips: "person,colleague,trips\n"
+      + rows.map(row => "P{row.from},P{row.to},{row.trips}\n").join(""),
+  }
+}
+
+// Reads a word such as "P7", "D12" or "4,485.0" by its digits.
+fn number_in(word: Str) -> Size {
+  Size(word.bytes.filter(byte => byte.is_digit()).to_int() else panic("{word} has a number"))
+}
+
+fn expect_true_report(
+  staff: Office,
+  place_count: Size,
+  walkways: [Walkway],
+  rows: [Visits],
+  limit: Size,
+) {
+  office = reading.read_office(files_for(staff, walkways, rows))
+  text = Report(planner.new_plan(office, limit, 30, 1)).text()
+  [seating, order, summary] =
+    text.split_text("\n\n").list()[..] else panic("there are three tables")
+
+  expect seating.lines()[1..].map(line => Text(line.words().list()[0]))
+    == staff.people.map(who => who.name)
+  desk_of = seating.lines()[1..].map(line => number_in(line.words().list()[1]))
+  expect is_legal(staff, limit, desk_of)
+
+  first = staff.first_desks()
+  var sitting_at = first.map(desk => Size.of(desk))
+  for line in order.lines()[1..] {
+    match line.words().list()[..] {
+      ["Nobody", "moves."] => {}
+      [_, who, "clears", from, "and", "waits"] => go(edit sitting_at, who, number_in(from), none)
+      [_, who, "moves", "in", "at", to] => go(edit sitting_at, who, none, number_in(to))
+      [_, who, "moves", "from", from, "to", to] =>
+        go(edit sitting_at, who, number_in(from), number_in(to))
+      else => panic("{line} is a move")
+    }
+  }
+
+  expect sitting_at == desk_of.map(desk => Size.of(desk))
+
+  lengths = all_distances(place_count, walkways)
+  before = rows.sum(row => row.trips * lengths[first[row.from]][first[row.to]])
+  after = rows.sum(row => row.trips * lengths[desk_of[row.from]][desk_of[row.to]])
+  moved = List.filled_by(first.size, p => Int(first[p] != desk_of[p])).sum()
+  expect summary.lines().map(line => Int(number_in(line.words().list()[2])))
+    == [before, after, (before - after).abs(), moved]
+  expect summary.contains("Walking added") == (after > before)
+}
+
+fn go(edit sitting_at: [Size?], who: Str, from: Size?, to: Size?) {
+  expect sitting_at[number_in(who)] == from and not sitting_at.has(to)
+  sitting_at[number_in(who)] = to
+}
+
+// Only its people and desks are used. Any needs that aren't met can be, by trading desks back.
+fn random_staff(seed: Int, desk_count: Size, meets_needs: Bool) -> Office {
+  office = random_office(seed, desk_count)
+  var people = copy office.people
+  for p in 1..people.size {
+    if meets_needs or people[p - 1].is_fixed or people[p].is_fixed { continue }
+    (people[p - 1].desk, people[p].desk) = (people[p].desk, people[p - 1].desk)
+  }
+
+  corridor(people, office.desks, [])
+}
+
+// What's multiplied up until the office is as large as 32 bits allow.
+type Stretch = nothing | lengths | trips
+
+test "the printed plan keeps the rules and has the true totals, right up to the 32-bit limit" (
+  seed: Int,
+  size: u8,
+  meets_needs: Bool,
+  stretch: Stretch,
+) {
+  desk_count = 2 + size % 24
+  staff = random_staff(seed, desk_count, meets_needs)
+  count = staff.people.size
+  var rng = random.new(seed), rows = List<Visits>(), all_trips = List.filled(count, 0)
+  for _ in 0..rng.below(3 * count) {
+    (from, to, trips) = (rng.below(count), rng.below(count), rng.below(10))
+    if from == to { continue }
+    rows.push(visits(from, to, Trips(trips)))
+    for person in [from, to] { all_trips[person] += trips }
+  }
+
+  (place_count, ways) = random_walkways(edit rng, desk_count)
+  longest =
+    all_distances(place_count, ways)[..desk_count].flat_map(row => copy row[..desk_count]).max()
+  room = max_length / (max(longest else 0, 1) * max(all_trips.max() else 0, 1))
+  var walkways = ways
+  match stretch {
+    :nothing => {}
+    :lengths => for edit way in walkways { way.length = Length(min(way.length * room, max_length)) }
+    :trips => for edit row in rows { row.trips = Trips(row.trips * room) }
+  }
+
+  limit = if meets_needs { rng.below(count + 1) } else { count }
+  expect_true_report(staff, place_count, walkways, rows, limit)
+}
