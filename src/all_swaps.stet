@@ -40,12 +40,6 @@ pub fn peaks(plan: Plan, costs: Costs, packs: Packs) -> List<Peaks> {
   by_block = parallel.filled_by(count, n => score_block(plan, costs, packs, count - 1 - n))
   var found = List<Peaks>.filled(costs.seats.size, [no_saving; 2])
   for n, scores in by_block {
-    invariant every desk, known in found {
-      standing_at(plan, desk) is :fixed
-        or block_of(plan, desk) < count - n
-        or are_peaks(plan, desk, known)
-    }
-
     prove are_block_peaks(plan, count - 1 - n, scores)
     for at, (desk, best) in scores {
       invariant every other, known in found {
@@ -102,7 +96,6 @@ simd fn score_block(plan: Plan, costs: Costs, packs: Packs, block: Size) -> List
   overlaps = overlaps_by_block(plan, costs, rows)
   var unsettled_gains: Gains = [], settled_gains: Gains = []
   for other_block in 0..block + 1 {
-    invariant rows.size == first_rows.size
     invariant every n, row in rows {
       row.desk == first_rows[n].desk and row.covers(plan, other_block)
     }
@@ -110,17 +103,16 @@ simd fn score_block(plan: Plan, costs: Costs, packs: Packs, block: Size) -> List
     (unsettled, settled) =
       (packs.group(:unsettled, other_block), packs.group(:settled, other_block))
     proof group_is_for_plan(packs, plan, :unsettled, other_block, unsettled)
-    proof group_is_for_plan(packs, plan, :settled, other_block, settled)
     find_gains(costs, unsettled, block, edit unsettled_gains)
     find_gains(costs, settled, block, edit settled_gains)
 
     var left = overlaps[other_block][..]
     for number in 0..rows.size {
-      invariant rows.size == first_rows.size
       invariant every n, row in rows {
         row.desk == first_rows[n].desk and row.covers(plan, other_block + Int(n < number))
       }
 
+      // The overlaps are in the order of the rows, so each row's are at the front of what's left.
       invariant are_overlaps(plan, first_rows, other_block, left, number, first_rows.size)
 
       var row = rows[number]
@@ -172,14 +164,8 @@ fn rows_of_group(
   }
 
   group = packs.group(standing, block)
-  proof group_is_for_plan(packs, plan, standing, block, group)
   var rows = List<Row>()
   for n, pack in group {
-    invariant every row in rows { is_in_block(plan, block, row.desk) }
-    invariant every done in group[..n] {
-      every k in 0..done.count { has_row(rows, done.desks[k]) }
-    }
-
     for k in 0..pack.count {
       invariant every row in rows { is_in_block(plan, block, row.desk) }
       invariant every done in group[..n] {
@@ -200,14 +186,7 @@ inline fn find_gains(costs: Costs, group: [Pack], block: Size, edit gains: Gains
   claim are_group_gains(costs.plan, group, block, gains)
 
   gains.grow_to(group.size, [[0; lanes]; lanes])
-  for n, pack in group {
-    invariant gains.size >= group.size,
-      every done in 0..n {
-        are_gains(costs.plan, group[done], block, gains[done], group[done].count)
-      }
-
-    find_pack_gains(costs, pack, block, edit gains[n])
-  }
+  for n, pack in group { find_pack_gains(costs, pack, block, edit gains[n]) }
 }
 
 inline fn find_pack_gains(costs: Costs, pack: Pack, block: Size, edit gains: [Tile; lanes]) {
@@ -215,22 +194,10 @@ inline fn find_pack_gains(costs: Costs, pack: Pack, block: Size, edit gains: [Ti
   claim are_gains(costs.plan, pack, block, gains, pack.count)
 
   for k, desk in pack.desks[..pack.count] {
-    invariant are_gains(costs.plan, pack, block, gains, k)
-
     seat = costs.seats[desk]
     tile = costs.tile(seat.person, block)
     proof hub_costs_fit(costs.office, costs.plan.desk_of, sitter_at(costs.plan, desk))
-    proof cost_fits(costs.office, costs.plan.desk_of, sitter_at(costs.plan, desk), desk)
-    spec before = gains
-    for hub in 0..lanes {
-      invariant every h in 0..lanes {
-        every j in 0..lanes {
-          gains[h][j] == if j == k and h < hub { seat.cost -% tile[h] } else { before[h][j] }
-        }
-      }
-
-      gains[hub][k] = seat.cost -% tile[hub]
-    }
+    for hub in 0..lanes { gains[hub][k] = seat.cost -% tile[hub] }
   }
 }
 

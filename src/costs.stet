@@ -76,8 +76,6 @@ pub fn Costs.new(office: Office, plan: Plan) -> Costs {
       if known is some(row) { busy.get(row) == p }
     }
 
-    invariant every p in busy { p < person }
-
     if office.colleagues(person).size <= many_colleagues { continue }
     kept_at[person] = u32(busy.size)
     busy.push(person)
@@ -315,11 +313,6 @@ pub fn walks(office: Office, desk_of: [Size], hub_of: [u32], person: Size) -> Li
   prove far_ends == far_spurs(office, desk_of, colleagues)
   var lengths = List.filled(spurs.size, i32(0))
   for desk, spur in spurs {
-    invariant every done in 0..desk {
-      lengths[done] == desk_cost(office, desk_of, person, done) + far_ends
-    }
-
-    proof cost_fits(office, desk_of, person, desk)
     lengths[desk] = by_hub[spur.hub / lanes][spur.hub % lanes] + all_trips * spur.length + far_ends
   }
 
@@ -365,10 +358,6 @@ fn product_rows(
   width = office.distances.block_count
   var rows = List<Tile>.filled(people.size * width, [0; lanes])
   parallel.each_index(people.size, n => {
-    invariant every done in 0..n {
-      is_cost_row(office, desk_of, people[done], row_of(rows, width, done))
-    }
-
     spec before = rows
     rows.chunk(n, width).copy_from(product_row(office, desk_of, hub_of, people[n]))
     proof other_rows_stay(before, rows, width, n)

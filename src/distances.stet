@@ -153,9 +153,7 @@ fn find_longest_spurs(spurs: [Spur], edit furthest: [u32]) -> List<i32> {
   claim cover_spurs(spurs, result, furthest)
 
   var longest_spurs = List.filled(furthest.size, no_desk)
-  for desk, Spur { hub, length } in spurs {
-    invariant cover_spurs(spurs[..desk], longest_spurs, furthest)
-
+  for Spur { hub, length } in spurs {
     if longest_spurs[hub] != no_desk {
       furthest[hub] = max(furthest[hub], u32(longest_spurs[hub] + length))
     }
@@ -227,12 +225,6 @@ inline fn store_halves(walks: [Tile], stride: Size, shift: Int, edit rows: [u16]
   }
 
   for k in 0..lanes {
-    invariant every done in 0..k {
-      every hub, tile in walks {
-        cell(rows, stride, done, hub) == u16.wrap(tile[done] >> shift)
-      }
-    }
-
     edit row = rows.chunk(k, stride)[..walks.size]
     for hub, tile in walks { row[hub] = u16.wrap(tile[k] >> shift) }
   }
@@ -264,7 +256,6 @@ pub inline fn Distances.tile(self, hub: u32, block: Size) -> Tile {
 pub inline fn Distances.between_hubs(self, a: u32, b: u32) -> i32 {
   claim if max(a, b) < @block_count * lanes { result == @apart(a, b) }
 
-  prove if max(a, b) < @block_count * lanes { stored(@low, @high, @stride, a, b) == @apart(a, b) }
   at = Int(a) * @stride + b
   if @high.is_empty() { @low[at] } else { i32(@low[at]) | (i32(@high[at]) <<% 16) }
 }
@@ -364,9 +355,7 @@ fn trunk_of(desk_count: Size, place_count: Size, walkways: [Walkway]) -> Trunk {
   var spurs = List.filled_by(desk_count, desk => Spur { hub: numbers[desk] else 0, length: 0 })
   var ways = List<Walkway>()
   for n, Walkway { from, to, length } in walkways {
-    invariant spurs.size == desk_count, are_own_hubs(numbers, spurs)
     invariant every done in 0..n { is_kept(walkways[done], numbers, spurs, ways) }
-    invariant every way in ways { comes_from(walkways, numbers, way) }
 
     match (numbers[from], numbers[to]) {
       (some(a), some(b)) => ways.push(Walkway { from: a, to: b, length })
@@ -376,7 +365,6 @@ fn trunk_of(desk_count: Size, place_count: Size, walkways: [Walkway]) -> Trunk {
     }
   }
 
-  prove is_trunk(walkways, numbers, spurs, ways)
   prove every a, from in spurs {
     every b, to in spurs {
       if a != b {
@@ -487,11 +475,6 @@ simd fn find_furthest(block: Size, walks: [Tile], longest_spurs: [i32], edit fur
   }
 
   for k, spur in longest_spurs.chunk(block, lanes) {
-    invariant every lane in 0..lanes { furthest[lane] >= (old furthest)[lane] }
-    invariant every done in 0..k {
-      covers_lane(walks, longest_spurs, block * lanes + done, done, furthest[done])
-    }
-
     if spur != no_desk and longest[k] != no_desk {
       furthest[k] = max(furthest[k], u32(longest[k]) + u32(spur))
     }

@@ -107,7 +107,6 @@ inline fn set_entry(
 
   row = group_number(standing, block)
   table.chunk(row, width)[n / lanes][n % lanes] = hope
-  proof other_rows_stay(old table, table, width, row)
 }
 
 // Takes in one of a group's desks' hopes for the nth 16 blocks.

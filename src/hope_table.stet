@@ -44,13 +44,7 @@ pub fn HopeTable.new(costs: Costs) -> HopeTable {
   width = nearest.width
   var by_desk = List<Tile>.filled(costs.seats.size * width, [0; lanes])
   parallel.each_index(costs.seats.size, desk => {
-    invariant every done in 0..desk {
-      is_hope_row(costs.plan, nearest, costs.plan.desk_of, done, row_of(by_desk, width, done))
-    }
-
-    spec before = by_desk
     find_hopes(costs, nearest, desk, edit by_desk.chunk(desk, width))
-    proof other_rows_stay(before, by_desk, width, desk)
   })
 
   HopeTable { plan: costs.plan, nearest, by_desk }
@@ -61,13 +55,7 @@ simd fn find_hopes(costs: Costs, nearest: Nearest, desk: Size, edit row: [Tile])
   proved require identical(nearest.distances, costs.office.distances), row.size == nearest.width
   claim is_hope_row(plan, nearest, plan.desk_of, desk, row)
 
-  for n in 0..row.size {
-    invariant every done in 0..n {
-      is_hope_tile(plan.office, nearest, plan.desk_of, sitter_at(plan, desk), desk, done, row[done])
-    }
-
-    row[n] = find_tile(costs, nearest, desk, n)
-  }
+  for n in 0..row.size { row[n] = find_tile(costs, nearest, desk, n) }
 }
 
 inline fn find_tile(costs: Costs, nearest: Nearest, desk: Size, n: Size) -> Tile {
@@ -192,7 +180,6 @@ inline fn find_again(costs: Costs, nearest: Nearest, desk: Size, edit by_desk: [
   }
 
   find_hopes(costs, nearest, desk, edit by_desk.chunk(desk, nearest.width))
-  proof other_rows_stay(old by_desk, by_desk, nearest.width, desk)
 }
 
 // Follows one half of a swap, from desk `from` to desk `to`, in the rows of the mover's colleagues.
@@ -291,7 +278,6 @@ inline fn shift_row(
     }
 
     proof move_shifts_hopes(plan.office, nearest, move, to, person, desk)
-    prove is_hope_tile(plan.office, nearest, move.before, person, desk, n, row[n])
     row[n] = with_multiple(row[n], trips, per_trip)
   }
 }

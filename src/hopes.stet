@@ -432,7 +432,6 @@ pub simd fn Hopes.follow_swap(
   @packs.follow_swap(@table.plan, costs, before)
   changed = @table.follow_swap(plan, costs, before[0].0, before[1].0)
   for n, desk in changed {
-    invariant @packs.are_for(plan)
     invariant every other in 0..plan.occupant.size {
       changed[n..].has(other) or is_bounded(@table, @packs, @highest, other)
     }

@@ -83,7 +83,6 @@ pub fn groups(plan: Plan) -> List<Group> {
   }
 
   for first, desk in plan.desk_of {
-    invariant identical(grouping.plan, plan)
     invariant every p, to in plan.desk_of {
       was_taken[to] or grouping.is_waiting[p] == (p >= first)
     }
@@ -93,7 +92,6 @@ pub fn groups(plan: Plan) -> List<Group> {
 
   // Whoever isn't in line behind an empty desk is in a ring.
   for first in 0..people.size {
-    invariant identical(grouping.plan, plan)
     invariant every p, waits in grouping.is_waiting {
       if waits { p >= first and was_taken[plan.desk_of[p]] }
     }
@@ -133,7 +131,6 @@ fn line_behind(plan: Plan, first: Size, edit is_waiting: [Bool]) -> List<Size> {
 
   var line = List<Size>(), next: Size? = first
   while next is some(person) and is_waiting[person] {
-    invariant is_line(plan, line), every p in line { (old is_waiting)[p] }
     invariant every p, waits in is_waiting { waits == ((old is_waiting)[p] and not line.has(p)) }
     invariant if line.size == 0 {
       next == first
@@ -185,10 +182,6 @@ pub fn steps(plan: Plan) -> List<Step> {
       desk_after(plan, order, p) == desk_if_moved(plan, p, is_in_any(found[..n], p))
     }
 
-    prove every p in 0..plan.desk_of.size {
-      is_in_any(found[..n + 1], p) == (is_in_any(found[..n], p) or group.people.has(p))
-    }
-
     add_steps(plan, group, edit order)
   }
 
@@ -207,6 +200,7 @@ fn add_steps(plan: Plan, group: Group, edit order: List<Step>) {
   proof first_step(plan, order, group)
   order.push(if is_ring { :step_aside(people[0]) } else { :move(people[0]) })
   for at in 1..people.size {
+    // Everyone ahead in the line has left, so the next one's new desk is free.
     invariant is_under_way(plan, old order, group, at, order)
 
     proof next_step(plan, old order, group, at, order)

@@ -73,10 +73,6 @@ fn find_rows(distances: Distances, shortest_spurs: [Tile], width: Size) -> List<
 
   var by_hub = List<Tile>.filled(distances.hub_count() * width, [0; lanes])
   parallel.each_index(distances.hub_count(), hub => {
-    invariant every done in 0..hub {
-      is_nearest_row(distances, shortest_spurs, width, done, row_of(by_hub, width, done))
-    }
-
     spec before = by_hub
     find_nearest(distances, u32(hub), shortest_spurs, edit by_hub.chunk(hub, width))
     proof other_rows_stay(before, by_hub, width, hub)
@@ -100,15 +96,7 @@ fn find_shortest_spurs(distances: Distances) -> List<Tile> {
   claim are_shortest(distances, result)
 
   var shortest_spurs = List<Tile>.filled(distances.block_count, [max_length; lanes])
-  for desk, Spur { hub, length } in distances.spurs {
-    invariant every tile in shortest_spurs {
-      every k in 0..lanes { 0 <= tile[k] <= max_length }
-    }
-
-    invariant every done in distances.spurs[..desk] {
-      lane_at(shortest_spurs, done.hub) <= done.length
-    }
-
+  for Spur { hub, length } in distances.spurs {
     edit shortest = shortest_spurs[hub / lanes][hub % lanes]
     shortest = min(shortest, length)
   }
@@ -140,7 +128,6 @@ simd fn find_nearest(distances: Distances, hub: u32, shortest_spurs: [Tile], edi
       nearest = min(nearest, tile[k] +% spurs[k])
     }
 
-    prove is_nearest(distances, shortest_spurs, hub, block, nearest)
     row[block / lanes][block % lanes] = nearest
   }
 }

@@ -69,10 +69,6 @@ pub fn Office.new(
     fail TooManyTrips { person, name: people[person].name }
   }
 
-  prove every sum in sums { sum < 0 or sum * distances.longest <= max_length } by {
-    mul_monotonic(sum, max_trips, max(distances.longest, 1))
-  }
-
   var starts = run_ends(counts)
   var all_colleagues = fill_runs(visits, edit starts)
   merge_repeats(edit all_colleagues, edit starts)
@@ -93,13 +89,10 @@ fn add_up(visits: [List<Visits>], person_count: Size) -> (List<Int>, List<Size>)
 
   var sums = List.filled(person_count, 0), counts = List<Size>.filled(person_count, 0)
   for n, batch in visits {
-    invariant sums.size == person_count, are_totals(rows_of(visits[..n]), sums, counts)
-
     for at, row in batch {
       invariant sums.size == person_count,
         are_totals(rows_of(visits[..n]) + batch[..at], sums, counts)
 
-      proof one_more_row(visits, n, at)
       sums[row.from] += row.trips
       sums[row.to] += row.trips
       counts[row.from] += Int(row.trips > 0)
@@ -118,10 +111,7 @@ fn run_ends(counts: [Size]) -> List<Size> {
   }
 
   var ends = List<Size>(), end: Size = 0
-  for person, count in counts {
-    invariant ends.size == person, never_fall(ends), end == end_before(ends, person)
-    invariant every done, known in ends { known == end_before(ends, done) + counts[done] }
-
+  for count in counts {
     end += count
     ends.push(end)
   }
@@ -179,27 +169,17 @@ fn merge_repeats(edit colleagues: List<Colleague>, edit starts: [Size]) {
     }
 
     invariant every at in from..colleagues.size { colleagues[at] == (old colleagues)[at] }
-    invariant every at in latest_entry { at < starts[person] }
     invariant every done in 0..person {
       is_merged(run_of(old colleagues, old starts, done), run_of(colleagues, starts, done))
     }
 
-    spec (before, starts_before) = (colleagues, starts)
     to = starts[person + 1]
-    prove colleagues[from..to] == run_of(old colleagues, old starts, person)
     starts[person + 1] = merge_run(edit colleagues, from, to, starts[person], edit latest_entry)
-    prove every done in 0..person {
-      run_of(colleagues, starts, done) == run_of(before, starts_before, done)
-    }
 
     from = to
   }
 
-  spec whole = colleagues
   colleagues.truncate(starts[starts.size - 1])
-  prove every person in 0..starts.size - 1 {
-    run_of(colleagues, starts, person) == run_of(whole, starts, person)
-  }
 }
 
 // Moves the run at `from..to` down to `first` as it merges it, and returns its new end.
@@ -219,6 +199,7 @@ inline fn merge_run(
 
   var end = first
   for at in from..to {
+    // What's been merged never catches up with what's still to be read.
     invariant first <= end <= at and is_merged((old colleagues)[from..at], colleagues[first..end])
     invariant every other, colleague in colleagues {
       first <= other < end or colleague == (old colleagues)[other]

@@ -70,10 +70,6 @@ pub inline fn Peaks.next_with(self, highest: i32, start: Size) -> Size? {
   }
 
   for group in start / group_size..@by_group.size {
-    invariant start > 0
-      or highest == no_saving
-      or every done in 0..group { @by_group[done] != highest }
-
     if @by_group[group] != highest { continue }
     var found = masks.bitmask_x64(k => @by_desk[group][k] == highest)
     if start > group * group_size { found &= u64.max_value() <<% (start % group_size) }

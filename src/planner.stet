@@ -62,8 +62,6 @@ fn without_idle_moves(take plan: Plan) -> Plan {
   claim is_trimmed(old plan, result), has_no_idle_moves(result)
 
   loop {
-    invariant is_trimmed(old plan, plan)
-
     moved = plan.moved
     take_back_groups(edit plan)
     swap_people_back(edit plan)
@@ -113,7 +111,6 @@ fn take_back_unless_worse(edit plan: Plan, group: [Size], edit trial: [Size]) {
   people = plan.office.people[..]
   var going_back = List<Size>()
   for n, person in group {
-    invariant walking.are_movers(plan.office, plan.desk_of, trial, going_back)
     invariant every p, desk in trial {
       desk == if group[..n].has(p) { people[p].desk } else { plan.desk_of[p] }
     }
@@ -127,7 +124,6 @@ fn take_back_unless_worse(edit plan: Plan, group: [Size], edit trial: [Size]) {
   saving =
     walking.saved(plan.office, plan.desk_of, proof_only(trial), going_back, person => trial[person])
   if saving >= 0 and Plan.of(plan.office, plan.limit, trial) is some(other) {
-    proof if other.desk_of == plan.desk_of { same_desks_same_plan(plan, other) }
     plan = other
     return
   }

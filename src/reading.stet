@@ -67,7 +67,6 @@ fn read_people(text: Str, desk_names: Names, edit names: Names) -> List<Person> 
   people.reserve(likely_rows(text))
   names.positions.reserve(likely_rows(text))
   each_row("people.csv", text, ["person", "desk", "needs", "fixed"], cells => {
-    invariant owners.size == desk_names.positions.size
     invariant every p, person in people { person.desk < owners.size and owners[person.desk] == p }
 
     name = cells[0]

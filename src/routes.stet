@@ -39,12 +39,8 @@ pub fn Routes.new(place_count: Size, walkways: [Walkway]) -> Routes {
 
   var layout = Layout(place_count, walkways), most = 1
   while most <= max_neighbours {
-    invariant layout.walkways == walkways and layout.links.size == place_count
-
     count = layout.order.size
     for place in 0..place_count {
-      invariant layout.walkways == walkways and layout.links.size == place_count
-
       if layout.ranks[place] is none and layout.links[place].size <= most { layout.take_out(place) }
     }
 
@@ -81,10 +77,7 @@ fn Layout.new(place_count: Size, walkways: [Walkway]) -> Layout {
   claim result.walkways == walkways, result.links.size == place_count
 
   var links = List.filled(place_count, List<Link>())
-  for n, way in walkways {
-    invariant links.size == place_count, are_two_way(walkways, links)
-    invariant every done in walkways[..n] { are_linked(links, done.from, done.to, done.length) }
-
+  for way in walkways {
     Walkway { from, to, length } = way
     if from == to { continue }
     proof floor_plan.shortest_along(walkways, way)
@@ -124,8 +117,6 @@ fn bypass(edit links: [List<Link>], place: Size) {
 
   own = copy links[place]
   for n, first in own {
-    invariant is_bypassed(old links, links, place, n)
-
     spec earlier = links
     add_shortcuts(edit links[first.to], place, first, own)
     proof one_more_bypass(old links, earlier, links[first.to], place, n)
@@ -137,9 +128,7 @@ fn add_shortcuts(edit others: List<Link>, place: Size, first: Link, own: [Link])
   claim has_shortcuts(old others, others, place, first, own)
 
   others.retain(link => link.to != place)
-  for n, second in own {
-    invariant has_shortcuts(old others, others, place, first, own[..n])
-
+  for second in own {
     if second.to != first.to { shorten(edit others, shortcut(first, second)) }
   }
 }
@@ -166,8 +155,6 @@ fn Layout.ranked(self) -> Routes {
 
   var order = copy @order, rank_of = List<u32>()
   for place, rank in @ranks {
-    invariant rank_of.size == place, extends_ranks(self, order, rank_of)
-
     rank_of.push(u32(rank else order.size))
     if rank is none { order.push(place) }
   }
@@ -215,7 +202,6 @@ inline fn Routes.climb(self, starts: [Size]) -> List<Tile> {
   var is_reached = List.filled(@links.size, false)
   for lane, start in starts {
     invariant none_too_short(self, starts, walks), begin_at(self, starts[..lane], walks)
-    invariant are_marked(walks, is_reached)
 
     proof floor_plan.shortest_to_itself(@walkways, start)
     walks[@rank_of[start]][lane] = 0
@@ -223,9 +209,6 @@ inline fn Routes.climb(self, starts: [Size]) -> List<Tile> {
   }
 
   for rank in 0..@core_start {
-    invariant are_walks(self, starts, walks), are_marked(walks, is_reached)
-    invariant have_climbed(self, walks, rank)
-
     if not is_reached[rank] { continue }
     here = copy walks[rank]
     for n, link in @links[rank] {
@@ -249,22 +232,15 @@ inline fn Routes.cross_core(self, starts: [Size], edit walks: [Tile]) {
   claim are_walks(self, starts, walks), is_settled_from(self, walks, @core_start)
 
   loop {
-    invariant are_walks(self, starts, walks), have_climbed(self, walks, @core_start)
-
     var has_changed = false
     for rank in @core_start..walks.size {
-      invariant are_walks(self, starts, walks), have_climbed(self, walks, @core_start)
       invariant has_changed or every done in @core_start..rank { has_pulled(self, walks, done) }
 
       has_changed |= @pull(starts, edit walks, rank)
     }
 
     if not has_changed { return }
-    for rank in reverse @core_start..walks.size {
-      invariant are_walks(self, starts, walks), have_climbed(self, walks, @core_start)
-
-      _ = @pull(starts, edit walks, rank)
-    }
+    for rank in reverse @core_start..walks.size { _ = @pull(starts, edit walks, rank) }
   }
 }
 

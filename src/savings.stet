@@ -134,9 +134,6 @@ fn Board.new(extra: Extra, costs: Costs, found: [all_swaps.Peaks]) -> Board {
   }
 
   for desk, seat in costs.seats {
-    invariant board.marks_only(board.changed),
-      every done in 0..desk { board.has_first_peak(costs.plan, done, found[done]) }
-
     if board.partner_standing(seat) is some(standing) {
       board.peaks.set(desk, found[desk][Int(standing)])
     }
@@ -190,9 +187,7 @@ inline fn Board.note_changes(
   proved require identical(costs.plan, plan), are_first_owners(plan.office, first_owner)
   claim @marks_more(old self), every desk in changed { @has_noted(plan, a, b, desk) }
 
-  for n, desk in changed {
-    invariant @marks_more(old self), every done in changed[..n] { @has_noted(plan, a, b, done) }
-
+  for desk in changed {
     if @extra < 1 and costs.seats[desk].standing is :settled and desk != a and desk != b {
       continue
     }
@@ -297,10 +292,7 @@ inline fn Board.with_held(
   claim every entry in @held { @has_weighed(plan, least, record, entry.swap, result) }
 
   var best = found
-  for n, Held { swap, .. } in @held {
-    invariant improves_on(plan, least, found, best)
-    invariant every done in @held[..n] { @has_weighed(plan, least, record, done.swap, best) }
-
+  for Held { swap, .. } in @held {
     if swap.saving <= record or swap.saving < least { continue }
     if best is some(other) and not @beats(plan, swap, other) { continue }
     if @is_current(plan, costs, swap) { best = swap }
@@ -327,7 +319,6 @@ inline fn Board.catch_up(
   if @changed.is_empty() { return }
   var desks = replace(edit @changed, [])
   for n, desk in desks {
-    invariant are_for(plan, costs, hopes), are_clear(scorers), @extra == old @extra
     invariant if (old self).is_ready(plan, bans) {
       @covers_all(plan, bans, desks[n..]) and @marks_only(desks[n..])
     }
@@ -389,7 +380,6 @@ fn Board.score_on_cores(
   })
 
   for n in 0..scorers.size {
-    invariant identical(hopes.table, old hopes.table), @keeps_cover(old self, plan, bans)
     invariant every at, scorer in scorers {
       if at < n { scorer.is_clear() } else { scorer.is_sound(plan, bans, @extra, hopes.table) }
     }
@@ -487,9 +477,6 @@ inline fn Board.release(edit self, plan: Plan, bans: Bans) {
   claim @keeps_cover(old self, plan, bans), every entry in @held { entry.last_step >= bans.step }
 
   for at in reverse 0..@held.size {
-    invariant @keeps_cover(old self, plan, bans)
-    invariant every later in at..@held.size { @held[later].last_step >= bans.step }
-
     if @held[at].last_step >= bans.step { continue }
     swap = @held.swap_remove(at).swap
     if @beats(plan, swap, @peak(swap.a)) { @set_peak(swap) }
@@ -572,12 +559,7 @@ inline fn Board.take_in(
 
   @held.extend(scorer.held)
   prove every peak in scorer.peaks { is_peak(plan, bans, @extra, @held, peak) }
-  for n, peak in scorer.peaks {
-    invariant @keeps_cover(old self, plan, bans),
-      every done in scorer.peaks[..n] { @covers_desk(plan, bans, done.a) }
-
-    @set_peak(peak)
-  }
+  for peak in scorer.peaks { @set_peak(peak) }
 
   scorer.held.clear()
   scorer.peaks.clear()

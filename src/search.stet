@@ -58,15 +58,14 @@ pub fn improve(take start: Plan, patience: Patience, seed: Int) -> Improvement {
 
     // A ban is lifted for a swap that leads to the best plan yet.
     swap = choose(plan, bans, best.saving - saving, edit savings, edit rng) else continue
-    spec (before, bans_before) = (plan, bans)
+    spec bans_before = bans
     bans.add(plan, swap.a, swap.b, ban_steps + rng.below(ban_steps))
+
+    // A held swap is only covered while its ban lasts, and a new ban cuts none short.
     proof later_bans_keep_cover(savings, bans_before, bans)
     make(edit plan, swap)
     savings.follow_swap(plan, swap.a, swap.b)
     saving += swap.saving
-    prove every p, desk in plan.desk_of {
-      desk == swap.a or desk == swap.b or desk == before.desk_of[p]
-    }
 
     if best.follow_swap(plan, swap, saving) { steps_in_vain = 0 }
   }
@@ -138,7 +137,6 @@ fn choose(
   var best: Swap? = none, best_score = 0, best_extra = -2
   order = [1, 2, 0, -1, -2]
   for n, extra in order {
-    invariant identical(savings.plan(), plan), savings.cover_all(bans)
     invariant if best is some(swap) {
       swap.is_exact(plan) and swap.saving > 0 and best_score > 0
     } else {

@@ -36,24 +36,13 @@ pub inline fn add_to_row(edit table: [Tile], row: Size, factor: i32, tiles: [Til
   }
 
   add_multiples(edit table.chunk(row, tiles.size), factor, tiles)
-  proof other_rows_stay(old table, table, tiles.size, row)
 }
 
 inline fn add_multiples(edit row: [Tile], factor: i32, tiles: [Tile]) {
   proved require row.size == tiles.size
   claim every n, sums in row { is_with_multiple(sums, (old row)[n], factor, tiles[n]) }
 
-  for n in 0..row.size {
-    invariant every at, sums in row {
-      if at < n {
-        is_with_multiple(sums, (old row)[at], factor, tiles[at])
-      } else {
-        sums == (old row)[at]
-      }
-    }
-
-    row[n] = with_multiple(row[n], factor, tiles[n])
-  }
+  for n in 0..row.size { row[n] = with_multiple(row[n], factor, tiles[n]) }
 }
 
 pub inline fn higher(first: Tile, second: Tile) -> Tile {
@@ -135,8 +124,6 @@ pub inline fn take_highest(edit tiles: [Tile], least: Int) -> Size? {
   highest = highest_in_all(tiles)
   if highest < least or highest == i32.min_value() { return none }
   for n in 0..tiles.size {
-    invariant tiles == old tiles
-
     var found = Lanes.of(k => tiles[n][k] == highest)
     first = found.take_first() else continue
     tiles[n] = without_lane(tiles[n], first)

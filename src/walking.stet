@@ -98,7 +98,6 @@ pub fn saved_between(office: Office, before: [Size], after: [Size]) -> Int {
   var movers = List<Size>()
   for person, desk in before {
     invariant movers.all_distinct(p => p), every p in movers { p < person }
-    invariant every p in 0..person { movers.has(p) == (before[p] != after[p]) }
 
     if after[person] != desk { movers.push(person) }
   }

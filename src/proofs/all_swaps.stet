@@ -119,10 +119,7 @@ proof fn lane_is_exact(
 
   saving_from_gains(plan, desk, other)
   saving_fits(plan, desk, other)
-  cost_fits(plan.office, plan.desk_of, sitter_at(plan, desk), desk)
-  cost_fits(plan.office, plan.desk_of, sitter_at(plan, desk), other)
   cost_fits(plan.office, plan.desk_of, sitter_at(plan, other), desk)
-  cost_fits(plan.office, plan.desk_of, sitter_at(plan, other), other)
 }
 
 spec fn amount_in_row(overlaps: [Overlap], row: Int, desk: Int) -> Int {
@@ -190,8 +187,6 @@ proof fn first_row_overlaps(
   claim are_own_overlaps(plan, rows[first].desk, block, overlaps[..count])
   claim are_overlaps(plan, rows, block, overlaps[count..], first + 1, rows.size)
 
-  unfold are_overlaps(plan, rows, block, overlaps, first, rows.size)
-  prove every overlap in overlaps[count..] { overlap.row > first }
   prove every other in 0..plan.occupant.size {
     amount_for(overlaps[..count], other) == amount_in_row(overlaps, first, other)
   } by {
@@ -202,8 +197,6 @@ proof fn first_row_overlaps(
     every other in 0..plan.occupant.size {
       amount_in_row(overlaps[count..], n, other) == amount_in_row(overlaps, n, other)
     }
-  } by {
-    split_amount(overlaps, count, n, other)
   }
 }
 
@@ -287,9 +280,6 @@ proof fn last_row_overlaps(
 
   claim are_overlaps(plan, rows, block, after, 0, last + 1)
 
-  unfold are_overlaps(plan, rows, block, before, 0, last)
-  unfold adds_overlaps(plan, last, desk, block, colleagues, before, after)
-  prove after[..before.size] == before
   prove every n in 0..last + 1 {
     every other in 0..plan.occupant.size {
       amount_in_row(after, n, other)

@@ -117,8 +117,5 @@ proof fn listed_swap(plan: Plan, extra: Int, a: Size, b: Size) {
       }
   }
 
-  if is_listed(plan, extra, a, b) {
-    saving_fits(plan, a, b)
-    prove swapped(plan.desk_of, a, b) == swapped(plan.desk_of, b, a)
-  }
+  if is_listed(plan, extra, a, b) { saving_fits(plan, a, b) }
 }

@@ -41,10 +41,8 @@ pub proof fn weighted_by_rows(office: Office, person: Int, length: fn(Int) -> In
     == office.visits.sum(row => share_of(row, person, length))
 
   (listed, merged) = (entries(office.visits, person), office.colleagues_of(person))
-  colleagues_are_others(office, person)
   entries_are_others(office.visits, office.people.size, person)
   weighted_entries(office.visits, person, length)
-  prove is_merged(listed, merged)
   count = min(office.people.size, 1 << 32)
   merging_keeps_weight(listed, merged, count, length)
   prove weighted(merged, length) == weighted_below(merged, count, length)
@@ -94,7 +92,6 @@ proof fn merging_keeps_weight(
     merging_keeps_weight(listed, merged, count - 1, length)
     one_more_weight(listed, count - 1, length)
     one_more_weight(merged, count - 1, length)
-    prove trips_with(merged, u32(count - 1)) == trips_with(listed, u32(count - 1))
   }
 }
 

@@ -107,12 +107,7 @@ pub proof fn trips_seen_from(office: Office, person: Int, other: Int) {
     if c.person == other { trips == c.trips }
   }
 
-  colleagues = office.colleagues_of(person)
-  colleagues_differ(office, person)
   if other >= 0 { trips_both_ways(office, person, other) }
-  if colleagues.find_where(c => c.person == other) is some(at) {
-    sum_differs_at(colleagues, at, c => if c.person == other { Int(c.trips) } else { 0 }, _ => 0)
-  }
 }
 
 proof fn cost_after_move(
@@ -179,7 +174,6 @@ pub proof fn move_shifts_costs(office: Office, move: Move, desk: Size) {
   claim shifts_costs(office, move)
 
   colleagues = office.colleagues_of(move.person)
-  colleagues_differ(office, move.person)
   prove every c in colleagues { costs_shift(office, move, c.person, c.trips) } by {
     move_shifts_one(office, move, desk, c.person)
     trips_seen_from(office, move.person, c.person)
@@ -190,7 +184,6 @@ pub proof fn move_shifts_costs(office: Office, move: Move, desk: Size) {
       costs_shift(office, move, other, 0)
     }
   } by {
-    move_shifts_one(office, move, desk, other)
     trips_seen_from(office, move.person, other)
   }
 }

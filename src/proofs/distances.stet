@@ -121,9 +121,6 @@ proof fn cell_of_block(
     } else {
       cell(after[block * size..block * size + size], stride, row - block * lanes, column)
     }
-
-  if row < block * lanes { mul_monotonic(row + 1, block * lanes, stride) }
-  mul_monotonic(row - block * lanes + 1, lanes, stride)
 }
 
 proof fn one_more_block(
@@ -160,12 +157,6 @@ proof fn one_more_block(
     }
   } by {
     cell_of_block(low_before, low, stride, low_size, block, a, b)
-    cell_of_block(high_before, high, stride, high_size, block, a, b)
-    if a < block * lanes {
-      prove stored(low_before, high_before, stride, a, b) == hub_walk(trunk, places, a, b)
-    } else {
-      prove walks[b][a - block * lanes] == hub_walk(trunk, places, a, b)
-    }
   }
 }
 

@@ -19,8 +19,6 @@ pub proof fn shortest_along(walkways: [Walkway], way: Walkway) {
 pub proof fn shortest_by_way_of(walkways: [Walkway], from: Int, via: Int, to: Int) {
   claim shortest(walkways, from, to) <= shortest(walkways, from, via) + shortest(walkways, via, to)
 
-  shortest_is_first(walkways, from, via, 0)
-  shortest_is_first(walkways, via, to, 0)
   prove every first: Route {
     every second: Route {
       if is_route(walkways, from, via, first.legs) and is_route(walkways, via, to, second.legs) {
@@ -46,7 +44,6 @@ pub proof fn shortest_covers_climb(
 
   claim min(height(to) - height(from), out_of_reach) <= shortest(walkways, from, to)
 
-  shortest_is_first(walkways, from, to, 0)
   prove every route: Route {
     if is_route(walkways, from, to, route.legs) {
       height(to) - height(from) <= length_of(route.legs)
@@ -72,7 +69,6 @@ pub proof fn shortest_both_ways(walkways: [Walkway], a: Int, b: Int) {
   claim shortest(walkways, a, b) == shortest(walkways, b, a)
 
   way_back_is_no_shorter(walkways, a, b)
-  way_back_is_no_shorter(walkways, b, a)
 }
 
 proof fn way_back_is_no_shorter(walkways: [Walkway], a: Int, b: Int) {
@@ -88,32 +84,16 @@ proof fn way_back_is_no_shorter(walkways: [Walkway], a: Int, b: Int) {
   shortest_covers_climb(walkways, b, a, place => -shortest(walkways, a, place))
 }
 
-proof fn first_length_is_first(walkways: [Walkway], from: Int, to: Int, least: Int, length: Int) {
-  require least <= out_of_reach
-  decreases out_of_reach - least
-
-  spec first = first_length(walkways, from, to, least)
-  claim first == out_of_reach or is_within(walkways, from, to, first)
-  claim if least <= length < first { not is_within(walkways, from, to, length) }
-
-  if least < out_of_reach { first_length_is_first(walkways, from, to, least + 1, length) }
-}
-
 proof fn shortest_is_first(walkways: [Walkway], from: Int, to: Int, length: Int) {
   spec first = shortest(walkways, from, to)
   claim first == out_of_reach or is_within(walkways, from, to, first)
   claim if 0 <= length < first { not is_within(walkways, from, to, length) }
-
-  unfold shortest(walkways, from, to)
-  first_length_is_first(walkways, from, to, 0, length)
 }
 
 proof fn no_route_is_shorter(walkways: [Walkway], from: Int, to: Int, legs: [Walkway]) {
   require is_route(walkways, from, to, legs)
   claim shortest(walkways, from, to) <= length_of(legs)
 
-  route = Route { legs }
-  prove is_route(walkways, from, to, route.legs) and length_of(route.legs) >= 0
   shortest_is_first(walkways, from, to, length_of(legs))
 }
 

@@ -85,7 +85,6 @@ pub proof fn weighted_fits(office: Office, person: Int, length: fn(Int) -> Int) 
 
   (colleagues, longest) = (office.colleagues_of(person), office.distances.longest)
   sum_le(colleagues, c => c.trips * length(c.person), c => c.trips * longest)
-  sum_scaled(colleagues, longest, c => c.trips, c => c.trips * longest)
 }
 
 // In any office that's accepted, wherever people sit, every cost and each of its parts is in range.

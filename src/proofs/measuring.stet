@@ -94,8 +94,6 @@ proof fn pulling_settles(routes: Routes, before: [Tile], after: [Tile], rank: Si
       is_no_shortcut(before, first.to, second.to, first.length + second.length)
     }
   }
-
-  prove every link in routes.links[rank] { is_no_shortcut(after, rank, link.to, link.length) }
 }
 
 spec fn walk_to(routes: Routes, walks: [Tile], place: Int, k: Int) -> Int {

@@ -39,10 +39,6 @@ proof fn line_is_group(plan: Plan, is_waiting: [Bool], line: [Size], is_ring: Bo
   require can_begin(plan, is_waiting, line[0], is_ring)
   claim is_group(plan, line, is_ring)
 
-  prove every q in 0..plan.desk_of.size {
-    if follows(plan, q, line[line.size - 1]) { q == line[0] }
-  }
-
   if is_ring { is_followed(plan, is_waiting, line[line.size - 1]) }
 }
 
@@ -53,11 +49,9 @@ proof fn is_followed(plan: Plan, is_waiting: [Bool], last: Size) {
   claim any q in 0..plan.desk_of.size { follows(plan, q, last) }
 
   waiting = range_list(0, is_waiting.size).filter(p => is_waiting[p])
-  prove every p in 0..is_waiting.size { waiting.has(p) == is_waiting[p] }
   desks = waiting.map(p => plan.office.people[p].desk)
   prove every p in waiting { desks.has(plan.office.people[p].desk) }
   pigeonhole(waiting, q => plan.desk_of[q], desks)
-  prove desks.has(plan.office.people[last].desk)
 }
 
 // A group's members take each other's desks, and nobody else's.
@@ -67,21 +61,6 @@ pub proof fn group_is_closed(plan: Plan, people: [Size], is_ring: Bool) {
     every q in 0..plan.desk_of.size {
       if follows(plan, q, p) { people.has(p) == people.has(q) }
     }
-  } by {
-    neighbours_share_group(plan, people, is_ring, q, p)
-  }
-}
-
-proof fn neighbours_share_group(plan: Plan, people: [Size], is_ring: Bool, q: Int, p: Int) {
-  require is_group(plan, people, is_ring), follows(plan, q, p)
-  claim people.has(p) == people.has(q)
-
-  if people.find(p) is some(at) {
-    prove q == people[if at + 1 < people.size { at + 1 } else { 0 }]
-  }
-
-  if people.find(q) is some(at) {
-    prove p == people[if at > 0 { at - 1 } else { people.size - 1 }]
   }
 }
 
@@ -136,12 +115,6 @@ proof fn first_step(plan: Plan, done: [Step], group: Group) {
     1,
     done
       + [if group.is_ring { Step.step_aside(group.people[0]) } else { Step.move(group.people[0]) }],
-  )
-
-  one_more_step(
-    plan,
-    done,
-    if group.is_ring { :step_aside(group.people[0]) } else { :move(group.people[0]) },
   )
 }
 

@@ -66,9 +66,6 @@ proof fn one_more_row(visits: [List<Visits>], n: Int, at: Int) {
   claim every person: Int {
     entries(next, person) == seen_by(row, person) + entries(done, person)
   }
-
-  prove visits == visits[..n] + [visits[n]] + visits[n + 1..]
-  prove rows_of(visits) == rows_of(visits[..n]) + visits[n] + rows_of(visits[n + 1..])
 }
 
 spec fn never_fall(ends: [Size]) -> Bool {
@@ -141,12 +138,6 @@ proof fn one_more_filled(
   one_more_row(visits, n, at)
   prove rows_of(visits)[done.size] == row
   entries_grow(next, rows_of(visits), row.from)
-  entries_grow(next, rows_of(visits), row.to)
-  prove every person in 0..ends.size - 1 { end_before(ends, person) <= starts[person] }
-  prove every person in 0..ends.size - 1 {
-    all[starts[person]..ends[person]]
-      == seen_by(row, person) + all_before[starts_before[person]..ends[person]]
-  }
 }
 
 // The last of `listed` has been added to the entry at `at`, or to the end if that's negative.

@@ -137,6 +137,5 @@ pub proof fn gains_are_exact(
     }
   } by {
     cost_fits(plan.office, plan.desk_of, sitter_at(plan, desk), desk)
-    cost_fits(plan.office, plan.desk_of, sitter_at(plan, desk), pack.desks[k])
   }
 }

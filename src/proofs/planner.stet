@@ -15,15 +15,6 @@ spec fn is_no_better_back(plan: Plan, p: Int) -> Bool {
     or is_worse(plan, swapped(plan.desk_of, plan.desk_of[p], person.desk))
 }
 
-proof fn same_desks_same_plan(plan: Plan, other: Plan) {
-  require identical(plan.office, other.office),
-    plan.limit == other.limit,
-    plan.desk_of == other.desk_of
-  claim identical(plan, other)
-
-  prove every desk, sitter in plan.occupant { other.occupant[desk] == sitter }
-}
-
 proof fn fewer_move(plan: Plan, other: [Size], back: Int) {
   spec people = plan.office.people
 
@@ -42,12 +33,6 @@ proof fn fewer_move(plan: Plan, other: [Size], back: Int) {
 proof fn fewer_move_without(plan: Plan, group: [Size]) {
   spec rival = without(plan, group)
   claim rival == plan.desk_of or movers(plan.office, rival) < plan.moved
-
-  prove every p, desk in rival {
-    if desk != plan.desk_of[p] { movers(plan.office, rival) < plan.moved }
-  } by {
-    fewer_move(plan, rival, p)
-  }
 }
 
 // Only a need can keep a whole group from staying put.
@@ -62,8 +47,6 @@ proof fn group_can_stay(plan: Plan, group: Group) {
   fewer_move(plan, rival, group.people[0])
   prove every p, a in rival {
     every q, b in rival { p == q or a != b }
-  } by {
-    cases follows(plan, p, q), follows(plan, q, p)
   }
 }
 
@@ -83,7 +66,6 @@ proof fn group_is_found(plan: Plan, groups: [Group], group: Group) {
   claim any found in groups { without(plan, found.people) == without(plan, group.people) }
 
   member = group.people[0]
-  prove moves.is_in_any(groups, member)
   if groups.first_where(found => found.people.has(member)) is some(found) {
     has_all_if_one(plan, found, group, member)
     has_all_if_one(plan, group, found, member)

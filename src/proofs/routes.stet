@@ -47,16 +47,6 @@ spec fn are_real(walkways: [Walkway], order: [Size], links: [List<Link>]) -> Boo
   }
 }
 
-spec fn are_two_way(walkways: [Walkway], links: [List<Link>]) -> Bool {
-  every place, own in links {
-    every link in own {
-      link.to != place
-        and links_to(links, link.to, place, link.length)
-        and shortest(walkways, place, link.to) <= link.length <= out_of_reach
-    }
-  }
-}
-
 spec fn are_ranks_of(ranks: [Size?], order: [Size]) -> Bool {
   (every rank, place in order { place < ranks.size and ranks[place] == rank })
     and every place, known in ranks {
@@ -159,7 +149,6 @@ proof fn one_more_bypass(
   claim is_bypassed(before, earlier.with_item_at(first.to, others), place, n + 1)
 
   prove bypasses(before[first.to], earlier[first.to], first.to, place, before[place], n)
-  prove bypasses(before[first.to], others, first.to, place, before[place], n + 1)
 }
 
 spec fn is_taken_out(layout: Layout, links: [List<Link>], place: Size) -> Bool {
@@ -193,11 +182,8 @@ proof fn link_after_taking_out(
 
   own = layout.links[place]
   prove bypasses(layout.links[other], links[other], other, place, own, own.size)
-  prove link.to < links.size
-  prove bypasses(layout.links[link.to], links[link.to], link.to, place, own, own.size)
   if layout.links[other].has(link) { prove leads_upward(layout.links, layout.ranks, other, link) }
   floor_plan.shortest_by_way_of(layout.walkways, other, place, link.to)
-  floor_plan.shortest_both_ways(layout.walkways, other, place)
 }
 
 proof fn avoided_after_taking_out(layout: Layout, links: [List<Link>], place: Size, other: Size) {
@@ -205,7 +191,6 @@ proof fn avoided_after_taking_out(layout: Layout, links: [List<Link>], place: Si
   require other == place or layout.ranks[other] is not none
   claim can_be_avoided(links, links[other])
 
-  prove links[other] == layout.links[other]
   prove every first in links[other] {
     every second in links[other] {
       are_linked(links, first.to, second.to, first.length + second.length)
@@ -236,9 +221,7 @@ proof fn taking_out_keeps_layout(layout: Layout, links: [List<Link>], place: Siz
     avoided_after_taking_out(layout, links, place, other)
   }
 
-  claim every way in layout.walkways { are_linked(links, way.from, way.to, way.length) } by {
-    stay_linked(layout, links, place, way.from, way.to, way.length)
-  }
+  claim every way in layout.walkways { are_linked(links, way.from, way.to, way.length) }
 }
 
 // The first few places have their final ranks, and those in the core have joined the order.
@@ -297,8 +280,6 @@ proof fn ranking_keeps_links(layout: Layout, order: [Size], rank_of: [u32], link
   } by {
     ranking_keeps_link(layout, order, rank_of, links, way.from, way.to, way.length)
   }
-
-  prove every rank, place in order { rank_of[place] == rank }
 
   pigeonhole_in_range(order, place => place, 0, rank_of.size)
   pigeonhole_in_range(rank_of, rank => rank, 0, order.size)

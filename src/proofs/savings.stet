@@ -35,9 +35,6 @@ proof fn first_peaks_cover_all(board: Board, plan: Plan, bans: Bans, found: [all
             and saving_of(plan, a, b) <= max(board.peaks.at(a), board.peaks.at(b)))
       }
     }
-  } by {
-    prove board.has_first_peak(plan, a, found[a]), board.has_first_peak(plan, b, found[b])
-    prove all_swaps.are_peaks(plan, a, found[a]), all_swaps.are_peaks(plan, b, found[b])
   }
 }
 
@@ -110,8 +107,6 @@ proof fn marked_or_same(
     or is_same_swap(earlier, plan, now.extra, c, d)
 
   swap_moves_sitters(earlier, plan, a, b)
-  if changed.has(c) { prove now.has_noted(plan, a, b, c) }
-  if changed.has(d) { prove now.has_noted(plan, a, b, d) }
 }
 
 proof fn noting_keeps_cover(
@@ -202,8 +197,6 @@ pub proof fn allowed_swap_is_listed(plan: Plan, a: Size, b: Size) {
     plan.desk_of[..]
   }
 
-  after = if plan.occupant[b] is some(person) { halfway.with_item_at(person, a) } else { halfway }
   if plan.occupant[a] is some(person) { one_move(plan.office, plan.desk_of, person, b) }
   if plan.occupant[b] is some(person) { one_move(plan.office, halfway, person, a) }
-  prove after == swapped(plan.desk_of, a, b), after == swapped(plan.desk_of, b, a)
 }

@@ -145,6 +145,4 @@ proof fn trunk_is_no_shorter(
     number => shortest(walkways, a, place_of(numbers, number)),
   )
   spur_leads_to_hub(walkways, numbers, spurs, ways, a)
-  spur_leads_to_hub(walkways, numbers, spurs, ways, b)
-  floor_plan.shortest_by_way_of(walkways, a, place_of(numbers, to.hub), b)
 }

@@ -23,11 +23,5 @@ pub proof fn other_rows_stay(before: [Tile], after: [Tile], width: Size, row: In
 
   claim every other: Int {
     if other != row { row_of(after, width, other) == row_of(before, width, other) }
-  } by {
-    if other < row {
-      mul_monotonic(other + 1, row, width)
-    } else {
-      mul_monotonic(row + 1, other, width)
-    }
   }
 }

@@ -92,7 +92,6 @@ proof fn one_more_mover(
       + weighted(office.colleagues_of(p), q => gap_closed(office, before, after, p, q))
 
   gaps_both_ways(office, before)
-  gaps_both_ways(office, after)
   weighted_by_rows(office, p, q => gap_closed(office, before, after, p, q))
   prove not movers[..done].has(p) and before[p] != after[p]
   prove every row in office.visits {
