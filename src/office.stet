@@ -56,6 +56,14 @@ pub fn Office.new(
   require people.all(person => person.desk < desks.size)
   require distances.spurs.size == desks.size, distances.longest <= max_length
   proved require have_own_desks(people, desks.size)
+
+  // Only an office that's over the limit is refused.
+  claim if fails {
+    any person in 0..old people.size {
+      trips_in(entries(rows_of(visits), person)) * max(old distances.longest, 1) > max_length
+    }
+  }
+
   claim if succeeds {
     result.people == old people
       and result.desks == old desks
@@ -246,7 +254,11 @@ pub spec fn Office.colleagues_of(self, person: Int) -> [Colleague] {
 }
 
 // Returns the desk that each person has before anyone moves.
-pub fn Office.first_desks(self) -> List<Size> { @people.map(person => person.desk) }
+pub fn Office.first_desks(self) -> List<Size> {
+  claim result.size == @people.size, every p, person in @people { result[p] == person.desk }
+
+  @people.map(person => person.desk)
+}
 
 pub fn Office.may_sit(self, person: Size, desk: Size) -> Bool {
   who = @people[person]
