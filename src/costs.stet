@@ -157,10 +157,12 @@ inline fn Product.at_hub(self, person: u32, hub: u32) -> i32 {
 }
 
 // How much less a desk's occupant would walk at another desk, if nobody else moved.
-pub inline fn Costs.gain(self, from: Size, to: Size) -> i32 {
+// `other` is that desk's seat, which callers have to hand.
+pub inline fn Costs.gain(self, from: Size, to: ProofOnly<Size>, other: Seat) -> i32 {
+  proved require to < @seats.size, is_seat(@plan, to, other)
   claim result == exact_gain(@plan, from, to)
 
-  (seat, other) = (@seats[from], @seats[to])
+  seat = @seats[from]
   proof cost_fits(@office, @plan.desk_of, sitter_at(@plan, from), to)
   seat.gain(@at_hub(seat.person, other.hub), other.spur)
 }
@@ -184,7 +186,7 @@ pub fn Costs.saving(self, a: Size, b: Size) -> i32 {
   claim result == true_saving(@office, @plan.desk_of, a, b)
 
   proof saving_from_gains(@plan, a, b)
-  @gain(a, b) + @gain(b, a) - @overlap(a, b)
+  @gain(a, proof_only(b), @seats[b]) + @gain(b, proof_only(a), @seats[a]) - @overlap(a, b)
 }
 
 // Brings the costs up to date, once `plan` has swapped desks `a` and `b`.
@@ -311,10 +313,17 @@ pub fn walks(office: Office, desk_of: [Size], hub_of: [u32], person: Size) -> Li
   far_ends =
     i32(colleagues.sum(colleague => colleague.trips * spurs[desk_of[colleague.person]].length))
   prove far_ends == far_spurs(office, desk_of, colleagues)
-  var lengths = List.filled(spurs.size, i32(0))
-  for desk, spur in spurs {
-    lengths[desk] = by_hub[spur.hub / lanes][spur.hub % lanes] + all_trips * spur.length + far_ends
+  proof far_spurs_fit(office, desk_of, person)
+  prove every desk, spur in spurs {
+    at_hub = by_hub[spur.hub / lanes][spur.hub % lanes]
+    0 <= at_hub <= at_hub + all_trips * spur.length <= max_length
+  } by {
+    cost_fits(office, desk_of, person, desk)
   }
+
+  var lengths = spurs.map(spur => {
+    by_hub[spur.hub / lanes][spur.hub % lanes] +% all_trips *% spur.length +% far_ends
+  })
 
   // There's no walk to someone at the same desk.
   for n, colleague in colleagues {

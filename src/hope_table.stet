@@ -17,6 +17,9 @@ import ./packs { block_of }
 import ./plan { Plan, is_swap }
 import ./tiles { Tile, fits, lane_at, lanes, other_rows_stay, row_of, with_multiple }
 
+// A swap seldom changes more desks' hopes than this.
+const usual_changes = 64
+
 pub type HopeTable {
   pub readonly plan: ProofOnly<Plan>,  // The one that these are the hopes of.
   pub readonly nearest: Nearest,
@@ -131,6 +134,7 @@ pub simd fn HopeTable.follow_swap(
   spec before = @plan.desk_of
   proof swap_moves_sitters(@plan, plan, a, b)
   var changed: List<Size> = [a, b], desk_of: ProofOnly<List<Size>> = proof_only(@plan.desk_of)
+  changed.reserve(usual_changes)
   (at_a, at_b) = (costs.seats[a], costs.seats[b])
   if at_a.person is some(person) {
     move = Move {

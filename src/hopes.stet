@@ -242,7 +242,15 @@ inline fn Hopes.scan_group<J: Judge>(
 
     proof gains_are_exact(plan, desk, seat, standing, block, own_costs, pack)
     own = pack.gains(seat, own_costs)
-    show_pack(costs, desk, pack, own, @bounds_by_lane(desk, seat, pack, own, theirs), edit judge)
+    show_pack(
+      costs,
+      desk,
+      seat,
+      pack,
+      own,
+      @bounds_by_lane(desk, seat, pack, own, theirs),
+      edit judge,
+    )
   }
 
   highest_in(tops)
@@ -318,12 +326,14 @@ inline fn Hopes.bounds_by_lane(
 inline fn show_pack<J: Judge>(
   costs: Costs,
   desk: Size,
+  seat: Seat,
   pack: Pack,
   own: Tile,
   bounds: Tile,
   edit judge: J,
 ) {
   spec plan = costs.plan
+  proved require desk < costs.seats.size, is_seat(plan, desk, seat)
   proved require judge.is_for(plan, desk), are_own_gains(plan, desk, pack, own)
   proved require every k in 0..lanes { is_lane_bound(plan, desk, pack, k, bounds[k]) }
   claim judge.carries_on(old judge), is_pack_judged(judge, plan, desk, pack)
@@ -331,7 +341,7 @@ inline fn show_pack<J: Judge>(
   // The likeliest often rules out the rest.
   var left = [bounds]
   first = take_highest(edit left, judge.least()) else return
-  show(costs, desk, pack.desks[first], own[first], edit judge)
+  show(costs, desk, seat, pack.desks[first], own[first], edit judge)
   least = i32(max(judge.least(), i32.min_value() + 1))
   var likely = Lanes.of(k => left[0][k] >= least)
   while likely.take_first() is some(lane) {
@@ -344,17 +354,25 @@ inline fn show_pack<J: Judge>(
       }
     }
 
-    show(costs, desk, pack.desks[lane], own[lane], edit judge)
+    show(costs, desk, seat, pack.desks[lane], own[lane], edit judge)
   }
 }
 
-inline fn show<J: Judge>(costs: Costs, desk: Size, rival: Size, own_gain: i32, edit judge: J) {
+inline fn show<J: Judge>(
+  costs: Costs,
+  desk: Size,
+  seat: Seat,
+  rival: Size,
+  own_gain: i32,
+  edit judge: J,
+) {
+  proved require desk < costs.seats.size, is_seat(costs.plan, desk, seat)
   proved require judge.is_for(costs.plan, desk),
     rival != desk,
     own_gain == exact_gain(costs.plan, desk, rival)
   claim judge.carries_on(old judge), is_judged(judge, costs.plan, desk, rival)
 
-  gains = own_gain + costs.gain(rival, desk)
+  gains = own_gain + costs.gain(rival, proof_only(desk), seat)
   proof saving_from_gains(costs.plan, desk, rival)
   if gains >= judge.least() { judge.see(costs, desk, rival, gains) }
 }

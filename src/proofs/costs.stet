@@ -258,3 +258,16 @@ proof fn walk_in_parts(office: Office, desk_of: [Size], colleagues: [Colleague],
     == weighted(colleagues, q => reach(office, desk_of, q, desk))
       + far_spurs(office, desk_of, colleagues)
 }
+
+proof fn far_spurs_fit(office: Office, desk_of: [Size], person: Int) {
+  require are_desks(office, desk_of), 0 <= person < office.people.size
+  claim 0 <= far_spurs(office, desk_of, office.colleagues_of(person)) <= max_length
+
+  prove every c in office.colleagues_of(person) {
+    office.distances.spur_at(desk_of[c.person]) <= office.distances.longest
+  } by {
+    reaches_are_short(office, desk_of, person, desk_of[c.person])
+  }
+
+  weighted_fits(office, person, q => office.distances.spur_at(desk_of.get(q) else 0))
+}
