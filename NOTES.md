@@ -33,6 +33,9 @@
 - The same files, options and seed always give the same plan.
 - Names of people, desks and places match exactly, apart from spaces around them. Headings, features,
   needs and `yes` or `no` ignore ASCII case. Blank rows are skipped.
+- In the printed tables, a control character in a name is shown as U+FFFD and an invisible direction
+  mark is left out, so two names that differ only in those look the same.
 - Every desk has to be reachable from every other. A route may lead past another desk.
 - So that every saving is exact in 32 bits, no walk between desks may be over 100,000 km, and nor may
-  one person's trips, in both directions, times the longest walk. An office beyond that is refused.
+  one person's trips, in both directions, times the longest walk, which counts as at least 0.1 m. An
+  office beyond that is refused.

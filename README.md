@@ -63,16 +63,37 @@ src/main.counts guides the optimizer. After changing the search, take it again w
 `stet build --profile`, on a tower and a few other offices.
 
 ## What's sure
-**Proved.** No plan can be made or changed so as to break these rules: everyone has exactly one desk
-of their own, it meets all their needs, fixed people stay put, and the number moved is within the
-limit. The checks that see to this refuse no plan or swap that keeps the rules. The search itself
-isn't proved, so what it proposes goes through those checks on every run.
+The proofs begin with the people, desks, walkways and trips as they were read, and end with the
+cells of the printed tables. They cover every run that prints a plan. The rules are numbered as in
+NOTES.md, and the lemmas are in src/proofs/.
 
-**Checked on every run.** The predicted saving of each swap that's taken, and their sum, must equal a
-plain recalculation, or the program stops without printing a plan.
+**Proved**
 
-**Only tested.** Reading the files, the shortest routes, the savings and bounds of swaps that aren't
-taken, that needs are met whenever they can be and with the fewest moves, how good the plan is, that
-nobody moves for nothing, the order of moves, and the printing. The tests compare the plans with
-those of a plain search that scores every swap at every step. test/large.py checks the whole output
-for 2,000 desks against a separate calculation.
+| | Claims on |
+|-|-|
+| Rules 1 to 4. No plan can be made or changed so that someone lacks a desk of their own, a need isn't met, a fixed person moves or too many do. The checks that see to this refuse no plan or swap that keeps the rules. | `Plan` |
+| The distance between two desks is the length of the shortest route along the walkways. | `Distances` |
+| The plain recalculation is all the walking before less all the walking after, counting each row of trips once, along its shortest route. | walking.stet |
+| Rule 5. The saving predicted for each swap that the search is offered is exactly that difference, and so is the sum for its plan. | `Savings.best`, `improve` |
+| In any office that's accepted, no distance, saving or bound that's used is wrong through wrapping in 32 bits. | `cost_fits`, and the vector code |
+| The bounds never hide a better swap: none of the same kind that's allowed and isn't banned saves more than the one offered. No one swap betters the search's plan, though taking back idle moves afterward may make room for one. | `Savings.best`, `improve` |
+| Rule 6. In the order of moves, nobody is sent to a desk that's still taken, only one person waits at a time, and everyone ends at their desk in the plan. | `steps` |
+| Rule 7. Leaving out any chain or ring of moves, or swapping anyone back, would add walking or leave a need unmet. If everyone's needs were met already, the plan adds no walking. | `new_plan` |
+| What's printed has that plan's desks, its order of moves, the true walking before and after, their difference and the number moved, for the limit that was asked for. | `main`, `Report` |
+
+**Checked on every run.** If one of these fails, the program stops without printing a plan.
+- The desks chosen to meet needs, and each swap that's taken, keep rules 1 to 4.
+- The grouping of pods in blocks leaves none out, and no distance is stored in too few bits.
+- Each swap that's taken, and their sum, equals the plain recalculation, though that's also proved.
+
+**Only tested.**
+- Reading the files, and that nothing is refused without cause.
+- That a run ends, and doesn't stop at one of those checks or an overflow.
+- That needs are met whenever they can be, and with the fewest moves. That takes in all of
+  assignment.stet, and its 64-bit wrapping sums.
+- How good the plan is: which kind of swap is taken, how ties are broken, and which swaps are banned.
+  The tests compare the plans with those of a plain search that scores every swap at every step.
+- Laying the cells out in columns, the percentage saved, and the error messages.
+
+src/report.tests checks the whole output for generated offices against a separate calculation, up to
+the 32-bit limit, and test/large.py does that for 2,000 desks.
