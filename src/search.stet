@@ -52,9 +52,7 @@ pub fn improve(take start: Plan, patience: Patience, seed: Int) -> Improvement {
       == all_walking(office, old start.desk_of) - all_walking(office, best.desk_of)
 
     steps_in_vain += 1
-    spec earlier_bans = bans
     bans.step += 1
-    proof later_bans_keep_cover(savings, earlier_bans, bans)
 
     // A ban is lifted for a swap that leads to the best plan yet.
     swap = choose(plan, bans, best.saving - saving, edit savings, edit rng) else continue

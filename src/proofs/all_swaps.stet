@@ -192,12 +192,6 @@ proof fn first_row_overlaps(
   } by {
     split_amount(overlaps, count, first, other)
   }
-
-  prove every n in first + 1..rows.size {
-    every other in 0..plan.occupant.size {
-      amount_in_row(overlaps[count..], n, other) == amount_in_row(overlaps, n, other)
-    }
-  }
 }
 
 // One row's overlaps with these colleagues have been added to a block's list.

@@ -45,7 +45,6 @@ pub proof fn weighted_by_rows(office: Office, person: Int, length: fn(Int) -> In
   weighted_entries(office.visits, person, length)
   count = min(office.people.size, 1 << 32)
   merging_keeps_weight(listed, merged, count, length)
-  prove weighted(merged, length) == weighted_below(merged, count, length)
   prove weighted(listed, length) == weighted_below(listed, count, length)
 }
 

@@ -182,7 +182,6 @@ proof fn link_after_taking_out(
 
   own = layout.links[place]
   prove bypasses(layout.links[other], links[other], other, place, own, own.size)
-  if layout.links[other].has(link) { prove leads_upward(layout.links, layout.ranks, other, link) }
   floor_plan.shortest_by_way_of(layout.walkways, other, place, link.to)
 }
 
