@@ -58,6 +58,15 @@ test "a misspelled column isn't taken for an empty one" {
     == `people.csv: there's no column called "needs"`
 }
 
+test "a second column with the same heading isn't passed over" {
+  expect complaint(() => read(people: "person,desk,Needs,fixed,needs\nAnn,A,,,quiet\n"))
+    == `people.csv: two columns are called "needs"`
+  expect complaint(() => read(people: "person,desk,needs,fixed,fixed \nAnn,A,,,yes\n"))
+    == `people.csv: two columns are called "fixed"`
+  expect complaint(() => read(trips: "person,colleague,trips,TRIPS\nAnn,Bo,0,9\n"))
+    == `trips.csv: two columns are called "trips"`
+}
+
 test "complains about trips" {
   not_a_count = "line 2: trips must be a whole number from 0 to 1,000,000,000"
   (row, problem) = each(
