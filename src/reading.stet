@@ -188,14 +188,25 @@ fn each_row<n>(file: Str, text: Str, columns: [Str; n], handle: fn([Str; n]) fai
 
 // Every column has to be there, so that a misspelled heading can't hide a need.
 fn find_columns<n>(file: Str, headings: [Text], columns: [Str; n]) -> [Int; n] {
+  // Each column is read from the only place that has its heading.
+  claim if succeeds {
+    every at, column in columns {
+      0 <= result[at] < headings.size and every position, heading in headings {
+        is_heading_of(column, heading) == (position == result[at])
+      }
+    }
+  }
+
   var positions = [0; n]
   for at, column in columns {
-    positions[at] = headings.find_where(name => name.trim().equals_no_case_ascii(column))
+    positions[at] = headings.find_where(heading => is_heading_of(column, heading))
       else fail BadInput { message: "{file}: there's no column called \"{column}\"" }
   }
 
   positions
 }
+
+fn is_heading_of(column: Str, heading: Str) -> Bool { heading.trim().equals_no_case_ascii(column) }
 
 // Returns the cells at these positions, trimmed, or none if the whole row is blank.
 inline fn cells_of<n>(row: [Text], positions: [Int; n]) -> [Str; n]? {
