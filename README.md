@@ -30,7 +30,7 @@ It exits with 1 if the access needs can't be met within the limit, 2 for a wrong
 
 ## Describing an office
 An office is a folder of four CSV files, as in [example/](example). Each needs all of its columns,
-in any order, and may have others.
+once each and in any order, and may have others.
 
 | File | Columns | |
 |-|-|-|

@@ -186,7 +186,8 @@ fn each_row<n>(file: Str, text: Str, columns: [Str; n], handle: fn([Str; n]) fai
   }
 }
 
-// Every column has to be there, so that a misspelled heading can't hide a need.
+// Every column has to be there just once, so that a misspelled or repeated heading can't hide a
+// need.
 fn find_columns<n>(file: Str, headings: [Text], columns: [Str; n]) -> [Int; n] {
   // Each column is read from the only place that has its heading.
   claim if succeeds {
@@ -201,6 +202,9 @@ fn find_columns<n>(file: Str, headings: [Text], columns: [Str; n]) -> [Int; n] {
   for at, column in columns {
     positions[at] = headings.find_where(heading => is_heading_of(column, heading))
       else fail BadInput { message: "{file}: there's no column called \"{column}\"" }
+    if headings[positions[at] + 1..].any(heading => is_heading_of(column, heading)) {
+      fail BadInput { message: "{file}: two columns are called \"{column}\"" }
+    }
   }
 
   positions
