@@ -31,6 +31,22 @@ test "reads files as a spreadsheet saves them" {
   expect office.colleagues(0) == [Colleague { person: 1, trips: 3 }]
 }
 
+test "any kind of space around a name, a heading or a label is dropped" {
+  space = each(" ", "\t", "\u{a0}", "\u{202f}", "\u{3000}")
+  office = read(
+    desks: "desk,{space}features\nA,step-free;{space}quiet\nB,\n",
+    walkways: "from,to,metres\nA,B,90\nA,lift,1\nlift{space},{space}B,2{space}\n",
+  )
+
+  expect office.distances.between(0, 1) == 30
+  expect office.desks[0].features == ["step-free", "quiet"]
+}
+
+test "a no-break space doesn't make a second place, and hide a short cut" {
+  office = read(walkways: "from,to,metres\nA,B,90\nA,lift,1\nlift\u{a0},B,2\n")
+  expect office.distances.between(0, 1) == 30
+}
+
 test "complains about desks" {
   expect complaint(() => read(desks: "desk,features\nA,\nA,\n"))
     == "desks.csv: line 3: A is listed twice"
