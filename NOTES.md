@@ -31,8 +31,8 @@
 - In a ring of moves, one person clears their desk and waits, even if a spare desk is free. Only one
   person waits at a time.
 - The same files, options and seed always give the same plan.
-- Names of people, desks and places match exactly, apart from spaces around them. Headings, features,
-  needs and `yes` or `no` ignore ASCII case. Blank rows are skipped.
+- Names of people, desks and places match exactly, apart from spaces of any kind around them.
+  Headings, features, needs and `yes` or `no` ignore ASCII case. Blank rows are skipped.
 - In the printed tables, a control character in a name is shown as U+FFFD and an invisible direction
   mark is left out, so two names that differ only in those look the same.
 - Every desk has to be reachable from every other. A route may lead past another desk.

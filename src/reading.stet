@@ -1,6 +1,7 @@
 // Reads an office from the text of its four CSV files.
 import csv
 import parallel
+import unicode
 import csv/split
 import ./distances { Distances }
 import ./floor_plan { Length, Walkway }
@@ -210,13 +211,15 @@ fn find_columns<n>(file: Str, headings: [Text], columns: [Str; n]) -> [Int; n] {
   positions
 }
 
-fn is_heading_of(column: Str, heading: Str) -> Bool { heading.trim().equals_no_case_ascii(column) }
+fn is_heading_of(column: Str, heading: Str) -> Bool {
+  unicode.trim(heading).equals_no_case_ascii(column)
+}
 
 // Returns the cells at these positions, trimmed, or none if the whole row is blank.
 inline fn cells_of<n>(row: [Text], positions: [Int; n]) -> [Str; n]? {
   if row.all(cell => cell.is_blank()) { return none }
   var cells: [Str; n] = [""; n]
-  for at, position in positions { cells[at] = row[position].trim() }
+  for at, position in positions { cells[at] = unicode.trim(row[position]) }
   cells
 }
 
@@ -242,7 +245,9 @@ fn Names.find(self, name: Str) -> Size {
 // Reads a list such as "Step-free; quiet".
 fn labels(cell: Str) -> List<Text> {
   if cell.is_empty() { return [] }
-  cell.split(';').map(label => label.trim().lower_ascii()).filter(label => not label.is_empty())
+  cell.split(';')
+    .map(label => unicode.trim(label).lower_ascii())
+    .filter(label => not label.is_empty())
 }
 
 fn yes_or_no(cell: Str) -> Bool {
