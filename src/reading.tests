@@ -47,6 +47,16 @@ test "a no-break space doesn't make a second place, and hide a short cut" {
   expect office.distances.between(0, 1) == 30
 }
 
+test "blank rows are skipped, and other columns may have any headings" {
+  desks = each(
+    "desk,features\nA,\n \nB,\n",
+    "desk,features\nA,\nB,\n,,,\n",
+    ",\ndesk,features\nA,\nB,\n",
+    "desk,note,features,note\nA,x,,y\nB,,,\n",
+  )
+  expect read(desks).desks == [Desk { name: "A" }, Desk { name: "B" }]
+}
+
 test "complains about desks" {
   expect complaint(() => read(desks: "desk,features\nA,\nA,\n"))
     == "desks.csv: line 3: A is listed twice"
