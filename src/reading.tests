@@ -1,3 +1,4 @@
+import random
 import ./office { Colleague }
 
 fn read(
@@ -55,6 +56,47 @@ test "blank rows are skipped, and other columns may have any headings" {
     "desk,note,features,note\nA,x,,y\nB,,,\n",
   )
   expect read(desks).desks == [Desk { name: "A" }, Desk { name: "B" }]
+}
+
+// Writes the same headings and rows with their columns in any order, among other columns, blank
+// rows and spaces.
+fn laid_out(edit rng: random.Rng, lines: [Str]) -> Text {
+  spaces = ["", " ", "\t", "\u{a0}"]
+  rows = lines.map(line => line.split(',').list())
+  var order = List.filled_by(rows[0].size + rng.below(4), column => column), text = ""
+  rng.shuffle(edit order)
+  for row in rows {
+    for _ in 0..rng.below(3) {
+      text.add(List.filled_by(1 + rng.below(6), _ => spaces[rng.below(4)]).join(",") + "\n")
+    }
+
+    cells = order.map(column => {
+      cell = row.get(column) else ["", "note", "7"][rng.below(3)]
+      "{spaces[rng.below(4)]}{cell}{spaces[rng.below(4)]}"
+    })
+
+    text.add(cells.join(",") + ["\n", "\r\n"][rng.below(2)])
+  }
+
+  text
+}
+
+test "an office is the same however its files are laid out" (seed: Int) {
+  var rng = random.new(seed)
+  office = read(
+    laid_out(edit rng, ["desk,features", "A,quiet", "B,"]),
+    laid_out(edit rng, ["from,to,metres", "A,B,9", "A,hall,1", "hall,B,2.5"]),
+    laid_out(edit rng, ["person,desk,needs,fixed", "Ann,B,quiet,", "Bo,A,,yes"]),
+    laid_out(edit rng, ["person,colleague,trips", "Ann,Bo,3", "Bo,Ann,4"]),
+  )
+
+  expect office.desks == [Desk { name: "A", features: ["quiet"] }, Desk { name: "B" }]
+  expect office.people == [
+    Person { name: "Ann", desk: 1, needs: ["quiet"] },
+    Person { name: "Bo", desk: 0, is_fixed: true },
+  ]
+  expect office.distances.between(0, 1) == 35
+  expect office.colleagues(0) == [Colleague { person: 1, trips: 7 }]
 }
 
 test "complains about desks" {
