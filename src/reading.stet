@@ -101,7 +101,8 @@ fn read_visits(text: Str, person_names: Names, size: Size) -> List<List<Visits>>
 fn read_batches(text: Str, person_names: Names, size: Size) -> List<List<Visits>> {
   require size > 0
 
-  headings = csv.named_reader(text, ',').names
+  var whole = csv.reader(text, ',')
+  headings = read_headings(edit whole)
   positions = find_columns("trips.csv", headings, trip_columns)
 
   // A batch begins with the line break before it, so that a byte-order mark there isn't dropped.
@@ -110,13 +111,10 @@ fn read_batches(text: Str, person_names: Names, size: Size) -> List<List<Visits>
     end = if n + 1 < starts.size { starts[n + 1] + 1 } else { text.size }
     batch = text.slice(starts[n], end) else panic("it's cut at line breaks")
     var rows = csv.reader(batch, ','), visits = List<Visits>()
-    if n == 0 { _ = rows.next() }
+    if n == 0 { _ = read_headings(edit rows) }
     visits.reserve(likely_rows(batch))
-    while rows.next() {
-      if rows.row.size != headings.size { fail BadInput { message: "a row has the wrong length" } }
-      if cells_of(rows.row, positions) is some(cells) {
-        visits.push(to_visits(cells, person_names))
-      }
+    while next_row(edit rows, headings) {
+      visits.push(to_visits(cells_of(rows.row, positions), person_names))
     }
 
     visits
@@ -176,16 +174,39 @@ fn likely_rows(text: Str) -> Size { min(text.bytes.count(byte => byte == '\n'), 
 // Passes on each row's cells in the order of `columns`, and adds the file and the line to any
 // complaint.
 fn each_row<n>(file: Str, text: Str, columns: [Str; n], handle: fn([Str; n]) fails BadInput) {
-  var rows = csv.named_reader(text, ',') catch e {
-    fail at_line(file, e.line, e.kind.message().text())
-  }
-
-  positions = find_columns(file, rows.names, columns)
-  while rows.next() catch e { fail at_line(file, e.line, e.kind.message().text()) } {
-    cells = cells_of(rows.row, positions) else continue
-    handle(cells) catch e { fail at_line(file, rows.line, e.message) }
+  var rows = csv.reader(text, ',')
+  headings = read_headings(edit rows) catch e { fail not_csv(file, e) }
+  positions = find_columns(file, headings, columns)
+  while next_row(edit rows, headings) catch e { fail not_csv(file, e) } {
+    handle(cells_of(rows.row, positions)) catch e { fail at_line(file, rows.line, e.message) }
   }
 }
+
+// `csv.named_reader` won't do, since it takes a blank row for the headings or for a short row, and
+// refuses a repeated heading even on a column that we don't read.
+fn read_headings(edit rows: csv.Reader) -> List<Text> {
+  while rows.next() {
+    if not is_blank(rows.row) { return rows.row }
+  }
+
+  []
+}
+
+// Goes on to the next row that isn't blank, and returns false if there's none.
+inline fn next_row(edit rows: csv.Reader, headings: [Text]) -> Bool {
+  while rows.next() {
+    if is_blank(rows.row) { continue }
+    if rows.row.size != headings.size {
+      fail csv.ParseError { line: rows.line, kind: :wrong_cell_count }
+    }
+
+    return true
+  }
+
+  false
+}
+
+inline fn is_blank(row: [Text]) -> Bool { row.all(cell => cell.is_blank()) }
 
 // Every column has to be there just once, so that a misspelled or repeated heading can't hide a
 // need.
@@ -215,12 +236,15 @@ fn is_heading_of(column: Str, heading: Str) -> Bool {
   unicode.trim(heading).equals_no_case_ascii(column)
 }
 
-// Returns the cells at these positions, trimmed, or none if the whole row is blank.
-inline fn cells_of<n>(row: [Text], positions: [Int; n]) -> [Str; n]? {
-  if row.all(cell => cell.is_blank()) { return none }
+// Returns the cells at these positions, trimmed.
+inline fn cells_of<n>(row: [Text], positions: [Int; n]) -> [Str; n] {
   var cells: [Str; n] = [""; n]
   for at, position in positions { cells[at] = unicode.trim(row[position]) }
   cells
+}
+
+fn not_csv(file: Str, error: csv.ParseError) -> BadInput {
+  at_line(file, error.line, error.kind.message().text())
 }
 
 fn at_line(file: Str, line: Int, problem: Str) -> BadInput {

@@ -171,12 +171,14 @@ test "trips are the same however the file is cut in batches" (picks: List<u8>, s
     "\n",
     "\r\n",
     " , ,\n",
+    " \n",
   ]
   bad = [
-    "Ann,Bo\n", "Ann,Bo,1,\n", "A\"nn,Bo,1\n", "\"Ann,Bo,1\n", "Ann,Cy,1\n", "Ann,Bo,1\r", " \n",
+    "Ann,Bo\n", "Ann,Bo,1,\n", "A\"nn,Bo,1\n", "\"Ann,Bo,1\n", "Ann,Cy,1\n", "Ann,Bo,1\r",
     "Ann,Bo,4",
   ]
-  var text: Text = each("", "\u{feff}", "\n\n\n", "\u{feff}\r\n\r\n") + "person,colleague,trips\n"
+  var text: Text =
+    each("", "\u{feff}", "\n\n\n", ",\n \n", "\u{feff}\r\n\r\n") + "person,colleague,trips\n"
   for pick in picks {
     text.add(if pick < 240 { good[pick % good.size] } else { bad[pick % bad.size] })
   }
