@@ -59,6 +59,20 @@ test "a need is met even if that adds walking" with scenarios {
   })
 }
 
+test "someone who has to move doesn't turn out the colleague that they work with" with scenarios {
+  with_example(() => {
+    write_file("office/desks.csv", "desk,features\nU1,\nG1,step-free\nG2,step-free\n")
+    write_staff("Ada,U1,step-free,\nBen,G1,,\nCleo,G2,,\n", "Ada,Ben,10\n")
+    expect run_command("office --moves 2").stdout.starts_with("""
+      New plan
+      Ada   G2  was U1
+      Ben   G1
+      Cleo  U1  was G2
+
+      """)
+  })
+}
+
 test "needs that can't be met give exit code 1, and no plan" with scenarios {
   (people, problem) = each(
     ("Ada,U1,hoist,", "no desk meets Ada's needs (hoist)"),
