@@ -1,5 +1,10 @@
 import random
-import ./samples { corridor, is_legal, people_at, plain_desks, random_office, visits }
+import ./distances { Distances }
+import ./floor_plan { Walkway }
+import ./office { Trips, Visits }
+import ./samples {
+  all_seatings, corridor, is_legal, people_at, plain_desks, random_office, random_walkways, visits,
+}
 
 // Fails if a group could stay put, or someone could swap back, with no more walking.
 fn expect_no_idle_moves(office: Office, plan: Plan) {
@@ -42,6 +47,31 @@ test "a new plan keeps the rules, and nobody moves for nothing" (
   if meets_needs {
     expect walking.total(office, plan.desk_of) <= walking.total(office, office.first_desks())
   }
+}
+
+test "if a need takes one swap in a full office, and that's the limit, it's the best swap" (
+  seed: Int,
+) {
+  var rng = random.new(seed), people = people_at([0, 1, 2, 3, 4]), desks = plain_desks(5)
+  people[0].needs = ["step-free"]
+  for desk in 1..5 {
+    if desk == 1 or rng.chance(0.7) { desks[desk].features = ["step-free"] }
+  }
+
+  var rows = List<Visits>()
+  for from in 0..5 {
+    for to in 0..from {
+      rows.push(visits(from, to, Trips(rng.below(2) * rng.below(20))))
+    }
+  }
+
+  // The walks are short enough that rounding the prices can't make two swaps tie.
+  (place_count, ways) = random_walkways(edit rng, 5)
+  walkways = ways.map(way => Walkway { ..way, length: way.length % 500 })
+  office = Office(people, desks, Distances(5, place_count, walkways), [rows])
+  legal = all_seatings(office).filter(seating => is_legal(office, 2, seating))
+  expect walking.total(office, new_plan(office, 2, 30, seed).desk_of)
+    == legal.map(seating => walking.total(office, seating)).min()
 }
 
 test "idle moves are taken back from any plan" (seed: Int) {
