@@ -46,7 +46,7 @@ fn has_any_desk(office: Office, person: Size) -> Bool {
 
 // Gives everyone a desk, so that as few as possible have one that they may not, and then so that as
 // few as possible move. It breaks ties by a rough measure of walking, because if these moves use up
-// the limit, the search has little room to choose others.
+// the limit, the search can't choose other people to move.
 fn fewest_moves(office: Office) -> List<Size> {
   tariff = Tariff(office)
   homes: List<Size?> = List.filled_by(office.people.size, p => {
@@ -113,8 +113,16 @@ fn most_walking_from_any_desk(office: Office, desk_of: [Size], hub_of: [u32]) ->
 }
 
 fn Tariff.prices(self, person: Size) -> List<u32> {
-  walks = costs.walks(@office, @first_desks, @first_hubs, person)
+  var walks = costs.walks(@office, @first_desks, @first_hubs, person)
   first_desk = @first_desks[person]
+
+  // Taking a colleague's desk doesn't end the walks to them. If the two swap, they're as far apart
+  // as before, so the prices of a swap's two moves add up to its true change in walking.
+  for colleague in @office.colleagues(person) {
+    desk = @first_desks[colleague.person]
+    walks[desk] += i32(colleague.trips * @office.distances.between(first_desk, desk))
+  }
+
   List.filled_by(walks.size, desk => {
     if not @office.may_sit(person, desk) { return unmet_price }
     if desk == first_desk { return 0 }

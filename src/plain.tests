@@ -15,7 +15,11 @@ pub fn fewest_moves(office: Office) -> List<Size> {
   walking_price = move_price / (first.size + 1)
   var prices = List<u32>()
   for p, row in product {
-    for desk, cost in row {
+    for desk, walk in row {
+      // A colleague whose desk is taken goes to this person's.
+      cost = walk + office.colleagues(p)
+        .filter(c => first[c.person] == desk)
+        .sum(c => c.trips * office.distances.between(desk, first[p]))
       prices.push(
         if not office.may_sit(p, desk) {
           u32.max_value()
