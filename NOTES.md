@@ -11,6 +11,23 @@
 - **Does every swap have to be scored again at every step?** Not here. The SIMD product scores them
   all at the start. After that a swap is scored again only if its saving may have changed and a bound
   says that it could be the best, so the search takes the same swaps as if they all were.
+- **Should a place that only one walkway names be refused?** It isn't here, since a floor plan may
+  have dead ends. So `lift` in one row and `Lift` in another are two places, and the route between
+  them is lost with no warning, unless that cuts off a desk.
+- **Should two names that look the same be refused?** They aren't here. In the printed tables, a
+  control character is shown as U+FFFD and an invisible direction mark is left out, so a plan can say
+  "Ann moves from A to A".
+- **How near to the best does the plan have to be?** The spec only asks for good swaps, and these
+  cases fall short. Each would take a larger search.
+  - If needs use up the whole limit, who makes way is settled by pricing each move as if nobody else
+    moved, apart from whoever it turns out. That's poor when several colleagues move at once, and in
+    an office of thousands the prices are rounded too coarsely to tell close choices apart.
+  - A move that changes no walking is never tried, even if it would free a desk for someone whose
+    needs rule out a plain swap.
+  - The search isn't run again after idle moves are taken back, so now and then one more swap would
+    save a little.
+- **May a file be a link to one outside the office's folder?** Not here, since the program may only
+  read that folder. So two offices can't share a floor plan by linking to it.
 
 ## Rules that must always hold
 1. Everyone gets exactly one desk, and nobody shares one.
@@ -33,8 +50,6 @@
 - The same files, options and seed always give the same plan.
 - Names of people, desks and places match exactly, apart from spaces of any kind around them.
   Headings, features, needs and `yes` or `no` ignore ASCII case. Blank rows are skipped.
-- In the printed tables, a control character in a name is shown as U+FFFD and an invisible direction
-  mark is left out, so two names that differ only in those look the same.
 - Every desk has to be reachable from every other. A route may lead past another desk.
 - So that every saving is exact in 32 bits, no walk between desks may be over 100,000 km, and nor may
   one person's trips, in both directions, times the longest walk, which counts as at least 0.1 m. An

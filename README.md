@@ -24,6 +24,8 @@ After a list of everyone's desks, that prints:
 
 The search finds a good plan, which may not be the best there is. It stops after 2,000 steps that
 find nothing better. Raise `--patience` to look for longer, or change `--seed` to look elsewhere.
+If access needs use up the whole limit, it can't choose other people to move, so one move more may
+give a much better plan.
 
 It exits with 1 if the access needs can't be met within the limit, 2 for a wrong option or file, and
 3 if the output couldn't be written.
@@ -57,7 +59,9 @@ now be the best are worked out again. Last, it takes back moves that gain nothin
 | 1,000 desks, where everyone works with everyone | 100 | 2 s | 25 MB |
 
 A desk is in a pod if it has just one walkway. Memory grows with the square of the number of pods,
-counting any other desk as a pod of its own.
+counting any other desk as a pod of its own. It's much slower if many people have needs: 10,000
+desks take about 14 s if everyone is kept to a zone, and a minute if half the staff need half the
+desks and anyone may move.
 
 src/main.counts guides the optimizer. After changing the search, take it again with
 `stet build --profile`, on a tower and a few other offices.
@@ -76,7 +80,7 @@ NOTES.md, and the lemmas are in src/proofs/.
 | The plain recalculation is all the walking before less all the walking after, counting each row of trips once, along its shortest route. | walking.stet |
 | Rule 5. The saving predicted for each swap that the search is offered is exactly that difference, and so is the sum for its plan. | `Savings.best`, `improve` |
 | In any office that's accepted, no distance, saving or bound that's used is wrong through wrapping in 32 bits. | `cost_fits`, and the vector code |
-| The bounds never hide a better swap: none of the same kind that's allowed and isn't banned saves more than the one offered. No one swap betters the search's plan, though taking back idle moves afterward may make room for one. | `Savings.best`, `improve` |
+| The bounds never hide a better swap: none of the same kind that's allowed and isn't banned saves more than the one offered. That leaves out swaps that make no difference to the walking, which the search only takes to send someone back. No one swap betters the search's plan, though taking back idle moves afterward may make room for one. | `Savings.best`, `improve` |
 | Rule 6. In the order of moves, nobody is sent to a desk that's still taken, only one person waits at a time, and everyone ends at their desk in the plan. | `steps` |
 | Rule 7. Leaving out any chain or ring of moves, or swapping anyone back, would add walking or leave a need unmet. If everyone's needs were met already, the plan adds no walking. | `new_plan` |
 | What's printed has that plan's desks, its order of moves, the true walking before and after, their difference and the number moved, for the limit that was asked for. | `main`, `Report` |
@@ -87,12 +91,14 @@ NOTES.md, and the lemmas are in src/proofs/.
 - Each swap that's taken, and their sum, equals the plain recalculation, though that's also proved.
 
 **Only tested.**
-- Reading the files, and that nothing is refused without cause.
+- Reading the files, and that nothing is refused without cause. Of that, it's only proved that each
+  column is read from the one place that has its heading.
 - That a run ends, and doesn't stop at one of those checks or an overflow.
 - That needs are met whenever they can be, and with the fewest moves. That takes in all of
   assignment.stet, and its 64-bit wrapping sums.
-- How good the plan is: which kind of swap is taken, how ties are broken, and which swaps are banned.
-  The tests compare the plans with those of a plain search that scores every swap at every step.
+- How good the plan is: who moves to meet a need, which kind of swap is taken, how ties are broken,
+  and which swaps are banned. The tests compare the plans with those of a plain search that scores
+  every swap at every step, and in small offices with every seating.
 - Laying the cells out in columns, the percentage saved, and the error messages.
 
 src/report.tests checks the whole output for generated offices against a separate calculation, up to
