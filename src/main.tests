@@ -18,6 +18,12 @@ fn write_staff(people: Str, trips: Str = "") {
   write_file("office/trips.csv", "person,colleague,trips\n{trips}")
 }
 
+// Replaces the example's desks and walkways.
+fn write_floor_plan(desks: Str, walkways: Str) {
+  write_file("office/desks.csv", "desk,features\n{desks}")
+  write_file("office/walkways.csv", "from,to,metres\n{walkways}")
+}
+
 test "prints the example's new plan" with scenarios {
   with_example(() => {
     expect run_command("office --moves 5") == CommandResult { stdout: example_output.utf8_lossy() }
@@ -115,6 +121,54 @@ test "a file that's missing or wrong gives exit code 2" with scenarios {
       exit_code: 2,
       stderr: "seating: trips.csv: line 2: there's no person called \"\\x1b[2J\"\n",
     }
+  })
+}
+
+// What's printed if Ann stays at A and Bob at B. The columns suit 100.0 to 999.9 metres.
+fn nobody_moves(metres: Str) -> CommandResult {
+  CommandResult {
+    stdout: """
+      New plan
+      Ann  A
+      Bob  B
+
+      Order of moves
+      Nobody moves.
+
+      Walking before  {metres} m
+      Walking after   {metres} m
+      Walking saved     0.0 m
+      People moved          0  of at most 0
+
+      """,
+  }
+}
+
+test "a place that only one row names gives exit code 2, and no plan" with scenarios {
+  (walkways, line, place) = each(
+    ("A,B,90\nA,lift,5\nLift,B,5\n", 3, "lift"),
+    ("A,hall,5\nhall,stairs,5\nstiars,B,5\n", 3, "stairs"),
+    ("A,B,90\nlobby,lobby,1\n", 3, "lobby"),
+    ("A,B,90\n\nporch,attic,1\n", 4, "porch"),
+  )
+  with_example(() => {
+    write_floor_plan("A,\nB,\n", walkways)
+    write_staff("Ann,A,,\nBob,B,,\n", "Ann,Bob,10\n")
+    expect run_command("office --moves 0") == CommandResult {
+      exit_code: 2,
+      stderr: "seating: walkways.csv: line {line}: \"{place}\" isn't a desk and no other row "
+        + "names it, so correct the spelling or remove the row\n",
+    }
+  })
+}
+
+test "a place that two rows name is accepted" with scenarios {
+  (walkways, metres) =
+    each(("A,B,90\nA,lift,5\nlift,B,5\n", "100.0"), ("A,B,90\nA,kitchen,5\nkitchen,A,7\n", "900.0"))
+  with_example(() => {
+    write_floor_plan("A,\nB,\n", walkways)
+    write_staff("Ann,A,,\nBob,B,,\n", "Ann,Bob,10\n")
+    expect run_command("office --moves 0") == nobody_moves(metres)
   })
 }
 
