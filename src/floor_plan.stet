@@ -13,6 +13,18 @@ pub const out_of_reach = max_length + 1
 // each of which is a desk or any other point on the plan.
 pub data Walkway { from: Size, to: Size, length: Length }
 
+// A lone place isn't a desk, and has just one walkway. No route goes through it, so it's likely to
+// be a misspelling. The desks are the first `desk_count` places.
+spec fn is_lone(walkways: [Walkway], desk_count: Int, place: Int) -> Bool {
+  place >= desk_count and walkways.count(way => way.from == place or way.to == place) == 1
+}
+
+pub spec fn has_no_lone_place(walkways: [Walkway], desk_count: Int) -> Bool {
+  every way in walkways {
+    not is_lone(walkways, desk_count, way.from) and not is_lone(walkways, desk_count, way.to)
+  }
+}
+
 spec data Route { legs: List<Walkway> }
 
 // Whether taking these walkways one after another leads from one place to the other.

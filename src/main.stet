@@ -1,6 +1,7 @@
 import cli
 import io
 import system
+import ./floor_plan { has_no_lone_place }
 import ./office { Office }
 import ./planner
 import ./reading
@@ -41,6 +42,11 @@ fn main() -> u8 {
 
   claim before Report.text(report) {
     any planner.new_plan(_, _, _, _) returned plan { identical(report.plan, plan) }
+  }
+
+  // No plan is printed from a floor plan in which only one row names a place that isn't a desk.
+  claim before Report.text(report) {
+    has_no_lone_place(report.plan.office.distances.walkways, report.plan.office.desks.size)
   }
 
   // Unless it's asked for help, a run that succeeds prints that report, and nothing else.

@@ -161,6 +161,31 @@ test "complains about walkways" {
   expect complaint(() => read(walkways: "from,to,metres\n{rows}\n")) == "walkways.csv: {problem}"
 }
 
+table Spot        | written: Str | is_desk: Bool {
+  desk_a          | "A"          | true
+  desk_b          | "B"          | true
+  misspelled_desk | "a"          | false
+  hall            | "hall"       | false
+  lift            | "lift"       | false
+  misspelled_lift | "Lift"       | false
+}
+
+test "the first place that only one row names is refused, and no other is" (
+  ways: List<(Spot, Spot)>,
+) {
+  text = "from,to,metres\n" + ways.map(((from, to)) => "{from.written},{to.written},1\n").join("")
+  for row, (from, to) in ways {
+    for spot in [from, to] {
+      if spot.is_desk or ways.count(way => way.0 == spot or way.1 == spot) > 1 { continue }
+      expect complaint(() => read(walkways: text))
+        .starts_with("walkways.csv: line {row + 2}: \"{spot.written}\" isn't a desk")
+      return
+    }
+  }
+
+  expect read(walkways: text + "A,B,1\n") succeeds
+}
+
 test "trips are the same however the file is cut in batches" (picks: List<u8>, size: u8) {
   var names = Names { kind: "person" }
   for name in ["Ann", "Bo", "\u{feff}Bo", "Lee,\n\"Cy\""] { names.add(name) }
