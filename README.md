@@ -43,6 +43,10 @@ once each and in any order, and may have others.
 
 Walking is the sum of trips times the distance between the two desks, one way.
 
+A place that isn't a desk has to be named by at least two rows of walkways.csv, so that `lift` in one
+row and `Lift` in another can't lose a route. That refuses a true dead end too, so leave its row out.
+A misspelling that two rows share can go unnoticed.
+
 ## How it works
 Anyone whose desk doesn't meet their needs is reseated first, with the fewest moves possible. A SIMD
 matrix product of trips and distances then gives the saving for every possible swap, including moves
@@ -83,6 +87,7 @@ NOTES.md, and the lemmas are in src/proofs/.
 | The bounds never hide a better swap: none of the same kind that's allowed and isn't banned saves more than the one offered. That leaves out swaps that make no difference to the walking, which the search only takes to send someone back. No one swap betters the search's plan, though taking back idle moves afterward may make room for one. | `Savings.best`, `improve` |
 | Rule 6. In the order of moves, nobody is sent to a desk that's still taken, only one person waits at a time, and everyone ends at their desk in the plan. | `steps` |
 | Rule 7. Leaving out any chain or ring of moves, or swapping anyone back, would add walking or leave a need unmet. If everyone's needs were met already, the plan adds no walking. | `new_plan` |
+| Rule 8. No plan is printed if a place that isn't a desk has just one walkway, and the check for that refuses no other floor plan. Telling which names are the same place is only tested. | `main`, `find_lone_place` |
 | What's printed has that plan's desks, its order of moves, the true walking before and after, their difference and the number moved, for the limit that was asked for. | `main`, `Report` |
 
 **Checked on every run.** If one of these fails, the program stops without printing a plan.

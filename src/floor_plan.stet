@@ -16,13 +16,37 @@ pub data Walkway { from: Size, to: Size, length: Length }
 // A lone place isn't a desk, and has just one walkway. No route goes through it, so it's likely to
 // be a misspelling. The desks are the first `desk_count` places.
 spec fn is_lone(walkways: [Walkway], desk_count: Int, place: Int) -> Bool {
-  place >= desk_count and walkways.count(way => way.from == place or way.to == place) == 1
+  place >= desk_count and count_at(walkways, place) == 1
+}
+
+spec fn count_at(walkways: [Walkway], place: Int) -> Int {
+  walkways.count(way => way.from == place or way.to == place)
 }
 
 pub spec fn has_no_lone_place(walkways: [Walkway], desk_count: Int) -> Bool {
   every way in walkways {
     not is_lone(walkways, desk_count, way.from) and not is_lone(walkways, desk_count, way.to)
   }
+}
+
+// Returns the position of the first walkway that has a lone place, and that place.
+pub fn find_lone_place(desk_count: Size, place_count: Size, walkways: [Walkway]) -> (Size, Size)? {
+  claim (result is none) == has_no_lone_place(walkways, desk_count)
+
+  var counts = List<Size>.filled(place_count, 0)
+  for at, way in walkways {
+    invariant every place, count in counts { count == count_at(walkways[..at], place) }
+
+    counts[way.from] += 1
+    if way.to != way.from { counts[way.to] += 1 }
+  }
+
+  for at, way in walkways {
+    if way.from >= desk_count and counts[way.from] == 1 { return (at, way.from) }
+    if way.to >= desk_count and counts[way.to] == 1 { return (at, way.to) }
+  }
+
+  none
 }
 
 spec data Route { legs: List<Walkway> }

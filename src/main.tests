@@ -67,7 +67,10 @@ test "a need is met even if that adds walking" with scenarios {
 
 test "someone who has to move doesn't turn out the colleague that they work with" with scenarios {
   with_example(() => {
-    write_file("office/desks.csv", "desk,features\nU1,\nG1,step-free\nG2,step-free\n")
+    write_floor_plan(
+      "U1,\nG1,step-free\nG2,step-free\n",
+      "G1,hall,1.5\nG2,hall,1.5\nU1,hall,33.5\n",
+    )
     write_staff("Ada,U1,step-free,\nBen,G1,,\nCleo,G2,,\n", "Ada,Ben,10\n")
     expect run_command("office --moves 2").stdout.starts_with("""
       New plan
@@ -99,7 +102,7 @@ test "needs that can't be met give exit code 1, and no plan" with scenarios {
 test "an office may be empty" with scenarios {
   with_example(() => {
     write_staff("")
-    write_file("office/desks.csv", "desk,features\n")
+    write_floor_plan("", "")
     expect run_command("office --moves 3").stdout.ends_with("0  of at most 3\n")
   })
 }

@@ -4,7 +4,7 @@ import parallel
 import unicode
 import csv/split
 import ./distances { Distances }
-import ./floor_plan { Length, Walkway }
+import ./floor_plan { Length, Walkway, find_lone_place, has_no_lone_place }
 import ./office { Desk, Office, Person, Trips, Visits, have_own_desks }
 
 pub data Files { desks: Text, walkways: Text, people: Text, trips: Text }
@@ -18,6 +18,10 @@ type Metres = Decimal(1)
 const batch_size = 64 * 1024
 
 pub fn read_office(take files: Files) -> Office {
+  claim if succeeds {
+    has_no_lone_place(result.distances.walkways, result.desks.size)
+  }
+
   // The text is dropped before the office is put together, which can then reuse its memory.
   (people, desks, distances, visits) = read_parts(files)
   Office(people, desks, distances, visits) catch e {
@@ -30,6 +34,7 @@ pub fn read_office(take files: Files) -> Office {
 // If several files are wrong, it complains about desks, people, trips and walkways in that order.
 fn read_parts(take files: Files) -> (List<Person>, List<Desk>, Distances, List<List<Visits>>) {
   claim if succeeds { have_own_desks(result.0, result.1.size) }
+  claim if succeeds { has_no_lone_place(result.2.walkways, result.1.size) }
 
   var desk_names = Names { kind: "desk" }
   desks = read_desks(files.desks, edit desk_names)
@@ -53,7 +58,7 @@ fn read_desks(text: Str, edit names: Names) -> List<Desk> {
   var desks = List<Desk>()
   desks.reserve(likely_rows(text))
   names.positions.reserve(likely_rows(text))
-  each_row("desks.csv", text, ["desk", "features"], cells => {
+  each_row("desks.csv", text, ["desk", "features"], (cells, _) => {
     names.add(cells[0])
     desks.push(Desk { name: cells[0], features: labels(cells[1]) })
   })
@@ -67,7 +72,7 @@ fn read_people(text: Str, desk_names: Names, edit names: Names) -> List<Person> 
   var people = List<Person>(), owners = List<Size?>.filled(desk_names.positions.size, none)
   people.reserve(likely_rows(text))
   names.positions.reserve(likely_rows(text))
-  each_row("people.csv", text, ["person", "desk", "needs", "fixed"], cells => {
+  each_row("people.csv", text, ["person", "desk", "needs", "fixed"], (cells, _) => {
     invariant every p, person in people { person.desk < owners.size and owners[person.desk] == p }
 
     name = cells[0]
@@ -92,7 +97,10 @@ fn read_visits(text: Str, person_names: Names, size: Size) -> List<List<Visits>>
   // A batch doesn't know its line numbers, so if one fails, the file is read again as a whole.
   read_batches(text, person_names, size) catch _ {
     var visits = List<Visits>()
-    each_row("trips.csv", text, trip_columns, cells => visits.push(to_visits(cells, person_names)))
+    each_row("trips.csv", text, trip_columns, (cells, _) => {
+      visits.push(to_visits(cells, person_names))
+    })
+
     [visits]
   }
 }
@@ -136,9 +144,11 @@ fn to_visits(cells: [Str; 3], person_names: Names) -> Visits {
 }
 
 fn read_distances(text: Str, desks: [Desk], desk_names: Names) -> Distances {
-  var others = Map<Text, Size>(), walkways = List<Walkway>()
+  claim if succeeds { has_no_lone_place(result.walkways, desks.size) }
+
+  var others = Map<Text, Size>(), walkways = List<Walkway>(), lines = List<Size>()
   walkways.reserve(likely_rows(text))
-  each_row("walkways.csv", text, ["from", "to", "metres"], cells => {
+  each_row("walkways.csv", text, ["from", "to", "metres"], (cells, line) => {
     if cells[0].is_empty() or cells[1].is_empty() {
       fail BadInput { message: "a walkway needs a place at each end" }
     }
@@ -150,9 +160,16 @@ fn read_distances(text: Str, desks: [Desk], desk_names: Names) -> Distances {
     }
 
     walkways.push(Walkway { from, to, length })
+    lines.push(line)
   })
 
-  Distances(desks.size, desks.size + others.size, walkways) catch e {
+  place_count = desks.size + others.size
+  if find_lone_place(desks.size, place_count, walkways) is some((at, place)) {
+    problem = "\"{others.keys()[place - desks.size]}\" isn't a desk and no other row names it"
+    fail at_line("walkways.csv", lines[at], "{problem}, so correct the spelling or remove the row")
+  }
+
+  Distances(desks.size, place_count, walkways) catch e {
     problem = match e {
       :no_route(from, to) => "there's no way from {desks[from].name} to {desks[to].name}"
       :too_far(from, to) => "it's over 100,000 km from {desks[from].name} to {desks[to].name}"
@@ -171,14 +188,16 @@ fn place_of(name: Str, desk_names: Names, edit others: Map<Text, Size>) -> Size 
 // How many rows to make room for. A row takes at least three bytes, so blank lines count for less.
 fn likely_rows(text: Str) -> Size { min(text.bytes.count(byte => byte == '\n'), text.size / 3) }
 
-// Passes on each row's cells in the order of `columns`, and adds the file and the line to any
-// complaint.
-fn each_row<n>(file: Str, text: Str, columns: [Str; n], handle: fn([Str; n]) fails BadInput) {
+// Passes on each row's cells in the order of `columns`, with its line, and adds the file and the
+// line to any complaint.
+fn each_row<n>(file: Str, text: Str, columns: [Str; n], handle: fn([Str; n], Size) fails BadInput) {
   var rows = csv.reader(text, ',')
   headings = read_headings(edit rows) catch e { fail not_csv(file, e) }
   positions = find_columns(file, headings, columns)
   while next_row(edit rows, headings) catch e { fail not_csv(file, e) } {
-    handle(cells_of(rows.row, positions)) catch e { fail at_line(file, rows.line, e.message) }
+    handle(cells_of(rows.row, positions), rows.line) catch e {
+      fail at_line(file, rows.line, e.message)
+    }
   }
 }
 

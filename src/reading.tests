@@ -151,7 +151,7 @@ test "complains about trips" {
 test "complains about walkways" {
   not_a_length = "line 2: metres must be from 0 to 100,000,000, with at most one decimal place"
   (rows, problem) = each(
-    ("A,hall,1", "there's no way from A to B"),
+    ("A,hall,1\nhall,A,2", "there's no way from A to B"),
     ("A,,1", "line 2: a walkway needs a place at each end"),
     ("A,B,-1", not_a_length),
     ("A,B,1.25", not_a_length),
@@ -159,6 +159,18 @@ test "complains about walkways" {
     ("A,hall,100000000\nhall,B,0.1", "it's over 100,000 km from A to B"),
   )
   expect complaint(() => read(walkways: "from,to,metres\n{rows}\n")) == "walkways.csv: {problem}"
+}
+
+test "a lone place is named after a malformed row, and before desks that are out of reach" {
+  (rows, problem) = each(
+    ("A,porch,1\nA,B,x", "line 3: metres must be"),
+    ("A,porch,1\nA,,1", "line 3: a walkway needs a place"),
+    ("A,porch,1\nA,B", "line 3: a row has a different number of cells"),
+    ("A,hall,1", `line 2: "hall" isn't a desk`),
+    ("A,hall,100000000\nhall,B,0.1\nB,porch,1", `line 4: "porch" isn't a desk`),
+  )
+  expect complaint(() => read(walkways: "from,to,metres\n{rows}\n"))
+    .starts_with("walkways.csv: {problem}")
 }
 
 table Spot        | written: Str | is_desk: Bool {
@@ -213,7 +225,7 @@ test "trips are the same however the file is cut in batches" (picks: List<u8>, s
     "trips.csv",
     text,
     trip_columns,
-    cells => expected.push(to_visits(cells, names)),
+    (cells, _) => expected.push(to_visits(cells, names)),
   ) catch e {
     expect read_visits(text, names, 1 + size % 40) fails BadInput { .. }
     return

@@ -108,6 +108,22 @@ fn random_staff(seed: Int, desk_count: Size, meets_needs: Bool) -> Office {
   corridor(people, office.desks, [])
 }
 
+// A dead end is only accepted if a second row names it, so each gets a walkway to itself.
+fn with_dead_ends_named_twice(
+  ways: [Walkway],
+  desk_count: Size,
+  place_count: Size,
+) -> List<Walkway> {
+  var walkways = copy ways
+  for place in desk_count..place_count {
+    if ways.count(way => way.from == place or way.to == place) == 1 {
+      walkways.push(Walkway { from: place, to: place, length: 1 })
+    }
+  }
+
+  walkways
+}
+
 // What's multiplied up until the office is as large as 32 bits allow.
 type Stretch = nothing | lengths | trips
 
@@ -132,7 +148,7 @@ test "the printed plan keeps the rules and has the true totals, right up to the 
   longest =
     all_distances(place_count, ways)[..desk_count].flat_map(row => copy row[..desk_count]).max()
   room = max_length / (max(longest else 0, 1) * max(all_trips.max() else 0, 1))
-  var walkways = ways
+  var walkways = with_dead_ends_named_twice(ways, desk_count, place_count)
   match stretch {
     :nothing => {}
     :lengths => for edit way in walkways { way.length = Length(min(way.length * room, max_length)) }
