@@ -175,6 +175,42 @@ test "a place that two rows name is accepted" with scenarios {
   })
 }
 
+test "two desks that print alike give exit code 2, and no plan" with scenarios {
+  with_example(() => {
+    write_floor_plan("A,\nA\u{200e},\nB,\n", "A,B,20\nA\u{200e},B,2\n")
+    write_staff("Ann,A,,\nBob,B,,yes\n", "Ann,Bob,10\n")
+    expect run_command("office --moves 1") == CommandResult {
+      exit_code: 2,
+      stderr: "seating: desks.csv: line 3: \"A\\xe2\\x80\\x8e\" prints like an earlier name\n",
+    }
+  })
+}
+
+test "two people who print alike give exit code 2, and no plan" with scenarios {
+  with_example(() => {
+    write_floor_plan("A,\nB,\n", "A,B,20\n")
+    write_staff("Ann\u{1},A,,\nAnn\u{2},B,,\n")
+    expect run_command("office --moves 0") == CommandResult {
+      exit_code: 2,
+      stderr: "seating: people.csv: line 3: \"Ann\\x02\" prints like an earlier name\n",
+    }
+  })
+}
+
+test "a name may have an invisible mark, which other files have to spell too" with scenarios {
+  with_example(() => {
+    write_floor_plan("A,\nB,\n", "A,B,20\n")
+    write_staff("Ann\u{200f},A,,\nBob,B,,\n", "Ann\u{200f},Bob,10\n")
+    expect run_command("office --moves 0") == nobody_moves("200.0")
+
+    write_staff("Ann\u{200f},A,,\nBob,B,,\n", "Ann,Bob,10\n")
+    expect run_command("office --moves 0") == CommandResult {
+      exit_code: 2,
+      stderr: "seating: trips.csv: line 2: there's no person called \"Ann\"\n",
+    }
+  })
+}
+
 test "a reader that goes away ends the tool with 141" with scenarios {
   with_example(() => {
     process = start_command("office --moves 1")
