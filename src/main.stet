@@ -5,7 +5,7 @@ import ./floor_plan { has_no_lone_place }
 import ./office { Office }
 import ./planner
 import ./reading
-import ./report { Report }
+import ./report { Report, print_differently }
 import ./search
 
 // Improves an office's seating plan, so that people walk less to reach their colleagues.
@@ -47,6 +47,12 @@ fn main() -> u8 {
   // No plan is printed from a floor plan in which only one row names a place that isn't a desk.
   claim before Report.text(report) {
     has_no_lone_place(report.plan.office.distances.walkways, report.plan.office.desks.size)
+  }
+
+  // In a printed plan, no two desks and no two people have the same printed name.
+  claim before Report.text(report) {
+    print_differently(report.plan.office.desks.map(desk => desk.name))
+      and print_differently(report.plan.office.people.map(person => person.name))
   }
 
   // Unless it's asked for help, a run that succeeds prints that report, and nothing else.

@@ -121,6 +121,54 @@ test "complains about people" {
     == "people.csv: line 3: {problem}"
 }
 
+table Piece          | written: Str | printed: Str {
+  letter             | "A"          | "A"
+  space              | " "          | " "
+  no_break_space     | "\u{a0}"     | "\u{a0}"
+  zero_width_space   | "\u{200b}"   | "\u{200b}"
+  left_mark          | "\u{200e}"   | ""
+  arabic_mark        | "\u{61c}"    | ""
+  control            | "\u{1}"      | "\u{fffd}"
+  direction_override | "\u{202e}"   | "\u{fffd}"
+  replacement        | "\u{fffd}"   | "\u{fffd}"
+}
+
+type Pieces = List<Piece> where it.size <= 2
+
+test "the first name that prints like an earlier one is refused, and no other is" (
+  ends: List<(Pieces, Pieces)>,
+  are_desks: Bool,
+) {
+  var desks = "desk,features\n", people = "person,desk,needs,fixed\n"
+  var walkways = "from,to,metres\nhall,hall,1\n", written = List<Text>(), printed = List<Text>()
+  for row, (start, end) in ends {
+    pieces = start + [Piece.letter] + end
+    name = Text(unicode.trim(pieces.map(piece => piece.written).join("")))
+    shown = Text(unicode.trim(pieces.map(piece => piece.printed).join("")))
+    (desk, person) = if are_desks { (name, "P{row}") } else { ("D{row}", name) }
+    desks.add("{desk},\n")
+    people.add("{person},{desk},,\n")
+    walkways.add("{desk},hall,1\n")
+
+    found = complaint(() => read(desks, walkways, people))
+    if printed.has(shown) {
+      file = if are_desks { "desks.csv" } else { "people.csv" }
+      problem = if written.has(name) {
+        "{name} is listed twice"
+      } else {
+        "\"{name}\" prints like an earlier name"
+      }
+
+      expect found == "{file}: line {row + 2}: {problem}"
+      return
+    }
+
+    expect found == "no complaint"
+    written.push(name)
+    printed.push(shown)
+  }
+}
+
 test "a misspelled column isn't taken for an empty one" {
   expect complaint(() => read(people: "person,desk,need,fixed\nAnn,A,quiet,\n"))
     == `people.csv: there's no column called "needs"`

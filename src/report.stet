@@ -113,6 +113,17 @@ pub fn Report.text(self) -> Text {
   "New plan\n{seating}\nOrder of moves\n{order}\n{unicode.format_table(@summary, [:left, :right])}"
 }
 
+// Returns the text that the tables show for a name, without any spaces around it.
+pub fn as_printed(name: Str) -> Text { unicode.trim(unicode.format_table([[Text(name)]], [])) }
+
+pub spec fn print_differently(names: [Text]) -> Bool {
+  every later, name in names {
+    every earlier in 0..later {
+      if as_printed(names[earlier]) returns a and as_printed(name) returns b { a != b }
+    }
+  }
+}
+
 fn seating_rows(plan: Plan) -> List<Row> {
   claim result.size == plan.desk_of.size, every p, row in result { shows_desk(plan, p, row) }
 
