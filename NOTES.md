@@ -11,9 +11,6 @@
 - **Does every swap have to be scored again at every step?** Not here. The SIMD product scores them
   all at the start. After that a swap is scored again only if its saving may have changed and a bound
   says that it could be the best, so the search takes the same swaps as if they all were.
-- **Should two names that look the same be refused?** They aren't here. In the printed tables, a
-  control character is shown as U+FFFD and an invisible direction mark is left out, so a plan can say
-  "Ann moves from A to A".
 - **How near to the best does the plan have to be?** The spec only asks for good swaps, and these
   cases fall short. Each would take a larger search.
   - If needs use up the whole limit, who makes way is settled by pricing each move as if nobody else
@@ -37,6 +34,7 @@
 7. Nobody moves for nothing: leaving out a chain or a ring of moves, or swapping one person back,
    would add walking or leave a need unmet.
 8. No plan is printed from a floor plan in which only one row names some place that isn't a desk.
+9. In a printed plan, no two desks and no two people have the same printed name.
 
 ## Other rules
 - Needs come before walking. If meeting them adds walking, the report says "Walking added".
@@ -51,6 +49,7 @@
 - For rule 8, a row from a place to itself is one row. Of several such places, the message gives the
   earliest row's, `from` before `to`. It comes after any complaint about a malformed row, and before
   one that desks are cut off or too far apart.
+- For rule 9, the message gives the later name and its line. A desk may print like a person.
 - Every desk has to be reachable from every other. A route may lead past another desk.
 - So that every saving is exact in 32 bits, no walk between desks may be over 100,000 km, and nor may
   one person's trips, in both directions, times the longest walk, which counts as at least 0.1 m. An

@@ -6,6 +6,7 @@ import csv/split
 import ./distances { Distances }
 import ./floor_plan { Length, Walkway, find_lone_place, has_no_lone_place }
 import ./office { Desk, Office, Person, Trips, Visits, have_own_desks }
+import ./report { as_printed, print_differently }
 
 pub data Files { desks: Text, walkways: Text, people: Text, trips: Text }
 
@@ -35,6 +36,8 @@ pub fn read_office(take files: Files) -> Office {
 fn read_parts(take files: Files) -> (List<Person>, List<Desk>, Distances, List<List<Visits>>) {
   claim if succeeds { have_own_desks(result.0, result.1.size) }
   claim if succeeds { has_no_lone_place(result.2.walkways, result.1.size) }
+  claim if succeeds { print_differently(result.0.map(person => person.name)) }
+  claim if succeeds { print_differently(result.1.map(desk => desk.name)) }
 
   var desk_names = Names { kind: "desk" }
   desks = read_desks(files.desks, edit desk_names)
@@ -52,13 +55,15 @@ fn read_parts(take files: Files) -> (List<Person>, List<Desk>, Distances, List<L
 
 fn read_desks(text: Str, edit names: Names) -> List<Desk> {
   claim if succeeds {
-    names.positions.size <= old names.positions.size + result.size
+    names.positions.keys() == old names.positions.keys() + result.map(desk => desk.name)
   }
 
   var desks = List<Desk>()
   desks.reserve(likely_rows(text))
   names.positions.reserve(likely_rows(text))
   each_row("desks.csv", text, ["desk", "features"], (cells, _) => {
+    invariant names.positions.keys() == old names.positions.keys() + desks.map(desk => desk.name)
+
     names.add(cells[0])
     desks.push(Desk { name: cells[0], features: labels(cells[1]) })
   })
@@ -68,12 +73,16 @@ fn read_desks(text: Str, edit names: Names) -> List<Desk> {
 
 fn read_people(text: Str, desk_names: Names, edit names: Names) -> List<Person> {
   claim if succeeds { have_own_desks(result, desk_names.positions.size) }
+  claim if succeeds {
+    names.positions.keys() == old names.positions.keys() + result.map(who => who.name)
+  }
 
   var people = List<Person>(), owners = List<Size?>.filled(desk_names.positions.size, none)
   people.reserve(likely_rows(text))
   names.positions.reserve(likely_rows(text))
   each_row("people.csv", text, ["person", "desk", "needs", "fixed"], (cells, _) => {
     invariant every p, person in people { person.desk < owners.size and owners[person.desk] == p }
+    invariant names.positions.keys() == old names.positions.keys() + people.map(who => who.name)
 
     name = cells[0]
     names.add(name)
@@ -271,14 +280,29 @@ fn at_line(file: Str, line: Int, problem: Str) -> BadInput {
 }
 
 // The names of all the desks, or of all the people.
-type Names { kind: Text, positions: Map<Text, Size> = Map() }
+type Names {
+  kind: Text,
+  positions: Map<Text, Size> = Map(),
+  altered: Set<Text> = Set(),  // What's printed for the few names that aren't printed as written.
+}
+  claim print_differently(@positions.keys())
+  claim every name in @positions.keys() {
+    if as_printed(name) returns text { text == name or @altered.has(text) }
+  }
 
 fn Names.add(edit self, name: Str) {
+  claim if succeeds { @positions.keys() == old @positions.keys() + [Text(name)] }
+
   if name.is_empty() { fail BadInput { message: "the {@kind} has no name" } }
-  count = @positions.size
-  if @positions.get_or_insert(name, count) != count {
-    fail BadInput { message: "{name} is listed twice" }
+  if @positions.has(name) { fail BadInput { message: "{name} is listed twice" } }
+
+  printed = as_printed(name)
+  if @altered.has(printed) or (printed != name and @positions.has(printed)) {
+    fail BadInput { message: "\"{name}\" prints like an earlier name" }
   }
+
+  if printed != name { @altered.add(printed) }
+  @positions[name] = @positions.size
 }
 
 fn Names.find(self, name: Str) -> Size {

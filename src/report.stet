@@ -114,7 +114,11 @@ pub fn Report.text(self) -> Text {
 }
 
 // Returns the text that the tables show for a name, without any spaces around it.
-pub fn as_printed(name: Str) -> Text { unicode.trim(unicode.format_table([[Text(name)]], [])) }
+pub fn as_printed(name: Str) -> Text {
+  // Most names are shown as they are, and a table for each would slow the reading.
+  if not name.chars.any(char => char.is_unsafe_to_print()) { return unicode.trim(name) }
+  unicode.trim(unicode.format_table([[Text(name)]], []))
+}
 
 pub spec fn print_differently(names: [Text]) -> Bool {
   every later, name in names {

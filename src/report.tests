@@ -158,3 +158,11 @@ test "the printed plan keeps the rules and has the true totals, right up to the 
   limit = if meets_needs { rng.below(count + 1) } else { count }
   expect_true_report(staff, place_count, walkways, rows, limit)
 }
+
+test "as_printed agrees with the tables on every character" {
+  for code in 0..0x110000 {
+    char = Char.of(u32(code)) else continue
+    name: Text = "a{char}b"
+    expect "{as_printed(name)}\n" == unicode.format_table([[name]], [])
+  }
+}
