@@ -1,27 +1,9 @@
 # Notes
 
 ## Open questions
-- **Does everyone walk the same distances?** The spec gives one distance between two desks, so
-  someone who can't use stairs is scored like anyone else. Their needs only decide which desks they
-  may have.
-- **Do moves that access needs force count toward the limit?** They do here, since the spec says that
-  the limit is never exceeded. If the needs can't be met within it, no plan is printed.
-- **Can someone arrive with no desk?** Not here. The spec speaks of improving a plan, so everyone
-  starts with a desk of their own.
-- **Does every swap have to be scored again at every step?** Not here. The SIMD product scores them
-  all at the start. After that a swap is scored again only if its saving may have changed and a bound
-  says that it could be the best, so the search takes the same swaps as if they all were.
-- **How near to the best does the plan have to be?** The spec only asks for good swaps, and these
-  cases fall short. Each would take a larger search.
-  - If needs use up the whole limit, who makes way is settled by pricing each move as if nobody else
-    moved, apart from whoever it turns out. That's poor when several colleagues move at once, and in
-    an office of thousands the prices are rounded too coarsely to tell close choices apart.
-  - A move that changes no walking is never tried, even if it would free a desk for someone whose
-    needs rule out a plain swap.
-  - The search isn't run again after idle moves are taken back, so now and then one more swap would
-    save a little.
-- **May a file be a link to one outside the office's folder?** Not here, since the program may only
-  read that folder. So two offices can't share a floor plan by linking to it.
+- **Should a name that prints as nothing be refused?** It isn't here, since a name with an invisible
+  mark is fine if no other prints like it. So one desk and one person may be called just U+200E, and
+  the plan has a blank where that name would be.
 
 ## Rules that must always hold
 1. Everyone gets exactly one desk, and nobody shares one.
@@ -37,13 +19,28 @@
 9. In a printed plan, no two desks and no two people have the same printed name.
 
 ## Other rules
+- Everyone is scored by the same distances, even someone who can't use stairs. Needs only decide
+  which desks they may have.
+- Everyone starts with a desk of their own.
+- Moves that needs force count toward the limit. If the needs can't be met within it, no plan is
+  printed.
 - Needs come before walking. If meeting them adds walking, the report says "Walking added".
   Otherwise the new plan never has more walking than the old one.
 - A fixed person whose desk doesn't meet their needs is a contradiction, and no plan is printed.
 - Someone counts as moved once, if they end at another desk, even if they have to wait on the way.
 - In a ring of moves, one person clears their desk and waits, even if a spare desk is free. Only one
   person waits at a time.
+- Every swap is scored at the start, and needn't be scored again unless it could be the best.
+- A good plan is enough. These are its limits, as is the time that widespread needs take (README.md).
+  - If needs use up the whole limit, who makes way is settled by pricing each move as if nobody else
+    moved, apart from whoever it turns out. That's poor when several colleagues move at once, and in
+    an office of thousands the prices are rounded too coarsely to tell close choices apart.
+  - A move that changes no walking is never tried, even if it would free a desk for someone whose
+    needs rule out a plain swap.
+  - The search isn't run again after idle moves are taken back, so now and then one more swap would
+    save a little.
 - The same files, options and seed always give the same plan.
+- A link to a file outside the office's folder is refused.
 - Names of people, desks and places match exactly, apart from spaces of any kind around them.
   Headings, features, needs and `yes` or `no` ignore ASCII case. Blank rows are skipped.
 - For rule 8, a row from a place to itself is one row. Of several such places, the message gives the

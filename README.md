@@ -103,8 +103,8 @@ NOTES.md, and the lemmas are in src/proofs/.
 - Each swap that's taken, and their sum, equals the plain recalculation, though that's also proved.
 
 **Only tested.**
-- Reading the files, and that nothing is refused without cause. Of that, it's only proved that each
-  column is read from the one place that has its heading.
+- Reading the files, and that nothing is refused without cause. Apart from rules 8 and 9, it's only
+  proved that each column is read from the one place that has its heading.
 - That a run ends, and doesn't stop at one of those checks or an overflow.
 - That needs are met whenever they can be, and with the fewest moves. That takes in all of
   assignment.stet, and its 64-bit wrapping sums.
