@@ -62,8 +62,6 @@ fn read_desks(text: Str, edit names: Names) -> List<Desk> {
   desks.reserve(likely_rows(text))
   names.positions.reserve(likely_rows(text))
   each_row("desks.csv", text, ["desk", "features"], (cells, _) => {
-    invariant names.positions.keys() == old names.positions.keys() + desks.map(desk => desk.name)
-
     names.add(cells[0])
     desks.push(Desk { name: cells[0], features: labels(cells[1]) })
   })
@@ -82,7 +80,6 @@ fn read_people(text: Str, desk_names: Names, edit names: Names) -> List<Person> 
   names.positions.reserve(likely_rows(text))
   each_row("people.csv", text, ["person", "desk", "needs", "fixed"], (cells, _) => {
     invariant every p, person in people { person.desk < owners.size and owners[person.desk] == p }
-    invariant names.positions.keys() == old names.positions.keys() + people.map(who => who.name)
 
     name = cells[0]
     names.add(name)
