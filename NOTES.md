@@ -1,30 +1,44 @@
 # Notes
 
 ## Open questions
-- **Should a name that prints as nothing be refused?** It isn't here, since a name with an invisible
-  mark is fine if no other prints like it. So one desk and one person may be called just U+200E, and
-  the plan has a blank where that name would be.
+- **Does a name that's printed, but has no width, count as printing as nothing?** It doesn't here. As
+  for rule 9, it goes by the text that's printed. So a name that's just U+200E is refused, but one
+  that's just a zero-width space, U+200B, is accepted and looks like a blank.
 
 ## Rules that must always hold
-1. Everyone gets exactly one desk, and nobody shares one.
+*Staff* are people who are neither new nor leaving. In rules 1 to 4, "everyone" and "people" leave
+out leavers.
+
+1. Everyone gets exactly one desk, and nobody shares one. No leaver keeps a desk.
 2. Everyone's desk meets all of their stated access needs.
 3. Fixed people stay put.
-4. No more people move than the limit allows.
+4. No more people move than the limit allows. Seating a newcomer isn't a move, and nor is leaving.
 5. Each predicted saving equals a plain recalculation exactly.
 6. The moves can be carried out in the printed order: nobody is sent to a desk that's still taken,
-   and they end in the printed plan.
+   even by a leaver, and they end in the printed plan.
 7. Nobody moves for nothing: leaving out a chain or a ring of moves, or swapping one person back,
-   would add walking or leave a need unmet.
+   would add to the walking in all or leave a need unmet. A newcomer who has a mover's old desk trades
+   with them in a swap back, and gets the free desk that the chain began with if it's left out.
 8. No plan is printed from a floor plan in which only one row names some place that isn't a desk.
-9. In a printed plan, no two desks and no two people have the same printed name.
+9. In a printed plan, no two desks and no two people have the same printed name, and no name prints
+   as nothing.
+10. No newcomer could lower the walking in all by taking a suitable desk that the plan leaves empty,
+    or by a trade with another newcomer that meets both their needs.
 
 ## Other rules
 - Everyone is scored by the same distances, even someone who can't use stairs. Needs only decide
   which desks they may have.
-- Everyone starts with a desk of their own.
+- Everyone but a newcomer starts with a desk of their own, which goes for leavers too.
+- A leaver's needs and `fixed` bind nothing. Their rows are checked as usual, but their trips count in
+  no total and toward no limit.
+- A newcomer who is fixed or leaving is refused. Only an empty `desk`, or one of spaces, makes a
+  newcomer.
+- More people than desks, not counting leavers, is reported after any complaint about a file, and
+  before any about needs.
 - Moves that needs force count toward the limit. If the needs can't be met within it, no plan is
   printed.
 - Needs come before walking. If meeting them adds walking, the report says "Walking added".
+  The search lowers the walking in all, so the staff's may also rise if newcomers save more.
   Otherwise the new plan never has more walking than the old one.
 - A fixed person whose desk doesn't meet their needs is a contradiction, and no plan is printed.
 - Someone counts as moved once, if they end at another desk, even if they have to wait on the way.
@@ -37,8 +51,8 @@
     an office of thousands the prices are rounded too coarsely to tell close choices apart.
   - A move that changes no walking is never tried, even if it would free a desk for someone whose
     needs rule out a plain swap.
-  - The search isn't run again after idle moves are taken back, so now and then one more swap would
-    save a little.
+  - Unless there's a newcomer, the search isn't run again after idle moves are taken back, so now and
+    then one more swap would save a little.
 - The same files, options and seed always give the same plan.
 - A link to a file outside the office's folder is refused.
 - Names of people, desks and places match exactly, apart from spaces of any kind around them.
@@ -46,7 +60,8 @@
 - For rule 8, a row from a place to itself is one row. Of several such places, the message gives the
   earliest row's, `from` before `to`. It comes after any complaint about a malformed row, and before
   one that desks are cut off or too far apart.
-- For rule 9, the message gives the later name and its line. A desk may print like a person.
+- For rule 9, the message gives the later name and its line. A desk may print like a person. A name
+  that prints as nothing gets the message for an empty one.
 - Every desk has to be reachable from every other. A route may lead past another desk.
 - So that every saving is exact in 32 bits, no walk between desks may be over 100,000 km, and nor may
   one person's trips, in both directions, times the longest walk, which counts as at least 0.1 m. An
