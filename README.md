@@ -49,9 +49,9 @@ A misspelling that two rows share can go unnoticed.
 
 The plan leaves the invisible marks U+200E, U+200F and U+061C out of a name, and shows a control
 character as U+FFFD. Two desks, or two people, are refused if their names would be printed as the
-same text, apart from spaces around them. Otherwise such a name is fine, and the other files have to
-spell it exactly. Printed texts that differ but look alike, such as a Latin and a Greek `A`, aren't
-caught.
+same text, apart from spaces around them, and so is a name that would be printed as nothing.
+Otherwise such a name is fine, and the other files have to spell it exactly. Printed texts that differ
+but look alike, such as a Latin and a Greek `A`, aren't caught.
 
 ## How it works
 Anyone whose desk doesn't meet their needs is reseated first, with the fewest moves possible. A SIMD
@@ -94,7 +94,7 @@ NOTES.md, and the lemmas are in src/proofs/.
 | Rule 6. In the order of moves, nobody is sent to a desk that's still taken, only one person waits at a time, and everyone ends at their desk in the plan. | `steps` |
 | Rule 7. Leaving out any chain or ring of moves, or swapping anyone back, would add walking or leave a need unmet. If everyone's needs were met already, the plan adds no walking. | `new_plan` |
 | Rule 8. No plan is printed if a place that isn't a desk has just one walkway, and the check for that refuses no other floor plan. Telling which names are the same place is only tested. | `main`, `find_lone_place` |
-| Rule 9. No plan is printed if two desks, or two people, have names that `as_printed` turns into the same text. That it gives what the tables show is only tested. | `main`, `Names` |
+| Rule 9. No plan is printed if two desks, or two people, have names that `as_printed` turns into the same text, or if it turns any name into nothing. That it gives what the tables show is only tested. | `main`, `Names` |
 | What's printed has that plan's desks, its order of moves, the true walking before and after, their difference and the number moved, for the limit that was asked for. | `main`, `Report` |
 
 **Checked on every run.** If one of these fails, the program stops without printing a plan.

@@ -49,7 +49,7 @@ fn main() -> u8 {
     has_no_lone_place(report.plan.office.distances.walkways, report.plan.office.desks.size)
   }
 
-  // In a printed plan, no two desks and no two people have the same printed name.
+  // In a printed plan, no name is blank, and no two desks or two people have the same one.
   claim before Report.text(report) {
     print_differently(report.plan.office.desks.map(desk => desk.name))
       and print_differently(report.plan.office.people.map(person => person.name))

@@ -197,6 +197,17 @@ test "two people who print alike give exit code 2, and no plan" with scenarios {
   })
 }
 
+test "a name that prints as nothing gives exit code 2, and no plan" with scenarios {
+  with_example(() => {
+    write_floor_plan("A,\nB,\n", "A,B,10.0\n")
+    write_staff("Ann,A,,\n\u{200e},B,,\n")
+    expect run_command("office --moves 0") == CommandResult {
+      exit_code: 2,
+      stderr: "seating: people.csv: line 3: the person has no name\n",
+    }
+  })
+}
+
 test "a name may have an invisible mark, which other files have to spell too" with scenarios {
   with_example(() => {
     write_floor_plan("A,\nB,\n", "A,B,20\n")

@@ -290,10 +290,9 @@ type Names {
 fn Names.add(edit self, name: Str) {
   claim if succeeds { @positions.keys() == old @positions.keys() + [Text(name)] }
 
-  if name.is_empty() { fail BadInput { message: "the {@kind} has no name" } }
-  if @positions.has(name) { fail BadInput { message: "{name} is listed twice" } }
-
   printed = as_printed(name)
+  if printed.is_empty() { fail BadInput { message: "the {@kind} has no name" } }
+  if @positions.has(name) { fail BadInput { message: "{name} is listed twice" } }
   if @altered.has(printed) or (printed != name and @positions.has(printed)) {
     fail BadInput { message: "\"{name}\" prints like an earlier name" }
   }

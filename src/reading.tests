@@ -169,6 +169,14 @@ test "the first name that prints like an earlier one is refused, and no other is
   }
 }
 
+test "a name that prints as nothing is refused like an empty one" {
+  name = each("", "\u{200e}", "\u{200f}\u{61c}", "\u{200e} \u{a0}\u{200e}")
+  expect complaint(() => read(desks: "desk,features\nA,\n{name},quiet\n"))
+    == "desks.csv: line 3: the desk has no name"
+  expect complaint(() => read(people: "person,desk,needs,fixed\n{name},A,,\n"))
+    == "people.csv: line 2: the person has no name"
+}
+
 test "a misspelled column isn't taken for an empty one" {
   expect complaint(() => read(people: "person,desk,need,fixed\nAnn,A,quiet,\n"))
     == `people.csv: there's no column called "needs"`

@@ -120,9 +120,10 @@ pub fn as_printed(name: Str) -> Text {
   unicode.trim(unicode.format_table([[Text(name)]], []))
 }
 
+// Each name prints differently from the others, and from an empty one.
 pub spec fn print_differently(names: [Text]) -> Bool {
   every later, name in names {
-    every earlier in 0..later {
+    (if as_printed(name) returns text { text.size > 0 }) and every earlier in 0..later {
       if as_printed(names[earlier]) returns a and as_printed(name) returns b { a != b }
     }
   }
