@@ -5,7 +5,7 @@ import ./floor_plan { has_no_lone_place }
 import ./office { Office }
 import ./planner
 import ./reading
-import ./report { Report, print_differently }
+import ./report { Report, names_of, print_differently }
 import ./search
 
 // Improves an office's seating plan, so that people walk less to reach their colleagues.
@@ -52,7 +52,7 @@ fn main() -> u8 {
   // In a printed plan, no name is blank, and no two desks or two people have the same one.
   claim before Report.text(report) {
     print_differently(report.plan.office.desks.map(desk => desk.name))
-      and print_differently(report.plan.office.people.map(person => person.name))
+      and print_differently(names_of(report.plan.office.people, report.plan.office.leavers))
   }
 
   // Unless it's asked for help, a run that succeeds prints that report, and nothing else.

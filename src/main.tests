@@ -18,6 +18,12 @@ fn write_staff(people: Str, trips: Str = "") {
   write_file("office/trips.csv", "person,colleague,trips\n{trips}")
 }
 
+// The same, with a `leaving` column.
+fn write_with_leavers(people: Str, trips: Str = "") {
+  write_staff("", trips)
+  write_file("office/people.csv", "person,desk,needs,fixed,leaving\n{people}")
+}
+
 // Replaces the example's desks and walkways.
 fn write_floor_plan(desks: Str, walkways: Str) {
   write_file("office/desks.csv", "desk,features\n{desks}")
@@ -96,6 +102,63 @@ test "needs that can't be met give exit code 1, and no plan" with scenarios {
     write_staff(people)
     expect run_command("office --moves 1")
       == CommandResult { exit_code: 1, stderr: "seating: {problem}\n" }
+  })
+}
+
+test "a leaver's desk is free, and their needs and trips count for nothing" with scenarios {
+  with_example(() => {
+    write_floor_plan("A,\nB,\nC,\n", "A,B,2.0\nB,C,18.0\n")
+    write_with_leavers(
+      "Ann,A,,yes,\nBob,C,,,\nLeonie,B,quiet,yes,yes\n",
+      "Bob,Ann,10\nLeonie,Ann,50\nBob,Leonie,7\n",
+    )
+    expect run_command("office --moves 1") == CommandResult {
+      stdout: """
+        New plan
+        Ann  A  fixed
+        Bob  B  was C
+
+        Order of moves
+        1.  Leonie  clears B and leaves
+        2.  Bob     moves from C to B
+
+        Walking before  200.0 m
+        Walking after    20.0 m
+        Walking saved   180.0 m  90.0%
+        People moved          1  of at most 1
+
+        """,
+    }
+  })
+}
+
+test "everyone may leave, and that's a step each but no move" with scenarios {
+  with_example(() => {
+    write_with_leavers("Ben,U1,,,yes\nAda,G1,,,yes\n", "Ada,Ben,2\n")
+    expect run_command("office --moves 0").stdout == """
+      New plan
+
+      Order of moves
+      1.  Ben  clears U1 and leaves
+      2.  Ada  clears G1 and leaves
+
+      Walking before  0.0 m
+      Walking after   0.0 m
+      Walking saved   0.0 m
+      People moved        0  of at most 0
+
+      """
+  })
+}
+
+test "a `leaving` that isn't yes, no or blank gives exit code 2" with scenarios {
+  with_example(() => {
+    write_floor_plan("A,\nB,\n", "A,B,10.0\n")
+    write_with_leavers("Ann,A,,,No\nBob,B,,,soon\n")
+    expect run_command("office --moves 0") == CommandResult {
+      exit_code: 2,
+      stderr: "seating: people.csv: line 3: leaving must be yes, no or blank\n",
+    }
   })
 }
 

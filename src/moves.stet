@@ -8,12 +8,14 @@ import ./plan { Plan }
 pub data Group { people: List<Size>, is_ring: Bool }
 
 pub type Step =
+  | leave(leaver: Size)       // Clears their desk for good.
   | move(person: Size)        // From their first desk to their new one.
   | step_aside(person: Size)  // Clears their first desk, and waits for the new one to be free.
   | move_in(person: Size)     // Ends that wait.
 
-pub fn Step.person(self) -> Size {
+pub fn Step.person(self) -> Size? {
   match self {
+    :leave(_) => none
     :move(person) | :step_aside(person) | :move_in(person) => person
   }
 }
@@ -153,12 +155,22 @@ pub spec fn desk_after(plan: Plan, done: [Step], person: Int) -> Size? {
   if last is :step_aside(_) { none } else { plan.desk_of.get(person) }
 }
 
-// The person is where the step says, and their new desk is free, or else nobody is waiting yet.
+// The first steps are those of the leavers, in their order.
+pub spec fn have_all_left(plan: Plan, done: [Step]) -> Bool {
+  done.size >= plan.office.leavers.size
+    and every n in 0..plan.office.leavers.size { done[n] is :leave(leaver) and leaver == n }
+}
+
+// It's the next leaver's turn, or they've all left. Then the person is where the step says, and
+// their new desk is free, or else nobody is waiting yet.
 pub spec fn can_come_next(plan: Plan, done: [Step], step: Step) -> Bool {
   p = step.person()
+    else return step is :leave(leaver) and leaver == done.size < plan.office.leavers.size
+
   from = if step is :move_in(_) { none } else { plan.office.people.get(p)?.desk }
   to = if step is :step_aside(_) { none } else { plan.desk_of.get(p) }
-  is_mover(plan, p)
+  have_all_left(plan, done)
+    and is_mover(plan, p)
     and desk_after(plan, done, p) == from
     and every q in 0..plan.desk_of.size { desk_after(plan, done, q) != to }
 }
@@ -171,13 +183,14 @@ pub spec fn can_be_carried_out(plan: Plan, order: [Step]) -> Bool {
 
 pub fn steps(plan: Plan) -> List<Step> {
   // Nobody is sent to a desk that's still taken, and everyone ends at their desk in the plan.
-  claim can_be_carried_out(plan, result)
+  claim can_be_carried_out(plan, result), have_all_left(plan, result)
   claim every p, desk in plan.desk_of { desk_after(plan, result, p) == desk }
 
   found = groups(plan)
   var order = List<Step>()
+  for leaver in 0..plan.office.leavers.size { order.push(:leave(leaver)) }
   for n, group in found {
-    invariant can_be_carried_out(plan, order)
+    invariant can_be_carried_out(plan, order), have_all_left(plan, order)
     invariant every p in 0..plan.desk_of.size {
       desk_after(plan, order, p) == desk_if_moved(plan, p, is_in_any(found[..n], p))
     }
@@ -190,7 +203,7 @@ pub fn steps(plan: Plan) -> List<Step> {
 
 fn add_steps(plan: Plan, group: Group, edit order: List<Step>) {
   proved require is_ready(plan, order, group)
-  claim can_be_carried_out(plan, order)
+  claim can_be_carried_out(plan, order), have_all_left(plan, order)
   claim every p, desk in plan.desk_of {
     desk_after(plan, order, p)
       == if group.people.has(p) { desk } else { desk_after(plan, old order, p) }

@@ -15,6 +15,7 @@ test "carrying out the steps gives the plan, for every plan of a small office" {
     plan = try Plan.of(office, 6, seating)
     for step in steps(plan) {
       match step {
+        :leave(_) => panic("nobody is leaving")
         :step_aside(person) => {
           expect sitting_at[person] == office.people[person].desk and not sitting_at.has(none)
           sitting_at[person] = none

@@ -10,6 +10,9 @@ pub data Desk { name: Text, features: List<Text> = [] }
 // `desk` is where the person sits before anyone moves.
 pub data Person { name: Text, desk: Size, needs: List<Text> = [], is_fixed: Bool = false }
 
+// Someone who clears their desk before anyone moves. They aren't among the office's people.
+pub data Leaver { name: Text, desk: Size }
+
 pub type Trips = i32 where 0 <= it <= max_length
 
 // How often one person walks to another's desk.
@@ -20,6 +23,7 @@ pub data Colleague { person: u32, trips: Trips }
 
 pub type Office {
   pub readonly people: List<Person>,
+  pub readonly leavers: List<Leaver>,
   pub readonly desks: List<Desk>,
   pub readonly distances: Distances,
   pub readonly visits: ProofOnly<List<Visits>>,
@@ -52,6 +56,7 @@ pub fn Office.new(
   take desks: List<Desk>,
   take distances: Distances,
   visits: [List<Visits>],  // In any number of batches.
+  take leavers: List<Leaver> = [],
 ) -> Office {
   require people.all(person => person.desk < desks.size)
   require distances.spurs.size == desks.size, distances.longest <= max_length
@@ -66,6 +71,7 @@ pub fn Office.new(
 
   claim if succeeds {
     result.people == old people
+      and result.leavers == old leavers
       and result.desks == old desks
       and identical(result.distances, old distances)
       and result.visits == rows_of(visits)
@@ -82,6 +88,7 @@ pub fn Office.new(
   merge_repeats(edit all_colleagues, edit starts)
   Office {
     people,
+    leavers,
     desks,
     distances,
     visits: proof_only(rows_of(visits)),

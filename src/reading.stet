@@ -5,8 +5,8 @@ import unicode
 import csv/split
 import ./distances { Distances }
 import ./floor_plan { Length, Walkway, find_lone_place, has_no_lone_place }
-import ./office { Desk, Office, Person, Trips, Visits, have_own_desks }
-import ./report { as_printed, print_differently }
+import ./office { Desk, Leaver, Office, Person, Trips, Visits, have_own_desks }
+import ./report { as_printed, names_of, print_differently }
 
 pub data Files { desks: Text, walkways: Text, people: Text, trips: Text }
 
@@ -24,8 +24,8 @@ pub fn read_office(take files: Files) -> Office {
   }
 
   // The text is dropped before the office is put together, which can then reuse its memory.
-  (people, desks, distances, visits) = read_parts(files)
-  Office(people, desks, distances, visits) catch e {
+  (roster, desks, distances, visits) = read_parts(files)
+  Office(roster.people, desks, distances, visits, roster.leavers) catch e {
     fail BadInput {
       message: "trips.csv: {e.name}'s trips times the longest walk come to over 100,000 km",
     }
@@ -33,24 +33,28 @@ pub fn read_office(take files: Files) -> Office {
 }
 
 // If several files are wrong, it complains about desks, people, trips and walkways in that order.
-fn read_parts(take files: Files) -> (List<Person>, List<Desk>, Distances, List<List<Visits>>) {
-  claim if succeeds { have_own_desks(result.0, result.1.size) }
+fn read_parts(take files: Files) -> (Roster, List<Desk>, Distances, List<List<Visits>>) {
+  claim if succeeds { have_own_desks(result.0.people, result.1.size) }
   claim if succeeds { has_no_lone_place(result.2.walkways, result.1.size) }
-  claim if succeeds { print_differently(result.0.map(person => person.name)) }
+  claim if succeeds {
+    print_differently(names_of(result.0.people, result.0.leavers))
+  }
+
   claim if succeeds { print_differently(result.1.map(desk => desk.name)) }
 
   var desk_names = Names { kind: "desk" }
   desks = read_desks(files.desks, edit desk_names)
-  ((people, visits), distances) = parallel.both_complete(
+  ((roster, visits), distances) = parallel.both_complete(
     () => {
       var person_names = Names { kind: "person" }
-      people = read_people(files.people, desk_names, edit person_names)
-      (people, read_visits(files.trips, person_names, batch_size))
+      roster = read_people(files.people, desk_names, edit person_names)
+      visits = roster.without_leavers(read_visits(files.trips, person_names, batch_size))
+      (roster, visits)
     },
     () => read_distances(files.walkways, desks, desk_names),
   )
 
-  (people, desks, distances, visits)
+  (roster, desks, distances, visits)
 }
 
 fn read_desks(text: Str, edit names: Names) -> List<Desk> {
@@ -69,30 +73,48 @@ fn read_desks(text: Str, edit names: Names) -> List<Desk> {
   desks
 }
 
-fn read_people(text: Str, desk_names: Names, edit names: Names) -> List<Person> {
-  claim if succeeds { have_own_desks(result, desk_names.positions.size) }
-  claim if succeeds {
-    names.positions.keys() == old names.positions.keys() + result.map(who => who.name)
-  }
+// The rows of people.csv. `positions` has each row's place in `people`, or none for a leaver's.
+type Roster { people: List<Person>, leavers: List<Leaver>, positions: List<u32?> }
 
-  var people = List<Person>(), owners = List<Size?>.filled(desk_names.positions.size, none)
+fn read_people(text: Str, desk_names: Names, edit names: Names) -> Roster {
+  claim if succeeds { have_own_desks(result.people, desk_names.positions.size) }
+  claim if succeeds { print_differently(names_of(result.people, result.leavers)) }
+
+  var people = List<Person>(), leavers = List<Leaver>(), positions = List<u32?>()
+  var owners = List<Size?>.filled(desk_names.positions.size, none)  // By desk: a row.
   people.reserve(likely_rows(text))
   names.positions.reserve(likely_rows(text))
-  each_row("people.csv", text, ["person", "desk", "needs", "fixed"], (cells, _) => {
-    invariant every p, person in people { person.desk < owners.size and owners[person.desk] == p }
+  each_row("people.csv", text, ["person", "desk", "needs", "fixed", "leaving"], (cells, _) => {
+    invariant have_own_desks(people, owners.size)
+    invariant every person in people { owners[person.desk] is not none }
 
     name = cells[0]
     names.add(name)
     desk = desk_names.find(cells[1])
     if owners[desk] is some(owner) {
-      fail BadInput { message: "{people[owner].name} already sits at {cells[1]}" }
+      fail BadInput { message: "{names.positions.keys()[owner]} already sits at {cells[1]}" }
     }
 
-    owners[desk] = people.size
-    people.push(Person { name, desk, needs: labels(cells[2]), is_fixed: yes_or_no(cells[3]) })
+    owners[desk] = positions.size
+    is_fixed = yes_or_no("fixed", cells[3])
+    if yes_or_no("leaving", cells[4]) {
+      positions.push(none)
+      leavers.push(Leaver { name, desk })
+    } else {
+      positions.push(u32(people.size))
+      people.push(Person { name, desk, needs: labels(cells[2]), is_fixed })
+    }
   })
 
-  people
+  Roster { people, leavers, positions }
+}
+
+// Drops the trips to and from leavers. The rest then give places in `people`, instead of rows.
+fn Roster.without_leavers(self, take visits: List<List<Visits>>) -> List<List<Visits>> {
+  if @leavers.is_empty() { return visits }
+  visits.map(batch => batch.filter_map(row => {
+    Visits { from: try @positions[row.from], to: try @positions[row.to], trips: row.trips }
+  }))
 }
 
 const trip_columns: [Str; 3] = ["person", "colleague", "trips"]
@@ -233,25 +255,33 @@ inline fn next_row(edit rows: csv.Reader, headings: [Text]) -> Bool {
 
 inline fn is_blank(row: [Text]) -> Bool { row.all(cell => cell.is_blank()) }
 
-// Every column has to be there just once, so that a misspelled or repeated heading can't hide a
-// need.
-fn find_columns<n>(file: Str, headings: [Text], columns: [Str; n]) -> [Int; n] {
+const optional_column = "leaving"
+
+// Every column but the optional one has to be there, and none twice, so that a misspelled or
+// repeated heading can't hide a need.
+fn find_columns<n>(file: Str, headings: [Text], columns: [Str; n]) -> [Size?; n] {
   // Each column is read from the only place that has its heading.
   claim if succeeds {
     every at, column in columns {
-      0 <= result[at] < headings.size and every position, heading in headings {
-        is_heading_of(column, heading) == (position == result[at])
-      }
+      (if result[at] is some(found) { found < headings.size } else { column == optional_column })
+        and every position, heading in headings {
+          is_heading_of(column, heading) == (result[at] == position)
+        }
     }
   }
 
-  var positions = [0; n]
+  var positions: [Size?; n] = [none; n]
   for at, column in columns {
-    positions[at] = headings.find_where(heading => is_heading_of(column, heading))
-      else fail BadInput { message: "{file}: there's no column called \"{column}\"" }
-    if headings[positions[at] + 1..].any(heading => is_heading_of(column, heading)) {
+    position = headings.find_where(heading => is_heading_of(column, heading)) else {
+      if column == optional_column { continue }
+      fail BadInput { message: "{file}: there's no column called \"{column}\"" }
+    }
+
+    if headings[position + 1..].any(heading => is_heading_of(column, heading)) {
       fail BadInput { message: "{file}: two columns are called \"{column}\"" }
     }
+
+    positions[at] = position
   }
 
   positions
@@ -261,10 +291,13 @@ fn is_heading_of(column: Str, heading: Str) -> Bool {
   unicode.trim(heading).equals_no_case_ascii(column)
 }
 
-// Returns the cells at these positions, trimmed.
-inline fn cells_of<n>(row: [Text], positions: [Int; n]) -> [Str; n] {
+// Returns the cells at these positions, trimmed. A column that isn't there is blank.
+inline fn cells_of<n>(row: [Text], positions: [Size?; n]) -> [Str; n] {
   var cells: [Str; n] = [""; n]
-  for at, position in positions { cells[at] = unicode.trim(row[position]) }
+  for at, found in positions {
+    if found is some(position) { cells[at] = unicode.trim(row[position]) }
+  }
+
   cells
 }
 
@@ -313,11 +346,11 @@ fn labels(cell: Str) -> List<Text> {
     .filter(label => not label.is_empty())
 }
 
-fn yes_or_no(cell: Str) -> Bool {
+fn yes_or_no(column: Str, cell: Str) -> Bool {
   match cell.lower_ascii() {
     "yes" => true
     "no" | "" => false
-    else => fail BadInput { message: "fixed must be yes, no or blank" }
+    else => fail BadInput { message: "{column} must be yes, no or blank" }
   }
 }
 

@@ -121,6 +121,39 @@ test "complains about people" {
     == "people.csv: line 3: {problem}"
 }
 
+const with_leaving = "person,desk,needs,fixed,Leaving\n"
+
+test "a leaver is kept apart, and their trips count toward no limit" {
+  office = read(
+    desks: "desk,features\nA,\nB,\nC,\n",
+    walkways: "from,to,metres\nA,B,1\nB,C,1\n",
+    people: "{with_leaving}Ann,A,,,\nLeo,C,hoist,yes, YES\nBo,B,,,No\n",
+    trips: "person,colleague,trips\nLeo,Ann,1000000000\nBo,Ann,3\nBo,Leo,1000000000\n",
+  )
+
+  expect office.people == [Person { name: "Ann", desk: 0 }, Person { name: "Bo", desk: 1 }]
+  expect office.leavers == [Leaver { name: "Leo", desk: 2 }]
+  expect office.colleagues(0) == [Colleague { person: 1, trips: 3 }] and office.all_trips == [3, 3]
+}
+
+test "a leaver's rows are checked as usual" {
+  (person, trip, problem) = each(
+    ("Bo,A,,,", "", "people.csv: line 3: Leo already sits at A"),
+    ("Bo,C,,,yes", "", `people.csv: line 3: there's no desk called "C"`),
+    ("Leo,B,,,", "", "people.csv: line 3: Leo is listed twice"),
+    ("Leo\u{200e},B,,,", "", "people.csv: line 3: \"Leo\u{200e}\" prints like an earlier name"),
+    ("\u{200e},B,,,yes", "", "people.csv: line 3: the person has no name"),
+    ("Bo,B,,maybe,yes", "", "people.csv: line 3: fixed must be yes, no or blank"),
+    ("Bo,B,,,soon", "", "people.csv: line 3: leaving must be yes, no or blank"),
+    ("Bo,B,,,", "Leo,Cy,1", `trips.csv: line 2: there's no person called "Cy"`),
+    ("Bo,B,,,", "Leo,Leo,1", "trips.csv: line 2: Leo can't be their own colleague"),
+    ("Bo,B,,,", "Leo,Bo,-1", "trips.csv: line 2: trips must be a whole number"),
+  )
+  people = "{with_leaving}Leo,A,,,yes\n{person}\n"
+  expect complaint(() => read(people: people, trips: "person,colleague,trips\n{trip}\n"))
+    .starts_with(problem)
+}
+
 table Piece          | written: Str | printed: Str {
   letter             | "A"          | "A"
   space              | " "          | " "
@@ -187,6 +220,8 @@ test "a second column with the same heading isn't passed over" {
     == `people.csv: two columns are called "needs"`
   expect complaint(() => read(people: "person,desk,needs,fixed,fixed \nAnn,A,,,yes\n"))
     == `people.csv: two columns are called "fixed"`
+  expect complaint(() => read(people: "person,desk,needs,fixed,leaving,Leaving\nAnn,A,,,,yes\n"))
+    == `people.csv: two columns are called "leaving"`
   expect complaint(() => read(trips: "person,colleague,trips,TRIPS\nAnn,Bo,0,9\n"))
     == `trips.csv: two columns are called "trips"`
 }

@@ -3,7 +3,7 @@ import parallel
 import unicode
 import ./access { Unmet }
 import ./moves { Step }
-import ./office { Office }
+import ./office { Leaver, Office, Person }
 import ./plan { Plan, movers }
 import ./walking { all_walking }
 
@@ -21,7 +21,7 @@ pub type Report {
   claim @seating.size == @plan.desk_of.size, every p, row in @seating { shows_desk(@plan, p, row) }
   // The moves are worded in an order in which they can be carried out, and they end in the plan.
   claim @order.size == @steps.size, every n, row in @order { shows_step(@plan, n, @steps[n], row) }
-  claim moves.can_be_carried_out(@plan, @steps)
+  claim moves.can_be_carried_out(@plan, @steps), moves.have_all_left(@plan, @steps)
   claim every p, desk in @plan.desk_of { moves.desk_after(@plan, @steps, p) == desk }
   // The totals are those of the old plan and the new one.
   claim shows_totals(@plan, @summary)
@@ -42,13 +42,18 @@ spec fn shows_desk(plan: Plan, p: Int, row: Row) -> Bool {
 }
 
 spec fn shows_step(plan: Plan, index: Int, step: Step, row: Row) -> Bool {
-  person = plan.office.people.get(step.person()) else return false
-  from = plan.office.desks[person.desk].name
-  to = plan.office.desks[plan.desk_of[step.person()]].name
-  row.size == 3 and row[0] == "{index + 1}." and row[1] == person.name and match step {
-    :move(_) => row[2] == "moves from {from} to {to}"
-    :step_aside(_) => row[2] == "clears {from} and waits"
-    :move_in(_) => row[2] == "moves in at {to}"
+  Office { people, leavers, desks, .. } = plan.office
+  row.size == 3 and row[0] == "{index + 1}." and match step {
+    :leave(n) => leavers.get(n) is some(leaver)
+      and desks.get(leaver.desk) is some(from)
+      and row[1] == leaver.name
+      and row[2] == "clears {from.name} and leaves"
+    :move(p) => people.get(p)?.name == row[1]
+      and row[2] == "moves from {desks[people[p].desk].name} to {desks[plan.desk_of[p]].name}"
+    :step_aside(p) =>
+      people.get(p)?.name == row[1] and row[2] == "clears {desks[people[p].desk].name} and waits"
+    :move_in(p) =>
+      people.get(p)?.name == row[1] and row[2] == "moves in at {desks[plan.desk_of[p]].name}"
   }
 }
 
@@ -129,6 +134,10 @@ pub spec fn print_differently(names: [Text]) -> Bool {
   }
 }
 
+pub spec fn names_of(people: [Person], leavers: [Leaver]) -> [Text] {
+  people.map(person => person.name) + leavers.map(leaver => leaver.name)
+}
+
 fn seating_rows(plan: Plan) -> List<Row> {
   claim result.size == plan.desk_of.size, every p, row in result { shows_desk(plan, p, row) }
 
@@ -147,18 +156,18 @@ fn seating_rows(plan: Plan) -> List<Row> {
 fn step_rows(plan: Plan, steps: [Step]) -> List<Row> {
   claim result.size == steps.size, every n, row in result { shows_step(plan, n, steps[n], row) }
 
+  Office { people, leavers, desks, .. } = plan.office
   var rows = List<Row>()
   for index, step in steps {
-    person = plan.office.people[step.person()]
-    from = plan.office.desks[person.desk].name
-    to = plan.office.desks[plan.desk_of[step.person()]].name
-    action = match step {
-      :move(_) => "moves from {from} to {to}"
-      :step_aside(_) => "clears {from} and waits"
-      :move_in(_) => "moves in at {to}"
+    (name, action) = match step {
+      :leave(n) => (leavers[n].name, "clears {desks[leavers[n].desk].name} and leaves")
+      :move(p) =>
+        (people[p].name, "moves from {desks[people[p].desk].name} to {desks[plan.desk_of[p]].name}")
+      :step_aside(p) => (people[p].name, "clears {desks[people[p].desk].name} and waits")
+      :move_in(p) => (people[p].name, "moves in at {desks[plan.desk_of[p]].name}")
     }
 
-    rows.push(["{index + 1}.", person.name, action])
+    rows.push(["{index + 1}.", name, action])
   }
 
   rows

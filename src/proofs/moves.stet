@@ -72,6 +72,7 @@ spec fn desk_if_moved(plan: Plan, p: Int, has_moved: Bool) -> Size? {
 spec fn is_ready(plan: Plan, done: [Step], group: Group) -> Bool {
   is_group(plan, group.people, group.is_ring)
     and can_be_carried_out(plan, done)
+    and have_all_left(plan, done)
     and every p, desk in plan.desk_of {
       desk_after(plan, done, p) == plan.office.people[p].desk
         or (desk_after(plan, done, p) == desk and not group.people.has(p))
@@ -82,6 +83,7 @@ spec fn is_ready(plan: Plan, done: [Step], group: Group) -> Bool {
 spec fn is_under_way(plan: Plan, earlier: [Step], group: Group, count: Int, done: [Step]) -> Bool {
   1 <= count <= group.people.size
     and can_be_carried_out(plan, done)
+    and have_all_left(plan, done)
     and (every p in 0..plan.desk_of.size {
       group.people.has(p) or desk_after(plan, done, p) == desk_after(plan, earlier, p)
     })
@@ -96,7 +98,7 @@ proof fn one_more_step(plan: Plan, done: [Step], step: Step) {
   claim can_be_carried_out(plan, done + [step])
   claim every p in 0..plan.desk_of.size {
     desk_after(plan, done + [step], p)
-      == if p != step.person() {
+      == if step.person() != p {
         desk_after(plan, done, p)
       } else if step is :step_aside(_) {
         none
