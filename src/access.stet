@@ -29,7 +29,7 @@ pub fn first_plan(office: Office, limit: Size) -> Plan {
   var moved: Size = 0
   for person, desk in desk_of {
     if not office.may_sit(person, desk) { fail Unmet.too_few_desks(person) }
-    if desk != first_desks[person] { moved += 1 }
+    if office.people[person].is_moved_at(desk) { moved += 1 }
   }
 
   if moved > limit { fail Unmet.too_few_moves(moved) }
@@ -46,11 +46,13 @@ fn has_any_desk(office: Office, person: Size) -> Bool {
 
 // Gives everyone a desk, so that as few as possible have one that they may not, and then so that as
 // few as possible move. It breaks ties by a rough measure of walking, because if these moves use up
-// the limit, the search can't choose other people to move.
+// the limit, the search can't choose other people to move. A newcomer pays for a move at every
+// desk, so that has no say in who moves.
 fn fewest_moves(office: Office) -> List<Size> {
   tariff = Tariff(office)
   homes: List<Size?> = List.filled_by(office.people.size, p => {
-    if office.may_sit(p, office.people[p].desk) { office.people[p].desk } else { none }
+    desk = try office.people[p].desk
+    if office.may_sit(p, desk) { desk } else { none }
   })
 
   // Whoever has to move is sure to need their prices.
@@ -125,7 +127,7 @@ fn Tariff.prices(self, person: Size) -> List<u32> {
 
   List.filled_by(walks.size, desk => {
     if not @office.may_sit(person, desk) { return unmet_price }
-    if desk == first_desk { return 0 }
+    if @office.people[person].desk == desk { return 0 }
     extra_walking = Int(walks[desk]) - walks[first_desk]
     u32(@move_price + @walking_price * (@most_walking + extra_walking) / (2 * @most_walking))
   })

@@ -1,13 +1,15 @@
 import ./plain
 import ./samples {
-  all_seatings, corridor, is_legal, people_at, plain_desks, random_building, random_office, visits,
+  Intake, all_seatings, corridor, is_legal, people_at, plain_desks, random_building, random_office,
+  visits,
 }
 
 test "a plan is found whenever there's one, with the fewest moves there can be" (
   seed: Int,
   most_moves: u8,
+  intake: Intake,
 ) {
-  office = random_office(seed, 6, meets_needs: false)
+  office = random_office(seed, 6, meets_needs: false, intake: intake)
   limit = most_moves % 7
   seatings = all_seatings(office)
   fewest = [0, 1, 2, 3, 4, 5, 6].find_where(moves => seatings.any(s => is_legal(office, moves, s)))
@@ -26,8 +28,12 @@ test "a plan is found whenever there's one, with the fewest moves there can be" 
 test "the desks are those that the whole table of prices gives, even in a tie" (
   seed: Int,
   size: u8,
+  intake: Intake,
 ) {
-  for office in [random_office(seed, size % 20, false), random_building(seed, size % 50, false)] {
+  for office in [
+    random_office(seed, size % 20, false, intake),
+    random_building(seed, size % 50, false, intake),
+  ] {
     expect fewest_moves(office) == plain.fewest_moves(office)
   }
 }

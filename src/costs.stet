@@ -23,7 +23,8 @@ import ./walking { gap, true_saving }
 // Someone with more colleagues than this has their row kept, and updated as those people move.
 const many_colleagues = 48
 
-// A desk is settled if its occupant is still where they started. An empty one is unsettled.
+// A desk is settled if its occupant is still where they started. An empty one is unsettled, and
+// so is a newcomer's.
 pub type Standing = unsettled | settled | fixed
 
 // A desk and its occupant. An empty desk has no trips and no cost.

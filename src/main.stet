@@ -2,7 +2,7 @@ import cli
 import io
 import system
 import ./floor_plan { has_no_lone_place }
-import ./office { Office }
+import ./office { Office, TooFewDesks }
 import ./planner
 import ./reading
 import ./report { Report, names_of, print_differently }
@@ -68,6 +68,8 @@ fn main() -> u8 {
   office = load(options.folder.path()) catch e {
     return match e {
       reading.BadInput(bad) => complain(2, bad.message)
+      TooFewDesks(short) =>
+        complain(1, "there are more people ({short.people}) than desks ({short.desks})")
       io.Error(unread) => complain(2, "{unread}")
     }
   }

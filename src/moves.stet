@@ -4,7 +4,7 @@ part proofs/moves
 import ./plan { Plan }
 
 // People whose moves depend on each other. Each takes the desk of the one before. The first takes
-// an empty desk, or in a ring, the desk of the last.
+// an empty desk, or in a ring, the desk of the last. Newcomers are in no group.
 pub data Group { people: List<Size>, is_ring: Bool }
 
 pub type Step =
@@ -12,24 +12,25 @@ pub type Step =
   | move(person: Size)        // From their first desk to their new one.
   | step_aside(person: Size)  // Clears their first desk, and waits for the new one to be free.
   | move_in(person: Size)     // Ends that wait.
+  | start(person: Size)       // Seats a newcomer.
 
 pub fn Step.person(self) -> Size? {
   match self {
     :leave(_) => none
-    :move(person) | :step_aside(person) | :move_in(person) => person
+    :move(person) | :step_aside(person) | :move_in(person) | :start(person) => person
   }
 }
 
-// Whether person q's new desk is the one that p started at.
-pub spec fn follows(plan: Plan, q: Int, p: Int) -> Bool {
-  0 <= q < plan.desk_of.size
-    and 0 <= p < plan.office.people.size
-    and plan.desk_of[q] == plan.office.people[p].desk
+pub spec fn is_staff(plan: Plan, p: Int) -> Bool {
+  0 <= p < plan.office.people.size and plan.office.people[p].desk is not none
 }
 
-pub spec fn is_mover(plan: Plan, p: Int) -> Bool {
-  0 <= p < plan.desk_of.size and not follows(plan, p, p)
+// Whether person q's new desk is the one that p started at, and neither is a newcomer.
+pub spec fn follows(plan: Plan, q: Int, p: Int) -> Bool {
+  is_staff(plan, q) and is_staff(plan, p) and plan.desk_of[q] == plan.office.people[p].desk
 }
+
+pub spec fn is_mover(plan: Plan, p: Int) -> Bool { is_staff(plan, p) and not follows(plan, p, p) }
 
 // Different people who move, each to the desk of the one before.
 pub spec fn is_line(plan: Plan, people: [Size]) -> Bool {
@@ -40,7 +41,8 @@ pub spec fn is_line(plan: Plan, people: [Size]) -> Bool {
     and every i in 1..people.size { follows(plan, people[i], people[i - 1]) }
 }
 
-// A ring, or a whole chain: one that starts at a desk that was empty, and leaves one empty.
+// A ring, or a whole chain: one that starts at a desk that was empty, and leaves one empty or to a
+// newcomer.
 pub spec fn is_group(plan: Plan, people: [Size], is_ring: Bool) -> Bool {
   people.size > 0
     and is_line(plan, people)
@@ -73,7 +75,10 @@ pub fn groups(plan: Plan) -> List<Group> {
 
   people = plan.office.people[..]
   var was_taken = List.filled(plan.occupant.size, false)
-  for person in people { was_taken[person.desk] = true }
+  for person in people {
+    if person.desk is some(desk) { was_taken[desk] = true }
+  }
+
   prove every desk, is_taken in was_taken {
     is_taken == any person in people { person.desk == desk }
   }
@@ -81,15 +86,15 @@ pub fn groups(plan: Plan) -> List<Group> {
   var grouping = Grouping {
     plan,
     found: [],
-    is_waiting: List.filled_by(people.size, p => plan.desk_of[p] != people[p].desk),
+    is_waiting: List.filled_by(people.size, p => people[p].is_moved_at(plan.desk_of[p])),
   }
 
   for first, desk in plan.desk_of {
     invariant every p, to in plan.desk_of {
-      was_taken[to] or grouping.is_waiting[p] == (p >= first)
+      was_taken[to] or grouping.is_waiting[p] == (p >= first and is_staff(plan, p))
     }
 
-    if not was_taken[desk] { grouping.add(first, is_ring: false) }
+    if not was_taken[desk] and not people[first].is_new() { grouping.add(first, is_ring: false) }
   }
 
   // Whoever isn't in line behind an empty desk is in a ring.
@@ -137,18 +142,21 @@ fn line_behind(plan: Plan, first: Size, edit is_waiting: [Bool]) -> List<Size> {
     invariant if line.size == 0 {
       next == first
     } else {
-      line[0] == first and next == plan.occupant[plan.office.people[line[line.size - 1]].desk]
+      line[0] == first
+        and plan.office.people[line[line.size - 1]].desk is some(desk)
+        and next == plan.occupant[desk]
     }
 
     is_waiting[person] = false
     line.push(person)
-    next = plan.occupant[plan.office.people[person].desk]
+    next = plan.occupant[plan.office.people[person].desk else panic("only staff move")]
   }
 
   line
 }
 
-// Where a person is once these steps have been carried out. It's none while they wait.
+// Where a person is once these steps have been carried out. It's none while they wait, and until a
+// newcomer starts.
 pub spec fn desk_after(plan: Plan, done: [Step], person: Int) -> Size? {
   last = done.last() else return plan.office.people.get(person)?.desk
   if last.person() != person { return desk_after(plan, done[..done.size - 1], person) }
@@ -170,9 +178,12 @@ pub spec fn can_come_next(plan: Plan, done: [Step], step: Step) -> Bool {
   from = if step is :move_in(_) { none } else { plan.office.people.get(p)?.desk }
   to = if step is :step_aside(_) { none } else { plan.desk_of.get(p) }
   have_all_left(plan, done)
-    and is_mover(plan, p)
+    and p < plan.desk_of.size
+    and (if step is :start(_) { not is_staff(plan, p) } else { is_mover(plan, p) })
     and desk_after(plan, done, p) == from
-    and every q in 0..plan.desk_of.size { desk_after(plan, done, q) != to }
+    and every q in 0..plan.desk_of.size {
+      desk_after(plan, done, q) != to or (to is none and not is_staff(plan, q))
+    }
 }
 
 pub spec fn can_be_carried_out(plan: Plan, order: [Step]) -> Bool {
@@ -196,6 +207,15 @@ pub fn steps(plan: Plan) -> List<Step> {
     }
 
     add_steps(plan, group, edit order)
+  }
+
+  for p, person in plan.office.people {
+    invariant can_be_carried_out(plan, order), have_all_left(plan, order)
+    invariant every q in 0..plan.desk_of.size {
+      desk_after(plan, order, q) == desk_if_moved(plan, q, q < p or is_staff(plan, q))
+    }
+
+    if person.is_new() { order.push(:start(p)) }
   }
 
   order

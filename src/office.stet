@@ -7,8 +7,13 @@ import ./floor_plan { max_length }
 
 pub data Desk { name: Text, features: List<Text> = [] }
 
-// `desk` is where the person sits before anyone moves.
-pub data Person { name: Text, desk: Size, needs: List<Text> = [], is_fixed: Bool = false }
+// `desk` is where the person sits before anyone moves. A newcomer has none.
+pub data Person { name: Text, desk: Size?, needs: List<Text> = [], is_fixed: Bool = false }
+
+pub fn Person.is_new(self) -> Bool { @desk is none }
+
+// Whether ending up at this desk counts as a move. Seating a newcomer doesn't.
+pub fn Person.is_moved_at(self, desk: Size) -> Bool { @desk is some(first) and first != desk }
 
 // Someone who clears their desk before anyone moves. They aren't among the office's people.
 pub data Leaver { name: Text, desk: Size }
@@ -31,7 +36,7 @@ pub type Office {
   all_colleagues: List<Colleague>,      // Person p's run from `starts[p]` to `starts[p + 1]`.
   starts: List<Size>,
 }
-  claim have_own_desks(@people, @desks.size)
+  claim have_own_desks(@people, @desks.size), @people.size <= @desks.size
   claim @distances.spurs.size == @desks.size, @distances.longest <= max_length
   claim are_among(@visits, @people.size), @all_trips.size == @people.size
   claim every person, trips in @all_trips {
@@ -42,14 +47,18 @@ pub type Office {
   claim every trips in @all_trips { trips * @distances.longest <= max_length }
 
 pub spec fn have_own_desks(people: [Person], desk_count: Int) -> Bool {
-  (every person in people { person.desk < desk_count })
+  (every person in people {
+    if person.desk is some(desk) { desk < desk_count }
+  })
     and (every p, a in people {
-      every q, b in people { p == q or a.desk != b.desk }
+      every q, b in people { p == q or a.desk is none or a.desk != b.desk }
     })
 }
 
 // Someone's trips, times the longest walk between two desks, come to more than `max_length`.
 pub data TooManyTrips { person: Size, name: Text }
+
+pub data TooFewDesks { people: Size, desks: Size }
 
 pub fn Office.new(
   take people: List<Person>,
@@ -58,12 +67,13 @@ pub fn Office.new(
   visits: [List<Visits>],  // In any number of batches.
   take leavers: List<Leaver> = [],
 ) -> Office {
-  require people.all(person => person.desk < desks.size)
+  require people.all(person => person.desk is not some(desk) or desk < desks.size)
   require distances.spurs.size == desks.size, distances.longest <= max_length
   proved require have_own_desks(people, desks.size)
 
-  // Only an office that's over the limit is refused.
-  claim if fails {
+  // Only an office that's over the limit, or short of desks, is refused.
+  claim if fails TooFewDesks(_) { old people.size > old desks.size }
+  claim if fails TooManyTrips(_) {
     any person in 0..old people.size {
       trips_in(entries(rows_of(visits), person)) * max(old distances.longest, 1) > max_length
     }
@@ -82,6 +92,8 @@ pub fn Office.new(
   if sums.find_where(sum => sum > max_trips) is some(person) {
     fail TooManyTrips { person, name: people[person].name }
   }
+
+  if people.size > desks.size { fail TooFewDesks { people: people.size, desks: desks.size } }
 
   var starts = run_ends(counts)
   var all_colleagues = fill_runs(visits, edit starts)
@@ -260,11 +272,29 @@ pub spec fn Office.colleagues_of(self, person: Int) -> [Colleague] {
   run_of(@all_colleagues, @starts, person)
 }
 
-// Returns the desk that each person has before anyone moves.
-pub fn Office.first_desks(self) -> List<Size> {
-  claim result.size == @people.size, every p, person in @people { result[p] == person.desk }
+pub fn Office.has_newcomers(self) -> Bool { @people.any(person => person.is_new()) }
 
-  @people.map(person => person.desk)
+// Returns the desk that each person has before anyone moves. Newcomers are put at empty ones, in
+// order, whatever their needs.
+pub fn Office.first_desks(self) -> List<Size> {
+  claim result.size == @people.size,
+    every p, person in @people { not person.is_moved_at(result[p]) }
+
+  var is_empty = List.filled(@desks.size, true), next: Size = 0
+  for person in @people {
+    if person.desk is some(desk) { is_empty[desk] = false }
+  }
+
+  var desk_of = List<Size>()
+  for person in @people {
+    desk_of.push(person.desk else {
+      while not is_empty[next] { next += 1 }
+      is_empty[next] = false
+      next
+    })
+  }
+
+  desk_of
 }
 
 pub fn Office.may_sit(self, person: Size, desk: Size) -> Bool {

@@ -46,3 +46,11 @@ test "a desk has to meet every need, and a fixed person has only their own" {
   expect [0, 1, 2].map(desk => office.may_sit(0, desk)) == [false, false, true]
   expect [0, 1, 2].map(desk => office.may_sit(1, desk)) == [false, true, false]
 }
+
+test "an office can't have more people than desks" {
+  var people = people_at([0, 1, 2])
+  people[0].desk = none
+  people[2].desk = none
+  expect corridor(people, plain_desks(3), []).first_desks() == [0, 1, 2]
+  expect corridor(people, plain_desks(2), []) fails TooFewDesks { people: 3, desks: 2 }
+}

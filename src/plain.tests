@@ -23,7 +23,7 @@ pub fn fewest_moves(office: Office) -> List<Size> {
       prices.push(
         if not office.may_sit(p, desk) {
           u32.max_value()
-        } else if desk == first[p] {
+        } else if office.people[p].desk == desk {
           0
         } else {
           u32(move_price + walking_price * (largest + cost - row[first[p]]) / (2 * largest))
@@ -86,8 +86,9 @@ fn trades(office: Office, desk_of: [Size]) -> List<Trade> {
   occupant = List.filled_by(office.desks.size, desk => desk_of.find(desk))
   var found = List<Trade>()
   for p, person in office.people {
-    if desk_of[p] == person.desk { continue }
-    if trade(office, desk_of, occupant, desk_of[p], person.desk) is some(t) { found.push(t) }
+    first = person.desk else continue
+    if desk_of[p] == first { continue }
+    if trade(office, desk_of, occupant, desk_of[p], first) is some(t) { found.push(t) }
   }
 
   for a in 0..occupant.size {
@@ -105,7 +106,7 @@ fn trade(office: Office, desk_of: [Size], occupant: [Int?], a: Size, b: Size) ->
   for (from, to) in [(a, b), (b, a)] {
     p = occupant[from] else continue
     if not office.may_sit(p, to) { return none }
-    extra += Int(to != office.people[p].desk) - Int(from != office.people[p].desk)
+    if office.people[p].desk is some(first) { extra += Int(to != first) - Int(from != first) }
     for c in office.colleagues(p) {
       desk = desk_of[c.person]
       if desk == to { continue }  // The two stay as far apart as they were.
@@ -118,7 +119,9 @@ fn trade(office: Office, desk_of: [Size], occupant: [Int?], a: Size, b: Size) ->
 }
 
 fn movers(office: Office, desk_of: [Size]) -> Int {
-  List.filled_by(desk_of.size, p => Int(desk_of[p] != office.people[p].desk)).sum()
+  List
+    .filled_by(desk_of.size, p => Int(office.people[p].desk is some(first) and desk_of[p] != first))
+    .sum()
 }
 
 pub fn swapped(desk_of: [Size], a: Size, b: Size) -> List<Size> {

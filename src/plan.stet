@@ -38,7 +38,12 @@ pub spec fn meets_needs(office: Office, desk_of: [Size]) -> Bool {
 }
 
 pub spec fn movers(office: Office, desk_of: [Size]) -> Int {
-  range_list(0, office.people.size).count(p => desk_of.get(p) != office.people.get(p)?.desk)
+  range_list(0, office.people.size).count(p => has_moved(office, desk_of, p))
+}
+
+// A newcomer had no desk, so they haven't.
+pub spec fn has_moved(office: Office, desk_of: [Size], p: Int) -> Bool {
+  office.people.get(p)?.desk is some(first) and desk_of.get(p) != first
 }
 
 // Returns the plan in which person p sits at `desk_of[p]`, or none if that breaks a rule.
@@ -54,7 +59,7 @@ pub fn Plan.of(office: Office, limit: Size, desk_of: [Size]) -> Plan? {
     if desk >= occupant.size or occupant[desk] is not none { return none }
     if not office.may_sit(person, desk) { return none }
     occupant[desk] = person
-    if desk != office.people[person].desk { moved += 1 }
+    if office.people[person].is_moved_at(desk) { moved += 1 }
   }
 
   if moved > limit { return none }
@@ -79,7 +84,7 @@ pub fn Plan.extra_movers(self, a: Size, b: Size) -> Int { @extra_mover(a, b) + @
 
 fn Plan.extra_mover(self, from: Size, to: Size) -> Int {
   person = @occupant[from] else return 0
-  first_desk = @office.people[person].desk
+  first_desk = @office.people[person].desk else return 0
   Int(to != first_desk) - Int(from != first_desk)
 }
 
@@ -127,13 +132,13 @@ pub spec fn is_swap(before: Plan, after: Plan, a: Size, b: Size) -> Bool {
 pub proof fn one_move(office: Office, desk_of: [Size], person: Size, to: Size) {
   require desk_of.size == office.people.size, person < desk_of.size
   claim movers(office, desk_of.with_item_at(person, to)) - movers(office, desk_of)
-    == Int(to != office.people[person].desk) - Int(desk_of[person] != office.people[person].desk)
+    == Int(office.people[person].is_moved_at(to)) - Int(has_moved(office, desk_of, person))
 
   after = desk_of.with_item_at(person, to)
   count_differs_at(
     range_list(0, office.people.size),
     person,
-    p => desk_of.get(p) != office.people.get(p)?.desk,
-    p => after.get(p) != office.people.get(p)?.desk,
+    p => has_moved(office, desk_of, p),
+    p => has_moved(office, after, p),
   )
 }

@@ -17,6 +17,16 @@ test "a plan that breaks any rule is refused" {
   expect Plan.of(office, 3, [0, 1]) is none     // Someone has no desk.
 }
 
+test "seating a newcomer isn't a move, but making way for one is" {
+  var people = people_at([0, 1])
+  people[1].desk = none
+  office = corridor(people, plain_desks(3), [])
+  var plan = try Plan.of(office, 0, [0, 1])
+  expect plan.swap(1, 2) and plan.desk_of == [0, 2] and plan.moved == 0
+  expect not plan.swap(0, 2)
+  expect Plan.of(office, 1, [2, 0])?.moved == 1
+}
+
 type Spot = Size where it < 7
 
 test "a swap is made exactly when the new plan keeps the rules" (

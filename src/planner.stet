@@ -2,9 +2,9 @@
 part proofs/planner
 
 import ./access
-import ./moves { Group, follows, is_group }
+import ./moves { Group, follows, is_group, is_staff }
 import ./office { Office }
-import ./plan { Plan, keeps_rules, meets_needs, movers, swapped }
+import ./plan { Plan, has_moved, keeps_rules, meets_needs, movers, swapped }
 import ./search { Patience }
 import ./walking { all_walking }
 
@@ -14,8 +14,9 @@ pub spec fn has_no_idle_moves(plan: Plan) -> Bool {
     if is_group(plan, group.people, group.is_ring) { is_worse(plan, without(plan, group.people)) }
   })
     and every p, person in plan.office.people {
-      plan.desk_of[p] == person.desk
-        or is_worse(plan, swapped(plan.desk_of, plan.desk_of[p], person.desk))
+      if person.desk is some(first) and plan.desk_of[p] != first {
+        is_worse(plan, swapped(plan.desk_of, plan.desk_of[p], first))
+      }
     }
 }
 
@@ -29,12 +30,20 @@ spec fn without(plan: Plan, group: [Size]) -> [Size] {
   opaque
 
   claim result.size == plan.desk_of.size
-  claim every p, desk in result {
-    desk == if group.has(p) { plan.office.people[p].desk } else { plan.desk_of[p] }
+  claim every p, desk in result { desk == desk_without(plan, group, p) }
+
+  range_list(0, plan.desk_of.size).map(p => desk_without(plan, group, p))
+}
+
+// If a chain ends with a newcomer, they get the free desk that it began with.
+spec fn desk_without(plan: Plan, group: [Size], p: Int) -> Size {
+  desk = plan.desk_of.get(p) else 0
+  if group.has(p) { return plan.office.people.get(p)?.desk else desk }
+  if not is_staff(plan, p) and plan.office.people.get(group.last() else -1)?.desk == desk {
+    return plan.desk_of.get(group[0]) else desk
   }
 
-  range_list(0, plan.desk_of.size)
-    .map(p => if group.has(p) { plan.office.people[p].desk } else { plan.desk_of[p] })
+  desk
 }
 
 pub fn new_plan(office: Office, limit: Size, patience: Patience, seed: Int) -> Plan {
@@ -112,11 +121,17 @@ fn take_back_unless_worse(edit plan: Plan, group: [Size], edit trial: [Size]) {
   var going_back = List<Size>()
   for n, person in group {
     invariant every p, desk in trial {
-      desk == if group[..n].has(p) { people[p].desk } else { plan.desk_of[p] }
+      desk == if group[..n].has(p) { rival[p] } else { plan.desk_of[p] }
     }
 
-    if trial[person] != people[person].desk { going_back.push(person) }
-    trial[person] = people[person].desk
+    first_desk = people[person].desk else panic("only staff move")
+    if trial[person] != first_desk { going_back.push(person) }
+    trial[person] = first_desk
+  }
+
+  if plan.occupant[trial[group[group.size - 1]]] is some(last) and people[last].is_new() {
+    going_back.push(last)
+    trial[last] = plan.desk_of[group[0]]
   }
 
   prove trial == rival
@@ -146,10 +161,10 @@ fn swap_people_back(edit plan: Plan) {
     invariant plan.moved < old plan.moved
       or every done in 0..p { is_no_better_back(old plan, done) }
 
-    desk = plan.desk_of[p]
-    if desk != person.desk and walking.saved_by_swap(plan, desk, person.desk) >= 0 {
+    (desk, some(first_desk)) = (plan.desk_of[p], person.desk) else continue
+    if desk != first_desk and walking.saved_by_swap(plan, desk, first_desk) >= 0 {
       proof only_needs_bar_way_back(plan, p)
-      _ = plan.swap(desk, person.desk)
+      _ = plan.swap(desk, first_desk)
     }
   }
 }

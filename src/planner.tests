@@ -3,18 +3,30 @@ import ./distances { Distances }
 import ./floor_plan { Walkway }
 import ./office { Trips, Visits }
 import ./samples {
-  all_seatings, corridor, is_legal, people_at, plain_desks, random_office, random_walkways, visits,
+  Intake, all_seatings, corridor, is_legal, people_at, plain_desks, random_office, random_walkways,
+  visits,
 }
 
 // Fails if a group could stay put, or someone could swap back, with no more walking.
 fn expect_no_idle_moves(office: Office, plan: Plan) {
   first = office.first_desks()
   var rivals = moves.groups(plan).map(group => {
-    List.filled_by(first.size, p => if group.people.has(p) { first[p] } else { plan.desk_of[p] })
+    // Whoever that turns out gets the desk that it frees.
+    left = group.people.map(p => first[p])
+    freed = group.people.map(p => plan.desk_of[p]).filter(desk => not left.has(desk))
+    List.filled_by(first.size, p => {
+      if group.people.has(p) {
+        first[p]
+      } else if left.has(plan.desk_of[p]) {
+        freed[0]
+      } else {
+        plan.desk_of[p]
+      }
+    })
   })
 
   for p, now in plan.desk_of {
-    if now == first[p] { continue }
+    if office.people[p].desk is none or now == first[p] { continue }
     rivals.push(plan.desk_of.map(d => if d == now {
       first[p]
     } else if d == first[p] {
@@ -34,8 +46,9 @@ test "a new plan keeps the rules, and nobody moves for nothing" (
   size: u8,
   most_moves: u8,
   meets_needs: Bool,
+  intake: Intake,
 ) {
-  office = random_office(seed, size % 24, meets_needs)
+  office = random_office(seed, size % 24, meets_needs, intake)
   limit = most_moves % 24
   plan = new_plan(office, limit, 30, seed) catch _ {
     expect not meets_needs  // access.tests checks when that's right.
@@ -45,7 +58,9 @@ test "a new plan keeps the rules, and nobody moves for nothing" (
   expect is_legal(office, limit, plan.desk_of)
   expect_no_idle_moves(office, plan)
   if meets_needs {
-    expect walking.total(office, plan.desk_of) <= walking.total(office, office.first_desks())
+    start = access.first_plan(office, limit)
+    expect start.moved == 0
+    expect walking.total(office, plan.desk_of) <= walking.total(office, start.desk_of)
   }
 }
 
@@ -74,9 +89,9 @@ test "if a need takes one swap in a full office, and that's the limit, it's the 
     == legal.map(seating => walking.total(office, seating)).min()
 }
 
-test "idle moves are taken back from any plan" (seed: Int) {
-  office = random_office(seed, 10)
-  var plan = try Plan.of(office, 10, office.first_desks()), rng = random.new(seed)
+test "idle moves are taken back from any plan" (seed: Int, intake: Intake) {
+  office = random_office(seed, 10, intake: intake)
+  var plan = access.first_plan(office, 10), rng = random.new(seed)
   for _ in 0..20 { _ = plan.swap(rng.below(5), 5 + rng.below(5)) }
   trimmed = without_idle_moves(plan)
   expect_no_idle_moves(office, trimmed)
@@ -87,4 +102,15 @@ test "a ring that saves nothing is dropped, though undoing it a swap at a time w
   // Two pairs of neighbours trade places, with no change in anyone's walking.
   office = corridor(people_at([0, 1, 4, 5]), plain_desks(6), [visits(0, 1, 1), visits(2, 3, 1)])
   expect without_idle_moves(try Plan.of(office, 4, [4, 5, 1, 0])).moved == 0
+}
+
+test "a chain that ends with a newcomer is dropped, and they get the desk that it began with" {
+  // Two neighbours have moved up together. Neither can swap back alone, for walking or for a need.
+  var people = people_at([0, 1, 2])
+  people[2].desk = none
+  people[1].needs = ["quiet"]
+  var desks = plain_desks(5)
+  for desk in [1, 2] { desks[desk].features = ["quiet"] }
+  office = corridor(people, desks, [visits(0, 1, 1)])
+  expect without_idle_moves(try Plan.of(office, 2, [1, 2, 0])).desk_of == [0, 1, 2]
 }

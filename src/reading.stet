@@ -5,7 +5,7 @@ import unicode
 import csv/split
 import ./distances { Distances }
 import ./floor_plan { Length, Walkway, find_lone_place, has_no_lone_place }
-import ./office { Desk, Leaver, Office, Person, Trips, Visits, have_own_desks }
+import ./office { Desk, Leaver, Office, Person, TooManyTrips, Trips, Visits, have_own_desks }
 import ./report { as_printed, names_of, print_differently }
 
 pub data Files { desks: Text, walkways: Text, people: Text, trips: Text }
@@ -25,7 +25,7 @@ pub fn read_office(take files: Files) -> Office {
 
   // The text is dropped before the office is put together, which can then reuse its memory.
   (roster, desks, distances, visits) = read_parts(files)
-  Office(roster.people, desks, distances, visits, roster.leavers) catch e {
+  Office(roster.people, desks, distances, visits, roster.leavers) catch TooManyTrips(e) {
     fail BadInput {
       message: "trips.csv: {e.name}'s trips times the longest walk come to over 100,000 km",
     }
@@ -86,7 +86,9 @@ fn read_people(text: Str, desk_names: Names, edit names: Names) -> Roster {
   names.positions.reserve(likely_rows(text))
   each_row("people.csv", text, ["person", "desk", "needs", "fixed", "leaving"], (cells, _) => {
     invariant have_own_desks(people, owners.size)
-    invariant every person in people { owners[person.desk] is not none }
+    invariant every person in people {
+      if person.desk is some(desk) { owners[desk] is not none }
+    }
 
     name = cells[0]
     names.add(name)

@@ -1,5 +1,5 @@
 import random
-import ./office { Colleague }
+import ./office { Colleague, TooFewDesks }
 
 fn read(
   desks: Str = "desk,features\nA,\nB,quiet\n",
@@ -10,8 +10,8 @@ fn read(
   read_office(Files { desks, walkways, people, trips })
 }
 
-fn complaint(attempt: fn() -> Office fails BadInput) -> Text {
-  _ = attempt() catch e { return e.message }
+fn complaint(attempt: fn() -> Office fails BadInput | TooFewDesks) -> Text {
+  _ = attempt() catch BadInput(e) { return e.message }
   "no complaint"
 }
 

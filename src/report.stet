@@ -28,12 +28,13 @@ pub type Report {
 
 spec fn shows_desk(plan: Plan, p: Int, row: Row) -> Bool {
   person = plan.office.people.get(p) else return false
-  (from, to) = (plan.office.desks[person.desk].name, plan.office.desks[plan.desk_of[p]].name)
   row.size >= 2
     and row[0] == person.name
-    and row[1] == to
-    and if plan.desk_of[p] != person.desk {
-      row.size == 3 and row[2] == "was {from}"
+    and row[1] == plan.office.desks[plan.desk_of[p]].name
+    and if person.desk is not some(first) {
+      row.size == 3 and row[2] == "new"
+    } else if plan.desk_of[p] != first {
+      row.size == 3 and row[2] == "was {plan.office.desks[first].name}"
     } else if person.is_fixed {
       row.size == 3 and row[2] == "fixed"
     } else {
@@ -49,16 +50,20 @@ spec fn shows_step(plan: Plan, index: Int, step: Step, row: Row) -> Bool {
       and row[1] == leaver.name
       and row[2] == "clears {from.name} and leaves"
     :move(p) => people.get(p)?.name == row[1]
-      and row[2] == "moves from {desks[people[p].desk].name} to {desks[plan.desk_of[p]].name}"
-    :step_aside(p) =>
-      people.get(p)?.name == row[1] and row[2] == "clears {desks[people[p].desk].name} and waits"
+      and people[p].desk is some(from)
+      and row[2] == "moves from {desks[from].name} to {desks[plan.desk_of[p]].name}"
+    :step_aside(p) => people.get(p)?.name == row[1]
+      and people[p].desk is some(from)
+      and row[2] == "clears {desks[from].name} and waits"
     :move_in(p) =>
       people.get(p)?.name == row[1] and row[2] == "moves in at {desks[plan.desk_of[p]].name}"
+    :start(p) =>
+      people.get(p)?.name == row[1] and row[2] == "starts at {desks[plan.desk_of[p]].name}"
   }
 }
 
 spec fn shows_totals(plan: Plan, rows: [Row]) -> Bool {
-  before = all_walking(plan.office, plan.office.people.map(person => person.desk))
+  before = all_walking(plan.office, plan.office.people.map(person => person.desk else 0))
   after = all_walking(plan.office, plan.desk_of)
   rows.size == 4
     and shows_length(rows[0], "Walking before", before)
@@ -145,7 +150,8 @@ fn seating_rows(plan: Plan) -> List<Row> {
   var rows = List<Row>()
   for p, person in plan.office.people {
     var row: Row = [person.name, desks[plan.desk_of[p]].name]
-    if plan.desk_of[p] != person.desk { row.push("was {desks[person.desk].name}") }
+    if person.is_new() { row.push("new") }
+    if person.is_moved_at(plan.desk_of[p]) { row.push("was {first_desk_name(plan.office, p)}") }
     if person.is_fixed { row.push("fixed") }
     rows.push(row)
   }
@@ -161,16 +167,23 @@ fn step_rows(plan: Plan, steps: [Step]) -> List<Row> {
   for index, step in steps {
     (name, action) = match step {
       :leave(n) => (leavers[n].name, "clears {desks[leavers[n].desk].name} and leaves")
-      :move(p) =>
-        (people[p].name, "moves from {desks[people[p].desk].name} to {desks[plan.desk_of[p]].name}")
-      :step_aside(p) => (people[p].name, "clears {desks[people[p].desk].name} and waits")
+      :move(p) => (
+        people[p].name,
+        "moves from {first_desk_name(plan.office, p)} to {desks[plan.desk_of[p]].name}",
+      )
+      :step_aside(p) => (people[p].name, "clears {first_desk_name(plan.office, p)} and waits")
       :move_in(p) => (people[p].name, "moves in at {desks[plan.desk_of[p]].name}")
+      :start(p) => (people[p].name, "starts at {desks[plan.desk_of[p]].name}")
     }
 
     rows.push(["{index + 1}.", name, action])
   }
 
   rows
+}
+
+fn first_desk_name(office: Office, person: Size) -> Str {
+  office.desks[office.people[person].desk else panic("a newcomer isn't moved or fixed")].name
 }
 
 fn summary_rows(plan: Plan) -> List<Row> {
@@ -212,7 +225,7 @@ pub fn explain(office: Office, unmet: Unmet) -> Text {
       person = office.people[p]
       needs = person.needs.join("; ")
       if person.is_fixed {
-        "{person.name} is fixed at {office.desks[person.desk].name}, which doesn't meet their needs ({needs})"
+        "{person.name} is fixed at {first_desk_name(office, p)}, which doesn't meet their needs ({needs})"
       } else {
         "no desk meets {person.name}'s needs ({needs})"
       }

@@ -37,7 +37,7 @@ fn files_for(staff: Office, walkways: [Walkway], rows: [Visits]) -> Files {
     people: "person,desk,needs,fixed\n"
       + staff.people
         .map(who => {
-          "{who.name},D{who.desk},{who.needs.join(";")},{if who.is_fixed { "yes" } else { "no" }}\n"
+          "{who.name},D{who.desk else panic("nobody is new")},{who.needs.join(";")},{if who.is_fixed { "yes" } else { "no" }}\n"
         })
         .join(""),
     trips: "person,colleague,trips\n"

@@ -28,11 +28,25 @@ pub fn corridor(
   Office(people, desks, Distances(count, count, walkways), [all_visits.list()])
 }
 
+// The chance that someone who isn't fixed is a newcomer.
+pub table Intake | chance: F64 {
+  nobody         | 0.0
+  a_few          | 0.25
+  half           | 0.5
+  everyone       | 1.0
+}
+
 // Returns an office with some empty desks, fixed people and needs. If `meets_needs` is false,
-// people may need something that their desks lack. The distances are few, so ties are common.
-pub fn random_office(seed: Int, desk_count: Size, meets_needs: Bool = true) -> Office {
+// people may need something that their desks lack. Otherwise any newcomers can be seated without a
+// move. The distances are few, so ties are common.
+pub fn random_office(
+  seed: Int,
+  desk_count: Size,
+  meets_needs: Bool = true,
+  intake: Intake = :nobody,
+) -> Office {
   var rng = random.new(seed)
-  (people, desks, all_visits) = random_staff(edit rng, desk_count, meets_needs)
+  (people, desks, all_visits) = random_staff(edit rng, desk_count, meets_needs, intake)
   spots = List.filled_by(desk_count, _ => (rng.below(12), rng.below(12)))
   var walkways = List<Walkway>()
   for from, a in spots {
@@ -45,9 +59,14 @@ pub fn random_office(seed: Int, desk_count: Size, meets_needs: Bool = true) -> O
 }
 
 // The same, on a floor plan from `random_walkways`. Someone may work with nearly everyone.
-pub fn random_building(seed: Int, desk_count: Size, meets_needs: Bool = true) -> Office {
+pub fn random_building(
+  seed: Int,
+  desk_count: Size,
+  meets_needs: Bool = true,
+  intake: Intake = :nobody,
+) -> Office {
   var rng = random.new(seed)
-  (people, desks, some_visits) = random_staff(edit rng, desk_count, meets_needs)
+  (people, desks, some_visits) = random_staff(edit rng, desk_count, meets_needs, intake)
   var all_visits = some_visits
   if rng.chance(0.5) {
     for p in 1..people.size { all_visits.push(visits(p, 0, Trips(rng.below(8)))) }
@@ -83,6 +102,7 @@ fn random_staff(
   edit rng: random.Rng,
   desk_count: Size,
   meets_needs: Bool,
+  intake: Intake,
 ) -> (List<Person>, List<Desk>, List<Visits>) {
   desks = List.filled_by(desk_count, d => Desk {
     name: "D{d}",
@@ -96,10 +116,13 @@ fn random_staff(
   var order = List.filled_by(desk_count, d => Size(d))
   rng.shuffle(edit order)
   var people = people_at(order[..desk_count - rng.below(desk_count / 3 + 1)])
-  for edit person in people {
+  for p, edit person in people {
     person.is_fixed = rng.chance(0.1)
-    like = if meets_needs or person.is_fixed { person.desk } else { rng.below(desk_count) }
+    like = if meets_needs or person.is_fixed { order[p] } else { rng.below(desk_count) }
     person.needs = desks[like].features.filter(_ => rng.chance(0.3))
+    if intake is not :nobody and not person.is_fixed and rng.chance(intake.chance) {
+      person.desk = none
+    }
   }
 
   var all_visits = List<Visits>()
@@ -118,7 +141,7 @@ pub fn is_legal(office: Office, limit: Int, desk_of: [Size]) -> Bool {
   for p, person in office.people {
     desk = office.desks.get(desk_of[p]) else return false
     if not Set.of(desk.features).has_all(Set.of(person.needs)) { return false }
-    if desk_of[p] == person.desk { continue }
+    if person.desk is none or desk_of[p] == person.desk { continue }
     if person.is_fixed { return false }
     moved += 1
   }

@@ -97,8 +97,8 @@ spec fn may_go(plan: Plan, from: Int, to: Int) -> Bool {
 }
 
 spec fn extra_mover(plan: Plan, from: Int, to: Int) -> Int {
-  person = plan.office.people.get(sitter_at(plan, from)) else return 0
-  Int(to != person.desk) - Int(from != person.desk)
+  first_desk = plan.office.people.get(sitter_at(plan, from))?.desk else return 0
+  Int(to != first_desk) - Int(from != first_desk)
 }
 
 // `office` is the plan's.
@@ -112,7 +112,10 @@ pub fn Savings.new(office: Office, plan: Plan) -> Savings {
   peaks = all_swaps.peaks(plan, costs, packs)
   boards = List.filled_by(5, n => Board(n - 2, costs, peaks))
   var first_owner = List<u32?>.filled(costs.seats.size, none)
-  for p, person in office.people { first_owner[person.desk] = u32(p) }
+  for p, person in office.people {
+    if person.desk is some(desk) { first_owner[desk] = u32(p) }
+  }
+
   Savings {
     hopes: Hopes(costs, packs),
     costs,

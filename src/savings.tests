@@ -1,7 +1,8 @@
 import random
+import ./access
 import ./plain
 import ./samples {
-  corridor, is_legal, people_at, plain_desks, random_building, random_office, visits,
+  Intake, corridor, is_legal, people_at, plain_desks, random_building, random_office, visits,
 }
 import ./walking
 
@@ -19,8 +20,9 @@ fn plain_swap(plan: Plan, a: Size, b: Size) -> Swap? {
 fn expect_plain_answers(edit savings: Savings, plan: Plan, bans: Bans, record: Int) {
   var swaps = List<Swap>()
   for p, person in plan.office.people {
-    if plan.desk_of[p] == person.desk { continue }
-    if plain_swap(plan, plan.desk_of[p], person.desk) is some(swap) { swaps.push(swap) }
+    first = person.desk else continue
+    if plan.desk_of[p] == first { continue }
+    if plain_swap(plan, plan.desk_of[p], first) is some(swap) { swaps.push(swap) }
   }
 
   for a in 0..plan.occupant.size {
@@ -52,7 +54,7 @@ fn in_order(swap: Swap) -> Swap {
 }
 
 fn expect_plain_answers_through(office: Office, swaps: [(Size, Size)]) {
-  var plan = Plan.of(office, office.people.size, office.first_desks()) else panic("it's legal")
+  var plan = access.first_plan(office, office.people.size)
   var savings = Savings(office, plan), bans = Bans()
   expect_plain_answers(edit savings, plan, bans, 0)
   for (a, b) in swaps {
@@ -69,11 +71,12 @@ test "every saving equals a plain recalculation, through any swaps" (
   seed: Int,
   size: u8,
   swaps: List<(u8, u8)>,
+  intake: Intake,
 ) {
   count = 1 + size % 20
   desk_pairs = swaps.first_items(8).map(((a, b)) => (Size(a % count), Size(b % count)))
-  expect_plain_answers_through(random_office(seed, count), desk_pairs)
-  expect_plain_answers_through(random_building(seed, count), desk_pairs)
+  expect_plain_answers_through(random_office(seed, count, intake: intake), desk_pairs)
+  expect_plain_answers_through(random_building(seed, count, intake: intake), desk_pairs)
 }
 
 test "savings are exact at the largest numbers that an office allows" {

@@ -1,7 +1,9 @@
+import ./access
 import ./office { Office, Visits }
 import ./plain
 import ./samples {
-  all_seatings, corridor, is_legal, people_at, plain_desks, random_building, random_office, visits,
+  Intake, all_seatings, corridor, is_legal, people_at, plain_desks, random_building, random_office,
+  visits,
 }
 
 fn search(
@@ -10,21 +12,21 @@ fn search(
   patience: Patience = default_patience,
   seed: Int = 1,
 ) -> Improvement {
-  start = Plan.of(office, limit, office.first_desks()) else panic("the first plan is legal")
-  improve(start, patience, seed)
+  improve(access.first_plan(office, limit), patience, seed)
 }
 
 test "the plan keeps the rules, saves what was predicted, and no one swap betters it" (
   seed: Int,
   size: u8,
   most_moves: u8,
+  intake: Intake,
 ) {
   (count, limit) = (size % 16, most_moves % 16)
-  office = random_office(seed, count)
+  office = random_office(seed, count, intake: intake)
   best = search(office, limit, 20, seed)
   walked = walking.total(office, best.plan.desk_of)
   expect is_legal(office, limit, best.plan.desk_of)
-  expect best.saving == walking.total(office, office.first_desks()) - walked
+  expect best.saving == walking.total(office, access.first_plan(office, limit).desk_of) - walked
   for a in 0..count {
     for b in 0..a {
       var next = copy best.plan
@@ -35,16 +37,17 @@ test "the plan keeps the rules, saves what was predicted, and no one swap better
 
 fn expect_plain_plan(office: Office, limit: Size, patience: Patience, seed: Int) {
   expect search(office, limit, patience, seed).plan.desk_of
-    == plain.search(office, limit, office.first_desks(), patience, seed)
+    == plain.search(office, limit, access.first_plan(office, limit).desk_of, patience, seed)
 }
 
 test "the plan is the one that scoring every swap at every step gives" (
   seed: Int,
   size: u8,
   most_moves: u8,
+  intake: Intake,
 ) {
-  expect_plain_plan(random_office(seed, size % 14), most_moves % 14, 40, seed)
-  expect_plain_plan(random_building(seed, size % 14), most_moves % 14, 40, seed)
+  expect_plain_plan(random_office(seed, size % 14, intake: intake), most_moves % 14, 40, seed)
+  expect_plain_plan(random_building(seed, size % 14, intake: intake), most_moves % 14, 40, seed)
 }
 
 test "a banned swap that makes the best plan yet is taken as soon as it's scored" {

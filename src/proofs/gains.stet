@@ -69,7 +69,7 @@ pub proof fn reaches_are_short(office: Office, desk_of: [Size], person: Int, des
   claim every c in office.colleagues_of(person) {
     0 <= reach(office, desk_of, c.person, desk) <= office.distances.longest
   } by {
-    prove office.people[person].desk != office.people[c.person].desk
+    prove person != c.person and office.desks.size >= 2
     other = if desk_of[c.person] != desk { Int(desk_of[c.person]) } else { Int(desk == 0) }
     prove office.distances.walk(other, desk) <= office.distances.longest
   }

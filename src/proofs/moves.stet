@@ -51,7 +51,7 @@ proof fn is_followed(plan: Plan, is_waiting: [Bool], last: Size) {
   waiting = range_list(0, is_waiting.size).filter(p => is_waiting[p])
   desks = waiting.map(p => plan.office.people[p].desk)
   prove every p in waiting { desks.has(plan.office.people[p].desk) }
-  pigeonhole(waiting, q => plan.desk_of[q], desks)
+  pigeonhole(waiting, q => plan.desk_of.get(q), desks)
 }
 
 // A group's members take each other's desks, and nobody else's.
@@ -75,7 +75,7 @@ spec fn is_ready(plan: Plan, done: [Step], group: Group) -> Bool {
     and have_all_left(plan, done)
     and every p, desk in plan.desk_of {
       desk_after(plan, done, p) == plan.office.people[p].desk
-        or (desk_after(plan, done, p) == desk and not group.people.has(p))
+        or (desk_after(plan, done, p) == desk and is_staff(plan, p) and not group.people.has(p))
     }
 }
 

@@ -10,9 +10,8 @@ spec fn is_trimmed(before: Plan, after: Plan) -> Bool {
 }
 
 spec fn is_no_better_back(plan: Plan, p: Int) -> Bool {
-  person = plan.office.people.get(p) else return true
-  plan.desk_of[p] == person.desk
-    or is_worse(plan, swapped(plan.desk_of, plan.desk_of[p], person.desk))
+  first = plan.office.people.get(p)?.desk else return true
+  plan.desk_of[p] == first or is_worse(plan, swapped(plan.desk_of, plan.desk_of[p], first))
 }
 
 proof fn fewer_move(plan: Plan, other: [Size], back: Int) {
@@ -25,8 +24,8 @@ proof fn fewer_move(plan: Plan, other: [Size], back: Int) {
   claim movers(plan.office, other) < plan.moved
 
   prove every n in 0..=people.size {
-    range_list(0, n).count(p => other.get(p) != plan.office.people.get(p)?.desk) + Int(back < n)
-      <= range_list(0, n).count(p => plan.desk_of.get(p) != plan.office.people.get(p)?.desk)
+    range_list(0, n).count(p => has_moved(plan.office, other, p)) + Int(back < n)
+      <= range_list(0, n).count(p => has_moved(plan.office, plan.desk_of, p))
   }
 }
 
@@ -53,7 +52,7 @@ proof fn group_can_stay(plan: Plan, group: Group) {
 proof fn only_needs_bar_way_back(plan: Plan, p: Int) {
   require moves.is_mover(plan, p)
 
-  spec rival = swapped(plan.desk_of, plan.desk_of[p], plan.office.people[p].desk)
+  spec rival = swapped(plan.desk_of, plan.desk_of[p], plan.office.people[p].desk else 0)
   claim movers(plan.office, rival) < plan.moved
   claim if meets_needs(plan.office, rival) { keeps_rules(plan.office, plan.limit, rival) }
 

@@ -3,7 +3,9 @@ part of savings
 
 spec fn are_first_owners(office: Office, first_owner: [u32?]) -> Bool {
   every p, person in office.people {
-    person.desk < first_owner.size and first_owner[person.desk] is some(owner) and owner == p
+    if person.desk is some(desk) {
+      desk < first_owner.size and first_owner[desk] is some(owner) and owner == p
+    }
   }
 }
 
