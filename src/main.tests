@@ -91,6 +91,7 @@ test "someone who has to move doesn't turn out the colleague that they work with
 test "needs that can't be met give exit code 1, and no plan" with scenarios {
   (people, problem) = each(
     ("Ada,U1,hoist,", "no desk meets Ada's needs (hoist)"),
+    ("Ada,,hoist,", "no desk meets Ada's needs (hoist)"),
     ("Ada,U1,step-free,yes", "Ada is fixed at U1, which doesn't meet their needs (step-free)"),
     (
       "Ada,U1,quiet;standing,\nBen,U6,quiet;standing,",
@@ -159,6 +160,120 @@ test "a `leaving` that isn't yes, no or blank gives exit code 2" with scenarios 
       exit_code: 2,
       stderr: "seating: people.csv: line 3: leaving must be yes, no or blank\n",
     }
+  })
+}
+
+test "newcomers get good desks even if nobody may move" with scenarios {
+  with_example(() => {
+    write_floor_plan("A,\nB,\nC,\nD,quiet\nE,\n", "A,B,2.0\nB,C,3.0\nC,D,10.0\nD,E,20.0\n")
+    write_staff(
+      "Nia,,quiet,\nAnn,A,,\nOli,,,\nBob,E,,\n",
+      "Ann,Bob,2\nNia,Ann,10\nOli,Ann,1\nOli,Nia,4\n",
+    )
+    expect run_command("office --moves 0") == CommandResult {
+      stdout: """
+        New plan
+        Nia  D  new
+        Ann  A
+        Oli  C  new
+        Bob  E
+
+        Order of moves
+        1.  Nia  starts at D
+        2.  Oli  starts at C
+
+        Walking before   70.0 m
+        Walking after    70.0 m
+        Walking saved     0.0 m
+        Newcomers add   195.0 m
+        Walking in all  265.0 m
+        People moved          0  of at most 0
+
+        """,
+    }
+  })
+}
+
+test "staff make way if a newcomer saves more than they lose" with scenarios {
+  with_example(() => {
+    write_floor_plan("A,\nB,\nC,\n", "A,B,2.0\nB,C,18.0\n")
+    write_staff("Ann,A,,yes\nBob,B,,\nNia,,,\n", "Bob,Ann,1\nNia,Ann,10\n")
+    expect run_command("office --moves 1") == CommandResult {
+      stdout: """
+        New plan
+        Ann  A  fixed
+        Bob  C  was B
+        Nia  B  new
+
+        Order of moves
+        1.  Bob  moves from B to C
+        2.  Nia  starts at B
+
+        Walking before   2.0 m
+        Walking after   20.0 m
+        Walking added   18.0 m  for newcomers or access needs
+        Newcomers add   20.0 m
+        Walking in all  40.0 m
+        People moved         1  of at most 1
+
+        """,
+    }
+  })
+}
+
+test "making way for a newcomer's need is a move, and the only one" with scenarios {
+  with_example(() => {
+    write_floor_plan("A,\nB,step-free\nC,\n", "A,B,10.0\nB,C,10.0\n")
+    write_with_leavers(
+      "Nia,,step-free,,\nAnn,A,,,\nBob,B,,,\nLeo,C,,,yes\n",
+      "Ann,Bob,3\nNia,Bob,2\nNia,Leo,9\n",
+    )
+    expect run_command("office --moves 1") == CommandResult {
+      stdout: """
+        New plan
+        Nia  B  new
+        Ann  A
+        Bob  C  was B
+
+        Order of moves
+        1.  Leo  clears C and leaves
+        2.  Bob  moves from B to C
+        3.  Nia  starts at B
+
+        Walking before  30.0 m
+        Walking after   60.0 m
+        Walking added   30.0 m  for newcomers or access needs
+        Newcomers add   20.0 m
+        Walking in all  80.0 m
+        People moved         1  of at most 1
+
+        """,
+    }
+
+    expect run_command("office --moves 0") == CommandResult {
+      exit_code: 1,
+      stderr: "seating: meeting everyone's access needs takes --moves 1 or more\n",
+    }
+  })
+}
+
+test "more people than desks gives exit code 1, whatever their needs" with scenarios {
+  needs = each("", "hoist")
+  with_example(() => {
+    write_floor_plan("A,\nB,\n", "A,B,10.0\n")
+    too_many = CommandResult {
+      exit_code: 1,
+      stderr: "seating: there are more people (3) than desks (2)\n",
+    }
+
+    write_staff("Ann,A,{needs},\nNia,,,\nOli,,,\n")
+    expect run_command("office --moves 5") == too_many
+
+    write_with_leavers("Ann,A,{needs},,\nLeo,B,,,yes\nNia,,,,\nOli,,,,\n")
+    expect run_command("office --moves 5") == too_many
+
+    write_with_leavers("Ann,A,,,yes\nLeo,B,,,yes\nNia,,,,\nOli,,,,\n")
+    expect run_command("office --moves 0").exit_code == 0
   })
 }
 

@@ -87,21 +87,23 @@ fn read_people(text: Str, desk_names: Names, edit names: Names) -> Roster {
   each_row("people.csv", text, ["person", "desk", "needs", "fixed", "leaving"], (cells, _) => {
     invariant have_own_desks(people, owners.size)
     invariant every person in people {
-      if person.desk is some(desk) { owners[desk] is not none }
+      if person.desk is some(taken) { owners[taken] is not none }
     }
 
     name = cells[0]
     names.add(name)
-    desk = desk_names.find(cells[1])
-    if owners[desk] is some(owner) {
+    desk: Size? = if cells[1].is_empty() { none } else { desk_names.find(cells[1]) }
+    if desk is some(taken) and replace(edit owners[taken], positions.size) is some(owner) {
       fail BadInput { message: "{names.positions.keys()[owner]} already sits at {cells[1]}" }
     }
 
-    owners[desk] = positions.size
-    is_fixed = yes_or_no("fixed", cells[3])
-    if yes_or_no("leaving", cells[4]) {
+    (is_fixed, is_leaving) = (yes_or_no("fixed", cells[3]), yes_or_no("leaving", cells[4]))
+    if is_leaving {
+      cleared = desk else fail BadInput { message: "{name} has no desk, so can't be leaving" }
       positions.push(none)
-      leavers.push(Leaver { name, desk })
+      leavers.push(Leaver { name, desk: cleared })
+    } else if is_fixed and desk is none {
+      fail BadInput { message: "{name} has no desk, so can't be fixed" }
     } else {
       positions.push(u32(people.size))
       people.push(Person { name, desk, needs: labels(cells[2]), is_fixed })

@@ -113,12 +113,18 @@ test "complains about people" {
   (row, problem) = each(
     ("Bo,A,,", "Ann already sits at A"),
     ("Bo,C,,", `there's no desk called "C"`),
-    ("Bo,,,", `there's no desk called ""`),
+    ("Bo,\u{200e},,", "there's no desk called \"\u{200e}\""),
+    ("Bo,,,yes", "Bo has no desk, so can't be fixed"),
     ("Ann,B,,", "Ann is listed twice"),
     ("Bo,B,,maybe", "fixed must be yes, no or blank"),
   )
   expect complaint(() => read(people: "person,desk,needs,fixed\nAnn,A,,\n{row}\n"))
     == "people.csv: line 3: {problem}"
+}
+
+test "someone whose desk is blank is a newcomer" {
+  expect read(people: "person,desk,needs,fixed\nNia,,quiet,no\nOli, ,,\n").people
+    == [Person { name: "Nia", desk: none, needs: ["quiet"] }, Person { name: "Oli", desk: none }]
 }
 
 const with_leaving = "person,desk,needs,fixed,Leaving\n"
@@ -144,6 +150,7 @@ test "a leaver's rows are checked as usual" {
     ("Leo\u{200e},B,,,", "", "people.csv: line 3: \"Leo\u{200e}\" prints like an earlier name"),
     ("\u{200e},B,,,yes", "", "people.csv: line 3: the person has no name"),
     ("Bo,B,,maybe,yes", "", "people.csv: line 3: fixed must be yes, no or blank"),
+    ("Bo,,,,yes", "", "people.csv: line 3: Bo has no desk, so can't be leaving"),
     ("Bo,B,,,soon", "", "people.csv: line 3: leaving must be yes, no or blank"),
     ("Bo,B,,,", "Leo,Cy,1", `trips.csv: line 2: there's no person called "Cy"`),
     ("Bo,B,,,", "Leo,Leo,1", "trips.csv: line 2: Leo can't be their own colleague"),

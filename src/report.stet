@@ -5,7 +5,7 @@ import ./access { Unmet }
 import ./moves { Step }
 import ./office { Leaver, Office, Person }
 import ./plan { Plan, movers }
-import ./walking { all_walking }
+import ./walking { all_walking, newcomer_walking, staff_walking }
 
 type Row = List<Text>
 
@@ -63,9 +63,11 @@ spec fn shows_step(plan: Plan, index: Int, step: Step, row: Row) -> Bool {
 }
 
 spec fn shows_totals(plan: Plan, rows: [Row]) -> Bool {
-  before = all_walking(plan.office, plan.office.people.map(person => person.desk else 0))
-  after = all_walking(plan.office, plan.desk_of)
-  rows.size == 4
+  before = staff_walking(plan.office, plan.office.people.map(person => person.desk else 0))
+  after = staff_walking(plan.office, plan.desk_of)
+  has_newcomers = any person in plan.office.people { person.desk is none }
+  last = if has_newcomers { 5 } else { 3 }
+  rows.size == last + 1
     and shows_length(rows[0], "Walking before", before)
     and shows_length(rows[1], "Walking after", after)
     and (if after > before {
@@ -73,10 +75,14 @@ spec fn shows_totals(plan: Plan, rows: [Row]) -> Bool {
     } else {
       shows_length(rows[2], "Walking saved", before - after)
     })
-    and rows[3].size == 3
-    and rows[3][0] == "People moved"
-    and rows[3][1] == "{movers(plan.office, plan.desk_of)}"
-    and rows[3][2] == "of at most {plan.limit}"
+    and (if has_newcomers {
+      shows_length(rows[3], "Newcomers add", newcomer_walking(plan.office, plan.desk_of))
+        and shows_length(rows[4], "Walking in all", all_walking(plan.office, plan.desk_of))
+    })
+    and rows[last].size == 3
+    and rows[last][0] == "People moved"
+    and rows[last][1] == "{movers(plan.office, plan.desk_of)}"
+    and rows[last][2] == "of at most {plan.limit}"
 }
 
 spec fn shows_length(row: Row, label: Str, tenths: Int) -> Bool {
@@ -189,11 +195,15 @@ fn first_desk_name(office: Office, person: Size) -> Str {
 fn summary_rows(plan: Plan) -> List<Row> {
   claim shows_totals(plan, result)
 
-  first_desks = plan.office.first_desks()
-  before = walking.total(plan.office, first_desks)
-  after = before - walking.saved_between(plan.office, first_desks, plan.desk_of)
+  office = plan.office
+  (first_desks, has_newcomers) = (office.first_desks(), office.has_newcomers())
+  at_first = walking.total(office, first_desks)
+  in_all = at_first - walking.saved_between(office, first_desks, plan.desk_of)
+  by_newcomers = walking.of_newcomers(office, plan.desk_of)
+  (before, after) = (at_first - walking.of_newcomers(office, first_desks), in_all - by_newcomers)
   change: Row = if after > before {
-    ["Walking added", metres(after - before), "to meet access needs"]
+    reason = if has_newcomers { "for newcomers or access needs" } else { "to meet access needs" }
+    ["Walking added", metres(after - before), reason]
   } else if after == before {
     ["Walking saved", metres(0)]
   } else {
@@ -204,12 +214,18 @@ fn summary_rows(plan: Plan) -> List<Row> {
     ]
   }
 
-  [
+  var rows: List<Row> = [
     ["Walking before", metres(before)],
     ["Walking after", metres(after)],
     change,
-    ["People moved", "{plan.moved}", "of at most {plan.limit}"],
   ]
+  if has_newcomers {
+    rows.push(["Newcomers add", metres(by_newcomers)])
+    rows.push(["Walking in all", metres(in_all)])
+  }
+
+  rows.push(["People moved", "{plan.moved}", "of at most {plan.limit}"])
+  rows
 }
 
 fn metres(tenths: Int) -> Text {

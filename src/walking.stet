@@ -16,6 +16,38 @@ pub spec fn all_walking(office: Office, desk_of: [Size]) -> Int {
   office.visits.sum(row => row.trips * gap(office, desk_of, row.from, row.to))
 }
 
+// The part of that in the rows that name a newcomer.
+pub spec fn newcomer_walking(office: Office, desk_of: [Size]) -> Int {
+  opaque
+
+  claim result >= 0
+
+  office.visits.sum(row => if has_newcomer(office, row) {
+    row.trips * gap(office, desk_of, row.from, row.to)
+  } else {
+    0
+  })
+}
+
+// The part in the other rows, which is the same wherever the newcomers are.
+pub spec fn staff_walking(office: Office, desk_of: [Size]) -> Int {
+  opaque
+
+  claim result >= 0
+
+  office.visits.sum(row => if has_newcomer(office, row) {
+    0
+  } else {
+    row.trips * gap(office, desk_of, row.from, row.to)
+  })
+}
+
+spec fn has_newcomer(office: Office, row: Visits) -> Bool {
+  is_new(office, row.from) or is_new(office, row.to)
+}
+
+spec fn is_new(office: Office, p: Int) -> Bool { office.people.get(p)?.desk is none }
+
 pub spec fn gap(office: Office, desk_of: [Size], p: Int, q: Int) -> Int {
   shortest(office.distances.walkways, desk_of.get(p) else 0, desk_of.get(q) else 0)
 }
@@ -45,6 +77,24 @@ pub fn total(office: Office, desk_of: [Size]) -> Int {
     }
 
     proof one_more_walker(office, desk_of, person)
+  }
+
+  walked
+}
+
+pub fn of_newcomers(office: Office, desk_of: [Size]) -> Int {
+  claim result == newcomer_walking(office, desk_of)
+  claim staff_walking(office, desk_of) == all_walking(office, desk_of) - result
+
+  var walked = 0
+  for person, who in office.people {
+    if not who.is_new() { continue }
+    colleagues = office.colleagues(person)
+    for Colleague { person: other, trips } in colleagues {
+      // The pair has been counted.
+      if other < person and office.people[other].is_new() { continue }
+      walked += Int(trips) * office.distances.between(desk_of[person], desk_of[other])
+    }
   }
 
   walked
