@@ -28,18 +28,23 @@ fn all_distances(place_count: Size, walkways: [Walkway]) -> List<List<Int>> {
   lengths
 }
 
-fn files_for(staff: Office, walkways: [Walkway], rows: [Visits]) -> Files {
+type Role = stays | joins | leaves
+
+fn row_for(who: Person, role: Role) -> Text {
+  desk: Text = if role is not :joins and who.desk is some(first) { "D{first}" } else { "" }
+  fixed = if who.is_fixed and role is not :joins { "yes" } else { "no" }
+  leaving = if role is :leaves { "yes" } else { "" }
+  "{who.name},{desk},{who.needs.join(";")},{fixed},{leaving}\n"
+}
+
+fn files_for(staff: Office, roles: [Role], walkways: [Walkway], rows: [Visits]) -> Files {
   Files {
     desks: "desk,features\n"
       + staff.desks.map(desk => "{desk.name},{desk.features.join(";")}\n").join(""),
     walkways: "from,to,metres\n"
       + walkways.map(way => "D{way.from},D{way.to},{way.length / 10}.{way.length % 10}\n").join(""),
-    people: "person,desk,needs,fixed\n"
-      + staff.people
-        .map(who => {
-          "{who.name},D{who.desk else panic("nobody is new")},{who.needs.join(";")},{if who.is_fixed { "yes" } else { "no" }}\n"
-        })
-        .join(""),
+    people: "person,desk,needs,fixed,leaving\n"
+      + List.filled_by(roles.size, p => row_for(staff.people[p], roles[p])).join(""),
     trips: "person,colleague,trips\n"
       + rows.map(row => "P{row.from},P{row.to},{row.trips}\n").join(""),
   }
@@ -50,49 +55,93 @@ fn number_in(word: Str) -> Size {
   Size(word.bytes.filter(byte => byte.is_digit()).to_int() else panic("{word} has a number"))
 }
 
+fn with_role(roles: [Role], wanted: [Role]) -> List<Size> {
+  List.filled_by(roles.size, p => Size(p)).filter(p => wanted.has(roles[p]))
+}
+
 fn expect_true_report(
   staff: Office,
+  roles: [Role],
   place_count: Size,
   walkways: [Walkway],
   rows: [Visits],
   limit: Size,
 ) {
-  office = reading.read_office(files_for(staff, walkways, rows))
+  office = reading.read_office(files_for(staff, roles, walkways, rows))
   text = Report(planner.new_plan(office, limit, 30, 1)).text()
   [seating, order, summary] =
     text.split_text("\n\n").list()[..] else panic("there are three tables")
 
+  (listed, first) = (with_role(roles, [:stays, :joins]), staff.first_desks())
   expect seating.lines()[1..].map(line => Text(line.words().list()[0]))
-    == staff.people.map(who => who.name)
-  desk_of = seating.lines()[1..].map(line => number_in(line.words().list()[1]))
-  expect is_legal(staff, limit, desk_of)
+    == listed.map(p => staff.people[p].name)
+  var desk_of = List<Size?>.filled(roles.size, none)
+  for n, line in seating.lines()[1..] {
+    desk_of[listed[n]] = number_in(line.words().list()[1])
+    expect line.ends_with("  new") == (roles[listed[n]] is :joins)
+  }
 
-  first = staff.first_desks()
+  desk_at = desk_of.map(desk => desk else 0)  // A leaver's isn't used.
+  remaining = listed.map(p => if roles[p] is :joins {
+    Person { ..staff.people[p], desk: none, is_fixed: false }
+  } else {
+    staff.people[p]
+  })
+
+  expect is_legal(corridor(remaining, staff.desks, []), limit, listed.map(p => desk_at[p]))
+  expect carry_out(order.lines()[1..], roles, first) == desk_of
+
+  lengths = all_distances(place_count, walkways)
+  counted = rows.filter(row => listed.has(row.from) and listed.has(row.to))
+  among_staff = counted.filter(row => roles[row.from] is :stays and roles[row.to] is :stays)
+  before = among_staff.sum(row => row.trips * lengths[first[row.from]][first[row.to]])
+  after = among_staff.sum(row => row.trips * lengths[desk_at[row.from]][desk_at[row.to]])
+  in_all = counted.sum(row => row.trips * lengths[desk_at[row.from]][desk_at[row.to]])
+  var totals: List<Int> = [before, after, (before - after).abs()]
+  if roles.has(:joins) { totals.extend([in_all - after, in_all]) }
+  totals.push(with_role(roles, [:stays]).count(p => first[p] != desk_at[p]))
+  expect summary.lines()
+      .map(line => Int(number_in(line.words().first_where(word => word[0].is_digit()) else "")))
+    == totals
+  expect summary.contains("Walking added") == (after > before)
+  expect summary.contains("for newcomers") == (after > before and roles.has(:joins))
+}
+
+// Returns where everyone is after the printed steps.
+fn carry_out(steps: [Str], roles: [Role], first: [Size]) -> List<Size?> {
   var sitting_at = first.map(desk => Size.of(desk))
-  for line in order.lines()[1..] {
+  for p in with_role(roles, [:joins]) { sitting_at[p] = none }
+  var leavers = List<Size>(), newcomers = List<Size>()
+  for n, line in steps {
     match line.words().list()[..] {
-      ["Nobody", "moves."] => {}
-      [_, who, "clears", from, "and", "waits"] => go(edit sitting_at, who, number_in(from), none)
+      ["Nobody", "moves."] => expect steps.size == 1
+      [_, who, "clears", from, "and", "leaves"] => {
+        expect n == leavers.size
+        go(edit sitting_at, who, number_in(from), none)
+        leavers.push(number_in(who))
+      }
+      [_, who, "clears", from, "and", "waits"] => {
+        expect with_role(roles, [:stays]).all(p => sitting_at[p] is not none)
+        go(edit sitting_at, who, number_in(from), none)
+      }
       [_, who, "moves", "in", "at", to] => go(edit sitting_at, who, none, number_in(to))
       [_, who, "moves", "from", from, "to", to] =>
         go(edit sitting_at, who, number_in(from), number_in(to))
-      else => panic("{line} is a move")
+      [_, who, "starts", "at", to] => {
+        expect n >= steps.size - roles.count(role => role is :joins)
+        go(edit sitting_at, who, none, number_in(to))
+        newcomers.push(number_in(who))
+      }
+      else => panic("{line} is a step")
     }
   }
 
-  expect sitting_at == desk_of.map(desk => Size.of(desk))
-
-  lengths = all_distances(place_count, walkways)
-  before = rows.sum(row => row.trips * lengths[first[row.from]][first[row.to]])
-  after = rows.sum(row => row.trips * lengths[desk_of[row.from]][desk_of[row.to]])
-  moved = List.filled_by(first.size, p => Int(first[p] != desk_of[p])).sum()
-  expect summary.lines().map(line => Int(number_in(line.words().list()[2])))
-    == [before, after, (before - after).abs(), moved]
-  expect summary.contains("Walking added") == (after > before)
+  expect leavers == with_role(roles, [:leaves]) and newcomers == with_role(roles, [:joins])
+  sitting_at
 }
 
 fn go(edit sitting_at: [Size?], who: Str, from: Size?, to: Size?) {
-  expect sitting_at[number_in(who)] == from and not sitting_at.has(to)
+  expect sitting_at[number_in(who)] == from and (to is none or not sitting_at.has(to))
   sitting_at[number_in(who)] = to
 }
 
@@ -156,7 +205,9 @@ test "the printed plan keeps the rules and has the true totals, right up to the 
   }
 
   limit = if meets_needs { rng.below(count + 1) } else { count }
-  expect_true_report(staff, place_count, walkways, rows, limit)
+  expect_true_report(staff, List.filled(count, Role.stays), place_count, walkways, rows, limit)
+  roles = List.filled_by(count, _ => Role.all[rng.below(3)])
+  expect_true_report(staff, roles, place_count, walkways, rows, limit)
 }
 
 test "as_printed agrees with the tables on every character" {
