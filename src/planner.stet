@@ -5,7 +5,7 @@ import ./access
 import ./moves { Group, follows, is_group, is_staff }
 import ./office { Office }
 import ./plan { Plan, has_moved, keeps_rules, meets_needs, movers, swapped }
-import ./search { Patience }
+import ./search { Patience, no_swap_beats }
 import ./walking { all_walking }
 
 // Nobody moves for nothing: leaving out any chain or ring, or swapping anyone back, would be worse.
@@ -18,6 +18,24 @@ pub spec fn has_no_idle_moves(plan: Plan) -> Bool {
         is_worse(plan, swapped(plan.desk_of, plan.desk_of[p], first))
       }
     }
+}
+
+// No newcomer could lower the walking in all by taking a suitable desk that's empty, or by a trade
+// with another newcomer that meets both their needs.
+pub spec fn seats_newcomers_well(plan: Plan) -> Bool {
+  every a in 0..plan.occupant.size {
+    every b in 0..plan.occupant.size {
+      rival = swapped(plan.desk_of, a, b)
+      if a != b and has_newcomer(plan, a) and (plan.occupant[b] is none or has_newcomer(plan, b)) {
+        all_walking(plan.office, rival) >= all_walking(plan.office, plan.desk_of)
+          or not meets_needs(plan.office, rival)
+      }
+    }
+  }
+}
+
+spec fn has_newcomer(plan: Plan, desk: Int) -> Bool {
+  plan.occupant.get(desk) is some(some(p)) and not is_staff(plan, p)
 }
 
 spec fn is_worse(plan: Plan, other: [Size]) -> Bool {
@@ -49,20 +67,32 @@ spec fn desk_without(plan: Plan, group: [Size], p: Int) -> Size {
 pub fn new_plan(office: Office, limit: Size, patience: Patience, seed: Int) -> Plan {
   claim if succeeds { identical(result.office, office) and result.limit == limit }
   claim if succeeds { keeps_rules(office, limit, result.desk_of) }
-  claim if succeeds { has_no_idle_moves(result) }
+  claim if succeeds { has_no_idle_moves(result) and seats_newcomers_well(result) }
 
   // Unless someone's needs aren't met now, there's always a plan, and it never adds walking.
   claim if meets_needs(office, office.first_desks()) {
     succeeds and all_walking(office, result.desk_of) <= all_walking(office, office.first_desks())
   }
 
-  start = access.first_plan(office, limit)
+  var plan = improved(access.first_plan(office, limit), patience, seed)
+  loop {
+    moved = plan.moved
+    plan = without_idle_moves(plan)
+    if plan.moved == moved or not office.has_newcomers() { return plan }
+
+    // Taking a move back can leave a newcomer with a better desk to go to. Each round ends with
+    // less walking, or else with as much and fewer moves.
+    plan = improved(plan, 1, seed)
+  }
+}
+
+fn improved(take start: Plan, patience: Patience, seed: Int) -> Plan {
   search.Improvement { plan, saving } = search.improve(start, patience, seed)
-  if walking.saved_between(office, start.desk_of, plan.desk_of) != saving {
+  if walking.saved_between(start.office, start.desk_of, plan.desk_of) != saving {
     panic("the predicted savings add up to a plain recalculation")
   }
 
-  without_idle_moves(plan)
+  plan
 }
 
 // Takes back moves that neither save walking nor meet a need. The search can leave some behind,

@@ -2,6 +2,7 @@ import random
 import ./distances { Distances }
 import ./floor_plan { Walkway }
 import ./office { Trips, Visits }
+import ./plain
 import ./samples {
   Intake, all_seatings, corridor, is_legal, people_at, plain_desks, random_office, random_walkways,
   visits,
@@ -41,6 +42,19 @@ fn expect_no_idle_moves(office: Office, plan: Plan) {
   }
 }
 
+// Fails if a newcomer would do better at an empty desk, or by a trade with another.
+fn expect_newcomers_well_seated(office: Office, plan: Plan) {
+  walked = walking.total(office, plan.desk_of)
+  for p, person in office.people {
+    if person.desk is not none { continue }
+    for desk in 0..office.desks.size {
+      if plan.desk_of.find(desk) is some(q) and office.people[q].desk is not none { continue }
+      rival = plain.swapped(plan.desk_of, plan.desk_of[p], desk)
+      if is_legal(office, plan.limit, rival) { expect walking.total(office, rival) >= walked }
+    }
+  }
+}
+
 test "a new plan keeps the rules, and nobody moves for nothing" (
   seed: Int,
   size: u8,
@@ -57,6 +71,7 @@ test "a new plan keeps the rules, and nobody moves for nothing" (
 
   expect is_legal(office, limit, plan.desk_of)
   expect_no_idle_moves(office, plan)
+  expect_newcomers_well_seated(office, plan)
   if meets_needs {
     start = access.first_plan(office, limit)
     expect start.moved == 0
@@ -113,4 +128,12 @@ test "a chain that ends with a newcomer is dropped, and they get the desk that i
   for desk in [1, 2] { desks[desk].features = ["quiet"] }
   office = corridor(people, desks, [visits(0, 1, 1)])
   expect without_idle_moves(try Plan.of(office, 2, [1, 2, 0])).desk_of == [0, 1, 2]
+}
+
+test "a newcomer takes a better desk that's freed when an idle move is taken back" {
+  (size, seed) = each((6, 945), (8, 4716), (12, 5523), (20, 614))
+  office = random_office(seed, size, intake: :a_few)
+  plan = new_plan(office, size, 5, 1)
+  expect_newcomers_well_seated(office, plan)
+  expect_no_idle_moves(office, plan)
 }

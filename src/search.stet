@@ -18,7 +18,7 @@ pub const default_patience = 2000
 pub data Improvement { plan: Plan, saving: Int }
 
 // No swap of two desks that keeps the rules would save more than this.
-spec fn no_swap_beats(office: Office, limit: Int, desk_of: [Size], saving: Int) -> Bool {
+pub spec fn no_swap_beats(office: Office, limit: Int, desk_of: [Size], saving: Int) -> Bool {
   opaque
 
   every a in 0..office.desks.size {
