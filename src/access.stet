@@ -2,6 +2,7 @@
 import parallel
 import ./assignment
 import ./costs
+import ./newcomers
 import ./office { Office }
 import ./plan { Plan, meets_needs }
 
@@ -12,11 +13,11 @@ pub type Unmet =
 
 pub fn first_plan(office: Office, limit: Size) -> Plan {
   claim if succeeds { identical(result.office, office) and result.limit == limit }
-  claim if meets_needs(office, office.first_desks()) {
+  claim if not office.has_newcomers() and meets_needs(office, office.first_desks()) {
     succeeds and result.desk_of == office.first_desks()
   }
 
-  first_desks = office.first_desks()
+  first_desks = newcomers.pencil_in(office)
   if Plan.of(office, limit, first_desks) is some(plan) { return plan }
 
   for person, desk in first_desks {
@@ -25,7 +26,7 @@ pub fn first_plan(office: Office, limit: Size) -> Plan {
     }
   }
 
-  desk_of = fewest_moves(office)
+  desk_of = fewest_moves(office, first_desks)
   var moved: Size = 0
   for person, desk in desk_of {
     if not office.may_sit(person, desk) { fail Unmet.too_few_desks(person) }
@@ -48,8 +49,8 @@ fn has_any_desk(office: Office, person: Size) -> Bool {
 // few as possible move. It breaks ties by a rough measure of walking, because if these moves use up
 // the limit, the search can't choose other people to move. A newcomer pays for a move at every
 // desk, so that has no say in who moves.
-fn fewest_moves(office: Office) -> List<Size> {
-  tariff = Tariff(office)
+fn fewest_moves(office: Office, first_desks: [Size]) -> List<Size> {
+  tariff = Tariff(office, first_desks)
   homes: List<Size?> = List.filled_by(office.people.size, p => {
     desk = try office.people[p].desk
     if office.may_sit(p, desk) { desk } else { none }
@@ -78,10 +79,11 @@ type Tariff {
 }
   claim costs.are_hubs(@office, @first_desks, @first_hubs)
 
-fn Tariff.new(office: Office) -> Tariff {
+fn Tariff.new(office: Office, take first_desks: List<Size>) -> Tariff {
+  require first_desks.size == office.people.size
+
   count = office.people.size + 1
   move_price = Int(unmet_price) / count
-  first_desks = office.first_desks()
   first_hubs = costs.hubs(office, first_desks)
   most_walking = max(1, most_walking_from_any_desk(office, first_desks, first_hubs))
   Tariff {

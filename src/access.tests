@@ -34,7 +34,8 @@ test "the desks are those that the whole table of prices gives, even in a tie" (
     random_office(seed, size % 20, false, intake),
     random_building(seed, size % 50, false, intake),
   ] {
-    expect fewest_moves(office) == plain.fewest_moves(office)
+    first_desks = newcomers.pencil_in(office)
+    expect fewest_moves(office, first_desks) == plain.fewest_moves(office, first_desks)
   }
 }
 

@@ -274,27 +274,11 @@ pub spec fn Office.colleagues_of(self, person: Int) -> [Colleague] {
 
 pub fn Office.has_newcomers(self) -> Bool { @people.any(person => person.is_new()) }
 
-// Returns the desk that each person has before anyone moves. Newcomers are put at empty ones, in
-// order, whatever their needs.
+// Returns the desk that each person has before anyone moves, in an office with no newcomers.
 pub fn Office.first_desks(self) -> List<Size> {
-  claim result.size == @people.size,
-    every p, person in @people { not person.is_moved_at(result[p]) }
+  claim result.size == @people.size, every p, person in @people { result[p] == person.desk }
 
-  var is_empty = List.filled(@desks.size, true), next: Size = 0
-  for person in @people {
-    if person.desk is some(desk) { is_empty[desk] = false }
-  }
-
-  var desk_of = List<Size>()
-  for person in @people {
-    desk_of.push(person.desk else {
-      while not is_empty[next] { next += 1 }
-      is_empty[next] = false
-      next
-    })
-  }
-
-  desk_of
+  @people.map(person => person.desk else panic("nobody is new"))
 }
 
 pub fn Office.may_sit(self, person: Size, desk: Size) -> Bool {

@@ -4,8 +4,7 @@ import random
 import ./office { Office }
 
 // Gives everyone a desk, from the whole table of prices that access.stet describes.
-pub fn fewest_moves(office: Office) -> List<Size> {
-  first = office.first_desks()
+pub fn fewest_moves(office: Office, first: [Size]) -> List<Size> {
   product = List.filled_by(first.size, p => {
     List.filled_by(office.desks.size, desk => walk_from(office, first, p, desk))
   })

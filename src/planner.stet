@@ -69,8 +69,8 @@ pub fn new_plan(office: Office, limit: Size, patience: Patience, seed: Int) -> P
   claim if succeeds { keeps_rules(office, limit, result.desk_of) }
   claim if succeeds { has_no_idle_moves(result) and seats_newcomers_well(result) }
 
-  // Unless someone's needs aren't met now, there's always a plan, and it never adds walking.
-  claim if meets_needs(office, office.first_desks()) {
+  // If nobody is new and all needs are met now, there's always a plan, and it never adds walking.
+  claim if not office.has_newcomers() and meets_needs(office, office.first_desks()) {
     succeeds and all_walking(office, result.desk_of) <= all_walking(office, office.first_desks())
   }
 

@@ -10,7 +10,7 @@ import ./samples {
 
 // Fails if a group could stay put, or someone could swap back, with no more walking.
 fn expect_no_idle_moves(office: Office, plan: Plan) {
-  first = office.first_desks()
+  first = List.filled_by(plan.desk_of.size, p => office.people[p].desk else plan.desk_of[p])
   var rivals = moves.groups(plan).map(group => {
     // Whoever that turns out gets the desk that it frees.
     left = group.people.map(p => first[p])
@@ -27,7 +27,7 @@ fn expect_no_idle_moves(office: Office, plan: Plan) {
   })
 
   for p, now in plan.desk_of {
-    if office.people[p].desk is none or now == first[p] { continue }
+    if now == first[p] { continue }
     rivals.push(plan.desk_of.map(d => if d == now {
       first[p]
     } else if d == first[p] {
@@ -81,9 +81,12 @@ test "a new plan keeps the rules, and nobody moves for nothing" (
 
 test "if a need takes one swap in a full office, and that's the limit, it's the best swap" (
   seed: Int,
+  is_new: Bool,
 ) {
   var rng = random.new(seed), people = people_at([0, 1, 2, 3, 4]), desks = plain_desks(5)
   people[0].needs = ["step-free"]
+  if is_new { people[0].desk = none }
+  limit = if is_new { 1 } else { 2 }
   for desk in 1..5 {
     if desk == 1 or rng.chance(0.7) { desks[desk].features = ["step-free"] }
   }
@@ -99,8 +102,8 @@ test "if a need takes one swap in a full office, and that's the limit, it's the 
   (place_count, ways) = random_walkways(edit rng, 5)
   walkways = ways.map(way => Walkway { ..way, length: way.length % 500 })
   office = Office(people, desks, Distances(5, place_count, walkways), [rows])
-  legal = all_seatings(office).filter(seating => is_legal(office, 2, seating))
-  expect walking.total(office, new_plan(office, 2, 30, seed).desk_of)
+  legal = all_seatings(office).filter(seating => is_legal(office, limit, seating))
+  expect walking.total(office, new_plan(office, limit, 30, seed).desk_of)
     == legal.map(seating => walking.total(office, seating)).min()
 }
 
@@ -131,7 +134,7 @@ test "a chain that ends with a newcomer is dropped, and they get the desk that i
 }
 
 test "a newcomer takes a better desk that's freed when an idle move is taken back" {
-  (size, seed) = each((6, 945), (8, 4716), (12, 5523), (20, 614))
+  (size, seed) = each((8, 9843), (12, 822), (12, 4488), (20, 614))
   office = random_office(seed, size, intake: :a_few)
   plan = new_plan(office, size, 5, 1)
   expect_newcomers_well_seated(office, plan)

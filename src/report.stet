@@ -63,7 +63,9 @@ spec fn shows_step(plan: Plan, index: Int, step: Step, row: Row) -> Bool {
 }
 
 spec fn shows_totals(plan: Plan, rows: [Row]) -> Bool {
-  before = staff_walking(plan.office, plan.office.people.map(person => person.desk else 0))
+  first_desks =
+    range_list(0, plan.desk_of.size).map(p => plan.office.people[p].desk else plan.desk_of[p])
+  before = staff_walking(plan.office, first_desks)
   after = staff_walking(plan.office, plan.desk_of)
   has_newcomers = any person in plan.office.people { person.desk is none }
   last = if has_newcomers { 5 } else { 3 }
@@ -196,7 +198,10 @@ fn summary_rows(plan: Plan) -> List<Row> {
   claim shows_totals(plan, result)
 
   office = plan.office
-  (first_desks, has_newcomers) = (office.first_desks(), office.has_newcomers())
+  has_newcomers = office.has_newcomers()
+
+  // Newcomers count for nothing in the walking before, so any desk will do for them.
+  first_desks = List.filled_by(office.people.size, p => office.people[p].desk else plan.desk_of[p])
   at_first = walking.total(office, first_desks)
   in_all = at_first - walking.saved_between(office, first_desks, plan.desk_of)
   by_newcomers = walking.of_newcomers(office, plan.desk_of)
