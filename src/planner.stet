@@ -78,7 +78,10 @@ pub fn new_plan(office: Office, limit: Size, patience: Patience, seed: Int) -> P
   loop {
     moved = plan.moved
     plan = without_idle_moves(plan)
-    if plan.moved == moved or not office.has_newcomers() { return plan }
+    if plan.moved == moved or not office.has_newcomers() {
+      proof newcomers_swap_freely(plan)
+      return plan
+    }
 
     // Taking a move back can leave a newcomer with a better desk to go to. Each round ends with
     // less walking, or else with as much and fewer moves.
@@ -87,6 +90,10 @@ pub fn new_plan(office: Office, limit: Size, patience: Patience, seed: Int) -> P
 }
 
 fn improved(take start: Plan, patience: Patience, seed: Int) -> Plan {
+  claim identical(result.office, old start.office), result.limit == old start.limit
+  claim no_swap_beats(result.office, result.limit, result.desk_of, 0)
+  claim all_walking(result.office, result.desk_of) <= all_walking(result.office, old start.desk_of)
+
   search.Improvement { plan, saving } = search.improve(start, patience, seed)
   if walking.saved_between(start.office, start.desk_of, plan.desk_of) != saving {
     panic("the predicted savings add up to a plain recalculation")

@@ -1,4 +1,6 @@
 // Reads an office from the text of its four CSV files.
+part proofs/reading
+
 import csv
 import parallel
 import unicode
@@ -85,13 +87,15 @@ fn read_people(text: Str, desk_names: Names, edit names: Names) -> Roster {
   people.reserve(likely_rows(text))
   names.positions.reserve(likely_rows(text))
   each_row("people.csv", text, ["person", "desk", "needs", "fixed", "leaving"], (cells, _) => {
-    invariant have_own_desks(people, owners.size)
+    invariant have_own_desks(people, owners.size), print_differently(names_of(people, leavers))
+    invariant every listed in names_of(people, leavers) { names.positions.keys().has(listed) }
     invariant every person in people {
       if person.desk is some(taken) { owners[taken] is not none }
     }
 
     name = cells[0]
     names.add(name)
+    spec known = names_of(people, leavers)
     desk: Size? = if cells[1].is_empty() { none } else { desk_names.find(cells[1]) }
     if desk is some(taken) and replace(edit owners[taken], positions.size) is some(owner) {
       fail BadInput { message: "{names.positions.keys()[owner]} already sits at {cells[1]}" }
@@ -108,6 +112,9 @@ fn read_people(text: Str, desk_names: Names, edit names: Names) -> Roster {
       positions.push(u32(people.size))
       people.push(Person { name, desk, needs: labels(cells[2]), is_fixed })
     }
+
+    spec at = if is_leaving { known.size } else { people.size - 1 }
+    proof one_more_name(names.positions.keys(), known, at, names_of(people, leavers))
   })
 
   Roster { people, leavers, positions }

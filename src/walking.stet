@@ -88,9 +88,16 @@ pub fn of_newcomers(office: Office, desk_of: [Size]) -> Int {
 
   var walked = 0
   for person, who in office.people {
+    invariant walked == walking_of_first_newcomers(office, desk_of, person)
+
+    proof one_more_newcomer(office, desk_of, person)
     if not who.is_new() { continue }
     colleagues = office.colleagues(person)
-    for Colleague { person: other, trips } in colleagues {
+    for n, Colleague { person: other, trips } in colleagues {
+      invariant walked
+        == walking_of_first_newcomers(office, desk_of, person)
+          + weighted(colleagues[..n], q => uncounted_gap(office, desk_of, person, q))
+
       // The pair has been counted.
       if other < person and office.people[other].is_new() { continue }
       walked += Int(trips) * office.distances.between(desk_of[person], desk_of[other])

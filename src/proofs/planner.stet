@@ -82,3 +82,37 @@ proof fn has_all_if_one(plan: Plan, group: Group, other: Group, member: Size) {
     group.people.has(other.people[at]) == group.people.has(other.people[0])
   }
 }
+
+// Only a need can rule out a newcomer's swap with another, or with an empty desk.
+proof fn newcomer_can_swap(plan: Plan, a: Size, b: Size) {
+  require a != b, max(a, b) < plan.occupant.size, has_newcomer(plan, a)
+  require plan.occupant[b] is none or has_newcomer(plan, b)
+
+  spec rival = swapped(plan.desk_of, a, b)
+  claim if meets_needs(plan.office, rival) { keeps_rules(plan.office, plan.limit, rival) }
+
+  prove every p in 0..rival.size {
+    has_moved(plan.office, rival, p) == has_moved(plan.office, plan.desk_of, p)
+  }
+
+  prove movers(plan.office, rival) == plan.moved
+}
+
+proof fn newcomers_swap_freely(plan: Plan) {
+  require no_swap_beats(plan.office, plan.limit, plan.desk_of, 0) or not plan.office.has_newcomers()
+  claim seats_newcomers_well(plan)
+
+  prove every a in 0..plan.occupant.size {
+    every b in 0..plan.occupant.size {
+      rival = swapped(plan.desk_of, a, b)
+      if a != b
+          and has_newcomer(plan, a)
+          and (plan.occupant[b] is none or has_newcomer(plan, b))
+          and meets_needs(plan.office, rival) {
+        walking.true_saving(plan.office, plan.desk_of, a, b) <= 0
+      }
+    }
+  } by {
+    newcomer_can_swap(plan, a, b)
+  }
+}

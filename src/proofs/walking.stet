@@ -36,6 +36,33 @@ proof fn one_more_walker(office: Office, desk_of: [Size], p: Int) {
   weighted_by_rows(office, p, q => later_gap(office, desk_of, p, q))
 }
 
+// The walking in the rows that involve a newcomer among the first `count` people.
+spec fn walking_of_first_newcomers(office: Office, desk_of: [Size], count: Int) -> Int {
+  office.visits.sum(row => {
+    if (row.from < count and is_new(office, row.from))
+        or (row.to < count and is_new(office, row.to)) {
+      row.trips * gap(office, desk_of, row.from, row.to)
+    } else {
+      0
+    }
+  })
+}
+
+spec fn uncounted_gap(office: Office, desk_of: [Size], p: Int, q: Int) -> Int {
+  if q < p and is_new(office, q) { 0 } else { gap(office, desk_of, p, q) }
+}
+
+proof fn one_more_newcomer(office: Office, desk_of: [Size], p: Int) {
+  require 0 <= p < office.people.size
+
+  spec own = weighted(office.colleagues_of(p), q => uncounted_gap(office, desk_of, p, q))
+  claim walking_of_first_newcomers(office, desk_of, p + 1)
+    == walking_of_first_newcomers(office, desk_of, p) + if is_new(office, p) { own } else { 0 }
+
+  gaps_both_ways(office, desk_of)
+  weighted_by_rows(office, p, q => uncounted_gap(office, desk_of, p, q))
+}
+
 pub spec fn are_movers(office: Office, before: [Size], after: [Size], movers: [Size]) -> Bool {
   before.size == after.size == office.people.size
     and movers.all_distinct(p => p)
