@@ -1,7 +1,7 @@
 #!/usr/bin/env python3
 """Runs the built program, $PROGRAM, on a large office, and checks all that it prints.
 
-Usage: large.py [DESKS [MOVES [COLLEAGUES]]], in an empty folder.
+Usage: large.py [DESKS [MOVES [COLLEAGUES [NEWCOMERS [LEAVERS]]]]], in an empty folder.
 """
 import csv
 import os
@@ -12,7 +12,8 @@ import sys
 import time
 
 given = [int(word) for word in sys.argv[1:]]
-desk_count, limit, colleague_count = given + [2000, 200, 16][len(given):]
+defaults = [2000, 200, 16, 0, 0]
+desk_count, limit, colleague_count, new_count, leaving_count = given + defaults[len(given):]
 rng = random.Random(1)
 
 # A floor is a grid of 10 by 5 pods of four desks, with a staircase at each end of its first row.
@@ -72,21 +73,28 @@ for p in people:
         if q != p and q in people:
             trips.append((p, q, rng.randint(1, 10 if in_team else 2)))
 
+chosen = rng.sample(people, new_count + leaving_count)
+newcomers, leavers = set(chosen[:new_count]), set(chosen[new_count:])
+fixed -= newcomers
+remaining = [p for p in people if p not in leavers]
+staff = set(remaining) - newcomers
+
 
 def write(name, header, rows):
     with open(f"office/{name}.csv", "w", newline="") as file:
         csv.writer(file).writerows([header.split(), *rows])
 
 
+def row_for(p):
+    desk = "" if p in newcomers else f"D{first[p]}"
+    return f"P{p}", desk, ";".join(needs[p]), "yes" * (p in fixed), "yes" * (p in leavers)
+
+
 os.makedirs("office", exist_ok=True)
 write("desks", "desk features", ((f"D{d}", ";".join(features[d])) for d in range(desk_count)))
 write("walkways", "from to metres", ((a, b, length / 10) for a, b, length in walkways()))
 write("trips", "person colleague trips", ((f"P{p}", f"P{q}", count) for p, q, count in trips))
-write(
-    "people",
-    "person desk needs fixed",
-    ((f"P{p}", f"D{first[p]}", ";".join(needs[p]), "yes" if p in fixed else "") for p in people),
-)
+write("people", "person desk needs fixed leaving", map(row_for, people))
 
 started = time.monotonic()
 command = [os.environ["PROGRAM"], "office", "--moves", str(limit)]
@@ -95,32 +103,36 @@ seconds = time.monotonic() - started
 seating, order, summary = output.split("\n\n")
 
 rows = re.findall(r"^P(\d+) +D(\d+)", seating, re.MULTILINE)
-assert [int(p) for p, _ in rows] == list(people), "everyone is listed once"
-new = [int(desk) for _, desk in rows]
-moved = sum(new[p] != first[p] for p in people)
-assert len(set(new)) == len(new), "nobody shares a desk"
-assert all(needs[p] <= features[new[p]] for p in people), "every need is met"
-assert all(new[p] == first[p] for p in fixed), "fixed people stay put"
+assert [int(p) for p, _ in rows] == remaining, "everyone but the leavers is listed once"
+new = {int(p): int(desk) for p, desk in rows}
+moved = sum(new[p] != first[p] for p in staff)
+assert len(set(new.values())) == len(new), "nobody shares a desk"
+assert all(needs[p] <= features[new[p]] for p in remaining), "every need is met"
+assert all(new[p] == first[p] for p in fixed - leavers), "fixed people stay put"
 assert moved <= limit, "the limit is kept"
 
-occupant = {first[p]: p for p in people}
+occupant = {first[p]: p for p in staff | leavers}
 for line in order.splitlines()[1:]:
     p = int(re.search(r"P(\d+)", line)[1])
     if left := re.search(r"(?:from|clears) D(\d+)", line):
         assert occupant.pop(int(left[1])) == p, line
     if taken := re.search(r"(?:to|at) D(\d+)", line):
         assert occupant.setdefault(int(taken[1]), p) == p, line
-assert occupant == {new[p]: p for p in people}, "the moves end in the plan"
+assert occupant == {new[p]: p for p in remaining}, "the moves end in the plan"
 
 
-def walking(desk_of):
-    return sum(count * distance(desk_of[p], desk_of[q]) for p, q, count in trips)
+def walking(desk_of, among):
+    return sum(n * distance(desk_of[p], desk_of[q]) for p, q, n in trips if {p, q} <= among)
 
 
-before, after = walking(first), walking(new)
-printed = [int(re.sub(r"[,.]", "", line.split()[2])) for line in summary.splitlines()]
-assert printed == [before, after, before - after, moved], summary
+before, after, in_all = walking(first, staff), walking(new, staff), walking(new, staff | newcomers)
+printed = [int(re.search(r"\d+", line)[0]) for line in re.sub(r"[,.]", "", summary).splitlines()]
+with_newcomers = [in_all - after, in_all] if newcomers else []
+assert printed == [before, after, before - after, *with_newcomers, moved], summary
 if not given:
     assert after < 0.8 * before, "the plan is a good deal better"
+if newcomers:
+    assert in_all < 0.8 * walking(first, staff | newcomers), "the newcomers are seated well"
 
-print(f"{desk_count} desks, {moved} moved, {1 - after / before:.2%} saved, in {seconds:.1f} s")
+saved = 1 - after / before if before else 0
+print(f"{desk_count} desks, {moved} moved, {saved:.2%} saved, in {seconds:.2f} s")
