@@ -27,18 +27,48 @@ find nothing better. Raise `--patience` to look for longer, or change `--seed` t
 If access needs use up the whole limit, it can't choose other people to move, so one move more may
 give a much better plan.
 
-It exits with 1 if the access needs can't be met within the limit, 2 for a wrong option or file, and
-3 if the output couldn't be written.
+It exits with 1 if there are too few desks or the access needs can't be met within the limit, 2 for a
+wrong option or file, and 3 if the output couldn't be written.
+
+## Newcomers and leavers
+In people.csv, leave a newcomer's `desk` blank, and put `yes` in a `leaving` column for a leaver. Say
+that Dev leaves the example, and Lena joins, with `Lena,Ada,20` added to trips.csv:
+
+    person,desk,needs,fixed,leaving
+    Ada,G1,,yes,
+    Dev,G2,,,yes
+    Lena,,step-free,,
+    …
+
+With `--moves 2`, the plan leaves Dev out, has the row `Lena  G3  new`, and goes on:
+
+    Order of moves
+    1.  Dev   clears G2 and leaves
+    2.  Ben   moves from U4 to G2
+    3.  Hana  moves from G3 to U4
+    4.  Lena  starts at G3
+
+    Walking before  3,817.5 m
+    Walking after   1,680.0 m
+    Walking saved   2,137.5 m  56.0%
+    Newcomers add      70.0 m
+    Walking in all  1,750.0 m
+    People moved            2  of at most 2
+
+Neither leaving nor starting is a move, so `--moves 0` still chooses the newcomers' desks. A leaver's
+trips count for nothing, and can stay in trips.csv. The first three totals are for trips between
+people who are neither new nor leaving. It's the walking in all that the search lowers, so it may add
+to theirs if newcomers save more.
 
 ## Describing an office
 An office is a folder of four CSV files, as in [example/](example). Each needs all of its columns,
-once each and in any order, and may have others.
+apart from `leaving`, once each and in any order, and may have others.
 
 | File | Columns | |
 |-|-|-|
 | desks.csv | `desk`, `features` | Features are any labels, such as `step-free; quiet`. List empty desks too. |
 | walkways.csv | `from`, `to`, `metres` | A two-way link between desks or any other places that you name, with at most one decimal place. A staircase or a lift is a walkway between floors. People take the shortest route. |
-| people.csv | `person`, `desk`, `needs`, `fixed` | Where each person sits now, and the features that their desk must have. `fixed` is `yes`, `no` or blank. |
+| people.csv | `person`, `desk`, `needs`, `fixed`, `leaving` | Where each person sits now, and the features that their desk must have. `fixed` and `leaving` are `yes`, `no` or blank. A newcomer has no desk, and can't be either. |
 | trips.csv | `person`, `colleague`, `trips` | How many times the person walks to that colleague, say in a week. Rows for the same two people add up. |
 
 Walking is the sum of trips times the distance between the two desks, one way.
@@ -54,16 +84,21 @@ Otherwise such a name is fine, and the other files have to spell it exactly. Pri
 but look alike, such as a Latin and a Greek `A`, aren't caught.
 
 ## How it works
-Anyone whose desk doesn't meet their needs is reseated first, with the fewest moves possible. A SIMD
+Newcomers are first put at empty desks, one at a time, near the colleagues who already have one. Then
+anyone whose desk doesn't meet their needs is reseated, with the fewest moves possible. A SIMD
 matrix product of trips and distances then gives the saving for every possible swap, including moves
 to empty desks, and each desk keeps its best. A tabu search takes good swaps and avoids undoing
 recent ones. After each, a coarser product bounds the savings that have changed, and any that could
-now be the best are worked out again. Last, it takes back moves that gain nothing.
+now be the best are worked out again. Last, it takes back moves that gain nothing. If there
+are newcomers, it goes on swapping and taking back until neither helps.
 
 | On four cores | Moves | Time | Memory |
 |-|-|-|-|
 | 5,000 desks in pods on 20 floors, from test/tower.py | 500 | 0.06 s | 11 MB |
+| The same, with 250 newcomers and 250 leavers | 500 | 0.1 s | 15 MB |
+| 2,000 desks in such a tower, where everyone is new | 0 | 0.15 s | 6 MB |
 | 2,000 desks, from test/large.py | 200 | 0.07 s | 9 MB |
+| The same, where everyone is new | 0 | 0.7 s | 22 MB |
 | 10,000 desks, from test/large.py | 1,000 | 0.8 s | 42 MB |
 | 5,000 desks, none of them in a pod | 500 | 0.3 s | 74 MB |
 | 1,000 desks, where everyone works with everyone | 100 | 2 s | 25 MB |
@@ -71,31 +106,35 @@ now be the best are worked out again. Last, it takes back moves that gain nothin
 A desk is in a pod if it has just one walkway. Memory grows with the square of the number of pods,
 counting any other desk as a pod of its own. It's much slower if many people have needs: 10,000
 desks take about 14 s if everyone is kept to a zone, and a minute if half the staff need half the
-desks and anyone may move.
+desks and anyone may move. Where everyone is new, 10,000 desks take 6 s and up to 400 MB, 5,000 take
+about 40 s if everyone is kept to a zone away from their team, and 1,000 take 20 s if everyone works
+with everyone.
 
 src/main.counts guides the optimizer. After changing the search, take it again with
 `stet build --profile`, on a tower and a few other offices.
 
 ## What's sure
 The proofs begin with the people, desks, walkways and trips as they were read, and end with the
-cells of the printed tables. They cover every run that prints a plan. The rules are numbered as in
+cells of the printed tables. Setting the leavers apart and dropping their trips is part of the
+reading. They cover every run that prints a plan. The rules are numbered as in
 NOTES.md, and the lemmas are in src/proofs/.
 
 **Proved**
 
 | | Claims on |
 |-|-|
-| Rules 1 to 4. No plan can be made or changed so that someone lacks a desk of their own, a need isn't met, a fixed person moves or too many do. The checks that see to this refuse no plan or swap that keeps the rules. | `Plan` |
+| Rules 1 to 4. No plan can be made or changed so that someone lacks a desk of their own, a need isn't met, a fixed person moves or too many do, not counting newcomers. The checks that see to this refuse no plan or swap that keeps the rules. | `Plan` |
 | The distance between two desks is the length of the shortest route along the walkways. | `Distances` |
 | The plain recalculation is all the walking before less all the walking after, counting each row of trips once, along its shortest route. | walking.stet |
 | Rule 5. The saving predicted for each swap that the search is offered is exactly that difference, and so is the sum for its plan. | `Savings.best`, `improve` |
 | In any office that's accepted, no distance, saving or bound that's used is wrong through wrapping in 32 bits. | `cost_fits`, and the vector code |
-| The bounds never hide a better swap: none of the same kind that's allowed and isn't banned saves more than the one offered. That leaves out swaps that make no difference to the walking, which the search only takes to send someone back. No one swap betters the search's plan, though taking back idle moves afterward may make room for one. | `Savings.best`, `improve` |
-| Rule 6. In the order of moves, nobody is sent to a desk that's still taken, only one person waits at a time, and everyone ends at their desk in the plan. | `steps` |
-| Rule 7. Leaving out any chain or ring of moves, or swapping anyone back, would add walking or leave a need unmet. If everyone's needs were met already, the plan adds no walking. | `new_plan` |
+| The bounds never hide a better swap: none of the same kind that's allowed and isn't banned saves more than the one offered. That leaves out swaps that make no difference to the walking, which the search only takes to send someone back. No one swap betters the search's plan, though if nobody is new, taking back idle moves afterward may make room for one. | `Savings.best`, `improve` |
+| Rule 6. In the order of moves, every leaver goes first, nobody is sent to a desk that's still taken, only one person waits at a time, and everyone ends at their desk in the plan. | `steps` |
+| Rule 7. Leaving out any chain or ring of moves, or swapping anyone back, would add to the walking in all or leave a need unmet. If nobody is new and everyone's needs were met already, the plan adds no walking. | `new_plan` |
 | Rule 8. No plan is printed if a place that isn't a desk has just one walkway, and the check for that refuses no other floor plan. Telling which names are the same place is only tested. | `main`, `find_lone_place` |
-| Rule 9. No plan is printed if two desks, or two people, have names that `as_printed` turns into the same text, or if it turns any name into nothing. That it gives what the tables show is only tested. | `main`, `Names` |
-| What's printed has that plan's desks, its order of moves, the true walking before and after, their difference and the number moved, for the limit that was asked for. | `main`, `Report` |
+| Rule 9. No plan is printed if two desks, or two people, leavers included, have names that `as_printed` turns into the same text, or if it turns any name into nothing. That it gives what the tables show is only tested. | `main`, `Names` |
+| Rule 10. No newcomer could lower the walking in all by taking a suitable desk that's left empty, or by a trade with another newcomer that meets both their needs. | `new_plan` |
+| What's printed has that plan's desks, its order of moves, the staff's true walking before and after, their difference, any newcomers' walking with the walking in all, and the number moved, for the limit that was asked for. | `main`, `Report` |
 
 **Checked on every run.** If one of these fails, the program stops without printing a plan.
 - The desks chosen to meet needs, and each swap that's taken, keep rules 1 to 4.
@@ -103,15 +142,19 @@ NOTES.md, and the lemmas are in src/proofs/.
 - Each swap that's taken, and their sum, equals the plain recalculation, though that's also proved.
 
 **Only tested.**
-- Reading the files, and that nothing is refused without cause. Apart from rules 8 and 9, it's only
+- Reading the files, which takes in who is new or leaving and which trips are dropped, and that
+  nothing is refused without cause. Apart from rules 8 and 9, it's only
   proved that each column is read from the one place that has its heading.
 - That a run ends, and doesn't stop at one of those checks or an overflow.
 - That needs are met whenever they can be, and with the fewest moves. That takes in all of
   assignment.stet, and its 64-bit wrapping sums.
-- How good the plan is: who moves to meet a need, which kind of swap is taken, how ties are broken,
-  and which swaps are banned. The tests compare the plans with those of a plain search that scores
-  every swap at every step, and in small offices with every seating.
-- Laying the cells out in columns, the percentage saved, and the error messages.
+- That newcomers start after all the moves, in their order in people.csv.
+- How good the plan is: where newcomers are first put, who moves to meet a need, which kind of swap
+  is taken, how ties are broken, and which swaps are banned. The tests compare the plans with those
+  of a plain search that scores every swap at every step, and in small offices with every seating.
+- Laying the cells out in columns, the percentage saved, the note beside added walking, and the error
+  messages.
 
 src/report.tests checks the whole output for generated offices against a separate calculation, up to
-the 32-bit limit, and test/large.py does that for 2,000 desks.
+the 32-bit limit, with and without newcomers and leavers. test/large.py does that for 2,000 desks, and
+test/turnover.sh for large offices where people join and leave.
