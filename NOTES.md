@@ -47,9 +47,9 @@ out leavers.
 - Every swap is scored at the start, and needn't be scored again unless it could be the best.
 - A good plan is enough. These are its limits, as is the time that widespread needs take (README.md).
   - If needs use up the whole limit, who makes way is settled by pricing each move as if nobody else
-    moved, apart from whoever it turns out. Newcomers are priced from where they're first put.
-    That's poor when several colleagues move at once, and in
-    an office of thousands the prices are rounded too coarsely to tell close choices apart.
+    moved, apart from whoever it turns out. That's poor when several colleagues move at once, and in
+    an office of thousands the prices are rounded too coarsely to tell close choices apart. Newcomers
+    are priced as if they sat at the empty desks where they're first put.
   - A move that changes no walking is never tried, even if it would free a desk for someone whose
     needs rule out a plain swap.
   - Unless there's a newcomer, the search isn't run again after idle moves are taken back, so now and

@@ -115,9 +115,9 @@ src/main.counts guides the optimizer. After changing the search, take it again w
 
 ## What's sure
 The proofs begin with the people, desks, walkways and trips as they were read, and end with the
-cells of the printed tables. Setting the leavers apart and dropping their trips is part of the
-reading. They cover every run that prints a plan. The rules are numbered as in
-NOTES.md, and the lemmas are in src/proofs/.
+cells of the printed tables. They cover every run that prints a plan. Setting the leavers apart and
+dropping their trips is part of the reading. The rules are numbered as in NOTES.md, and the lemmas
+are in src/proofs/.
 
 **Proved**
 
