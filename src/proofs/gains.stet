@@ -165,6 +165,14 @@ proof fn saving_in_row(plan: Plan, a: Size, b: Size, row: Visits) {
 
   gap_from_table(plan.office, plan.desk_of, row.from, row.to)
   gap_from_table(plan.office, after, row.from, row.to)
+
+  // It's shown for a single trip first, which keeps the products out of the cases.
+  one = Visits { ..row, trips: 1 }
+  closed = row_gain(plan, a, b, one) + row_gain(plan, b, a, one)
+  prove gap(plan.office, plan.desk_of, row.from, row.to) - gap(plan.office, after, row.from, row.to)
+    == closed
+  prove row_gain(plan, a, b, row) == row.trips * row_gain(plan, a, b, one)
+  prove row_gain(plan, b, a, row) == row.trips * row_gain(plan, b, a, one)
 }
 
 proof fn gain_by_rows(plan: Plan, from: Size, to: Size) {
