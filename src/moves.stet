@@ -230,7 +230,6 @@ fn add_steps(plan: Plan, group: Group, edit order: List<Step>) {
   }
 
   Group { people, is_ring } = group
-  proof first_step(plan, order, group)
   order.push(if is_ring { :step_aside(people[0]) } else { :move(people[0]) })
   for at in 1..people.size {
     // Everyone ahead in the line has left, so the next one's new desk is free.

@@ -133,12 +133,4 @@ pub proof fn one_move(office: Office, desk_of: [Size], person: Size, to: Size) {
   require desk_of.size == office.people.size, person < desk_of.size
   claim movers(office, desk_of.with_item_at(person, to)) - movers(office, desk_of)
     == Int(office.people[person].is_moved_at(to)) - Int(has_moved(office, desk_of, person))
-
-  after = desk_of.with_item_at(person, to)
-  count_differs_at(
-    range_list(0, office.people.size),
-    person,
-    p => has_moved(office, desk_of, p),
-    p => has_moved(office, after, p),
-  )
 }

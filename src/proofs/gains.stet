@@ -69,6 +69,7 @@ pub proof fn reaches_are_short(office: Office, desk_of: [Size], person: Int, des
   claim every c in office.colleagues_of(person) {
     0 <= reach(office, desk_of, c.person, desk) <= office.distances.longest
   } by {
+    // They're two people, and an office has as many desks as people.
     prove person != c.person and office.desks.size >= 2
     other = if desk_of[c.person] != desk { Int(desk_of[c.person]) } else { Int(desk == 0) }
     prove office.distances.walk(other, desk) <= office.distances.longest
@@ -225,7 +226,6 @@ proof fn own_saving_fits(plan: Plan, from: Size, to: Size) {
   p = sitter_at(plan, from)
   if p < 0 { return }
   weighted_by_rows(plan.office, p, q => nearer(plan, from, to, q))
-  reaches_are_short(plan.office, plan.desk_of, p, from)
   reaches_are_short(plan.office, plan.desk_of, p, to)
   weighted_fits(plan.office, p, q => max(nearer(plan, from, to, q), 0))
   weighted_fits(plan.office, p, q => max(-nearer(plan, from, to, q), 0))

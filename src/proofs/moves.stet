@@ -108,18 +108,6 @@ proof fn one_more_step(plan: Plan, done: [Step], step: Step) {
   }
 }
 
-proof fn first_step(plan: Plan, done: [Step], group: Group) {
-  require is_ready(plan, done, group)
-  claim is_under_way(
-    plan,
-    done,
-    group,
-    1,
-    done
-      + [if group.is_ring { Step.step_aside(group.people[0]) } else { Step.move(group.people[0]) }],
-  )
-}
-
 proof fn next_step(plan: Plan, earlier: [Step], group: Group, count: Int, done: [Step]) {
   require is_ready(plan, earlier, group), is_under_way(plan, earlier, group, count, done)
   require count < group.people.size

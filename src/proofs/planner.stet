@@ -22,11 +22,6 @@ proof fn fewer_move(plan: Plan, other: [Size], back: Int) {
   require other[back] == people[back].desk and plan.desk_of[back] != people[back].desk
 
   claim movers(plan.office, other) < plan.moved
-
-  prove every n in 0..=people.size {
-    range_list(0, n).count(p => has_moved(plan.office, other, p)) + Int(back < n)
-      <= range_list(0, n).count(p => has_moved(plan.office, plan.desk_of, p))
-  }
 }
 
 proof fn fewer_move_without(plan: Plan, group: [Size]) {
@@ -55,8 +50,6 @@ proof fn only_needs_bar_way_back(plan: Plan, p: Int) {
   spec rival = swapped(plan.desk_of, plan.desk_of[p], plan.office.people[p].desk else 0)
   claim movers(plan.office, rival) < plan.moved
   claim if meets_needs(plan.office, rival) { keeps_rules(plan.office, plan.limit, rival) }
-
-  fewer_move(plan, rival, p)
 }
 
 proof fn group_is_found(plan: Plan, groups: [Group], group: Group) {
@@ -91,10 +84,7 @@ proof fn newcomer_can_swap(plan: Plan, a: Size, b: Size) {
   spec rival = swapped(plan.desk_of, a, b)
   claim if meets_needs(plan.office, rival) { keeps_rules(plan.office, plan.limit, rival) }
 
-  prove every p in 0..rival.size {
-    has_moved(plan.office, rival, p) == has_moved(plan.office, plan.desk_of, p)
-  }
-
+  // No staff change desks, so the limit has no say.
   prove movers(plan.office, rival) == plan.moved
 }
 

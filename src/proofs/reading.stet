@@ -7,8 +7,4 @@ proof fn one_more_name(all: [Text], before: [Text], at: Int, after: [Text]) {
   require every name in before { all[..all.size - 1].has(name) }
   require 0 <= at <= before.size and after == before[..at] + [all[all.size - 1]] + before[at..]
   claim print_differently(after)
-
-  prove every n, name in after {
-    name == if n < at { before[n] } else if n == at { all[all.size - 1] } else { before[n - 1] }
-  }
 }
