@@ -1,9 +1,9 @@
 # Notes
 
 ## Open questions
-- **Does a name that's printed, but has no width, count as printing as nothing?** It doesn't here. As
-  for rule 9, it goes by the text that's printed. So a name that's just U+200E is refused, but one
-  that's just a zero-width space, U+200B, is accepted and looks like a blank.
+- **Should a fixed person be moved if their desk is closed?** Whoever sits at a closed desk is to get
+  an open one, but fixed people stay put (rule 3). Here rule 3 holds, and so does rule 11: no plan is
+  printed, and the message names the person and the desk. Clearing their `fixed` lets them move.
 
 ## Rules that must always hold
 *Staff* are people who are neither new nor leaving. In rules 1 to 4, "everyone" and "people" leave
@@ -17,13 +17,15 @@ out leavers.
 6. The moves can be carried out in the printed order: nobody is sent to a desk that's still taken,
    even by a leaver, and they end in the printed plan.
 7. Nobody moves for nothing: leaving out a chain or a ring of moves, or swapping one person back,
-   would add to the walking in all or leave a need unmet. A newcomer who has a mover's old desk trades
-   with them in a swap back, and gets the free desk that the chain began with if it's left out.
+   would add to the walking in all, leave a need unmet or leave someone at a closed desk. A newcomer
+   who has a mover's old desk trades with them in a swap back, and gets the free desk that the chain
+   began with if it's left out.
 8. No plan is printed from a floor plan in which only one row names some place that isn't a desk.
 9. In a printed plan, no two desks and no two people have the same printed name, and no name prints
    as nothing.
-10. No newcomer could lower the walking in all by taking a suitable desk that the plan leaves empty,
-    or by a trade with another newcomer that meets both their needs.
+10. No newcomer could lower the walking in all by taking a suitable open desk that the plan leaves
+    empty, or by a trade with another newcomer that meets both their needs.
+11. No printed plan has anyone at a closed desk, and no step sends anyone to one.
 
 ## Other rules
 - Everyone is scored by the same distances, even someone who can't use stairs. Needs only decide
@@ -33,23 +35,27 @@ out leavers.
   no total and toward no limit.
 - A newcomer who is fixed or leaving is refused. Only an empty `desk`, or one of spaces, makes a
   newcomer.
-- More people than desks, not counting leavers, is reported after any complaint about a file, and
-  before any about needs.
-- Moves that needs force count toward the limit. If the needs can't be met within it, no plan is
-  printed.
-- Needs come before walking. If meeting them adds walking, the report says "Walking added".
+- More people than open desks, not counting leavers, is reported after any complaint about a file,
+  and before any about needs or someone's closed desk. It says "open desks" if any desk is closed.
+- Moves that needs or closed desks force count toward the limit. If they don't fit within it, no plan
+  is printed. The message mentions closed desks if any of the staff sit at one.
+- Needs and closed desks come before walking. If they add walking, the report says "Walking added".
   The search lowers the walking in all, so the staff's may also rise if newcomers save more.
   Otherwise the new plan never has more walking than the old one.
-- A fixed person whose desk doesn't meet their needs is a contradiction, and no plan is printed.
+- The note beside "Walking added" mentions newcomers if there are any, and closed desks if any of the
+  staff sit at one, whatever added the walking.
+- A fixed person whose desk is closed, or doesn't meet their needs, is a contradiction, and no plan is
+  printed. If it's both, the message says that it's closed.
+- If only closed desks meet someone's needs, the message says that no open desk does.
 - Someone counts as moved once, if they end at another desk, even if they have to wait on the way.
 - In a ring of moves, one person clears their desk and waits, even if a spare desk is free. Only one
   person waits at a time.
 - Every swap is scored at the start, and needn't be scored again unless it could be the best.
 - A good plan is enough. These are its limits, as is the time that widespread needs take (README.md).
-  - If needs use up the whole limit, who makes way is settled by pricing each move as if nobody else
-    moved, apart from whoever it turns out. That's poor when several colleagues move at once, and in
-    an office of thousands the prices are rounded too coarsely to tell close choices apart. Newcomers
-    are priced as if they sat at the empty desks where they're first put.
+  - If needs and closed desks use up the whole limit, who makes way is settled by pricing each move as
+    if nobody else moved, apart from whoever it turns out. That's poor when several colleagues move at
+    once, and in an office of thousands the prices are rounded too coarsely to tell close choices
+    apart. Newcomers are priced as if they sat at the empty desks where they're first put.
   - A move that changes no walking is never tried, even if it would free a desk for someone whose
     needs rule out a plain swap.
   - Unless there's a newcomer, the search isn't run again after idle moves are taken back, so now and
@@ -63,7 +69,8 @@ out leavers.
   one that desks are cut off or too far apart.
 - For rule 9, the message gives the later name and its line. A desk may print like a person. A name
   that prints as nothing gets the message for an empty one.
-- Every desk has to be reachable from every other. A route may lead past another desk.
+- Every desk has to be reachable from every other, even if it's closed. A route may lead past another
+  desk, and a closed one counts toward the longest walk.
 - So that every saving is exact in 32 bits, no walk between desks may be over 100,000 km, and nor may
   one person's trips, in both directions, times the longest walk, which counts as at least 0.1 m. An
   office beyond that is refused.
