@@ -1,10 +1,11 @@
-// Finds a first plan that meets everyone's access needs, by moving as few people as possible.
+// Finds a first plan that meets everyone's access needs and clears the closed desks, by moving as
+// few people as possible.
 import parallel
 import ./assignment
 import ./costs
 import ./newcomers
 import ./office { Office }
-import ./plan { Plan, meets_needs }
+import ./plan { Plan, suits_everyone }
 
 pub type Unmet =
   | no_desk(person: Size)        // No desk that this person may have meets their needs.
@@ -13,7 +14,7 @@ pub type Unmet =
 
 pub fn first_plan(office: Office, limit: Size) -> Plan {
   claim if succeeds { identical(result.office, office) and result.limit == limit }
-  claim if not office.has_newcomers() and meets_needs(office, office.first_desks()) {
+  claim if not office.has_newcomers() and suits_everyone(office, office.first_desks()) {
     succeeds and result.desk_of == office.first_desks()
   }
 

@@ -8,8 +8,9 @@ test "a plan is found whenever there's one, with the fewest moves there can be" 
   seed: Int,
   most_moves: u8,
   intake: Intake,
+  closes_desks: Bool,
 ) {
-  office = random_office(seed, 6, meets_needs: false, intake: intake)
+  office = random_office(seed, 6, false, intake, closes_desks)
   limit = most_moves % 7
   seatings = all_seatings(office)
   fewest = [0, 1, 2, 3, 4, 5, 6].find_where(moves => seatings.any(s => is_legal(office, moves, s)))
@@ -29,10 +30,11 @@ test "the desks are those that the whole table of prices gives, even in a tie" (
   seed: Int,
   size: u8,
   intake: Intake,
+  closes_desks: Bool,
 ) {
   for office in [
-    random_office(seed, size % 20, false, intake),
-    random_building(seed, size % 50, false, intake),
+    random_office(seed, size % 20, false, intake, closes_desks),
+    random_building(seed, size % 50, false, intake, closes_desks),
   ] {
     first_desks = newcomers.pencil_in(office)
     expect fewest_moves(office, first_desks) == plain.fewest_moves(office, first_desks)
@@ -68,6 +70,16 @@ test "needs that can't be met are reported" {
   expect first_plan(corridor(people, desks, []), 2) fails :too_few_desks(_)
 
   people[0].is_fixed = false
+  people[1].is_fixed = true
+  expect first_plan(corridor(people, desks, []), 2) fails :no_desk(1)
+}
+
+test "clearing a closed desk is a move, which a fixed person can't make" {
+  var people = people_at([0, 1]), desks = plain_desks(4)
+  for desk in [1, 2] { desks[desk].is_closed = true }
+  expect first_plan(corridor(people, desks, [visits(0, 1, 1)]), 1).desk_of == [0, 3]
+  expect first_plan(corridor(people, desks, []), 0) fails :too_few_moves(1)
+
   people[1].is_fixed = true
   expect first_plan(corridor(people, desks, []), 2) fails :no_desk(1)
 }

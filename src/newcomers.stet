@@ -1,16 +1,17 @@
 // Gives the newcomers desks for the search to start from.
 import ./office { Office }
 
-// Returns everyone's desk before anyone moves, with the newcomers at empty ones. Whoever has most
-// trips with those already seated chooses next, which keeps a new team together.
+// Returns everyone's desk before anyone moves, with the newcomers at empty, open ones. Whoever has
+// most trips with those already seated chooses next, which keeps a new team together.
 pub fn pencil_in(office: Office) -> List<Size> {
   claim if not office.has_newcomers() { result == office.first_desks() }
 
   if not office.has_newcomers() { return office.first_desks() }
   var desk_of = office.people.map(person => person.desk)
   taken = Set.of(office.people.filter_map(person => person.desk))
-  var empty =
-    List.filled_by(office.desks.size, desk => Size(desk)).filter(desk => not taken.has(desk))
+  var empty = List
+    .filled_by(office.desks.size, desk => Size(desk))
+    .filter(desk => not taken.has(desk) and not office.desks[desk].is_closed)
   var waiting = List.filled_by(desk_of.size, p => Size(p)).filter(p => desk_of[p] is none)
   var trips_with_seated = List.filled(desk_of.size, 0)
   for p in waiting {
@@ -36,5 +37,5 @@ fn choose(office: Office, desk_of: [Size?], person: Size, empty: [Size]) -> Size
   empty.find_min_by(desk => {
     walk = seated.sum(((theirs, trips)) => trips * office.distances.between(theirs, desk))
     (not office.may_sit(person, desk), walk)
-  }) else panic("there are at least as many desks as people")
+  }) else panic("there are at least as many open desks as people")
 }

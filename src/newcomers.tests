@@ -21,3 +21,11 @@ test "a suitable desk comes before a near one" {
   for desk in [2, 3] { desks[desk].features = ["quiet"] }
   expect pencil_in(corridor(people, desks, [visits(0, 1, 1)])) == [0, 2]
 }
+
+test "a closed desk is passed over, even if no open one is suitable" {
+  var people = people_at([0, 0]), desks = plain_desks(3)
+  people[1].desk = none
+  if each(false, true) { people[1].needs = ["quiet"] }
+  desks[1].is_closed = true
+  expect pencil_in(corridor(people, desks, [visits(0, 1, 1)])) == [0, 2]
+}

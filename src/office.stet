@@ -5,7 +5,10 @@ part proofs/office, proofs/colleagues
 import ./distances { Distances }
 import ./floor_plan { max_length }
 
-pub data Desk { name: Text, features: List<Text> = [] }
+// A closed desk is given to nobody, though someone may sit there before anyone moves.
+pub data Desk { name: Text, features: List<Text> = [], is_closed: Bool = false }
+
+pub fn Desk.meets(self, needs: [Text]) -> Bool { needs.all(need => @features.has(need)) }
 
 // `desk` is where the person sits before anyone moves. A newcomer has none.
 pub data Person { name: Text, desk: Size?, needs: List<Text> = [], is_fixed: Bool = false }
@@ -282,6 +285,6 @@ pub fn Office.first_desks(self) -> List<Size> {
 }
 
 pub fn Office.may_sit(self, person: Size, desk: Size) -> Bool {
-  who = @people[person]
-  (not who.is_fixed or desk == who.desk) and who.needs.all(need => @desks[desk].features.has(need))
+  (who, place) = (@people[person], @desks[desk])
+  (not who.is_fixed or desk == who.desk) and not place.is_closed and place.meets(who.needs)
 }

@@ -26,13 +26,15 @@ pub spec fn keeps_rules(office: Office, limit: Int, desk_of: [Size]) -> Bool {
     and (every p, who in office.people {
       if who.is_fixed { desk_of[p] == who.desk }
     })
-    and meets_needs(office, desk_of)
+    and suits_everyone(office, desk_of)
     and movers(office, desk_of) <= limit
 }
 
-pub spec fn meets_needs(office: Office, desk_of: [Size]) -> Bool {
+// Everyone's desk is open, and meets their needs.
+pub spec fn suits_everyone(office: Office, desk_of: [Size]) -> Bool {
   desk_of.size == office.people.size and every p, who in office.people {
     desk_of[p] < office.desks.size
+      and not office.desks[desk_of[p]].is_closed
       and every need in who.needs { office.desks[desk_of[p]].features.has(need) }
   }
 }

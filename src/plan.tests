@@ -17,6 +17,15 @@ test "a plan that breaks any rule is refused" {
   expect Plan.of(office, 3, [0, 1]) is none     // Someone has no desk.
 }
 
+test "nobody may stay at a closed desk, or go to one" {
+  var desks = plain_desks(4)
+  desks[1].is_closed = true
+  office = corridor(people_at([0, 1]), desks, [])
+  expect Plan.of(office, 2, [0, 1]) is none and Plan.of(office, 2, [1, 2]) is none
+  var plan = try Plan.of(office, 2, [0, 2])
+  expect not plan.swap(2, 1) and not plan.swap(1, 0) and plan.swap(2, 3)
+}
+
 test "seating a newcomer isn't a move, but making way for one is" {
   var people = people_at([0, 1])
   people[1].desk = none
@@ -33,8 +42,9 @@ test "a swap is made exactly when the new plan keeps the rules" (
   seed: Int,
   limit: Spot,
   swaps: List<(Spot, Spot)>,
+  closes_desks: Bool,
 ) {
-  office = random_office(seed, 7)
+  office = random_office(seed, 7, closes_desks: closes_desks)
   var plan = try Plan.of(office, limit, office.first_desks())
   for (a, b) in swaps {
     if a == b { continue }

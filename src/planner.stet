@@ -4,7 +4,7 @@ part proofs/planner
 import ./access
 import ./moves { Group, follows, is_group, is_staff }
 import ./office { Office }
-import ./plan { Plan, has_moved, keeps_rules, meets_needs, movers, swapped }
+import ./plan { Plan, has_moved, keeps_rules, suits_everyone, movers, swapped }
 import ./search { Patience, no_swap_beats }
 import ./walking { all_walking }
 
@@ -28,7 +28,7 @@ pub spec fn seats_newcomers_well(plan: Plan) -> Bool {
       rival = swapped(plan.desk_of, a, b)
       if a != b and has_newcomer(plan, a) and (plan.occupant[b] is none or has_newcomer(plan, b)) {
         all_walking(plan.office, rival) >= all_walking(plan.office, plan.desk_of)
-          or not meets_needs(plan.office, rival)
+          or not suits_everyone(plan.office, rival)
       }
     }
   }
@@ -40,7 +40,7 @@ spec fn has_newcomer(plan: Plan, desk: Int) -> Bool {
 
 spec fn is_worse(plan: Plan, other: [Size]) -> Bool {
   all_walking(plan.office, other) > all_walking(plan.office, plan.desk_of)
-    or not meets_needs(plan.office, other)
+    or not suits_everyone(plan.office, other)
 }
 
 // Everyone's desks, if these people stayed where they started.
@@ -69,8 +69,8 @@ pub fn new_plan(office: Office, limit: Size, patience: Patience, seed: Int) -> P
   claim if succeeds { keeps_rules(office, limit, result.desk_of) }
   claim if succeeds { has_no_idle_moves(result) and seats_newcomers_well(result) }
 
-  // If nobody is new and all needs are met now, there's always a plan, and it never adds walking.
-  claim if not office.has_newcomers() and meets_needs(office, office.first_desks()) {
+  // If nobody is new and every desk suits its occupant, there's a plan, and it never adds walking.
+  claim if not office.has_newcomers() and suits_everyone(office, office.first_desks()) {
     succeeds and all_walking(office, result.desk_of) <= all_walking(office, office.first_desks())
   }
 
@@ -102,8 +102,8 @@ fn improved(take start: Plan, patience: Patience, seed: Int) -> Plan {
   plan
 }
 
-// Takes back moves that neither save walking nor meet a need. The search can leave some behind,
-// since it passes through bad swaps on the way to good ones.
+// Takes back moves that don't save walking, meet a need or clear a closed desk. The search can
+// leave some behind, since it passes through bad swaps on the way to good ones.
 fn without_idle_moves(take plan: Plan) -> Plan {
   claim is_trimmed(old plan, result), has_no_idle_moves(result)
 
@@ -200,7 +200,7 @@ fn swap_people_back(edit plan: Plan) {
 
     (desk, some(first_desk)) = (plan.desk_of[p], person.desk) else continue
     if desk != first_desk and walking.saved_by_swap(plan, desk, first_desk) >= 0 {
-      proof only_needs_bar_way_back(plan, p)
+      proof can_go_back_if_suited(plan, p)
       _ = plan.swap(desk, first_desk)
     }
   }

@@ -61,8 +61,9 @@ test "a new plan keeps the rules, and nobody moves for nothing" (
   most_moves: u8,
   meets_needs: Bool,
   intake: Intake,
+  closes_desks: Bool,
 ) {
-  office = random_office(seed, size % 24, meets_needs, intake)
+  office = random_office(seed, size % 24, meets_needs, intake, closes_desks)
   limit = most_moves % 24
   plan = new_plan(office, limit, 30, seed) catch _ {
     expect not meets_needs  // access.tests checks when that's right.
@@ -107,8 +108,8 @@ test "if a need takes one swap in a full office, and that's the limit, it's the 
     == legal.map(seating => walking.total(office, seating)).min()
 }
 
-test "idle moves are taken back from any plan" (seed: Int, intake: Intake) {
-  office = random_office(seed, 10, intake: intake)
+test "idle moves are taken back from any plan" (seed: Int, intake: Intake, closes_desks: Bool) {
+  office = random_office(seed, 10, true, intake, closes_desks)
   var plan = access.first_plan(office, 10), rng = random.new(seed)
   for _ in 0..20 { _ = plan.swap(rng.below(5), 5 + rng.below(5)) }
   trimmed = without_idle_moves(plan)

@@ -37,16 +37,18 @@ pub table Intake | chance: F64 {
 }
 
 // Returns an office with some empty desks, fixed people and needs. If `meets_needs` is false,
-// people may need something that their desks lack. Otherwise any newcomers can be seated without a
-// move. The distances are few, so ties are common.
+// people may need something that their desks lack, or sit at closed ones. Otherwise any newcomers
+// can be seated without a move. The distances are few, so ties are common.
 pub fn random_office(
   seed: Int,
   desk_count: Size,
   meets_needs: Bool = true,
   intake: Intake = :nobody,
+  closes_desks: Bool = false,
 ) -> Office {
   var rng = random.new(seed)
-  (people, desks, all_visits) = random_staff(edit rng, desk_count, meets_needs, intake)
+  (people, desks, all_visits) =
+    random_staff(edit rng, desk_count, meets_needs, intake, closes_desks)
   spots = List.filled_by(desk_count, _ => (rng.below(12), rng.below(12)))
   var walkways = List<Walkway>()
   for from, a in spots {
@@ -64,9 +66,11 @@ pub fn random_building(
   desk_count: Size,
   meets_needs: Bool = true,
   intake: Intake = :nobody,
+  closes_desks: Bool = false,
 ) -> Office {
   var rng = random.new(seed)
-  (people, desks, some_visits) = random_staff(edit rng, desk_count, meets_needs, intake)
+  (people, desks, some_visits) =
+    random_staff(edit rng, desk_count, meets_needs, intake, closes_desks)
   var all_visits = some_visits
   if rng.chance(0.5) {
     for p in 1..people.size { all_visits.push(visits(p, 0, Trips(rng.below(8)))) }
@@ -103,8 +107,9 @@ fn random_staff(
   desk_count: Size,
   meets_needs: Bool,
   intake: Intake,
+  closes_desks: Bool,
 ) -> (List<Person>, List<Desk>, List<Visits>) {
-  desks = List.filled_by(desk_count, d => Desk {
+  var desks = List.filled_by(desk_count, d => Desk {
     name: "D{d}",
     features: ["step-free", "standing"].filter_map(f => if rng.chance(0.6) {
       Text(f)
@@ -131,6 +136,14 @@ fn random_staff(
     if from != to { all_visits.push(visits(from, to, Trips(rng.below(10)))) }
   }
 
+  // Each spare desk allows one to be closed.
+  if closes_desks {
+    for spare in order[people.size..] {
+      if rng.chance(0.3) { continue }
+      desks[if meets_needs { spare } else { rng.below(desk_count) }].is_closed = true
+    }
+  }
+
   (people, desks, all_visits)
 }
 
@@ -140,6 +153,7 @@ pub fn is_legal(office: Office, limit: Int, desk_of: [Size]) -> Bool {
   var moved = 0
   for p, person in office.people {
     desk = office.desks.get(desk_of[p]) else return false
+    if desk.is_closed { return false }
     if not Set.of(desk.features).has_all(Set.of(person.needs)) { return false }
     if person.desk is none or desk_of[p] == person.desk { continue }
     if person.is_fixed { return false }

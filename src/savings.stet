@@ -93,7 +93,9 @@ pub spec fn is_listed(plan: Plan, extra: Int, a: Size, b: Size) -> Bool {
 spec fn may_go(plan: Plan, from: Int, to: Int) -> Bool {
   person = plan.office.people.get(sitter_at(plan, from)) else return true
   desk = plan.office.desks.get(to) else return false
-  not person.is_fixed and every need in person.needs { desk.features.has(need) }
+  not person.is_fixed
+    and not desk.is_closed
+    and every need in person.needs { desk.features.has(need) }
 }
 
 spec fn extra_mover(plan: Plan, from: Int, to: Int) -> Int {

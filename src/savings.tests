@@ -72,11 +72,12 @@ test "every saving equals a plain recalculation, through any swaps" (
   size: u8,
   swaps: List<(u8, u8)>,
   intake: Intake,
+  closes_desks: Bool,
 ) {
   count = 1 + size % 20
   desk_pairs = swaps.first_items(8).map(((a, b)) => (Size(a % count), Size(b % count)))
-  expect_plain_answers_through(random_office(seed, count, intake: intake), desk_pairs)
-  expect_plain_answers_through(random_building(seed, count, intake: intake), desk_pairs)
+  expect_plain_answers_through(random_office(seed, count, true, intake, closes_desks), desk_pairs)
+  expect_plain_answers_through(random_building(seed, count, true, intake, closes_desks), desk_pairs)
 }
 
 test "savings are exact at the largest numbers that an office allows" {

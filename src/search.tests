@@ -20,9 +20,10 @@ test "the plan keeps the rules, saves what was predicted, and no one swap better
   size: u8,
   most_moves: u8,
   intake: Intake,
+  closes_desks: Bool,
 ) {
   (count, limit) = (size % 16, most_moves % 16)
-  office = random_office(seed, count, intake: intake)
+  office = random_office(seed, count, true, intake, closes_desks)
   best = search(office, limit, 20, seed)
   walked = walking.total(office, best.plan.desk_of)
   expect is_legal(office, limit, best.plan.desk_of)
@@ -45,9 +46,11 @@ test "the plan is the one that scoring every swap at every step gives" (
   size: u8,
   most_moves: u8,
   intake: Intake,
+  closes_desks: Bool,
 ) {
-  expect_plain_plan(random_office(seed, size % 14, intake: intake), most_moves % 14, 40, seed)
-  expect_plain_plan(random_building(seed, size % 14, intake: intake), most_moves % 14, 40, seed)
+  (count, limit) = (size % 14, most_moves % 14)
+  expect_plain_plan(random_office(seed, count, true, intake, closes_desks), limit, 40, seed)
+  expect_plain_plan(random_building(seed, count, true, intake, closes_desks), limit, 40, seed)
 }
 
 test "a banned swap that makes the best plan yet is taken as soon as it's scored" {

@@ -29,13 +29,13 @@ proof fn fewer_move_without(plan: Plan, group: [Size]) {
   claim rival == plan.desk_of or movers(plan.office, rival) < plan.moved
 }
 
-// Only a need can keep a whole group from staying put.
+// Only a need or a closed desk can keep a whole group from staying put.
 proof fn group_can_stay(plan: Plan, group: Group) {
   require is_group(plan, group.people, group.is_ring)
 
   spec rival = without(plan, group.people)
   claim movers(plan.office, rival) < plan.moved
-  claim if meets_needs(plan.office, rival) { keeps_rules(plan.office, plan.limit, rival) }
+  claim if suits_everyone(plan.office, rival) { keeps_rules(plan.office, plan.limit, rival) }
 
   moves.group_is_closed(plan, group.people, group.is_ring)
   fewer_move(plan, rival, group.people[0])
@@ -44,12 +44,12 @@ proof fn group_can_stay(plan: Plan, group: Group) {
   }
 }
 
-proof fn only_needs_bar_way_back(plan: Plan, p: Int) {
+proof fn can_go_back_if_suited(plan: Plan, p: Int) {
   require moves.is_mover(plan, p)
 
   spec rival = swapped(plan.desk_of, plan.desk_of[p], plan.office.people[p].desk else 0)
   claim movers(plan.office, rival) < plan.moved
-  claim if meets_needs(plan.office, rival) { keeps_rules(plan.office, plan.limit, rival) }
+  claim if suits_everyone(plan.office, rival) { keeps_rules(plan.office, plan.limit, rival) }
 }
 
 proof fn group_is_found(plan: Plan, groups: [Group], group: Group) {
@@ -76,13 +76,13 @@ proof fn has_all_if_one(plan: Plan, group: Group, other: Group, member: Size) {
   }
 }
 
-// Only a need can rule out a newcomer's swap with another, or with an empty desk.
+// Only a need or a closed desk can rule out a newcomer's swap with another, or with an empty desk.
 proof fn newcomer_can_swap(plan: Plan, a: Size, b: Size) {
   require a != b, max(a, b) < plan.occupant.size, has_newcomer(plan, a)
   require plan.occupant[b] is none or has_newcomer(plan, b)
 
   spec rival = swapped(plan.desk_of, a, b)
-  claim if meets_needs(plan.office, rival) { keeps_rules(plan.office, plan.limit, rival) }
+  claim if suits_everyone(plan.office, rival) { keeps_rules(plan.office, plan.limit, rival) }
 
   // No staff change desks, so the limit has no say.
   prove movers(plan.office, rival) == plan.moved
@@ -98,7 +98,7 @@ proof fn newcomers_swap_freely(plan: Plan) {
       if a != b
           and has_newcomer(plan, a)
           and (plan.occupant[b] is none or has_newcomer(plan, b))
-          and meets_needs(plan.office, rival) {
+          and suits_everyone(plan.office, rival) {
         walking.true_saving(plan.office, plan.desk_of, a, b) <= 0
       }
     }
