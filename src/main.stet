@@ -68,8 +68,10 @@ fn main() -> u8 {
   office = load(options.folder.path()) catch e {
     return match e {
       reading.BadInput(bad) => complain(2, bad.message)
-      TooFewDesks(short) =>
-        complain(1, "there are more people ({short.people}) than desks ({short.desks})")
+      TooFewDesks(short) => {
+        desks = if short.has_closed_desks { "open desks" } else { "desks" }
+        complain(1, "there are more people ({short.people}) than {desks} ({short.open_desks})")
+      }
       io.Error(unread) => complain(2, "{unread}")
     }
   }

@@ -277,6 +277,109 @@ test "more people than desks gives exit code 1, whatever their needs" with scena
   })
 }
 
+// Puts desks A to D in a row, with a `closed` column.
+fn write_closures(desks: Str = "A,,\nB,,yes\nC,,\nD,,\n") {
+  write_floor_plan("", "A,B,2.0\nB,C,3.0\nC,D,10.0\n")
+  write_file("office/desks.csv", "desk,features,closed\n{desks}")
+}
+
+test "a closed desk is given to nobody, though routes lead past it" with scenarios {
+  with_example(() => {
+    write_closures()
+    write_staff("Ann,A,,yes\nBob,D,,\n", "Bob,Ann,5\n")
+    expect run_command("office --moves 1") == CommandResult {
+      stdout: """
+        New plan
+        Ann  A  fixed
+        Bob  C  was D
+
+        Order of moves
+        1.  Bob  moves from D to C
+
+        Walking before  75.0 m
+        Walking after   25.0 m
+        Walking saved   50.0 m  66.7%
+        People moved         1  of at most 1
+
+        """,
+    }
+  })
+}
+
+test "a leaver clears a closed desk, and no newcomer gets it" with scenarios {
+  fixed = each("", "yes")
+  with_example(() => {
+    write_closures()
+    write_with_leavers("Ann,A,,,\nBob,B,,{fixed},yes\nDee,,,,\n", "Bob,Ann,9\nDee,Ann,3\n")
+    expect run_command("office --moves 0") == CommandResult {
+      stdout: """
+        New plan
+        Ann  A
+        Dee  C  new
+
+        Order of moves
+        1.  Bob  clears B and leaves
+        2.  Dee  starts at C
+
+        Walking before   0.0 m
+        Walking after    0.0 m
+        Walking saved    0.0 m
+        Newcomers add   15.0 m
+        Walking in all  15.0 m
+        People moved         0  of at most 0
+
+        """,
+    }
+  })
+}
+
+test "a closed desk meets nobody's need" with scenarios {
+  with_example(() => {
+    write_closures()
+    write_file("office/desks.csv", "Closed,desk,features\nno,A,\n,B,\n YES ,C,quiet\nNo,D,quiet\n")
+    write_staff("Ann,A,,yes\nBob,B,quiet,\n", "Bob,Ann,1\n")
+    expect run_command("office --moves 1") == CommandResult {
+      stdout: """
+        New plan
+        Ann  A  fixed
+        Bob  D  was B
+
+        Order of moves
+        1.  Bob  moves from B to D
+
+        Walking before   2.0 m
+        Walking after   15.0 m
+        Walking added   13.0 m  to meet access needs
+        People moved         1  of at most 1
+
+        """,
+    }
+  })
+}
+
+test "more people than open desks gives exit code 1" with scenarios {
+  people = each("Ann,A,,\nBob,D,,\nDee,,,\n", "Ann,A,hoist,\nBob,B,,yes\nDee,D,,\n")
+  with_example(() => {
+    write_closures("A,,\nB,,yes\nC,,yes\nD,,\n")
+    write_staff(people, "Bob,Ann,5\n")
+    expect run_command("office --moves 3") == CommandResult {
+      exit_code: 1,
+      stderr: "seating: there are more people (3) than open desks (2)\n",
+    }
+  })
+}
+
+test "a `closed` that isn't yes, no or blank gives exit code 2" with scenarios {
+  with_example(() => {
+    write_closures("A,,\nB,,soon\nC,,\nD,,\n")
+    write_staff("Ann,A,,yes\nBob,D,,\n", "Bob,Ann,5\n")
+    expect run_command("office --moves 1") == CommandResult {
+      exit_code: 2,
+      stderr: "seating: desks.csv: line 3: closed must be yes, no or blank\n",
+    }
+  })
+}
+
 test "an office may be empty" with scenarios {
   with_example(() => {
     write_staff("")

@@ -61,7 +61,7 @@ pub spec fn have_own_desks(people: [Person], desk_count: Int) -> Bool {
 // Someone's trips, times the longest walk between two desks, come to more than `max_length`.
 pub data TooManyTrips { person: Size, name: Text }
 
-pub data TooFewDesks { people: Size, desks: Size }
+pub data TooFewDesks { people: Size, open_desks: Size, has_closed_desks: Bool }
 
 pub fn Office.new(
   take people: List<Person>,
@@ -74,8 +74,11 @@ pub fn Office.new(
   require distances.spurs.size == desks.size, distances.longest <= max_length
   proved require have_own_desks(people, desks.size)
 
-  // Only an office that's over the limit, or short of desks, is refused.
-  claim if fails TooFewDesks(_) { old people.size > old desks.size }
+  // Only an office that's over the limit, or short of open desks, is refused.
+  claim if fails TooFewDesks(_) {
+    old people.size > (old desks).count(desk => not desk.is_closed)
+  }
+
   claim if fails TooManyTrips(_) {
     any person in 0..old people.size {
       trips_in(entries(rows_of(visits), person)) * max(old distances.longest, 1) > max_length
@@ -96,7 +99,10 @@ pub fn Office.new(
     fail TooManyTrips { person, name: people[person].name }
   }
 
-  if people.size > desks.size { fail TooFewDesks { people: people.size, desks: desks.size } }
+  open_desks = desks.count(desk => not desk.is_closed)
+  if people.size > open_desks {
+    fail TooFewDesks { people: people.size, open_desks, has_closed_desks: open_desks < desks.size }
+  }
 
   var starts = run_ends(counts)
   var all_colleagues = fill_runs(visits, edit starts)

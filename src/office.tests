@@ -52,5 +52,23 @@ test "an office can't have more people than desks" {
   people[0].desk = none
   people[2].desk = none
   expect corridor(people, plain_desks(3), []) succeeds
-  expect corridor(people, plain_desks(2), []) fails TooFewDesks { people: 3, desks: 2 }
+  expect corridor(people, plain_desks(2), []) fails TooFewDesks {
+    people: 3,
+    open_desks: 2,
+    has_closed_desks: false,
+  }
+}
+
+test "a closed desk doesn't count, whether or not someone sits there" {
+  var desks = plain_desks(3)
+  desks[2].is_closed = true
+  people = people_at([0, each(1, 2)])
+  expect corridor(people, desks, []) succeeds
+
+  desks[0].is_closed = true
+  expect corridor(people, desks, []) fails TooFewDesks {
+    people: 2,
+    open_desks: 1,
+    has_closed_desks: true,
+  }
 }

@@ -67,9 +67,10 @@ fn read_desks(text: Str, edit names: Names) -> List<Desk> {
   var desks = List<Desk>()
   desks.reserve(likely_rows(text))
   names.positions.reserve(likely_rows(text))
-  each_row("desks.csv", text, ["desk", "features"], (cells, _) => {
+  each_row("desks.csv", text, ["desk", "features", "closed"], (cells, _) => {
     names.add(cells[0])
-    desks.push(Desk { name: cells[0], features: labels(cells[1]) })
+    is_closed = yes_or_no("closed", cells[2])
+    desks.push(Desk { name: cells[0], features: labels(cells[1]), is_closed })
   })
 
   desks
@@ -266,15 +267,15 @@ inline fn next_row(edit rows: csv.Reader, headings: [Text]) -> Bool {
 
 inline fn is_blank(row: [Text]) -> Bool { row.all(cell => cell.is_blank()) }
 
-const optional_column = "leaving"
+fn is_optional(column: Str) -> Bool { column == "closed" or column == "leaving" }
 
-// Every column but the optional one has to be there, and none twice, so that a misspelled or
+// Every column but an optional one has to be there, and none twice, so that a misspelled or
 // repeated heading can't hide a need.
 fn find_columns<n>(file: Str, headings: [Text], columns: [Str; n]) -> [Size?; n] {
   // Each column is read from the only place that has its heading.
   claim if succeeds {
     every at, column in columns {
-      (if result[at] is some(found) { found < headings.size } else { column == optional_column })
+      (if result[at] is some(found) { found < headings.size } else { is_optional(column) })
         and every position, heading in headings {
           is_heading_of(column, heading) == (result[at] == position)
         }
@@ -284,7 +285,7 @@ fn find_columns<n>(file: Str, headings: [Text], columns: [Str; n]) -> [Size?; n]
   var positions: [Size?; n] = [none; n]
   for at, column in columns {
     position = headings.find_where(heading => is_heading_of(column, heading)) else {
-      if column == optional_column { continue }
+      if is_optional(column) { continue }
       fail BadInput { message: "{file}: there's no column called \"{column}\"" }
     }
 

@@ -109,6 +109,29 @@ test "complains about desks" {
   expect complaint(() => read(desks: "")) == `desks.csv: there's no column called "desk"`
 }
 
+test "a desk is closed by a yes in its `closed` column, and under no other heading" {
+  nobody = "person,desk,needs,fixed\n"
+  (heading, cell, is_closed) = each(
+    ("closed", "yes", true),
+    (" Closed", " YES ", true),
+    ("closed", "No", false),
+    ("closed", "", false),
+    ("clossed", "yes", false),
+  )
+  expect read("desk,{heading},features\nA,,\nB,{cell},quiet\n", people: nobody).desks
+    == [Desk { name: "A" }, Desk { name: "B", features: ["quiet"], is_closed }]
+}
+
+test "a closed desk's rows are checked as usual" {
+  desks = "desk,features,closed\nA,,\nB,,\nC,,yes\n"
+  expect complaint(() => read(desks)) == "walkways.csv: there's no way from A to C"
+  expect complaint(() => read("{desks}C,,\n")) == "desks.csv: line 5: C is listed twice"
+  expect complaint(() => read(desks, people: "person,desk,needs,fixed\nAnn,C,,\nBo,C,,\n"))
+    == "people.csv: line 3: Ann already sits at C"
+  expect complaint(() => read("desk,closed,features,closed\nA,,,\n"))
+    == `desks.csv: two columns are called "closed"`
+}
+
 test "complains about people" {
   (row, problem) = each(
     ("Bo,A,,", "Ann already sits at A"),
