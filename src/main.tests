@@ -306,6 +306,106 @@ test "a closed desk is given to nobody, though routes lead past it" with scenari
   })
 }
 
+test "someone at a closed desk moves, even if that adds walking" with scenarios {
+  with_example(() => {
+    write_closures()
+    write_staff("Ann,A,,yes\nBob,B,,\n", "Bob,Ann,5\n")
+    expect run_command("office --moves 3") == CommandResult {
+      stdout: """
+        New plan
+        Ann  A  fixed
+        Bob  C  was B
+
+        Order of moves
+        1.  Bob  moves from B to C
+
+        Walking before  10.0 m
+        Walking after   25.0 m
+        Walking added   15.0 m  for closed desks or access needs
+        People moved         1  of at most 3
+
+        """,
+    }
+  })
+}
+
+test "a colleague makes way for the need of someone whose desk is closed" with scenarios {
+  with_example(() => {
+    write_closures("A,,\nB,step-free,yes\nC,step-free,\nD,,\n")
+    write_staff("Ann,A,,yes\nBob,B,step-free,\nCy,C,,\n", "Bob,Ann,4\nCy,Ann,1\n")
+    expect run_command("office --moves 4") == CommandResult {
+      stdout: """
+        New plan
+        Ann  A  fixed
+        Bob  C  was B
+        Cy   D  was C
+
+        Order of moves
+        1.  Cy   moves from C to D
+        2.  Bob  moves from B to C
+
+        Walking before  13.0 m
+        Walking after   35.0 m
+        Walking added   22.0 m  for closed desks or access needs
+        People moved         2  of at most 4
+
+        """,
+    }
+  })
+}
+
+test "a newcomer and someone whose desk is closed share out the open ones" with scenarios {
+  with_example(() => {
+    write_closures()
+    write_staff("Ann,A,,yes\nBob,B,,\nDee,,,\n", "Bob,Ann,2\nDee,Ann,6\n")
+    expect run_command("office --moves 2") == CommandResult {
+      stdout: """
+        New plan
+        Ann  A  fixed
+        Bob  D  was B
+        Dee  C  new
+
+        Order of moves
+        1.  Bob  moves from B to D
+        2.  Dee  starts at C
+
+        Walking before   4.0 m
+        Walking after   30.0 m
+        Walking added   26.0 m  for newcomers, closed desks or access needs
+        Newcomers add   30.0 m
+        Walking in all  60.0 m
+        People moved         1  of at most 2
+
+        """,
+    }
+  })
+}
+
+test "if closed desks clash with another rule, there's exit code 1, and no plan" with scenarios {
+  (people, problem) = each(
+    ("Ann,B,,yes", "Ann is fixed at B, which is closed"),
+    ("Ann,B,hoist,yes", "Ann is fixed at B, which is closed"),
+    ("Ann,A,quiet,", "no open desk meets Ann's needs (quiet)"),
+    ("Ann,B,quiet,", "no open desk meets Ann's needs (quiet)"),
+    ("Ann,B,hoist,", "no desk meets Ann's needs (hoist)"),
+    (
+      "Ann,B,standing,\nBob,D,standing,yes",
+      "there are too few suitable desks, and Ann would go without",
+    ),
+    (
+      "Ann,B,,",
+      "clearing the closed desks and meeting everyone's access needs takes --moves 1 or more",
+    ),
+    ("Ann,A,standing,", "meeting everyone's access needs takes --moves 1 or more"),
+  )
+  with_example(() => {
+    write_closures("A,,\nB,quiet;standing,yes\nC,,\nD,standing,\n")
+    write_staff(people)
+    expect run_command("office --moves 0")
+      == CommandResult { exit_code: 1, stderr: "seating: {problem}\n" }
+  })
+}
+
 test "a leaver clears a closed desk, and no newcomer gets it" with scenarios {
   fixed = each("", "yes")
   with_example(() => {

@@ -283,6 +283,13 @@ pub spec fn Office.colleagues_of(self, person: Int) -> [Colleague] {
 
 pub fn Office.has_newcomers(self) -> Bool { @people.any(person => person.is_new()) }
 
+// Whether the person's desk, before anyone moves, is closed.
+pub fn Office.is_displaced(self, person: Person) -> Bool {
+  person.desk is some(desk) and @desks[desk].is_closed
+}
+
+pub fn Office.has_displaced(self) -> Bool { @people.any(person => @is_displaced(person)) }
+
 // Returns the desk that each person has before anyone moves, in an office with no newcomers.
 pub fn Office.first_desks(self) -> List<Size> {
   claim result.size == @people.size, every p, person in @people { result[p] == person.desk }

@@ -207,8 +207,7 @@ fn summary_rows(plan: Plan) -> List<Row> {
   by_newcomers = walking.of_newcomers(office, plan.desk_of)
   (before, after) = (at_first - walking.of_newcomers(office, first_desks), in_all - by_newcomers)
   change: Row = if after > before {
-    reason = if has_newcomers { "for newcomers or access needs" } else { "to meet access needs" }
-    ["Walking added", metres(after - before), reason]
+    ["Walking added", metres(after - before), why_added(has_newcomers, office.has_displaced())]
   } else if after == before {
     ["Walking saved", metres(0)]
   } else {
@@ -233,6 +232,13 @@ fn summary_rows(plan: Plan) -> List<Row> {
   rows
 }
 
+table why_added(has_newcomers: Bool, has_displaced: Bool) -> Str {
+  false | false => "to meet access needs"
+  false | true  => "for closed desks or access needs"
+  true  | false => "for newcomers or access needs"
+  true  | true  => "for newcomers, closed desks or access needs"
+}
+
 fn metres(tenths: Int) -> Text {
   proved require tenths >= 0
   claim is_in_metres(result, tenths)
@@ -245,14 +251,21 @@ pub fn explain(office: Office, unmet: Unmet) -> Text {
     :no_desk(p) => {
       person = office.people[p]
       needs = person.needs.join("; ")
-      if person.is_fixed {
+      if person.is_fixed and office.is_displaced(person) {
+        "{person.name} is fixed at {first_desk_name(office, p)}, which is closed"
+      } else if person.is_fixed {
         "{person.name} is fixed at {first_desk_name(office, p)}, which doesn't meet their needs ({needs})"
+      } else if office.desks.any(desk => desk.meets(person.needs)) {
+        "no open desk meets {person.name}'s needs ({needs})"
       } else {
         "no desk meets {person.name}'s needs ({needs})"
       }
     }
     :too_few_desks(p) =>
       "there are too few suitable desks, and {office.people[p].name} would go without"
-    :too_few_moves(needed) => "meeting everyone's access needs takes --moves {needed} or more"
+    :too_few_moves(needed) => {
+      clearing = if office.has_displaced() { "clearing the closed desks and " } else { "" }
+      "{clearing}meeting everyone's access needs takes --moves {needed} or more"
+    }
   }
 }
