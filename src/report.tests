@@ -3,7 +3,7 @@
 // worked out from the rows alone.
 import random
 import ./floor_plan { Length, Walkway, max_length }
-import ./office { Trips, Visits }
+import ./office { Desk, Trips, Visits }
 import ./planner
 import ./reading { Files }
 import ./samples { corridor, is_legal, random_office, random_walkways, visits }
@@ -37,10 +37,13 @@ fn row_for(who: Person, role: Role) -> Text {
   "{who.name},{desk},{who.needs.join(";")},{fixed},{leaving}\n"
 }
 
+fn desk_row(desk: Desk) -> Text {
+  "{desk.name},{desk.features.join(";")},{if desk.is_closed { "yes" } else { "" }}\n"
+}
+
 fn files_for(staff: Office, roles: [Role], walkways: [Walkway], rows: [Visits]) -> Files {
   Files {
-    desks: "desk,features\n"
-      + staff.desks.map(desk => "{desk.name},{desk.features.join(";")}\n").join(""),
+    desks: "desk,features,closed\n" + staff.desks.map(desk => desk_row(desk)).join(""),
     walkways: "from,to,metres\n"
       + walkways.map(way => "D{way.from},D{way.to},{way.length / 10}.{way.length % 10}\n").join(""),
     people: "person,desk,needs,fixed,leaving\n"
@@ -89,6 +92,10 @@ fn expect_true_report(
   })
 
   expect is_legal(corridor(remaining, staff.desks, []), limit, listed.map(p => desk_at[p]))
+  for line in order.lines()[1..].filter(line => not line.contains("clears") and line.has('D')) {
+    expect not staff.desks[number_in(line.cut_last(' ').1 else "")].is_closed
+  }
+
   expect carry_out(order.lines()[1..], roles, first) == desk_of
 
   lengths = all_distances(place_count, walkways)
@@ -105,6 +112,8 @@ fn expect_true_report(
     == totals
   expect summary.contains("Walking added") == (after > before)
   expect summary.contains("for newcomers") == (after > before and roles.has(:joins))
+  is_any_displaced = with_role(roles, [:stays]).any(p => staff.desks[first[p]].is_closed)
+  expect summary.contains("closed desks") == (after > before and is_any_displaced)
 }
 
 // Returns where everyone is after the printed steps.
@@ -145,13 +154,18 @@ fn go(edit sitting_at: [Size?], who: Str, from: Size?, to: Size?) {
   sitting_at[number_in(who)] = to
 }
 
-// Only its people and desks are used. Any needs that aren't met can be, by trading desks back.
-fn random_staff(seed: Int, desk_count: Size, meets_needs: Bool) -> Office {
-  office = random_office(seed, desk_count)
+// Only its people and desks are used. Going back to their old desks would suit everyone.
+fn random_staff(seed: Int, desk_count: Size, meets_needs: Bool, closes_desks: Bool) -> Office {
+  office = random_office(seed, desk_count, closes_desks: closes_desks)
   var people = copy office.people
   for p in 1..people.size {
     if meets_needs or people[p - 1].is_fixed or people[p].is_fixed { continue }
     (people[p - 1].desk, people[p].desk) = (people[p].desk, people[p - 1].desk)
+  }
+
+  for d, desk in office.desks {
+    edit person = people[d % office.people.size]
+    if desk.is_closed and not meets_needs and not person.is_fixed { person.desk = d }
   }
 
   corridor(people, office.desks, [])
@@ -180,10 +194,11 @@ test "the printed plan keeps the rules and has the true totals, right up to the 
   seed: Int,
   size: u8,
   meets_needs: Bool,
+  closes_desks: Bool,
   stretch: Stretch,
 ) {
   desk_count = 2 + size % 24
-  staff = random_staff(seed, desk_count, meets_needs)
+  staff = random_staff(seed, desk_count, meets_needs, closes_desks)
   count = staff.people.size
   var rng = random.new(seed), rows = List<Visits>(), all_trips = List.filled(count, 0)
   for _ in 0..rng.below(3 * count) {

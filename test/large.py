@@ -1,7 +1,7 @@
 #!/usr/bin/env python3
 """Runs the built program, $PROGRAM, on a large office, and checks all that it prints.
 
-Usage: large.py [DESKS [MOVES [COLLEAGUES [NEWCOMERS [LEAVERS]]]]], in an empty folder.
+Usage: large.py [DESKS [MOVES [COLLEAGUES [NEWCOMERS [LEAVERS [CLOSED]]]]]], in an empty folder.
 """
 import csv
 import os
@@ -12,8 +12,9 @@ import sys
 import time
 
 given = [int(word) for word in sys.argv[1:]]
-defaults = [2000, 200, 16, 0, 0]
-desk_count, limit, colleague_count, new_count, leaving_count = given + defaults[len(given):]
+defaults = [2000, 200, 16, 0, 0, 0]
+settings = given + defaults[len(given):]
+desk_count, limit, colleague_count, new_count, leaving_count, closed_count = settings
 rng = random.Random(1)
 
 # A floor is a grid of 10 by 5 pods of four desks, with a staircase at each end of its first row.
@@ -75,7 +76,8 @@ for p in people:
 
 chosen = rng.sample(people, new_count + leaving_count)
 newcomers, leavers = set(chosen[:new_count]), set(chosen[new_count:])
-fixed -= newcomers
+closed = range(desk_count - closed_count, desk_count)  # From the top floor down.
+fixed -= newcomers | {p for p in people if first[p] in closed}
 remaining = [p for p in people if p not in leavers]
 staff = set(remaining) - newcomers
 
@@ -90,8 +92,12 @@ def row_for(p):
     return f"P{p}", desk, ";".join(needs[p]), "yes" * (p in fixed), "yes" * (p in leavers)
 
 
+def desk_row(d):
+    return f"D{d}", ";".join(features[d]), "yes" * (d in closed)
+
+
 os.makedirs("office", exist_ok=True)
-write("desks", "desk features", ((f"D{d}", ";".join(features[d])) for d in range(desk_count)))
+write("desks", "desk features closed", map(desk_row, range(desk_count)))
 write("walkways", "from to metres", ((a, b, length / 10) for a, b, length in walkways()))
 write("trips", "person colleague trips", ((f"P{p}", f"P{q}", count) for p, q, count in trips))
 write("people", "person desk needs fixed leaving", map(row_for, people))
@@ -109,6 +115,7 @@ moved = sum(new[p] != first[p] for p in staff)
 assert len(set(new.values())) == len(new), "nobody shares a desk"
 assert all(needs[p] <= features[new[p]] for p in remaining), "every need is met"
 assert all(new[p] == first[p] for p in fixed - leavers), "fixed people stay put"
+assert not any(desk in closed for desk in new.values()), "nobody has a closed desk"
 assert moved <= limit, "the limit is kept"
 
 occupant = {first[p]: p for p in staff | leavers}
@@ -117,6 +124,7 @@ for line in order.splitlines()[1:]:
     if left := re.search(r"(?:from|clears) D(\d+)", line):
         assert occupant.pop(int(left[1])) == p, line
     if taken := re.search(r"(?:to|at) D(\d+)", line):
+        assert int(taken[1]) not in closed, line
         assert occupant.setdefault(int(taken[1]), p) == p, line
 assert occupant == {new[p]: p for p in remaining}, "the moves end in the plan"
 
@@ -128,7 +136,9 @@ def walking(desk_of, among):
 before, after, in_all = walking(first, staff), walking(new, staff), walking(new, staff | newcomers)
 printed = [int(re.search(r"\d+", line)[0]) for line in re.sub(r"[,.]", "", summary).splitlines()]
 with_newcomers = [in_all - after, in_all] if newcomers else []
-assert printed == [before, after, before - after, *with_newcomers, moved], summary
+assert printed == [before, after, abs(before - after), *with_newcomers, moved], summary
+assert ("Walking added" in summary) == (after > before), summary
+assert after <= before or closed, "only closed desks add walking to this office"
 if not given:
     assert after < 0.8 * before, "the plan is a good deal better"
 if newcomers and colleague_count == defaults[2]:  # With many more, no seating is much better.
