@@ -44,6 +44,11 @@ fn main() -> u8 {
     any planner.new_plan(_, _, _, _) returned plan { identical(report.plan, plan) }
   }
 
+  // No printed plan has anyone at a closed desk.
+  claim before Report.text(report) {
+    every desk in report.plan.desk_of { not report.plan.office.desks[desk].is_closed }
+  }
+
   // No plan is printed from a floor plan in which only one row names a place that isn't a desk.
   claim before Report.text(report) {
     has_no_lone_place(report.plan.office.distances.walkways, report.plan.office.desks.size)

@@ -87,6 +87,7 @@ pub fn Office.new(
 
   claim if succeeds {
     result.people == old people
+      and result.people.size <= result.desks.count(desk => not desk.is_closed)
       and result.leavers == old leavers
       and result.desks == old desks
       and identical(result.distances, old distances)

@@ -23,6 +23,12 @@ pub type Report {
   claim @order.size == @steps.size, every n, row in @order { shows_step(@plan, n, @steps[n], row) }
   claim moves.can_be_carried_out(@plan, @steps), moves.have_all_left(@plan, @steps)
   claim every p, desk in @plan.desk_of { moves.desk_after(@plan, @steps, p) == desk }
+  // No step sends anyone to a closed desk.
+  claim every n, step in @steps {
+    if step.person() is some(p) and moves.desk_after(@plan, @steps[..n + 1], p) is some(desk) {
+      @plan.office.desks.get(desk)?.is_closed == false
+    }
+  }
   // The totals are those of the old plan and the new one.
   claim shows_totals(@plan, @summary)
 
