@@ -24,11 +24,12 @@ After a list of everyone's desks, that prints:
 
 The search finds a good plan, which may not be the best there is. It stops after 2,000 steps that
 find nothing better. Raise `--patience` to look for longer, or change `--seed` to look elsewhere.
-If access needs use up the whole limit, it can't choose other people to move, so one move more may
-give a much better plan.
+If access needs and closed desks use up the whole limit, it can't choose other people to move, so one
+move more may give a much better plan.
 
-It exits with 1 if there are too few desks or the access needs can't be met within the limit, 2 for a
-wrong option or file, and 3 if the output couldn't be written.
+It exits with 1 if there are too few open desks, a fixed person's desk is closed, or it can't meet the
+access needs and clear the closed desks within the limit. It exits with 2 for a wrong option or file,
+and 3 if the output couldn't be written.
 
 ## Newcomers and leavers
 In people.csv, leave a newcomer's `desk` blank, and put `yes` in a `leaving` column for a leaver. Say
@@ -60,13 +61,30 @@ trips count for nothing, and can stay in trips.csv. The first three totals are f
 people who are neither new nor leaving. It's the walking in all that the search lowers, so it may add
 to theirs if newcomers save more.
 
+## Closed desks
+To take a desk out of use, put `yes` in a `closed` column of desks.csv:
+
+    desk,features,closed
+    G1,step-free,
+    G2,step-free,yes
+    …
+
+A closed desk is given to nobody. Whoever sits there gets an open one, even if that adds walking, and
+that counts toward `--moves` like any other move. If they're fixed, no plan is printed until you
+clear their `fixed`. A leaver clears a closed desk as usual.
+
+The desk stays on the floor plan, so keep its walkways. Routes may lead past it, and `Walking before`
+counts from where people sit now.
+
 ## Describing an office
 An office is a folder of four CSV files, as in [example/](example). Each needs all of its columns,
-apart from `leaving`, once each and in any order, and may have others.
+apart from `closed` and `leaving`, once each and in any order, and may have others. **So a misspelled
+`closed` or `leaving` heading is taken for some other column,** and then no desk is closed, or nobody
+leaves, with no complaint.
 
 | File | Columns | |
 |-|-|-|
-| desks.csv | `desk`, `features` | Features are any labels, such as `step-free; quiet`. List empty desks too. |
+| desks.csv | `desk`, `features`, `closed` | Features are any labels, such as `step-free; quiet`. `closed` is `yes`, `no` or blank. List empty and closed desks too. |
 | walkways.csv | `from`, `to`, `metres` | A two-way link between desks or any other places that you name, with at most one decimal place. A staircase or a lift is a walkway between floors. People take the shortest route. |
 | people.csv | `person`, `desk`, `needs`, `fixed`, `leaving` | Where each person sits now, and the features that their desk must have. `fixed` and `leaving` are `yes`, `no` or blank. A newcomer has no desk, and can't be either. |
 | trips.csv | `person`, `colleague`, `trips` | How many times the person walks to that colleague, say in a week. Rows for the same two people add up. |
@@ -81,12 +99,13 @@ The plan leaves the invisible marks U+200E, U+200F and U+061C out of a name, and
 character as U+FFFD. Two desks, or two people, are refused if their names would be printed as the
 same text, apart from spaces around them, and so is a name that would be printed as nothing.
 Otherwise such a name is fine, and the other files have to spell it exactly. Printed texts that differ
-but look alike, such as a Latin and a Greek `A`, aren't caught.
+but look alike, such as a Latin and a Greek `A`, aren't caught. Nor is a name that's only a zero-width
+space, U+200B, which is accepted and looks like a blank.
 
 ## How it works
 Newcomers are first put at empty desks, one at a time, near the colleagues who already have one. Then
-anyone whose desk doesn't meet their needs is reseated, with the fewest moves possible. A SIMD
-matrix product of trips and distances then gives the saving for every possible swap, including moves
+anyone whose desk is closed or doesn't meet their needs is reseated, with the fewest moves possible. A
+SIMD matrix product of trips and distances then gives the saving for every possible swap, including moves
 to empty desks, and each desk keeps its best. A tabu search takes good swaps and avoids undoing
 recent ones. After each, a coarser product bounds the savings that have changed, and any that could
 now be the best are worked out again. Last, it takes back moves that gain nothing. If there
@@ -96,10 +115,12 @@ are newcomers, it goes on swapping and taking back until neither helps.
 |-|-|-|-|
 | 5,000 desks in pods on 20 floors, from test/tower.py | 500 | 0.06 s | 11 MB |
 | The same, with 250 newcomers and 250 leavers | 500 | 0.1 s | 15 MB |
+| The same tower, with 250 scattered desks closed | 500 | 0.09 s | 15 MB |
 | 2,000 desks in such a tower, where everyone is new | 0 | 0.15 s | 6 MB |
 | 2,000 desks, from test/large.py | 200 | 0.07 s | 9 MB |
 | The same, where everyone is new | 0 | 0.7 s | 22 MB |
 | 10,000 desks, from test/large.py | 1,000 | 0.8 s | 42 MB |
+| The same, with 500 scattered desks closed | 1,000 | 2.2 s | 61 MB |
 | 5,000 desks, none of them in a pod | 500 | 0.3 s | 74 MB |
 | 1,000 desks, where everyone works with everyone | 100 | 2 s | 25 MB |
 
@@ -123,31 +144,33 @@ are in src/proofs/.
 
 | | Claims on |
 |-|-|
-| Rules 1 to 4. No plan can be made or changed so that someone lacks a desk of their own, a need isn't met, a fixed person moves or too many do, not counting newcomers. The checks that see to this refuse no plan or swap that keeps the rules. | `Plan` |
+| Rules 1 to 4. No plan can be made or changed so that someone lacks a desk of their own, a need isn't met, a fixed person moves or too many do, not counting newcomers. The checks that see to this refuse no plan or swap that keeps these rules and rule 11. | `Plan` |
 | The distance between two desks is the length of the shortest route along the walkways. | `Distances` |
 | The plain recalculation is all the walking before less all the walking after, counting each row of trips once, along its shortest route. | walking.stet |
 | Rule 5. The saving predicted for each swap that the search is offered is exactly that difference, and so is the sum for its plan. | `Savings.best`, `improve` |
 | In any office that's accepted, no distance, saving or bound that's used is wrong through wrapping in 32 bits. | `cost_fits`, and the vector code |
 | The bounds never hide a better swap: none of the same kind that's allowed and isn't banned saves more than the one offered. That leaves out swaps that make no difference to the walking, which the search only takes to send someone back. No one swap betters the search's plan, though if nobody is new, taking back idle moves afterward may make room for one. | `Savings.best`, `improve` |
 | Rule 6. In the order of moves, every leaver goes first, nobody is sent to a desk that's still taken, only one person waits at a time, and everyone ends at their desk in the plan. | `steps` |
-| Rule 7. Leaving out any chain or ring of moves, or swapping anyone back, would add to the walking in all or leave a need unmet. If nobody is new and everyone's needs were met already, the plan adds no walking. | `new_plan` |
+| Rule 7. Leaving out any chain or ring of moves, or swapping anyone back, would add to the walking in all, leave a need unmet or leave someone at a closed desk. If nobody is new and everyone had an open desk that met their needs already, the plan adds no walking. | `new_plan` |
 | Rule 8. No plan is printed if a place that isn't a desk has just one walkway, and the check for that refuses no other floor plan. Telling which names are the same place is only tested. | `main`, `find_lone_place` |
 | Rule 9. No plan is printed if two desks, or two people, leavers included, have names that `as_printed` turns into the same text, or if it turns any name into nothing. That it gives what the tables show is only tested. | `main`, `Names` |
-| Rule 10. No newcomer could lower the walking in all by taking a suitable desk that's left empty, or by a trade with another newcomer that meets both their needs. | `new_plan` |
+| Rule 10. No newcomer could lower the walking in all by taking a suitable open desk that's left empty, or by a trade with another newcomer that meets both their needs. | `new_plan` |
+| Rule 11. No plan can be made or changed so that someone has a closed desk, and no step leaves the person who takes it at one. | `Plan`, `main`, `Report` |
 | What's printed has that plan's desks, its order of moves, the staff's true walking before and after, their difference, any newcomers' walking with the walking in all, and the number moved, for the limit that was asked for. | `main`, `Report` |
 
 **Checked on every run.** If one of these fails, the program stops without printing a plan.
-- The desks chosen to meet needs, and each swap that's taken, keep rules 1 to 4.
+- The desks chosen to meet needs or clear closed desks, and each swap that's taken, keep rules 1 to 4
+  and 11.
 - The grouping of pods in blocks leaves none out, and no distance is stored in too few bits.
 - Each swap that's taken, and their sum, equals the plain recalculation, though that's also proved.
 
 **Only tested.**
-- Reading the files, which takes in who is new or leaving and which trips are dropped, and that
-  nothing is refused without cause. Apart from rules 8 and 9, it's only
+- Reading the files, which takes in which desks are closed, who is new or leaving and which trips are
+  dropped, and that nothing is refused without cause. Apart from rules 8 and 9, it's only
   proved that each column is read from the one place that has its heading.
 - That a run ends, and doesn't stop at one of those checks or an overflow.
-- That needs are met whenever they can be, and with the fewest moves. That takes in all of
-  assignment.stet, and its 64-bit wrapping sums.
+- That needs are met and closed desks cleared whenever they can be, and with the fewest moves. That
+  takes in all of assignment.stet, and its 64-bit wrapping sums.
 - That newcomers start after all the moves, in their order in people.csv.
 - How good the plan is: where newcomers are first put, who moves to meet a need, which kind of swap
   is taken, how ties are broken, and which swaps are banned. The tests compare the plans with those
@@ -156,5 +179,6 @@ are in src/proofs/.
   messages.
 
 src/report.tests checks the whole output for generated offices against a separate calculation, up to
-the 32-bit limit, with and without newcomers and leavers. test/large.py does that for 2,000 desks, and
-test/turnover.sh for large offices where people join and leave.
+the 32-bit limit, with and without newcomers, leavers and closed desks. test/large.py does that for
+2,000 desks, test/turnover.sh for large offices where people join and leave, and test/closed.sh for
+ones with closed desks.
