@@ -136,27 +136,27 @@ src/main.counts guides the optimizer. After changing the search, take it again w
 
 ## What's sure
 The proofs begin with the people, desks, walkways and trips as they were read, and end with the
-cells of the printed tables. They cover every run that prints a plan. Setting the leavers apart and
-dropping their trips is part of the reading. The rules are numbered as in NOTES.md, and the lemmas
-are in src/proofs/.
+cells of the printed tables. They cover every run that prints a plan. The rules are numbered as in
+NOTES.md, and the lemmas are in src/proofs/.
 
 **Proved**
 
 | | Claims on |
 |-|-|
-| Rules 1 to 4. No plan can be made or changed so that someone lacks a desk of their own, a need isn't met, a fixed person moves or too many do, not counting newcomers. The checks that see to this refuse no plan or swap that keeps these rules and rule 11. | `Plan` |
+| Rules 1 to 4. Everyone who isn't leaving has a desk of their own that meets their needs, fixed people stay put, and no more people move than the limit allows. The checks that see to this refuse no plan or swap that keeps these rules and rule 11. | `Plan` |
 | The distance between two desks is the length of the shortest route along the walkways. | `Distances` |
 | The plain recalculation is all the walking before less all the walking after, counting each row of trips once, along its shortest route. | walking.stet |
-| Rule 5. The saving predicted for each swap that the search is offered is exactly that difference, and so is the sum for its plan. | `Savings.best`, `improve` |
+| Rule 5. The saving predicted for each swap that the search picks is exactly that difference, and so is their sum for its plan. | `Savings.best`, `improve` |
 | In any office that's accepted, no distance, saving or bound that's used is wrong through wrapping in 32 bits. | `cost_fits`, and the vector code |
-| The bounds never hide a better swap: none of the same kind that's allowed and isn't banned saves more than the one offered. That leaves out swaps that make no difference to the walking, which the search only takes to send someone back. No one swap betters the search's plan, though if nobody is new, taking back idle moves afterward may make room for one. | `Savings.best`, `improve` |
+| The search's shortcuts never hide a better swap. Of the allowed swaps that would leave the same number of people moved, none saves more than the one that it picks. That leaves out swaps that are banned for undoing a recent one, and those that change no walking and send nobody back. | `Savings.best` |
+| No one allowed swap would improve the plan that the search ends with. That isn't proved of the printed plan, since moves that gain nothing are taken back afterward. And several swaps together may still save much more. | `improve` |
 | Rule 6. In the order of moves, every leaver goes first, nobody is sent to a desk that's still taken, only one person waits at a time, and everyone ends at their desk in the plan. | `steps` |
 | Rule 7. Leaving out any chain or ring of moves, or swapping anyone back, would add to the walking in all, leave a need unmet or leave someone at a closed desk. If nobody is new and everyone had an open desk that met their needs already, the plan adds no walking. | `new_plan` |
 | Rule 8. No plan is printed if a place that isn't a desk has just one walkway, and the check for that refuses no other floor plan. Telling which names are the same place is only tested. | `main`, `find_lone_place` |
-| Rule 9. No plan is printed if two desks, or two people, leavers included, have names that `as_printed` turns into the same text, or if it turns any name into nothing. That it gives what the tables show is only tested. | `main`, `Names` |
+| Rule 9. No plan is printed if two desks, or two people, leavers included, have names that print as the same text, or if any name prints as nothing. Working out how a name will print is only tested. | `main`, `Names` |
 | Rule 10. No newcomer could lower the walking in all by taking a suitable open desk that's left empty, or by a trade with another newcomer that meets both their needs. | `new_plan` |
-| Rule 11. No plan can be made or changed so that someone has a closed desk, and no step leaves the person who takes it at one. | `Plan`, `main`, `Report` |
-| What's printed has that plan's desks, its order of moves, the staff's true walking before and after, their difference, any newcomers' walking with the walking in all, and the number moved, for the limit that was asked for. | `main`, `Report` |
+| Rule 11. No printed plan has anyone at a closed desk, and no step sends anyone to one. | `Plan`, `main`, `Report` |
+| The printed desks, order of moves, walking totals and number moved are all true of one plan, made for the limit that was asked for. | `main`, `Report` |
 
 **Checked on every run.** If one of these fails, the program stops without printing a plan.
 - The desks chosen to meet needs or clear closed desks, and each swap that's taken, keep rules 1 to 4
@@ -165,16 +165,17 @@ are in src/proofs/.
 - Each swap that's taken, and their sum, equals the plain recalculation, though that's also proved.
 
 **Only tested.**
-- Reading the files, which takes in which desks are closed, who is new or leaving and which trips are
-  dropped, and that nothing is refused without cause. Apart from rules 8 and 9, it's only
-  proved that each column is read from the one place that has its heading.
+- Reading the files, apart from rules 8 and 9. That includes taking each cell from the right column,
+  telling which desks are closed and who is new or leaving, dropping the leavers' trips, and refusing
+  nothing without cause.
 - That a run ends, and doesn't stop at one of those checks or an overflow.
 - That needs are met and closed desks cleared whenever they can be, and with the fewest moves. That
   takes in all of assignment.stet, and its 64-bit wrapping sums.
 - That newcomers start after all the moves, in their order in people.csv.
-- How good the plan is: where newcomers are first put, who moves to meet a need, which kind of swap
-  is taken, how ties are broken, and which swaps are banned. The tests compare the plans with those
-  of a plain search that scores every swap at every step, and in small offices with every seating.
+- How good the plan is: where newcomers are first put, who makes way for a need or a closed desk, how
+  a saving is weighed against the moves that it takes, how ties are broken, and which swaps are
+  banned. The tests compare the plans with those of a plain search that scores every swap at every
+  step, and in small offices with every seating.
 - Laying the cells out in columns, the percentage saved, the note beside added walking, and the error
   messages.
 
