@@ -57,3 +57,51 @@ U are 50 m apart, and every desk is 1 m from its pod.
 - Odd `closed` cells and headings, byte-order marks, line ends and line numbers, forms of numbers,
   control characters in names, empty, doubled and cut files, quoted cells that look like rows across
   trips.csv's batches, links, the options' limits and a full disk.
+
+## 2027-01-08, a second look at the same code (8c68899)
+No new bug. The code hasn't changed, so the bug and the four gaps above still stand.
+
+### For the owner to decide
+The documents allow each of these, so they aren't counted as bugs. 3 to 5 are changes to example/.
+
+1. **Two pairs can stay apart beside many empty desks, whatever the seed.** Pods G and U are 50 m
+   apart, with desks G1 to G50 and U1 to U50. Odd desks are 1 m from their pod, and even ones 2 m.
+   Ann is at G2, Bob at G7, Cy at U2 and Dee at U6. The trips are `Bob,Ann,10`, `Cy,Dee,10` and
+   `Bob,Dee,5`, for 335 m. Cy at G1 and Dee at G3 would make it 60 m, in two moves. `--moves 2` gives
+   310 m, and 3, 4 or 9 give 300 m. So do 20 seeds and `--patience 100000`, which are README.md's
+   remedies. It's like gap 1 above, but takes no closed desk and no team of three.
+2. **Allowing one more move can give a much worse plan.** Take that office with only G1 to G10 and U1
+   to U9, and add Eve, who has no trips, at U8. `--moves 3` gives 50 m, and `--moves 4` gives 300 m.
+   One more move added walking in 770 of 38,900 random offices, once from 61 m to 2,066 m. More
+   patience cured the seven that I tried, but README.md only says that one more move may help.
+3. **Features that are separated by a comma count as one, and someone moves for nothing.** Give U2
+   the features `"standing, quiet"`, or put them on two lines of the cell. With `--moves 1`, Gus, who
+   needs `standing`, is moved off that standing desk, and 425.5 m is added "to meet access needs".
+   README.md shows the semicolon only in an example, and the report doesn't say which need was unmet.
+4. **Listing each walkway in both directions defeats the check for misspelled places.** Add a lift as
+   `ground east,lift,3` and `Lift,upper east,3`, each with its reverse. The lift is lost with exit 0,
+   and `Walking before` is 4,485 m where it should be 2,651 m. README.md names the gap.
+5. **Ditto marks in a column of notes swallow a row.** Add a `notes` column to trips.csv, with `"` on
+   lines 3 and 4. That's a valid quoted cell, so Ben's trips to Jun are dropped with exit 0, and
+   `Walking before` is 4,199 m where it should be 4,485 m.
+
+### For whoever fixes the slow case above
+Coarse floors are also slow when nearly everyone may move. I tried floors of 250 desks, each desk the
+same distance from its landing, where everyone visits three of 20 people. With no limit on moves,
+5,000 desks mostly took 6 to 14 s, though one such office took 76 s and 89 s in two runs. 10,000 took
+37 s, against 13 s in pods. With `--moves 500`, 5,000 desks take about a second.
+
+### What was tried
+- 50,601 random offices of up to 40 desks. Each of the 38,900 plans had legal desks and a true total,
+  and stayed the same when leavers were put at all the empty desks. Whoever "would go without" was
+  always part of a real shortage, and "takes --moves N or more" always gave the least N that runs.
+- One more swap would have bettered 8 of those plans, by at most 3.3%, so NOTES.md's "a little" held.
+- About 200 runs on offices of 1,000 to 80,000 desks: lines, rings, campuses, tables of all distances,
+  shuffled rows, two-way rows, reporting trees, departments, no limit on moves, most people fixed, and
+  needs that are scarce, unique or can't be met. Only coarse floors took over 15 s. 80,000 desks took
+  2 s and 1.4 GB.
+- Offices built from a known best plan. Newcomers always got the best seating, and scattered teams got
+  at least 98% of the possible saving.
+- The same output on one to four cores, odd folder names, options in any order, and a named pipe.
+- Files as spreadsheets and editors write them: UTF-16, Latin-1, semicolons, tabs, bare CRs, stray
+  quotes, decimal commas, a row of totals and two files joined. Each was refused with exit 2.
