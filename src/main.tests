@@ -603,6 +603,23 @@ test "a name may have an invisible mark, which other files have to spell too" wi
   })
 }
 
+test "ditto marks give exit code 2, and don't lose a row" with scenarios {
+  (file, text, line) = each(
+    ("people", "person,desk,needs,fixed,notes\nBob,D,,,sales\nAnn,A,,yes,\"\nCy,B,,yes,\"\n", 3),
+    ("trips", "notes,person,colleague,trips\nweekly,Bob,Ann,5\n\n\",Ann,Bob,9\n\",Bob,Ann,4\n", 4),
+  )
+  with_example(() => {
+    write_floor_plan("A,\nB,\nC,\nD,\n", "A,B,2\nB,C,3\nC,D,10\n")
+    write_staff("Ann,A,,yes\nBob,D,,\n", "Bob,Ann,5\n")
+    write_file("office/{file}.csv", text)
+    expect run_command("office --moves 1") == CommandResult {
+      exit_code: 2,
+      stderr: "seating: {file}.csv: line {line}: a quote isn't closed on this line, and no cell "
+        + "may run over more than one line, so look for a stray quotation mark\n",
+    }
+  })
+}
+
 test "a reader that goes away ends the tool with 141" with scenarios {
   with_example(() => {
     process = start_command("office --moves 1")
