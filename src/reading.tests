@@ -99,6 +99,66 @@ test "an office is the same however its files are laid out" (seed: Int) {
   expect office.colleagues(0) == [Colleague { person: 1, trips: 7 }]
 }
 
+table Note     | written: Str      | runs_on: Bool {
+  blank        | ""                | false
+  plain        | "sales"           | false
+  quoted       | "\"big, 27\"\"\"" | false
+  empty_quotes | "\"\""            | false
+  ditto        | "\""              | true
+  left_open    | "\"27\"\""        | true
+  two_lines    | "\"big\nscreen\"" | true
+  only_a_break | "\"\r\n\""        | true
+  bare_return  | "\"big\rscreen\"" | true
+}
+
+// The lines of the four files, in the order that `read` takes them.
+const lines_by_file: [[Str; 4]; 4] = [
+  [",", "desk,features", "A,quiet", "B,"],
+  ["from,to,metres", "A,B,9", ",,", "A,B,2.5"],
+  ["person,desk,needs,fixed", "Ann,B,quiet,", "Bo,A,,yes", ",,,"],
+  ["person,colleague,trips", "Ann,Bo,1", "Bo,Ann,2", "Bo,Ann,4"],
+]
+
+test "notes lose no row: all are read, or the first cell that runs on is refused" (
+  notes: [Note; 4],
+  quiet_lines: u8,
+  are_first: Bool,
+  ends_with_return: Bool,
+) {
+  (file, name) = each((0, "desks"), (1, "walkways"), (2, "people"), (3, "trips"))
+  var texts = lines_by_file.map(lines => lines.join("\n")), first_open: Int? = none
+  texts[file].clear()
+  for n, line in lines_by_file[file] {
+    is_quiet = if notes[n].runs_on { n < quiet_lines % 5 } else { line.starts_with(",") }
+    note: Note = if is_quiet { :blank } else { notes[n] }
+    texts[file].add(if are_first { "{note.written},{line}" } else { "{line},{note.written}" })
+    texts[file].add(if ends_with_return { "\r\n" } else { "\n" })
+    if note.runs_on and first_open is none { first_open = n + 1 }
+  }
+
+  if first_open is some(line) {
+    found = complaint(() => read(texts[0], texts[1], texts[2], texts[3]))
+    expect found.starts_with("{name}.csv: line {line}: ")
+      and found.ends_with("stray quotation mark")
+    return
+  }
+
+  office = read(texts[0], texts[1], texts[2], texts[3])
+  expect office.desks.size == 2 and office.people.size == 2
+  expect office.distances.between(0, 1) == 25 and office.all_trips == [7, 7]
+}
+
+test "a cell that runs on is named before the rest of its row, and after earlier rows" {
+  (rows, problem) = each(
+    ("Ann,Z,\"quiet\nstanding\",maybe", "line 2: a quote isn't closed on this line"),
+    ("\"Ann\nLee\",A", "line 2: a quote isn't closed on this line"),
+    ("Ann,Z,,\n\"Bo\n\",B,,", "line 2: there's no desk"),
+    ("Ann,A,27\",\nBo,B,27\",", "line 2: an unquoted cell contains a quote"),
+  )
+  expect complaint(() => read(people: "person,desk,needs,fixed\n{rows}\n"))
+    .starts_with("people.csv: {problem}")
+}
+
 test "complains about desks" {
   expect complaint(() => read(desks: "desk,features\nA,\nA,\n"))
     == "desks.csv: line 3: A is listed twice"
