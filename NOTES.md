@@ -26,6 +26,7 @@ out leavers.
 10. No newcomer could lower the walking in all by taking a suitable open desk that the plan leaves
     empty, or by a trade with another newcomer that meets both their needs.
 11. No printed plan has anyone at a closed desk, and no step sends anyone to one.
+12. No plan is printed from a file in which a cell runs over more than one line.
 
 ## Other rules
 - Everyone is scored by the same distances, even someone who can't use stairs. Needs only decide
@@ -69,6 +70,9 @@ out leavers.
   one that desks are cut off or too far apart.
 - For rule 9, the message gives the later name and its line. A desk may print like a person. A name
   that prints as nothing gets the message for an empty one.
+- For rule 12, a lone CR within quotes ends a line too, and a quote that's never closed gets the same
+  message. It comes after any complaint about an earlier row, and before any about that row's values
+  or its number of cells.
 - Every desk has to be reachable from every other, even if it's closed. A route may lead past another
   desk, and a closed one counts toward the longest walk.
 - So that every saving is exact in 32 bits, no walk between desks may be over 100,000 km, and nor may

@@ -91,6 +91,10 @@ leaves, with no complaint.
 
 Walking is the sum of trips times the distance between the two desks, one way.
 
+**No cell may run over more than one line,** not even a heading or a note, since two stray quotation
+marks, such as ditto marks, would swallow the rows between them. Such a file is refused, and the
+message gives the line where the cell begins.
+
 A place that isn't a desk has to be named by at least two rows of walkways.csv, so that `lift` in one
 row and `Lift` in another can't lose a route. That refuses a true dead end too, so leave its row out.
 A misspelling that two rows share can go unnoticed.

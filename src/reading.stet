@@ -149,7 +149,7 @@ fn read_visits(text: Str, person_names: Names, size: Size) -> List<List<Visits>>
 fn read_batches(text: Str, person_names: Names, size: Size) -> List<List<Visits>> {
   require size > 0
 
-  var whole = csv.reader(text, ',')
+  var whole = rows_of(text)
   headings = read_headings(edit whole)
   positions = find_columns("trips.csv", headings, trip_columns)
 
@@ -158,7 +158,7 @@ fn read_batches(text: Str, person_names: Names, size: Size) -> List<List<Visits>
   parallel.filled_by(starts.size, n => {
     end = if n + 1 < starts.size { starts[n + 1] + 1 } else { text.size }
     batch = text.slice(starts[n], end) else panic("it's cut at line breaks")
-    var rows = csv.reader(batch, ','), visits = List<Visits>()
+    var rows = rows_of(batch), visits = List<Visits>()
     if n == 0 { _ = read_headings(edit rows) }
     visits.reserve(likely_rows(batch))
     while next_row(edit rows, headings) {
@@ -231,7 +231,7 @@ fn likely_rows(text: Str) -> Size { min(text.bytes.count(byte => byte == '\n'), 
 // Passes on each row's cells in the order of `columns`, with its line, and adds the file and the
 // line to any complaint.
 fn each_row<n>(file: Str, text: Str, columns: [Str; n], handle: fn([Str; n], Size) fails BadInput) {
-  var rows = csv.reader(text, ',')
+  var rows = rows_of(text)
   headings = read_headings(edit rows) catch e { fail not_csv(file, e) }
   positions = find_columns(file, headings, columns)
   while next_row(edit rows, headings) catch e { fail not_csv(file, e) } {
@@ -239,6 +239,22 @@ fn each_row<n>(file: Str, text: Str, columns: [Str; n], handle: fn([Str; n], Siz
       fail at_line(file, rows.line, e.message)
     }
   }
+}
+
+// A cell that ran over several lines could swallow whole rows. So the reader only gets the text up
+// to the first line break within quotes, and fails at that row with :unclosed_quote.
+fn rows_of(text: Str) -> csv.Reader {
+  csv.reader(text.first_bytes(find_quoted_break(text.bytes) else text.size), ',')
+}
+
+fn find_quoted_break(bytes: [u8]) -> Size? {
+  var is_quoted = false
+  for at in (try bytes.find('"'))..bytes.size {
+    if bytes[at] == '"' { is_quoted = not is_quoted }
+    if is_quoted and bytes[at] is '\n' | '\r' { return at }
+  }
+
+  none
 }
 
 // `csv.named_reader` won't do, since it takes a blank row for the headings or for a short row, and
@@ -314,7 +330,12 @@ inline fn cells_of<n>(row: [Text], positions: [Size?; n]) -> [Str; n] {
 }
 
 fn not_csv(file: Str, error: csv.ParseError) -> BadInput {
-  at_line(file, error.line, error.kind.message().text())
+  if error.kind is not :unclosed_quote {
+    return at_line(file, error.line, error.kind.message().text())
+  }
+
+  problem = "a quote isn't closed on this line, and no cell may run over more than one line"
+  at_line(file, error.line, "{problem}, so look for a stray quotation mark")
 }
 
 fn at_line(file: Str, line: Int, problem: Str) -> BadInput {

@@ -381,11 +381,11 @@ test "the first place that only one row names is refused, and no other is" (
 
 test "trips are the same however the file is cut in batches" (picks: List<u8>, size: u8) {
   var names = Names { kind: "person" }
-  for name in ["Ann", "Bo", "\u{feff}Bo", "Lee,\n\"Cy\""] { names.add(name) }
+  for name in ["Ann", "Bo", "\u{feff}Bo", "Lee, \"Cy\"", "Lee,\n\"Cy\""] { names.add(name) }
   good = [
     "Ann,Bo,1\n",
     "\u{feff}Bo,Ann,2\r\n",
-    "Bo,\"Lee,\n\"\"Cy\"\"\",3\n",
+    "Bo,\"Lee, \"\"Cy\"\"\",3\n",
     "\n",
     "\r\n",
     " , ,\n",
@@ -393,7 +393,7 @@ test "trips are the same however the file is cut in batches" (picks: List<u8>, s
   ]
   bad = [
     "Ann,Bo\n", "Ann,Bo,1,\n", "A\"nn,Bo,1\n", "\"Ann,Bo,1\n", "Ann,Cy,1\n", "Ann,Bo,1\r",
-    "Ann,Bo,4",
+    "Ann,Bo,4", "Bo,\"Lee,\n\"\"Cy\"\"\",3\n",
   ]
   var text: Text =
     each("", "\u{feff}", "\n\n\n", ",\n \n", "\u{feff}\r\n\r\n") + "person,colleague,trips\n"
