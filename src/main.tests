@@ -620,6 +620,72 @@ test "ditto marks give exit code 2, and don't lose a row" with scenarios {
   })
 }
 
+test "an invisible mark doesn't hide a heading" with scenarios {
+  with_example(() => {
+    write_closures()
+    write_staff("", "Bob,Ann,5\n")
+    write_file("office/desks.csv", "desk,features,closed \u{200b}\nA,,\nB,,yes\nC,,\nD,,\n")
+    write_file(
+      "office/people.csv",
+      "person,desk,ne\u{200f}eds,fixed,\u{feff}leaving\nAnn,A,,yes,\nBob,B,,,\nCy,C,,,yes\n",
+    )
+    expect run_command("office --moves 1") == CommandResult {
+      stdout: """
+        New plan
+        Ann  A  fixed
+        Bob  C  was B
+
+        Order of moves
+        1.  Cy   clears C and leaves
+        2.  Bob  moves from B to C
+
+        Walking before  10.0 m
+        Walking after   25.0 m
+        Walking added   15.0 m  for closed desks or access needs
+        People moved         1  of at most 1
+
+        """,
+    }
+
+    write_file(
+      "office/desks.csv",
+      "desk,features,closed,closed\u{200e}\nA,,,\nB,,,yes\nC,,,\nD,,,\n",
+    )
+    expect run_command("office --moves 1") == CommandResult {
+      exit_code: 2,
+      stderr: "seating: desks.csv: two columns are called \"closed\"\n",
+    }
+  })
+}
+
+// What's printed if Bob, who makes 5 trips to Ann, may have C but nothing nearer.
+fn bob_moves_to_c() -> CommandResult {
+  CommandResult {
+    stdout: """
+      New plan
+      Ann  A  fixed
+      Bob  C  was D
+
+      Order of moves
+      1.  Bob  moves from D to C
+
+      Walking before  75.0 m
+      Walking after   25.0 m
+      Walking saved   50.0 m  66.7%
+      People moved         1  of at most 1
+
+      """,
+  }
+}
+
+test "an invisible mark doesn't hide a feature, or make a need" with scenarios {
+  with_example(() => {
+    write_closures("A,,\nB,,\nC,standing\u{200e},\nD,standing,\n")
+    write_staff("Ann,A,\u{200b},yes\nBob,D,\u{61c}standing,\n", "Bob,Ann,5\n")
+    expect run_command("office --moves 1") == bob_moves_to_c()
+  })
+}
+
 test "a reader that goes away ends the tool with 141" with scenarios {
   with_example(() => {
     process = start_command("office --moves 1")
