@@ -99,6 +99,60 @@ test "an office is the same however its files are laid out" (seed: Int) {
   expect office.colleagues(0) == [Colleague { person: 1, trips: 7 }]
 }
 
+// Scatters invisible marks through a heading, or a cell of features or needs.
+fn disguised(edit rng: random.Rng, cell: Str) -> Text {
+  var chars = cell.char_list()
+  while rng.chance(0.6) {
+    mark = ['\u{200b}', '\u{200e}', '\u{200f}', '\u{61c}', '\u{feff}'][rng.below(5)]
+    chars.insert(rng.below(chars.size + 1), mark)
+  }
+
+  text = chars.map(char => "{char}").join("")
+  if text.has(',') or rng.chance(0.2) { "\"{text}\"" } else { text }
+}
+
+// Disguises a file's headings, and one column of its rows. It begins with a blank row.
+fn disguised_file(edit rng: random.Rng, lines: [Str], labels_at: Size) -> Text {
+  var text = disguised(edit rng, "") + "\n"
+  for n, line in lines {
+    var cells = line.split(',').map(cell => Text(cell))
+    for at, edit cell in cells {
+      if n == 0 or at == labels_at { cell = disguised(edit rng, cell) }
+    }
+
+    text.add(cells.join(",") + "\n")
+  }
+
+  text
+}
+
+test "an office is the same however its headings, features and needs are disguised" (seed: Int) {
+  var rng = random.new(seed)
+  desks = ["desk,features, closed ", "A,step-free; quiet;,", ",,", "B,,yes", "C,quiet,"]
+  people = [
+    "person,desk,needs,fixed,leaving", "Ann,B,quiet;step-free,,", ",,,,", "Bo,A,,yes,",
+    "Cy,C,,,yes",
+  ]
+  office = read(
+    disguised_file(edit rng, desks, 1),
+    disguised_file(edit rng, ["from,to,metres"], 0) + "A,B,9\nB,C,1\n",
+    disguised_file(edit rng, people, 2),
+    disguised_file(edit rng, ["person,colleague,trips"], 0) + "Ann,Bo,3\n",
+  )
+
+  expect office.desks == [
+    Desk { name: "A", features: ["step-free", "quiet"] },
+    Desk { name: "B", is_closed: true },
+    Desk { name: "C", features: ["quiet"] },
+  ]
+  expect office.people == [
+    Person { name: "Ann", desk: 1, needs: ["quiet", "step-free"] },
+    Person { name: "Bo", desk: 0, is_fixed: true },
+  ]
+  expect office.leavers == [Leaver { name: "Cy", desk: 2 }]
+  expect office.distances.between(0, 1) == 90 and office.all_trips == [3, 3]
+}
+
 table Note     | written: Str      | runs_on: Bool {
   blank        | ""                | false
   plain        | "sales"           | false
