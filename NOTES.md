@@ -27,6 +27,7 @@ out leavers.
     empty, or by a trade with another newcomer that meets both their needs.
 11. No printed plan has anyone at a closed desk, and no step sends anyone to one.
 12. No plan is printed from a file in which a cell runs over more than one line.
+13. U+200B, U+200E, U+200F, U+061C and U+FEFF in a heading, feature or need never change the report.
 
 ## Other rules
 - Everyone is scored by the same distances, even someone who can't use stairs. Needs only decide
@@ -73,6 +74,7 @@ out leavers.
 - For rule 12, a lone CR within quotes ends a line too, and a quote that's never closed gets the same
   message. It comes after any complaint about an earlier row, and before any about that row's values
   or its number of cells.
+- For rule 13, a mark outside a cell's quotes isn't in the cell, and is refused as a space there is.
 - Every desk has to be reachable from every other, even if it's closed. A route may lead past another
   desk, and a closed one counts toward the longest walk.
 - So that every saving is exact in 32 bits, no walk between desks may be over 100,000 km, and nor may

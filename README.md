@@ -99,6 +99,9 @@ A place that isn't a desk has to be named by at least two rows of walkways.csv, 
 row and `Lift` in another can't lose a route. That refuses a true dead end too, so leave its row out.
 A misspelling that two rows share can go unnoticed.
 
+Headings, features and needs are read as if the invisible marks U+200B, U+200E, U+200F, U+061C and
+U+FEFF weren't there.
+
 The plan leaves the invisible marks U+200E, U+200F and U+061C out of a name, and shows a control
 character as U+FFFD. Two desks, or two people, are refused if their names would be printed as the
 same text, apart from spaces around them, and so is a name that would be printed as nothing.

@@ -234,7 +234,8 @@ fn each_row<n>(file: Str, text: Str, columns: [Str; n], handle: fn([Str; n], Siz
   var rows = rows_of(text)
   headings = read_headings(edit rows) catch e { fail not_csv(file, e) }
   positions = find_columns(file, headings, columns)
-  while next_row(edit rows, headings) catch e { fail not_csv(file, e) } {
+  labels_at = if columns.find_where(has_labels) is some(at) { positions[at] } else { none }
+  while next_row(edit rows, headings, labels_at) catch e { fail not_csv(file, e) } {
     handle(cells_of(rows.row, positions), rows.line) catch e {
       fail at_line(file, rows.line, e.message)
     }
@@ -261,16 +262,17 @@ fn find_quoted_break(bytes: [u8]) -> Size? {
 // refuses a repeated heading even on a column that we don't read.
 fn read_headings(edit rows: csv.Reader) -> List<Text> {
   while rows.next() {
-    if not is_blank(rows.row) { return rows.row }
+    headings = rows.row.map(cell => without_marks(cell))
+    if not headings.all(heading => heading.is_blank()) { return headings }
   }
 
   []
 }
 
 // Goes on to the next row that isn't blank, and returns false if there's none.
-inline fn next_row(edit rows: csv.Reader, headings: [Text]) -> Bool {
+inline fn next_row(edit rows: csv.Reader, headings: [Text], labels_at: Size? = none) -> Bool {
   while rows.next() {
-    if is_blank(rows.row) { continue }
+    if is_blank(rows.row, labels_at) { continue }
     if rows.row.size != headings.size {
       fail csv.ParseError { line: rows.line, kind: :wrong_cell_count }
     }
@@ -281,7 +283,18 @@ inline fn next_row(edit rows: csv.Reader, headings: [Text]) -> Bool {
   false
 }
 
-inline fn is_blank(row: [Text]) -> Bool { row.all(cell => cell.is_blank()) }
+// `labels_at` is the position of the features or the needs, where marks count for nothing.
+inline fn is_blank(row: [Text], labels_at: Size?) -> Bool {
+  for at, cell in row {
+    if not cell.is_blank() and (labels_at != at or not without_marks(cell).is_blank()) {
+      return false
+    }
+  }
+
+  true
+}
+
+fn has_labels(column: Str) -> Bool { column == "features" or column == "needs" }
 
 fn is_optional(column: Str) -> Bool { column == "closed" or column == "leaving" }
 
@@ -374,9 +387,20 @@ fn Names.find(self, name: Str) -> Size {
 // Reads a list such as "Step-free; quiet".
 fn labels(cell: Str) -> List<Text> {
   if cell.is_empty() { return [] }
-  cell.split(';')
+  without_marks(cell)
+    .split(';')
     .map(label => unicode.trim(label).lower_ascii())
     .filter(label => not label.is_empty())
+}
+
+// Copying and pasting can leave these in a heading or a label, where nobody can see them.
+const invisible_marks: [Str; 5] = ["\u{200b}", "\u{200e}", "\u{200f}", "\u{61c}", "\u{feff}"]
+
+fn without_marks(cell: Str) -> Text {
+  var text = Text(cell)
+  if cell.is_ascii() { return text }
+  for mark in invisible_marks { text = text.replace(mark, "") }
+  text
 }
 
 fn yes_or_no(column: Str, cell: Str) -> Bool {
