@@ -1,5 +1,5 @@
 // These tests run the real main on a simulated machine.
-import server/scenarios { CommandResult, run_command, start_command, write_file }
+import server/scenarios { CommandResult, read_file, run_command, start_command, write_file }
 
 const example = embed "../example/"
 const example_output: [u8] = embed "../test/example.out"
@@ -682,6 +682,47 @@ test "an invisible mark doesn't hide a feature, or make a need" with scenarios {
   with_example(() => {
     write_closures("A,,\nB,,\nC,standing\u{200e},\nD,standing,\n")
     write_staff("Ann,A,\u{200b},yes\nBob,D,\u{61c}standing,\n", "Bob,Ann,5\n")
+    expect run_command("office --moves 1") == bob_moves_to_c()
+  })
+}
+
+test "a comma between features moves nobody" with scenarios {
+  with_example(() => {
+    desks = read_file("office/desks.csv") else panic("the example has desks")
+    write_file("office/desks.csv", desks.replace("U2,standing", `U2,"standing, quiet"`))
+    printed = run_command("office --moves 1").stdout
+    expect printed.contains("Gus   U2\n") and printed.contains("Walking saved     878.0 m")
+
+    write_closures("A,,\nB,\"standing, quiet\",\nC,,\nD,standing,\n")
+    write_staff("Ann,A,,yes\nBob,B,standing,\n", "Bob,Ann,5\n")
+    expect run_command("office --moves 1") == CommandResult {
+      stdout: """
+        New plan
+        Ann  A  fixed
+        Bob  B
+
+        Order of moves
+        Nobody moves.
+
+        Walking before  10.0 m
+        Walking after   10.0 m
+        Walking saved    0.0 m
+        People moved         0  of at most 1
+
+        """,
+    }
+  })
+}
+
+test "features and needs may mix commas and semicolons" with scenarios {
+  with_example(() => {
+    write_closures()
+    write_file(
+      "office/desks.csv",
+      "desk,features,notes\nA,,\"by the door, 27\"\" screen\"\nB,quiet,\n"
+        + "C,\"step-free; Standing,quiet,\",\nD,standing; quiet,\n",
+    )
+    write_staff("Ann,A,,yes\nBob,D,\"quiet, standing\",\n", "Bob,Ann,5\n")
     expect run_command("office --moves 1") == bob_moves_to_c()
   })
 }
