@@ -99,9 +99,10 @@ test "an office is the same however its files are laid out" (seed: Int) {
   expect office.colleagues(0) == [Colleague { person: 1, trips: 7 }]
 }
 
-// Scatters invisible marks through a heading, or a cell of features or needs.
+// Scatters invisible marks through a heading, or a cell of features or needs, and turns some of its
+// semicolons into commas.
 fn disguised(edit rng: random.Rng, cell: Str) -> Text {
-  var chars = cell.char_list()
+  var chars = cell.char_list().map(char => if char == ';' and rng.chance(0.5) { ',' } else { char })
   while rng.chance(0.6) {
     mark = ['\u{200b}', '\u{200e}', '\u{200f}', '\u{61c}', '\u{feff}'][rng.below(5)]
     chars.insert(rng.below(chars.size + 1), mark)
