@@ -27,7 +27,8 @@ out leavers.
     empty, or by a trade with another newcomer that meets both their needs.
 11. No printed plan has anyone at a closed desk, and no step sends anyone to one.
 12. No plan is printed from a file in which a cell runs over more than one line.
-13. U+200B, U+200E, U+200F, U+061C and U+FEFF in a heading, feature or need never change the report.
+13. U+200B, U+200E, U+200F, U+061C and U+FEFF in a heading, feature or need never change the report,
+    and nor do commas in place of semicolons between labels.
 
 ## Other rules
 - Everyone is scored by the same distances, even someone who can't use stairs. Needs only decide

@@ -84,9 +84,9 @@ leaves, with no complaint.
 
 | File | Columns | |
 |-|-|-|
-| desks.csv | `desk`, `features`, `closed` | Features are any labels, such as `step-free; quiet`. `closed` is `yes`, `no` or blank. List empty and closed desks too. |
+| desks.csv | `desk`, `features`, `closed` | Features are any labels, with semicolons or commas between them, such as `step-free; quiet` or `"step-free, quiet"`. `closed` is `yes`, `no` or blank. List empty and closed desks too. |
 | walkways.csv | `from`, `to`, `metres` | A two-way link between desks or any other places that you name, with at most one decimal place. A staircase or a lift is a walkway between floors. People take the shortest route. |
-| people.csv | `person`, `desk`, `needs`, `fixed`, `leaving` | Where each person sits now, and the features that their desk must have. `fixed` and `leaving` are `yes`, `no` or blank. A newcomer has no desk, and can't be either. |
+| people.csv | `person`, `desk`, `needs`, `fixed`, `leaving` | Where each person sits now, and the features that their desk must have, written in the same way. `fixed` and `leaving` are `yes`, `no` or blank. A newcomer has no desk, and can't be either. |
 | trips.csv | `person`, `colleague`, `trips` | How many times the person walks to that colleague, say in a week. Rows for the same two people add up. |
 
 Walking is the sum of trips times the distance between the two desks, one way.

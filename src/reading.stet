@@ -384,11 +384,13 @@ fn Names.find(self, name: Str) -> Size {
   @positions.get(name) else fail BadInput { message: "there's no {@kind} called \"{name}\"" }
 }
 
+const label_separators = ascii_set(";,")
+
 // Reads a list such as "Step-free; quiet".
 fn labels(cell: Str) -> List<Text> {
   if cell.is_empty() { return [] }
   without_marks(cell)
-    .split(';')
+    .split_in(label_separators)
     .map(label => unicode.trim(label).lower_ascii())
     .filter(label => not label.is_empty())
 }
