@@ -22,35 +22,62 @@ def teams(rng):
     return trips
 
 
+def teams_with_visits(rng):
+    visits = [(p, q, 1) for p in range(PEOPLE) for q in rng.sample(range(PEOPLE), 4) if p != q]
+    return teams(rng) + visits
+
+
+def help_desks(rng):
+    return [(p, q, rng.randint(1, 5)) for p in range(20, PEOPLE) for q in rng.sample(range(20), 3)]
+
+
 def write(name, *rows):
     with open(f"office/{name}.csv", "w") as file:
         file.write("\n".join(rows) + "\n")
 
 
-def plan(work, limit):
-    """Returns the metres of walking in the plan for two buildings that are 100 m apart."""
+def plan(work, limit, buildings=2, spurs=(10,), in_order=False):
+    """Returns the metres of walking in the plan for a row of buildings that are 100 m apart.
+
+    The desks take turns to be each of `spurs` from their door. If people sit `in_order`, most
+    colleagues are together already, so that the search soon runs out of swaps that save anything.
+    """
     rng = random.Random(1)
     seats = rng.sample(range(DESKS), PEOPLE)
+    if in_order:
+        seats.sort()
     trips = work(rng)
-    door = [desk * 2 // DESKS for desk in range(DESKS)]
+    door = [desk * buildings // DESKS for desk in range(DESKS)]
+    spur = [spurs[desk % len(spurs)] for desk in range(DESKS)]
+    ways = [f"B{b - 1},B{b},100" for b in range(1, buildings)]
+    ways += [f"D{d},B{door[d]},{spur[d]}" for d in range(DESKS)]
+
+    def distance(a, b):
+        return spur[a] + 100 * abs(door[a] - door[b]) + spur[b]
 
     os.makedirs("office", exist_ok=True)
     write("desks", "desk,features", *(f"D{d}," for d in range(DESKS)))
-    write("walkways", "from,to,metres", "B0,B1,100", *(f"D{d},B{door[d]},10" for d in range(DESKS)))
+    write("walkways", "from,to,metres", *ways)
     write("people", "person,desk,needs,fixed", *(f"P{p},D{d},," for p, d in enumerate(seats)))
     write("trips", "person,colleague,trips", *(f"P{p},P{q},{n}" for p, q, n in trips))
 
     started = time.monotonic()
     command = [os.environ["PROGRAM"], "office", "--moves", str(limit)]
     output = subprocess.check_output(command, text=True, timeout=SECONDS)
-    print(f"{work.__name__}, --moves {limit}: {time.monotonic() - started:.2f} s")
+    print(f"{work.__name__} in {buildings}, --moves {limit}: {time.monotonic() - started:.2f} s")
 
     new = [int(desk) for desk in re.findall(r"^P\d+ +D(\d+)", output, re.MULTILINE)]
     assert len(set(new)) == PEOPLE, "everyone has their own desk"
-    metres = sum(n * (20 + 100 * abs(door[new[p]] - door[new[q]])) for p, q, n in trips)
+    metres = sum(n * distance(new[p], new[q]) for p, q, n in trips)
     assert re.search(rf"Walking after +{metres:,}\.0 m", output), "the total is true"
     return metres
 
 
 assert plan(pairs, 2000) == 400_000, "every pair shares a building"
 plan(teams, 1000)
+plan(pairs, PEOPLE, spurs=(1, 2))
+plan(teams_with_visits, 1000, in_order=True)
+for work in (pairs, teams, help_desks):
+    plan(work, 1000, buildings=1, spurs=(5, 10, 15))
+    plan(work, 1000, buildings=5)
+    plan(work, 1000, buildings=40)
