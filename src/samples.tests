@@ -80,6 +80,24 @@ pub fn random_building(
   Office(people, desks, Distances(desk_count, place_count, walkways), [all_visits])
 }
 
+// The same, where every desk is 1 or 2 m from one of three doors, and most are at the first.
+pub fn coarse_building(seed: Int, desk_count: Size) -> Office {
+  var rng = random.new(seed)
+  (people, desks, all_visits) = random_staff(edit rng, desk_count, true, :a_few, false)
+  walkways = List.filled_by(desk_count + 2, from => if from < desk_count {
+    Walkway {
+      from,
+      to: desk_count + max(rng.below(8) - 5, 0),
+      length: Length(10 + 10 * rng.below(2)),
+    }
+  } else {
+    Walkway { from, to: from + 1, length: 500 }
+  })
+
+  same_trips = all_visits.map(row => Visits { ..row, trips: 5 })
+  Office(people, desks, Distances(desk_count, desk_count + 3, walkways), [same_trips])
+}
+
 // Returns a number of places, and walkways that join them all. Most desks are in pods, but some
 // lead to others. The lengths are either so short that ties are common, or up to 10 km.
 pub fn random_walkways(edit rng: random.Rng, desk_count: Size) -> (Size, List<Walkway>) {

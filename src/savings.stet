@@ -62,6 +62,10 @@ type Scorer { scan: Scan = Scan(), peaks: List<Swap> = [], held: List<Held> = []
 const many_desks = 32
 const scorer_count = 8
 
+// On a coarse floor plan, thousands of swaps can save the same. Any of them will do, so no more
+// than this many desks, or this many of one desk's swaps, are compared to break a tie.
+const most_ties = 64
+
 // The swaps that have one `Extra`.
 type Board {
   extra: Extra,
@@ -444,12 +448,13 @@ inline fn Board.first_peak(self, plan: Plan, least: Int) -> Swap? {
 
   highest = @peaks.highest()
   if highest < least or highest == no_saving { return none }
-  var first = no_swap(0), start: Size = 0
-  while @peaks.next_with(highest, start) is some(desk) {
-    invariant first.saving == if start == 0 { no_saving } else { highest }
+  var first = no_swap(0), start: Size = 0, ties: Size = 0
+  while ties < most_ties and @peaks.next_with(highest, start) is some(desk) {
+    invariant (start == 0) == (ties == 0),
+      first.saving == if start == 0 { no_saving } else { highest }
 
     if @beats(plan, @peak(desk), first) { first = @peak(desk) }
-    start = desk + 1
+    (start, ties) = (desk + 1, ties + 1)
   }
 
   first
@@ -629,7 +634,14 @@ simd fn Board.best_swap(
 }
 
 // One desk's best swap so far, and the banned ones that would have beaten it.
-type Contest { board: read Board, plan: read Plan, bans: read Bans, best: Swap, held: List<Held> }
+type Contest {
+  board: read Board,
+  plan: read Plan,
+  bans: read Bans,
+  best: Swap,
+  held: List<Held>,
+  ties: Int = 0,  // How many other swaps have saved as much as `best`.
+}
 
 Contest is Judge {
   spec fn is_for(self, plan: Plan, desk: Size) -> Bool {
@@ -648,17 +660,20 @@ Contest is Judge {
       and @board.extra == earlier.board.extra
       and @best.a == earlier.best.a
       and @best.saving >= earlier.best.saving
+      and @least() >= earlier.least()
       and holds_more(@bans, earlier.held, @held)
   }
 
-  inline fn least(self) -> Int { @best.saving }
+  inline fn least(self) -> Int { @best.saving + Int(@ties >= most_ties) }
 
   inline fn see(edit self, costs: Costs, a: Size, b: Size, gains: i32) {
     proof saving_from_gains(@plan, a, b)
     swap = Swap { a, b, saving: gains - costs.overlap(a, b) }
+    if swap.saving == @best.saving { @ties += 1 }
     if swap.saving != 0
         and @board.beats(@plan, swap, @best)
         and @board.accept(@plan, @bans, swap, edit @held) {
+      if swap.saving > @best.saving { @ties = 0 }
       @best = swap
     }
   }

@@ -2,7 +2,8 @@ import random
 import ./access
 import ./plain
 import ./samples {
-  Intake, corridor, is_legal, people_at, plain_desks, random_building, random_office, visits,
+  Intake, coarse_building, corridor, is_legal, people_at, plain_desks, random_building,
+  random_office, visits,
 }
 import ./walking
 
@@ -94,4 +95,28 @@ test "savings stay exact in an office so large that a swap shifts few of them" {
   var rng = random.new(seed)
   swaps = List.filled_by(12, _ => (Size(rng.below(80)), Size(rng.below(80))))
   expect_plain_answers_through(each(random_office(seed, 80), random_building(seed, 80)), swaps)
+}
+
+test "where there are too many ties to compare, the swap that's found is still one of the best" {
+  set_time_limit(120s)
+  office = coarse_building(each(0..6), 400)
+  var plan = access.first_plan(office, office.people.size), savings = Savings(office, plan)
+  for step in 0..12 {
+    extra = 2 - step % 3
+    var most: Int? = none
+    for a in 0..plan.occupant.size {
+      for b in 0..a {
+        if plan.extra_movers(a, b) != extra or not plan.can_trade(a, b) { continue }
+        saving = walking.saved_by_swap(plan, a, b)
+        if saving != 0 { most = max(saving, most else saving) }
+      }
+    }
+
+    found = savings.best(plan, Bans(), extra, Int.min_value(), 0)
+    expect found?.saving == most
+    swap = found else continue
+    expect walking.saved_by_swap(plan, swap.a, swap.b) == swap.saving
+    expect plan.extra_movers(swap.a, swap.b) == extra and plan.swap(swap.a, swap.b)
+    savings.follow_swap(plan, swap.a, swap.b)
+  }
 }
