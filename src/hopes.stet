@@ -204,12 +204,14 @@ inline fn Hopes.scan_group<J: Judge>(
   (own_block, own_hope) = (seat.hub / lanes, @table.get(desk, block))
   group = @packs.group(standing, block)
   proof group_is_for_plan(@packs, plan, standing, block, group)
-  var own_costs: Tile = [0; lanes], has_costs = false, tops: Tile = [no_hope; lanes]
+  var own_costs: Tile = [0; lanes], apart: Tile = [0; lanes], has_costs = false
+  var tops: Tile = [no_hope; lanes]
   for n, pack in group {
     invariant judge.carries_on(old judge),
       every done in group[..n] { is_pack_judged(judge, plan, desk, done) }
     invariant if has_costs {
       is_cost_tile(plan.office, plan.desk_of, sitter_at(plan, desk), block, own_costs)
+        and are_apart(plan, desk, block, apart)
     }
 
     invariant every k in 0..lanes {
@@ -238,17 +240,19 @@ inline fn Hopes.scan_group<J: Judge>(
     if highest_in(theirs) < needed { continue }
     if not has_costs {
       (own_costs, has_costs) = (costs.tile(seat.person, block), true)
+      apart = costs.office.distances.tile(seat.hub, block)
     }
 
     proof gains_are_exact(plan, desk, seat, standing, block, own_costs, pack)
     own = pack.gains(seat, own_costs)
+    proof level_swaps_save_nothing(plan, desk, seat, standing, block, apart, pack)
     show_pack(
       costs,
       desk,
       seat,
       pack,
       own,
-      @bounds_by_lane(desk, seat, pack, own, theirs),
+      @bounds_by_lane(desk, seat, pack, apart, own, theirs),
       edit judge,
     )
   }
@@ -288,11 +292,13 @@ inline fn Hopes.hopes_in(self, pack: Pack, block: Size, needed: i32) -> Tile {
 }
 
 // Returns a bound on each swap with the pack, given this desk's `own` gains and the pack's hopes.
+// `apart` has the distances from its hub to those of the pack's block.
 inline fn Hopes.bounds_by_lane(
   self,
   desk: Size,
   seat: Seat,
   pack: Pack,
+  apart: Tile,
   own: Tile,
   theirs: Tile,
 ) -> Tile {
@@ -301,6 +307,7 @@ inline fn Hopes.bounds_by_lane(
     is_seat(plan, desk, seat),
     are_own_gains(plan, desk, pack, own)
   proved require are_hopes(@table, pack, block_of(plan, desk), theirs)
+  proved require saves_nothing_if_level(plan, desk, seat, pack, apart)
   claim every k in 0..lanes { is_lane_bound(plan, desk, pack, k, result[k]) } by {
     if k < pack.count and pack.desks[k] != desk { hopes_cover_saving(@table, desk, pack.desks[k]) }
   }
@@ -313,6 +320,7 @@ inline fn Hopes.bounds_by_lane(
     counts = (i32(k) < pack.count)
       & ((seat.trips != 0) | (pack.trips[k] != 0))
       & (pack.desks[k] != u32(desk))
+      & (not is_level(seat, pack, apart, k))
     bounds[k] = if counts {
       own[k] +% theirs[k] -% pack.trips[k] *% detour
     } else {
@@ -321,6 +329,15 @@ inline fn Hopes.bounds_by_lane(
   }
 
   bounds
+}
+
+// Whether the two desks are off the same place, with equal spurs or equally busy occupants. Such a
+// swap makes no difference, and a coarse floor plan has too many of them to score one at a time.
+inline fn is_level(seat: Seat, pack: Pack, apart: Tile, k: Size) -> Bool {
+  proved require k < lanes
+
+  (apart[pack.hubs[k] % lanes] == 0)
+    & ((pack.spurs[k] == seat.spur) | (pack.trips[k] == seat.trips))
 }
 
 inline fn show_pack<J: Judge>(

@@ -36,7 +36,12 @@ fn expect_bounds_to_hold(edit hopes: Hopes, plan: Plan, costs: Costs) {
       hopes.each_rival(edit scan, costs, a, other.standing, edit witness)
       hopes.tighten(edit scan)
       expect witness.seen.all(rival => costs.seats[rival].standing == other.standing)
-      expect witness.seen.count(rival => rival == b) == 1
+
+      // Some swaps within one place are left out, since they make no difference.
+      is_left_out = plan.office.distances.between(a, b) == seat.spur + other.spur
+        and (seat.spur == other.spur or seat.trips == other.trips)
+      expect witness.seen.count(rival => rival == b) == Int(not is_left_out)
+      expect saving == 0 or not is_left_out
     }
   }
 }

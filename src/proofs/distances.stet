@@ -89,6 +89,17 @@ pub proof fn apart_both_ways(distances: Distances, a: Int, b: Int) {
   floor_plan.shortest_to_itself(distances.trunk, distances.places.get(a) else 0)
 }
 
+pub proof fn apart_by_way_of(distances: Distances, from: Int, via: Int, to: Int) {
+  claim distances.apart(from, to) <= distances.apart(from, via) + distances.apart(via, to)
+
+  floor_plan.shortest_by_way_of(
+    distances.trunk,
+    distances.places.get(from) else 0,
+    distances.places.get(via) else 0,
+    distances.places.get(to) else 0,
+  )
+}
+
 spec fn hold_lanes(low: [u16], high: [u16], stride: Int, walks: [Tile]) -> Bool {
   every k in 0..lanes {
     every hub, tile in walks { stored(low, high, stride, k, hub) == tile[k] }

@@ -234,6 +234,46 @@ proof fn own_saving_fits(plan: Plan, from: Size, to: Size) {
       - weighted(plan.office.colleagues_of(p), q => max(-nearer(plan, from, to, q), 0))
 }
 
+// Between two desks that are off the same place, only the spurs count.
+pub proof fn saving_within_place(plan: Plan, a: Size, b: Size) {
+  spec (office, distances) = (plan.office, plan.office.distances)
+
+  require a != b, max(a, b) < plan.occupant.size
+  require distances.apart(distances.hub_at(a), distances.hub_at(b)) == 0
+
+  claim true_saving(office, plan.desk_of, a, b)
+    == (trips_of(office, sitter_at(plan, a)) - trips_of(office, sitter_at(plan, b)))
+      * (distances.spur_at(a) - distances.spur_at(b))
+
+  saving_from_gains(plan, a, b)
+  cost_within_place(
+    office,
+    plan.desk_of,
+    sitter_at(plan, a),
+    distances.hub_at(a),
+    distances.hub_at(b),
+  )
+  cost_within_place(
+    office,
+    plan.desk_of,
+    sitter_at(plan, b),
+    distances.hub_at(a),
+    distances.hub_at(b),
+  )
+}
+
+proof fn cost_within_place(office: Office, desk_of: [Size], person: Int, a: Int, b: Int) {
+  require office.distances.apart(a, b) == 0
+  claim hub_cost(office, desk_of, person, a) == hub_cost(office, desk_of, person, b)
+
+  prove every hub: Int {
+    office.distances.apart(hub, a) == office.distances.apart(hub, b)
+  } by {
+    distances.apart_by_way_of(office.distances, hub, a, b)
+    distances.apart_by_way_of(office.distances, hub, b, a)
+  }
+}
+
 pub proof fn idle_gains_nothing(plan: Plan, from: Int, to: Int) {
   spec person = sitter_at(plan, from)
   claim if trips_of(plan.office, person) == 0 {

@@ -110,6 +110,49 @@ proof fn hopes_cover_saving(table: HopeTable, a: Size, b: Size) {
   costs.idle_gains_nothing(plan, b, a)
 }
 
+spec fn are_apart(plan: Plan, desk: Size, block: Int, apart: Tile) -> Bool {
+  distances = plan.office.distances
+  every k in 0..lanes {
+    apart[k] == distances.apart(distances.hub_at(desk), block * lanes + k)
+  }
+}
+
+spec fn saves_nothing_if_level(
+  plan: Plan,
+  desk: Size,
+  seat: Seat,
+  pack: Pack,
+  apart: Tile,
+) -> Bool {
+  every k in 0..lanes {
+    if k < pack.count and pack.desks[k] != desk and is_level(seat, pack, apart, k) {
+      saving_of(plan, desk, pack.desks[k]) == 0
+    }
+  }
+}
+
+proof fn level_swaps_save_nothing(
+  plan: Plan,
+  desk: Size,
+  seat: Seat,
+  standing: Standing,
+  block: Int,
+  apart: Tile,
+  pack: Pack,
+) {
+  require desk < plan.occupant.size, is_seat(plan, desk, seat)
+  require pack.is_for(plan, standing, block), are_apart(plan, desk, block, apart)
+  claim saves_nothing_if_level(plan, desk, seat, pack, apart)
+
+  prove every k in 0..lanes {
+    if k < pack.count and pack.desks[k] != desk and is_level(seat, pack, apart, k) {
+      saving_of(plan, desk, pack.desks[k]) == 0
+    }
+  } by {
+    costs.saving_within_place(plan, desk, pack.desks[k])
+  }
+}
+
 proof fn unmoved_keep_saving(earlier: Plan, table: HopeTable, a: Size, b: Size) {
   spec plan = table.plan
 
