@@ -56,8 +56,13 @@ pub spec fn Distances.walk(self, a: Int, b: Int) -> Int {
   if a == b { 0 } else { @spur_at(a) + @apart(@hub_at(a), @hub_at(b)) + @spur_at(b) }
 }
 
-// Stands for the length of the longest spur at a hub that only fills up the last block.
+// Stands for the length of the longest spur at a hub that only fills up a block.
 const no_desk: i32 = -1
+
+// The search rules out swaps a block at a time, which is no help if one block has most of the
+// desks. So a place with over half this many gets a block of its own for each this many, or part of
+// that.
+const desks_per_block = 256
 
 pub type RouteError = no_route(from: Size, to: Size) | too_far(from: Size, to: Size)
 
@@ -134,18 +139,19 @@ fn spurs_to_hubs(place_count: Size, spurs_to_places: [Spur], hubs: [Size]) -> Li
 
   if hubs.size % lanes != 0 { panic("the last block is filled up") }
   var hub_at = List<u32?>.filled(place_count, none)
-  for hub, place in reverse hubs {
-    invariant every at, known in hub_at {
-      if known is some(number) { hubs.get(number) == at }
-    }
+  for hub, place in reverse hubs { hub_at[place] = u32(hub) }
 
-    hub_at[place] = u32(hub)
+  var spurs = List<Spur>(), counts = List.filled(place_count, 0)
+  spurs.reserve(spurs_to_places.size)
+  for Spur { hub: place, length } in spurs_to_places {
+    first = hub_at[place] else panic("every hub is in a block")
+    hub = first + counts[place] / desks_per_block * lanes
+    if hubs[hub] != place { panic("a crowded place has enough blocks") }
+    counts[place] += 1
+    spurs.push(Spur { hub: u32(hub), length })
   }
 
-  spurs_to_places.map(spur => Spur {
-    ..spur,
-    hub: hub_at[spur.hub] else panic("every hub is in a block"),
-  })
+  spurs
 }
 
 // Returns each hub's longest spur, and raises `furthest` to the longest walk between its own desks.
@@ -408,8 +414,9 @@ fn count_ways(place_count: Size, walkways: [Walkway]) -> List<Int> {
   counts
 }
 
-// Returns each hub's place, and how far the furthest is from the first desk's. A block is the
-// furthest hub that's left, and the ones nearest to it. The last is filled up with repeats.
+// Returns each hub's place, and how far the furthest is from the first desk's. Crowded places come
+// first. Any other block is the furthest hub that's left, and the ones nearest to it. Blocks are
+// filled up with repeats.
 fn hubs_in_blocks(place_count: Size, walkways: [Walkway], spurs: [Spur]) -> (List<Size>, Int) {
   network = graph.Network.undirected(place_count, walkways.map(way => (Int(way.from), Int(way.to))))
     else panic("every walkway joins two of the places")
@@ -419,6 +426,7 @@ fn hubs_in_blocks(place_count: Size, walkways: [Walkway], spurs: [Spur]) -> (Lis
   from_first = network.shortest_paths([Int(spurs[0].hub)], lengths)
 
   var is_left = List.filled(place_count, false), seeds = List<(Int, Size)>()
+  var desk_counts = List.filled(place_count, 0)
   for desk, spur in spurs {
     cost = from_first.cost(spur.hub) else fail RouteError.no_route(0, desk)
     if desk > 0 and spurs[0].length + cost + spur.length > max_length {
@@ -426,13 +434,21 @@ fn hubs_in_blocks(place_count: Size, walkways: [Walkway], spurs: [Spur]) -> (Lis
     }
 
     if not replace(edit is_left[spur.hub], true) { seeds.push((cost, spur.hub)) }
+    desk_counts[spur.hub] += 1
   }
 
   seeds.sort_by_int(seed => -seed.0)
   var hubs = List<Size>(), search = graph.Search.new(place_count)
   for (_, seed) in seeds {
+    if desk_counts[seed] <= desks_per_block / 2 { continue }
+    hubs.grow_by(desk_counts[seed].ceil_div(desks_per_block) * lanes, seed)
+    is_left[seed] = false
+  }
+
+  hub_count = hubs.size + is_left.count(left => left)
+  for (_, seed) in seeds {
     if not is_left[seed] { continue }
-    end = min(hubs.size + lanes, seeds.size)
+    end = min(hubs.size + lanes, hub_count)
 
     search.start([graph.Step { to: seed, cost: 0 }])
     while hubs.size < end and search.next() is some((place, _)) {

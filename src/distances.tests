@@ -109,3 +109,15 @@ test "the first pair that's out of reach is named" (seed: Int, desks: Place, cou
 
   expect_plain_distances(desks, 6, walkways)
 }
+
+test "a crowded place's desks are shared out among blocks, with the same distances" {
+  count = each(128, 129, 256, 257, 513) + 20
+  var walkways = List.filled_by(count, desk => {
+    way(desk, count + if desk < 20 { desk + 1 } else { 0 }, Length(desk % 7))
+  })
+
+  for pod in 1..=20 { walkways.push(way(count + pod - 1, count + pod, 30)) }
+  expect_plain_distances(count, count + 21, walkways)
+  blocks = Distances(count, count + 21, walkways).spurs.map(spur => spur.hub / lanes)
+  expect blocks.all(block => blocks.count(other => other == block) <= desks_per_block)
+}
