@@ -727,6 +727,53 @@ test "features and needs may mix commas and semicolons" with scenarios {
   })
 }
 
+test "two pairs come together, if there are moves to spare" with scenarios {
+  var desks = "", walkways = "G,U,50\n"
+  for pod in ["G", "U"] {
+    for n in 1..=50 {
+      desks.add("{pod}{n},\n")
+      walkways.add("{pod}{n},{pod},{2 - n % 2}\n")
+    }
+  }
+
+  with_example(() => {
+    write_floor_plan(desks, walkways)
+    write_staff("Ann,G2,,\nBob,G7,,\nCy,U2,,\nDee,U6,,\n", "Bob,Ann,10\nCy,Dee,10\nBob,Dee,5\n")
+
+    // That's the least there is, with everyone at an odd desk of one pod.
+    expect run_command("office --moves 9").stdout.contains("Walking after    50.0 m")
+  })
+}
+
+test "two of a team join the third, though neither would gain by going alone" with scenarios {
+  with_example(() => {
+    write_floor_plan("", "G,U,50.0\nG1,G,1.0\nG2,G,1.0\nG3,G,1.0\nU1,U,1.0\nU2,U,1.0\nU3,U,1.0\n")
+    write_file(
+      "office/desks.csv",
+      "desk,features,closed\nG1,,\nG2,quiet,\nG3,,\nU1,quiet,\nU2,,\nU3,,yes\n",
+    )
+    write_staff("Ann,G1,,yes\nBob,U1,quiet,\nCy,U3,,\n", "Ann,Bob,5\nAnn,Cy,5\nBob,Cy,5\n")
+    expect run_command("office --moves 9") == CommandResult {
+      stdout: """
+        New plan
+        Ann  G1  fixed
+        Bob  G2  was U1
+        Cy   G3  was U3
+
+        Order of moves
+        1.  Bob  moves from U1 to G2
+        2.  Cy   moves from U3 to G3
+
+        Walking before  530.0 m
+        Walking after    30.0 m
+        Walking saved   500.0 m  94.3%
+        People moved          2  of at most 9
+
+        """,
+    }
+  })
+}
+
 test "a reader that goes away ends the tool with 141" with scenarios {
   with_example(() => {
     process = start_command("office --moves 1")
