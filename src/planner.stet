@@ -4,6 +4,7 @@ part proofs/planner
 import ./access
 import ./moves { Group, follows, is_group, is_staff }
 import ./office { Office }
+import ./pairs { strands_no_pair }
 import ./plan { Plan, has_moved, keeps_rules, suits_everyone, movers, swapped }
 import ./search { Patience, no_swap_beats }
 import ./walking { all_walking }
@@ -68,6 +69,7 @@ pub fn new_plan(office: Office, limit: Size, patience: Patience, seed: Int) -> P
   claim if succeeds { identical(result.office, office) and result.limit == limit }
   claim if succeeds { keeps_rules(office, limit, result.desk_of) }
   claim if succeeds { has_no_idle_moves(result) and seats_newcomers_well(result) }
+  claim if succeeds { strands_no_pair(result) }
 
   // If nobody is new and every desk suits its occupant, there's a plan, and it never adds walking.
   claim if not office.has_newcomers() and suits_everyone(office, office.first_desks()) {

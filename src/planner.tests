@@ -4,8 +4,8 @@ import ./floor_plan { Walkway }
 import ./office { Trips, Visits }
 import ./plain
 import ./samples {
-  Intake, all_seatings, corridor, is_legal, people_at, plain_desks, random_office, random_walkways,
-  visits,
+  Intake, all_seatings, corridor, is_legal, paired_building, people_at, plain_desks, random_office,
+  random_walkways, visits,
 }
 
 // Fails if a group could stay put, or someone could swap back, with no more walking.
@@ -55,6 +55,31 @@ fn expect_newcomers_well_seated(office: Office, plan: Plan) {
   }
 }
 
+// Fails if two moves are left, and two colleagues would do better at empty desks.
+fn expect_no_stranded_pair(office: Office, plan: Plan) {
+  if plan.limit - plan.moved < 2 { return }
+  for p in 0..office.people.size {
+    for c in office.colleagues(p) {
+      expect plain.pair_saving(office, plan.desk_of, p, c.person) == 0
+    }
+  }
+}
+
+test "with moves to spare, no two colleagues would do better at empty desks" (
+  seed: Int,
+  size: u8,
+  most_moves: u8,
+  intake: Intake,
+  closes_desks: Bool,
+) {
+  office = paired_building(seed, size % 60, intake, closes_desks)
+  plan = new_plan(office, most_moves % 32, 5, seed)
+  expect is_legal(office, most_moves % 32, plan.desk_of)
+  expect_no_stranded_pair(office, plan)
+  expect_no_idle_moves(office, plan)
+  expect_newcomers_well_seated(office, plan)
+}
+
 test "a new plan keeps the rules, and nobody moves for nothing" (
   seed: Int,
   size: u8,
@@ -73,6 +98,7 @@ test "a new plan keeps the rules, and nobody moves for nothing" (
   expect is_legal(office, limit, plan.desk_of)
   expect_no_idle_moves(office, plan)
   expect_newcomers_well_seated(office, plan)
+  expect_no_stranded_pair(office, plan)
   if meets_needs {
     start = access.first_plan(office, limit)
     expect start.moved == 0

@@ -80,6 +80,17 @@ pub fn random_building(
   Office(people, desks, Distances(desk_count, place_count, walkways), [all_visits])
 }
 
+// The same, with half the people, who mostly work in pairs.
+pub fn paired_building(seed: Int, desk_count: Size, intake: Intake = :nobody, closes_desks: Bool = false) -> Office {
+  var rng = random.new(seed)
+  (people, desks, some_visits) = random_staff(edit rng, desk_count, true, intake, closes_desks)
+  count = people.size / 2
+  var all_visits = some_visits.filter(row => max(row.from, row.to) < count)
+  for p in 1..count by 2 { all_visits.push(visits(p - 1, p, Trips(rng.below(40)))) }
+  (place_count, walkways) = random_walkways(edit rng, desk_count)
+  Office(people[..count], desks, Distances(desk_count, place_count, walkways), [all_visits])
+}
+
 // The same, where every desk is 1 or 2 m from one of three doors, and most are at the first.
 pub fn coarse_building(seed: Int, desk_count: Size) -> Office {
   var rng = random.new(seed)
