@@ -79,7 +79,7 @@ pub inline fn Peaks.next_with(self, highest: i32, start: Size) -> Size? {
   none
 }
 
-inline fn highest_of(savings: [i32]) -> i32 {
+pub inline fn highest_of(savings: [i32]) -> i32 {
   claim is_highest(savings, result)
 
   var highest = no_saving

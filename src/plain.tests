@@ -119,7 +119,8 @@ fn trade(office: Office, desk_of: [Size], occupant: [Int?], a: Size, b: Size) ->
 
 // The most that two people could save by both going to empty desks, or 0 if that's more.
 pub fn pair_saving(office: Office, desk_of: [Size], p: Size, q: Size) -> Int {
-  empty = List.filled_by(office.desks.size, desk => Size(desk)).filter(desk => not desk_of.has(desk))
+  empty =
+    List.filled_by(office.desks.size, desk => Size(desk)).filter(desk => not desk_of.has(desk))
   var rival = copy desk_of, least = pair_walking(office, desk_of, p, q)
   for x in empty.filter(desk => office.may_sit(p, desk)) {
     for y in empty.filter(desk => desk != x and office.may_sit(q, desk)) {
@@ -133,7 +134,8 @@ pub fn pair_saving(office: Office, desk_of: [Size], p: Size, q: Size) -> Int {
 
 fn pair_walking(office: Office, desk_of: [Size], p: Size, q: Size) -> Int {
   shared = office.colleagues(p).filter(c => c.person == q).sum(c => Int(c.trips))
-  walk_from(office, desk_of, p, desk_of[p]) + walk_from(office, desk_of, q, desk_of[q])
+  walk_from(office, desk_of, p, desk_of[p])
+    + walk_from(office, desk_of, q, desk_of[q])
     - shared * office.distances.between(desk_of[p], desk_of[q])
 }
 

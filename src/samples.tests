@@ -81,7 +81,12 @@ pub fn random_building(
 }
 
 // The same, with half the people, who mostly work in pairs.
-pub fn paired_building(seed: Int, desk_count: Size, intake: Intake = :nobody, closes_desks: Bool = false) -> Office {
+pub fn paired_building(
+  seed: Int,
+  desk_count: Size,
+  intake: Intake = :nobody,
+  closes_desks: Bool = false,
+) -> Office {
   var rng = random.new(seed)
   (people, desks, some_visits) = random_staff(edit rng, desk_count, true, intake, closes_desks)
   count = people.size / 2

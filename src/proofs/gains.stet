@@ -209,6 +209,88 @@ proof fn gain_by_rows(plan: Plan, from: Size, to: Size) {
     == weighted(office.colleagues_of(p), other => nearer(plan, from, to, other))
 }
 
+// If p and q go to the empty desks x and y, each one's gain supposes that the other stays. This is
+// what that leaves out, for each trip between them.
+spec fn reunion(plan: Plan, p: Size, q: Size, x: Size, y: Size) -> Int {
+  (office, desk_of) = (plan.office, plan.desk_of[..])
+  reach(office, desk_of, q, x)
+    + reach(office, desk_of, p, y)
+    - office.distances.walk(x, y)
+    - office.distances.apart(hub_of_person(office, desk_of, p), hub_of_person(office, desk_of, q))
+}
+
+spec fn is_pair_move(plan: Plan, p: Size, q: Size, x: Size, y: Size) -> Bool {
+  p != q
+    and x != y
+    and max(p, q) < plan.desk_of.size
+    and max(x, y) < plan.occupant.size
+    and plan.occupant[x] is none
+    and plan.occupant[y] is none
+}
+
+pub proof fn pair_saving_from_gains(plan: Plan, p: Size, q: Size, x: Size, y: Size) {
+  require is_pair_move(plan, p, q, x, y)
+
+  spec (a, b) = (plan.desk_of[p], plan.desk_of[q])
+  spec after = plan.desk_of.with_item_at(p, x).with_item_at(q, y)
+  spec bonus = reunion(plan, p, q, x, y)
+  claim all_walking(plan.office, plan.desk_of) - all_walking(plan.office, after)
+    == exact_gain(plan, a, x)
+      + exact_gain(plan, b, y)
+      + trips_with(plan.office.colleagues_of(p), q) * bonus
+
+  rows = plan.office.visits
+  prove every row in rows {
+    row.trips * gap(plan.office, plan.desk_of, row.from, row.to)
+        - row.trips * gap(plan.office, after, row.from, row.to)
+      == row_gain(plan, a, x, row) + row_gain(plan, b, y, row) + row_bonus(p, q, bonus, row)
+  } by {
+    pair_saving_in_row(plan, p, q, x, y, row)
+  }
+
+  prove all_walking(plan.office, plan.desk_of) - all_walking(plan.office, after)
+    == rows.sum(row => row_gain(plan, a, x, row))
+      + rows.sum(row => row_gain(plan, b, y, row))
+      + rows.sum(row => row_bonus(p, q, bonus, row))
+  gain_by_rows(plan, a, x)
+  gain_by_rows(plan, b, y)
+  bonus_by_rows(plan.office, p, q, bonus)
+}
+
+spec fn row_bonus(p: Int, q: Int, bonus: Int, row: Visits) -> Int {
+  share_of(row, p, other => if other == q { bonus } else { 0 })
+}
+
+proof fn bonus_by_rows(office: Office, p: Size, q: Size, bonus: Int) {
+  require p < office.people.size
+  claim office.visits.sum(row => row_bonus(p, q, bonus, row))
+    == trips_with(office.colleagues_of(p), q) * bonus
+
+  weighted_by_rows(office, p, other => if other == q { bonus } else { 0 })
+  weighted_alone(office.colleagues_of(p), q, bonus)
+}
+
+proof fn pair_saving_in_row(plan: Plan, p: Size, q: Size, x: Size, y: Size, row: Visits) {
+  require is_pair_move(plan, p, q, x, y), max(row.from, row.to) < plan.desk_of.size
+
+  spec (a, b) = (plan.desk_of[p], plan.desk_of[q])
+  spec after = plan.desk_of.with_item_at(p, x).with_item_at(q, y)
+  spec bonus = reunion(plan, p, q, x, y)
+  claim row.trips * gap(plan.office, plan.desk_of, row.from, row.to)
+      - row.trips * gap(plan.office, after, row.from, row.to)
+    == row_gain(plan, a, x, row) + row_gain(plan, b, y, row) + row_bonus(p, q, bonus, row)
+
+  gap_from_table(plan.office, plan.desk_of, row.from, row.to)
+  gap_from_table(plan.office, after, row.from, row.to)
+
+  one = Visits { ..row, trips: 1 }
+  prove gap(plan.office, plan.desk_of, row.from, row.to) - gap(plan.office, after, row.from, row.to)
+    == row_gain(plan, a, x, one) + row_gain(plan, b, y, one) + row_bonus(p, q, bonus, one)
+  prove row_gain(plan, a, x, row) == row.trips * row_gain(plan, a, x, one)
+  prove row_gain(plan, b, y, row) == row.trips * row_gain(plan, b, y, one)
+  prove row_bonus(p, q, bonus, row) == row.trips * row_bonus(p, q, bonus, one)
+}
+
 // Each of the two people gains or loses at most `max_length`.
 pub proof fn saving_fits(plan: Plan, a: Size, b: Size) {
   require a != b, a < plan.occupant.size, b < plan.occupant.size

@@ -156,6 +156,31 @@ pub proof fn hope_covers_gain(table: HopeTable, from: Int, to: Int) {
   prove every c in colleagues { c.trips <= trips }
 }
 
+// A hope still covers a gain if p's trips with one colleague are left out of both.
+pub proof fn hope_covers_gain_without(table: HopeTable, p: Size, q: Size, to: Size) {
+  spec (plan, office) = (table.plan, table.plan.office)
+
+  require p < plan.desk_of.size, to < plan.occupant.size
+
+  spec (colleagues, block) = (office.colleagues_of(p), block_of(plan, to))
+  claim exact_gain(plan, plan.desk_of[p], to) + trips_with(colleagues, q) * slack(table, q, to)
+    <= table.hope(plan.desk_of[p], block)
+
+  cost_by_colleagues(office, plan.desk_of, p, to)
+  weighted_alone(colleagues, q, slack(table, q, to))
+  prove every c in colleagues { slack(table, c.person, to) >= 0 }
+  prove least_cost(office, table.nearest, plan.desk_of, colleagues, block)
+      + colleagues.sum(c => if c.person == q { c.trips * slack(table, q, to) } else { 0 })
+    <= weighted(colleagues, other => reach(office, plan.desk_of, other, to))
+}
+
+// How much further a desk is from person q than a hope supposes.
+spec fn slack(table: HopeTable, q: Int, desk: Int) -> Int {
+  plan = table.plan
+  reach(plan.office, plan.desk_of, q, desk)
+    - table.nearest.walk(hub_of_person(plan.office, plan.desk_of, q), block_of(plan, desk))
+}
+
 spec fn hope_per_trip(nearest: Nearest, move: Move, hub: Int, block: Int) -> Int {
   nearest.walk(move.from, block)
     - nearest.walk(move.to, block)
