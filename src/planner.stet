@@ -80,13 +80,14 @@ pub fn new_plan(office: Office, limit: Size, patience: Patience, seed: Int) -> P
   loop {
     moved = plan.moved
     plan = without_idle_moves(plan)
-    if plan.moved == moved or not office.has_newcomers() {
+    has_moved_pairs = pairs.move_together(office, edit plan)
+    if not has_moved_pairs and (plan.moved == moved or not office.has_newcomers()) {
       proof newcomers_swap_freely(plan)
       return plan
     }
 
-    // Taking a move back can leave a newcomer with a better desk to go to. Each round ends with
-    // less walking, or else with as much and fewer moves.
+    // Taking a move back can leave a newcomer with a better desk to go to, and moving a pair can do
+    // that for anyone. Each round ends with less walking, or else with as much and fewer moves.
     plan = improved(plan, 1, seed)
   }
 }
