@@ -8,6 +8,7 @@ part proofs/pairs
 
 import ./costs { Costs, cost_fits, exact_gain, hub_of_person, reach }
 import ./distances { Spur }
+import ./floor_plan { max_length }
 import ./hope_table { HopeTable }
 import ./office { Colleague, Office, Trips, Visits, trips_with }
 import ./packs { block_of }
@@ -230,9 +231,15 @@ inline fn Finder.bounds(self, plan: Plan, pair: Pair) -> List<i32> {
     invariant bounds.size == n * lanes
     invariant every block, bound in bounds { bound == @most_worth(plan, pair, block) }
 
-    bounds.extend(
-      with_multiple(@hopes.tile(desk, n), pair.trips, @hopes.nearest.tile(their_hub, n))
-    )
+    walks = @hopes.nearest.tile(their_hub, n)
+    prove every k in 0..lanes { 0 <= pair.trips * walks[k] <= max_length } by {
+      mul_monotonic(walks[k], plan.office.distances.longest, pair.trips)
+      mul_monotonic(pair.trips, plan.office.all_trips[pair.p], plan.office.distances.longest)
+    }
+
+    tile = with_multiple(@hopes.tile(desk, n), pair.trips, walks)
+    prove every k in 0..lanes { tile[k] == @most_worth(plan, pair, n * lanes + k) }
+    bounds.extend(tile)
   }
 
   bounds.truncate(plan.office.distances.block_count)

@@ -108,7 +108,7 @@ spec fn are_tried(plan: Plan, p: Size, colleagues: [Colleague]) -> Bool {
 proof fn colleagues_make_pair(plan: Plan, p: Size, n: Size) {
   spec colleagues = plan.office.colleagues_of(p)
 
-  require p < plan.office.people.size, n < colleagues.size
+  require is_free(plan, p), n < colleagues.size and is_free(plan, colleagues[n].person)
 
   claim Pair { p, q: colleagues[n].person, trips: colleagues[n].trips }.is_in(plan)
 
