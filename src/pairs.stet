@@ -6,11 +6,12 @@
 // saves the value of the new desks less that of the old ones.
 part proofs/pairs
 
+import parallel
 import ./costs { Costs, cost_fits, exact_gain, hub_of_person, reach }
 import ./distances { Spur }
 import ./floor_plan { max_length }
 import ./hope_table { HopeTable }
-import ./office { Colleague, Office, Trips, Visits, trips_with }
+import ./office { Colleague, Office, Trips, Visits, trips_both_ways, trips_with }
 import ./packs { block_of }
 import ./peaks { highest_of }
 import ./plan { Plan, is_swap, keeps_rules }
@@ -39,6 +40,9 @@ spec fn is_well_placed(plan: Plan, p: Size, q: Size) -> Bool {
   }
 }
 
+// Few pairs can do better, so this many at a time are first sifted on all cores.
+const batch_size = 256
+
 // Two colleagues, neither of whom is fixed, and the trips between them.
 data Pair { p: Size, q: Size, trips: Trips }
 
@@ -59,11 +63,11 @@ pub fn move_together(office: Office, edit plan: Plan) -> Bool {
   proved require identical(office, plan.office)
   claim is_progress(old plan, plan, result), strands_no_pair(plan)
 
-  if plan.limit - plan.moved < 2 { return false }
-  costs = Costs(office, plan)
+  if not has_two_moves_left(plan) { return false }
+  (pairs, costs) = (pairs_in(office), Costs(office, plan))
   var finder = Finder { hopes: HopeTable(costs), costs, vacancies: Vacancies(office, plan) }
   var has_moved = false
-  while finder.try_everyone(office, edit plan) {
+  while finder.try_each(edit plan, pairs) {
     invariant finder.is_for(plan), is_progress(old plan, plan, has_moved)
 
     has_moved = true
@@ -72,40 +76,81 @@ pub fn move_together(office: Office, edit plan: Plan) -> Bool {
   has_moved
 }
 
-fn Finder.try_everyone(edit self, office: Office, edit plan: Plan) -> Bool {
-  from constants
-  proved require @is_for(plan), identical(office, plan.office)
-  claim @is_for(plan), is_progress(old plan, plan, result), result or strands_no_pair(plan)
+// Lists each pair once.
+fn pairs_in(office: Office) -> List<Pair> {
+  claim are_all_pairs(office, result)
 
-  var has_moved = false
-  for p in 0..office.people.size {
-    invariant @is_for(plan), is_progress(old plan, plan, has_moved)
-    invariant has_moved
-      or every done in 0..p { are_tried(old plan, done, office.colleagues_of(done)) }
+  var pairs = List<Pair>()
+  for p, person in office.people {
+    invariant every pair in pairs { pair.is_in(office) }
+    invariant every done in 0..p { are_listed(office, pairs, done, office.colleagues_of(done)) }
 
+    spec earlier = pairs
     colleagues = office.colleagues(p)
     for n, Colleague { person: q, trips } in colleagues {
-      invariant @is_for(plan), is_progress(old plan, plan, has_moved)
-      invariant has_moved or are_tried(old plan, p, colleagues[..n])
+      invariant earlier.is_prefix_of(pairs), every pair in pairs { pair.is_in(office) }
+      invariant are_listed(office, pairs, p, colleagues[..n])
 
-      if q < p or office.people[p].is_fixed or office.people[q].is_fixed { continue }
-      if plan.limit - plan.moved < 2 { return has_moved }
-      pair = Pair { p, q, trips }
-      proof colleagues_make_pair(plan, p, n)
-      (x, y) = @best_desks(plan, pair) else continue
-      proof saving_from_values(plan, pair, x, y)
-      @move(edit plan, pair, x, y)
-      has_moved = true
+      if q < p or person.is_fixed or office.people[q].is_fixed { continue }
+      proof colleagues_make_pair(office, p, n)
+      pairs.push(Pair { p, q, trips })
     }
   }
 
-  proof if not has_moved { all_are_tried(plan) }
+  pairs
+}
+
+// Goes through the pairs once, and returns whether any moved.
+fn Finder.try_each(edit self, edit plan: Plan, pairs: [Pair]) -> Bool {
+  from constants
+  proved require @is_for(plan), are_all_pairs(plan.office, pairs)
+  claim @is_for(plan), is_progress(old plan, plan, result), result or strands_no_pair(plan)
+
+  var has_moved = false, done: Size = 0
+  while done < pairs.size and has_two_moves_left(plan) {
+    invariant @is_for(plan), is_progress(old plan, plan, has_moved)
+    invariant has_moved or every pair in pairs[..done] { is_well_placed(old plan, pair.p, pair.q) }
+
+    batch = pairs[done..].first_items(batch_size)
+    if @try_batch(edit plan, batch) { has_moved = true }
+    done += batch.size
+  }
+
+  proof if not has_moved and done == pairs.size { all_are_tried(plan, pairs) }
   has_moved
 }
 
+fn Finder.try_batch(edit self, edit plan: Plan, pairs: [Pair]) -> Bool {
+  from constants
+  proved require @is_for(plan), has_two_moves_left(plan)
+  proved require every pair in pairs { pair.is_in(plan.office) }
+  claim @is_for(plan), is_progress(old plan, plan, result)
+  claim result or every pair in pairs { is_well_placed(old plan, pair.p, pair.q) }
+
+  could_save = parallel.filled_by(pairs.size, n => @best_desks(plan, pairs[n]) is not none)
+  prove every n, pair in pairs { could_save[n] or is_well_placed(plan, pair.p, pair.q) }
+  var has_moved = false
+  for n, pair in pairs {
+    invariant @is_for(plan), is_progress(old plan, plan, has_moved)
+    invariant has_moved or every tried in pairs[..n] { is_well_placed(old plan, tried.p, tried.q) }
+
+    if not could_save[n] or not has_two_moves_left(plan) { continue }
+
+    // An earlier pair may have taken their desks.
+    (x, y) = @best_desks(plan, pair) else continue
+    proof saving_from_values(plan, pair, x, y)
+    @move(edit plan, pair, x, y)
+    has_moved = true
+  }
+
+  has_moved
+}
+
+fn has_two_moves_left(plan: Plan) -> Bool { plan.moved + 2 <= plan.limit }
+
 fn Finder.move(edit self, edit plan: Plan, pair: Pair, x: Size, y: Size) {
   from constants
-  proved require @is_for(plan), pair.is_in(plan), is_choice(plan, pair, x, y)
+  proved require @is_for(plan), pair.is_in(plan.office), is_choice(plan, pair, x, y)
   claim @is_for(plan), identical(plan.office, old plan.office), plan.limit == old plan.limit
   claim plan.desk_of == (old plan.desk_of).with_item_at(pair.p, x).with_item_at(pair.q, y)
 
@@ -132,7 +177,7 @@ fn swap(edit plan: Plan, a: Size, b: Size, edit costs: Costs, edit hopes: HopeTa
 
 // Returns the empty desks for p and q that would save most, if any would save walking.
 simd fn Finder.best_desks(self, plan: Plan, pair: Pair) -> (Size, Size)? {
-  proved require @is_for(plan), pair.is_in(plan)
+  proved require @is_for(plan), pair.is_in(plan.office)
   claim if result is some((x, y)) {
     is_choice(plan, pair, x, y) and value_of(plan, pair, x, y) > value_now(plan, pair)
   } else {
@@ -167,7 +212,7 @@ inline fn Finder.try_block(
   edit theirs: [i32],
   edit best: Best,
 ) {
-  proved require @is_for(plan), pair.is_in(plan), best.is_sound(plan, pair)
+  proved require @is_for(plan), pair.is_in(plan.office), best.is_sound(plan, pair)
   proved require @is_bound(plan, pair, block, bound), @are_bounds(plan, pair.flipped(), theirs)
   claim best.is_sound(plan, pair), best.value >= old best.value
   claim @are_bounds(plan, pair.flipped(), theirs), @covers_block(plan, pair, block, best.value)
@@ -221,7 +266,7 @@ inline fn Best.try_offers(edit self, plan: Plan, pair: Pair, own: [Offer], their
 
 // Returns, for each block, the most that a desk there could be worth to p.
 inline fn Finder.bounds(self, plan: Plan, pair: Pair) -> List<i32> {
-  proved require @is_for(plan), pair.is_in(plan)
+  proved require @is_for(plan), pair.is_in(plan.office)
   claim @are_bounds(plan, pair, result)
 
   (desk, their_hub) = (plan.desk_of[pair.p], @costs.hub_of(pair.q))
@@ -249,7 +294,7 @@ inline fn Finder.bounds(self, plan: Plan, pair: Pair) -> List<i32> {
 
 // Returns the desks on a block's shortlist that suit p, and the most that any is worth.
 inline fn Finder.offers(self, plan: Plan, pair: Pair, block: Size) -> (List<Offer>, i32) {
-  proved require @is_for(plan), pair.is_in(plan)
+  proved require @is_for(plan), pair.is_in(plan.office)
   claim are_offers(plan, pair, result.0), @is_bound(plan, pair, block, result.1)
   claim every desk in @vacancies.shortlists[block] {
     not may_take(plan, pair.p, desk) or any offer in result.0 { offer.desk == desk }

@@ -117,7 +117,7 @@ fn gaps_from(office: Office, shortlists: [List<Size>], block: Size) -> List<i32>
   claim result.size == shortlists.size
   claim every other, gap in result { is_gap(office, shortlists[block], shortlists[other], gap) }
 
-  shortlists.map(desks => gap_between(office, shortlists[block], desks))
+  parallel.map(shortlists, desks => gap_between(office, shortlists[block], desks))
 }
 
 inline fn gap_between(office: Office, first: [Size], second: [Size]) -> i32 {

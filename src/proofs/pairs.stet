@@ -13,16 +13,16 @@ pub spec fn is_progress(before: Plan, after: Plan, has_moved: Bool) -> Bool {
     and all_walking(before.office, after.desk_of) < all_walking(before.office, before.desk_of)
 }
 
-spec fn Pair.is_in(self, plan: Plan) -> Bool {
+spec fn Pair.is_in(self, office: Office) -> Bool {
   @p != @q
-    and is_free(plan, @p)
-    and is_free(plan, @q)
-    and @trips == trips_with(plan.office.colleagues_of(@p), @q)
-    and @trips == trips_with(plan.office.colleagues_of(@q), @p)
-    and @trips <= min(plan.office.all_trips[@p], plan.office.all_trips[@q])
+    and is_free(office, @p)
+    and is_free(office, @q)
+    and @trips == trips_with(office.colleagues_of(@p), @q)
+    and @trips == trips_with(office.colleagues_of(@q), @p)
+    and @trips <= min(office.all_trips[@p], office.all_trips[@q])
 }
 
-spec fn is_free(plan: Plan, p: Int) -> Bool { plan.office.people.get(p)?.is_fixed == false }
+spec fn is_free(office: Office, p: Int) -> Bool { office.people.get(p)?.is_fixed == false }
 
 spec fn may_take(plan: Plan, p: Size, desk: Size) -> Bool {
   is_vacancy(plan, desk)
@@ -97,27 +97,32 @@ spec fn Finder.most_worth(self, plan: Plan, pair: Pair, block: Int) -> Int {
     + pair.trips * @hopes.nearest.walk(hub_of_person(plan.office, plan.desk_of, pair.q), block)
 }
 
-spec fn are_tried(plan: Plan, p: Size, colleagues: [Colleague]) -> Bool {
+spec fn are_listed(office: Office, pairs: [Pair], p: Size, colleagues: [Colleague]) -> Bool {
   every c in colleagues {
-    if p < c.person and is_free(plan, p) and is_free(plan, c.person) {
-      is_well_placed(plan, p, c.person)
+    if p < c.person and is_free(office, p) and is_free(office, c.person) {
+      any pair in pairs { pair.p == p and pair.q == c.person }
     }
   }
 }
 
-proof fn colleagues_make_pair(plan: Plan, p: Size, n: Size) {
-  spec colleagues = plan.office.colleagues_of(p)
+spec fn are_all_pairs(office: Office, pairs: [Pair]) -> Bool {
+  (every pair in pairs { pair.is_in(office) })
+    and every p in 0..office.people.size { are_listed(office, pairs, p, office.colleagues_of(p)) }
+}
 
-  require is_free(plan, p), n < colleagues.size and is_free(plan, colleagues[n].person)
+proof fn colleagues_make_pair(office: Office, p: Size, n: Size) {
+  spec colleagues = office.colleagues_of(p)
 
-  claim Pair { p, q: colleagues[n].person, trips: colleagues[n].trips }.is_in(plan)
+  require is_free(office, p), n < colleagues.size and is_free(office, colleagues[n].person)
 
-  costs.trips_seen_from(plan.office, p, colleagues[n].person)
-  office.trips_both_ways(plan.office, p, colleagues[n].person)
+  claim Pair { p, q: colleagues[n].person, trips: colleagues[n].trips }.is_in(office)
+
+  costs.trips_seen_from(office, p, colleagues[n].person)
+  trips_both_ways(office, p, colleagues[n].person)
 }
 
 proof fn saving_from_values(plan: Plan, pair: Pair, x: Size, y: Size) {
-  require pair.is_in(plan), is_choice(plan, pair, x, y)
+  require pair.is_in(plan.office), is_choice(plan, pair, x, y)
 
   spec after = plan.desk_of.with_item_at(pair.p, x).with_item_at(pair.q, y)
   claim all_walking(plan.office, plan.desk_of) - all_walking(plan.office, after)
@@ -127,7 +132,7 @@ proof fn saving_from_values(plan: Plan, pair: Pair, x: Size, y: Size) {
 }
 
 proof fn hopes_bound_worth(finder: Finder, plan: Plan, pair: Pair) {
-  require finder.is_for(plan), pair.is_in(plan)
+  require finder.is_for(plan), pair.is_in(plan.office)
   claim every desk in 0..plan.occupant.size {
     worth_of(plan, pair, desk) <= finder.most_worth(plan, pair, block_of(plan, desk))
   } by {
@@ -202,7 +207,7 @@ proof fn least_gap_covers_block(
 
 // Wherever q goes, there's a desk on a shortlist that does at least as well for p as this one.
 proof fn shortlist_has_as_good(finder: Finder, plan: Plan, pair: Pair, x: Size, y: Size) {
-  require finder.is_for(plan), pair.is_in(plan), is_choice(plan, pair, x, y)
+  require finder.is_for(plan), pair.is_in(plan.office), is_choice(plan, pair, x, y)
 
   spec listed = finder.vacancies.shortlists[block_of(plan, x)]
   claim any desk in listed {
@@ -221,7 +226,7 @@ proof fn shortlist_has_as_good(finder: Finder, plan: Plan, pair: Pair, x: Size, 
 }
 
 proof fn no_choice_is_better(finder: Finder, plan: Plan, pair: Pair, x: Size, y: Size) {
-  require finder.is_for(plan), pair.is_in(plan), is_choice(plan, pair, x, y)
+  require finder.is_for(plan), pair.is_in(plan.office), is_choice(plan, pair, x, y)
   require finder.covers_all(plan, pair)
   claim value_of(plan, pair, x, y) <= value_now(plan, pair)
 
@@ -241,7 +246,7 @@ spec fn Finder.covers_all(self, plan: Plan, pair: Pair) -> Bool {
 }
 
 proof fn shortlists_are_enough(finder: Finder, plan: Plan, pair: Pair) {
-  require finder.is_for(plan), pair.is_in(plan), finder.covers_all(plan, pair)
+  require finder.is_for(plan), pair.is_in(plan.office), finder.covers_all(plan, pair)
   claim is_well_placed(plan, pair.p, pair.q)
 
   prove every x in 0..plan.occupant.size {
@@ -258,8 +263,9 @@ proof fn shortlists_are_enough(finder: Finder, plan: Plan, pair: Pair) {
 }
 
 // A pair is only tried from its first person, and not at all if either is fixed.
-proof fn row_is_tried(plan: Plan, row: Visits) {
-  require every p in 0..plan.desk_of.size { are_tried(plan, p, plan.office.colleagues_of(p)) }
+proof fn row_is_tried(plan: Plan, pairs: [Pair], row: Visits) {
+  require are_all_pairs(plan.office, pairs),
+    every pair in pairs { is_well_placed(plan, pair.p, pair.q) }
   require plan.office.visits.has(row), row.trips > 0
   claim is_well_placed(plan, row.from, row.to)
 
@@ -276,11 +282,12 @@ proof fn row_is_tried(plan: Plan, row: Visits) {
   }
 }
 
-proof fn all_are_tried(plan: Plan) {
-  require every p in 0..plan.desk_of.size { are_tried(plan, p, plan.office.colleagues_of(p)) }
+proof fn all_are_tried(plan: Plan, pairs: [Pair]) {
+  require are_all_pairs(plan.office, pairs),
+    every pair in pairs { is_well_placed(plan, pair.p, pair.q) }
   claim every row in plan.office.visits {
     if row.trips > 0 { is_well_placed(plan, row.from, row.to) }
   } by {
-    row_is_tried(plan, row)
+    row_is_tried(plan, pairs, row)
   }
 }
