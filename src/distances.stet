@@ -60,9 +60,9 @@ pub spec fn Distances.walk(self, a: Int, b: Int) -> Int {
 const no_desk: i32 = -1
 
 // The search rules out swaps a block at a time, which is no help if one block has most of the
-// desks. So a place with over half this many gets a block of its own for each this many, or part of
-// that.
-const desks_per_block = 256
+// desks. So a *crowded* place, with over half this many, gets a block of its own for each this many
+// or part of that. Every block costs time too, so it makes at most 64 of them.
+fn desks_per_block(desk_count: Size) -> Size { max(256, desk_count.ceil_div(32)) }
 
 pub type RouteError = no_route(from: Size, to: Size) | too_far(from: Size, to: Size)
 
@@ -95,7 +95,8 @@ pub fn Distances.new(desk_count: Size, place_count: Size, walkways: [Walkway]) -
     () => Routes(trunk_size, ways),
   )
 
-  spurs = spurs_to_hubs(trunk_size, spurs_to_places, hubs)
+  var spurs = spurs_to_hubs(trunk_size, spurs_to_places, hubs)
+  spread_crowds(edit spurs, hubs)
   var furthest = List.filled(hubs.size, u32(0))
   longest_spurs = find_longest_spurs(spurs, edit furthest)
 
@@ -139,19 +140,41 @@ fn spurs_to_hubs(place_count: Size, spurs_to_places: [Spur], hubs: [Size]) -> Li
 
   if hubs.size % lanes != 0 { panic("the last block is filled up") }
   var hub_at = List<u32?>.filled(place_count, none)
-  for hub, place in reverse hubs { hub_at[place] = u32(hub) }
+  for hub, place in reverse hubs {
+    invariant every at, known in hub_at {
+      if known is some(number) { hubs.get(number) == at }
+    }
 
-  var spurs = List<Spur>(), counts = List.filled(place_count, 0)
-  spurs.reserve(spurs_to_places.size)
-  for Spur { hub: place, length } in spurs_to_places {
-    first = hub_at[place] else panic("every hub is in a block")
-    hub = first + counts[place] / desks_per_block * lanes
-    if hubs[hub] != place { panic("a crowded place has enough blocks") }
-    counts[place] += 1
-    spurs.push(Spur { hub: u32(hub), length })
+    hub_at[place] = u32(hub)
   }
 
-  spurs
+  spurs_to_places.map(spur => Spur {
+    ..spur,
+    hub: hub_at[spur.hub] else panic("every hub is in a block"),
+  })
+}
+
+// Shares out each crowded place's desks among its blocks. Keeping like spurs together makes for
+// tighter bounds.
+fn spread_crowds(edit spurs: [Spur], hubs: [Size]) {
+  proved require every spur in spurs { spur.hub < hubs.size }
+  claim every desk, spur in spurs {
+    was = (old spurs)[desk]
+    spur.hub < hubs.size and hubs[spur.hub] == hubs[was.hub] and spur.length == was.length
+  }
+
+  crowded = List
+    .filled_by(spurs.size, desk => desk)
+    .filter(desk => hubs.get(spurs[desk].hub + lanes) == hubs[spurs[desk].hub])
+    .sorted_by(desk => spurs[desk].length)
+  var counts = List.filled(hubs.size, 0)
+  for desk in crowded {
+    first = spurs[desk].hub
+    hub = first + counts[first] / desks_per_block(spurs.size) * lanes
+    if hubs[hub] != hubs[first] { panic("a crowded place has enough blocks") }
+    counts[first] += 1
+    spurs[desk].hub = u32(hub)
+  }
 }
 
 // Returns each hub's longest spur, and raises `furthest` to the longest walk between its own desks.
@@ -439,9 +462,10 @@ fn hubs_in_blocks(place_count: Size, walkways: [Walkway], spurs: [Spur]) -> (Lis
 
   seeds.sort_by_int(seed => -seed.0)
   var hubs = List<Size>(), search = graph.Search.new(place_count)
+  share = desks_per_block(spurs.size)
   for (_, seed) in seeds {
-    if desk_counts[seed] <= desks_per_block / 2 { continue }
-    hubs.grow_by(desk_counts[seed].ceil_div(desks_per_block) * lanes, seed)
+    if desk_counts[seed] <= share / 2 { continue }
+    hubs.grow_by(desk_counts[seed].ceil_div(share) * lanes, seed)
     is_left[seed] = false
   }
 

@@ -119,5 +119,5 @@ test "a crowded place's desks are shared out among blocks, with the same distanc
   for pod in 1..=20 { walkways.push(way(count + pod - 1, count + pod, 30)) }
   expect_plain_distances(count, count + 21, walkways)
   blocks = Distances(count, count + 21, walkways).spurs.map(spur => spur.hub / lanes)
-  expect blocks.all(block => blocks.count(other => other == block) <= desks_per_block)
+  expect blocks.all(block => blocks.count(other => other == block) <= 256)
 }

@@ -10,6 +10,7 @@ import ./costs {
   hub_cost, hub_of_person, move_shifts_costs, reach, shifts_costs, sitter_at, standing_at,
   swap_moves_sitters, trips_of, trips_seen_from, weighted_fits, works_with,
 }
+import ./distances { apart_by_way_of }
 import ./floor_plan { max_length }
 import ./nearest { Nearest }
 import ./office { Colleague, Office, trips_with, weighted, weighted_alone }
@@ -211,8 +212,12 @@ inline fn shift_hopes(
   proof move_shifts_costs(plan.office, move, to)
   proof others_are_unmoved(plan, nearest, move, to)
 
-  // A move within a hub makes no difference to anyone else's gains.
-  if move.from == move.to { return }
+  // A move within a hub, or between two of a crowded place's, changes nobody else's gains or hopes.
+  if plan.office.distances.between_hubs(move.from, move.to) == 0
+      and nearest.are_alike(move.from, move.to) {
+    return
+  }
+
   colleagues = plan.office.colleagues(move.person)
   for n, Colleague { person, trips } in colleagues {
     invariant (old changed).is_prefix_of(changed), every desk in changed { can_swap(plan, desk) }

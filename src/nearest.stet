@@ -92,6 +92,15 @@ pub inline fn Nearest.tile(self, hub: u32, n: Size) -> Tile {
   @by_hub[hub * @width + n]
 }
 
+// Whether two hubs have the same walks, to every block.
+pub inline fn Nearest.are_alike(self, a: u32, b: u32) -> Bool {
+  claim if result {
+    every block: Int { @walk(a, block) == @walk(b, block) }
+  }
+
+  a == b or @by_hub.chunk(a, @width) == @by_hub.chunk(b, @width)
+}
+
 fn find_shortest_spurs(distances: Distances) -> List<Tile> {
   claim are_shortest(distances, result)
 

@@ -240,8 +240,13 @@ proof fn others_are_unmoved(plan: Plan, nearest: Nearest, move: Move, to: Size) 
   require identical(nearest.distances, plan.office.distances),
     goes_to(plan.office, move, to),
     shifts_costs(plan.office, move)
+
+  spec is_within_place = plan.office.distances.apart(move.from, move.to) == 0 and every block: Int {
+    nearest.walk(move.from, block) == nearest.walk(move.to, block)
+  }
+
   claim every desk in 0..plan.occupant.size {
-    if move.from == move.to
+    if is_within_place
         or not works_with(plan.office.colleagues_of(move.person), sitter_at(plan, desk)) {
       is_unmoved(plan, nearest, move.before, move.after, desk)
     }
@@ -249,6 +254,14 @@ proof fn others_are_unmoved(plan: Plan, nearest: Nearest, move: Move, to: Size) 
     trips_seen_from(plan.office, move.person, sitter_at(plan, desk))
     if sitter_at(plan, desk) >= 0 {
       move_shifts_hopes(plan.office, nearest, move, to, sitter_at(plan, desk), desk)
+      costs.move_shifts_one(plan.office, move, to, sitter_at(plan, desk))
     }
+  }
+
+  prove every hub: Int {
+    if is_within_place { further(plan.office.distances, move, hub) == 0 }
+  } by {
+    apart_by_way_of(plan.office.distances, move.from, move.to, hub)
+    apart_by_way_of(plan.office.distances, move.to, move.from, hub)
   }
 }
