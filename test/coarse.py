@@ -70,12 +70,19 @@ def plan(work, limit, buildings=2, spurs=(10,), in_order=False):
     assert len(set(new)) == PEOPLE, "everyone has their own desk"
     metres = sum(n * distance(new[p], new[q]) for p, q, n in trips)
     assert re.search(rf"Walking after +{metres:,}\.0 m", output), "the total is true"
+
+    # A pair who only work with each other are stranded if two empty desks are nearer than theirs.
+    if work is pairs and sum(a != b for a, b in zip(seats, new)) + 2 <= limit:
+        empty = sorted(set(range(DESKS)) - set(new), key=lambda desk: (door[desk], spur[desk]))
+        nearest = min(map(distance, empty, empty[1:]))
+        assert all(distance(new[p], new[q]) <= nearest for p, q, _ in trips), "no pair is stranded"
     return metres
 
 
 assert plan(pairs, 2000) == 400_000, "every pair shares a building"
 plan(teams, 1000)
 plan(pairs, PEOPLE, spurs=(1, 2))
+plan(pairs, PEOPLE, buildings=2000, spurs=(1, 4, 2, 7, 3, 3, 5))
 plan(teams_with_visits, 1000, in_order=True)
 for work in (pairs, teams, help_desks):
     plan(work, 1000, buildings=1, spurs=(5, 10, 15))
