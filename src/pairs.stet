@@ -3,7 +3,8 @@
 //
 // A desk's *worth* to one of the two is their gain there, with their trips to the other made free.
 // The *value* of two desks is their worths, less those trips times the walk between them. A move
-// saves the value of the new desks less that of the old ones.
+// saves the value of the new desks less that of the old ones. Hopes (hope_table.stet) and gaps
+// (vacancies.stet) give a bound on the value for any two blocks, so few desks are ever tried.
 part proofs/pairs
 
 import parallel
@@ -11,7 +12,7 @@ import ./costs { Costs, cost_fits, exact_gain, hub_of_person, reach }
 import ./distances { Spur }
 import ./floor_plan { max_length }
 import ./hope_table { HopeTable }
-import ./office { Colleague, Office, Trips, Visits, trips_both_ways, trips_with }
+import ./office { Colleague, Office, Trips, Visits, trips_with }
 import ./packs { block_of }
 import ./peaks { highest_of }
 import ./plan { Plan, is_swap, keeps_rules }
@@ -67,11 +68,7 @@ pub fn move_together(office: Office, edit plan: Plan) -> Bool {
   (pairs, costs) = (pairs_in(office), Costs(office, plan))
   var finder = Finder { hopes: HopeTable(costs), costs, vacancies: Vacancies(office, plan) }
   var has_moved = false
-  while finder.try_each(edit plan, pairs) {
-    invariant finder.is_for(plan), is_progress(old plan, plan, has_moved)
-
-    has_moved = true
-  }
+  while finder.try_each(edit plan, pairs) { has_moved = true }
 
   has_moved
 }
@@ -89,7 +86,6 @@ fn pairs_in(office: Office) -> List<Pair> {
     colleagues = office.colleagues(p)
     for n, Colleague { person: q, trips } in colleagues {
       invariant earlier.is_prefix_of(pairs), every pair in pairs { pair.is_in(office) }
-      invariant are_listed(office, pairs, p, colleagues[..n])
 
       if q < p or person.is_fixed or office.people[q].is_fixed { continue }
       proof colleagues_make_pair(office, p, n)
@@ -128,7 +124,6 @@ fn Finder.try_batch(edit self, edit plan: Plan, pairs: [Pair]) -> Bool {
   claim result or every pair in pairs { is_well_placed(old plan, pair.p, pair.q) }
 
   could_save = parallel.filled_by(pairs.size, n => @best_desks(plan, pairs[n]) is not none)
-  prove every n, pair in pairs { could_save[n] or is_well_placed(plan, pair.p, pair.q) }
   var has_moved = false
   for n, pair in pairs {
     invariant @is_for(plan), is_progress(old plan, plan, has_moved)
@@ -201,8 +196,8 @@ simd fn Finder.best_desks(self, plan: Plan, pair: Pair) -> (Size, Size)? {
   best.desks
 }
 
-// Tries p at a block's vacancies, which are worth at most `bound`. It tightens those of q's bounds
-// that it has to look behind.
+// Tries p at a block's vacancies, which are worth at most `bound`. Where it works out q's offers,
+// it also tightens their bound.
 inline fn Finder.try_block(
   self,
   plan: Plan,
@@ -220,11 +215,7 @@ inline fn Finder.try_block(
   // The most that q's desk could add to the value.
   gaps = @vacancies.gaps[block][..theirs.size]
   var rest = Int.min_value()
-  for other, gap in gaps {
-    invariant every done in 0..other { theirs[done] - pair.trips * gaps[done] <= rest }
-
-    rest = max(rest, theirs[other] - Int(pair.trips) * gap)
-  }
+  for other, gap in gaps { rest = max(rest, theirs[other] - Int(pair.trips) * gap) }
 
   proof gaps_cover_block(self, plan, pair, block, bound, theirs, rest)
   if bound + rest <= best.value { return }
@@ -233,9 +224,9 @@ inline fn Finder.try_block(
   if most + rest <= best.value { return }
 
   for other, gap in gaps {
-    invariant best.is_sound(plan, pair), best.value >= old best.value
-    invariant @are_bounds(plan, pair.flipped(), theirs)
+    // Each of q's blocks is either ruled out by its gap, or tried desk by desk.
     invariant every done in 0..other { @covers(plan, pair, block, done, best.value) }
+    invariant best.is_sound(plan, pair), best.value >= old best.value
 
     proof gap_covers(self, plan, pair, block, other, most, theirs[other])
     if Int(most) + theirs[other] - Int(pair.trips) * gap <= best.value { continue }

@@ -118,7 +118,6 @@ proof fn colleagues_make_pair(office: Office, p: Size, n: Size) {
   claim Pair { p, q: colleagues[n].person, trips: colleagues[n].trips }.is_in(office)
 
   costs.trips_seen_from(office, p, colleagues[n].person)
-  trips_both_ways(office, p, colleagues[n].person)
 }
 
 proof fn saving_from_values(plan: Plan, pair: Pair, x: Size, y: Size) {
@@ -194,15 +193,6 @@ proof fn least_gap_covers_block(
 
   spec most = own + theirs - pair.trips * finder.vacancies.least_gaps[block]
   claim finder.covers_block(plan, pair, block, most)
-
-  prove every other in 0..count { finder.covers(plan, pair, block, other, most) } by {
-    gap_covers(finder, plan, pair, block, other, own, theirs)
-    mul_monotonic(
-      finder.vacancies.least_gaps[block],
-      finder.vacancies.gaps[block][other],
-      pair.trips,
-    )
-  }
 }
 
 // Wherever q goes, there's a desk on a shortlist that does at least as well for p as this one.
