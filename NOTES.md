@@ -1,9 +1,7 @@
 # Notes
 
 ## Open questions
-- **Should a fixed person be moved if their desk is closed?** Whoever sits at a closed desk is to get
-  an open one, but fixed people stay put (rule 3). Here rule 3 holds, and so does rule 11: no plan is
-  printed, and the message names the person and the desk. Clearing their `fixed` lets them move.
+None.
 
 ## Rules that must always hold
 *Staff* are people who are neither new nor leaving. In rules 1 to 4, "everyone" and "people" leave
@@ -29,6 +27,9 @@ out leavers.
 12. No plan is printed from a file in which a cell runs over more than one line.
 13. U+200B, U+200E, U+200F, U+061C and U+FEFF in a heading, feature or need never change the report,
     and nor do commas in place of semicolons between labels.
+14. If a plan leaves two or more moves unused, no two colleagues could lower the walking in all by
+    both going to suitable open desks that it leaves empty. Colleagues have at least one trip between
+    them, and may be newcomers. Rule 3 still binds them.
 
 ## Other rules
 - Everyone is scored by the same distances, even someone who can't use stairs. Needs only decide
@@ -59,10 +60,11 @@ out leavers.
     if nobody else moved, apart from whoever it turns out. That's poor when several colleagues move at
     once, and in an office of thousands the prices are rounded too coarsely to tell close choices
     apart. Newcomers are priced as if they sat at the empty desks where they're first put.
-  - A move that changes no walking is never tried, even if it would free a desk for someone whose
-    needs rule out a plain swap.
-  - Unless there's a newcomer, the search isn't run again after idle moves are taken back, so now and
-    then one more swap would save a little.
+  - Beyond rule 14, a move that changes no walking is never tried, even if it would free a desk for
+    someone whose needs rule out a plain swap.
+  - With fewer than two moves unused, no pair is tried, even if they're new or have already moved.
+  - Unless there's a newcomer or a pair then moves, the search isn't run again after idle moves are
+    taken back, so now and then one more swap would save a little.
 - The same files, options and seed always give the same plan.
 - A link to a file outside the office's folder is refused.
 - Names of people, desks and places match exactly, apart from spaces of any kind around them.

@@ -27,6 +27,10 @@ find nothing better. Raise `--patience` to look for longer, or change `--seed` t
 If access needs and closed desks use up the whole limit, it can't choose other people to move, so one
 move more may give a much better plan.
 
+**A higher limit can also give a worse plan,** since the search takes another path. If it does, raise
+`--patience` or try a few values of `--seed`. Or just use the plan from the lower limit, which keeps
+within the higher one too.
+
 It exits with 1 if there are too few open desks, a fixed person's desk is closed, or it can't meet the
 access needs and clear the closed desks within the limit. It exits with 2 for a wrong option or file,
 and 3 if the output couldn't be written.
@@ -97,7 +101,7 @@ message gives the line where the cell begins.
 
 A place that isn't a desk has to be named by at least two rows of walkways.csv, so that `lift` in one
 row and `Lift` in another can't lose a route. That refuses a true dead end too, so leave its row out.
-A misspelling that two rows share can go unnoticed.
+A misspelling that two rows share can go unnoticed, as it does if its walkway is listed both ways.
 
 Headings, features and needs are read as if the invisible marks U+200B, U+200E, U+200F, U+061C and
 U+FEFF weren't there.
@@ -115,19 +119,23 @@ anyone whose desk is closed or doesn't meet their needs is reseated, with the fe
 SIMD matrix product of trips and distances then gives the saving for every possible swap, including moves
 to empty desks, and each desk keeps its best. A tabu search takes good swaps and avoids undoing
 recent ones. After each, a coarser product bounds the savings that have changed, and any that could
-now be the best are worked out again. Last, it takes back moves that gain nothing. If there
-are newcomers, it goes on swapping and taking back until neither helps.
+now be the best are worked out again. Next, it takes back moves that gain nothing. While two
+or more moves are left, it sends any two colleagues who would save walking to the best two empty desks.
+If it moved such a pair, or there are newcomers, it goes round again until nothing helps.
 
 | On four cores | Moves | Time | Memory |
 |-|-|-|-|
 | 5,000 desks in pods on 20 floors, from test/tower.py | 500 | 0.06 s | 11 MB |
 | The same, with 250 newcomers and 250 leavers | 500 | 0.1 s | 15 MB |
 | The same tower, with 250 scattered desks closed | 500 | 0.09 s | 15 MB |
+| The same tower, with moves to spare | 5,000 | 0.5 s | 14 MB |
 | 2,000 desks in such a tower, where everyone is new | 0 | 0.15 s | 6 MB |
 | 2,000 desks, from test/large.py | 200 | 0.07 s | 9 MB |
 | The same, where everyone is new | 0 | 0.7 s | 22 MB |
 | 10,000 desks, from test/large.py | 1,000 | 0.8 s | 42 MB |
 | The same, with 500 scattered desks closed | 1,000 | 2.2 s | 61 MB |
+| 10,000 desks in two buildings, with people in pairs, from test/coarse.py | 2,000 | 0.6 s | 10 MB |
+| The same, with teams of 4 to 14 | 1,000 | 0.2 s | 11 MB |
 | 5,000 desks, none of them in a pod | 500 | 0.3 s | 74 MB |
 | 1,000 desks, where everyone works with everyone | 100 | 2 s | 25 MB |
 
@@ -136,7 +144,8 @@ counting any other desk as a pod of its own. It's much slower if many people hav
 desks take about 14 s if everyone is kept to a zone, and a minute if half the staff need half the
 desks and anyone may move. Where everyone is new, 10,000 desks take 6 s and up to 400 MB, 5,000 take
 about 40 s if everyone is kept to a zone away from their team, and 1,000 take 20 s if everyone works
-with everyone.
+with everyone. With moves to spare, trying the pairs adds up to about 2 s for 10,000 desks, and 10 s
+for 40,000.
 
 src/main.counts guides the optimizer. After changing the search, take it again with
 `stet build --profile`, on a tower and a few other offices.
@@ -153,7 +162,7 @@ NOTES.md, and the lemmas are in src/proofs/.
 | Rules 1 to 4. Everyone who isn't leaving has a desk of their own that meets their needs, fixed people stay put, and no more people move than the limit allows. The checks that see to this refuse no plan or swap that keeps these rules and rule 11. | `Plan` |
 | The distance between two desks is the length of the shortest route along the walkways. | `Distances` |
 | The plain recalculation is all the walking before less all the walking after, counting each row of trips once, along its shortest route. | walking.stet |
-| Rule 5. The saving predicted for each swap that the search picks is exactly that difference, and so is their sum for its plan. | `Savings.best`, `improve` |
+| Rule 5. The saving predicted for each swap that the search picks is exactly that difference, and so is their sum for its plan, and the saving by which a pair's desks are chosen. | `Savings.best`, `improve`, pairs.stet |
 | In any office that's accepted, no distance, saving or bound that's used is wrong through wrapping in 32 bits. | `cost_fits`, and the vector code |
 | The search's shortcuts never hide a better swap. Of the allowed swaps that would leave the same number of people moved, none saves more than the one that it picks. That leaves out swaps that are banned for undoing a recent one, and those that change no walking and send nobody back. | `Savings.best` |
 | No one allowed swap would improve the plan that the search ends with. That isn't proved of the printed plan, since moves that gain nothing are taken back afterward. And several swaps together may still save much more. | `improve` |
@@ -163,18 +172,21 @@ NOTES.md, and the lemmas are in src/proofs/.
 | Rule 9. No plan is printed if two desks, or two people, leavers included, have names that print as the same text, or if any name prints as nothing. Working out how a name will print is only tested. | `main`, `Names` |
 | Rule 10. No newcomer could lower the walking in all by taking a suitable open desk that's left empty, or by a trade with another newcomer that meets both their needs. | `new_plan` |
 | Rule 11. No printed plan has anyone at a closed desk, and no step sends anyone to one. | `Plan`, `main`, `Report` |
+| Rule 14. If the plan leaves two or more moves unused, no two colleagues could lower the walking in all by both going to suitable open desks that it leaves empty, unless one of them is fixed. Three or more might, and so might two who took other people's desks. | `new_plan` |
 | The printed desks, order of moves, walking totals and number moved are all true of one plan, made for the limit that was asked for. | `main`, `Report` |
 
 **Checked on every run.** If one of these fails, the program stops without printing a plan.
-- The desks chosen to meet needs or clear closed desks, and each swap that's taken, keep rules 1 to 4
-  and 11.
-- The grouping of pods in blocks leaves none out, and no distance is stored in too few bits.
-- Each swap that's taken, and their sum, equals the plain recalculation, though that's also proved.
+- The desks chosen to meet needs or clear closed desks, each swap that's taken and each pair's move
+  keep rules 1 to 4 and 11.
+- The grouping of pods in blocks leaves none out and keeps each desk at its own, and no distance is
+  stored in too few bits.
+- Each swap that the search takes, and their sum, equals the plain recalculation, though that's also proved.
 
 **Only tested.**
-- Reading the files, apart from rules 8 and 9. That includes taking each cell from the right column,
-  telling which desks are closed and who is new or leaving, dropping the leavers' trips, and refusing
-  nothing without cause.
+- Reading the files, apart from rules 8 and 9. That includes rules 12 and 13, on cells of several
+  lines, invisible marks and commas. It also includes taking each cell from the right column, telling
+  which desks are closed and who is new or leaving, dropping the leavers' trips, and refusing nothing
+  without cause.
 - That a run ends, and doesn't stop at one of those checks or an overflow.
 - That needs are met and closed desks cleared whenever they can be, and with the fewest moves. That
   takes in all of assignment.stet, and its 64-bit wrapping sums.
@@ -182,11 +194,12 @@ NOTES.md, and the lemmas are in src/proofs/.
 - How good the plan is: where newcomers are first put, who makes way for a need or a closed desk, how
   a saving is weighed against the moves that it takes, how ties are broken, and which swaps are
   banned. The tests compare the plans with those of a plain search that scores every swap at every
-  step, and in small offices with every seating.
+  step, and in small offices with every seating. Where over 64 swaps tie, the two searches may take
+  different ones.
 - Laying the cells out in columns, the percentage saved, the note beside added walking, and the error
   messages.
 
 src/report.tests checks the whole output for generated offices against a separate calculation, up to
 the 32-bit limit, with and without newcomers, leavers and closed desks. test/large.py does that for
 2,000 desks, test/turnover.sh for large offices where people join and leave, and test/closed.sh for
-ones with closed desks.
+ones with closed desks. test/coarse.py limits the time for large offices with coarse floor plans.
