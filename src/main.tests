@@ -4,31 +4,36 @@ import server/scenarios { CommandResult, read_file, run_command, start_command, 
 const example = embed "../example/"
 const example_output: [u8] = embed "../test/example.out"
 
-// Runs a test's commands on a machine that has the example in the folder `office`.
+// Runs a test's commands on a machine that has no files.
+fn with_machine(scene: fn()) { scenarios.run(main, autostart: false, scene) }
+
+// The same, with the example in the folder `office`.
 fn with_example(scene: fn()) {
-  scenarios.run(main, autostart: false, files: [("office/desks.csv", "")], () => {
+  with_machine(() => {
     for (name, bytes) in example { write_file("office/{name}", bytes) }
     scene()
   })
 }
 
-// Replaces the example's people and trips, and leaves its floor plan.
-fn write_staff(people: Str, trips: Str = "") {
-  write_file("office/people.csv", "person,desk,needs,fixed\n{people}")
-  write_file("office/trips.csv", "person,colleague,trips\n{trips}")
+fn write_desks(rows: Str, headings: Str = "desk,features") {
+  write_file("office/desks.csv", "{headings}\n{rows}")
 }
 
-// The same, with a `leaving` column.
-fn write_with_leavers(people: Str, trips: Str = "") {
-  write_staff("", trips)
-  write_file("office/people.csv", "person,desk,needs,fixed,leaving\n{people}")
+fn write_walkways(rows: Str) { write_file("office/walkways.csv", "from,to,metres\n{rows}") }
+
+fn write_people(rows: Str, headings: Str = "person,desk,needs,fixed") {
+  write_file("office/people.csv", "{headings}\n{rows}")
 }
 
-// Replaces the example's desks and walkways.
-fn write_floor_plan(desks: Str, walkways: Str) {
-  write_file("office/desks.csv", "desk,features\n{desks}")
-  write_file("office/walkways.csv", "from,to,metres\n{walkways}")
+fn write_trips(rows: Str, headings: Str = "person,colleague,trips") {
+  write_file("office/trips.csv", "{headings}\n{rows}")
 }
+
+const with_closed = "desk,features,closed"
+const with_leaving = "person,desk,needs,fixed,leaving"
+
+// The walkways of a corridor with desks A to D along it.
+const corridor = "A,B,2.0\nB,C,3.0\nC,D,10.0\n"
 
 test "prints the example's new plan" with scenarios {
   with_example(() => {
@@ -53,7 +58,8 @@ test "with no moves allowed, nothing changes" with scenarios {
 
 test "a need is met even if that adds walking" with scenarios {
   with_example(() => {
-    write_staff("Ada,G1,,yes\nBen,G2,quiet;standing,\n", "Ada,Ben,2\n")
+    write_people("Ada,G1,,yes\nBen,G2,quiet;standing,\n")
+    write_trips("Ada,Ben,2\n")
     expect run_command("office --moves 1").stdout == """
       New plan
       Ada  G1  fixed
@@ -72,12 +78,11 @@ test "a need is met even if that adds walking" with scenarios {
 }
 
 test "someone who has to move doesn't turn out the colleague that they work with" with scenarios {
-  with_example(() => {
-    write_floor_plan(
-      "U1,\nG1,step-free\nG2,step-free\n",
-      "G1,hall,1.5\nG2,hall,1.5\nU1,hall,33.5\n",
-    )
-    write_staff("Ada,U1,step-free,\nBen,G1,,\nCleo,G2,,\n", "Ada,Ben,10\n")
+  with_machine(() => {
+    write_desks("U1,\nG1,step-free\nG2,step-free\n")
+    write_walkways("G1,hall,1.5\nG2,hall,1.5\nU1,hall,33.5\n")
+    write_people("Ada,U1,step-free,\nBen,G1,,\nCleo,G2,,\n")
+    write_trips("Ada,Ben,10\n")
     expect run_command("office --moves 2").stdout.starts_with("""
       New plan
       Ada   G2  was U1
@@ -100,19 +105,19 @@ test "needs that can't be met give exit code 1, and no plan" with scenarios {
     ("Ada,U1,quiet,\nBen,U2,quiet,", "meeting everyone's access needs takes --moves 2 or more"),
   )
   with_example(() => {
-    write_staff(people)
+    write_people(people)
+    write_trips("")
     expect run_command("office --moves 1")
       == CommandResult { exit_code: 1, stderr: "seating: {problem}\n" }
   })
 }
 
 test "a leaver's desk is free, and their needs and trips count for nothing" with scenarios {
-  with_example(() => {
-    write_floor_plan("A,\nB,\nC,\n", "A,B,2.0\nB,C,18.0\n")
-    write_with_leavers(
-      "Ann,A,,yes,\nBob,C,,,\nLeonie,B,quiet,yes,yes\n",
-      "Bob,Ann,10\nLeonie,Ann,50\nBob,Leonie,7\n",
-    )
+  with_machine(() => {
+    write_desks("A,\nB,\nC,\n")
+    write_walkways("A,B,2.0\nB,C,18.0\n")
+    write_people("Ann,A,,yes,\nBob,C,,,\nLeonie,B,quiet,yes,yes\n", with_leaving)
+    write_trips("Bob,Ann,10\nLeonie,Ann,50\nBob,Leonie,7\n")
     expect run_command("office --moves 1") == CommandResult {
       stdout: """
         New plan
@@ -135,7 +140,8 @@ test "a leaver's desk is free, and their needs and trips count for nothing" with
 
 test "everyone may leave, and that's a step each but no move" with scenarios {
   with_example(() => {
-    write_with_leavers("Ben,U1,,,yes\nAda,G1,,,yes\n", "Ada,Ben,2\n")
+    write_people("Ben,U1,,,yes\nAda,G1,,,yes\n", with_leaving)
+    write_trips("Ada,Ben,2\n")
     expect run_command("office --moves 0").stdout == """
       New plan
 
@@ -153,9 +159,11 @@ test "everyone may leave, and that's a step each but no move" with scenarios {
 }
 
 test "a `leaving` that isn't yes, no or blank gives exit code 2" with scenarios {
-  with_example(() => {
-    write_floor_plan("A,\nB,\n", "A,B,10.0\n")
-    write_with_leavers("Ann,A,,,No\nBob,B,,,soon\n")
+  with_machine(() => {
+    write_desks("A,\nB,\n")
+    write_walkways("A,B,10.0\n")
+    write_people("Ann,A,,,No\nBob,B,,,soon\n", with_leaving)
+    write_trips("")
     expect run_command("office --moves 0") == CommandResult {
       exit_code: 2,
       stderr: "seating: people.csv: line 3: leaving must be yes, no or blank\n",
@@ -164,12 +172,11 @@ test "a `leaving` that isn't yes, no or blank gives exit code 2" with scenarios 
 }
 
 test "newcomers get good desks even if nobody may move" with scenarios {
-  with_example(() => {
-    write_floor_plan("A,\nB,\nC,\nD,quiet\nE,\n", "A,B,2.0\nB,C,3.0\nC,D,10.0\nD,E,20.0\n")
-    write_staff(
-      "Nia,,quiet,\nAnn,A,,\nOli,,,\nBob,E,,\n",
-      "Ann,Bob,2\nNia,Ann,10\nOli,Ann,1\nOli,Nia,4\n",
-    )
+  with_machine(() => {
+    write_desks("A,\nB,\nC,\nD,quiet\nE,\n")
+    write_walkways("A,B,2.0\nB,C,3.0\nC,D,10.0\nD,E,20.0\n")
+    write_people("Nia,,quiet,\nAnn,A,,\nOli,,,\nBob,E,,\n")
+    write_trips("Ann,Bob,2\nNia,Ann,10\nOli,Ann,1\nOli,Nia,4\n")
     expect run_command("office --moves 0") == CommandResult {
       stdout: """
         New plan
@@ -195,9 +202,11 @@ test "newcomers get good desks even if nobody may move" with scenarios {
 }
 
 test "staff make way if a newcomer saves more than they lose" with scenarios {
-  with_example(() => {
-    write_floor_plan("A,\nB,\nC,\n", "A,B,2.0\nB,C,18.0\n")
-    write_staff("Ann,A,,yes\nBob,B,,\nNia,,,\n", "Bob,Ann,1\nNia,Ann,10\n")
+  with_machine(() => {
+    write_desks("A,\nB,\nC,\n")
+    write_walkways("A,B,2.0\nB,C,18.0\n")
+    write_people("Ann,A,,yes\nBob,B,,\nNia,,,\n")
+    write_trips("Bob,Ann,1\nNia,Ann,10\n")
     expect run_command("office --moves 1") == CommandResult {
       stdout: """
         New plan
@@ -222,12 +231,11 @@ test "staff make way if a newcomer saves more than they lose" with scenarios {
 }
 
 test "making way for a newcomer's need is a move, and the only one" with scenarios {
-  with_example(() => {
-    write_floor_plan("A,\nB,step-free\nC,\n", "A,B,10.0\nB,C,10.0\n")
-    write_with_leavers(
-      "Nia,,step-free,,\nAnn,A,,,\nBob,B,,,\nLeo,C,,,yes\n",
-      "Ann,Bob,3\nNia,Bob,2\nNia,Leo,9\n",
-    )
+  with_machine(() => {
+    write_desks("A,\nB,step-free\nC,\n")
+    write_walkways("A,B,10.0\nB,C,10.0\n")
+    write_people("Nia,,step-free,,\nAnn,A,,,\nBob,B,,,\nLeo,C,,,yes\n", with_leaving)
+    write_trips("Ann,Bob,3\nNia,Bob,2\nNia,Leo,9\n")
     expect run_command("office --moves 1") == CommandResult {
       stdout: """
         New plan
@@ -259,57 +267,65 @@ test "making way for a newcomer's need is a move, and the only one" with scenari
 
 test "more people than desks gives exit code 1, whatever their needs" with scenarios {
   needs = each("", "hoist")
-  with_example(() => {
-    write_floor_plan("A,\nB,\n", "A,B,10.0\n")
+  with_machine(() => {
+    write_desks("A,\nB,\n")
+    write_walkways("A,B,10.0\n")
     too_many = CommandResult {
       exit_code: 1,
       stderr: "seating: there are more people (3) than desks (2)\n",
     }
 
-    write_staff("Ann,A,{needs},\nNia,,,\nOli,,,\n")
+    write_people("Ann,A,{needs},\nNia,,,\nOli,,,\n")
+    write_trips("")
     expect run_command("office --moves 5") == too_many
 
-    write_with_leavers("Ann,A,{needs},,\nLeo,B,,,yes\nNia,,,,\nOli,,,,\n")
+    write_people("Ann,A,{needs},,\nLeo,B,,,yes\nNia,,,,\nOli,,,,\n", with_leaving)
     expect run_command("office --moves 5") == too_many
 
-    write_with_leavers("Ann,A,,,yes\nLeo,B,,,yes\nNia,,,,\nOli,,,,\n")
+    write_people("Ann,A,,,yes\nLeo,B,,,yes\nNia,,,,\nOli,,,,\n", with_leaving)
     expect run_command("office --moves 0").exit_code == 0
   })
 }
 
-// Puts desks A to D in a row, with a `closed` column.
-fn write_closures(desks: Str = "A,,\nB,,yes\nC,,\nD,,\n") {
-  write_floor_plan("", "A,B,2.0\nB,C,3.0\nC,D,10.0\n")
-  write_file("office/desks.csv", "desk,features,closed\n{desks}")
+// What's printed if Bob, who makes 5 trips to Ann, may have C but nothing nearer.
+fn bob_moves_to_c() -> CommandResult {
+  CommandResult {
+    stdout: """
+      New plan
+      Ann  A  fixed
+      Bob  C  was D
+
+      Order of moves
+      1.  Bob  moves from D to C
+
+      Walking before  75.0 m
+      Walking after   25.0 m
+      Walking saved   50.0 m  66.7%
+      People moved         1  of at most 1
+
+      """,
+  }
+}
+
+fn write_corridor_with_b_closed() {
+  write_desks("A,,\nB,,yes\nC,,\nD,,\n", with_closed)
+  write_walkways(corridor)
 }
 
 test "a closed desk is given to nobody, though routes lead past it" with scenarios {
-  with_example(() => {
-    write_closures()
-    write_staff("Ann,A,,yes\nBob,D,,\n", "Bob,Ann,5\n")
-    expect run_command("office --moves 1") == CommandResult {
-      stdout: """
-        New plan
-        Ann  A  fixed
-        Bob  C  was D
-
-        Order of moves
-        1.  Bob  moves from D to C
-
-        Walking before  75.0 m
-        Walking after   25.0 m
-        Walking saved   50.0 m  66.7%
-        People moved         1  of at most 1
-
-        """,
-    }
+  with_machine(() => {
+    write_corridor_with_b_closed()
+    write_people("Ann,A,,yes\nBob,D,,\n")
+    write_trips("Bob,Ann,5\n")
+    expect run_command("office --moves 1") == bob_moves_to_c()
   })
 }
 
 test "someone at a closed desk moves, even if that adds walking" with scenarios {
-  with_example(() => {
-    write_closures()
-    write_staff("Ann,A,,yes\nBob,B,,\n", "Bob,Ann,5\n")
+  with_machine(() => {
+    write_corridor_with_b_closed()
+    write_people("Ann,A,,yes\nBob,B,,\n")
+    write_trips("Bob,Ann,5\n")
     expect run_command("office --moves 3") == CommandResult {
       stdout: """
         New plan
@@ -330,9 +346,11 @@ test "someone at a closed desk moves, even if that adds walking" with scenarios 
 }
 
 test "a colleague makes way for the need of someone whose desk is closed" with scenarios {
-  with_example(() => {
-    write_closures("A,,\nB,step-free,yes\nC,step-free,\nD,,\n")
-    write_staff("Ann,A,,yes\nBob,B,step-free,\nCy,C,,\n", "Bob,Ann,4\nCy,Ann,1\n")
+  with_machine(() => {
+    write_desks("A,,\nB,step-free,yes\nC,step-free,\nD,,\n", with_closed)
+    write_walkways(corridor)
+    write_people("Ann,A,,yes\nBob,B,step-free,\nCy,C,,\n")
+    write_trips("Bob,Ann,4\nCy,Ann,1\n")
     expect run_command("office --moves 4") == CommandResult {
       stdout: """
         New plan
@@ -355,9 +373,10 @@ test "a colleague makes way for the need of someone whose desk is closed" with s
 }
 
 test "a newcomer and someone whose desk is closed share out the open ones" with scenarios {
-  with_example(() => {
-    write_closures()
-    write_staff("Ann,A,,yes\nBob,B,,\nDee,,,\n", "Bob,Ann,2\nDee,Ann,6\n")
+  with_machine(() => {
+    write_corridor_with_b_closed()
+    write_people("Ann,A,,yes\nBob,B,,\nDee,,,\n")
+    write_trips("Bob,Ann,2\nDee,Ann,6\n")
     expect run_command("office --moves 2") == CommandResult {
       stdout: """
         New plan
@@ -398,9 +417,11 @@ test "if closed desks clash with another rule, there's exit code 1, and no plan"
     ),
     ("Ann,A,standing,", "meeting everyone's access needs takes --moves 1 or more"),
   )
-  with_example(() => {
-    write_closures("A,,\nB,quiet;standing,yes\nC,,\nD,standing,\n")
-    write_staff(people)
+  with_machine(() => {
+    write_desks("A,,\nB,quiet;standing,yes\nC,,\nD,standing,\n", with_closed)
+    write_walkways(corridor)
+    write_people(people)
+    write_trips("")
     expect run_command("office --moves 0")
       == CommandResult { exit_code: 1, stderr: "seating: {problem}\n" }
   })
@@ -408,9 +429,10 @@ test "if closed desks clash with another rule, there's exit code 1, and no plan"
 
 test "a leaver clears a closed desk, and no newcomer gets it" with scenarios {
   fixed = each("", "yes")
-  with_example(() => {
-    write_closures()
-    write_with_leavers("Ann,A,,,\nBob,B,,{fixed},yes\nDee,,,,\n", "Bob,Ann,9\nDee,Ann,3\n")
+  with_machine(() => {
+    write_corridor_with_b_closed()
+    write_people("Ann,A,,,\nBob,B,,{fixed},yes\nDee,,,,\n", with_leaving)
+    write_trips("Bob,Ann,9\nDee,Ann,3\n")
     expect run_command("office --moves 0") == CommandResult {
       stdout: """
         New plan
@@ -434,10 +456,11 @@ test "a leaver clears a closed desk, and no newcomer gets it" with scenarios {
 }
 
 test "a closed desk meets nobody's need" with scenarios {
-  with_example(() => {
-    write_closures()
-    write_file("office/desks.csv", "Closed,desk,features\nno,A,\n,B,\n YES ,C,quiet\nNo,D,quiet\n")
-    write_staff("Ann,A,,yes\nBob,B,quiet,\n", "Bob,Ann,1\n")
+  with_machine(() => {
+    write_desks("no,A,\n,B,\n YES ,C,quiet\nNo,D,quiet\n", headings: "Closed,desk,features")
+    write_walkways(corridor)
+    write_people("Ann,A,,yes\nBob,B,quiet,\n")
+    write_trips("Bob,Ann,1\n")
     expect run_command("office --moves 1") == CommandResult {
       stdout: """
         New plan
@@ -459,9 +482,11 @@ test "a closed desk meets nobody's need" with scenarios {
 
 test "more people than open desks gives exit code 1" with scenarios {
   people = each("Ann,A,,\nBob,D,,\nDee,,,\n", "Ann,A,hoist,\nBob,B,,yes\nDee,D,,\n")
-  with_example(() => {
-    write_closures("A,,\nB,,yes\nC,,yes\nD,,\n")
-    write_staff(people, "Bob,Ann,5\n")
+  with_machine(() => {
+    write_desks("A,,\nB,,yes\nC,,yes\nD,,\n", with_closed)
+    write_walkways(corridor)
+    write_people(people)
+    write_trips("Bob,Ann,5\n")
     expect run_command("office --moves 3") == CommandResult {
       exit_code: 1,
       stderr: "seating: there are more people (3) than open desks (2)\n",
@@ -470,9 +495,11 @@ test "more people than open desks gives exit code 1" with scenarios {
 }
 
 test "a `closed` that isn't yes, no or blank gives exit code 2" with scenarios {
-  with_example(() => {
-    write_closures("A,,\nB,,soon\nC,,\nD,,\n")
-    write_staff("Ann,A,,yes\nBob,D,,\n", "Bob,Ann,5\n")
+  with_machine(() => {
+    write_desks("A,,\nB,,soon\nC,,\nD,,\n", with_closed)
+    write_walkways(corridor)
+    write_people("Ann,A,,yes\nBob,D,,\n")
+    write_trips("Bob,Ann,5\n")
     expect run_command("office --moves 1") == CommandResult {
       exit_code: 2,
       stderr: "seating: desks.csv: line 3: closed must be yes, no or blank\n",
@@ -481,9 +508,11 @@ test "a `closed` that isn't yes, no or blank gives exit code 2" with scenarios {
 }
 
 test "an office may be empty" with scenarios {
-  with_example(() => {
-    write_staff("")
-    write_floor_plan("", "")
+  with_machine(() => {
+    write_people("")
+    write_trips("")
+    write_desks("")
+    write_walkways("")
     expect run_command("office --moves 3").stdout.ends_with("0  of at most 3\n")
   })
 }
@@ -535,9 +564,11 @@ test "a place that only one row names gives exit code 2, and no plan" with scena
     ("A,B,90\nlobby,lobby,1\n", 3, "lobby"),
     ("A,B,90\n\nporch,attic,1\n", 4, "porch"),
   )
-  with_example(() => {
-    write_floor_plan("A,\nB,\n", walkways)
-    write_staff("Ann,A,,\nBob,B,,\n", "Ann,Bob,10\n")
+  with_machine(() => {
+    write_desks("A,\nB,\n")
+    write_walkways(walkways)
+    write_people("Ann,A,,\nBob,B,,\n")
+    write_trips("Ann,Bob,10\n")
     expect run_command("office --moves 0") == CommandResult {
       exit_code: 2,
       stderr: "seating: walkways.csv: line {line}: \"{place}\" isn't a desk and no other row "
@@ -549,17 +580,21 @@ test "a place that only one row names gives exit code 2, and no plan" with scena
 test "a place that two rows name is accepted" with scenarios {
   (walkways, metres) =
     each(("A,B,90\nA,lift,5\nlift,B,5\n", "100.0"), ("A,B,90\nA,kitchen,5\nkitchen,A,7\n", "900.0"))
-  with_example(() => {
-    write_floor_plan("A,\nB,\n", walkways)
-    write_staff("Ann,A,,\nBob,B,,\n", "Ann,Bob,10\n")
+  with_machine(() => {
+    write_desks("A,\nB,\n")
+    write_walkways(walkways)
+    write_people("Ann,A,,\nBob,B,,\n")
+    write_trips("Ann,Bob,10\n")
     expect run_command("office --moves 0") == nobody_moves(metres)
   })
 }
 
 test "two desks that print alike give exit code 2, and no plan" with scenarios {
-  with_example(() => {
-    write_floor_plan("A,\nA\u{200e},\nB,\n", "A,B,20\nA\u{200e},B,2\n")
-    write_staff("Ann,A,,\nBob,B,,yes\n", "Ann,Bob,10\n")
+  with_machine(() => {
+    write_desks("A,\nA\u{200e},\nB,\n")
+    write_walkways("A,B,20\nA\u{200e},B,2\n")
+    write_people("Ann,A,,\nBob,B,,yes\n")
+    write_trips("Ann,Bob,10\n")
     expect run_command("office --moves 1") == CommandResult {
       exit_code: 2,
       stderr: "seating: desks.csv: line 3: \"A\\xe2\\x80\\x8e\" prints like an earlier name\n",
@@ -568,9 +603,11 @@ test "two desks that print alike give exit code 2, and no plan" with scenarios {
 }
 
 test "two people who print alike give exit code 2, and no plan" with scenarios {
-  with_example(() => {
-    write_floor_plan("A,\nB,\n", "A,B,20\n")
-    write_staff("Ann\u{1},A,,\nAnn\u{2},B,,\n")
+  with_machine(() => {
+    write_desks("A,\nB,\n")
+    write_walkways("A,B,20\n")
+    write_people("Ann\u{1},A,,\nAnn\u{2},B,,\n")
+    write_trips("")
     expect run_command("office --moves 0") == CommandResult {
       exit_code: 2,
       stderr: "seating: people.csv: line 3: \"Ann\\x02\" prints like an earlier name\n",
@@ -579,9 +616,11 @@ test "two people who print alike give exit code 2, and no plan" with scenarios {
 }
 
 test "a name that prints as nothing gives exit code 2, and no plan" with scenarios {
-  with_example(() => {
-    write_floor_plan("A,\nB,\n", "A,B,10.0\n")
-    write_staff("Ann,A,,\n\u{200e},B,,\n")
+  with_machine(() => {
+    write_desks("A,\nB,\n")
+    write_walkways("A,B,10.0\n")
+    write_people("Ann,A,,\n\u{200e},B,,\n")
+    write_trips("")
     expect run_command("office --moves 0") == CommandResult {
       exit_code: 2,
       stderr: "seating: people.csv: line 3: the person has no name\n",
@@ -590,12 +629,15 @@ test "a name that prints as nothing gives exit code 2, and no plan" with scenari
 }
 
 test "a name may have an invisible mark, which other files have to spell too" with scenarios {
-  with_example(() => {
-    write_floor_plan("A,\nB,\n", "A,B,20\n")
-    write_staff("Ann\u{200f},A,,\nBob,B,,\n", "Ann\u{200f},Bob,10\n")
+  with_machine(() => {
+    write_desks("A,\nB,\n")
+    write_walkways("A,B,20\n")
+    write_people("Ann\u{200f},A,,\nBob,B,,\n")
+    write_trips("Ann\u{200f},Bob,10\n")
     expect run_command("office --moves 0") == nobody_moves("200.0")
 
-    write_staff("Ann\u{200f},A,,\nBob,B,,\n", "Ann,Bob,10\n")
+    write_people("Ann\u{200f},A,,\nBob,B,,\n")
+    write_trips("Ann,Bob,10\n")
     expect run_command("office --moves 0") == CommandResult {
       exit_code: 2,
       stderr: "seating: trips.csv: line 2: there's no person called \"Ann\"\n",
@@ -604,14 +646,24 @@ test "a name may have an invisible mark, which other files have to spell too" wi
 }
 
 test "ditto marks give exit code 2, and don't lose a row" with scenarios {
-  (file, text, line) = each(
-    ("people", "person,desk,needs,fixed,notes\nBob,D,,,sales\nAnn,A,,yes,\"\nCy,B,,yes,\"\n", 3),
-    ("trips", "notes,person,colleague,trips\nweekly,Bob,Ann,5\n\n\",Ann,Bob,9\n\",Bob,Ann,4\n", 4),
-  )
-  with_example(() => {
-    write_floor_plan("A,\nB,\nC,\nD,\n", "A,B,2\nB,C,3\nC,D,10\n")
-    write_staff("Ann,A,,yes\nBob,D,,\n", "Bob,Ann,5\n")
-    write_file("office/{file}.csv", text)
+  (file, line) = each(("people", 3), ("trips", 4))
+  with_machine(() => {
+    write_desks("A,\nB,\nC,\nD,\n")
+    write_walkways(corridor)
+    if file == "people" {
+      write_people(
+        "Bob,D,,,sales\nAnn,A,,yes,\"\nCy,B,,yes,\"\n",
+        headings: "person,desk,needs,fixed,notes",
+      )
+      write_trips("Bob,Ann,5\n")
+    } else {
+      write_people("Ann,A,,yes\nBob,D,,\n")
+      write_trips(
+        "weekly,Bob,Ann,5\n\n\",Ann,Bob,9\n\",Bob,Ann,4\n",
+        headings: "notes,person,colleague,trips",
+      )
+    }
+
     expect run_command("office --moves 1") == CommandResult {
       exit_code: 2,
       stderr: "seating: {file}.csv: line {line}: a quote isn't closed on this line, and no cell "
@@ -621,14 +673,14 @@ test "ditto marks give exit code 2, and don't lose a row" with scenarios {
 }
 
 test "an invisible mark doesn't hide a heading" with scenarios {
-  with_example(() => {
-    write_closures()
-    write_staff("", "Bob,Ann,5\n")
-    write_file("office/desks.csv", "desk,features,closed \u{200b}\nA,,\nB,,yes\nC,,\nD,,\n")
-    write_file(
-      "office/people.csv",
-      "person,desk,ne\u{200f}eds,fixed,\u{feff}leaving\nAnn,A,,yes,\nBob,B,,,\nCy,C,,,yes\n",
+  with_machine(() => {
+    write_desks("A,,\nB,,yes\nC,,\nD,,\n", headings: "desk,features,closed \u{200b}")
+    write_walkways(corridor)
+    write_people(
+      "Ann,A,,yes,\nBob,B,,,\nCy,C,,,yes\n",
+      headings: "person,desk,ne\u{200f}eds,fixed,\u{feff}leaving",
     )
+    write_trips("Bob,Ann,5\n")
     expect run_command("office --moves 1") == CommandResult {
       stdout: """
         New plan
@@ -647,10 +699,7 @@ test "an invisible mark doesn't hide a heading" with scenarios {
         """,
     }
 
-    write_file(
-      "office/desks.csv",
-      "desk,features,closed,closed\u{200e}\nA,,,\nB,,,yes\nC,,,\nD,,,\n",
-    )
+    write_desks("A,,,\nB,,,yes\nC,,,\nD,,,\n", headings: "desk,features,closed,closed\u{200e}")
     expect run_command("office --moves 1") == CommandResult {
       exit_code: 2,
       stderr: "seating: desks.csv: two columns are called \"closed\"\n",
@@ -658,30 +707,12 @@ test "an invisible mark doesn't hide a heading" with scenarios {
   })
 }
 
-// What's printed if Bob, who makes 5 trips to Ann, may have C but nothing nearer.
-fn bob_moves_to_c() -> CommandResult {
-  CommandResult {
-    stdout: """
-      New plan
-      Ann  A  fixed
-      Bob  C  was D
-
-      Order of moves
-      1.  Bob  moves from D to C
-
-      Walking before  75.0 m
-      Walking after   25.0 m
-      Walking saved   50.0 m  66.7%
-      People moved         1  of at most 1
-
-      """,
-  }
-}
-
 test "an invisible mark doesn't hide a feature, or make a need" with scenarios {
-  with_example(() => {
-    write_closures("A,,\nB,,\nC,standing\u{200e},\nD,standing,\n")
-    write_staff("Ann,A,\u{200b},yes\nBob,D,\u{61c}standing,\n", "Bob,Ann,5\n")
+  with_machine(() => {
+    write_desks("A,\nB,\nC,standing\u{200e}\nD,standing\n")
+    write_walkways(corridor)
+    write_people("Ann,A,\u{200b},yes\nBob,D,\u{61c}standing,\n")
+    write_trips("Bob,Ann,5\n")
     expect run_command("office --moves 1") == bob_moves_to_c()
   })
 }
@@ -693,8 +724,10 @@ test "a comma between features moves nobody" with scenarios {
     printed = run_command("office --moves 1").stdout
     expect printed.contains("Gus   U2\n") and printed.contains("Walking saved     878.0 m")
 
-    write_closures("A,,\nB,\"standing, quiet\",\nC,,\nD,standing,\n")
-    write_staff("Ann,A,,yes\nBob,B,standing,\n", "Bob,Ann,5\n")
+    write_desks("A,\nB,\"standing, quiet\"\nC,\nD,standing\n")
+    write_walkways(corridor)
+    write_people("Ann,A,,yes\nBob,B,standing,\n")
+    write_trips("Bob,Ann,5\n")
     expect run_command("office --moves 1") == CommandResult {
       stdout: """
         New plan
@@ -715,14 +748,15 @@ test "a comma between features moves nobody" with scenarios {
 }
 
 test "features and needs may mix commas and semicolons" with scenarios {
-  with_example(() => {
-    write_closures()
-    write_file(
-      "office/desks.csv",
-      "desk,features,notes\nA,,\"by the door, 27\"\" screen\"\nB,quiet,\n"
+  with_machine(() => {
+    write_desks(
+      "A,,\"by the door, 27\"\" screen\"\nB,quiet,\n"
         + "C,\"step-free; Standing,quiet,\",\nD,standing; quiet,\n",
+      headings: "desk,features,notes",
     )
-    write_staff("Ann,A,,yes\nBob,D,\"quiet, standing\",\n", "Bob,Ann,5\n")
+    write_walkways(corridor)
+    write_people("Ann,A,,yes\nBob,D,\"quiet, standing\",\n")
+    write_trips("Bob,Ann,5\n")
     expect run_command("office --moves 1") == bob_moves_to_c()
   })
 }
@@ -736,9 +770,11 @@ test "two pairs come together, if there are moves to spare" with scenarios {
     }
   }
 
-  with_example(() => {
-    write_floor_plan(desks, walkways)
-    write_staff("Ann,G2,,\nBob,G7,,\nCy,U2,,\nDee,U6,,\n", "Bob,Ann,10\nCy,Dee,10\nBob,Dee,5\n")
+  with_machine(() => {
+    write_desks(desks)
+    write_walkways(walkways)
+    write_people("Ann,G2,,\nBob,G7,,\nCy,U2,,\nDee,U6,,\n")
+    write_trips("Bob,Ann,10\nCy,Dee,10\nBob,Dee,5\n")
 
     // That's the least there is, with everyone at an odd desk of one pod.
     expect run_command("office --moves 9").stdout.contains("Walking after    50.0 m")
@@ -746,13 +782,11 @@ test "two pairs come together, if there are moves to spare" with scenarios {
 }
 
 test "two of a team join the third, though neither would gain by going alone" with scenarios {
-  with_example(() => {
-    write_floor_plan("", "G,U,50.0\nG1,G,1.0\nG2,G,1.0\nG3,G,1.0\nU1,U,1.0\nU2,U,1.0\nU3,U,1.0\n")
-    write_file(
-      "office/desks.csv",
-      "desk,features,closed\nG1,,\nG2,quiet,\nG3,,\nU1,quiet,\nU2,,\nU3,,yes\n",
-    )
-    write_staff("Ann,G1,,yes\nBob,U1,quiet,\nCy,U3,,\n", "Ann,Bob,5\nAnn,Cy,5\nBob,Cy,5\n")
+  with_machine(() => {
+    write_desks("G1,,\nG2,quiet,\nG3,,\nU1,quiet,\nU2,,\nU3,,yes\n", with_closed)
+    write_walkways("G,U,50.0\nG1,G,1.0\nG2,G,1.0\nG3,G,1.0\nU1,U,1.0\nU2,U,1.0\nU3,U,1.0\n")
+    write_people("Ann,G1,,yes\nBob,U1,quiet,\nCy,U3,,\n")
+    write_trips("Ann,Bob,5\nAnn,Cy,5\nBob,Cy,5\n")
     expect run_command("office --moves 9") == CommandResult {
       stdout: """
         New plan
