@@ -35,6 +35,9 @@ const with_leaving = "person,desk,needs,fixed,leaving"
 // The walkways of a corridor with desks A to D along it.
 const corridor = "A,B,2.0\nB,C,3.0\nC,D,10.0\n"
 
+// The walkways for just desks A to C.
+const c_far_off = "A,B,2\nB,C,118\n"
+
 test "prints the example's new plan" with scenarios {
   with_example(() => {
     expect run_command("office --moves 5") == CommandResult { stdout: example_output.utf8_lossy() }
@@ -53,6 +56,34 @@ test "with no moves allowed, nothing changes" with scenarios {
       People moved            0  of at most 0
 
       """)
+  })
+}
+
+test "in a ring of moves, one person clears their desk and waits" with scenarios {
+  with_machine(() => {
+    write_desks("A,\nB,\nC,\n")
+    write_walkways(c_far_off)
+    write_people("Ann,A,,yes\nBob,B,,\nCy,C,,\n")
+    write_trips("Cy,Ann,6\nBob,Ann,1\nAnn,Cy,4\n")
+    expect run_command("office --moves 2") == CommandResult {
+      stdout: """
+        New plan
+        Ann  A  fixed
+        Bob  C  was B
+        Cy   B  was C
+
+        Order of moves
+        1.  Bob  clears B and waits
+        2.  Cy   moves from C to B
+        3.  Bob  moves in at C
+
+        Walking before  1,202.0 m
+        Walking after     140.0 m
+        Walking saved   1,062.0 m  88.4%
+        People moved            2  of at most 2
+
+        """,
+    }
   })
 }
 
@@ -427,6 +458,23 @@ test "if closed desks clash with another rule, there's exit code 1, and no plan"
   })
 }
 
+test "each reason why someone can have no desk has its own message" with scenarios {
+  (people, problem) = each(
+    ("Ann,B,hoist,yes\nBob,C,,\n", "Ann is fixed at B, which is closed"),
+    ("Ann,A,quiet,yes\nBob,C,,\n", "Ann is fixed at A, which doesn't meet their needs (quiet)"),
+    ("Ann,A,,yes\nBob,,quiet,\n", "no open desk meets Bob's needs (quiet)"),
+    ("Ann,A,,yes\nBob,C,\"Quiet, hoist\",\n", "no desk meets Bob's needs (quiet; hoist)"),
+  )
+  with_machine(() => {
+    write_desks("A,,\nB,quiet,yes\nC,,\n", with_closed)
+    write_walkways(c_far_off)
+    write_people(people)
+    write_trips("Bob,Ann,5\n")
+    expect run_command("office --moves 2")
+      == CommandResult { exit_code: 1, stderr: "seating: {problem}\n" }
+  })
+}
+
 test "a leaver clears a closed desk, and no newcomer gets it" with scenarios {
   fixed = each("", "yes")
   with_machine(() => {
@@ -533,6 +581,19 @@ test "a file that's missing or wrong gives exit code 2" with scenarios {
     expect run_command("office --moves 1") == CommandResult {
       exit_code: 2,
       stderr: "seating: trips.csv: line 2: there's no person called \"\\x1b[2J\"\n",
+    }
+  })
+}
+
+test "a mistake in trips.csv is named before one in walkways.csv" with scenarios {
+  with_machine(() => {
+    write_desks("A,\nB,\nC,\n")
+    write_walkways("A,B,far\nB,C,118\n")
+    write_people("Ann,A,,yes\nBob,C,,\n")
+    write_trips("Bob,Ann,5\nBob,Cy,1\n")
+    expect run_command("office --moves 1") == CommandResult {
+      exit_code: 2,
+      stderr: "seating: trips.csv: line 3: there's no person called \"Cy\"\n",
     }
   })
 }
@@ -714,6 +775,44 @@ test "an invisible mark doesn't hide a feature, or make a need" with scenarios {
     write_people("Ann,A,\u{200b},yes\nBob,D,\u{61c}standing,\n")
     write_trips("Bob,Ann,5\n")
     expect run_command("office --moves 1") == bob_moves_to_c()
+  })
+}
+
+// Runs an office in which Ann is fixed at A, and Bob makes 5 trips to her from C.
+fn expect_bob_to_move_to_b() {
+  write_walkways(c_far_off)
+  write_trips("Bob,Ann,5\n")
+  expect run_command("office --moves 1") == CommandResult {
+    stdout: """
+      New plan
+      Ann  A  fixed
+      Bob  B  was C
+
+      Order of moves
+      1.  Bob  moves from C to B
+
+      Walking before  600.0 m
+      Walking after    10.0 m
+      Walking saved   590.0 m  98.3%
+      People moved          1  of at most 1
+
+      """,
+  }
+}
+
+test "a row is blank if it only has an invisible mark as a feature or a need" with scenarios {
+  with_machine(() => {
+    write_desks("A,\n,\u{200b}\nB,\nC,\n")
+    write_people("Ann,A,,yes\n,,\u{200e},\nBob,C,,\n")
+    expect_bob_to_move_to_b()
+  })
+}
+
+test "a column that belongs to another file is ignored" with scenarios {
+  with_machine(() => {
+    write_desks("A,,soon\nB,,yes\nC,,\n", headings: "desk,features,leaving")
+    write_people("Ann,A,,yes,yes\nBob,C,,,maybe\n", headings: "person,desk,needs,fixed,closed")
+    expect_bob_to_move_to_b()
   })
 }
 
