@@ -1,7 +1,7 @@
 import ./plain
 import ./samples {
-  Intake, all_seatings, corridor, is_legal, people_at, plain_desks, random_building, random_office,
-  visits,
+  Intake, Mix, all_seatings, corridor, is_legal, people_at, plain_desks, random_building,
+  random_office, visits,
 }
 
 test "a plan is found whenever there's one, with the fewest moves there can be" (
@@ -10,7 +10,7 @@ test "a plan is found whenever there's one, with the fewest moves there can be" 
   intake: Intake,
   closes_desks: Bool,
 ) {
-  office = random_office(seed, 6, false, intake, closes_desks)
+  office = random_office(seed, 6, Mix { meets_needs: false, intake, closes_desks })
   limit = most_moves % 7
   seatings = all_seatings(office)
   fewest = [0, 1, 2, 3, 4, 5, 6].find_where(moves => seatings.any(s => is_legal(office, moves, s)))
@@ -33,8 +33,8 @@ test "the desks are those that the whole table of prices gives, even in a tie" (
   closes_desks: Bool,
 ) {
   for office in [
-    random_office(seed, size % 20, false, intake, closes_desks),
-    random_building(seed, size % 50, false, intake, closes_desks),
+    random_office(seed, size % 20, Mix { meets_needs: false, intake, closes_desks }),
+    random_building(seed, size % 50, Mix { meets_needs: false, intake, closes_desks }),
   ] {
     first_desks = newcomers.pencil_in(office)
     expect fewest_moves(office, first_desks) == plain.fewest_moves(office, first_desks)

@@ -1,7 +1,7 @@
-import ./samples { Intake, corridor, people_at, plain_desks, random_building, visits }
+import ./samples { Intake, Mix, corridor, people_at, plain_desks, random_building, visits }
 
 test "staff stay put, and each newcomer has an empty desk" (seed: Int, size: u8, intake: Intake) {
-  office = random_building(seed, size % 30, false, intake)
+  office = random_building(seed, size % 30, Mix { meets_needs: false, intake })
   desk_of = pencil_in(office)
   expect Set.of(desk_of).size == office.people.size
   for p, person in office.people { expect person.desk is none or person.desk == desk_of[p] }

@@ -1,7 +1,7 @@
 import ./access
 import ./plain
 import ./samples {
-  Intake, coarse_building, corridor, is_legal, paired_building, people_at, plain_desks, visits,
+  Intake, Mix, coarse_building, corridor, is_legal, paired_building, people_at, plain_desks, visits,
 }
 import ./walking
 
@@ -27,7 +27,7 @@ test "a pair goes to the best two empty desks" (
   intake: Intake,
   closes_desks: Bool,
 ) {
-  expect_best_desks(paired_building(seed, size % 50, intake, closes_desks))
+  expect_best_desks(paired_building(seed, size % 50, Mix { intake, closes_desks }))
 }
 
 test "a pair finds the best desks in larger buildings, and in crowded places" {

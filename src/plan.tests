@@ -1,4 +1,4 @@
-import ./samples { corridor, is_legal, people_at, plain_desks, random_office }
+import ./samples { Mix, corridor, is_legal, people_at, plain_desks, random_office }
 
 test "a plan that breaks any rule is refused" {
   var people = people_at([0, 1, 2]), desks = plain_desks(5)
@@ -44,7 +44,7 @@ test "a swap is made exactly when the new plan keeps the rules" (
   swaps: List<(Spot, Spot)>,
   closes_desks: Bool,
 ) {
-  office = random_office(seed, 7, closes_desks: closes_desks)
+  office = random_office(seed, 7, Mix { closes_desks })
   var plan = try Plan.of(office, limit, office.first_desks())
   for (a, b) in swaps {
     if a == b { continue }

@@ -4,8 +4,8 @@ import ./floor_plan { Walkway }
 import ./office { Trips, Visits }
 import ./plain
 import ./samples {
-  Intake, all_seatings, corridor, is_legal, paired_building, people_at, plain_desks, random_office,
-  random_walkways, visits,
+  Intake, Mix, all_seatings, corridor, is_legal, paired_building, people_at, plain_desks,
+  random_office, random_walkways, visits,
 }
 
 // Fails if a group could stay put, or someone could swap back, with no more walking.
@@ -72,7 +72,7 @@ test "with moves to spare, no two colleagues would do better at empty desks" (
   intake: Intake,
   closes_desks: Bool,
 ) {
-  office = paired_building(seed, size % 60, intake, closes_desks)
+  office = paired_building(seed, size % 60, Mix { intake, closes_desks })
   plan = new_plan(office, most_moves % 32, 5, seed)
   expect is_legal(office, most_moves % 32, plan.desk_of)
   expect_no_stranded_pair(office, plan)
@@ -88,7 +88,7 @@ test "a new plan keeps the rules, and nobody moves for nothing" (
   intake: Intake,
   closes_desks: Bool,
 ) {
-  office = random_office(seed, size % 24, meets_needs, intake, closes_desks)
+  office = random_office(seed, size % 24, Mix { meets_needs, intake, closes_desks })
   limit = most_moves % 24
   plan = new_plan(office, limit, 30, seed) catch _ {
     expect not meets_needs  // access.tests checks when that's right.
@@ -135,7 +135,7 @@ test "if a need takes one swap in a full office, and that's the limit, it's the 
 }
 
 test "idle moves are taken back from any plan" (seed: Int, intake: Intake, closes_desks: Bool) {
-  office = random_office(seed, 10, true, intake, closes_desks)
+  office = random_office(seed, 10, Mix { intake, closes_desks })
   var plan = access.first_plan(office, 10), rng = random.new(seed)
   for _ in 0..20 { _ = plan.swap(rng.below(5), 5 + rng.below(5)) }
   trimmed = without_idle_moves(plan)
@@ -162,7 +162,7 @@ test "a chain that ends with a newcomer is dropped, and they get the desk that i
 
 test "a newcomer takes a better desk that's freed when an idle move is taken back" {
   (size, seed) = each((8, 9843), (12, 822), (12, 4488), (20, 614))
-  office = random_office(seed, size, intake: :a_few)
+  office = random_office(seed, size, Mix { intake: :a_few })
   plan = new_plan(office, size, 5, 1)
   expect_newcomers_well_seated(office, plan)
   expect_no_idle_moves(office, plan)

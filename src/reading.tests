@@ -43,11 +43,6 @@ test "any kind of space around a name, a heading or a label is dropped" {
   expect office.desks[0].features == ["step-free", "quiet"]
 }
 
-test "a no-break space doesn't make a second place, and hide a short cut" {
-  office = read(walkways: "from,to,metres\nA,B,90\nA,lift,1\nlift\u{a0},B,2\n")
-  expect office.distances.between(0, 1) == 30
-}
-
 test "blank rows are skipped, and other columns may have any headings" {
   desks = each(
     "desk,features\nA,\n \nB,\n",

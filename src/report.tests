@@ -6,7 +6,7 @@ import ./floor_plan { Length, Walkway, max_length }
 import ./office { Desk, Trips, Visits }
 import ./planner
 import ./reading { Files }
-import ./samples { corridor, is_legal, random_office, random_walkways, visits }
+import ./samples { Mix, corridor, is_legal, random_office, random_walkways, visits }
 
 // Floyd and Warshall's algorithm.
 fn all_distances(place_count: Size, walkways: [Walkway]) -> List<List<Int>> {
@@ -41,13 +41,13 @@ fn desk_row(desk: Desk) -> Text {
   "{desk.name},{desk.features.join(";")},{if desk.is_closed { "yes" } else { "" }}\n"
 }
 
-fn files_for(staff: Office, roles: [Role], walkways: [Walkway], rows: [Visits]) -> Files {
+fn files_for(sample: Office, roles: [Role], walkways: [Walkway], rows: [Visits]) -> Files {
   Files {
-    desks: "desk,features,closed\n" + staff.desks.map(desk => desk_row(desk)).join(""),
+    desks: "desk,features,closed\n" + sample.desks.map(desk => desk_row(desk)).join(""),
     walkways: "from,to,metres\n"
       + walkways.map(way => "D{way.from},D{way.to},{way.length / 10}.{way.length % 10}\n").join(""),
     people: "person,desk,needs,fixed,leaving\n"
-      + List.filled_by(roles.size, p => row_for(staff.people[p], roles[p])).join(""),
+      + List.filled_by(roles.size, p => row_for(sample.people[p], roles[p])).join(""),
     trips: "person,colleague,trips\n"
       + rows.map(row => "P{row.from},P{row.to},{row.trips}\n").join(""),
   }
@@ -63,21 +63,21 @@ fn with_role(roles: [Role], wanted: [Role]) -> List<Size> {
 }
 
 fn expect_true_report(
-  staff: Office,
+  sample: Office,
   roles: [Role],
   place_count: Size,
   walkways: [Walkway],
   rows: [Visits],
   limit: Size,
 ) {
-  office = reading.read_office(files_for(staff, roles, walkways, rows))
+  office = reading.read_office(files_for(sample, roles, walkways, rows))
   text = Report(planner.new_plan(office, limit, 30, 1)).text()
   [seating, order, summary] =
     text.split_text("\n\n").list()[..] else panic("there are three tables")
 
-  (listed, first) = (with_role(roles, [:stays, :joins]), staff.first_desks())
+  (listed, first) = (with_role(roles, [:stays, :joins]), sample.first_desks())
   expect seating.lines()[1..].map(line => Text(line.words().list()[0]))
-    == listed.map(p => staff.people[p].name)
+    == listed.map(p => sample.people[p].name)
   var desk_of = List<Size?>.filled(roles.size, none)
   for n, line in seating.lines()[1..] {
     desk_of[listed[n]] = number_in(line.words().list()[1])
@@ -86,14 +86,14 @@ fn expect_true_report(
 
   desk_at = desk_of.map(desk => desk else 0)  // A leaver's isn't used.
   remaining = listed.map(p => if roles[p] is :joins {
-    Person { ..staff.people[p], desk: none, is_fixed: false }
+    Person { ..sample.people[p], desk: none, is_fixed: false }
   } else {
-    staff.people[p]
+    sample.people[p]
   })
 
-  expect is_legal(corridor(remaining, staff.desks, []), limit, listed.map(p => desk_at[p]))
+  expect is_legal(corridor(remaining, sample.desks, []), limit, listed.map(p => desk_at[p]))
   for line in order.lines()[1..].filter(line => not line.contains("clears") and line.has('D')) {
-    expect not staff.desks[number_in(line.cut_last(' ').1 else "")].is_closed
+    expect not sample.desks[number_in(line.cut_last(' ').1 else "")].is_closed
   }
 
   expect carry_out(order.lines()[1..], roles, first) == desk_of
@@ -112,7 +112,7 @@ fn expect_true_report(
     == totals
   expect summary.contains("Walking added") == (after > before)
   expect summary.contains("for newcomers") == (after > before and roles.has(:joins))
-  is_any_displaced = with_role(roles, [:stays]).any(p => staff.desks[first[p]].is_closed)
+  is_any_displaced = with_role(roles, [:stays]).any(p => sample.desks[first[p]].is_closed)
   expect summary.contains("closed desks") == (after > before and is_any_displaced)
 }
 
@@ -154,9 +154,10 @@ fn go(edit sitting_at: [Size?], who: Str, from: Size?, to: Size?) {
   sitting_at[number_in(who)] = to
 }
 
-// Only its people and desks are used. Going back to their old desks would suit everyone.
-fn random_staff(seed: Int, desk_count: Size, meets_needs: Bool, closes_desks: Bool) -> Office {
-  office = random_office(seed, desk_count, closes_desks: closes_desks)
+// Returns an office of which only the people and desks are used. Unless `meets_needs`, they've been
+// shifted to desks that may not suit them, but there's always a plan, since they could all go back.
+fn solvable_office(seed: Int, desk_count: Size, meets_needs: Bool, closes_desks: Bool) -> Office {
+  office = random_office(seed, desk_count, Mix { closes_desks })
   var people = copy office.people
   for p in 1..people.size {
     if meets_needs or people[p - 1].is_fixed or people[p].is_fixed { continue }
@@ -198,8 +199,8 @@ test "the printed plan keeps the rules and has the true totals, right up to the 
   stretch: Stretch,
 ) {
   desk_count = 2 + size % 24
-  staff = random_staff(seed, desk_count, meets_needs, closes_desks)
-  count = staff.people.size
+  sample = solvable_office(seed, desk_count, meets_needs, closes_desks)
+  count = sample.people.size
   var rng = random.new(seed), rows = List<Visits>(), all_trips = List.filled(count, 0)
   for _ in 0..rng.below(3 * count) {
     (from, to, trips) = (rng.below(count), rng.below(count), rng.below(10))
@@ -220,9 +221,9 @@ test "the printed plan keeps the rules and has the true totals, right up to the 
   }
 
   limit = if meets_needs { rng.below(count + 1) } else { count }
-  expect_true_report(staff, List.filled(count, Role.stays), place_count, walkways, rows, limit)
+  expect_true_report(sample, List.filled(count, Role.stays), place_count, walkways, rows, limit)
   roles = List.filled_by(count, _ => Role.all[rng.below(3)])
-  expect_true_report(staff, roles, place_count, walkways, rows, limit)
+  expect_true_report(sample, roles, place_count, walkways, rows, limit)
 }
 
 test "as_printed agrees with the tables on every character" {

@@ -36,19 +36,15 @@ pub table Intake | chance: F64 {
   everyone       | 1.0
 }
 
-// Returns an office with some empty desks, fixed people and needs. If `meets_needs` is false,
-// people may need something that their desks lack, or sit at closed ones. Otherwise any newcomers
-// can be seated without a move. The distances are few, so ties are common.
-pub fn random_office(
-  seed: Int,
-  desk_count: Size,
-  meets_needs: Bool = true,
-  intake: Intake = :nobody,
-  closes_desks: Bool = false,
-) -> Office {
+// What a random office has, beyond some empty desks, fixed people and needs. If `meets_needs` is
+// false, people may need something that their desks lack, or sit at closed ones. Otherwise any
+// newcomers can be seated without a move.
+pub data Mix { meets_needs: Bool = true, intake: Intake = :nobody, closes_desks: Bool = false }
+
+// The distances are few, so ties are common.
+pub fn random_office(seed: Int, desk_count: Size, mix: Mix = Mix {}) -> Office {
   var rng = random.new(seed)
-  (people, desks, all_visits) =
-    random_staff(edit rng, desk_count, meets_needs, intake, closes_desks)
+  Contents { people, desks, all_visits } = random_contents(edit rng, desk_count, mix)
   spots = List.filled_by(desk_count, _ => (rng.below(12), rng.below(12)))
   var walkways = List<Walkway>()
   for from, a in spots {
@@ -61,16 +57,9 @@ pub fn random_office(
 }
 
 // The same, on a floor plan from `random_walkways`. Someone may work with nearly everyone.
-pub fn random_building(
-  seed: Int,
-  desk_count: Size,
-  meets_needs: Bool = true,
-  intake: Intake = :nobody,
-  closes_desks: Bool = false,
-) -> Office {
+pub fn random_building(seed: Int, desk_count: Size, mix: Mix = Mix {}) -> Office {
   var rng = random.new(seed)
-  (people, desks, some_visits) =
-    random_staff(edit rng, desk_count, meets_needs, intake, closes_desks)
+  Contents { people, desks, all_visits: some_visits } = random_contents(edit rng, desk_count, mix)
   var all_visits = some_visits
   if rng.chance(0.5) {
     for p in 1..people.size { all_visits.push(visits(p, 0, Trips(rng.below(8)))) }
@@ -81,14 +70,9 @@ pub fn random_building(
 }
 
 // The same, with half the people, who mostly work in pairs.
-pub fn paired_building(
-  seed: Int,
-  desk_count: Size,
-  intake: Intake = :nobody,
-  closes_desks: Bool = false,
-) -> Office {
+pub fn paired_building(seed: Int, desk_count: Size, mix: Mix = Mix {}) -> Office {
   var rng = random.new(seed)
-  (people, desks, some_visits) = random_staff(edit rng, desk_count, true, intake, closes_desks)
+  Contents { people, desks, all_visits: some_visits } = random_contents(edit rng, desk_count, mix)
   count = people.size / 2
   var all_visits = some_visits.filter(row => max(row.from, row.to) < count)
   for p in 1..count by 2 { all_visits.push(visits(p - 1, p, Trips(rng.below(40)))) }
@@ -99,7 +83,8 @@ pub fn paired_building(
 // The same, where every desk is 1 or 2 m from one of three doors, and most are at the first.
 pub fn coarse_building(seed: Int, desk_count: Size) -> Office {
   var rng = random.new(seed)
-  (people, desks, all_visits) = random_staff(edit rng, desk_count, true, :a_few, false)
+  Contents { people, desks, all_visits } =
+    random_contents(edit rng, desk_count, Mix { intake: :a_few })
   walkways = List.filled_by(desk_count + 2, from => if from < desk_count {
     Walkway {
       from,
@@ -136,13 +121,11 @@ pub fn random_walkways(edit rng: random.Rng, desk_count: Size) -> (Size, List<Wa
   (place_count, ends.map(((from, to)) => Walkway { from, to, length: Length(rng.below(longest)) }))
 }
 
-fn random_staff(
-  edit rng: random.Rng,
-  desk_count: Size,
-  meets_needs: Bool,
-  intake: Intake,
-  closes_desks: Bool,
-) -> (List<Person>, List<Desk>, List<Visits>) {
+// All that's in an office, apart from its floor plan.
+data Contents { people: List<Person>, desks: List<Desk>, all_visits: List<Visits> }
+
+fn random_contents(edit rng: random.Rng, desk_count: Size, mix: Mix) -> Contents {
+  Mix { meets_needs, intake, closes_desks } = mix
   var desks = List.filled_by(desk_count, d => Desk {
     name: "D{d}",
     features: ["step-free", "standing"].filter_map(f => if rng.chance(0.6) {
@@ -178,7 +161,7 @@ fn random_staff(
     }
   }
 
-  (people, desks, all_visits)
+  Contents { people, desks, all_visits }
 }
 
 // The spec's rules again, written without the program's help.

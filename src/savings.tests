@@ -2,7 +2,7 @@ import random
 import ./access
 import ./plain
 import ./samples {
-  Intake, coarse_building, corridor, is_legal, people_at, plain_desks, random_building,
+  Intake, Mix, coarse_building, corridor, is_legal, people_at, plain_desks, random_building,
   random_office, visits,
 }
 import ./walking
@@ -77,8 +77,11 @@ test "every saving equals a plain recalculation, through any swaps" (
 ) {
   count = 1 + size % 20
   desk_pairs = swaps.first_items(8).map(((a, b)) => (Size(a % count), Size(b % count)))
-  expect_plain_answers_through(random_office(seed, count, true, intake, closes_desks), desk_pairs)
-  expect_plain_answers_through(random_building(seed, count, true, intake, closes_desks), desk_pairs)
+  expect_plain_answers_through(random_office(seed, count, Mix { intake, closes_desks }), desk_pairs)
+  expect_plain_answers_through(
+    random_building(seed, count, Mix { intake, closes_desks }),
+    desk_pairs,
+  )
 }
 
 test "savings are exact at the largest numbers that an office allows" {

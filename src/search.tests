@@ -2,8 +2,8 @@ import ./access
 import ./office { Office, Visits }
 import ./plain
 import ./samples {
-  Intake, all_seatings, corridor, is_legal, people_at, plain_desks, random_building, random_office,
-  visits,
+  Intake, Mix, all_seatings, corridor, is_legal, people_at, plain_desks, random_building,
+  random_office, visits,
 }
 
 fn search(
@@ -23,7 +23,7 @@ test "the plan keeps the rules, saves what was predicted, and no one swap better
   closes_desks: Bool,
 ) {
   (count, limit) = (size % 16, most_moves % 16)
-  office = random_office(seed, count, true, intake, closes_desks)
+  office = random_office(seed, count, Mix { intake, closes_desks })
   best = search(office, limit, 20, seed)
   walked = walking.total(office, best.plan.desk_of)
   expect is_legal(office, limit, best.plan.desk_of)
@@ -49,8 +49,8 @@ test "the plan is the one that scoring every swap at every step gives" (
   closes_desks: Bool,
 ) {
   (count, limit) = (size % 14, most_moves % 14)
-  expect_plain_plan(random_office(seed, count, true, intake, closes_desks), limit, 40, seed)
-  expect_plain_plan(random_building(seed, count, true, intake, closes_desks), limit, 40, seed)
+  expect_plain_plan(random_office(seed, count, Mix { intake, closes_desks }), limit, 40, seed)
+  expect_plain_plan(random_building(seed, count, Mix { intake, closes_desks }), limit, 40, seed)
 }
 
 test "a banned swap that makes the best plan yet is taken as soon as it's scored" {

@@ -2,7 +2,7 @@ import random
 import ./access
 import ./distances { Distances }
 import ./floor_plan { Length, Walkway }
-import ./samples { paired_building, people_at, plain_desks }
+import ./samples { Mix, paired_building, people_at, plain_desks }
 
 test "a pod's shortlist has its two nearest vacancies, and any with features that those lack" {
   var desks = plain_desks(7)
@@ -16,7 +16,7 @@ test "a pod's shortlist has its two nearest vacancies, and any with features tha
 
 test "vacancies that follow swaps are those that are found afresh" (seed: Int, size: u8) {
   count = 2 + size % 100
-  office = paired_building(seed, count, closes_desks: true)
+  office = paired_building(seed, count, Mix { closes_desks: true })
   var plan = access.first_plan(office, count), rng = random.new(seed)
   var vacancies = Vacancies(office, plan)
   for _ in 0..20 {
