@@ -5,5 +5,8 @@ set -eu
 
 large="$(dirname "$0")/large.py"
 
-python3 "$large" 5000 500 16 0 0 250      # Every open desk is needed.
-python3 "$large" 5000 800 16 100 400 600  # Three floors are closed, as people join and leave.
+# Every open desk is needed.
+python3 "$large" --desks 5000 --moves 500 --closed 250
+
+# Three floors are closed, as people join and leave.
+python3 "$large" --desks 5000 --moves 800 --newcomers 100 --leavers 400 --closed 600

@@ -6,6 +6,8 @@ import re
 import subprocess
 import time
 
+from office_files import write
+
 DESKS, PEOPLE = 10000, 8000
 SECONDS = 15  # Each run takes about a tenth of this, or less.
 
@@ -31,11 +33,6 @@ def help_desks(rng):
     return [(p, q, rng.randint(1, 5)) for p in range(20, PEOPLE) for q in rng.sample(range(20), 3)]
 
 
-def write(name, *rows):
-    with open(f"office/{name}.csv", "w") as file:
-        file.write("\n".join(rows) + "\n")
-
-
 def plan(work, limit, buildings=2, spurs=(10,), in_order=False):
     """Returns the metres of walking in the plan for a row of buildings that are 100 m apart.
 
@@ -49,17 +46,17 @@ def plan(work, limit, buildings=2, spurs=(10,), in_order=False):
     trips = work(rng)
     door = [desk * buildings // DESKS for desk in range(DESKS)]
     spur = [spurs[desk % len(spurs)] for desk in range(DESKS)]
-    ways = [f"B{b - 1},B{b},100" for b in range(1, buildings)]
-    ways += [f"D{d},B{door[d]},{spur[d]}" for d in range(DESKS)]
+    ways = [(f"B{b - 1}", f"B{b}", 100) for b in range(1, buildings)]
+    ways += [(f"D{d}", f"B{door[d]}", spur[d]) for d in range(DESKS)]
 
     def distance(a, b):
         return spur[a] + 100 * abs(door[a] - door[b]) + spur[b]
 
-    os.makedirs("office", exist_ok=True)
-    write("desks", "desk,features", *(f"D{d}," for d in range(DESKS)))
-    write("walkways", "from,to,metres", *ways)
-    write("people", "person,desk,needs,fixed", *(f"P{p},D{d},," for p, d in enumerate(seats)))
-    write("trips", "person,colleague,trips", *(f"P{p},P{q},{n}" for p, q, n in trips))
+    write("office", "desks", "desk features", ((f"D{d}", "") for d in range(DESKS)))
+    write("office", "walkways", "from to metres", ways)
+    people = ((f"P{p}", f"D{d}", "", "") for p, d in enumerate(seats))
+    write("office", "people", "person desk needs fixed", people)
+    write("office", "trips", "person colleague trips", ((f"P{p}", f"P{q}", n) for p, q, n in trips))
 
     started = time.monotonic()
     command = [os.environ["PROGRAM"], "office", "--moves", str(limit)]

@@ -1,20 +1,24 @@
 #!/usr/bin/env python3
 """Runs the built program, $PROGRAM, on a large office, and checks all that it prints.
 
-Usage: large.py [DESKS [MOVES [COLLEAGUES [NEWCOMERS [LEAVERS [CLOSED]]]]]], in an empty folder.
+Run it in an empty folder.
 """
-import csv
+import argparse
 import os
 import random
 import re
 import subprocess
-import sys
 import time
 
-given = [int(word) for word in sys.argv[1:]]
-defaults = [2000, 200, 16, 0, 0, 0]
-settings = given + defaults[len(given):]
-desk_count, limit, colleague_count, new_count, leaving_count, closed_count = settings
+from office_files import write
+
+DEFAULTS = {"desks": 2000, "moves": 200, "colleagues": 16, "newcomers": 0, "leavers": 0, "closed": 0}
+
+parser = argparse.ArgumentParser(description=__doc__)
+for option, default in DEFAULTS.items():
+    parser.add_argument(f"--{option}", type=int, default=default, metavar="N")
+options = parser.parse_args()
+desk_count, limit = options.desks, options.moves
 rng = random.Random(1)
 
 # A floor is a grid of 10 by 5 pods of four desks, with a staircase at each end of its first row.
@@ -68,23 +72,18 @@ for p in rng.sample(sorted(set(people) - fixed), min(limit, desk_count) // 20):
 
 trips = []
 for p in people:
-    for _ in range(colleague_count):
-        in_team = rng.random() < 12 / max(colleague_count, 16)
+    for _ in range(options.colleagues):
+        in_team = rng.random() < 12 / max(options.colleagues, 16)
         q = p // 10 * 10 + rng.randrange(10) if in_team else rng.choice(people)
         if q != p and q in people:
             trips.append((p, q, rng.randint(1, 10 if in_team else 2)))
 
-chosen = rng.sample(people, new_count + leaving_count)
-newcomers, leavers = set(chosen[:new_count]), set(chosen[new_count:])
-closed = range(desk_count - closed_count, desk_count)  # From the top floor down.
+chosen = rng.sample(people, options.newcomers + options.leavers)
+newcomers, leavers = set(chosen[:options.newcomers]), set(chosen[options.newcomers:])
+closed = range(desk_count - options.closed, desk_count)  # From the top floor down.
 fixed -= newcomers | {p for p in people if first[p] in closed}
 remaining = [p for p in people if p not in leavers]
 staff = set(remaining) - newcomers
-
-
-def write(name, header, rows):
-    with open(f"office/{name}.csv", "w", newline="") as file:
-        csv.writer(file).writerows([header.split(), *rows])
 
 
 def row_for(p):
@@ -96,11 +95,10 @@ def desk_row(d):
     return f"D{d}", ";".join(features[d]), "yes" * (d in closed)
 
 
-os.makedirs("office", exist_ok=True)
-write("desks", "desk features closed", map(desk_row, range(desk_count)))
-write("walkways", "from to metres", ((a, b, length / 10) for a, b, length in walkways()))
-write("trips", "person colleague trips", ((f"P{p}", f"P{q}", count) for p, q, count in trips))
-write("people", "person desk needs fixed leaving", map(row_for, people))
+write("office", "desks", "desk features closed", map(desk_row, range(desk_count)))
+write("office", "walkways", "from to metres", ((a, b, length / 10) for a, b, length in walkways()))
+write("office", "trips", "person colleague trips", ((f"P{p}", f"P{q}", count) for p, q, count in trips))
+write("office", "people", "person desk needs fixed leaving", map(row_for, people))
 
 started = time.monotonic()
 command = [os.environ["PROGRAM"], "office", "--moves", str(limit)]
@@ -139,9 +137,11 @@ with_newcomers = [in_all - after, in_all] if newcomers else []
 assert printed == [before, after, abs(before - after), *with_newcomers, moved], summary
 assert ("Walking added" in summary) == (after > before), summary
 assert after <= before or closed, "only closed desks add walking to this office"
-if not given:
+if vars(options) == DEFAULTS:
     assert after < 0.8 * before, "the plan is a good deal better"
-if newcomers and colleague_count == defaults[2]:  # With many more, no seating is much better.
+
+# With many more, no seating is much better.
+if newcomers and options.colleagues == DEFAULTS["colleagues"]:
     assert in_all < 0.8 * walking(first, staff | newcomers), "the newcomers are seated well"
 
 saved = 1 - after / before if before else 0

@@ -2,10 +2,10 @@
 
 Usage: python3 tower.py FOLDER [SEED [DESKS]]
 """
-import csv
-import os
 import random
 import sys
+
+from office_files import write
 
 DESKS_PER_FLOOR = 250
 
@@ -62,15 +62,12 @@ def write_tower(folder, seed=1, desk_count=5000):
     for p in rng.sample(others, desk_count // 250):
         needs[p] = rng.choice([f for f in ("step-free", "quiet", "standing") if f not in desks[seats[p]][1]])
 
-    def write(name, header, rows):
-        with open(f"{folder}/{name}.csv", "w", newline="") as file:
-            csv.writer(file).writerows([header.split(), *rows])
-
-    os.makedirs(folder, exist_ok=True)
-    write("desks", "desk features", ((name, "; ".join(features)) for name, features in desks))
-    write("walkways", "from to metres", ((a, b, length / 10) for a, b, length in walkways))
-    write("trips", "person colleague trips", ((f"Person {p}", f"Person {q}", n) for p, q, n in trips))
+    write(folder, "desks", "desk features", ((name, "; ".join(features)) for name, features in desks))
+    write(folder, "walkways", "from to metres", ((a, b, length / 10) for a, b, length in walkways))
+    named_trips = ((f"Person {p}", f"Person {q}", n) for p, q, n in trips)
+    write(folder, "trips", "person colleague trips", named_trips)
     write(
+        folder,
         "people",
         "person desk needs fixed",
         ((f"Person {p}", desks[seats[p]][0], needs.get(p, ""), "yes" * (p in fixed)) for p in people),

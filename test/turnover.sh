@@ -5,5 +5,5 @@ set -eu
 
 large="$(dirname "$0")/large.py"
 
-python3 "$large" 5000 500 16 250 250
-python3 "$large" 2000 0 16 1900  # Everyone is new.
+python3 "$large" --desks 5000 --moves 500 --newcomers 250 --leavers 250
+python3 "$large" --desks 2000 --moves 0 --newcomers 1900  # Everyone is new.
