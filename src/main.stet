@@ -1,6 +1,7 @@
 import cli
 import io
 import system
+import ./csv_file { BadInput }
 import ./floor_plan { has_no_lone_place }
 import ./office { Office, TooFewDesks }
 import ./planner
@@ -72,7 +73,7 @@ fn main() -> u8 {
   options = cli.read<Options>("seating") catch e { return cli.report(e) }
   office = load(options.folder.path()) catch e {
     return match e {
-      reading.BadInput(bad) => complain(2, bad.message)
+      BadInput(bad) => complain(2, bad.message)
       TooFewDesks(short) => {
         desks = if short.has_closed_desks { "open desks" } else { "desks" }
         complain(1, "there are more people ({short.people}) than {desks} ({short.open_desks})")

@@ -1,10 +1,9 @@
 // Reads an office from the text of its four CSV files.
 part proofs/reading
 
-import csv
 import parallel
 import unicode
-import csv/split
+import ./csv_file { BadInput, Column, Layout, at_line, each_row, likely_rows, without_marks }
 import ./distances { Distances }
 import ./floor_plan { Length, Walkway, find_lone_place, has_no_lone_place }
 import ./office { Desk, Leaver, Office, Person, TooManyTrips, Trips, Visits, have_own_desks }
@@ -12,13 +11,7 @@ import ./report { as_printed, names_of, print_differently }
 
 pub data Files { desks: Text, walkways: Text, people: Text, trips: Text }
 
-pub data BadInput { message: Text }
-
 type Metres = Decimal(1)
-
-// trips.csv is much the longest file, so it's read on several cores, about this many bytes at a
-// time.
-const batch_size = 64 * 1024
 
 pub fn read_office(take files: Files) -> Office {
   claim if succeeds {
@@ -50,13 +43,22 @@ fn read_parts(take files: Files) -> (Roster, List<Desk>, Distances, List<List<Vi
     () => {
       var person_names = Names { kind: "person" }
       roster = read_people(files.people, desk_names, edit person_names)
-      visits = roster.without_leavers(read_visits(files.trips, person_names, batch_size))
+      visits = roster.without_leavers(read_visits(files.trips, person_names))
       (roster, visits)
     },
     () => read_distances(files.walkways, desks, desk_names),
   )
 
   (roster, desks, distances, visits)
+}
+
+const desks_csv = Layout {
+  file: "desks.csv",
+  columns: [
+    Column { heading: "desk" },
+    Column { heading: "features", ignores_marks: true },
+    Column { heading: "closed", is_optional: true },
+  ],
 }
 
 fn read_desks(text: Str, edit names: Names) -> List<Desk> {
@@ -67,7 +69,7 @@ fn read_desks(text: Str, edit names: Names) -> List<Desk> {
   var desks = List<Desk>()
   desks.reserve(likely_rows(text))
   names.positions.reserve(likely_rows(text))
-  each_row("desks.csv", text, ["desk", "features", "closed"], (cells, _) => {
+  each_row(desks_csv, text, (cells, _) => {
     names.add(cells[0])
     is_closed = yes_or_no("closed", cells[2])
     desks.push(Desk { name: cells[0], features: labels(cells[1]), is_closed })
@@ -79,6 +81,17 @@ fn read_desks(text: Str, edit names: Names) -> List<Desk> {
 // The rows of people.csv. `positions` has each row's place in `people`, or none for a leaver's.
 type Roster { people: List<Person>, leavers: List<Leaver>, positions: List<u32?> }
 
+const people_csv = Layout {
+  file: "people.csv",
+  columns: [
+    Column { heading: "person" },
+    Column { heading: "desk" },
+    Column { heading: "needs", ignores_marks: true },
+    Column { heading: "fixed" },
+    Column { heading: "leaving", is_optional: true },
+  ],
+}
+
 fn read_people(text: Str, desk_names: Names, edit names: Names) -> Roster {
   claim if succeeds { have_own_desks(result.people, desk_names.positions.size) }
   claim if succeeds { print_differently(names_of(result.people, result.leavers)) }
@@ -87,7 +100,7 @@ fn read_people(text: Str, desk_names: Names, edit names: Names) -> Roster {
   var owners = List<Size?>.filled(desk_names.positions.size, none)  // By desk: a row.
   people.reserve(likely_rows(text))
   names.positions.reserve(likely_rows(text))
-  each_row("people.csv", text, ["person", "desk", "needs", "fixed", "leaving"], (cells, _) => {
+  each_row(people_csv, text, (cells, _) => {
     invariant have_own_desks(people, owners.size), print_differently(names_of(people, leavers))
     invariant every listed in names_of(people, leavers) { names.positions.keys().has(listed) }
     invariant every person in people {
@@ -129,44 +142,21 @@ fn Roster.without_leavers(self, take visits: List<List<Visits>>) -> List<List<Vi
   }))
 }
 
-const trip_columns: [Str; 3] = ["person", "colleague", "trips"]
-
-fn read_visits(text: Str, person_names: Names, size: Size) -> List<List<Visits>> {
-  require size > 0
-
-  // A batch doesn't know its line numbers, so if one fails, the file is read again as a whole.
-  read_batches(text, person_names, size) catch _ {
-    var visits = List<Visits>()
-    each_row("trips.csv", text, trip_columns, (cells, _) => {
-      visits.push(to_visits(cells, person_names))
-    })
-
-    [visits]
-  }
+const trips_csv = Layout {
+  file: "trips.csv",
+  columns: [
+    Column { heading: "person" },
+    Column { heading: "colleague" },
+    Column { heading: "trips" },
+  ],
 }
 
-// It also fails if the headings aren't in the first batch, since "trips" isn't a number.
-fn read_batches(text: Str, person_names: Names, size: Size) -> List<List<Visits>> {
-  require size > 0
+// trips.csv is much the longest file, so it's read on several cores, about this many bytes at a
+// time.
+const batch_size = 64 * 1024
 
-  var whole = rows_of(text)
-  headings = read_headings(edit whole)
-  positions = find_columns("trips.csv", headings, trip_columns)
-
-  // A batch begins with the line break before it, so that a byte-order mark there isn't dropped.
-  starts = [Size(0)][..] + split.split_offsets(text.bytes, size).map(offset => Size(offset - 1))
-  parallel.filled_by(starts.size, n => {
-    end = if n + 1 < starts.size { starts[n + 1] + 1 } else { text.size }
-    batch = text.slice(starts[n], end) else panic("it's cut at line breaks")
-    var rows = rows_of(batch), visits = List<Visits>()
-    if n == 0 { _ = read_headings(edit rows) }
-    visits.reserve(likely_rows(batch))
-    while next_row(edit rows, headings) {
-      visits.push(to_visits(cells_of(rows.row, positions), person_names))
-    }
-
-    visits
-  })
+fn read_visits(text: Str, person_names: Names) -> List<List<Visits>> {
+  csv_file.map_rows(trips_csv, text, batch_size, cells => to_visits(cells, person_names))
 }
 
 fn to_visits(cells: [Str; 3], person_names: Names) -> Visits {
@@ -183,12 +173,17 @@ fn to_visits(cells: [Str; 3], person_names: Names) -> Visits {
   }
 }
 
+const walkways_csv = Layout {
+  file: "walkways.csv",
+  columns: [Column { heading: "from" }, Column { heading: "to" }, Column { heading: "metres" }],
+}
+
 fn read_distances(text: Str, desks: [Desk], desk_names: Names) -> Distances {
   claim if succeeds { has_no_lone_place(result.walkways, desks.size) }
 
   var others = Map<Text, Size>(), walkways = List<Walkway>(), lines = List<Size>()
   walkways.reserve(likely_rows(text))
-  each_row("walkways.csv", text, ["from", "to", "metres"], (cells, line) => {
+  each_row(walkways_csv, text, (cells, line) => {
     if cells[0].is_empty() or cells[1].is_empty() {
       fail BadInput { message: "a walkway needs a place at each end" }
     }
@@ -223,136 +218,6 @@ fn read_distances(text: Str, desks: [Desk], desk_names: Names) -> Distances {
 fn place_of(name: Str, desk_names: Names, edit others: Map<Text, Size>) -> Size {
   if desk_names.positions.get(name) is some(desk) { return desk }
   others.get_or_insert(name, desk_names.positions.size + others.size)
-}
-
-// How many rows to make room for. A row takes at least three bytes, so blank lines count for less.
-fn likely_rows(text: Str) -> Size { min(text.bytes.count(byte => byte == '\n'), text.size / 3) }
-
-// Passes on each row's cells in the order of `columns`, with its line, and adds the file and the
-// line to any complaint.
-fn each_row<n>(file: Str, text: Str, columns: [Str; n], handle: fn([Str; n], Size) fails BadInput) {
-  var rows = rows_of(text)
-  headings = read_headings(edit rows) catch e { fail not_csv(file, e) }
-  positions = find_columns(file, headings, columns)
-  labels_at = if columns.find_where(has_labels) is some(at) { positions[at] } else { none }
-  while next_row(edit rows, headings, labels_at) catch e { fail not_csv(file, e) } {
-    handle(cells_of(rows.row, positions), rows.line) catch e {
-      fail at_line(file, rows.line, e.message)
-    }
-  }
-}
-
-// A cell that ran over several lines could swallow whole rows. So the reader only gets the text up
-// to the first line break within quotes, and fails at that row with :unclosed_quote.
-fn rows_of(text: Str) -> csv.Reader {
-  csv.reader(text.first_bytes(find_quoted_break(text.bytes) else text.size), ',')
-}
-
-fn find_quoted_break(bytes: [u8]) -> Size? {
-  var is_quoted = false
-  for at in (try bytes.find('"'))..bytes.size {
-    if bytes[at] == '"' { is_quoted = not is_quoted }
-    if is_quoted and bytes[at] is '\n' | '\r' { return at }
-  }
-
-  none
-}
-
-// `csv.named_reader` won't do, since it takes a blank row for the headings or for a short row, and
-// refuses a repeated heading even on a column that we don't read.
-fn read_headings(edit rows: csv.Reader) -> List<Text> {
-  while rows.next() {
-    headings = rows.row.map(cell => without_marks(cell))
-    if not headings.all(heading => heading.is_blank()) { return headings }
-  }
-
-  []
-}
-
-// Goes on to the next row that isn't blank, and returns false if there's none.
-inline fn next_row(edit rows: csv.Reader, headings: [Text], labels_at: Size? = none) -> Bool {
-  while rows.next() {
-    if is_blank(rows.row, labels_at) { continue }
-    if rows.row.size != headings.size {
-      fail csv.ParseError { line: rows.line, kind: :wrong_cell_count }
-    }
-
-    return true
-  }
-
-  false
-}
-
-// `labels_at` is the position of the features or the needs, where marks count for nothing.
-inline fn is_blank(row: [Text], labels_at: Size?) -> Bool {
-  for at, cell in row {
-    if not cell.is_blank() and (labels_at != at or not without_marks(cell).is_blank()) {
-      return false
-    }
-  }
-
-  true
-}
-
-fn has_labels(column: Str) -> Bool { column == "features" or column == "needs" }
-
-fn is_optional(column: Str) -> Bool { column == "closed" or column == "leaving" }
-
-// Every column but an optional one has to be there, and none twice, so that a misspelled or
-// repeated heading can't hide a need.
-fn find_columns<n>(file: Str, headings: [Text], columns: [Str; n]) -> [Size?; n] {
-  // Each column is read from the only place that has its heading.
-  claim if succeeds {
-    every at, column in columns {
-      (if result[at] is some(found) { found < headings.size } else { is_optional(column) })
-        and every position, heading in headings {
-          is_heading_of(column, heading) == (result[at] == position)
-        }
-    }
-  }
-
-  var positions: [Size?; n] = [none; n]
-  for at, column in columns {
-    position = headings.find_where(heading => is_heading_of(column, heading)) else {
-      if is_optional(column) { continue }
-      fail BadInput { message: "{file}: there's no column called \"{column}\"" }
-    }
-
-    if headings[position + 1..].any(heading => is_heading_of(column, heading)) {
-      fail BadInput { message: "{file}: two columns are called \"{column}\"" }
-    }
-
-    positions[at] = position
-  }
-
-  positions
-}
-
-fn is_heading_of(column: Str, heading: Str) -> Bool {
-  unicode.trim(heading).equals_no_case_ascii(column)
-}
-
-// Returns the cells at these positions, trimmed. A column that isn't there is blank.
-inline fn cells_of<n>(row: [Text], positions: [Size?; n]) -> [Str; n] {
-  var cells: [Str; n] = [""; n]
-  for at, found in positions {
-    if found is some(position) { cells[at] = unicode.trim(row[position]) }
-  }
-
-  cells
-}
-
-fn not_csv(file: Str, error: csv.ParseError) -> BadInput {
-  if error.kind is not :unclosed_quote {
-    return at_line(file, error.line, error.kind.message().text())
-  }
-
-  problem = "a quote isn't closed on this line, and no cell may run over more than one line"
-  at_line(file, error.line, "{problem}, so look for a stray quotation mark")
-}
-
-fn at_line(file: Str, line: Int, problem: Str) -> BadInput {
-  BadInput { message: "{file}: line {line}: {problem}" }
 }
 
 // The names of all the desks, or of all the people.
@@ -393,16 +258,6 @@ fn labels(cell: Str) -> List<Text> {
     .split_in(label_separators)
     .map(label => unicode.trim(label).lower_ascii())
     .filter(label => not label.is_empty())
-}
-
-// Copying and pasting can leave these in a heading or a label, where nobody can see them.
-const invisible_marks: [Str; 5] = ["\u{200b}", "\u{200e}", "\u{200f}", "\u{61c}", "\u{feff}"]
-
-fn without_marks(cell: Str) -> Text {
-  var text = Text(cell)
-  if cell.is_ascii() { return text }
-  for mark in invisible_marks { text = text.replace(mark, "") }
-  text
 }
 
 fn yes_or_no(column: Str, cell: Str) -> Bool {

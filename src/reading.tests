@@ -452,18 +452,24 @@ test "trips are the same however the file is cut in batches" (picks: List<u8>, s
   }
 
   var expected = List<Visits>()
-  each_row(
-    "trips.csv",
-    text,
-    trip_columns,
-    (cells, _) => expected.push(to_visits(cells, names)),
-  ) catch e {
-    expect read_visits(text, names, 1 + size % 40) fails BadInput { .. }
+  each_row(trips_csv, text, (cells, _) => expected.push(to_visits(cells, names))) catch e {
+    expect csv_file.map_rows(
+      trips_csv,
+      text,
+      1 + size % 40,
+      cells => to_visits(cells, names),
+    ) fails BadInput { .. }
     return
   }
 
-  expect read_visits(text, names, 1 + size % 40).flatten() == expected
-  expect read_batches(text, names, 10 + size % 40).flatten() == expected
+  expect csv_file
+      .map_rows(trips_csv, text, 1 + size % 40, cells => to_visits(cells, names))
+      .flatten()
+    == expected
+  expect csv_file
+      .map_batches(trips_csv, text, 10 + size % 40, cells => to_visits(cells, names))
+      .flatten()
+    == expected
 }
 
 test "of several files that are wrong, the first is named" {
