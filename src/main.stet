@@ -3,10 +3,11 @@ import io
 import system
 import ./csv_file { BadInput }
 import ./floor_plan { has_no_lone_place }
-import ./office { Office, TooFewDesks }
+import ./naming { print_differently }
+import ./office { Office, TooFewDesks, names_of }
 import ./planner
 import ./reading
-import ./report { Report, names_of, print_differently }
+import ./report { Report }
 import ./search
 
 // Improves an office's seating plan, so that people walk less to reach their colleagues.

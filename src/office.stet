@@ -21,6 +21,10 @@ pub fn Person.is_moved_at(self, desk: Size) -> Bool { @desk is some(first) and f
 // Someone who clears their desk before anyone moves. They aren't among the office's people.
 pub data Leaver { name: Text, desk: Size }
 
+pub spec fn names_of(people: [Person], leavers: [Leaver]) -> [Text] {
+  people.map(person => person.name) + leavers.map(leaver => leaver.name)
+}
+
 pub type Trips = i32 where 0 <= it <= max_length
 
 // How often one person walks to another's desk.

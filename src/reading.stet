@@ -6,8 +6,10 @@ import unicode
 import ./csv_file { BadInput, Column, Layout, at_line, each_row, likely_rows, without_marks }
 import ./distances { Distances }
 import ./floor_plan { Length, Walkway, find_lone_place, has_no_lone_place }
-import ./office { Desk, Leaver, Office, Person, TooManyTrips, Trips, Visits, have_own_desks }
-import ./report { as_printed, names_of, print_differently }
+import ./naming { Names, print_differently }
+import ./office {
+  Desk, Leaver, Office, Person, TooManyTrips, Trips, Visits, have_own_desks, names_of,
+}
 
 pub data Files { desks: Text, walkways: Text, people: Text, trips: Text }
 
@@ -37,11 +39,11 @@ fn read_parts(take files: Files) -> (Roster, List<Desk>, Distances, List<List<Vi
 
   claim if succeeds { print_differently(result.1.map(desk => desk.name)) }
 
-  var desk_names = Names { kind: "desk" }
+  var desk_names = Names("desk")
   desks = read_desks(files.desks, edit desk_names)
   ((roster, visits), distances) = parallel.both_complete(
     () => {
-      var person_names = Names { kind: "person" }
+      var person_names = Names("person")
       roster = read_people(files.people, desk_names, edit person_names)
       visits = roster.without_leavers(read_visits(files.trips, person_names))
       (roster, visits)
@@ -68,7 +70,7 @@ fn read_desks(text: Str, edit names: Names) -> List<Desk> {
 
   var desks = List<Desk>()
   desks.reserve(likely_rows(text))
-  names.positions.reserve(likely_rows(text))
+  names.reserve(likely_rows(text))
   each_row(desks_csv, text, (cells, _) => {
     names.add(cells[0])
     is_closed = yes_or_no("closed", cells[2])
@@ -99,7 +101,7 @@ fn read_people(text: Str, desk_names: Names, edit names: Names) -> Roster {
   var people = List<Person>(), leavers = List<Leaver>(), positions = List<u32?>()
   var owners = List<Size?>.filled(desk_names.positions.size, none)  // By desk: a row.
   people.reserve(likely_rows(text))
-  names.positions.reserve(likely_rows(text))
+  names.reserve(likely_rows(text))
   each_row(people_csv, text, (cells, _) => {
     invariant have_own_desks(people, owners.size), print_differently(names_of(people, leavers))
     invariant every listed in names_of(people, leavers) { names.positions.keys().has(listed) }
@@ -218,35 +220,6 @@ fn read_distances(text: Str, desks: [Desk], desk_names: Names) -> Distances {
 fn place_of(name: Str, desk_names: Names, edit others: Map<Text, Size>) -> Size {
   if desk_names.positions.get(name) is some(desk) { return desk }
   others.get_or_insert(name, desk_names.positions.size + others.size)
-}
-
-// The names of all the desks, or of all the people.
-type Names {
-  kind: Text,
-  positions: Map<Text, Size> = Map(),
-  altered: Set<Text> = Set(),  // What's printed for the few names that aren't printed as written.
-}
-  claim print_differently(@positions.keys())
-  claim every name in @positions.keys() {
-    if as_printed(name) returns text { text == name or @altered.has(text) }
-  }
-
-fn Names.add(edit self, name: Str) {
-  claim if succeeds { @positions.keys() == old @positions.keys() + [Text(name)] }
-
-  printed = as_printed(name)
-  if printed.is_empty() { fail BadInput { message: "the {@kind} has no name" } }
-  if @positions.has(name) { fail BadInput { message: "{name} is listed twice" } }
-  if @altered.has(printed) or (printed != name and @positions.has(printed)) {
-    fail BadInput { message: "\"{name}\" prints like an earlier name" }
-  }
-
-  if printed != name { @altered.add(printed) }
-  @positions[name] = @positions.size
-}
-
-fn Names.find(self, name: Str) -> Size {
-  @positions.get(name) else fail BadInput { message: "there's no {@kind} called \"{name}\"" }
 }
 
 const label_separators = ascii_set(";,")

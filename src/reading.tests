@@ -430,7 +430,7 @@ test "the first place that only one row names is refused, and no other is" (
 }
 
 test "trips are the same however the file is cut in batches" (picks: List<u8>, size: u8) {
-  var names = Names { kind: "person" }
+  var names = Names("person")
   for name in ["Ann", "Bo", "\u{feff}Bo", "Lee, \"Cy\"", "Lee,\n\"Cy\""] { names.add(name) }
   good = [
     "Ann,Bo,1\n",

@@ -3,7 +3,7 @@ import parallel
 import unicode
 import ./access { Unmet }
 import ./moves { Step }
-import ./office { Leaver, Office, Person }
+import ./office { Office }
 import ./plan { Plan, movers }
 import ./walking { all_walking, newcomer_walking, staff_walking }
 
@@ -135,26 +135,6 @@ pub fn Report.text(self) -> Text {
   }
 
   "New plan\n{seating}\nOrder of moves\n{order}\n{unicode.format_table(@summary, [:left, :right])}"
-}
-
-// Returns the text that the tables show for a name, without any spaces around it.
-pub fn as_printed(name: Str) -> Text {
-  // Most names are shown as they are, and a table for each would slow the reading.
-  if not name.chars.any(char => char.is_unsafe_to_print()) { return unicode.trim(name) }
-  unicode.trim(unicode.format_table([[Text(name)]], []))
-}
-
-// Each name prints differently from the others, and from an empty one.
-pub spec fn print_differently(names: [Text]) -> Bool {
-  every later, name in names {
-    (if as_printed(name) returns text { text.size > 0 }) and every earlier in 0..later {
-      if as_printed(names[earlier]) returns a and as_printed(name) returns b { a != b }
-    }
-  }
-}
-
-pub spec fn names_of(people: [Person], leavers: [Leaver]) -> [Text] {
-  people.map(person => person.name) + leavers.map(leaver => leaver.name)
 }
 
 fn seating_rows(plan: Plan) -> List<Row> {

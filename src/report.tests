@@ -3,7 +3,7 @@
 // worked out from the rows alone.
 import random
 import ./floor_plan { Length, Walkway, max_length }
-import ./office { Desk, Trips, Visits }
+import ./office { Desk, Person, Trips, Visits }
 import ./planner
 import ./reading { Files }
 import ./samples { Mix, corridor, is_legal, random_office, random_walkways, visits }
@@ -224,12 +224,4 @@ test "the printed plan keeps the rules and has the true totals, right up to the 
   expect_true_report(sample, List.filled(count, Role.stays), place_count, walkways, rows, limit)
   roles = List.filled_by(count, _ => Role.all[rng.below(3)])
   expect_true_report(sample, roles, place_count, walkways, rows, limit)
-}
-
-test "as_printed agrees with the tables on every character" {
-  for code in 0..0x110000 {
-    char = Char.of(u32(code)) else continue
-    name: Text = "a{char}b"
-    expect "{as_printed(name)}\n" == unicode.format_table([[name]], [])
-  }
 }
