@@ -1,9 +1,6 @@
 // Reads people.csv: where everyone sits, what they need, and who is new, fixed or leaving.
 part of reading
 
-// The rows of people.csv. `positions` has each row's place in `people`, or none for a leaver's.
-type Roster { people: List<Person>, leavers: List<Leaver>, positions: List<u32?> }
-
 const people_csv = Layout {
   file: "people.csv",
   columns: [
@@ -15,46 +12,79 @@ const people_csv = Layout {
   ],
 }
 
+// What one row says.
+type Entry = person(Person) | leaver(Leaver)
+
+// The rows of people.csv. `positions` has each row's place in `people`, or none for a leaver's.
+type Roster { people: List<Person> = [], leavers: List<Leaver> = [], positions: List<u32?> = [] }
+
+spec fn Roster.names(self) -> [Text] { names_of(@people, @leavers) }
+
 fn read_people(text: Str, desk_names: Names, edit names: Names) -> Roster {
   claim if succeeds { have_own_desks(result.people, desk_names.positions.size) }
   claim if succeeds { print_differently(names_of(result.people, result.leavers)) }
 
-  var people = List<Person>(), leavers = List<Leaver>(), positions = List<u32?>()
-  var owners = List<Size?>.filled(desk_names.positions.size, none)  // By desk: a row.
-  people.reserve(likely_rows(text))
+  var roster = Roster {}, owners = List<Size?>.filled(desk_names.positions.size, none)
+  roster.people.reserve(likely_rows(text))
   names.reserve(likely_rows(text))
   each_row(people_csv, text, (cells, _) => {
-    invariant have_own_desks(people, owners.size), print_differently(names_of(people, leavers))
-    invariant every listed in names_of(people, leavers) { names.positions.keys().has(listed) }
-    invariant every person in people {
+    invariant have_own_desks(roster.people, owners.size), print_differently(roster.names())
+    invariant every listed in roster.names() { names.positions.keys().has(listed) }
+    invariant every person in roster.people {
       if person.desk is some(taken) { owners[taken] is not none }
     }
 
-    name = cells[0]
-    names.add(name)
-    spec known = names_of(people, leavers)
-    desk: Size? = if cells[1].is_empty() { none } else { desk_names.find(cells[1]) }
-    if desk is some(taken) and replace(edit owners[taken], positions.size) is some(owner) {
-      fail BadInput { message: "{names.positions.keys()[owner]} already sits at {cells[1]}" }
-    }
-
-    (is_fixed, is_leaving) = (yes_or_no("fixed", cells[3]), yes_or_no("leaving", cells[4]))
-    if is_leaving {
-      cleared = desk else fail BadInput { message: "{name} has no desk, so can't be leaving" }
-      positions.push(none)
-      leavers.push(Leaver { name, desk: cleared })
-    } else if is_fixed and desk is none {
-      fail BadInput { message: "{name} has no desk, so can't be fixed" }
-    } else {
-      positions.push(u32(people.size))
-      people.push(Person { name, desk, needs: labels(cells[2]), is_fixed })
-    }
-
-    spec at = if is_leaving { known.size } else { people.size - 1 }
-    proof one_more_name(names.positions.keys(), known, at, names_of(people, leavers))
+    names.add(cells[0])
+    desk = take_desk(edit owners, cells[1], desk_names, names)
+    entry = to_entry(cells, desk)
+    spec known = roster.names()
+    spec at = if entry is :leaver(_) { known.size } else { roster.people.size }
+    roster.add(entry)
+    proof one_more_name(names.positions.keys(), known, at, roster.names())
   })
 
-  Roster { people, leavers, positions }
+  roster
+}
+
+// Gives the desk that's named, if any, to the last person in `names`, and returns it. `owners` has
+// the row of whoever has each desk so far.
+fn take_desk(edit owners: [Size?], cell: Str, desk_names: Names, names: Names) -> Size? {
+  if cell.is_empty() { return none }
+  desk = desk_names.find(cell)
+  if owners[desk] is some(owner) {
+    fail BadInput { message: "{names.positions.keys()[owner]} already sits at {cell}" }
+  }
+
+  owners[desk] = names.positions.size - 1
+  desk
+}
+
+fn to_entry(cells: [Str; 5], desk: Size?) -> Entry {
+  [name, _, needs, fixed, leaving] = cells
+  (is_fixed, is_leaving) = (yes_or_no("fixed", fixed), yes_or_no("leaving", leaving))
+  if is_leaving {
+    cleared = desk else fail BadInput { message: "{name} has no desk, so can't be leaving" }
+    return :leaver(Leaver { name, desk: cleared })
+  }
+
+  if is_fixed and desk is none {
+    fail BadInput { message: "{name} has no desk, so can't be fixed" }
+  }
+
+  :person(Person { name, desk, needs: labels(needs), is_fixed })
+}
+
+fn Roster.add(edit self, take entry: Entry) {
+  match take entry {
+    :person(person) => {
+      @positions.push(u32(@people.size))
+      @people.push(person)
+    }
+    :leaver(leaver) => {
+      @positions.push(none)
+      @leavers.push(leaver)
+    }
+  }
 }
 
 // Drops the trips to and from leavers. The rest then give places in `people`, instead of rows.
