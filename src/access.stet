@@ -14,20 +14,20 @@ pub type Unmet =
 
 pub fn first_plan(office: Office, limit: Size) -> Plan {
   claim if succeeds { identical(result.office, office) and result.limit == limit }
-  claim if not office.has_newcomers() and suits_everyone(office, office.first_desks()) {
-    succeeds and result.desk_of == office.first_desks()
+  claim if office.first_desks() is some(first_desks) and suits_everyone(office, first_desks) {
+    succeeds and result.desk_of == first_desks
   }
 
-  first_desks = newcomers.pencil_in(office)
-  if Plan.of(office, limit, first_desks) is some(plan) { return plan }
+  pencilled_desks = newcomers.pencil_in(office)
+  if Plan.of(office, limit, pencilled_desks) is some(plan) { return plan }
 
-  for person, desk in first_desks {
+  for person, desk in pencilled_desks {
     if not office.may_sit(person, desk) and not has_any_desk(office, person) {
       fail Unmet.no_desk(person)
     }
   }
 
-  desk_of = fewest_moves(office, first_desks)
+  desk_of = fewest_moves(office, pencilled_desks)
   var moved: Size = 0
   for person, desk in desk_of {
     if not office.may_sit(person, desk) { fail Unmet.too_few_desks(person) }
@@ -50,8 +50,8 @@ fn has_any_desk(office: Office, person: Size) -> Bool {
 // few as possible move. It breaks ties by a rough measure of walking, because if these moves use up
 // the limit, the search can't choose other people to move. A newcomer pays for a move at every
 // desk, so that has no say in who moves.
-fn fewest_moves(office: Office, first_desks: [Size]) -> List<Size> {
-  tariff = Tariff(office, first_desks)
+fn fewest_moves(office: Office, pencilled_desks: [Size]) -> List<Size> {
+  tariff = Tariff(office, pencilled_desks)
   homes: List<Size?> = List.filled_by(office.people.size, p => {
     desk = try office.people[p].desk
     if office.may_sit(p, desk) { desk } else { none }
@@ -72,25 +72,25 @@ const unmet_price = u32.max_value()
 
 type Tariff {
   office: read Office,
-  first_desks: List<Size>,
-  first_hubs: List<u32>,
+  pencilled_desks: List<Size>,  // From `newcomers.pencil_in`.
+  pencilled_hubs: List<u32>,
   move_price: Int,
   walking_price: Int,
   most_walking: Int,  // The furthest that anyone would walk in all, from any desk.
 }
-  claim costs.are_hubs(@office, @first_desks, @first_hubs)
+  claim costs.are_hubs(@office, @pencilled_desks, @pencilled_hubs)
 
-fn Tariff.new(office: Office, take first_desks: List<Size>) -> Tariff {
-  require first_desks.size == office.people.size
+fn Tariff.new(office: Office, take pencilled_desks: List<Size>) -> Tariff {
+  require pencilled_desks.size == office.people.size
 
   count = office.people.size + 1
   move_price = Int(unmet_price) / count
-  first_hubs = costs.hubs(office, first_desks)
-  most_walking = max(1, most_walking_from_any_desk(office, first_desks, first_hubs))
+  pencilled_hubs = costs.hubs(office, pencilled_desks)
+  most_walking = max(1, most_walking_from_any_desk(office, pencilled_desks, pencilled_hubs))
   Tariff {
     office,
-    first_desks,
-    first_hubs,
+    pencilled_desks,
+    pencilled_hubs,
     move_price,
     walking_price: move_price / count,
     most_walking,
@@ -118,20 +118,20 @@ fn most_walking_from_any_desk(office: Office, desk_of: [Size], hub_of: [u32]) ->
 }
 
 fn Tariff.prices(self, person: Size) -> List<u32> {
-  var walks = costs.walks(@office, @first_desks, @first_hubs, person)
-  first_desk = @first_desks[person]
+  var walks = costs.walks(@office, @pencilled_desks, @pencilled_hubs, person)
+  start = @pencilled_desks[person]
 
   // Taking a colleague's desk doesn't end the walks to them. If the two swap, they're as far apart
   // as before, so the prices of a swap's two moves add up to its true change in walking.
   for colleague in @office.colleagues(person) {
-    desk = @first_desks[colleague.person]
-    walks[desk] += i32(colleague.trips * @office.distances.between(first_desk, desk))
+    desk = @pencilled_desks[colleague.person]
+    walks[desk] += i32(colleague.trips * @office.distances.between(start, desk))
   }
 
   List.filled_by(walks.size, desk => {
     if not @office.may_sit(person, desk) { return unmet_price }
     if @office.people[person].desk == desk { return 0 }
-    extra_walking = Int(walks[desk]) - walks[first_desk]
+    extra_walking = Int(walks[desk]) - walks[start]
     u32(@move_price + @walking_price * (@most_walking + extra_walking) / (2 * @most_walking))
   })
 }

@@ -36,8 +36,8 @@ test "the desks are those that the whole table of prices gives, even in a tie" (
     random_office(seed, size % 20, Mix { meets_needs: false, intake, closes_desks }),
     random_building(seed, size % 50, Mix { meets_needs: false, intake, closes_desks }),
   ] {
-    first_desks = newcomers.pencil_in(office)
-    expect fewest_moves(office, first_desks) == plain.fewest_moves(office, first_desks)
+    pencilled = newcomers.pencil_in(office)
+    expect fewest_moves(office, pencilled) == plain.fewest_moves(office, pencilled)
   }
 }
 

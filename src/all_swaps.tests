@@ -5,7 +5,7 @@ import ./walking
 test "each desk's peaks are those of a plain recalculation of its swaps" (seed: Int, size: u8) {
   desk_count = 1 + size % 70
   office = random_building(seed, desk_count)
-  var plan = try Plan.of(office, desk_count, office.first_desks()), rng = random.new(seed)
+  var plan = try Plan.of(office, desk_count, try office.first_desks()), rng = random.new(seed)
   for _ in 0..desk_count / 4 {
     (a, b) = (rng.below(desk_count), rng.below(desk_count))
     if a != b { _ = plan.swap(a, b) }

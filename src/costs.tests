@@ -21,7 +21,8 @@ fn expect_plain_answers(costs: Costs, plan: Plan) {
 
 fn expect_plain_answers_through_swaps(seed: Int, desk_count: Size) {
   office = random_building(seed, desk_count)
-  var plan = Plan.of(office, desk_count, office.first_desks()) else panic("it's legal")
+  first_desks = office.first_desks() else panic("nobody is new")
+  var plan = Plan.of(office, desk_count, first_desks) else panic("it's legal")
   var costs = Costs(office, plan), rng = random.new(seed)
   expect_plain_answers(costs, plan)
   for _ in 0..10 {

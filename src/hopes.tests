@@ -52,7 +52,7 @@ test "no swap saves more than its bound, and one that changes involves a desk th
 ) {
   desk_count = 2 + size % 50
   office = random_building(seed, desk_count)
-  var plan = try Plan.of(office, desk_count, office.first_desks())
+  var plan = try Plan.of(office, desk_count, try office.first_desks())
   var costs = Costs(office, plan), hopes = Hopes(costs, Packs(costs)), rng = random.new(seed)
   for _ in 0..5 {
     (a, b) = (Size(rng.below(desk_count)), Size(rng.below(desk_count)))

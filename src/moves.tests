@@ -17,7 +17,7 @@ test "carrying out the steps gives the plan, for every plan of a small office" {
   first_desks: [Size; 6] = [4, 0, 5, 1, 3, 2]
   office = corridor(people_at(first_desks.first_items(each(0..=6))), plain_desks(6), [])
   for seating in all_seatings(office) {
-    var sitting_at: List<Size?> = office.first_desks().map(desk => Size.of(desk))
+    var sitting_at: List<Size?> = office.people.map(person => person.desk)
     var arrivals = 0
     plan = try Plan.of(office, 6, seating)
     for step in steps(plan) {

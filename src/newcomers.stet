@@ -1,12 +1,12 @@
 // Gives the newcomers desks for the search to start from.
 import ./office { Office }
 
-// Returns everyone's desk before anyone moves, with the newcomers at empty, open ones. Whoever has
-// most trips with those already seated chooses next, which keeps a new team together.
+// Returns the staff at their first desks, and the newcomers at empty, open ones. Whoever has most
+// trips with those already seated chooses next, which keeps a new team together.
 pub fn pencil_in(office: Office) -> List<Size> {
-  claim if not office.has_newcomers() { result == office.first_desks() }
+  claim if office.first_desks() is some(first_desks) { result == first_desks }
 
-  if not office.has_newcomers() { return office.first_desks() }
+  if office.first_desks() is some(first_desks) { return first_desks }
   var desk_of = office.people.map(person => person.desk)
   taken = Set.of(office.people.filter_map(person => person.desk))
   var empty = List

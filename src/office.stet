@@ -10,7 +10,7 @@ pub data Desk { name: Text, features: List<Text> = [], is_closed: Bool = false }
 
 pub fn Desk.meets(self, needs: [Text]) -> Bool { needs.all(need => @features.has(need)) }
 
-// `desk` is where the person sits before anyone moves. A newcomer has none.
+// `desk` is the person's *first desk*, where they sit before anyone moves. A newcomer has none.
 pub data Person { name: Text, desk: Size?, needs: List<Text> = [], is_fixed: Bool = false }
 
 pub fn Person.is_new(self) -> Bool { @desk is none }
@@ -295,11 +295,17 @@ pub fn Office.is_displaced(self, person: Person) -> Bool {
 
 pub fn Office.has_displaced(self) -> Bool { @people.any(person => @is_displaced(person)) }
 
-// Returns the desk that each person has before anyone moves, in an office with no newcomers.
-pub fn Office.first_desks(self) -> List<Size> {
-  claim result.size == @people.size, every p, person in @people { result[p] == person.desk }
+// Returns everyone's first desk, or none if anyone is new.
+pub fn Office.first_desks(self) -> List<Size>? {
+  claim (result is none) == @has_newcomers()
+  claim if result is some(desks) {
+    desks.size == @people.size and every p, person in @people { desks[p] == person.desk }
+  }
 
-  @people.map(person => person.desk else panic("nobody is new"))
+  var desks = List<Size>()
+  desks.reserve(@people.size)
+  for person in @people { desks.push(try person.desk) }
+  desks
 }
 
 pub fn Office.may_sit(self, person: Size, desk: Size) -> Bool {

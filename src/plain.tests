@@ -4,34 +4,34 @@ import random
 import ./office { Office }
 
 // Gives everyone a desk, from the whole table of prices that access.stet describes.
-pub fn fewest_moves(office: Office, first: [Size]) -> List<Size> {
-  product = List.filled_by(first.size, p => {
-    List.filled_by(office.desks.size, desk => walk_from(office, first, p, desk))
+pub fn fewest_moves(office: Office, pencilled: [Size]) -> List<Size> {
+  product = List.filled_by(pencilled.size, p => {
+    List.filled_by(office.desks.size, desk => walk_from(office, pencilled, p, desk))
   })
 
   largest = max(1, product.flatten().max() else 0)
-  move_price = Int(u32.max_value()) / (first.size + 1)
-  walking_price = move_price / (first.size + 1)
+  move_price = Int(u32.max_value()) / (pencilled.size + 1)
+  walking_price = move_price / (pencilled.size + 1)
   var prices = List<u32>()
   for p, row in product {
     for desk, walk in row {
       // A colleague whose desk is taken goes to this person's.
       cost = walk + office.colleagues(p)
-        .filter(c => first[c.person] == desk)
-        .sum(c => c.trips * office.distances.between(desk, first[p]))
+        .filter(c => pencilled[c.person] == desk)
+        .sum(c => c.trips * office.distances.between(desk, pencilled[p]))
       prices.push(
         if not office.may_sit(p, desk) {
           u32.max_value()
         } else if office.people[p].desk == desk {
           0
         } else {
-          u32(move_price + walking_price * (largest + cost - row[first[p]]) / (2 * largest))
+          u32(move_price + walking_price * (largest + cost - row[pencilled[p]]) / (2 * largest))
         }
       )
     }
   }
 
-  graph.min_cost_assignment(first.size, office.desks.size, prices)
+  graph.min_cost_assignment(pencilled.size, office.desks.size, prices)
     .map(desk => Size(desk else panic("there are enough desks")))
 }
 

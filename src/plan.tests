@@ -45,7 +45,7 @@ test "a swap is made exactly when the new plan keeps the rules" (
   closes_desks: Bool,
 ) {
   office = random_office(seed, 7, Mix { closes_desks })
-  var plan = try Plan.of(office, limit, office.first_desks())
+  var plan = try Plan.of(office, limit, try office.first_desks())
   for (a, b) in swaps {
     if a == b { continue }
     before = plan.desk_of

@@ -72,8 +72,8 @@ pub fn new_plan(office: Office, limit: Size, patience: Patience, seed: Int) -> P
   claim if succeeds { strands_no_pair(result) }
 
   // If nobody is new and every desk suits its occupant, there's a plan, and it never adds walking.
-  claim if not office.has_newcomers() and suits_everyone(office, office.first_desks()) {
-    succeeds and all_walking(office, result.desk_of) <= all_walking(office, office.first_desks())
+  claim if office.first_desks() is some(first_desks) and suits_everyone(office, first_desks) {
+    succeeds and all_walking(office, result.desk_of) <= all_walking(office, first_desks)
   }
 
   var plan = improved(access.first_plan(office, limit), patience, seed)

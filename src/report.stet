@@ -69,9 +69,9 @@ spec fn shows_step(plan: Plan, index: Int, step: Step, row: Row) -> Bool {
 }
 
 spec fn shows_totals(plan: Plan, rows: [Row]) -> Bool {
-  first_desks =
+  unmoved =
     range_list(0, plan.desk_of.size).map(p => plan.office.people[p].desk else plan.desk_of[p])
-  before = staff_walking(plan.office, first_desks)
+  before = staff_walking(plan.office, unmoved)
   after = staff_walking(plan.office, plan.desk_of)
   has_newcomers = any person in plan.office.people { person.desk is none }
   last = if has_newcomers { 5 } else { 3 }
@@ -186,12 +186,13 @@ fn summary_rows(plan: Plan) -> List<Row> {
   office = plan.office
   has_newcomers = office.has_newcomers()
 
-  // Newcomers count for nothing in the walking before, so any desk will do for them.
-  first_desks = List.filled_by(office.people.size, p => office.people[p].desk else plan.desk_of[p])
-  at_first = walking.total(office, first_desks)
-  in_all = at_first - walking.saved_between(office, first_desks, plan.desk_of)
+  // The plan with its moves undone. A newcomer may then share a desk, which does no harm, since
+  // their trips are taken out of the walking before.
+  unmoved = List.filled_by(office.people.size, p => office.people[p].desk else plan.desk_of[p])
+  if_unmoved = walking.total(office, unmoved)
+  in_all = if_unmoved - walking.saved_between(office, unmoved, plan.desk_of)
   by_newcomers = walking.of_newcomers(office, plan.desk_of)
-  (before, after) = (at_first - walking.of_newcomers(office, first_desks), in_all - by_newcomers)
+  (before, after) = (if_unmoved - walking.of_newcomers(office, unmoved), in_all - by_newcomers)
   change: Row = if after > before {
     ["Walking added", metres(after - before), why_added(has_newcomers, office.has_displaced())]
   } else if after == before {

@@ -75,7 +75,8 @@ fn expect_true_report(
   [seating, order, summary] =
     text.split_text("\n\n").list()[..] else panic("there are three tables")
 
-  (listed, first) = (with_role(roles, [:stays, :joins]), sample.first_desks())
+  listed = with_role(roles, [:stays, :joins])
+  first = sample.first_desks() else panic("only `roles` makes anyone new")
   expect seating.lines()[1..].map(line => Text(line.words().list()[0]))
     == listed.map(p => sample.people[p].name)
   var desk_of = List<Size?>.filled(roles.size, none)

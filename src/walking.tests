@@ -12,7 +12,7 @@ test "each trip is walked once" {
 test "a saving is the difference between two totals" (seed: Int, size: u8) {
   office = random_office(seed, size % 12)
   var rng = random.new(seed)
-  before = office.first_desks()
+  before = try office.first_desks()
   var after = copy before
   rng.shuffle(edit after[..rng.below(before.size + 1)])
   expect saved_between(office, before, after) == total(office, before) - total(office, after)
