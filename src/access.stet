@@ -4,13 +4,9 @@ import parallel
 import ./assignment
 import ./costs
 import ./newcomers
-import ./office { Office }
+import ./no_plan { NoPlan }
+import ./office { Office, Person }
 import ./plan { Plan, suits_everyone }
-
-pub type Unmet =
-  | no_desk(person: Size)        // No desk that this person may have meets their needs.
-  | too_few_desks(person: Size)  // Those that do are all needed by others.
-  | too_few_moves(needed: Size)
 
 pub fn first_plan(office: Office, limit: Size) -> Plan {
   claim if succeeds { identical(result.office, office) and result.limit == limit }
@@ -23,18 +19,21 @@ pub fn first_plan(office: Office, limit: Size) -> Plan {
 
   for person, desk in pencilled_desks {
     if not office.may_sit(person, desk) and not has_any_desk(office, person) {
-      fail Unmet.no_desk(person)
+      fail why_no_desk(office, office.people[person])
     }
   }
 
   desk_of = fewest_moves(office, pencilled_desks)
   var moved: Size = 0
   for person, desk in desk_of {
-    if not office.may_sit(person, desk) { fail Unmet.too_few_desks(person) }
+    if not office.may_sit(person, desk) {
+      fail NoPlan.too_few_suitable_desks(office.people[person].name)
+    }
+
     if office.people[person].is_moved_at(desk) { moved += 1 }
   }
 
-  if moved > limit { fail Unmet.too_few_moves(moved) }
+  if moved > limit { fail NoPlan.too_few_moves(moved, office.has_displaced()) }
   Plan.of(office, limit, desk_of) else panic("an assignment gives each person their own desk")
 }
 
@@ -44,6 +43,21 @@ fn has_any_desk(office: Office, person: Size) -> Bool {
   }
 
   false
+}
+
+// The person may sit at no desk at all.
+fn why_no_desk(office: Office, person: Person) -> NoPlan {
+  if person.is_fixed {
+    desk = office.desks[person.desk else panic("a newcomer isn't fixed")]
+    if desk.is_closed { return :fixed_at_closed_desk(person.name, desk.name) }
+    return :fixed_at_unsuitable_desk(person.name, desk.name, person.needs)
+  }
+
+  if office.desks.any(desk => desk.meets(person.needs)) {
+    return :only_closed_desks_suit(person.name, person.needs)
+  }
+
+  :no_desk_suits(person.name, person.needs)
 }
 
 // Gives everyone a desk, so that as few as possible have one that they may not, and then so that as

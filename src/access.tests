@@ -16,8 +16,9 @@ test "a plan is found whenever there's one, with the fewest moves there can be" 
   fewest = [0, 1, 2, 3, 4, 5, 6].find_where(moves => seatings.any(s => is_legal(office, moves, s)))
   plan = first_plan(office, limit) catch e {
     match e {
-      :too_few_moves(needed) => expect needed > limit and fewest == needed
-      :no_desk(_) | :too_few_desks(_) => expect fewest is none
+      :too_few_moves(needed, _) => expect needed > limit and fewest == needed
+      :too_few_desks(_, _, _) => panic("an office has enough open desks")
+      else => expect fewest is none
     }
 
     return
@@ -49,7 +50,7 @@ test "one person's need can set off a chain of moves" {
   desks[2].features = ["quiet"]
   office = corridor(people, desks, [visits(1, 2, 1)])
   expect first_plan(office, 3).desk_of == [1, 2, 0]
-  expect first_plan(office, 2) fails :too_few_moves(3)
+  expect first_plan(office, 2) fails :too_few_moves(3, clears_closed_desks: false)
 }
 
 test "of two desks that would do, the one nearer to colleagues is chosen" {
@@ -63,23 +64,26 @@ test "of two desks that would do, the one nearer to colleagues is chosen" {
 test "needs that can't be met are reported" {
   var people = people_at([0, 1]), desks = plain_desks(3)
   people[1].needs = ["quiet"]
-  expect first_plan(corridor(people, desks, []), 2) fails :no_desk(1)
+  expect first_plan(corridor(people, desks, []), 2) fails :no_desk_suits("P1", _)
 
   desks[0].features = ["quiet"]
   people[0].is_fixed = true
-  expect first_plan(corridor(people, desks, []), 2) fails :too_few_desks(_)
+  expect first_plan(corridor(people, desks, []), 2) fails :too_few_suitable_desks(_)
 
   people[0].is_fixed = false
   people[1].is_fixed = true
-  expect first_plan(corridor(people, desks, []), 2) fails :no_desk(1)
+  expect first_plan(corridor(people, desks, []), 2) fails :fixed_at_unsuitable_desk("P1", "D1", _)
 }
 
 test "clearing a closed desk is a move, which a fixed person can't make" {
   var people = people_at([0, 1]), desks = plain_desks(4)
   for desk in [1, 2] { desks[desk].is_closed = true }
   expect first_plan(corridor(people, desks, [visits(0, 1, 1)]), 1).desk_of == [0, 3]
-  expect first_plan(corridor(people, desks, []), 0) fails :too_few_moves(1)
+  expect first_plan(corridor(people, desks, []), 0) fails :too_few_moves(
+    1,
+    clears_closed_desks: true,
+  )
 
   people[1].is_fixed = true
-  expect first_plan(corridor(people, desks, []), 2) fails :no_desk(1)
+  expect first_plan(corridor(people, desks, []), 2) fails :fixed_at_closed_desk("P1", "D1")
 }

@@ -4,7 +4,8 @@ import system
 import ./csv_file { BadInput }
 import ./floor_plan { has_no_lone_place }
 import ./naming { print_differently }
-import ./office { Office, TooFewDesks, names_of }
+import ./no_plan { NoPlan }
+import ./office { Office, names_of }
 import ./planner
 import ./reading
 import ./report { Report }
@@ -75,16 +76,13 @@ fn main() -> u8 {
   office = load(options.folder.path()) catch e {
     return match e {
       BadInput(bad) => complain(2, bad.message)
-      TooFewDesks(short) => {
-        desks = if short.has_closed_desks { "open desks" } else { "desks" }
-        complain(1, "there are more people ({short.people}) than {desks} ({short.open_desks})")
-      }
+      NoPlan(reason) => complain(1, reason.message())
       io.Error(unread) => complain(2, "{unread}")
     }
   }
 
-  plan = planner.new_plan(office, options.moves, options.patience, options.seed) catch e {
-    return complain(1, report.explain(office, e))
+  plan = planner.new_plan(office, options.moves, options.patience, options.seed) catch reason {
+    return complain(1, reason.message())
   }
 
   text = Report(plan).text()

@@ -4,6 +4,7 @@ part proofs/office, proofs/colleagues
 
 import ./distances { Distances }
 import ./floor_plan { max_length }
+import ./no_plan { NoPlan }
 
 // A closed desk is given to nobody, though someone may sit there before anyone moves.
 pub data Desk { name: Text, features: List<Text> = [], is_closed: Bool = false }
@@ -65,8 +66,6 @@ pub spec fn have_own_desks(people: [Person], desk_count: Int) -> Bool {
 // Someone's trips, times the longest walk between two desks, come to more than `max_length`.
 pub data TooManyTrips { person: Size, name: Text }
 
-pub data TooFewDesks { people: Size, open_desks: Size, has_closed_desks: Bool }
-
 pub fn Office.new(
   take people: List<Person>,
   take desks: List<Desk>,
@@ -79,7 +78,7 @@ pub fn Office.new(
   proved require have_own_desks(people, desks.size)
 
   // Only an office that's over the limit, or short of open desks, is refused.
-  claim if fails TooFewDesks(_) {
+  claim if fails NoPlan(_) {
     old people.size > (old desks).count(desk => not desk.is_closed)
   }
 
@@ -106,7 +105,7 @@ pub fn Office.new(
 
   open_desks = desks.count(desk => not desk.is_closed)
   if people.size > open_desks {
-    fail TooFewDesks { people: people.size, open_desks, has_closed_desks: open_desks < desks.size }
+    fail NoPlan.too_few_desks(people.size, open_desks, has_closed_desks: open_desks < desks.size)
   }
 
   var starts = run_ends(counts)

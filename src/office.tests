@@ -52,11 +52,9 @@ test "an office can't have more people than desks" {
   people[0].desk = none
   people[2].desk = none
   expect corridor(people, plain_desks(3), []) succeeds
-  expect corridor(people, plain_desks(2), []) fails TooFewDesks {
-    people: 3,
-    open_desks: 2,
-    has_closed_desks: false,
-  }
+  expect corridor(people, plain_desks(2), []) fails NoPlan(
+    :too_few_desks(people: 3, open_desks: 2, has_closed_desks: false)
+  )
 }
 
 test "a closed desk doesn't count, whether or not someone sits there" {
@@ -66,9 +64,7 @@ test "a closed desk doesn't count, whether or not someone sits there" {
   expect corridor(people, desks, []) succeeds
 
   desks[0].is_closed = true
-  expect corridor(people, desks, []) fails TooFewDesks {
-    people: 2,
-    open_desks: 1,
-    has_closed_desks: true,
-  }
+  expect corridor(people, desks, []) fails NoPlan(
+    :too_few_desks(people: 2, open_desks: 1, has_closed_desks: true)
+  )
 }

@@ -1,5 +1,6 @@
 import random
-import ./office { Colleague, TooFewDesks }
+import ./no_plan { NoPlan }
+import ./office { Colleague }
 
 fn read(
   desks: Str = "desk,features\nA,\nB,quiet\n",
@@ -10,7 +11,7 @@ fn read(
   read_office(Files { desks, walkways, people, trips })
 }
 
-fn complaint(attempt: fn() -> Office fails BadInput | TooFewDesks) -> Text {
+fn complaint(attempt: fn() -> Office fails BadInput | NoPlan) -> Text {
   _ = attempt() catch BadInput(e) { return e.message }
   "no complaint"
 }

@@ -1,7 +1,6 @@
-// Words a plan, or the reason that there's none, for the person who runs the command.
+// Words a plan for the person who runs the command.
 import parallel
 import unicode
-import ./access { Unmet }
 import ./moves { Step }
 import ./office { Office }
 import ./plan { Plan, movers }
@@ -231,28 +230,4 @@ fn metres(tenths: Int) -> Text {
   claim is_in_metres(result, tenths)
 
   "{(tenths / 10).with_commas()}.{tenths % 10} m"
-}
-
-pub fn explain(office: Office, unmet: Unmet) -> Text {
-  match unmet {
-    :no_desk(p) => {
-      person = office.people[p]
-      needs = person.needs.join("; ")
-      if person.is_fixed and office.is_displaced(person) {
-        "{person.name} is fixed at {first_desk_name(office, p)}, which is closed"
-      } else if person.is_fixed {
-        "{person.name} is fixed at {first_desk_name(office, p)}, which doesn't meet their needs ({needs})"
-      } else if office.desks.any(desk => desk.meets(person.needs)) {
-        "no open desk meets {person.name}'s needs ({needs})"
-      } else {
-        "no desk meets {person.name}'s needs ({needs})"
-      }
-    }
-    :too_few_desks(p) =>
-      "there are too few suitable desks, and {office.people[p].name} would go without"
-    :too_few_moves(needed) => {
-      clearing = if office.has_displaced() { "clearing the closed desks and " } else { "" }
-      "{clearing}meeting everyone's access needs takes --moves {needed} or more"
-    }
-  }
 }
