@@ -65,6 +65,10 @@ spec fn desk_without(plan: Plan, group: [Size], p: Int) -> Size {
   desk
 }
 
+// The first search has had the user's patience for getting out of dead ends. A later one only has
+// to take the swaps that have opened up since, so it stops at the first step that finds none.
+const later_patience = 1
+
 pub fn new_plan(office: Office, limit: Size, patience: Patience, seed: Int) -> Plan {
   claim if succeeds { identical(result.office, office) and result.limit == limit }
   claim if succeeds { keeps_rules(office, limit, result.desk_of) }
@@ -80,15 +84,19 @@ pub fn new_plan(office: Office, limit: Size, patience: Patience, seed: Int) -> P
   loop {
     moved = plan.moved
     plan = without_idle_moves(plan)
+
+    // Taking a move back can leave a newcomer with a better desk to go to, and moving a pair can do
+    // that for anyone.
+    may_help_newcomers = plan.moved < moved and office.has_newcomers()
     has_moved_pairs = pairs.move_together(office, edit plan)
-    if not has_moved_pairs and (plan.moved == moved or not office.has_newcomers()) {
+    needs_another_search = may_help_newcomers or has_moved_pairs
+    if not needs_another_search {
       proof newcomers_swap_freely(plan)
       return plan
     }
 
-    // Taking a move back can leave a newcomer with a better desk to go to, and moving a pair can do
-    // that for anyone. Each round ends with less walking, or else with as much and fewer moves.
-    plan = improved(plan, 1, seed)
+    // Each round ends with less walking, or else with as much and fewer moves.
+    plan = improved(plan, later_patience, seed)
   }
 }
 
@@ -169,9 +177,10 @@ fn take_back_unless_worse(edit plan: Plan, group: [Size], edit trial: [Size]) {
     trial[person] = first_desk
   }
 
-  if plan.occupant[trial[group[group.size - 1]]] is some(last) and people[last].is_new() {
-    going_back.push(last)
-    trial[last] = plan.desk_of[group[0]]
+  // A newcomer who would be turned out gets the free desk that the chain began with.
+  if newcomer_at_end(plan, group) is some(newcomer) {
+    going_back.push(newcomer)
+    trial[newcomer] = plan.desk_of[group[0]]
   }
 
   prove trial == rival
@@ -188,6 +197,16 @@ fn take_back_unless_worse(edit plan: Plan, group: [Size], edit trial: [Size]) {
 
     trial[person] = plan.desk_of[person]
   }
+}
+
+// Returns the newcomer, if any, who has the desk that the last of the group left. Only a chain can
+// have one, since in a ring that desk goes to the first of the group.
+fn newcomer_at_end(plan: Plan, group: [Size]) -> Size? {
+  people = plan.office.people[..]
+  last = group.last() else panic("a group isn't empty")
+  vacated = people[last].desk else panic("only staff move")
+  occupant = try plan.occupant[vacated]
+  if people[occupant].is_new() { occupant } else { none }
 }
 
 fn swap_people_back(edit plan: Plan) {
