@@ -24,11 +24,11 @@ import ./walking { true_saving }
 pub const no_saving = i32.min_value()
 
 // A desk's largest savings, apart from zeros, by the standing of the other desk.
-pub type Peaks = [i32; 2]
+pub type PeaksByStanding = [i32; 2]
 
 // Returns each desk's peaks among its swaps with desks in its own block and earlier ones. That
 // takes in every swap that moves no fixed person, whether or not it meets their needs.
-pub fn peaks(plan: Plan, costs: Costs, packs: Packs) -> List<Peaks> {
+pub fn peaks(plan: Plan, costs: Costs, packs: Packs) -> List<PeaksByStanding> {
   proved require identical(costs.plan, plan), packs.are_for(plan)
   claim result.size == plan.occupant.size
   claim every desk, found in result {
@@ -38,7 +38,7 @@ pub fn peaks(plan: Plan, costs: Costs, packs: Packs) -> List<Peaks> {
   // The last blocks take longest, so they go first.
   count = costs.office.distances.block_count
   by_block = parallel.filled_by(count, n => score_block(plan, costs, packs, count - 1 - n))
-  var found = List<Peaks>.filled(costs.seats.size, [no_saving; 2])
+  var found = List<PeaksByStanding>.filled(costs.seats.size, [no_saving; 2])
   for n, scores in by_block {
     prove are_block_peaks(plan, count - 1 - n, scores)
     for at, (desk, best) in scores {
@@ -59,7 +59,7 @@ pub fn peaks(plan: Plan, costs: Costs, packs: Packs) -> List<Peaks> {
   found
 }
 
-pub spec fn are_peaks(plan: Plan, desk: Size, found: Peaks) -> Bool {
+pub spec fn are_peaks(plan: Plan, desk: Size, found: PeaksByStanding) -> Bool {
   opaque
 
   every other in 0..plan.occupant.size {
@@ -85,7 +85,12 @@ type Overlap { row: Size, desk: u32, amount: i32 }
 type Gains = List<[Tile; lanes]>
 
 // Scores the desks of a block against those of that block and the earlier ones.
-simd fn score_block(plan: Plan, costs: Costs, packs: Packs, block: Size) -> List<(u32, Peaks)> {
+simd fn score_block(
+  plan: Plan,
+  costs: Costs,
+  packs: Packs,
+  block: Size,
+) -> List<(u32, PeaksByStanding)> {
   proved require identical(costs.plan, plan),
     packs.are_for(plan),
     block < plan.office.distances.block_count

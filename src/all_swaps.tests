@@ -13,7 +13,7 @@ test "each desk's peaks are those of a plain recalculation of its swaps" (seed: 
 
   costs = Costs(office, plan)
   for a, found in peaks(plan, costs, Packs(costs)) {
-    var expected: Peaks = [no_saving; 2]
+    var expected: PeaksByStanding = [no_saving; 2]
     for b, other in costs.seats {
       if costs.seats[a].standing is :fixed or other.standing is :fixed { continue }
       if other.hub / lanes > costs.seats[a].hub / lanes or a == b { continue }

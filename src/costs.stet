@@ -18,7 +18,7 @@ import ./plan { Plan, is_swap, swapped }
 import ./tiles {
   Tile, add_to_row, fits, is_with_multiple, lanes, other_rows_stay, row_of, with_multiple,
 }
-import ./walking { all_walking, gap, true_saving }
+import ./walking { all_walking, walk_between, true_saving }
 
 // Someone with more colleagues than this has their row kept, and updated as those people move.
 const many_colleagues = 48

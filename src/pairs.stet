@@ -56,7 +56,7 @@ data Offer { desk: Size, worth: i32 }
 data Best { value: Int, desks: (Size, Size)? = none }
 
 // What it takes to find a pair's best desks.
-type Finder { costs: Costs, hopes: HopeTable, vacancies: Vacancies }
+type Finder { costs: Costs, hope_table: HopeTable, vacancies: Vacancies }
 
 // Moves pairs until none would save walking, or fewer than two moves are left. Returns whether it
 // moved any. `office` is the plan's.
@@ -66,7 +66,7 @@ pub fn move_together(office: Office, edit plan: Plan) -> Bool {
 
   if not has_two_moves_left(plan) { return false }
   (pairs, costs) = (pairs_in(office), Costs(office, plan))
-  var finder = Finder { hopes: HopeTable(costs), costs, vacancies: Vacancies(office, plan) }
+  var finder = Finder { hope_table: HopeTable(costs), costs, vacancies: Vacancies(office, plan) }
   var has_moved = false
   while finder.try_each(edit plan, pairs) { has_moved = true }
 
@@ -151,15 +151,15 @@ fn Finder.move(edit self, edit plan: Plan, pair: Pair, x: Size, y: Size) {
 
   spec earlier = plan
   (a, b) = (plan.desk_of[pair.p], plan.desk_of[pair.q])
-  swap(edit plan, a, x, edit @costs, edit @hopes)
-  swap(edit plan, b, y, edit @costs, edit @hopes)
+  swap(edit plan, a, x, edit @costs, edit @hope_table)
+  swap(edit plan, b, y, edit @costs, edit @hope_table)
   @vacancies.follow(proof_only(earlier), plan, [a, b, x, y])
 }
 
-fn swap(edit plan: Plan, a: Size, b: Size, edit costs: Costs, edit hopes: HopeTable) {
+fn swap(edit plan: Plan, a: Size, b: Size, edit costs: Costs, edit table: HopeTable) {
   from constants
-  proved require identical(costs.plan, plan), identical(hopes.plan, plan)
-  claim identical(costs.plan, plan), identical(hopes.plan, plan)
+  proved require identical(costs.plan, plan), identical(table.plan, plan)
+  claim identical(costs.plan, plan), identical(table.plan, plan)
   claim is_swap(old plan, plan, a, b), plan.limit == old plan.limit
 
   if not plan.swap(a, b) {
@@ -167,7 +167,7 @@ fn swap(edit plan: Plan, a: Size, b: Size, edit costs: Costs, edit hopes: HopeTa
   }
 
   costs.follow_swap(plan, a, b)
-  _ = hopes.follow_swap(plan, costs, a, b)
+  _ = table.follow_swap(plan, costs, a, b)
 }
 
 // Returns the empty desks for p and q that would save most, if any would save walking.
@@ -262,18 +262,18 @@ inline fn Finder.bounds(self, plan: Plan, pair: Pair) -> List<i32> {
 
   (desk, their_hub) = (plan.desk_of[pair.p], @costs.hub_of(pair.q))
   var bounds = List<i32>()
-  bounds.reserve(@hopes.nearest.width * lanes)
-  for n in 0..@hopes.nearest.width {
+  bounds.reserve(@hope_table.nearest.width * lanes)
+  for n in 0..@hope_table.nearest.width {
     invariant bounds.size == n * lanes
     invariant every block, bound in bounds { bound == @most_worth(plan, pair, block) }
 
-    walks = @hopes.nearest.tile(their_hub, n)
+    walks = @hope_table.nearest.tile(their_hub, n)
     prove every k in 0..lanes { 0 <= pair.trips * walks[k] <= max_length } by {
       mul_monotonic(walks[k], plan.office.distances.longest, pair.trips)
       mul_monotonic(pair.trips, plan.office.all_trips[pair.p], plan.office.distances.longest)
     }
 
-    tile = with_multiple(@hopes.tile(desk, n), pair.trips, walks)
+    tile = with_multiple(@hope_table.tile(desk, n), pair.trips, walks)
     prove every k in 0..lanes { tile[k] == @most_worth(plan, pair, n * lanes + k) }
     bounds.extend(tile)
   }

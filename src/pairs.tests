@@ -9,7 +9,7 @@ import ./walking
 fn expect_best_desks(office: Office) {
   var plan = access.first_plan(office, office.people.size)
   costs = Costs(office, plan)
-  var finder = Finder { hopes: HopeTable(costs), costs, vacancies: Vacancies(office, plan) }
+  var finder = Finder { hope_table: HopeTable(costs), costs, vacancies: Vacancies(office, plan) }
   for p, person in office.people {
     for Colleague { person: q, trips } in office.colleagues(p) {
       if person.is_fixed or office.people[q].is_fixed { continue }
@@ -43,10 +43,10 @@ test "a pair finds the best desks on a corridor of over 16 blocks" {
 }
 
 test "a pair's saving is exact at the largest numbers that an office allows" {
-  (trips, gap) = each((50_000_000, 1), (1, 50_000_000))
+  (trips, spacing) = each((50_000_000, 1), (1, 50_000_000))
   all_visits = [visits(0, 1, i32(3 * trips)), visits(0, 2, i32(trips)), visits(1, 2, i32(trips))]
   seats = each([Size(0), 5, 1], [Size(0), 1, 5])
-  expect_best_desks(corridor(people_at(seats), plain_desks(6), all_visits, gap))
+  expect_best_desks(corridor(people_at(seats), plain_desks(6), all_visits, spacing))
 }
 
 test "pairs only move while two moves are left" {

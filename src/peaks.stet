@@ -4,7 +4,7 @@ import ./all_swaps { no_saving }
 
 const group_size = 64
 
-pub type Peaks { by_desk: List<[i32; group_size]>, by_group: List<i32> }
+pub type PeakIndex { by_desk: List<[i32; group_size]>, by_group: List<i32> }
   claim @by_group.size == @by_desk.size
   claim every group, savings in @by_desk { is_highest(savings, @by_group[group]) }
 
@@ -12,7 +12,7 @@ spec fn is_highest(savings: [i32], highest: i32) -> Bool {
   (every saving in savings { saving <= highest }) and (highest == no_saving or savings.has(highest))
 }
 
-pub spec fn Peaks.at(self, desk: Size) -> Int {
+pub spec fn PeakIndex.at(self, desk: Size) -> Int {
   opaque
 
   if desk / group_size < @by_desk.size {
@@ -22,21 +22,21 @@ pub spec fn Peaks.at(self, desk: Size) -> Int {
   }
 }
 
-pub fn Peaks.new(desk_count: Size) -> Peaks {
+pub fn PeakIndex.new(desk_count: Size) -> PeakIndex {
   count = desk_count.ceil_div(group_size)
-  Peaks {
+  PeakIndex {
     by_desk: List<[i32; group_size]>.filled(count, [no_saving; group_size]),
     by_group: List.filled(count, no_saving),
   }
 }
 
-pub inline fn Peaks.get(self, desk: Size) -> i32 {
+pub inline fn PeakIndex.get(self, desk: Size) -> i32 {
   claim result == @at(desk)
 
   @by_desk[desk / group_size][desk % group_size]
 }
 
-pub inline fn Peaks.set(edit self, desk: Size, saving: i32) {
+pub inline fn PeakIndex.set(edit self, desk: Size, saving: i32) {
   claim every other: Size {
     @at(other) == if other == desk { saving } else { (old self).at(other) }
   }
@@ -50,19 +50,19 @@ pub inline fn Peaks.set(edit self, desk: Size, saving: i32) {
   }
 }
 
-pub inline fn Peaks.highest(self) -> i32 {
+pub inline fn PeakIndex.highest(self) -> i32 {
   claim every desk: Size { @at(desk) <= result }
   claim result == no_saving or @tops_a_group(result)
 
   highest_of(@by_group)
 }
 
-pub spec fn Peaks.tops_a_group(self, saving: i32) -> Bool {
+pub spec fn PeakIndex.tops_a_group(self, saving: i32) -> Bool {
   saving != no_saving and @by_group.has(saving)
 }
 
 // Returns the first desk from `start` on that has the highest saving, which is given.
-pub inline fn Peaks.next_with(self, highest: i32, start: Size) -> Size? {
+pub inline fn PeakIndex.next_with(self, highest: i32, start: Size) -> Size? {
   claim if result is some(desk) {
     @at(desk) == highest
   } else {

@@ -1,7 +1,7 @@
 test "the highest saving, and the desks that have it, are those of a plain list" (
   changes: List<(u8, i8)>,
 ) {
-  var peaks = Peaks(200), plain = List.filled(200, no_saving)
+  var peaks = PeakIndex(200), plain = List.filled(200, no_saving)
   for (number, saving) in changes {
     desk = number % 200
     plain[desk] = saving % 4

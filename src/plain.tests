@@ -1,4 +1,6 @@
-// The whole planner again, written for clarity alone. The real one has to make the same plans.
+// Slow models of three of the planner's stages, written for clarity alone: who makes way for needs
+// and closed desks, the tabu search, and a pair's best desks. There's none of pencilling newcomers
+// in, taking back idle moves, or the rounds that join the stages.
 import graph
 import random
 import ./office { Office }
@@ -44,7 +46,8 @@ pub fn walk_from(office: Office, desk_of: [Size], person: Size, desk: Size) -> I
 data Trade { a: Size, b: Size, saving: Int, extra: Int }
 
 // Returns each person's desk in the best plan that the tabu search comes across. Every step scores
-// every swap afresh.
+// every swap afresh. The real search has to make the same plan, unless more swaps tie than it
+// compares (`most_ties` in savings.stet).
 pub fn search(office: Office, limit: Size, start: [Size], patience: Int, seed: Int) -> List<Size> {
   var desk_of = copy start, saving = 0, best = copy start, best_saving = 0
   var banned_until = Map<(Size, Size), Int>(), rng = random.new(seed), step = 0, steps_in_vain = 0

@@ -15,16 +15,16 @@ pub fn people_at(desks: [Size]) -> List<Person> {
   List.filled_by(desks.size, p => Person { name: "P{p}", desk: desks[p] })
 }
 
-// The desks are in a row, `gap` apart.
+// The desks are in a row, `spacing` apart.
 pub fn corridor(
   take people: List<Person>,
   take desks: List<Desk>,
   all_visits: [Visits],
-  gap: Int = 10,
+  spacing: Int = 10,
 ) -> Office {
   count = desks.size
   walkways =
-    List.filled_by(max(count - 1, 0), d => Walkway { from: d, to: d + 1, length: Length(gap) })
+    List.filled_by(max(count - 1, 0), d => Walkway { from: d, to: d + 1, length: Length(spacing) })
   Office(people, desks, Distances(count, count, walkways), [all_visits.list()])
 }
 

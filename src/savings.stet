@@ -10,7 +10,7 @@
 part proofs/boards, proofs/savings
 
 import parallel
-import ./all_swaps { no_saving }
+import ./all_swaps { PeaksByStanding, no_saving }
 import ./bans { Bans }
 import ./costs {
   Costs, Seat, Standing, saving_fits, saving_from_gains, sitter_at, standing_at, swap_moves_sitters,
@@ -19,7 +19,7 @@ import ./hope_table { HopeTable }
 import ./hopes { Hopes, Judge, Scan, keeps_other_savings, saving_of }
 import ./office { Office }
 import ./packs { Packs }
-import ./peaks { Peaks }
+import ./peaks { PeakIndex }
 import ./plan { Plan, is_swap, keeps_rules, one_move, swapped }
 import ./walking { true_saving }
 
@@ -69,7 +69,7 @@ const most_ties = 64
 // The swaps that have one `Extra`.
 type Board {
   extra: Extra,
-  peaks: Peaks,
+  peaks: PeakIndex,
   partners: List<u32>,      // By desk: the other one in its peak, or itself if that's only a bound.
   changed: List<u32> = [],  // The desks whose peaks are out of date.
   is_changed: List<Bool>,
@@ -131,13 +131,13 @@ pub fn Savings.new(office: Office, plan: Plan) -> Savings {
   }
 }
 
-fn Board.new(extra: Extra, costs: Costs, found: [all_swaps.Peaks]) -> Board {
+fn Board.new(extra: Extra, costs: Costs, found: [PeaksByStanding]) -> Board {
   proved require are_all_peaks(costs.plan, found)
   claim result.extra == extra, every bans: Bans { result.is_ready(costs.plan, bans) }
 
   var board = Board {
     extra,
-    peaks: Peaks(found.size),
+    peaks: PeakIndex(found.size),
     partners: List.filled_by(found.size, desk => u32(desk)),
     is_changed: List.filled(found.size, false),
   }

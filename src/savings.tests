@@ -86,9 +86,9 @@ test "every saving equals a plain recalculation, through any swaps" (
 
 test "savings are exact at the largest numbers that an office allows" {
   // The first two people each walk the whole corridor to a colleague, as often as anyone may.
-  (trips, gap) = each((200_000_000, 1), (1, 200_000_000))
+  (trips, spacing) = each((200_000_000, 1), (1, 200_000_000))
   all_visits = [visits(0, 3, i32(trips)), visits(1, 2, i32(trips))]
-  office = corridor(people_at([0, 5, 1, 4]), plain_desks(6), all_visits, gap)
+  office = corridor(people_at([0, 5, 1, 4]), plain_desks(6), all_visits, spacing)
   expect_plain_answers_through(office, [(0, 5), (1, 0), (4, 5), (0, 5), (2, 0), (1, 4), (3, 5)])
 }
 

@@ -13,7 +13,7 @@ pub spec fn all_walking(office: Office, desk_of: [Size]) -> Int {
 
   claim result >= 0
 
-  office.visits.sum(row => row.trips * gap(office, desk_of, row.from, row.to))
+  office.visits.sum(row => row.trips * walk_between(office, desk_of, row.from, row.to))
 }
 
 // The part of that in the rows that name a newcomer.
@@ -23,7 +23,7 @@ pub spec fn newcomer_walking(office: Office, desk_of: [Size]) -> Int {
   claim result >= 0
 
   office.visits.sum(row => if has_newcomer(office, row) {
-    row.trips * gap(office, desk_of, row.from, row.to)
+    row.trips * walk_between(office, desk_of, row.from, row.to)
   } else {
     0
   })
@@ -38,7 +38,7 @@ pub spec fn staff_walking(office: Office, desk_of: [Size]) -> Int {
   office.visits.sum(row => if has_newcomer(office, row) {
     0
   } else {
-    row.trips * gap(office, desk_of, row.from, row.to)
+    row.trips * walk_between(office, desk_of, row.from, row.to)
   })
 }
 
@@ -48,7 +48,7 @@ spec fn has_newcomer(office: Office, row: Visits) -> Bool {
 
 spec fn is_new(office: Office, p: Int) -> Bool { office.people.get(p)?.desk is none }
 
-pub spec fn gap(office: Office, desk_of: [Size], p: Int, q: Int) -> Int {
+pub spec fn walk_between(office: Office, desk_of: [Size], p: Int, q: Int) -> Int {
   shortest(office.distances.walkways, desk_of.get(p) else 0, desk_of.get(q) else 0)
 }
 
@@ -69,7 +69,7 @@ pub fn total(office: Office, desk_of: [Size]) -> Int {
     for n, colleague in colleagues {
       invariant walked
         == walking_of_first(office, desk_of, person)
-          + weighted(colleagues[..n], q => later_gap(office, desk_of, person, q))
+          + weighted(colleagues[..n], q => later_walk(office, desk_of, person, q))
 
       if colleague.person < person { continue }  // The pair has been counted.
       walked += Int(colleague.trips)
@@ -96,7 +96,7 @@ pub fn of_newcomers(office: Office, desk_of: [Size]) -> Int {
     for n, Colleague { person: other, trips } in colleagues {
       invariant walked
         == walking_of_first_newcomers(office, desk_of, person)
-          + weighted(colleagues[..n], q => uncounted_gap(office, desk_of, person, q))
+          + weighted(colleagues[..n], q => uncounted_walk(office, desk_of, person, q))
 
       // The pair has been counted.
       if other < person and office.people[other].is_new() { continue }
@@ -132,7 +132,7 @@ pub inline fn saved(
     for n, Colleague { person: other, trips } in colleagues {
       invariant saving
         == saved_by(office, before, after, movers[..done])
-          + weighted(colleagues[..n], q => gap_closed(office, before, after, person, q))
+          + weighted(colleagues[..n], q => walk_saved(office, before, after, person, q))
 
       // The pair has been counted.
       if other < person and before[other] != new_desk(other) { continue }

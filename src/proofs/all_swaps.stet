@@ -11,7 +11,7 @@ spec fn has_row(rows: [Row], desk: Int) -> Bool {
   any row in rows { row.desk == desk }
 }
 
-spec fn are_block_peaks(plan: Plan, block: Int, scores: [(u32, Peaks)]) -> Bool {
+spec fn are_block_peaks(plan: Plan, block: Int, scores: [(u32, PeaksByStanding)]) -> Bool {
   (every (desk, found) in scores { are_peaks(plan, desk, found) })
     and every desk in 0..plan.occupant.size {
       if is_in_block(plan, block, desk) {
@@ -51,7 +51,7 @@ proof fn covers_one_more_block(plan: Plan, was: Row, now: Row, block: Int) {
   claim now.covers(plan, block + 1)
 }
 
-proof fn peaks_from_tops(plan: Plan, row: Row, found: Peaks) {
+proof fn peaks_from_tops(plan: Plan, row: Row, found: PeaksByStanding) {
   require row.covers(plan, block_of(plan, row.desk) + 1)
   require every k in 0..lanes { row.tops[0][k] <= found[0] and row.tops[1][k] <= found[1] }
   claim are_peaks(plan, row.desk, found)

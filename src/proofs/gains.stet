@@ -138,19 +138,19 @@ proof fn saving_by_rows(plan: Plan, a: Size, b: Size) {
 
   after = swapped(plan.desk_of, a, b)
   prove every row in rows {
-    row.trips * gap(plan.office, plan.desk_of, row.from, row.to)
-        - row.trips * gap(plan.office, after, row.from, row.to)
+    row.trips * walk_between(plan.office, plan.desk_of, row.from, row.to)
+        - row.trips * walk_between(plan.office, after, row.from, row.to)
       == row_gain(plan, a, b, row) + row_gain(plan, b, a, row)
   } by {
     saving_in_row(plan, a, b, row)
   }
 }
 
-proof fn gap_from_table(office: Office, desk_of: [Size], p: Int, q: Int) {
+proof fn walk_from_table(office: Office, desk_of: [Size], p: Int, q: Int) {
   require are_desks(office, desk_of),
     0 <= p < desk_of.size,
     0 <= q < desk_of.size and desk_of[p] != desk_of[q]
-  claim gap(office, desk_of, p, q) == office.distances.walk(desk_of[p], desk_of[q])
+  claim walk_between(office, desk_of, p, q) == office.distances.walk(desk_of[p], desk_of[q])
 }
 
 proof fn saving_in_row(plan: Plan, a: Size, b: Size, row: Visits) {
@@ -160,17 +160,18 @@ proof fn saving_in_row(plan: Plan, a: Size, b: Size, row: Visits) {
     max(row.from, row.to) < plan.desk_of.size
 
   spec after = swapped(plan.desk_of, a, b)
-  claim row.trips * gap(plan.office, plan.desk_of, row.from, row.to)
-      - row.trips * gap(plan.office, after, row.from, row.to)
+  claim row.trips * walk_between(plan.office, plan.desk_of, row.from, row.to)
+      - row.trips * walk_between(plan.office, after, row.from, row.to)
     == row_gain(plan, a, b, row) + row_gain(plan, b, a, row)
 
-  gap_from_table(plan.office, plan.desk_of, row.from, row.to)
-  gap_from_table(plan.office, after, row.from, row.to)
+  walk_from_table(plan.office, plan.desk_of, row.from, row.to)
+  walk_from_table(plan.office, after, row.from, row.to)
 
   // It's shown for a single trip first, which keeps the products out of the cases.
   one = Visits { ..row, trips: 1 }
   closed = row_gain(plan, a, b, one) + row_gain(plan, b, a, one)
-  prove gap(plan.office, plan.desk_of, row.from, row.to) - gap(plan.office, after, row.from, row.to)
+  prove walk_between(plan.office, plan.desk_of, row.from, row.to)
+      - walk_between(plan.office, after, row.from, row.to)
     == closed
   prove row_gain(plan, a, b, row) == row.trips * row_gain(plan, a, b, one)
   prove row_gain(plan, b, a, row) == row.trips * row_gain(plan, b, a, one)
@@ -241,8 +242,8 @@ pub proof fn pair_saving_from_gains(plan: Plan, p: Size, q: Size, x: Size, y: Si
 
   rows = plan.office.visits
   prove every row in rows {
-    row.trips * gap(plan.office, plan.desk_of, row.from, row.to)
-        - row.trips * gap(plan.office, after, row.from, row.to)
+    row.trips * walk_between(plan.office, plan.desk_of, row.from, row.to)
+        - row.trips * walk_between(plan.office, after, row.from, row.to)
       == row_gain(plan, a, x, row) + row_gain(plan, b, y, row) + row_bonus(p, q, bonus, row)
   } by {
     pair_saving_in_row(plan, p, q, x, y, row)
@@ -276,15 +277,16 @@ proof fn pair_saving_in_row(plan: Plan, p: Size, q: Size, x: Size, y: Size, row:
   spec (a, b) = (plan.desk_of[p], plan.desk_of[q])
   spec after = plan.desk_of.with_item_at(p, x).with_item_at(q, y)
   spec bonus = reunion(plan, p, q, x, y)
-  claim row.trips * gap(plan.office, plan.desk_of, row.from, row.to)
-      - row.trips * gap(plan.office, after, row.from, row.to)
+  claim row.trips * walk_between(plan.office, plan.desk_of, row.from, row.to)
+      - row.trips * walk_between(plan.office, after, row.from, row.to)
     == row_gain(plan, a, x, row) + row_gain(plan, b, y, row) + row_bonus(p, q, bonus, row)
 
-  gap_from_table(plan.office, plan.desk_of, row.from, row.to)
-  gap_from_table(plan.office, after, row.from, row.to)
+  walk_from_table(plan.office, plan.desk_of, row.from, row.to)
+  walk_from_table(plan.office, after, row.from, row.to)
 
   one = Visits { ..row, trips: 1 }
-  prove gap(plan.office, plan.desk_of, row.from, row.to) - gap(plan.office, after, row.from, row.to)
+  prove walk_between(plan.office, plan.desk_of, row.from, row.to)
+      - walk_between(plan.office, after, row.from, row.to)
     == row_gain(plan, a, x, one) + row_gain(plan, b, y, one) + row_bonus(p, q, bonus, one)
   prove row_gain(plan, a, x, row) == row.trips * row_gain(plan, a, x, one)
   prove row_gain(plan, b, y, row) == row.trips * row_gain(plan, b, y, one)

@@ -2,7 +2,7 @@
 part of pairs
 
 spec fn Finder.is_for(self, plan: Plan) -> Bool {
-  identical(@costs.plan, plan) and identical(@hopes.plan, plan) and @vacancies.are_for(plan)
+  identical(@costs.plan, plan) and identical(@hope_table.plan, plan) and @vacancies.are_for(plan)
 }
 
 // Either there's less walking, or nothing has changed.
@@ -93,8 +93,8 @@ spec fn Finder.covers_block(self, plan: Plan, pair: Pair, block: Int, value: Int
 }
 
 spec fn Finder.most_worth(self, plan: Plan, pair: Pair, block: Int) -> Int {
-  @hopes.hope(plan.desk_of.get(pair.p) else 0, block)
-    + pair.trips * @hopes.nearest.walk(hub_of_person(plan.office, plan.desk_of, pair.q), block)
+  @hope_table.hope(plan.desk_of.get(pair.p) else 0, block)
+    + pair.trips * @hope_table.nearest.walk(hub_of_person(plan.office, plan.desk_of, pair.q), block)
 }
 
 spec fn are_listed(office: Office, pairs: [Pair], p: Size, colleagues: [Colleague]) -> Bool {
@@ -135,7 +135,7 @@ proof fn hopes_bound_worth(finder: Finder, plan: Plan, pair: Pair) {
   claim every desk in 0..plan.occupant.size {
     worth_of(plan, pair, desk) <= finder.most_worth(plan, pair, block_of(plan, desk))
   } by {
-    hope_table.hope_covers_gain_without(finder.hopes, pair.p, pair.q, desk)
+    hope_table.hope_covers_gain_without(finder.hope_table, pair.p, pair.q, desk)
   }
 }
 

@@ -9,7 +9,7 @@ spec fn are_first_owners(office: Office, first_owner: [u32?]) -> Bool {
   }
 }
 
-spec fn are_all_peaks(plan: Plan, found: [all_swaps.Peaks]) -> Bool {
+spec fn are_all_peaks(plan: Plan, found: [PeaksByStanding]) -> Bool {
   found.size == plan.occupant.size and every desk, known in found {
     standing_at(plan, desk) is :fixed or all_swaps.are_peaks(plan, desk, known)
   }
@@ -17,14 +17,14 @@ spec fn are_all_peaks(plan: Plan, found: [all_swaps.Peaks]) -> Bool {
 
 spec fn Board.is_marked(self, desk: Size) -> Bool { desk < @is_changed.size and @is_changed[desk] }
 
-spec fn Board.has_first_peak(self, plan: Plan, desk: Size, found: all_swaps.Peaks) -> Bool {
+spec fn Board.has_first_peak(self, plan: Plan, desk: Size, found: PeaksByStanding) -> Bool {
   standing = standing_at(plan, desk)
   if @extra < 0 { return standing is not :unsettled or @is_marked(desk) }
   other = @extra - Int(standing)
   if standing is not :fixed and 0 <= other <= 1 { @peaks.at(desk) == found[other] }
 }
 
-proof fn first_peaks_cover_all(board: Board, plan: Plan, bans: Bans, found: [all_swaps.Peaks]) {
+proof fn first_peaks_cover_all(board: Board, plan: Plan, bans: Bans, found: [PeaksByStanding]) {
   require are_all_peaks(plan, found), board.marks_only(board.changed)
   require every desk, known in found { board.has_first_peak(plan, desk, known) }
   claim board.is_ready(plan, bans)

@@ -4,19 +4,20 @@ part of walking
 // The walking in the rows that involve any of the first `count` people.
 spec fn walking_of_first(office: Office, desk_of: [Size], count: Int) -> Int {
   office.visits.sum(row => if min(row.from, row.to) < count {
-    row.trips * gap(office, desk_of, row.from, row.to)
+    row.trips * walk_between(office, desk_of, row.from, row.to)
   } else {
     0
   })
 }
 
-spec fn later_gap(office: Office, desk_of: [Size], p: Int, q: Int) -> Int {
-  if q < p { 0 } else { gap(office, desk_of, p, q) }
+spec fn later_walk(office: Office, desk_of: [Size], p: Int, q: Int) -> Int {
+  if q < p { 0 } else { walk_between(office, desk_of, p, q) }
 }
 
-proof fn gaps_both_ways(office: Office, desk_of: [Size]) {
+proof fn walks_both_ways(office: Office, desk_of: [Size]) {
   claim every row in office.visits {
-    gap(office, desk_of, row.from, row.to) == gap(office, desk_of, row.to, row.from)
+    walk_between(office, desk_of, row.from, row.to)
+      == walk_between(office, desk_of, row.to, row.from)
   } by {
     floor_plan.shortest_both_ways(
       office.distances.walkways,
@@ -30,10 +31,10 @@ proof fn one_more_walker(office: Office, desk_of: [Size], p: Int) {
   require 0 <= p < office.people.size
   claim walking_of_first(office, desk_of, p + 1)
     == walking_of_first(office, desk_of, p)
-      + weighted(office.colleagues_of(p), q => later_gap(office, desk_of, p, q))
+      + weighted(office.colleagues_of(p), q => later_walk(office, desk_of, p, q))
 
-  gaps_both_ways(office, desk_of)
-  weighted_by_rows(office, p, q => later_gap(office, desk_of, p, q))
+  walks_both_ways(office, desk_of)
+  weighted_by_rows(office, p, q => later_walk(office, desk_of, p, q))
 }
 
 // The walking in the rows that involve a newcomer among the first `count` people.
@@ -41,26 +42,26 @@ spec fn walking_of_first_newcomers(office: Office, desk_of: [Size], count: Int) 
   office.visits.sum(row => {
     if (row.from < count and is_new(office, row.from))
         or (row.to < count and is_new(office, row.to)) {
-      row.trips * gap(office, desk_of, row.from, row.to)
+      row.trips * walk_between(office, desk_of, row.from, row.to)
     } else {
       0
     }
   })
 }
 
-spec fn uncounted_gap(office: Office, desk_of: [Size], p: Int, q: Int) -> Int {
-  if q < p and is_new(office, q) { 0 } else { gap(office, desk_of, p, q) }
+spec fn uncounted_walk(office: Office, desk_of: [Size], p: Int, q: Int) -> Int {
+  if q < p and is_new(office, q) { 0 } else { walk_between(office, desk_of, p, q) }
 }
 
 proof fn one_more_newcomer(office: Office, desk_of: [Size], p: Int) {
   require 0 <= p < office.people.size
 
-  spec own = weighted(office.colleagues_of(p), q => uncounted_gap(office, desk_of, p, q))
+  spec own = weighted(office.colleagues_of(p), q => uncounted_walk(office, desk_of, p, q))
   claim walking_of_first_newcomers(office, desk_of, p + 1)
     == walking_of_first_newcomers(office, desk_of, p) + if is_new(office, p) { own } else { 0 }
 
-  gaps_both_ways(office, desk_of)
-  weighted_by_rows(office, p, q => uncounted_gap(office, desk_of, p, q))
+  walks_both_ways(office, desk_of)
+  weighted_by_rows(office, p, q => uncounted_walk(office, desk_of, p, q))
 }
 
 pub spec fn are_movers(office: Office, before: [Size], after: [Size], movers: [Size]) -> Bool {
@@ -77,7 +78,9 @@ spec fn counter(row: Visits, before: [Size], after: [Size]) -> Int {
 }
 
 spec fn row_saving(office: Office, before: [Size], after: [Size], row: Visits) -> Int {
-  row.trips * (gap(office, before, row.from, row.to) - gap(office, after, row.from, row.to))
+  row.trips * (
+    walk_between(office, before, row.from, row.to) - walk_between(office, after, row.from, row.to)
+  )
 }
 
 spec fn saved_by(office: Office, before: [Size], after: [Size], movers: [Size]) -> Int {
@@ -90,11 +93,11 @@ spec fn saved_by(office: Office, before: [Size], after: [Size], movers: [Size]) 
   })
 }
 
-spec fn gap_closed(office: Office, before: [Size], after: [Size], p: Int, q: Int) -> Int {
+spec fn walk_saved(office: Office, before: [Size], after: [Size], p: Int, q: Int) -> Int {
   if q < p and before.get(q) != after.get(q) {
     0
   } else {
-    gap(office, before, p, q) - gap(office, after, p, q)
+    walk_between(office, before, p, q) - walk_between(office, after, p, q)
   }
 }
 
@@ -116,13 +119,13 @@ proof fn one_more_mover(
   require are_movers(office, before, after, movers), movers.get(done) == p
   claim saved_by(office, before, after, movers[..done + 1])
     == saved_by(office, before, after, movers[..done])
-      + weighted(office.colleagues_of(p), q => gap_closed(office, before, after, p, q))
+      + weighted(office.colleagues_of(p), q => walk_saved(office, before, after, p, q))
 
-  gaps_both_ways(office, before)
-  weighted_by_rows(office, p, q => gap_closed(office, before, after, p, q))
+  walks_both_ways(office, before)
+  weighted_by_rows(office, p, q => walk_saved(office, before, after, p, q))
   prove not movers[..done].has(p) and before[p] != after[p]
   prove every row in office.visits {
-    share_of(row, p, q => gap_closed(office, before, after, p, q))
+    share_of(row, p, q => walk_saved(office, before, after, p, q))
       == if counter(row, before, after) == p { row_saving(office, before, after, row) } else { 0 }
   }
 }
