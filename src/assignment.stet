@@ -3,8 +3,7 @@
 // This is Jonker and Volgenant's method: people are added one at a time, each by the cheapest chain
 // of moves that ends at a free desk. It breaks ties as `graph.min_cost_assignment` does, but looks
 // at few prices, because most people can stay at home for nothing and any move costs a lot.
-import masks
-import ./tiles { each_bit, lanes }
+import ./tiles { Lanes, lanes }
 
 // A person's desk in `homes`, if they have one, costs them nothing. `prices(person)` lists what
 // each desk costs them, and any but their home has to be at least `least_move`.
@@ -135,16 +134,16 @@ simd fn Seating.offer_all(edit self, edit chains: Chains, visit: u32, base: Int,
     (some_prices, surcharges) = (prices[first..first + lanes], @surcharges[first..first + lanes])
     (totals, last_visits) = (@totals[first..first + lanes], @last_visits[first..first + lanes])
     to_beat = chains.to_beat
-    worth_a_look = masks.bitmask_x16(k => {
+    var worth_a_look = Lanes.of(k => {
       total = base +% Int(some_prices[k]) +% surcharges[k]
       (total <= to_beat) & is_better(total, visit, totals[k], last_visits[k])
     })
 
-    each_bit(worth_a_look, k => {
+    while worth_a_look.take_first() is some(k) {
       if @improve(edit chains, visit, first + k, base + prices[first + k]) {
         improved.push(first + k)
       }
-    })
+    }
   }
 
   for desk in whole..prices.size {

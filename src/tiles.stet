@@ -103,14 +103,6 @@ pub inline fn Lanes.take_first(edit self) -> masks.Lane16? {
   lane
 }
 
-pub inline fn each_bit(bits: u16, visit: fn(masks.Lane16)) {
-  var mask = u64(bits)
-  while mask != 0 {
-    visit(masks.first_set_bit(mask))
-    mask = masks.clear_first_set_bit(mask)
-  }
-}
-
 // Returns the position of the highest number in the tiles, if it's at least `least`, and replaces
 // it by the lowest i32, which is never taken.
 pub inline fn take_highest(edit tiles: [Tile], least: Int) -> Size? {
