@@ -45,11 +45,8 @@ out leavers.
 - Everyone but a newcomer starts with a desk of their own, which goes for leavers too. Only an empty
   `desk`, or one of spaces, makes a newcomer.
 - A leaver's rows have to be valid, but their needs and `fixed` bind nothing.
-- Every desk has to be reachable from every other, even if it's closed. A route may lead past another
-  desk, and a closed one counts toward the longest walk.
-- So that every saving is exact in 32 bits, no walk between desks may be over 100,000 km, and nor may
-  one person's trips, in both directions, times the longest walk, which counts as at least 0.1 m. An
-  office beyond that is refused.
+- A route may lead past another desk. A closed desk has to be reachable too, and counts toward the
+  longest walk. For the limit on trips, that walk counts as at least 0.1 m.
 
 **Complaints**
 - Only the first complaint is printed, in this order:
@@ -70,7 +67,7 @@ out leavers.
 **The plan**
 - Everyone is scored by the same distances, even someone who can't use stairs. Needs only decide
   which desks they may have.
-- Needs and closed desks come before walking. If they add walking, the report says "Walking added".
+- If the staff's walking rises, the report says "Walking added" in place of "Walking saved".
 - In a ring of moves, one person clears their desk and waits, even if a spare desk is free.
 - The same files, options and seed always give the same plan.
 - A good plan is enough. These are its limits, beyond those in README.md.

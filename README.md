@@ -1,8 +1,12 @@
 # Who Sits Near Whom
 
 `seating` improves an office seating plan so that people walk less to reach their colleagues, while
-moving no more people than you allow. It prints the new plan, an order for the moves and the walking
-saved.
+moving no more people than you allow. Everyone gets a desk that meets their access needs, and anyone
+whom you mark as fixed stays put. It prints the new plan, an order for the moves and the walking saved.
+
+## Running it
+These commands build the program, and run it on the office in the folder [example/](example), letting
+at most five people move:
 
     stet build -o tmp/seating
     tmp/seating example --moves 5
@@ -22,28 +26,90 @@ After a list of everyone's desks, that prints:
     Walking saved   4,064.0 m  90.6%
     People moved            5  of at most 5
 
-The search finds a good plan, which may not be the best there is. It stops after 2,000 steps that
-find nothing better. Raise `--patience` to look for longer, or change `--seed` to look elsewhere.
-If access needs and closed desks use up the whole limit, it can't choose other people to move, so one
-move more may give a much better plan.
+Walking is the number of trips between each two people times the distance between their desks, one
+way, all added up.
 
-**A higher limit can also give a worse plan,** since the search takes another path. If it does, raise
-`--patience` or try a few values of `--seed`. Or just use the plan from the lower limit, which keeps
-within the higher one too.
+## Describing your office
+An office is a folder of four CSV files, so start with a copy of example/. Save each as UTF-8, with
+commas between the cells. Each file needs all of the columns below, once each and in any order, and
+may have others.
 
-It exits with 1 if there are too few open desks, a fixed person's desk is closed, or it can't meet the
-access needs and clear the closed desks within the limit. It exits with 2 for a wrong option or file,
-and 3 if the output couldn't be written.
+**desks.csv** lists every desk, including the empty ones. Features are any labels that you like, with
+semicolons or commas between them, as in `step-free; quiet` or `"step-free, quiet"`.
 
-## Newcomers and leavers
-In people.csv, leave a newcomer's `desk` blank, and put `yes` in a `leaving` column for a leaver. Say
-that Dev leaves the example, and Lena joins, with `Lena,Ada,20` added to trips.csv:
+    desk,features
+    G1,step-free
+    G3,step-free; standing
+    U1,
+
+**walkways.csv** is the floor plan. Each row is a two-way link between desks or any other places that
+you name, and its length has at most one decimal place. A staircase or a lift is a walkway between
+floors. Every desk has to be reachable from every other. Everyone is assumed to take the shortest
+route, even someone who can't use stairs.
+
+    from,to,metres
+    G1,ground west,1.5
+    ground west,foot of stairs,6
+    foot of stairs,top of stairs,20
+
+**people.csv** says where each person sits now. Their needs are the features that their desk must
+have, written in the same way, and are met even if that adds walking. `fixed` is `yes`, `no` or blank.
+
+    person,desk,needs,fixed
+    Ada,G1,,yes
+    Cleo,G4,step-free,
+
+**trips.csv** says how many times a person walks to a colleague, say in a week. Rows for the same two
+people add up.
+
+    person,colleague,trips
+    Ada,Ben,12
+    Ben,Ada,9
+
+### Mistakes to watch for
+- **No cell may run over more than one line,** not even a heading or a note, since two stray quotation
+  marks, such as ditto marks, would swallow the rows between them. Such a file is refused, and the
+  message gives the line where the cell begins.
+- A place that isn't a desk has to be named by at least two rows of walkways.csv, so that `lift` in one
+  row and `Lift` in another can't lose a route. That refuses a true dead end too, so leave its row out.
+  A misspelling that two rows share can go unnoticed, as it does if its walkway is listed both ways.
+- A misspelled feature counts as another one, so someone who needs it may be moved. The report doesn't
+  say why anyone moves.
+- Headings, features and needs are read as if the invisible marks U+200B, U+200E, U+200F, U+061C and
+  U+FEFF weren't there.
+- The plan leaves the invisible marks U+200E, U+200F and U+061C out of a name, and shows a control
+  character as U+FFFD. Two desks, or two people, are refused if their names would be printed as the
+  same text, apart from spaces around them, and so is a name that would be printed as nothing.
+  Otherwise such a name is fine, and the other files have to spell it exactly.
+- Names that differ but look alike, such as a Latin and a Greek `A`, aren't caught. Nor is a name
+  that's only a zero-width space, U+200B, which is accepted and looks like a blank.
+- An office is refused if its longest walk between two desks is over 100,000 km, or if anyone's trips,
+  in both directions, times that walk come to more than that.
+
+## Newcomers, leavers and closed desks
+Leavers and closed desks each take a column that you can otherwise leave out, and that holds `yes`,
+`no` or a blank. **So a misspelled `leaving` or `closed` heading is taken for some other column,** and
+then nobody leaves, or no desk is closed, with no complaint. The report doesn't say which desks it took
+to be closed.
+
+### Newcomers and leavers
+In people.csv, leave a newcomer's `desk` blank, and put `yes` in a `leaving` column for a leaver. A
+newcomer can't be fixed or leaving. Say that Dev leaves the example, and Lena joins. Add `Lena,Ada,20`
+to trips.csv, and change people.csv to this:
 
     person,desk,needs,fixed,leaving
     Ada,G1,,yes,
+    Ben,U4,,,
+    Cleo,G4,step-free,,
     Dev,G2,,,yes
+    Esme,U1,,,
+    Femi,G5,,,
+    Gus,U2,standing,,
+    Hana,G3,,,
+    Ivo,U5,quiet,,
+    Jun,G6,,,
+    Kit,U3,,,
     Lena,,step-free,,
-    …
 
 With `--moves 2`, the plan leaves Dev out, has the row `Lena  G3  new`, and goes on:
 
@@ -65,13 +131,12 @@ trips count for nothing, and can stay in trips.csv. The first three totals are f
 people who are neither new nor leaving. It's the walking in all that the search lowers, so it may add
 to theirs if newcomers save more.
 
-## Closed desks
+### Closed desks
 To take a desk out of use, put `yes` in a `closed` column of desks.csv:
 
     desk,features,closed
     G1,step-free,
     G2,step-free,yes
-    …
 
 A closed desk is given to nobody. Whoever sits there gets an open one, even if that adds walking, and
 that counts toward `--moves` like any other move. If they're fixed, no plan is printed until you
@@ -80,126 +145,120 @@ clear their `fixed`. A leaver clears a closed desk as usual.
 The desk stays on the floor plan, so keep its walkways. Routes may lead past it, and `Walking before`
 counts from where people sit now.
 
-## Describing an office
-An office is a folder of four CSV files, as in [example/](example). Each needs all of its columns,
-apart from `closed` and `leaving`, once each and in any order, and may have others. **So a misspelled
-`closed` or `leaving` heading is taken for some other column,** and then no desk is closed, or nobody
-leaves, with no complaint.
+## If there's no plan
+The program says why, and exits with one of these codes.
 
-| File | Columns | |
-|-|-|-|
-| desks.csv | `desk`, `features`, `closed` | Features are any labels, with semicolons or commas between them, such as `step-free; quiet` or `"step-free, quiet"`. `closed` is `yes`, `no` or blank. List empty and closed desks too. |
-| walkways.csv | `from`, `to`, `metres` | A two-way link between desks or any other places that you name, with at most one decimal place. A staircase or a lift is a walkway between floors. People take the shortest route. |
-| people.csv | `person`, `desk`, `needs`, `fixed`, `leaving` | Where each person sits now, and the features that their desk must have, written in the same way. `fixed` and `leaving` are `yes`, `no` or blank. A newcomer has no desk, and can't be either. |
-| trips.csv | `person`, `colleague`, `trips` | How many times the person walks to that colleague, say in a week. Rows for the same two people add up. |
+| Code | Meaning |
+|-|-|
+| 1 | There are too few open desks, a fixed person's desk is closed, or the access needs can't be met and the closed desks cleared within the limit on moves. |
+| 2 | An option or a file is wrong. |
+| 3 | The output couldn't be written. |
 
-Walking is the sum of trips times the distance between the two desks, one way.
+## Getting a better plan
+The search usually finds a good plan, but it may not be the best there is, and now and then it's far
+from it. It stops after 2,000 steps that find nothing better. Raise `--patience` to look for longer, or
+change `--seed` to look elsewhere.
 
-**No cell may run over more than one line,** not even a heading or a note, since two stray quotation
-marks, such as ditto marks, would swallow the rows between them. Such a file is refused, and the
-message gives the line where the cell begins.
+- **A higher limit can give a worse plan,** since the search takes another path. If it does, raise
+  `--patience` or try a few values of `--seed`. Or just use the plan from the lower limit, which keeps
+  within the higher one too.
+- If access needs and closed desks use up the whole limit, it can't choose other people to move, so one
+  move more may give a much better plan.
+- Even with moves to spare, it can turn out the wrong person to meet a need or clear a closed desk,
+  where another choice would save much more walking.
+- It can leave a team split, whatever the seed, if several of them would have to move at once to save
+  anything. It does try moving two colleagues to empty desks together, but only while two moves are
+  left.
 
-A place that isn't a desk has to be named by at least two rows of walkways.csv, so that `lift` in one
-row and `Lift` in another can't lose a route. That refuses a true dead end too, so leave its row out.
-A misspelling that two rows share can go unnoticed, as it does if its walkway is listed both ways.
-
-Headings, features and needs are read as if the invisible marks U+200B, U+200E, U+200F, U+061C and
-U+FEFF weren't there.
-
-The plan leaves the invisible marks U+200E, U+200F and U+061C out of a name, and shows a control
-character as U+FFFD. Two desks, or two people, are refused if their names would be printed as the
-same text, apart from spaces around them, and so is a name that would be printed as nothing.
-Otherwise such a name is fine, and the other files have to spell it exactly. Printed texts that differ
-but look alike, such as a Latin and a Greek `A`, aren't caught. Nor is a name that's only a zero-width
-space, U+200B, which is accepted and looks like a blank.
-
-## How it works
-Newcomers are first put at empty desks, one at a time, near the colleagues who already have one. Then
-anyone whose desk is closed or doesn't meet their needs is reseated, with the fewest moves possible. A
-SIMD matrix product of trips and distances then gives the saving for every possible swap, including moves
-to empty desks, and each desk keeps its best. A tabu search takes good swaps and avoids undoing
-recent ones. After each, a coarser product bounds the savings that have changed, and any that could
-now be the best are worked out again. Next, it takes back moves that gain nothing. While two
-or more moves are left, it sends any two colleagues who would save walking to the best two empty desks.
-If it moved such a pair, or there are newcomers, it goes round again until nothing helps.
+## Time and memory
+Most offices take a few seconds at most. A desk is in a *pod* if it has just one walkway.
 
 | On four cores | Moves | Time | Memory |
 |-|-|-|-|
-| 5,000 desks in pods on 20 floors, from test/tower.py | 500 | 0.06 s | 11 MB |
+| 5,000 desks in pods on 20 floors | 500 | 0.06 s | 11 MB |
 | The same, with 250 newcomers and 250 leavers | 500 | 0.1 s | 15 MB |
 | The same tower, with 250 scattered desks closed | 500 | 0.09 s | 15 MB |
 | The same tower, with moves to spare | 5,000 | 0.5 s | 14 MB |
 | 2,000 desks in such a tower, where everyone is new | 0 | 0.15 s | 6 MB |
-| 2,000 desks, from test/large.py | 200 | 0.07 s | 9 MB |
+| 2,000 desks in a grid of pods | 200 | 0.07 s | 9 MB |
 | The same, where everyone is new | 0 | 0.7 s | 22 MB |
-| 10,000 desks, from test/large.py | 1,000 | 0.8 s | 42 MB |
+| 10,000 desks in a grid of pods | 1,000 | 0.8 s | 42 MB |
 | The same, with 500 scattered desks closed | 1,000 | 2.2 s | 61 MB |
-| 10,000 desks in two buildings, with people in pairs, from test/coarse.py | 2,000 | 0.6 s | 10 MB |
+| 10,000 desks in two buildings, with people in pairs | 2,000 | 0.6 s | 10 MB |
 | The same, with teams of 4 to 14 | 1,000 | 0.2 s | 11 MB |
 | 5,000 desks, none of them in a pod | 500 | 0.3 s | 74 MB |
 | 1,000 desks, where everyone works with everyone | 100 | 2 s | 25 MB |
 
-A desk is in a pod if it has just one walkway. Memory grows with the square of the number of pods,
-counting any other desk as a pod of its own. It's much slower if many people have needs: 10,000
-desks take about 14 s if everyone is kept to a zone, and a minute if half the staff need half the
-desks and anyone may move. Where everyone is new, 10,000 desks take 6 s and up to 400 MB, 5,000 take
-about 40 s if everyone is kept to a zone away from their team, and 1,000 take 20 s if everyone works
-with everyone. With moves to spare, trying the pairs adds up to about 2 s for 10,000 desks, and 10 s
-for 40,000.
+Memory grows with the square of the number of pods, counting any other desk as a pod of its own, so
+80,000 desks in pods take about 1.4 GB. With moves to spare, trying pairs of colleagues adds up to
+about 2 s for 10,000 desks, and 10 s for 40,000.
 
-src/main.counts guides the optimizer. After changing the search, take it again with
-`stet build --profile`, on a tower and a few other offices.
+It's much slower if many people have needs or are new, and it prints nothing while it works.
+- If everyone is kept to a zone, 10,000 desks take about 14 s. With no limit on moves as well, 5,000
+  desks have been reported to take over 40 s.
+- If half the staff need half the desks and anyone may move, 10,000 desks take a minute.
+- Where everyone is new, 10,000 desks take 6 s and up to 400 MB, 5,000 take about 40 s if everyone is
+  kept to a zone away from their team, and 1,000 take 20 s if everyone works with everyone.
 
-## What's sure
-The proofs begin with the people, desks, walkways and trips as they were read, and end with the
-cells of the printed tables. They cover every run that prints a plan. The rules are numbered as in
-NOTES.md, and the lemmas are in src/proofs/.
+## What's proved and what's only tested
+The compiler proves what follows for every run that prints a plan. The proofs begin with the people,
+desks, walkways and trips as they were read, and end with the cells of the printed tables.
 
-**Proved**
+- Everyone who isn't leaving has an open desk of their own that meets their needs. Fixed people stay
+  put, and no more people move than you allowed.
+- The moves can be carried out in the printed order. Leavers go first, nobody is sent to a desk that's
+  closed or still taken, only one person waits at a time, and everyone ends at their desk in the plan.
+- The walking totals and the number moved are true of the printed plan. They count each row of trips
+  once, along its shortest route.
+- The saving that's predicted for each swap that's taken, and for each pair of colleagues who move
+  together, equals a plain recalculation exactly, in any office that's accepted.
+- Nobody moves for nothing. Swapping anyone back, or leaving out a whole chain or ring of people who
+  take each other's desks, would add to the walking in all, leave a need unmet or leave someone at a
+  closed desk.
+- If nobody is new, and everyone already has an open desk that meets their needs, the plan adds no
+  walking.
+- No newcomer could lower the walking in all by taking a suitable open desk that's left empty, or by a
+  trade with another newcomer that meets both their needs.
+- If two or more moves are unused, no two colleagues could lower the walking in all by both going to
+  suitable open desks that are left empty, unless one of them is fixed. Three or more might, and so
+  might two who took other people's desks.
+- No plan is printed if a place that isn't a desk has just one walkway. Telling which names are the
+  same place is only tested.
+- No plan is printed if two desks, or two people, leavers included, have names that print as the same
+  text, or if any name prints as nothing. Working out how a name will print is only tested.
 
-| | Claims on |
-|-|-|
-| Rules 1 to 4. Everyone who isn't leaving has a desk of their own that meets their needs, fixed people stay put, and no more people move than the limit allows. The checks that see to this refuse no plan or swap that keeps these rules and rule 11. | `Plan` |
-| The distance between two desks is the length of the shortest route along the walkways. | `Distances` |
-| The plain recalculation is all the walking before less all the walking after, counting each row of trips once, along its shortest route. | walking.stet |
-| Rule 5. The saving predicted for each swap that the search picks is exactly that difference, and so is their sum for its plan, and the saving by which a pair's desks are chosen. | `Savings.best`, `improve`, pairs.stet |
-| In any office that's accepted, no distance, saving or bound that's used is wrong through wrapping in 32 bits. | `cost_fits`, and the vector code |
-| The search's shortcuts never hide a better swap. Of the allowed swaps that would leave the same number of people moved, none saves more than the one that it picks. That leaves out swaps that are banned for undoing a recent one, and those that change no walking and send nobody back. | `Savings.best` |
-| No one allowed swap would improve the plan that the search ends with. That isn't proved of the printed plan, since moves that gain nothing are taken back afterward. And several swaps together may still save much more. | `improve` |
-| Rule 6. In the order of moves, every leaver goes first, nobody is sent to a desk that's still taken, only one person waits at a time, and everyone ends at their desk in the plan. | `steps` |
-| Rule 7. Leaving out any chain or ring of moves, or swapping anyone back, would add to the walking in all, leave a need unmet or leave someone at a closed desk. If nobody is new and everyone had an open desk that met their needs already, the plan adds no walking. | `new_plan` |
-| Rule 8. No plan is printed if a place that isn't a desk has just one walkway, and the check for that refuses no other floor plan. Telling which names are the same place is only tested. | `main`, `find_lone_place` |
-| Rule 9. No plan is printed if two desks, or two people, leavers included, have names that print as the same text, or if any name prints as nothing. Working out how a name will print is only tested. | `main`, `Names` |
-| Rule 10. No newcomer could lower the walking in all by taking a suitable open desk that's left empty, or by a trade with another newcomer that meets both their needs. | `new_plan` |
-| Rule 11. No printed plan has anyone at a closed desk, and no step sends anyone to one. | `Plan`, `main`, `Report` |
-| Rule 14. If the plan leaves two or more moves unused, no two colleagues could lower the walking in all by both going to suitable open desks that it leaves empty, unless one of them is fixed. Three or more might, and so might two who took other people's desks. | `new_plan` |
-| The printed desks, order of moves, walking totals and number moved are all true of one plan, made for the limit that was asked for. | `main`, `Report` |
+Some of the program's own work is checked on every run instead, such as that the desks and swaps that
+it proposes keep the rules, and that its table of distances leaves out no desk and has room for every
+distance. If a check failed, it would stop without printing a plan.
 
-**Checked on every run.** If one of these fails, the program stops without printing a plan.
-- The desks chosen to meet needs or clear closed desks, each swap that's taken and each pair's move
-  keep rules 1 to 4 and 11.
-- The grouping of pods in blocks leaves none out and keeps each desk at its own, and no distance is
-  stored in too few bits.
-- Each swap that the search takes, and their sum, equals the plain recalculation, though that's also proved.
+The rest is only tested.
+- The files are read correctly, and none is refused without cause. That includes finding the columns,
+  refusing cells of several lines, reading invisible marks and commas, telling which desks are closed
+  and who is new or leaving, and dropping the leavers' trips.
+- A run ends, and doesn't stop at one of those checks or at a number that's too large.
+- Needs are met and closed desks cleared whenever they can be, and with the fewest moves.
+- Newcomers start after all the moves, in their order in people.csv.
+- The plan is a good one. The tests compare the search with a slow, plain one, and in small offices
+  with every possible seating.
+- The columns line up, and the percentage saved, the note beside added walking and the error messages
+  are right.
 
-**Only tested.**
-- Reading the files, apart from rules 8 and 9. That includes rules 12 and 13, on cells of several
-  lines, invisible marks and commas. It also includes taking each cell from the right column, telling
-  which desks are closed and who is new or leaving, dropping the leavers' trips, and refusing nothing
-  without cause.
-- That a run ends, and doesn't stop at one of those checks or an overflow.
-- That needs are met and closed desks cleared whenever they can be, and with the fewest moves. That
-  takes in all of assignment.stet, and its 64-bit wrapping sums.
-- That newcomers start after all the moves, in their order in people.csv.
-- How good the plan is: where newcomers are first put, who makes way for a need or a closed desk, how
-  a saving is weighed against the moves that it takes, how ties are broken, and which swaps are
-  banned. The tests compare the plans with those of a plain search that scores every swap at every
-  step, and in small offices with every seating. Where over 64 swaps tie, the two searches may take
-  different ones.
-- Laying the cells out in columns, the percentage saved, the note beside added walking, and the error
-  messages.
+## For programmers
+NOTES.md has the exact rules. src/reading.stet reads an office, src/planner.stet makes a plan that
+src/plan.stet holds to the rules, and src/report.stet words it. src/no_plan.stet has the reasons why
+there may be none. The planner has four stages:
 
-src/report.tests checks the whole output for generated offices against a separate calculation, up to
-the 32-bit limit, with and without newcomers, leavers and closed desks. test/large.py does that for
-2,000 desks, test/turnover.sh for large offices where people join and leave, and test/closed.sh for
-ones with closed desks. test/coarse.py limits the time for large offices with coarse floor plans.
+1. It pencils newcomers in at empty desks near their colleagues (newcomers.stet).
+2. It meets needs and clears closed desks with the fewest moves (access.stet). assignment.stet does the
+   hard part, and is only tested, as are its 64-bit wrapping sums.
+3. A SIMD matrix product scores every swap, and a tabu search takes good ones without undoing recent
+   ones (search.stet). A swap is only scored again if it could be the best (savings.stet). It's proved
+   that this hides no better swap among those that the search considers, that no 32-bit wrapping makes
+   a result wrong, and that no one allowed swap would improve the plan at this stage.
+4. It takes back moves that gain nothing, and moves pairs to empty desks (pairs.stet). It searches
+   again if a pair moved or a newcomer could gain, so one swap may still improve the printed plan.
+
+`stet prove --thorough` proves the claims, whose lemmas are in src/proofs/. `stet test --thorough
+--scripts` runs the tests, and the scripts in test/, which check large offices and made most of those
+in the table above. src/main.counts guides the optimizer, so after changing the search or the reader,
+take it again with `stet build --profile`, on test/tower.py's office and a few others.
