@@ -65,8 +65,6 @@ out leavers.
   any of the staff sit at one. The note mentions newcomers if there are any. Neither goes by the cause.
 
 **The plan**
-- Everyone is scored by the same distances, even someone who can't use stairs. Needs only decide
-  which desks they may have.
 - If the staff's walking rises, the report says "Walking added" in place of "Walking saved".
 - In a ring of moves, one person clears their desk and waits, even if a spare desk is free.
 - The same files, options and seed always give the same plan.

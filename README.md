@@ -255,8 +255,9 @@ there may be none. The planner has four stages:
    ones (search.stet). A swap is only scored again if it could be the best (savings.stet). It's proved
    that this hides no better swap among those that the search considers, that no 32-bit wrapping makes
    a result wrong, and that no one allowed swap would improve the plan at this stage.
-4. It takes back moves that gain nothing, and moves pairs to empty desks (pairs.stet). It searches
-   again if a pair moved or a newcomer could gain, so one swap may still improve the printed plan.
+4. It takes back moves that gain nothing, and moves pairs to empty desks (pairs.stet). It only
+   searches again if a pair moved or a newcomer could gain, so one swap may still improve the printed
+   plan.
 
 `stet prove --thorough` proves the claims, whose lemmas are in src/proofs/. `stet test --thorough
 --scripts` runs the tests, and the scripts in test/, which check large offices and made most of those

@@ -1,7 +1,6 @@
 // The reasons why an office whose files are valid can have no plan, and their messages.
 
-// If several apply, a shortage of desks is given, or else the first person who can have none, or
-// else the earlier of the last two.
+// Office.new finds the first, and access.stet the rest. People and desks are given by name.
 pub type NoPlan =
   | too_few_desks(people: Size, open_desks: Size, has_closed_desks: Bool)
   | fixed_at_closed_desk(person: Text, desk: Text)

@@ -12,7 +12,7 @@ import time
 
 from office_files import write
 
-DEFAULTS = {"desks": 2000, "moves": 200, "colleagues": 16, "newcomers": 0, "leavers": 0, "closed": 0}
+DEFAULTS = dict(desks=2000, moves=200, colleagues=16, newcomers=0, leavers=0, closed=0)
 
 parser = argparse.ArgumentParser(description=__doc__)
 for option, default in DEFAULTS.items():
@@ -97,7 +97,7 @@ def desk_row(d):
 
 write("office", "desks", "desk features closed", map(desk_row, range(desk_count)))
 write("office", "walkways", "from to metres", ((a, b, length / 10) for a, b, length in walkways()))
-write("office", "trips", "person colleague trips", ((f"P{p}", f"P{q}", count) for p, q, count in trips))
+write("office", "trips", "person colleague trips", ((f"P{p}", f"P{q}", n) for p, q, n in trips))
 write("office", "people", "person desk needs fixed leaving", map(row_for, people))
 
 started = time.monotonic()
